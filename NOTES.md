@@ -1,0 +1,18 @@
+# Notes
+
+## Open questions
+- The spec's headline is taken literally: every edition has the same banner, and its nut really has
+  been turned back by a cliff. The rest of the reporting varies. Should the banner vary too?
+- "In reach" is taken to mean that a fair share of the forecast's coconuts sprout in time. The real
+  nut's fate is fixed by the page, and is often a sad one.
+
+## Rules that must always hold
+1. If I follow the page's own instructions, with only what's printed on it, I get the answer in the
+   stop press.
+2. Nothing drifts over land: not the track, not the plumes and not the answer.
+3. The track, the plumes and the ending all come from the same winds and currents.
+4. At press time a good beach is still in reach.
+5. The track stops just short of a real fork, the nut takes one of the plumes, and I need the
+   weather column to tell where it ends.
+6. A dot that more coconuts drifted through is never the smaller one.
+7. The same edition number always gives me the same page.
