@@ -1,0 +1,86 @@
+// The weather, and the simulated coconuts that are set adrift in it.
+import random { Rng }
+import ./chart { Chart }
+import ./dice { pick }
+import ./drift { Force, Luck, Voyage, Wind }
+import ./hex { Cell, Grid, Heading }
+
+const forces: [Force; 9] = [:calm, :calm, :breeze, :breeze, :breeze, :breeze, :breeze, :gale, :gale]
+const chance_of_wave = 0.4
+const chance_of_shelter = 0.3
+
+// The wind mostly veers or backs a little from one day to the next.
+pub fn invent_winds(days: Size, edit rng: Rng) -> List<Wind> {
+  var winds = List<Wind>(), toward = pick(edit rng, Heading.all)
+  for _ in 0..days {
+    toward = toward.turned(pick(edit rng, [-2, -1, -1, 0, 1, 1, 2, 3]))
+    winds.push(Wind { toward, force: pick(edit rng, forces) })
+  }
+
+  winds
+}
+
+// One simulated coconut.
+pub data Trial { luck: List<Luck>, voyage: Voyage }
+
+// The trial's voyage is what these currents and winds do to a nut with its luck.
+pub spec fn is_trial_of(chart: Chart, start: Cell, winds: [Wind], trial: Trial) -> Bool {
+  chart.at(start).is_water()
+    and trial.luck.size == winds.size
+    and trial.voyage == drift.sail_with_luck(chart, start, winds, trial.luck)
+}
+
+pub fn simulate(
+  chart: Chart,
+  start: Cell,
+  winds: [Wind],
+  count: Size,
+  edit rng: Rng,
+) -> List<Trial> {
+  require chart.at(start).is_water()
+  claim result.size == count
+  claim every trial in result { is_trial_of(chart, start, winds, trial) }
+  claim every trial in result { drift.is_seaworthy(chart, trial.voyage) }
+
+  var trials = List<Trial>()
+  for _ in 0..count {
+    luck = List.filled_by(winds.size, _ => draw_luck(edit rng))
+    voyage = drift.sail_with_luck(chart, start, winds, luck)
+    trials.push(Trial { luck, voyage })
+  }
+
+  trials
+}
+
+fn draw_luck(edit rng: Rng) -> Luck {
+  wave = if rng.chance(chance_of_wave) { rng.choice(Heading.all) } else { none }
+  Luck { wave, is_sheltered: rng.chance(chance_of_shelter) }
+}
+
+pub fn count_sprouted(trials: [Trial]) -> Int {
+  trials.count(trial => trial.voyage.ending is :sprouted(_))
+}
+
+// How many of the nuts floated in each cell.
+pub fn visitors(trials: [Trial]) -> Grid<Int> {
+  var counts = Grid.filled(0)
+  for trial in trials {
+    path = trial.voyage.path
+    for i, cell in path {
+      if not path[..i].has(cell) { counts.at(cell) += 1 }
+    }
+  }
+
+  counts
+}
+
+test "simulated nuts spread out downwind of their start, and each is counted once in a cell" {
+  var rng = random.new(1)
+  start = Cell { column: 4, row: 12 }
+  winds = [Wind { toward: :east, force: :gale }; 6]
+  counts = visitors(simulate(Grid.filled(chart.Mark.eye), start, winds, 500, edit rng))
+  expect counts.at(start) == 500
+  expect counts.at(Cell { column: 10, row: 10 }) > 0 and counts.at(Cell { column: 10, row: 14 }) > 0
+  expect counts.at(Cell { column: 10, row: 12 }) > counts.at(Cell { column: 10, row: 10 })
+  expect counts.at(Cell { column: 1, row: 12 }) == 0
+}
