@@ -1,0 +1,53 @@
+// A place where the plume splits around an island.
+import ./drift { Voyage }
+import ./forecast { Trial }
+import ./hex { Cell }
+import ./plane { Point }
+
+const least_island_size = 6
+const least_branch_percent = 25
+const branch_width = 7.0  // A nut that passes further than this from the island's middle missed it.
+
+// As the nut sees it.
+pub type Side = left | right
+
+// `ahead` is the direction from the nut to the island's middle.
+pub data Fork { island: Size, middle: Point, ahead: Point }
+
+// The islands that a nut here is just short of: within two days' drift, but not yet alongside.
+pub fn candidates(islands: [List<Cell>], nut: Cell) -> List<Fork> {
+  var forks = List<Fork>()
+  for island, cells in islands {
+    if cells.size < least_island_size { continue }
+    if cells.map(cell => cell.distance(nut)).min() is not some(2..=4) { continue }
+    middle = plane.middle(cells)
+    forks.push(Fork { island, middle, ahead: (middle - plane.center(nut)).normalize_or_zero() })
+  }
+
+  forks
+}
+
+// Which side of the island the nut is on when it first draws level, or none if it never does.
+pub fn Fork.side_taken(self, voyage: Voyage) -> Side? {
+  level = try voyage.path.first_where(cell => (plane.center(cell) - @middle).dot(@ahead) >= 0.0)
+  offset = @ahead.cross(plane.center(level) - @middle)
+  if offset.abs() > branch_width { none } else if offset > 0.0 { :right } else { :left }
+}
+
+pub fn Fork.takers(self, trials: [Trial], side: Side) -> Int {
+  trials.count(trial => @side_taken(trial.voyage) == side)
+}
+
+pub fn Fork.splits(self, trials: [Trial]) -> Bool {
+  Side.all.all(side => 100 * @takers(trials, side) >= least_branch_percent * trials.size)
+}
+
+// The nearest point of the compass to that side of the island.
+pub fn Fork.compass(self, side: Side) -> Str {
+  out = @ahead.perpendicular() * if side is :right { 1.0 } else { -1.0 }
+  if out.y.abs() >= out.x.abs() {
+    if out.y > 0.0 { "south" } else { "north" }
+  } else {
+    if out.x > 0.0 { "east" } else { "west" }
+  }
+}
