@@ -1,12 +1,14 @@
 // Fills the sea with currents. They follow the contours of a stream function, which is level along
 // each island's shore, so that the water parts around land as real water does.
+import math { tau }
 import random { Rng }
 import ./archipelago
 import ./chart { Chart }
 import ./hex { Cell, Grid, Heading }
-import ./plane { Noise, Point }
+import ./plane { Point }
 
 const eddy_count = 4
+const meander_count = 4
 const relaxation_passes = 80
 
 // `spin` is 1 for clockwise and -1 for counterclockwise.
@@ -46,11 +48,17 @@ fn place_eddies(sea: Chart, edit rng: Rng) -> List<Eddy> {
 fn open_stream(eddies: [Eddy], edit rng: Rng) -> Grid<F64> {
   tilt = rng.float() - 0.5
   trade = plane.direction(tilt) * if rng.chance(0.5) { 1.0 } else { -1.0 }
-  meanders = Noise(edit rng)
+
+  // Each meander is a long wave, with its own direction, length and phase.
+  meanders = List.filled_by(meander_count, _ => {
+    (plane.any_direction(edit rng) * (0.26 + 0.2 * rng.float()), tau * rng.float())
+  })
+
   var stream = Grid.filled(0.0)
   for cell in hex.all_cells() {
     at = plane.center(cell)
-    stream.at(cell) = trade.cross(at) + 5.0 * meanders.at(at, 8.0)
+    stream.at(cell) = trade.cross(at)
+    for (wave, phase) in meanders { stream.at(cell) += 2.6 * (wave.dot(at) + phase).sin() }
     for eddy in eddies {
       squared = (at - plane.center(eddy.eye)).length_squared()
       stream.at(cell) += 3.5 * F64(eddy.spin) * (-squared / 6.0).exp()
