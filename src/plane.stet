@@ -12,6 +12,8 @@ pub const row_height = F64(0.75).sqrt()
 
 pub fn point(x: F64, y: F64) -> Point { vec2(x, y) }
 
+pub fn floor(x: F64) -> Int { x.floor().to_int() else panic("a coordinate is finite") }
+
 pub fn center(cell: Cell) -> Point { point(F64(cell.across()) / 2.0, F64(cell.row) * row_height) }
 
 pub fn middle(cells: [Cell]) -> Point {

@@ -1,0 +1,91 @@
+// Turns the land's hexagons into a ragged coastline. However ragged, it encloses the center of
+// every land cell, and keeps clear of the line between any two neighboring cells of sea.
+import random { Rng }
+import ./chart { Chart }
+import ./hex { Cell }
+import ./plane { Noise, Point }
+
+const samples_per_cell = 11
+
+pub type Coast { chart: Chart, noise: Noise }
+
+pub fn Coast.new(chart: Chart, edit rng: Rng) -> Coast { Coast { chart, noise: Noise(edit rng) } }
+
+// Land is above 0. The noise moves the shore by less than a third of a cell from halfway.
+pub fn Coast.elevation(self, at: Point) -> F64 {
+  share = @land_share(at)
+  if share == 0.0 { return -0.5 }
+  bumps = 1.7 * @noise.at(at, 1.1) + 0.9 * @noise.at(at, 0.43) + 0.5 * @noise.at(at, 0.19)
+  share - 0.5 + 0.3 * bumps / (1.0 + bumps * bumps).sqrt()
+}
+
+pub fn Coast.is_land(self, at: Point) -> Bool { @elevation(at) > 0.0 }
+
+// Blends the three cells whose centers surround the point, counting land as 1 and sea as 0.
+fn Coast.land_share(self, at: Point) -> F64 {
+  down = at.y / plane.row_height
+  along = at.x - down / 2.0
+  (row, step) = (plane.floor(down), plane.floor(along))
+  (v, u) = (down - F64(row), along - F64(step))
+  (east, south) = (@land_at(step + 1, row), @land_at(step, row + 1))
+  if u + v < 1.0 {
+    u * east + v * south + (1.0 - u - v) * @land_at(step, row)
+  } else {
+    (1.0 - v) * east + (1.0 - u) * south + (u + v - 1.0) * @land_at(step + 1, row + 1)
+  }
+}
+
+// `step` counts cells to the east of the line that runs south-east from the origin.
+fn Coast.land_at(self, step: Int, row: Int) -> F64 {
+  cell = Cell.at(step + row.floor_div(2), row) else return 0.0
+  if @chart.at(cell).is_land() { 1.0 } else { 0.0 }
+}
+
+type Sample = (Int, Int)
+
+// The shore passes between these two neighboring samples.
+type Crossing { land: Sample, sea: Sample }
+
+fn position(sample: Sample) -> Point {
+  plane.point(F64(sample.0), F64(sample.1)) * (1.0 / F64(samples_per_cell))
+}
+
+// Traces each shore by marching squares, clockwise around the land.
+pub fn Coast.outlines(self) -> List<List<Point>> {
+  var following = @link_crossings(), outlines = List<List<Point>>()
+  for first in following.keys() {
+    var outline = List<Point>(), crossing = first
+    while following.swap_remove(crossing) is some(next) {
+      (land, sea) = (position(crossing.land), position(crossing.sea))
+      outline.push(land.mix(sea, @elevation(land) / (@elevation(land) - @elevation(sea))))
+      crossing = next
+    }
+
+    if not outline.is_empty() { outlines.push(outline) }
+  }
+
+  outlines
+}
+
+// For each place where the shore enters a square of samples, finds where it leaves.
+fn Coast.link_crossings(self) -> Map<Crossing, Crossing> {
+  var following = Map<Crossing, Crossing>()
+  for y in 0..hex.rows * samples_per_cell {
+    for x in 0..hex.columns * samples_per_cell {
+      if @land_share(position((x, y))) == 0.0 { continue }  // No shore comes this far out.
+      corners = [(x, y), (x + 1, y), (x + 1, y + 1), (x, y + 1)]
+      is_land = corners.map(corner => @is_land(position(corner)))
+      for entry in 0..4 {
+        if not is_land[entry] or is_land[(entry + 1) % 4] { continue }
+        var exit = (entry + 1) % 4
+        while not is_land[(exit + 1) % 4] { exit = (exit + 1) % 4 }
+        following[Crossing { land: corners[entry], sea: corners[(entry + 1) % 4] }] = Crossing {
+          land: corners[(exit + 1) % 4],
+          sea: corners[exit],
+        }
+      }
+    }
+  }
+
+  following
+}

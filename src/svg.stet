@@ -1,0 +1,27 @@
+// The inks, and the few SVG shapes that the page is made of.
+import markup
+import ./plane { Point }
+
+pub const paper = "#f3ecd9"
+pub const black = "#1d1a17"
+pub const red = "#c0281c"
+pub const blue = "#27506b"
+pub const yellow = "#f4c63d"
+
+// A tenth of a unit is finer than any press.
+pub fn number(x: F64) -> Text { x.to_fixed(1).without_trailing_zeros() }
+
+pub fn pair(at: Point) -> Text { "{number(at.x)} {number(at.y)}" }
+
+// Path data for straight lines through the points.
+pub fn lines(points: [Point]) -> Text { "M" + points.map(at => pair(at)).join(" ") }
+
+pub fn stroke(path: Str, color: Str, width: F64) -> Html {
+  "<path d='{path}' fill='none' stroke='{color}' stroke-width='{width}'/>\n"
+}
+
+pub fn moved(to: Point, content: Html) -> Html {
+  "<g transform='translate({pair(to)})'>\n{content}</g>\n"
+}
+
+expect lines([plane.point(1.0, 2.26), plane.point(-30.0, 100.0)]) == "M1 2.3 -30 100"
