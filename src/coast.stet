@@ -16,7 +16,7 @@ pub fn Coast.elevation(self, at: Point) -> F64 {
   share = @land_share(at)
   if share == 0.0 { return -0.5 }
   bumps = 1.7 * @noise.at(at, 1.1) + 0.9 * @noise.at(at, 0.43) + 0.5 * @noise.at(at, 0.19)
-  share - 0.5 + 0.3 * bumps / (1.0 + bumps * bumps).sqrt()
+  share - 0.53 + 0.26 * bumps / (1.0 + bumps * bumps).sqrt()
 }
 
 pub fn Coast.is_land(self, at: Point) -> Bool { @elevation(at) > 0.0 }

@@ -61,7 +61,7 @@ pub fn Cell.margin(self) -> Int {
   min(min(@column, columns - 1 - @column), min(@row, rows - 1 - @row))
 }
 
-pub fn row_letter(row: Row) -> Char { Char(u8(Int('A') + row)) }
+pub fn row_letter(row: Row) -> Text { "{Char(u8(Int('A') + row))}" }
 
 // The reference that a reader finds from the chart's border, such as C12.
 pub fn Cell.reference(self) -> Text { "{row_letter(@row)}{@column + 1}" }

@@ -1,20 +1,96 @@
 // Draws the chart, in the page's units, with its top left corner at the origin.
 import markup
 import random { Rng }
+import ./chart { Chart }
 import ./coast { Coast }
+import ./engraving
 import ./hex { Cell }
-import ./plane { Point, point }
+import ./plane { point }
 import ./puzzle { Puzzle }
+import ./scale { height, locate, project, width }
 import ./svg
 
-pub const cell_width = 34.0
-pub const width = cell_width * (F64(hex.columns) + 0.5)
-pub const height = cell_width * (F64(hex.rows - 1) * plane.row_height + 1.0)
-
-pub fn project(at: Point) -> Point { (at + point(0.5, 0.5)) * cell_width }
-
 pub fn draw(story: Puzzle, edit rng: Rng) -> Html {
-  coast = Coast(story.setup.chart, edit rng)
-  shores = coast.outlines().map(outline => svg.lines(outline.map(at => project(at))) + "Z")
-  "<path d='{shores.join("")}' fill='#e2d3a9' stroke='{svg.black}'/>\n"
+  chart = story.setup.chart
+  coast = Coast(chart, edit rng)
+  land = engraving.draw(chart, coast, edit rng)
+  """
+    <clipPath id='frame'><rect width='{width}' height='{svg.number(height)}'/></clipPath>
+    <g clip-path='url(#frame)'>
+    <rect width='{width}' height='{svg.number(height)}' fill='{svg.sea}'/>
+    {mesh()}{land.shallows}{land.ground}</g>
+    <g id='marks'>
+    {marks(chart)}</g>
+    {border()}
+    """
+}
+
+// The hexagons' sides. Each cell draws three, and its neighbors draw the rest.
+fn mesh() -> Html {
+  var sides = ""
+  for row in -1..=hex.rows {
+    for column in -1..=hex.columns {
+      center = point(F64(column) + F64(row.floor_mod(2)) / 2.0, F64(row) * plane.row_height)
+      corners = [-30.0, 30.0, 90.0, 150.0].map(degrees => {
+        project(center + plane.direction(F64.to_radians(degrees)) * plane.corner_distance)
+      })
+
+      sides.add(svg.lines(corners))
+    }
+  }
+
+  svg.stroke(sides, "#c3d0c6", 0.7)
+}
+
+// These are drawn last, so that nothing can hide one from the reader.
+fn marks(chart: Chart) -> List<Html> { hex.all_cells().filter_map(cell => mark(chart, cell)) }
+
+fn mark(chart: Chart, cell: Cell) -> Html? {
+  match chart.at(cell) {
+    :current(heading) => svg.symbol(:current, locate(cell), heading.degrees)
+    :eye => svg.symbol(:eye, locate(cell))
+    :reef => svg.symbol(:reef, locate(cell))
+    :sand => svg.symbol(:sand, locate(cell))
+    :crabs => svg.symbol(:crabs, locate(cell))
+    :cliff => none
+  }
+}
+
+// The frame, with a letter for each row and a number for each column.
+fn border() -> Html {
+  var labels = List<Html>()
+  for row in 0..hex.rows {
+    y = svg.number(locate(Cell { column: 0, row }).y + 3.5)
+    for x in [-8.0, width + 8.0] {
+      labels.push("<text x='{x}' y='{y}'>{hex.row_letter(row)}</text>\n")
+    }
+  }
+
+  for column in 0..hex.columns {
+    for (row, y) in [(hex.Row(0), -4.5), (hex.Row(hex.rows - 1), height + 11.5)] {
+      x = locate(Cell { column, row }).x
+      labels.push("<text x='{x}' y='{svg.number(y)}'>{column + 1}</text>\n")
+    }
+  }
+
+  """
+    <g fill='none' stroke='{svg.black}' stroke-linejoin='miter'>
+    <rect width='{width}' height='{svg.number(height)}'/>
+    <rect x='-16' y='-16' width='{width + 32.0}' height='{svg.number(height + 32.0)}' stroke-width='2'/>
+    </g>
+    <g id='references' font-size='10' text-anchor='middle'>
+    {labels}</g>
+
+    """
+}
+
+test "each cell but a cliff gets one mark, and an arrow points at the next cell" {
+  var chart = hex.Grid.filled(chart.Mark.cliff)
+  chart.at(Cell { column: 1, row: 1 }) = :current(:south_west)
+  chart.at(Cell { column: 0, row: 0 }) = :sand
+  expect Html.join(marks(chart)).text() == """
+    <use href='#sand' transform='translate(17 17)'/>
+    <use href='#current' transform='translate(68 46.4) rotate(120)'/>
+
+    """
 }

@@ -14,7 +14,9 @@ pub fn print(number: u64) -> Text {
   story = setter.set_puzzle(edit rng)
   chart = svg.moved(point(47.5, 340.0), map.draw(story, edit rng))
   page: Html = """
-    <svg xmlns='http://www.w3.org/2000/svg' viewBox='0 0 {width} {height}'>
+    <svg xmlns='http://www.w3.org/2000/svg' viewBox='0 0 {width} {height}' stroke-linecap='round' stroke-linejoin='round'>
+    <defs>
+    {svg.symbols}</defs>
     <rect width='{width}' height='{height}' fill='{svg.paper}'/>
     {chart}</svg>
 

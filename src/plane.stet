@@ -9,12 +9,21 @@ import ./hex { Cell, Heading }
 pub type Point = Vec2<F64>
 
 pub const row_height = F64(0.75).sqrt()
+pub const corner_distance = 0.5 / row_height
 
 pub fn point(x: F64, y: F64) -> Point { vec2(x, y) }
 
 pub fn floor(x: F64) -> Int { x.floor().to_int() else panic("a coordinate is finite") }
 
 pub fn center(cell: Cell) -> Point { point(F64(cell.across()) / 2.0, F64(cell.row) * row_height) }
+
+// The cell that holds the point, or none if it's off the chart.
+pub fn cell_at(at: Point) -> Cell? {
+  (column, row) = (floor(at.x), floor(at.y / row_height))
+  near = [(0, 0), (0, 1), (1, 0), (1, 1)].filter_map(((x, y)) => Cell.at(column + x, row + y))
+  nearest = try near.min_by(cell => (center(cell) - at).length_squared())
+  if (center(nearest) - at).length() <= corner_distance { nearest } else { none }
+}
 
 pub fn middle(cells: [Cell]) -> Point {
   require cells.size > 0
@@ -49,5 +58,12 @@ test "a step leads to the neighbor's center" (cell: Cell, heading: Heading) {
   if cell.neighbor(heading) is some(next) {
     expect (center(cell) + step(heading) - center(next)).length() < 1e-9
     expect (direction(F64(heading.degrees).to_radians()) - step(heading)).length() < 1e-9
+  }
+}
+
+test "a point belongs to the cell whose side it hasn't crossed" (cell: Cell, heading: Heading) {
+  expect cell_at(center(cell) + step(heading) * 0.49) == cell
+  if cell.neighbor(heading) is some(next) {
+    expect cell_at(center(cell) + step(heading) * 0.51) == next
   }
 }

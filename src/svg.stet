@@ -5,8 +5,14 @@ import ./plane { Point }
 pub const paper = "#f3ecd9"
 pub const black = "#1d1a17"
 pub const red = "#c0281c"
-pub const blue = "#27506b"
-pub const yellow = "#f4c63d"
+pub const blue = "#17455f"
+pub const yellow = "#f7c93e"
+pub const sea = "#e3e8d9"
+pub const land = "#e0d2a6"
+
+// Each is drawn around the origin, in symbols.svg.
+pub type Symbol = current | eye | reef | sand | crabs | hill
+pub const symbols: Html = embed "symbols.svg"
 
 // A tenth of a unit is finer than any press.
 pub fn number(x: F64) -> Text { x.to_fixed(1).without_trailing_zeros() }
@@ -22,6 +28,17 @@ pub fn stroke(path: Str, color: Str, width: F64) -> Html {
 
 pub fn moved(to: Point, content: Html) -> Html {
   "<g transform='translate({pair(to)})'>\n{content}</g>\n"
+}
+
+pub fn symbol(which: Symbol, at: Point, degrees: Int = 0, scale: F64 = 1.0) -> Html {
+  var transform = "translate({pair(at)})"
+  if degrees != 0 { transform.add(" rotate({degrees})") }
+  if scale != 1.0 { transform.add(" scale({number(scale)})") }
+  "<use href='#{which}' transform='{transform}'/>\n"
+}
+
+pub fn disc(at: Point, radius: F64, color: Str) -> Html {
+  "<circle cx='{number(at.x)}' cy='{number(at.y)}' r='{number(radius)}' fill='{color}'/>\n"
 }
 
 expect lines([plane.point(1.0, 2.26), plane.point(-30.0, 100.0)]) == "M1 2.3 -30 100"
