@@ -4,6 +4,7 @@ import random { Rng }
 import ./chart { Chart }
 import ./coast { Coast }
 import ./engraving
+import ./halftone { Screen }
 import ./hex { Cell }
 import ./plane { point }
 import ./puzzle { Puzzle }
@@ -14,11 +15,12 @@ pub fn draw(story: Puzzle, edit rng: Rng) -> Html {
   chart = story.setup.chart
   coast = Coast(chart, edit rng)
   land = engraving.draw(chart, coast, edit rng)
+  plumes = Screen.expose(story.trials, coast, edit rng).draw()
   """
     <clipPath id='frame'><rect width='{width}' height='{svg.number(height)}'/></clipPath>
     <g clip-path='url(#frame)'>
     <rect width='{width}' height='{svg.number(height)}' fill='{svg.sea}'/>
-    {mesh()}{land.shallows}{land.ground}</g>
+    {mesh()}{land.shallows}{plumes}{land.ground}</g>
     <g id='marks'>
     {marks(chart)}</g>
     {border()}

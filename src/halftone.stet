@@ -1,0 +1,129 @@
+// The forecast as a screen of dots, each of which counts the simulated nuts that drifted through
+// it.
+import markup
+import random { Rng }
+import ./coast { Coast }
+import ./drift { Voyage }
+import ./forecast { Trial }
+import ./plane { Point, point }
+import ./scale
+import ./svg
+
+// The screen is at 45 degrees, as a newspaper's is: odd rows sit half a dot to the right.
+const pitch = 7.0
+const columns = plane.floor(scale.width / pitch) + 1
+const rows = plane.floor(2.0 * scale.height / pitch) + 1
+const samples_per_hop = 12
+const greatest_wander = 0.8  // in cells
+
+// A dot's width in tenths of a unit, at which the darkest dots just run together.
+const widest_dot = 58
+const half_inked = 190  // The count at which a dot has half of the greatest area.
+
+// Ink grows with the count, but ever more slowly, so that a thin plume shows beside a thick one.
+pub fn dot_width(nuts: Size) -> Int {
+  claim (result == 0) == (nuts == 0)
+
+  (widest_dot * widest_dot * nuts / (nuts + half_inked)).isqrt()
+}
+
+pub proof fn more_nuts_never_shrink_a_dot(fewer: Size, more: Size) {
+  require fewer <= more
+  claim dot_width(fewer) <= dot_width(more)
+}
+
+type Dot { is_wet: Bool, nuts: Size = 0, last_nut: Int = -1 }
+
+pub type Screen { dots: List<Dot> }
+
+// In the page's units.
+fn dot_center(index: Int) -> Point {
+  (row, column) = (index / columns, index % columns)
+  point(F64(column) + F64(row % 2) / 2.0, F64(row) / 2.0) * pitch
+}
+
+fn dot_under(at: Point) -> Int? {
+  on_page = scale.project(at) * (1.0 / pitch)
+  (u, v) = (plane.floor(on_page.x + on_page.y + 0.5), plane.floor(on_page.y - on_page.x + 0.5))
+  (row, column) = (u + v, (u - v).floor_div(2))
+  if 0 <= row < rows and 0 <= column < columns { row * columns + column } else { none }
+}
+
+pub fn Screen.expose(trials: [Trial], coast: Coast, edit rng: Rng) -> Screen {
+  var screen = Screen {
+    dots: List.filled_by(rows * columns, index => {
+      Dot { is_wet: not coast.is_land(scale.unproject(dot_center(index))) }
+    }),
+  }
+
+  for nut, trial in trials { screen.add_wake(nut, course(trial.voyage), edit rng) }
+  screen
+}
+
+// The centers of the cells that a nut floated in, and then the shore or the edge that it came to.
+pub fn course(voyage: Voyage) -> List<Point> {
+  last = plane.center(voyage.position())
+  end = match voyage.ending {
+    :sprouted(cell) | :eaten(cell) | :wrecked(cell) => last.mix(plane.center(cell), 0.6)
+    :lost(heading) => last + plane.step(heading)
+    :adrift => last
+  }
+
+  voyage.path.map(cell => plane.center(cell)) + [end]
+}
+
+// Nuts don't pass through a cell's exact center. Each wanders a little way from its course, which
+// turns the hexagons into smoke.
+fn Screen.add_wake(edit self, nut: Int, points: [Point], edit rng: Rng) {
+  var here = gust(edit rng) * 0.15
+  for hop in 1..points.size {
+    var after = here * 0.85 + gust(edit rng) * 0.17
+    if after.length() > greatest_wander { after = after * (greatest_wander / after.length()) }
+    for sample in 0..samples_per_hop {
+      part = F64(sample) / F64(samples_per_hop)
+      on_course = points[hop - 1].mix(points[hop], part)
+      @pass_through(nut, on_course, rounded(points, hop, part) - on_course + here.mix(after, part))
+    }
+
+    here = after
+  }
+}
+
+fn gust(edit rng: Rng) -> Point { point(rng.normal(), rng.normal()) }
+
+// A point on the B-spline through the course, `part` of the way along one hop.
+fn rounded(points: [Point], hop: Int, part: F64) -> Point {
+  (before, after) = (points[max(hop - 2, 0)], points[min(hop + 1, points.size - 1)])
+  (rest, from, to) = (1.0 - part, points[hop - 1], points[hop])
+  from.mix(to, part)
+    + (before - from * 2.0 + to) * (rest * rest * rest / 6.0)
+    + (after - to * 2.0 + from) * (part * part * part / 6.0)
+}
+
+// A nut that would wander ashore hugs the coast instead. It's counted once in each dot.
+fn Screen.pass_through(edit self, nut: Int, on_course: Point, wander: Point) {
+  for share in [1.0, 0.75, 0.5, 0.25, 0.0] {
+    edit dot = @dots[dot_under(on_course + wander * share) else return]
+    if not dot.is_wet { continue }
+    if dot.last_nut != nut { dot.nuts += 1 }
+    dot.last_nut = nut
+    return
+  }
+}
+
+// Each size of dot is one path of round-ended strokes with no length, which keeps the file small.
+pub fn Screen.draw(self) -> Html {
+  var paths: List<Text> = List.filled(widest_dot + 1, "")
+  for index, dot in @dots {
+    if dot.nuts > 0 {
+      paths[dot_width(dot.nuts)].add("M{svg.pair(dot_center(index))}h0")
+    }
+  }
+
+  var inked = List<Html>()
+  for width, path in paths {
+    if not path.is_empty() { inked.push(svg.stroke(path, svg.black, F64(width) / 10.0)) }
+  }
+
+  "<g id='halftone'>\n{inked}</g>\n"
+}

@@ -1,0 +1,39 @@
+import ./chart { Mark }
+import ./drift { Wind }
+import ./hex { Cell, Grid }
+
+test "a dot's own center falls in it" {
+  for index in 0..rows * columns {
+    expect dot_under(scale.unproject(dot_center(index))) == index
+  }
+}
+
+expect [0, 1, 20, 200, 5000].map(nuts => dot_width(nuts)) == [0, 4, 17, 41, 56]
+
+test "nuts that are blown against a long, thin island ink nothing on it or beyond it" {
+  var rng = random.new(each(0..3)), sea = Grid.filled(Mark.current(:east))
+  for column in 0..hex.columns { sea.at(Cell { column, row: 10 }) = :cliff }
+  winds = [Wind { toward: :north_east, force: :gale }; 5]
+  trials = forecast.simulate(sea, Cell { column: 3, row: 13 }, winds, 300, edit rng)
+  coast = Coast(sea, edit rng)
+  screen = Screen.expose(trials, coast, edit rng)
+  expect screen.dots.count(dot => dot.nuts > 0) > 300
+  for index, dot in screen.dots {
+    if dot.nuts == 0 { continue }
+    at = scale.unproject(dot_center(index))
+    expect not coast.is_land(at) and at.y > 10.0 * plane.row_height
+  }
+}
+
+test "a nut that circles an eddy is counted once in each dot" {
+  var rng = random.new(1), sea = Grid.filled(Mark.eye)
+  eye = Cell { column: 9, row: 9 }
+  for side in hex.Heading.all {
+    sea.at(eye.neighbor(side) else panic("it's on the chart")) = :current(side.turned(2))
+  }
+
+  calms = [Wind { toward: :east, force: :calm }; 30]
+  trial = Trial { luck: [], voyage: drift.sail(sea, Cell { column: 10, row: 9 }, calms) }
+  screen = Screen.expose([trial], Coast(sea, edit rng), edit rng)
+  expect screen.dots.map(dot => dot.nuts).max() == 1
+}
