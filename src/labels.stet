@@ -1,0 +1,65 @@
+// Finds room on the map for each label, near what it names and off whatever matters most.
+import markup
+import ./plane { Point, point }
+import ./scale
+import ./svg
+import ./typeset { Style }
+
+// `reach` is half of the width and height. `cost` is for each unit of area that a label covers.
+type Obstacle { center: Point, reach: Point, cost: F64 }
+
+pub type Labels { obstacles: List<Obstacle> = [], drawn: List<Html> = [] }
+
+pub fn Labels.new() -> Labels { Labels {} }
+
+pub fn Labels.avoid(edit self, center: Point, reach: Point, cost: F64) {
+  @obstacles.push(Obstacle { center, reach, cost })
+}
+
+fn Obstacle.overlap(self, center: Point, reach: Point) -> F64 {
+  shared = (@center + @reach).min(center + reach) - (@center - @reach).max(center - reach)
+  max(shared.x, 0.0) * max(shared.y, 0.0)
+}
+
+// Returns the center of the best place for a box, which is kept inside the map.
+fn Labels.find_room(self, anchor: Point, reach: Point) -> Point {
+  near = @obstacles.filter(obstacle => obstacle.overlap(anchor, reach + point(80.0, 60.0)) > 0.0)
+  (least, most) = (reach + point(2.0, 2.0), point(scale.width - 2.0, scale.height - 2.0) - reach)
+  var places = List<Point>()
+  for down in -8..=8 {
+    for across in -12..=12 {
+      offset = point(6.5 * F64(across), F64(down) * scale.cell_width * plane.row_height / 4.0)
+      places.push((anchor + offset).max(least).min(most))
+    }
+  }
+
+  places.min_by(center => {
+    gap = ((center - anchor).abs() - reach).max(point(0.0, 0.0)).length()
+    gap * gap / 5.0
+      + (center - anchor).length()
+      + near.sum(obstacle => obstacle.cost * obstacle.overlap(center, reach))
+  }) else panic("there's always a place to try")
+}
+
+// `halo` is the color of a margin that clears the ink around each letter.
+pub fn Labels.add(edit self, text: Str, style: Style, anchor: Point, halo: Str = svg.sea) {
+  reach = point(style.width(text) / 2.0 + 2.0, style.size * 0.45)
+  center = @find_room(anchor, reach)
+  @avoid(center, reach + point(4.0, 2.0), 50.0)
+  lettering = style.centered(text, center + point(0.0, style.size * 0.32))
+  @drawn.push("<g stroke='{halo}' stroke-width='4'>{lettering}</g>{lettering}")
+}
+
+pub fn Labels.draw(self) -> Html { Html.join(@drawn) }
+
+test "labels for the same spot keep apart, and stay on the map" {
+  anchor = each(point(0.0, 0.0), point(500.0, 400.0), point(scale.width, scale.height))
+  var labels = Labels()
+  for _ in 0..3 { labels.add("Great Umbrage", Style { size: 12.0 }, anchor) }
+  for i, label in labels.obstacles {
+    reach = label.reach - point(4.0, 2.0)
+    expect labels.obstacles[..i].all(other => other.overlap(label.center, reach) < 1.0)
+    expect reach.x <= label.center.x <= scale.width - reach.x
+    expect reach.y <= label.center.y <= scale.height - reach.y
+  }
+}
