@@ -28,7 +28,7 @@ pub type Ending =
   | adrift         // still afloat when the days ran out
 
 // A hop that a cliff turned back. `day` counts from 0.
-pub data Rebuff { day: Size, cliff: Cell }
+pub data Rebuff { day: Size, from: Cell, cliff: Cell }
 
 pub type Voyage {
   pub readonly path: List<Cell>,         // Each cell in which the nut floated, from its start.
@@ -74,7 +74,7 @@ fn Voyage.hop(edit self, chart: Chart, heading: Heading) {
 
   match chart.at(next) {
     :current(_) | :eye => @path.push(next)
-    :cliff => @rebuffs.push(Rebuff { day: @nights.size, cliff: next })
+    :cliff => @rebuffs.push(Rebuff { day: @nights.size, from: @position(), cliff: next })
     :sand => @ending = :sprouted(next)
     :crabs => @ending = :eaten(next)
     :reef => @ending = :wrecked(next)

@@ -38,7 +38,8 @@ test "the last hop of the last day counts, and a beach one hop further doesn't" 
 test "even a gale can't blow a nut over a cliff" {
   voyage = sail(sea_with(7, :cliff), start, [Wind { toward: :east, force: :gale }])
   expect route(voyage) == "C5 C6 C7"
-  expect voyage.rebuffs == [Rebuff { day: 0, cliff: Cell { column: 7, row: 2 } }; 2]
+  expect voyage.rebuffs
+    == [Rebuff { day: 0, from: voyage.position(), cliff: Cell { column: 7, row: 2 } }; 2]
 }
 
 test "only the wind moves a nut out of an eddy's eye" {

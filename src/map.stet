@@ -3,27 +3,29 @@ import markup
 import random { Rng }
 import ./chart { Chart }
 import ./coast { Coast }
+import ./edition { Edition }
 import ./engraving
 import ./halftone { Screen }
 import ./hex { Cell }
 import ./plane { point }
-import ./puzzle { Puzzle }
+import ./lettering
+import ./track
 import ./scale { height, locate, project, width }
 import ./svg
 
-pub fn draw(story: Puzzle, edit rng: Rng) -> Html {
-  chart = story.setup.chart
+pub fn draw(issue: Edition, edit rng: Rng) -> Html {
+  chart = issue.puzzle.setup.chart
   coast = Coast(chart, edit rng)
   land = engraving.draw(chart, coast, edit rng)
-  plumes = Screen.expose(story.trials, coast, edit rng).draw()
+  plumes = Screen.expose(issue.puzzle.trials, coast, edit rng).draw()
   """
     <clipPath id='frame'><rect width='{width}' height='{svg.number(height)}'/></clipPath>
     <g clip-path='url(#frame)'>
     <rect width='{width}' height='{svg.number(height)}' fill='{svg.sea}'/>
     {mesh()}{land.shallows}{plumes}{land.ground}</g>
-    <g id='marks'>
+    {lettering.draw(issue)}<g id='marks'>
     {marks(chart)}</g>
-    {border()}
+    {track.draw(issue.puzzle)}{border()}
     """
 }
 
@@ -44,7 +46,7 @@ fn mesh() -> Html {
   svg.stroke(sides, "#c3d0c6", 0.7)
 }
 
-// These are drawn last, so that nothing can hide one from the reader.
+// These are drawn over the plumes and the labels, which would otherwise hide some from the reader.
 fn marks(chart: Chart) -> List<Html> { hex.all_cells().filter_map(cell => mark(chart, cell)) }
 
 fn mark(chart: Chart, cell: Cell) -> Html? {

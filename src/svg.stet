@@ -11,7 +11,7 @@ pub const sea = "#e3e8d9"
 pub const land = "#e0d2a6"
 
 // Each is drawn around the origin, in symbols.svg.
-pub type Symbol = current | eye | reef | sand | crabs | hill
+pub type Symbol = current | eye | reef | sand | crabs | hill | ship | nut | burst
 pub const symbols: Html = embed "symbols.svg"
 
 // A tenth of a unit is finer than any press.

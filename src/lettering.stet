@@ -1,0 +1,99 @@
+// Puts the dates and the names on the map.
+import markup
+import random
+import ./edition { Edition, short_date }
+import ./forecast
+import ./gazetteer { Kind }
+import ./hex
+import ./labels { Labels }
+import ./plane { point }
+import ./puzzle { Puzzle }
+import ./scale { locate, project }
+import ./svg
+import ./track
+import ./typeset { Style }
+
+const date_style = Style { size: 12.0, face: :bold, color: svg.red }
+const news_style = Style { size: 12.5, face: :bold, color: svg.red, tracking: 0.3 }
+
+table style_for(kind: Kind) -> Style {
+  :island               => Style { size: 13.0, face: :bold, tracking: 1.2 }
+  :rock                 => Style { size: 11.5, face: :bold }
+  :sands or :crab_beach => Style { size: 12.5, face: :bold_italic }
+  :reef                 => Style { size: 12.0, face: :italic }
+  :eddy                 => Style { size: 12.0, face: :italic, color: svg.blue }
+}
+
+// The first labels get the best places.
+pub fn draw(issue: Edition) -> Html {
+  voyage = issue.puzzle.track
+  var labels = obstacles(issue.puzzle)
+  labels.avoid(track.impact(issue.near_miss()), point(9.0, 9.0), 30.0)
+  labels.add("PRESS TIME", news_style, locate(voyage.position()))
+  for day, night in voyage.nights[..voyage.nights.size - 1] {
+    labels.add(short_date(issue.past_date(day)), date_style, locate(night))
+  }
+
+  labels.add("Overboard, {short_date(issue.launch_date())}", date_style, locate(voyage.path[0]))
+  labels.add("{issue.yards} YARDS!", news_style, track.impact(issue.near_miss()))
+  for place in issue.gazetteer.places {
+    anchor = project(plane.middle(place.cells))
+    if place.kind is :island {
+      labels.add(place.name.upper_ascii(), style_for(place.kind), anchor, halo: svg.land)
+    } else {
+      labels.add(place.name, style_for(place.kind), anchor)
+    }
+  }
+
+  labels.draw()
+}
+
+fn obstacles(drawn: Puzzle) -> Labels {
+  var labels = Labels()
+  visitors = forecast.visitors(drawn.trials)
+  for cell in hex.all_cells() {
+    match drawn.setup.chart.at(cell) {
+      :current(:east | :west) => labels.avoid(locate(cell), point(11.0, 5.0), 3.0)
+      :current(_) => labels.avoid(locate(cell), point(7.0, 10.0), 3.0)
+      :eye | :reef | :sand | :crabs => labels.avoid(locate(cell), point(13.0, 12.0), 10.0)
+      // A label over a rock could hide it altogether.
+      :cliff => {
+        wet_sides = cell.neighbors().count(next => not drawn.setup.chart.at(next).is_land())
+        labels.avoid(
+          locate(cell),
+          point(15.0, 14.0),
+          [0.0, 0.0, 0.1, 0.4, 3.0, 8.0, 10.0][wet_sides],
+        )
+      }
+    }
+
+    darkness = F64(visitors.at(cell)) / F64(drawn.trials.size)
+    if darkness > 0.0 {
+      labels.avoid(locate(cell), point(17.0, 14.7), 0.6 * darkness.sqrt())
+    }
+  }
+
+  path = drawn.track.path.map(cell => locate(cell))
+  for end in [path[0], path[path.size - 1]] { labels.avoid(end, point(17.0, 17.0), 30.0) }
+  for hop in 1..path.size {
+    for part in [0.25, 0.5, 0.75, 1.0] {
+      labels.avoid(path[hop - 1].mix(path[hop], part), point(5.0, 5.0), 10.0)
+    }
+  }
+
+  labels
+}
+
+test "the map dates each night of the track, and names each place" {
+  set_time_limit(120s)
+  var rng = random.new(1)
+  issue = Edition(1, edit rng)
+  lettering = draw(issue).text()
+  for place in issue.gazetteer.places {
+    expect lettering.upper_ascii().contains(">{place.name.upper_ascii()}<")
+  }
+
+  for days_ago in 2..=issue.puzzle.track.nights.size + 1 {
+    expect lettering.contains("{short_date(issue.coming_date(-days_ago))}<")
+  }
+}
