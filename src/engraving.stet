@@ -10,8 +10,6 @@ import ./svg
 
 // Far enough to color a beach cell's whole shore, and no other cell's.
 const beach_radius = 0.74 * scale.cell_width
-const coral = "#eec3ae"
-const shingle = "#b9b4ab"
 
 pub data Land { shallows: Html, ground: Html }
 
@@ -57,7 +55,7 @@ fn beaches(chart: Chart, edit rng: Rng) -> List<Html> {
   var patches = List<Html>(), grains = ""
   for cell in hex.all_cells() {
     if chart.at(cell) is not (:sand | :crabs) { continue }
-    color = if chart.at(cell) is :sand { svg.yellow } else { shingle }
+    color = if chart.at(cell) is :sand { svg.yellow } else { svg.shingle }
     patches.push(svg.disc(locate(cell), beach_radius, color))
     for _ in 0..50 {
       grain = locate(cell) + plane.any_direction(edit rng) * (beach_radius * rng.float().sqrt())
@@ -74,10 +72,10 @@ fn reefs(chart: Chart, edit rng: Rng) -> Html {
   var discs = List<Html>()
   for cell in hex.all_cells() {
     if chart.at(cell) is not :reef { continue }
-    discs.push(svg.disc(locate(cell), 12.0, coral))
+    discs.push(svg.disc(locate(cell), 12.0, svg.coral))
     for side in 0..9 {
       lump = plane.direction(0.7 * F64(side)) * (7.0 + 5.0 * rng.float())
-      discs.push(svg.disc(locate(cell) + lump, 6.5, coral))
+      discs.push(svg.disc(locate(cell) + lump, 6.5, svg.coral))
     }
   }
 

@@ -13,6 +13,8 @@ import ./track
 import ./scale { height, locate, project, width }
 import ./svg
 
+pub const border_width = 16.0
+
 pub fn draw(issue: Edition, edit rng: Rng) -> Html {
   chart = issue.puzzle.setup.chart
   coast = Coast(chart, edit rng)
@@ -80,7 +82,7 @@ fn border() -> Html {
   """
     <g fill='none' stroke='{svg.black}' stroke-linejoin='miter'>
     <rect width='{width}' height='{svg.number(height)}'/>
-    <rect x='-16' y='-16' width='{width + 32.0}' height='{svg.number(height + 32.0)}' stroke-width='2'/>
+    <rect x='{-border_width}' y='{-border_width}' width='{width + 2.0 * border_width}' height='{svg.number(height + 2.0 * border_width)}' stroke-width='2'/>
     </g>
     <g id='references' font-size='10' text-anchor='middle'>
     {labels}</g>

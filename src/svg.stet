@@ -8,10 +8,12 @@ pub const red = "#c0281c"
 pub const blue = "#17455f"
 pub const yellow = "#f7c93e"
 pub const sea = "#e3e8d9"
+pub const coral = "#eec3ae"
+pub const shingle = "#b9b4ab"
 pub const land = "#e0d2a6"
 
 // Each is drawn around the origin, in symbols.svg.
-pub type Symbol = current | eye | reef | sand | crabs | hill | ship | nut | burst
+pub type Symbol = current | eye | reef | sand | crabs | hill | ship | nut | burst | gust | cliff
 pub const symbols: Html = embed "symbols.svg"
 
 // A tenth of a unit is finer than any press.
@@ -24,6 +26,10 @@ pub fn lines(points: [Point]) -> Text { "M" + points.map(at => pair(at)).join(" 
 
 pub fn stroke(path: Str, color: Str, width: F64) -> Html {
   "<path d='{path}' fill='none' stroke='{color}' stroke-width='{width}'/>\n"
+}
+
+pub fn box(corner: Point, size: Point, color: Str) -> Html {
+  stroke("M{pair(corner)}h{number(size.x)}v{number(size.y)}h{number(-size.x)}Z", color, 1.5)
 }
 
 pub fn moved(to: Point, content: Html) -> Html {

@@ -7,3 +7,5 @@
 <g id="ship" fill="#1d1a17" stroke="#f3ecd9" stroke-width="3" paint-order="stroke"><circle r="13" fill="#e3e8d9" stroke="none"/><path d="M-15 1H-8V-3H-4L-3-10H1L0-3H6V1H16L11 8H-13ZM9 1V-11h.8V1Z"/><path d="M-2-12q-4-4-8-2t-7-1" fill="none" stroke="#1d1a17" stroke-width="1.2"/></g>
 <g id="nut"><circle r="15.5" fill="#f3ecd9" stroke="#c0281c" stroke-width="3"/><circle r="12" fill="#7a4a22" stroke="#3a210d" stroke-width="1.6" stroke-dasharray="1 2.2"/></g>
 <g id="burst"><path d="M0-9 2-4 7-6.5 4.5-1.5 9 1 4 2.5 5.5 8 1 4.5-2 9-3 3.5-8.5 4.5-4.5 0-8-4.5-2.5-3.5Z" fill="#c0281c" stroke="#f3ecd9" stroke-width="1"/></g>
+<g id="gust"><path d="M-8-1.3H2L.5-5 9 0 .5 5 2 1.3H-8L-6.5 0Z" fill="#1d1a17"/></g>
+<g id="cliff"><path d="M-11-2-7-8 1-9 5-6 11-4 10 4 4 9-3 7-9 7Z" fill="#e0d2a6" stroke="#1d1a17" stroke-width="1.4"/><path d="M-11-2l4 1M-9-5l3 2M-7-8l2 3M-3-8.5v3M1-9v3M5-6 3-3M11-4 7-2M10.5 0h-4M10 4 6 2M7 6.5 4.5 3M4 9 2 4M0 8V4M-3 7V3M-6 7l1-4M-9 7l2-4M-10 2h3" stroke="#3d3222"/></g>

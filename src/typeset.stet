@@ -120,6 +120,18 @@ pub fn Column.paragraph(edit self, text: Str, style: Style, indent: F64 = 0.0, m
 
 pub fn Column.placed(self, at: Point) -> Html { svg.moved(at, @content) }
 
+// Sets a column in the largest type that doesn't make it deeper than `depth`.
+pub fn fit(depth: F64, set: fn(F64) -> Column) -> Column {
+  claim result.depth <= depth
+
+  for tenths in reverse 80..=156 {
+    column = set(F64(tenths) / 10.0)
+    if column.depth <= depth { return column }
+  }
+
+  panic("every column's text fits in small type")
+}
+
 table Word | text: Str {
   short    | "a"
   middling | "nut’s"
