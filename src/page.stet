@@ -7,6 +7,7 @@ import ./map
 import ./masthead
 import ./plane { point }
 import ./scale
+import ./stop_press
 import ./svg
 import ./typeset
 
@@ -29,6 +30,7 @@ pub fn print(number: u64) -> Text {
     svg.moved(point(margin + map.border_width, map_top + map.border_width), chart),
     column(2, typeset.fit(column_depth, size => aids.instructions(issue, column_width, size))),
     column(3, typeset.fit(column_depth, size => aids.weather(issue, column_width, size))),
+    column(4, stop_press.draw(issue, column_width, column_depth, edit rng)),
   ]
 
   page: Html = """

@@ -13,7 +13,21 @@ pub const shingle = "#b9b4ab"
 pub const land = "#e0d2a6"
 
 // Each is drawn around the origin, in symbols.svg.
-pub type Symbol = current | eye | reef | sand | crabs | hill | ship | nut | burst | gust | cliff
+pub type Symbol =
+  | current
+  | eye
+  | reef
+  | sand
+  | crabs
+  | hill
+  | ship
+  | nut
+  | burst
+  | gust
+  | cliff
+  | seedling
+  | seascape
+
 pub const symbols: Html = embed "symbols.svg"
 
 // A tenth of a unit is finer than any press.
