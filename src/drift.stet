@@ -27,6 +27,17 @@ pub type Ending =
   | lost(Heading)  // over the edge of the chart
   | adrift         // still afloat when the days ran out
 
+// An ending, without its place.
+pub type Fate = sprouted | eaten | wrecked | lost | adrift
+
+pub table fate_of(ending: Ending) -> Fate {
+  :sprouted(_) => :sprouted
+  :eaten(_)    => :eaten
+  :wrecked(_)  => :wrecked
+  :lost(_)     => :lost
+  :adrift      => :adrift
+}
+
 // A hop that a cliff turned back. `day` counts from 0.
 pub data Rebuff { day: Size, from: Cell, cliff: Cell }
 

@@ -4,7 +4,7 @@ import random { Rng }
 import ./archipelago
 import ./chart { Chart }
 import ./currents
-import ./drift { Ending, Wind }
+import ./drift { Fate, Wind, fate_of }
 import ./editor
 import ./forecast
 import ./fork { Fork, Side }
@@ -18,26 +18,18 @@ const pasts_per_future = 20
 const guesses_per_day = 1500
 
 // The kind of ending is drawn before the search, or the easiest to find would fill every edition.
-table Fate | weight: F64 {
-  sprouted | 42.0
-  eaten    | 15.0
-  wrecked  | 17.0
-  lost     | 8.0
-  adrift   | 18.0
-}
-
-table fate_of(ending: Ending) -> Fate {
-  :sprouted(_) => :sprouted
-  :eaten(_)    => :eaten
-  :wrecked(_)  => :wrecked
-  :lost(_)     => :lost
-  :adrift      => :adrift
+table weight(fate: Fate) -> F64 {
+  :sprouted => 42.0
+  :eaten    => 15.0
+  :wrecked  => 17.0
+  :lost     => 8.0
+  :adrift   => 18.0
 }
 
 pub fn set_puzzle(edit rng: Rng) -> Puzzle {
   claim editor.flaw(result) is none
 
-  drawn = rng.weighted(Fate.all.map(fate => fate.weight)) else panic("the weights are positive")
+  drawn = rng.weighted(Fate.all.map(fate => weight(fate))) else panic("the weights are positive")
   loop {
     var sea = archipelago.invent(edit rng)
     currents.stir(edit sea, edit rng)
