@@ -24,7 +24,7 @@ pub fn draw(issue: Edition, edit rng: Rng) -> Html {
     <clipPath id='frame'><rect width='{width}' height='{svg.number(height)}'/></clipPath>
     <g clip-path='url(#frame)'>
     <rect width='{width}' height='{svg.number(height)}' fill='{svg.sea}'/>
-    {mesh()}{land.shallows}{plumes}{land.ground}</g>
+    {mesh()}{land.shallows}{plumes}{clearings(chart)}{land.ground}</g>
     {lettering.draw(issue)}<g id='marks'>
     {marks(chart)}</g>
     {track.draw(issue.puzzle)}{border()}
@@ -46,6 +46,19 @@ fn mesh() -> Html {
   }
 
   svg.stroke(sides, "#c3d0c6", 0.7)
+}
+
+// Wipes the halftone from around each mark on the water, so that it can be read in a dark plume.
+fn clearings(chart: Chart) -> List<Html> {
+  hex.all_cells().filter_map(cell => clearing(chart, cell))
+}
+
+fn clearing(chart: Chart, cell: Cell) -> Html? {
+  match chart.at(cell) {
+    :current(heading) => svg.symbol(:clearing, locate(cell), heading.degrees)
+    :eye => svg.disc(locate(cell), 11.0, svg.sea)
+    :reef | :cliff | :sand | :crabs => none
+  }
 }
 
 // These are drawn over the plumes and the labels, which would otherwise hide some from the reader.

@@ -15,6 +15,7 @@ pub const land = "#e0d2a6"
 // Each is drawn around the origin, in symbols.svg.
 pub type Symbol =
   | current
+  | clearing
   | eye
   | reef
   | sand

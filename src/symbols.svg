@@ -1,5 +1,6 @@
-<g id="current"><path d="M-8.5 0H4M2.2-3.2 9 0 2.2 3.2Z" fill="none" stroke="#e3e8d9" stroke-width="6"/><path d="M-8.5-.8H2.6L1.6-3.7 9.8 0 1.6 3.7 2.6.8H-8.5Z" fill="#17455f"/></g>
-<g id="eye"><circle r="11" fill="#e3e8d9"/><path d="M0 0a1.5 1.5 0 0 1 3 0 3.2 3.2 0 0 1-6.4 0 5 5 0 0 1 10 0 6.8 6.8 0 0 1-13.6 0 8.6 8.6 0 0 1 15.4-5.3" fill="none" stroke="#17455f" stroke-width="1.5"/></g>
+<g id="clearing"><path d="M-8.5 0H4M2.2-3.2 9 0 2.2 3.2Z" fill="none" stroke="#e3e8d9" stroke-width="6"/></g>
+<g id="current"><path d="M-8.5-.8H2.6L1.6-3.7 9.8 0 1.6 3.7 2.6.8H-8.5Z" fill="#17455f"/></g>
+<g id="eye"><path d="M0 0a1.5 1.5 0 0 1 3 0 3.2 3.2 0 0 1-6.4 0 5 5 0 0 1 10 0 6.8 6.8 0 0 1-13.6 0 8.6 8.6 0 0 1 15.4-5.3" fill="none" stroke="#17455f" stroke-width="1.5"/></g>
 <g id="reef"><path d="M-7-7 0 0M0-7-7 0M3-3l6 6M9-3 3 3M-4 3l5 5M1 3l-5 5" fill="none" stroke="#1d1a17" stroke-width="1.8"/></g>
 <g id="sand" stroke="#1d1a17"><path d="M-2 9Q-3 2 1-4" fill="none" stroke-width="2"/><path d="M1-4Q-6-9-10-2-5-5 1-4-2-12-8-10-2-9 1-4 2-12 9-10 4-9 1-4 9-8 11 0 7-4 1-4 7-2 6 4 4-1 1-4-6-3-6 3-3-2 1-4Z" fill="#2c6b35" stroke="#1c4a23" stroke-width=".9"/></g>
 <g id="crabs" fill="#1d1a17" stroke="#1d1a17" stroke-width="1.2"><ellipse cy="2" rx="4.8" ry="3.2"/><path d="M-4 2l-4-.5-2 2M-4 3.5l-3.5 1.5-1 2.5M-3 5l-2 3.5M4 2l4-.5 2 2M4 3.5l3.5 1.5 1 2.5M3 5l2 3.5M-4 0l-2.5-3M4 0l2.5-3M-1.5-1v-2M1.5-1v-2" fill="none"/><path d="M-6.5-3Q-10-5.5-7-9L-6.2-5.5-4-7.5Q-3.5-4-6.5-3ZM6.5-3Q10-5.5 7-9L6.2-5.5 4-7.5Q3.5-4 6.5-3Z" stroke-width=".6"/></g>

@@ -17,10 +17,14 @@ pub fn draw(drawn: Puzzle) -> Html {
   parts.push(svg.symbol(:nut, locate(track.position())))
 
   // The nut covers its cell's mark, which is the first that the reader needs.
-  parts.push(match drawn.setup.chart.at(track.position()) {
-    :current(heading) => svg.symbol(:current, locate(track.position()), heading.degrees)
-    else => svg.symbol(:eye, locate(track.position()))
-  })
+  nut = locate(track.position())
+  parts += match drawn.setup.chart.at(track.position()) {
+    :current(heading) => [
+      svg.symbol(:clearing, nut, heading.degrees),
+      svg.symbol(:current, nut, heading.degrees),
+    ]
+    else => [svg.disc(nut, 10.0, svg.sea), svg.symbol(:eye, nut)]
+  }
 
   "<g id='track'>\n{parts}</g>\n"
 }

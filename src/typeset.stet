@@ -110,7 +110,7 @@ pub fn Column.paragraph(edit self, text: Str, style: Style, indent: F64 = 0.0, m
 
     // A line that would gape if it were justified is left ragged.
     slack = @width - at.x - style.width(line)
-    is_ragged = i == lines.size - 1 or slack > 0.07 * style.size * F64(line.size)
+    is_ragged = i == lines.size - 1 or slack > 0.11 * style.size * F64(line.size)
     @content.add(
       if is_ragged { style.left(line, at) } else { style.element(line, at, @width - at.x) }
     )
