@@ -100,15 +100,19 @@ fn rounded(points: [Point], hop: Int, part: F64) -> Point {
     + (after - to * 2.0 + from) * (part * part * part / 6.0)
 }
 
-// A nut that would wander ashore hugs the coast instead. It's counted once in each dot.
+// A nut wanders from its course only as far as the first land, so it hugs the coast and can't turn
+// up on the far side. It's counted once in each dot.
 fn Screen.pass_through(edit self, nut: Int, on_course: Point, wander: Point) {
-  for share in [1.0, 0.75, 0.5, 0.25, 0.0] {
-    edit dot = @dots[dot_under(on_course + wander * share) else return]
-    if not dot.is_wet { continue }
-    if dot.last_nut != nut { dot.nuts += 1 }
-    dot.last_nut = nut
-    return
+  var reached: Int? = none
+  for share in [0.0, 0.2, 0.4, 0.6, 0.8, 1.0] {
+    index = dot_under(on_course + wander * share) else return
+    if not @dots[index].is_wet { break }
+    reached = index
   }
+
+  edit dot = @dots[reached else return]
+  if dot.last_nut != nut { dot.nuts += 1 }
+  dot.last_nut = nut
 }
 
 // Each size of dot is one path of round-ended strokes with no length, which keeps the file small.

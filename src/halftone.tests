@@ -12,12 +12,13 @@ expect [0, 1, 20, 200, 5000].map(nuts => dot_width(nuts)) == [0, 4, 17, 41, 56]
 
 test "nuts that are blown against a long, thin island ink nothing on it or beyond it" {
   var rng = random.new(each(0..3)), sea = Grid.filled(Mark.current(:east))
-  for column in 0..hex.columns { sea.at(Cell { column, row: 10 }) = :cliff }
+  shore = each(Mark.cliff, Mark.sand)
+  for column in 0..hex.columns { sea.at(Cell { column, row: 10 }) = shore }
   winds = [Wind { toward: :north_east, force: :gale }; 5]
-  trials = forecast.simulate(sea, Cell { column: 3, row: 13 }, winds, 300, edit rng)
+  trials = forecast.simulate(sea, Cell { column: 3, row: 13 }, winds, 2000, edit rng)
   coast = Coast(sea, edit rng)
   screen = Screen.expose(trials, coast, edit rng)
-  expect screen.dots.count(dot => dot.nuts > 0) > 300
+  expect screen.dots.count(dot => dot.nuts > 0) > 100
   for index, dot in screen.dots {
     if dot.nuts == 0 { continue }
     at = scale.unproject(dot_center(index))

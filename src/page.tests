@@ -44,6 +44,11 @@ fn check_answer(page: Str, sheet: Sheet, pencil: Pencil) {
   verdict = between(answer, " On ", "Check your pencil")
   end = sheet.reference(page, pencil.point())
   expect verdict.contains("({end})") or verdict.contains("from {end},")
+  beach_words = ["Sands", "Strand", "Beach", "Cove", "Bay", "Shingle"]
+  if pencil.fate is "sand" | "crabs" {
+    expect beach_words.any(word => verdict.contains("{word} ("))
+  }
+
   date = verdict.words().list()
   expect "{date[1][..3]} {date[2]}" == winds[min(pencil.nights.size, winds.size - 1)].date
   nights = List.filled_by(pencil.nights.size, day => {

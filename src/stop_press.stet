@@ -13,12 +13,17 @@ const padding = 11.0
 // The day on which the voyage ended, counted from today.
 fn last_day(issue: Edition) -> Int { min(issue.puzzle.answer.nights.size, issue.days_left() - 1) }
 
+// A beach is also part of an island, but it's the beach that the reader wants to hear of.
+fn landmarks(ending: drift.Ending) -> List<Kind> {
+  if ending is :sprouted(_) | :eaten(_) { [:sands, :crab_beach] } else { Kind.all }
+}
+
 fn verdict(issue: Edition) -> Text {
   answer = issue.puzzle.answer
   date = issue.coming_date(last_day(issue))
   when = "{weekday(date)}, {long_date(date)}"
   cell = answer.resting_place()
-  there = "{issue.gazetteer.nearest(cell, Kind.all).name} ({cell.reference()})"
+  there = "{issue.gazetteer.nearest(cell, landmarks(answer.ending)).name} ({cell.reference()})"
   match answer.ending {
     :sprouted(_) => "On {when} it came ashore at {there}, and has sprouted."
     :eaten(_) => "On {when} it came ashore at {there}, and was eaten."
