@@ -27,11 +27,24 @@ pub fn candidates(islands: [List<Cell>], nut: Cell) -> List<Fork> {
   forks
 }
 
-// Which side of the island the nut is on when it first draws level, or none if it never does.
+// Which side of the island the nut is on when it draws level. It's none if the nut never does, or
+// if it's blown back and then tries the other side, since a reader couldn't say which it took.
 pub fn Fork.side_taken(self, voyage: Voyage) -> Side? {
-  level = try voyage.path.first_where(cell => (plane.center(cell) - @middle).dot(@ahead) >= 0.0)
-  offset = @ahead.cross(plane.center(level) - @middle)
-  if offset.abs() > branch_width { none } else if offset > 0.0 { :right } else { :left }
+  var taken: Side? = none, was_level = false
+  for cell in voyage.path {
+    from_middle = plane.center(cell) - @middle
+    is_level = from_middle.dot(@ahead) >= 0.0
+    if is_level and not was_level {
+      offset = @ahead.cross(from_middle)
+      side: Side = if offset > 0.0 { :right } else { :left }
+      if offset.abs() > branch_width or (taken is some(earlier) and earlier != side) { return none }
+      taken = side
+    }
+
+    was_level = is_level
+  }
+
+  taken
 }
 
 pub fn Fork.takers(self, trials: [Trial], side: Side) -> Int {

@@ -25,6 +25,8 @@ test "a fork needs a good share of the nuts on each side" {
   expect fork.side_taken(north.voyage) == :left and fork.compass(:left) == "north"
   expect fork.side_taken(south.voyage) == :right and fork.compass(:right) == "south"
   expect fork.side_taken(blown([:west]).voyage) is none
+  both = blown([:north_east, :east, :east, :west, :south_west, :south_east, :east])
+  expect fork.side_taken(both.voyage) is none
   expect fork.splits([north, north, north, south])
   expect not fork.splits([north, north, north, north, south])
 }
