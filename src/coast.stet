@@ -46,8 +46,18 @@ type Sample = (Int, Int)
 // The shore passes between these two neighboring samples.
 type Crossing { land: Sample, sea: Sample }
 
+fn square(x: Int, y: Int) -> [Sample; 4] { [(x, y), (x + 1, y), (x + 1, y + 1), (x, y + 1)] }
+
 fn position(sample: Sample) -> Point {
   plane.point(F64(sample.0), F64(sample.1)) * (1.0 / F64(samples_per_cell))
+}
+
+// Whether the point is outside the traced outlines, which cut off any creek that's narrower than
+// the samples are apart.
+pub fn Coast.is_offshore(self, at: Point) -> Bool {
+  in_samples = at * F64(samples_per_cell)
+  square(plane.floor(in_samples.x), plane.floor(in_samples.y))
+    .all(corner => not @is_land(position(corner)))
 }
 
 // Traces each shore by marching squares, clockwise around the land.
@@ -73,7 +83,7 @@ fn Coast.link_crossings(self) -> Map<Crossing, Crossing> {
   for y in 0..hex.rows * samples_per_cell {
     for x in 0..hex.columns * samples_per_cell {
       if @land_share(position((x, y))) == 0.0 { continue }  // No shore comes this far out.
-      corners = [(x, y), (x + 1, y), (x + 1, y + 1), (x, y + 1)]
+      corners = square(x, y)
       is_land = corners.map(corner => @is_land(position(corner)))
       for entry in 0..4 {
         if not is_land[entry] or is_land[(entry + 1) % 4] { continue }

@@ -52,7 +52,7 @@ fn dot_under(at: Point) -> Int? {
 pub fn Screen.expose(trials: [Trial], coast: Coast, edit rng: Rng) -> Screen {
   var screen = Screen {
     dots: List.filled_by(rows * columns, index => {
-      Dot { is_wet: not coast.is_land(scale.unproject(dot_center(index))) }
+      Dot { is_wet: coast.is_offshore(scale.unproject(dot_center(index))) }
     }),
   }
 

@@ -64,12 +64,7 @@ fn check_plumes(page: Str, sheet: Sheet, pencil: Pencil) {
   for path in each_between(between(page, "<g id='halftone'>", "</g>"), "<path ", "/>") {
     dots = each_between(between(path, "d='", "'"), "M", "h0").map(dot => spots(dot)[0])
 
-    // The shore is drawn in straight pieces, so a dot that's barely at sea can fall barely inside
-    // it.
-    for dot in dots.filter(dot => sheet.is_land(dot)) {
-      expect sheet.shores.any(shore => shore.any(spot => spot.distance(dot) < 2.5))
-    }
-
+    for dot in dots { expect not sheet.is_land(dot) }
     if (between(path, "stroke-width='", "'").to_float() else panic("no width")) >= 1.5 {
       heavy.extend(dots)
     }
@@ -96,7 +91,13 @@ fn solve(page: Str) -> Text {
   pencil.fate
 }
 
+// setter.tests shows that these editions have every kind of ending between them.
 test "a reader with only the page gets the answer in the stop press" {
   set_time_limit(120s)
-  _ = solve(print(u64(each(1..=24))))
+  _ = solve(print(u64(each(0..24))))
+}
+
+test "no dot falls in a creek that's too narrow for the coastline to show" {
+  set_time_limit(120s)
+  _ = solve(print(108))
 }
