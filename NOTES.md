@@ -16,3 +16,12 @@
    weather column to tell where it ends.
 6. A dot that more coconuts drifted through is never the smaller one.
 7. The same edition number always gives me the same page.
+
+## Other rules that a reader would notice
+- The nut has 7 to 9 days left, and its voyage lasts into the fifth at least. Its track covers 7 to
+  11 days, and neither the track nor the answer crosses it.
+- About two editions in five end with a sprout. Only those have the seedling, and all the others
+  share one picture.
+- The reporting quotes the track and the forecast, and never the answer.
+- The date is invented, from 1904 to 1937, so it doesn't depend on when the page is printed.
+- An edition's number is from 0 to 2^64 - 1. One that's chosen at random is from 1 to 1,000,000.

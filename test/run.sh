@@ -2,12 +2,19 @@
 # Runs the built program, $PROGRAM, in an empty folder.
 set -eu
 
-for edition in 0 7 18446744073709551615; do
+for edition in 0 18446744073709551615; do
   "$PROGRAM" --edition $edition --out saved.svg
   "$PROGRAM" --edition $edition > printed.svg
   cmp saved.svg printed.svg
+  grep -q ">No. $edition<" saved.svg
   tail -n 1 saved.svg | grep -q '</svg>'
 done
+
+# The number on a random edition prints it again.
+"$PROGRAM" > random.svg
+edition=$(sed -n 's/.*>No\. \([0-9]*\)<.*/\1/p' random.svg)
+"$PROGRAM" --edition "$edition" > again.svg
+cmp random.svg again.svg
 
 code=0
 "$PROGRAM" --edition 18446744073709551616 2> err || code=$?
