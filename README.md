@@ -31,8 +31,8 @@ and src/page.stet makes up the page.
 
 **Checked on every run,** where the search goes on until a puzzle passes:
 - At least one simulated nut in twenty sprouts in time.
-- A cliff has just turned the nut back, and it's two to four hexagons short of an island that at
-  least a quarter of the simulated nuts pass on each side.
+- A cliff has turned the nut back in the last three days. It's now two to four hexagons short of an
+  island that at least a quarter of the simulated nuts pass on each side.
 - The answer passes that island, stays inside the plumes, and ends somewhere else without the wind.
 
 **Only tested:**
