@@ -2,6 +2,7 @@
 // forecast and the answer all come from `sail_with_luck`.
 import ./chart { Chart }
 import ./hex { Cell, Heading }
+import ./rules { line_of }
 
 const arrows_per_day = 2
 
@@ -74,6 +75,7 @@ pub spec fn is_seaworthy(chart: Chart, voyage: Voyage) -> Bool {
 }
 
 fn Voyage.hop(edit self, chart: Chart, heading: Heading) {
+  claim line_of(self) == rules.hop(chart, line_of(old self), heading)
   claim if is_seaworthy(chart, old self) { is_seaworthy(chart, self) }
   claim @path[0] == old @path[0] and @nights == old @nights
 
@@ -93,6 +95,7 @@ fn Voyage.hop(edit self, chart: Chart, heading: Heading) {
 }
 
 fn Voyage.pass_day(edit self, chart: Chart, wind: Wind, luck: Luck) {
+  claim line_of(self) == rules.by_day(chart, line_of(old self), wind, luck)
   claim if is_seaworthy(chart, old self) { is_seaworthy(chart, self) }
   claim @path[0] == old @path[0] and @nights == old @nights
 
@@ -108,6 +111,7 @@ fn Voyage.pass_day(edit self, chart: Chart, wind: Wind, luck: Luck) {
 // Drifts a nut for a day in each of these winds, or until its voyage ends.
 pub fn sail_with_luck(chart: Chart, start: Cell, winds: [Wind], luck: [Luck]) -> Voyage {
   require chart.at(start).is_water(), luck.size == winds.size
+  claim rules.are_followed(result, chart, start, winds, luck)
   claim result.path[0] == start and is_seaworthy(chart, result)
 
   // A voyage ends within its days, and a nut that's still adrift has used them all.
@@ -116,8 +120,14 @@ pub fn sail_with_luck(chart: Chart, start: Cell, winds: [Wind], luck: [Luck]) ->
 
   var voyage = Voyage { path: [start] }
   for day, wind in winds {
+    invariant line_of(voyage) == rules.after(day, chart, start, winds, luck)
+
     voyage.pass_day(chart, wind, luck[day])
-    if voyage.ending is not :adrift { break }
+    if voyage.ending is not :adrift {
+      proof rules.an_ending_is_final(day + 1, winds.size, chart, start, winds, luck)
+      break
+    }
+
     voyage.nights.push(voyage.position())
   }
 
@@ -126,5 +136,7 @@ pub fn sail_with_luck(chart: Chart, start: Cell, winds: [Wind], luck: [Luck]) ->
 
 // The voyage that a reader works out with a pencil.
 pub fn sail(chart: Chart, start: Cell, winds: [Wind]) -> Voyage {
+  claim rules.are_followed_by_pencil(result, chart, start, winds)
+
   sail_with_luck(chart, start, winds, List.filled(winds.size, Luck {}))
 }

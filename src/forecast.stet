@@ -4,6 +4,7 @@ import ./chart { Chart }
 import ./dice { pick }
 import ./drift { Force, Luck, Voyage, Wind }
 import ./hex { Cell, Grid, Heading }
+import ./rules
 
 const forces: [Force; 9] = [:calm, :calm, :breeze, :breeze, :breeze, :breeze, :breeze, :gale, :gale]
 const chance_of_wave = 0.4
@@ -40,6 +41,10 @@ pub fn simulate(
   require chart.at(start).is_water()
   claim result.size == count
   claim every trial in result { is_trial_of(chart, start, winds, trial) }
+  claim every trial in result {
+    rules.are_followed(trial.voyage, chart, start, winds, trial.luck)
+  }
+
   claim every trial in result { drift.is_seaworthy(chart, trial.voyage) }
 
   var trials = List<Trial>()

@@ -51,6 +51,12 @@ pub fn Cell.distance(self, other: Cell) -> Int {
 pub fn Cell.neighbor(self, heading: Heading) -> Cell? {
   claim if result is some(next) { @distance(next) == 1 }
 
+  // The hop goes just where its heading says, if the chart has a cell there.
+  claim every cell: Cell {
+    (result == cell)
+      == (cell.across() == @across() + heading.across and cell.row == @row + heading.down)
+  }
+
   Cell.at((@across() + heading.across).floor_div(2), @row + heading.down)
 }
 

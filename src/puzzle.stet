@@ -6,6 +6,7 @@ import ./forecast { Trial }
 import ./fork { Fork }
 import ./hex { Cell }
 import ./plane
+import ./rules
 
 // All that a voyage depends on, and the fork that it's thought to be near.
 pub data Setup {
@@ -30,6 +31,19 @@ pub type Puzzle {
   claim @answer == drift.sail(@setup.chart, @track.position(), @setup.coming_winds)
   claim every trial in @trials {
     forecast.is_trial_of(@setup.chart, @track.position(), @setup.coming_winds, trial)
+  }
+
+  // Each of them goes by two arrows and then the wind.
+  claim rules.are_followed_by_pencil(@track, @setup.chart, @setup.launch, @setup.past_winds)
+  claim rules.are_followed_by_pencil(@answer, @setup.chart, @track.position(), @setup.coming_winds)
+  claim every trial in @trials {
+    rules.are_followed(
+      trial.voyage,
+      @setup.chart,
+      @track.position(),
+      @setup.coming_winds,
+      trial.luck,
+    )
   }
 
   // Nothing drifts over land.
