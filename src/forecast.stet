@@ -68,10 +68,23 @@ pub fn count_sprouted(trials: [Trial]) -> Int {
 
 // How many of the nuts floated in each cell.
 pub fn visitors(trials: [Trial]) -> Grid<Int> {
+  claim every cell: Cell {
+    result.at(cell) == trials.count(trial => trial.voyage.path.has(cell))
+  }
+
   var counts = Grid.filled(0)
-  for trial in trials {
+  for done, trial in trials {
+    invariant every cell: Cell {
+      counts.at(cell) == trials[..done].count(other => other.voyage.path.has(cell))
+    }
+
     path = trial.voyage.path
+    spec before = counts
     for i, cell in path {
+      invariant every other: Cell {
+        counts.at(other) == before.at(other) + if path[..i].has(other) { 1 } else { 0 }
+      }
+
       if not path[..i].has(cell) { counts.at(cell) += 1 }
     }
   }

@@ -32,9 +32,13 @@ pub proof fn more_nuts_never_shrink_a_dot(fewer: Size, more: Size) {
   claim dot_width(fewer) <= dot_width(more)
 }
 
-type Dot { is_wet: Bool, nuts: Size = 0, last_nut: Int = -1 }
+// `last_nut` is the number of the latest nut that it counted. They're numbered from 1.
+type Dot { is_wet: Bool, nuts: Size = 0, last_nut: Size = 0 }
 
-pub type Screen { dots: List<Dot> }
+pub type Screen { dots: List<Dot>, nuts: Size = 0 }
+  // Only a dot on the water counts any nuts, and none counts more than there have been.
+  claim every dot in @dots { dot.is_wet or dot.nuts == 0 }
+  claim every dot in @dots { dot.nuts <= dot.last_nut <= @nuts }
 
 // In the page's units.
 fn dot_center(index: Int) -> Point {
@@ -50,13 +54,18 @@ fn dot_under(at: Point) -> Int? {
 }
 
 pub fn Screen.expose(trials: [Trial], coast: Coast, edit rng: Rng) -> Screen {
+  claim result.nuts == trials.size
+
   var screen = Screen {
     dots: List.filled_by(rows * columns, index => {
       Dot { is_wet: coast.is_offshore(scale.unproject(dot_center(index))) }
     }),
   }
 
-  for nut, trial in trials { screen.add_wake(nut, course(trial.voyage), edit rng) }
+  for trial in trials {
+    screen.count_nut(screen.wake(course(trial.voyage), edit rng))
+  }
+
   screen
 }
 
@@ -72,21 +81,26 @@ pub fn course(voyage: Voyage) -> List<Point> {
   voyage.path.map(cell => plane.center(cell)) + [end]
 }
 
-// Nuts don't pass through a cell's exact center. Each wanders a little way from its course, which
-// turns the hexagons into smoke.
-fn Screen.add_wake(edit self, nut: Int, points: [Point], edit rng: Rng) {
-  var here = gust(edit rng) * 0.15
+// The dots that one nut drifts through, with repeats. Nuts don't pass through a cell's exact
+// center. Each wanders a little way from its course, which turns the hexagons into smoke.
+fn Screen.wake(self, points: [Point], edit rng: Rng) -> List<Int> {
+  claim every index in result { @is_wet(index) }
+
+  var wake = List<Int>(), here = gust(edit rng) * 0.15
   for hop in 1..points.size {
     var after = here * 0.85 + gust(edit rng) * 0.17
     if after.length() > greatest_wander { after = after * (greatest_wander / after.length()) }
     for sample in 0..samples_per_hop {
       part = F64(sample) / F64(samples_per_hop)
       on_course = points[hop - 1].mix(points[hop], part)
-      @pass_through(nut, on_course, rounded(points, hop, part) - on_course + here.mix(after, part))
+      wander = rounded(points, hop, part) - on_course + here.mix(after, part)
+      if @dot_reached(on_course, wander) is some(index) { wake.push(index) }
     }
 
     here = after
   }
+
+  wake
 }
 
 fn gust(edit rng: Rng) -> Point { point(rng.normal(), rng.normal()) }
@@ -101,18 +115,47 @@ fn rounded(points: [Point], hop: Int, part: F64) -> Point {
 }
 
 // A nut wanders from its course only as far as the first land, so it hugs the coast and can't turn
-// up on the far side. It's counted once in each dot.
-fn Screen.pass_through(edit self, nut: Int, on_course: Point, wander: Point) {
+// up on the far side.
+fn Screen.dot_reached(self, on_course: Point, wander: Point) -> Int? {
+  claim if result is some(index) { @is_wet(index) }
+
   var reached: Int? = none
   for share in [0.0, 0.2, 0.4, 0.6, 0.8, 1.0] {
-    index = dot_under(on_course + wander * share) else return
+    index = dot_under(on_course + wander * share) else return none
     if not @dots[index].is_wet { break }
     reached = index
   }
 
-  edit dot = @dots[reached else return]
-  if dot.last_nut != nut { dot.nuts += 1 }
-  dot.last_nut = nut
+  reached
+}
+
+spec fn Screen.is_wet(self, index: Int) -> Bool { 0 <= index < @dots.size and @dots[index].is_wet }
+
+fn Screen.count_nut(edit self, wake: [Int]) {
+  proved require every index in wake { @is_wet(index) }
+  claim @nuts == old @nuts + 1 and @dots.size == old @dots.size
+
+  // Each dot of the wake gains just one nut, however often it's passed, and no other gains any.
+  claim every i, dot in @dots {
+    dot.nuts == (old @dots)[i].nuts + if wake.has(i) { 1 } else { 0 }
+  }
+
+  @nuts += 1
+  for done, index in wake {
+    invariant @dots.size == old @dots.size
+    invariant every i, dot in @dots {
+      dot
+        == if wake[..done].has(i) {
+          Dot { is_wet: true, nuts: (old @dots)[i].nuts + 1, last_nut: @nuts }
+        } else {
+          (old @dots)[i]
+        }
+    }
+
+    edit dot = @dots[index]
+    if dot.last_nut != @nuts { dot.nuts += 1 }
+    dot.last_nut = @nuts
+  }
 }
 
 // Each size of dot is one path of round-ended strokes with no length, which keeps the file small.

@@ -1,6 +1,7 @@
 import ./chart { Mark }
 import ./drift { Wind }
 import ./hex { Cell, Grid }
+import ./reader
 
 test "a dot's own center falls in it" {
   for index in 0..rows * columns {
@@ -37,4 +38,20 @@ test "a nut that circles an eddy is counted once in each dot" {
   trial = Trial { luck: [], voyage: drift.sail(sea, Cell { column: 10, row: 9 }, calms) }
   screen = Screen.expose([trial], Coast(sea, edit rng), edit rng)
   expect screen.dots.map(dot => dot.nuts).max() == 1
+}
+
+test "each dot is printed once, in its own place, at the width for its count" {
+  // Dot n has counted n nuts.
+  var screen = Screen { dots: List.filled(5001, Dot { is_wet: true }) }
+  for first in 1..=5000 {
+    screen.count_nut(List.filled_by(5001 - first, i => first + i))
+  }
+
+  printed = reader.dots(screen.draw().text()).sorted_by(dot => (dot.at.y, dot.at.x))
+  expect printed.size == 5000
+  for i, dot in printed {
+    expect point(dot.at.x, dot.at.y) == dot_center(i + 1)
+    expect dot.width == F64(dot_width(i + 1)) / 10.0
+    if i > 0 { expect dot.width >= printed[i - 1].width }
+  }
 }

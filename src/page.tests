@@ -60,16 +60,9 @@ fn check_answer(page: Str, sheet: Sheet, pencil: Pencil) {
 
 // No dot is on land, and the pencil never leaves the plumes.
 fn check_plumes(page: Str, sheet: Sheet, pencil: Pencil) {
-  var heavy = List<Spot>()
-  for path in each_between(between(page, "<g id='halftone'>", "</g>"), "<path ", "/>") {
-    dots = each_between(between(path, "d='", "'"), "M", "h0").map(dot => spots(dot)[0])
-
-    for dot in dots { expect not sheet.is_land(dot) }
-    if (between(path, "stroke-width='", "'").to_float() else panic("no width")) >= 1.5 {
-      heavy.extend(dots)
-    }
-  }
-
+  dots = reader.dots(page)
+  for dot in dots { expect not sheet.is_land(dot.at) }
+  heavy = dots.filter(dot => dot.width >= 1.5).map(dot => dot.at)
   for spot in pencil.line[..pencil.line.size - 1] {
     expect heavy.any(dot => dot.distance(spot) < sheet.spacing / 2.0)
   }

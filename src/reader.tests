@@ -35,6 +35,15 @@ pub fn glyphs(svg: Str) -> List<Glyph> {
   })
 }
 
+pub data Dot { at: Spot, width: F64 }
+
+pub fn dots(svg: Str) -> List<Dot> {
+  each_between(between(svg, "<g id='halftone'>", "</g>"), "<path ", "/>").flat_map(path => {
+    width = number(between(path, "stroke-width='", "'"))
+    each_between(between(path, "d='", "'"), "M", "h0").map(dot => Dot { at: spots(dot)[0], width })
+  })
+}
+
 // The words of all the text, in order.
 pub fn prose(svg: Str) -> Text {
   each_between(svg, "<text ", "</text>").map(element => between(element, ">", "<")).join(" ")
