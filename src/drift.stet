@@ -61,10 +61,16 @@ pub fn Voyage.resting_place(self) -> Cell {
   }
 }
 
-// The nut has only been on water, has never skipped a cell, and ended on what its ending says.
+// The nut has only been on water, has never skipped a cell, was turned back only by cliffs that it
+// was next to, and ended on what its ending says.
 pub spec fn is_seaworthy(chart: Chart, voyage: Voyage) -> Bool {
   (every cell in voyage.path { chart.at(cell) is :current(_) | :eye })
     and (every i in 1..voyage.path.size { voyage.path[i - 1].distance(voyage.path[i]) == 1 })
+    and (every rebuff in voyage.rebuffs {
+      chart.at(rebuff.cliff) is :cliff
+        and rebuff.from.distance(rebuff.cliff) == 1
+        and voyage.path.has(rebuff.from)
+    })
     and match voyage.ending {
       :sprouted(cell) => chart.at(cell) is :sand and voyage.position().distance(cell) == 1
       :eaten(cell) => chart.at(cell) is :crabs and voyage.position().distance(cell) == 1

@@ -22,7 +22,49 @@ pub type Flaw =
   | track_too_short
   | track_is_tangled
 
+// The terms below say what a reader is promised. They spell out their own figures, so that the
+// constants above can't be eased unnoticed.
+
+// A quarter of the simulated nuts pass on each side, and the real one passes too.
+pub spec fn has_a_real_fork(draft: Puzzle) -> Bool {
+  (fork, trials) = (draft.setup.fork, draft.trials)
+  4 * trials.count(trial => fork.side_taken(trial.voyage) == :left) >= trials.size
+    and 4 * trials.count(trial => fork.side_taken(trial.voyage) == :right) >= trials.size
+    and fork.side_taken(draft.answer) is not none
+}
+
+// Wherever the real nut floats, so do three simulated nuts in a hundred.
+pub spec fn keeps_to_the_plumes(draft: Puzzle) -> Bool {
+  every cell in draft.answer.path {
+    100 * draft.trials.count(trial => trial.voyage.path.has(cell)) >= 3 * draft.trials.size
+  }
+}
+
+// A reader who skips the weather ends up more than four hexagons out.
+pub spec fn needs_the_weather(setup: Setup, answer: Voyage) -> Bool {
+  calms = setup.coming_winds.map(wind => Wind { ..wind, force: Force.calm })
+  drift.sail(setup.chart, answer.path[0], calms).resting_place().distance(answer.resting_place())
+    > 4
+}
+
+// The track is a week long, and a cliff has turned the nut back in its last three days.
+pub spec fn is_news(track: Voyage) -> Bool {
+  track.nights.size >= 7 and any rebuff in track.rebuffs { rebuff.day >= track.nights.size - 3 }
+}
+
+// The answer never goes where the track has been.
+pub spec fn is_untangled(draft: Puzzle) -> Bool {
+  every cell in draft.answer.path[1..] { not draft.track.path.has(cell) }
+}
+
 pub fn flaw(draft: Puzzle) -> Flaw? {
+  claim if result is none { has_a_real_fork(draft) and keeps_to_the_plumes(draft) }
+  claim if result is none {
+    needs_the_weather(draft.setup, draft.answer) and draft.answer.nights.size >= 4
+  }
+
+  claim if result is none { is_news(draft.track) and is_untangled(draft) }
+
   flaw_in_answer(draft.setup, draft.answer) else flaw_in_forecast(draft) else flaw_in_track(draft)
 }
 
@@ -55,8 +97,8 @@ pub fn flaw_in_track(draft: Puzzle) -> Flaw? {
   if track.path[0].distance(track.position()) < least_track_span { return :track_too_short }
 
   // Where the track is drawn twice, or under the reader's pencil, it's hard to follow.
-  route = track.path + draft.answer.path[1..].filter(cell => track.path.has(cell))
-  if has_repeats(route) or has_repeats(track.nights) { return :track_is_tangled }
+  if has_repeats(track.path) or has_repeats(track.nights) { return :track_is_tangled }
+  if draft.answer.path[1..].any(cell => track.path.has(cell)) { return :track_is_tangled }
   none
 }
 

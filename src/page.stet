@@ -25,7 +25,8 @@ const column_width = (measure - 4.0 * gutter) / 5.0
 const deck_style = Style { size: 28.0, face: :bold_italic }
 const caption_style = Style { size: 15.5, face: :italic }
 
-pub fn print(number: u64) -> Text {
+// It can't read a clock, a file or the system's random numbers, so the number decides the page.
+pub fn print(number: u64) -> Text uses nothing {
   var rng = random.new(number)
   issue = Edition(number, edit rng)
   chart = map.draw(issue, edit rng)

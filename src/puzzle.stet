@@ -57,6 +57,7 @@ pub type Puzzle {
 // Returns none if the nut isn't afloat at press time, or has no good beach in reach.
 pub fn Puzzle.of(setup: Setup, trial_count: Size, edit rng: Rng) -> Puzzle? {
   require trial_count > 0
+  claim if result is some(made) { made.trials.size == trial_count }
 
   if not setup.chart.at(setup.launch).is_water() { return none }
   track = drift.sail(setup.chart, setup.launch, setup.past_winds)
