@@ -1,7 +1,7 @@
 import ./chart { Mark }
 import ./drift { Wind }
 import ./hex { Cell, Grid }
-import ./reader
+import ./printed
 
 test "a dot's own center falls in it" {
   for index in 0..rows * columns {
@@ -47,11 +47,11 @@ test "each dot is printed once, in its own place, at the width for its count" {
     screen.count_nut(List.filled_by(5001 - first, i => first + i))
   }
 
-  printed = reader.dots(screen.draw().text()).sorted_by(dot => (dot.at.y, dot.at.x))
-  expect printed.size == 5000
-  for i, dot in printed {
+  inked = printed.dots(screen.draw().text()).sorted_by(dot => (dot.at.y, dot.at.x))
+  expect inked.size == 5000
+  for i, dot in inked {
     expect point(dot.at.x, dot.at.y) == dot_center(i + 1)
     expect dot.width == F64(dot_width(i + 1)) / 10.0
-    if i > 0 { expect dot.width >= printed[i - 1].width }
+    if i > 0 { expect dot.width >= inked[i - 1].width }
   }
 }

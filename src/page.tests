@@ -1,11 +1,13 @@
-import ./reader { Pencil, Sheet, Spot, between, each_between, glyphs, prose, spots }
+import ./printed { Spot, between, glyphs, prose, spots }
+import ./reader { Pencil, Sheet }
+import ./rulebook { Fate }
 
-table outcome(fate: Str) -> Str {
-  "sand"  => "and has sprouted."
-  "crabs" => "and was eaten."
-  "reef"  => "and was wrecked."
-  "lost"  => "and was lost."
-  else    => "its time ran out"
+table outcome(fate: Fate) -> Str {
+  :sprouted    => "and has sprouted."
+  :eaten       => "and was eaten."
+  :wrecked     => "and was wrecked."
+  :lost        => "and was lost."
+  :out_of_time => "its time ran out"
 }
 
 fn glyph_at(svg: Str, name: Str) -> Spot {
@@ -22,15 +24,15 @@ fn expect_at_sea(sheet: Sheet, line: [Spot]) {
 }
 
 // The printed winds and arrows lead from the ship to the nut, along the red line and past a cliff.
-fn check_track(page: Str, sheet: Sheet) -> Spot {
+fn check_track(page: Str, sheet: Sheet) {
   track = between(page, "<g id='track'>", "</g>")
-  past = sheet.follow(glyph_at(track, "ship"), reader.past_winds(page))
-  expect past.fate == "afloat" and past.bumps > 0
-  expect past.line == spots(between(track, "<path d='", "'"))
-  expect past.point() == glyph_at(track, "nut")
-  expect prose(page).contains("in hexagon {sheet.reference(page, past.point())},")
-  expect_at_sea(sheet, past.line)
-  past.point()
+  ship = sheet.place_at(glyph_at(track, "ship")) else panic("the ship is in no hexagon")
+  past = sheet.follow(ship, reader.past_winds(page))
+  line = sheet.centers(past.line)
+  expect past.fate == :out_of_time and not past.bumps.is_empty()
+  expect line == spots(between(track, "<path d='", "'"))
+  expect line.last() == glyph_at(track, "nut") and past.point() == sheet.start()
+  expect_at_sea(sheet, line)
 }
 
 fn check_answer(page: Str, sheet: Sheet, pencil: Pencil) {
@@ -38,21 +40,21 @@ fn check_answer(page: Str, sheet: Sheet, pencil: Pencil) {
   stop_press = between(page, "<g id='stop-press'", "</svg>")
   expect stop_press.starts_with(" transform='rotate(180 ")
   answer = prose(stop_press)
-  expect answer.contains(outcome(pencil.fate))
-  expect stop_press.contains("#seedling") == (pencil.fate == "sand")
+  expect answer.contains(outcome(pencil.fate else panic("every voyage ends")))
+  expect stop_press.contains("#seedling") == (pencil.fate == :sprouted)
 
   verdict = between(answer, " On ", "Check your pencil")
-  end = sheet.reference(page, pencil.point())
+  end = sheet.hexagons[pencil.point()].name
   expect verdict.contains("({end})") or verdict.contains("from {end},")
   beach_words = ["Sands", "Strand", "Beach", "Cove", "Bay", "Shingle"]
-  if pencil.fate is "sand" | "crabs" {
+  if pencil.fate is some(:sprouted | :eaten) {
     expect beach_words.any(word => verdict.contains("{word} ("))
   }
 
   date = verdict.words().list()
   expect "{date[1][..3]} {date[2]}" == winds[min(pencil.nights.size, winds.size - 1)].date
   nights = List.filled_by(pencil.nights.size, day => {
-    "{winds[day].date}, {sheet.reference(page, pencil.nights[day])}"
+    "{winds[day].date}, {sheet.hexagons[pencil.nights[day]].name}"
   })
 
   expect between(answer, "it lay at: ", ".") == nights.join("; ")
@@ -60,37 +62,56 @@ fn check_answer(page: Str, sheet: Sheet, pencil: Pencil) {
 
 // No dot is on land, and the pencil never leaves the plumes.
 fn check_plumes(page: Str, sheet: Sheet, pencil: Pencil) {
-  dots = reader.dots(page)
+  dots = printed.dots(page)
   for dot in dots { expect not sheet.is_land(dot.at) }
   heavy = dots.filter(dot => dot.width >= 1.5).map(dot => dot.at)
-  for spot in pencil.line[..pencil.line.size - 1] {
+  for spot in sheet.centers(pencil.line[..pencil.line.size - 1]) {
     expect heavy.any(dot => dot.distance(spot) < sheet.spacing / 2.0)
   }
 }
 
-// Solves a page as a reader would, and returns the fate.
-fn solve(page: Str) -> Text {
+// Solves a page as a reader would.
+fn solve(page: Str) {
   sheet = reader.read_map(page)
-  nut = check_track(page, sheet)
+  check_track(page, sheet)
+  nut = sheet.start()
   winds = reader.coming_winds(page)
   pencil = sheet.follow(nut, winds)
   check_answer(page, sheet, pencil)
   check_plumes(page, sheet, pencil)
-  expect_at_sea(sheet, pencil.line[..pencil.line.size - 1])
+  expect_at_sea(sheet, sheet.centers(pencil.line[..pencil.line.size - 1]))
 
   // A reader who skips the weather gets it wrong.
   becalmed = sheet.follow(nut, winds.map(wind => reader.Gust { ..wind, hops: 0 }))
-  expect becalmed.point().distance(pencil.point()) > 3.0 * sheet.spacing
-  pencil.fate
+  ends = sheet.centers([becalmed.point(), pencil.point()])
+  expect ends[0].distance(ends[1]) > 3.0 * sheet.spacing
 }
 
 // setter.tests shows that these editions have every kind of ending between them.
 test "a reader with only the page gets the answer in the stop press" {
   set_time_limit(120s)
-  _ = solve(print(u64(each(0..24))))
+  solve(print(u64(each(0..24))))
 }
 
 test "no dot falls in a creek that's too narrow for the coastline to show" {
   set_time_limit(120s)
-  _ = solve(print(108))
+  solve(print(108))
+}
+
+test "the reader goes by the printed instructions and key, and not by habit" {
+  set_time_limit(120s)
+  page = print(2)
+  winds = reader.coming_winds(page)
+  sheet = reader.read_map(page)
+  expect sheet.follow(sheet.start(), winds).fate == :sprouted
+
+  // The palm and the crab change places, in the key alone.
+  (chart, some(key)) = page.cut_text("TAKE A PENCIL") else panic("no instructions")
+  swapped = key.replace("#sand", "#palm").replace("#crabs", "#sand").replace("#palm", "#crabs")
+  misprint = reader.read_map("{chart}TAKE A PENCIL{swapped}")
+  expect misprint.follow(misprint.start(), winds).fate == :eaten
+
+  expect rulebook.read(
+    page.replace("Then hop once", "Then hop twice")
+  ) fails rulebook.NotUnderstood { .. }
 }

@@ -1,53 +1,9 @@
-// A reader with a pencil. It knows the printed instructions and the SVG, and nothing of the
-// program: it finds the marks by where they're drawn, and the weather by what the column says.
+// A reader with a pencil. It knows the SVG, and nothing of the program: it takes its rules from the
+// instructions, finds the marks by where they're drawn, and the weather by what the column says.
+import ./printed { Glyph, Spot, between, each_between, glyphs, labels, prose, spots }
+import ./rulebook { Effect, Fate, Rules }
 
-pub data Spot { x: F64, y: F64 }
-
-pub fn Spot.distance(self, other: Spot) -> F64 { (@x - other.x).hypot(@y - other.y) }
-
-pub data Glyph { name: Text, at: Spot, degrees: F64 }
 pub data Gust { date: Text, hops: Int, degrees: F64 }
-
-pub fn between(text: Str, before: Str, after: Str) -> Str {
-  (_, some(rest)) = text.cut_text(before) else panic("the page has no {before}")
-  rest.cut_text(after).0
-}
-
-pub fn each_between(text: Str, before: Str, after: Str) -> List<Str> {
-  text.split_text(before)[1..].map(piece => piece.cut_text(after).0)
-}
-
-fn number(text: Str) -> F64 { text.to_float() else panic("{text} isn't a number") }
-
-pub fn spots(path: Str) -> List<Spot> {
-  numbers =
-    path.trim_prefix("M").trim_suffix("Z").trim_suffix("h0").words().map(word => number(word))
-  List.filled_by(numbers.size / 2, i => Spot { x: numbers[2 * i], y: numbers[2 * i + 1] })
-}
-
-pub fn glyphs(svg: Str) -> List<Glyph> {
-  each_between(svg, "<use href='#", "/>").map(use => {
-    Glyph {
-      name: use.cut('\'').0,
-      at: spots(between(use, "translate(", ")"))[0],
-      degrees: if use.contains("rotate(") { number(between(use, "rotate(", ")")) } else { 0.0 },
-    }
-  })
-}
-
-pub data Dot { at: Spot, width: F64 }
-
-pub fn dots(svg: Str) -> List<Dot> {
-  each_between(between(svg, "<g id='halftone'>", "</g>"), "<path ", "/>").flat_map(path => {
-    width = number(between(path, "stroke-width='", "'"))
-    each_between(between(path, "d='", "'"), "M", "h0").map(dot => Dot { at: spots(dot)[0], width })
-  })
-}
-
-// The words of all the text, in order.
-pub fn prose(svg: Str) -> Text {
-  each_between(svg, "<text ", "</text>").map(element => between(element, ">", "<")).join(" ")
-}
 
 table bearing(word: Str) -> F64 {
   "east"       => 0.0
@@ -67,6 +23,8 @@ fn gust(date: [Str], push: [Str]) -> Gust {
 }
 
 pub fn coming_winds(page: Str) -> List<Gust> {
+  expect prose(between(page, "THE WEATHER</text>", "<g class='wind'>"))
+    == "Winds are given the way they push."
   each_between(page, "<g class='wind'>", "</g>").map(row => {
     text = prose(row).replace("Last day", "Last")
     words = text.words().list()
@@ -83,77 +41,164 @@ pub fn past_winds(page: Str) -> List<Gust> {
     .map(day => { gust(day.cut(',').0.words().list(), day.words().list()) })
 }
 
-pub data Sheet { marks: List<Glyph>, shores: List<List<Spot>>, spacing: F64 }
+// One closed coastline, with the least and the greatest y that it reaches.
+pub data Shore { points: List<Spot>, north: F64, south: F64 }
 
-pub fn read_map(page: Str) -> Sheet {
-  marks = glyphs(between(page, "<g id='marks'>", "</g>"))
-  shores = between(page, "<path id='shore' d='", "Z'").split_text("Z").map(path => spots(path))
-  Sheet { shores, spacing: marks[0].at.distance(marks[1].at), marks }
+fn read_shore(path: Str) -> Shore {
+  points = spots(path)
+  ys = points.map(at => at.y).sorted_by(y => y)
+  Shore { north: ys[0], south: ys[ys.size - 1], points }
 }
 
-// Counts the shores that a ray to the east would cross.
-pub fn Sheet.is_land(self, at: Spot) -> Bool {
-  var is_inside = false
-  for shore in @shores {
-    var a = shore[shore.size - 1]
-    for b in shore {
-      if (a.y > at.y) != (b.y > at.y) and at.x < a.x + (b.x - a.x) * (at.y - a.y) / (b.y - a.y) {
-        is_inside = not is_inside
-      }
-
-      a = b
+// Counts the times that a ray to the east would cross it.
+pub fn Shore.encloses(self, at: Spot) -> Bool {
+  if at.y < @north or at.y > @south { return false }
+  var is_inside = false, a = @points[@points.size - 1]
+  for b in @points {
+    if (a.y > at.y) != (b.y > at.y) and at.x < a.x + (b.x - a.x) * (at.y - a.y) / (b.y - a.y) {
+      is_inside = not is_inside
     }
+
+    a = b
   }
 
   is_inside
 }
 
-pub fn Sheet.mark_at(self, at: Spot) -> Glyph? {
-  @marks.first_where(mark => mark.at.distance(at) < 2.0)
+// A hexagon's place in the sheet's list.
+pub type Place = Int
+
+pub data Hexagon {
+  name: Text,
+  at: Spot,
+  effect: Effect,
+  arrow: F64? = none,
+  around: List<Place?> = [],  // at each 60 degrees, or none where the chart ends
 }
 
-// Reads the row's letter from the border, and counts along the row.
-pub fn Sheet.reference(self, page: Str, at: Spot) -> Text {
-  labels = each_between(between(page, "<g id='references'", "</g>"), "<text ", "</text>")
-  row = labels.min_by(label => (number(between(label, "y='", "'")) - at.y).abs())
-    else panic("no rows")
-  "{between(row, ">", "<")}{((at.x + 1.0) / @spacing - 0.5).floor() + 1.0}"
-}
+pub data Sheet { rules: Rules, shores: List<Shore>, spacing: F64, hexagons: List<Hexagon> = [] }
 
-// `fate` is the mark that ended the voyage, or "lost", or "afloat".
-pub data Pencil { line: List<Spot>, nights: List<Spot> = [], fate: Text = "afloat", bumps: Int = 0 }
-
-pub fn Pencil.point(self) -> Spot { @line[@line.size - 1] }
-
-fn Pencil.hop(edit self, map: Sheet, degrees: F64) {
-  if @fate != "afloat" { return }
-  next = Spot {
-    x: @point().x + map.spacing * degrees.to_radians().cos(),
-    y: @point().y + map.spacing * degrees.to_radians().sin(),
+pub fn read_map(page: Str) -> Sheet {
+  marks = glyphs(between(page, "<g id='marks'>", "</g>"))
+  shores = between(page, "<path id='shore' d='", "Z'").split_text("Z").map(path => read_shore(path))
+  var sheet = Sheet {
+    rules: rulebook.read(page),
+    shores,
+    spacing: marks[0].at.distance(marks[1].at),
   }
 
-  if map.mark_at(next) is some(mark) {
-    @line.push(mark.at)
-    if mark.name != "current" and mark.name != "eye" { @fate = mark.name }
-  } else if map.is_land(next) {
-    @bumps += 1
-  } else {
-    @fate = "lost"
+  for (name, near) in references(page) {
+    here =
+      marks.filter(mark => (mark.at.x - near.x).abs() < 1.0 and (mark.at.y - near.y).abs() < 2.0)
+    expect here.size <= 1
+    sheet.hexagons.push(sheet.read_hexagon(name, near, here.first()))
+  }
+
+  // The border names every hexagon that has a mark.
+  expect sheet.hexagons.count(hexagon => hexagon.effect != :turns_back) == marks.size
+  for place in 0..sheet.hexagons.size {
+    at = sheet.hexagons[place].at
+    sheet.hexagons[place].around =
+      List.filled_by(6, side => sheet.place_at(at.moved(60.0 * F64(side), sheet.spacing)))
+  }
+
+  sheet
+}
+
+// Each hexagon's name and center, by the border. The numbers along the top suit every other row,
+// and those along the bottom suit the rest.
+fn references(page: Str) -> List<(Text, Spot)> {
+  border = labels(between(page, "<g id='references'", "</g>"))
+  letters = border.filter(label => label.words.to_int() is none)
+  numbers = border.filter(label => label.words.to_int() is not none)
+  (left, right) = (letters.filter(row => row.at.x < 0.0), letters.filter(row => row.at.x > 0.0))
+  expect left.map(row => (row.words, row.at.y)) == right.map(row => (row.words, row.at.y))
+
+  var found = List<(Text, Spot)>()
+  for i, row in left.sorted_by(row => row.at.y) {
+    for column in numbers.filter(column => (column.at.y < 0.0) == (i % 2 == 0)) {
+      found.push(("{row.words}{column.words}", Spot { x: column.at.x, y: row.at.y - 3.5 }))
+    }
+  }
+
+  expect Set<Text>.of(found.map(entry => entry.0)).size == found.size
+  found
+}
+
+fn Sheet.read_hexagon(self, name: Str, near: Spot, mark: Glyph?) -> Hexagon {
+  some(glyph) = mark else {
+    expect @is_land(near)
+    return Hexagon { name, at: near, effect: @rules.other_land else panic("no rule for land") }
+  }
+
+  if glyph.name == "current" {
+    return Hexagon { name, at: glyph.at, effect: :floats, arrow: glyph.degrees }
+  }
+
+  effect = @rules.key.get(glyph.name) else panic("the key has no {glyph.name}")
+  Hexagon { name, at: glyph.at, effect }
+}
+
+pub fn Sheet.is_land(self, at: Spot) -> Bool { @shores.count(shore => shore.encloses(at)) % 2 == 1 }
+
+pub fn Sheet.place_at(self, at: Spot) -> Place? {
+  @hexagons.find_where(
+    hexagon => (hexagon.at.y - at.y).abs() < 2.0 and (hexagon.at.x - at.x).abs() < 2.0
+  )
+}
+
+// Where the instructions say to start.
+pub fn Sheet.start(self) -> Place {
+  @hexagons.find_where(hexagon => hexagon.name == @rules.start) else panic("no such hexagon")
+}
+
+pub fn Sheet.centers(self, places: [Place]) -> List<Spot> {
+  places.map(place => @hexagons[place].at)
+}
+
+// `line` includes any beach or reef that ended the voyage, and `bumps` has each cliff's day.
+pub data Pencil {
+  line: List<Place>,
+  nights: List<Place> = [],
+  bumps: List<(Int, Place)> = [],
+  fate: Fate? = none,
+}
+
+pub fn Pencil.point(self) -> Place { @line[@line.size - 1] }
+
+fn Pencil.hop(edit self, sheet: Sheet, degrees: F64) {
+  if @fate is not none { return }
+  side = (degrees / 60.0).to_int() else panic("no angle")
+  if 60.0 * F64(side) != degrees { panic("an arrow points between two hexagons") }
+  next = sheet.hexagons[@point()].around[side] else {
+    @fate = sheet.rules.off_chart else panic("no rule for the edge")
+    return
+  }
+
+  match sheet.hexagons[next].effect {
+    :floats => @line.push(next)
+    :turns_back => @bumps.push((@nights.size, next))
+    :ends(fate) => {
+      @line.push(next)
+      @fate = fate
+    }
   }
 }
 
-pub fn Sheet.follow(self, start: Spot, winds: [Gust]) -> Pencil {
+pub fn Sheet.follow(self, start: Place, winds: [Gust]) -> Pencil {
   var pencil = Pencil { line: [start] }
   for wind in winds {
-    for _ in 0..2 {
-      mark = @mark_at(pencil.point()) else panic("the pencil is on no mark")
-      if mark.name == "current" { pencil.hop(self, mark.degrees) }
+    for move in @rules.day {
+      match move {
+        :arrow => if @hexagons[pencil.point()].arrow is some(degrees) { pencil.hop(self, degrees) }
+        :wind => for _ in 0..wind.hops { pencil.hop(self, wind.degrees) }
+      }
     }
 
-    for _ in 0..wind.hops { pencil.hop(self, wind.degrees) }
-    if pencil.fate != "afloat" { break }
+    if pencil.fate is not none { return pencil }
     pencil.nights.push(pencil.point())
   }
 
+  pencil.fate = @rules.after_last_day else panic("no rule for the last day")
   pencil
 }

@@ -1,0 +1,67 @@
+// Picks the words, symbols and shapes out of a page's SVG, for the tests' reader.
+
+pub data Spot { x: F64, y: F64 }
+
+pub fn Spot.distance(self, other: Spot) -> F64 { (@x - other.x).hypot(@y - other.y) }
+
+// `degrees` is clockwise from the east.
+pub fn Spot.moved(self, degrees: F64, distance: F64) -> Spot {
+  Spot {
+    x: @x + distance * degrees.to_radians().cos(),
+    y: @y + distance * degrees.to_radians().sin(),
+  }
+}
+
+pub fn between(text: Str, before: Str, after: Str) -> Str {
+  (_, some(rest)) = text.cut_text(before) else panic("the page has no {before}")
+  rest.cut_text(after).0
+}
+
+pub fn each_between(text: Str, before: Str, after: Str) -> List<Str> {
+  text.split_text(before)[1..].map(piece => piece.cut_text(after).0)
+}
+
+pub fn number(text: Str) -> F64 { text.to_float() else panic("{text} isn't a number") }
+
+pub fn attribute(element: Str, name: Str) -> F64 { number(between(" {element}", " {name}='", "'")) }
+
+pub fn spots(path: Str) -> List<Spot> {
+  numbers =
+    path.trim_prefix("M").trim_suffix("Z").trim_suffix("h0").words().map(word => number(word))
+  List.filled_by(numbers.size / 2, i => Spot { x: numbers[2 * i], y: numbers[2 * i + 1] })
+}
+
+pub data Glyph { name: Text, at: Spot, degrees: F64 }
+
+pub fn glyphs(svg: Str) -> List<Glyph> {
+  each_between(svg, "<use href='#", "/>").map(use => {
+    Glyph {
+      name: use.cut('\'').0,
+      at: spots(between(use, "translate(", ")"))[0],
+      degrees: if use.contains("rotate(") { number(between(use, "rotate(", ")")) } else { 0.0 },
+    }
+  })
+}
+
+pub data Dot { at: Spot, width: F64 }
+
+pub fn dots(svg: Str) -> List<Dot> {
+  each_between(between(svg, "<g id='halftone'>", "</g>"), "<path ", "/>").flat_map(path => {
+    width = attribute(path, "stroke-width")
+    each_between(between(path, "d='", "'"), "M", "h0").map(dot => Dot { at: spots(dot)[0], width })
+  })
+}
+
+// A line of type. `at` is the middle of its baseline.
+pub data Label { words: Text, at: Spot }
+
+pub fn labels(svg: Str) -> List<Label> {
+  each_between(svg, "<text ", "</text>").map(element => {
+    length = if element.contains("textLength") { attribute(element, "textLength") } else { 0.0 }
+    at = Spot { x: attribute(element, "x") + length / 2.0, y: attribute(element, "y") }
+    Label { words: between(element, ">", "<"), at }
+  })
+}
+
+// The words of all the text, in order.
+pub fn prose(svg: Str) -> Text { labels(svg).map(label => label.words).join(" ") }
