@@ -102,3 +102,17 @@ test "simulated nuts spread out downwind of their start, and each is counted onc
   expect counts.at(Cell { column: 10, row: 12 }) > counts.at(Cell { column: 10, row: 10 })
   expect counts.at(Cell { column: 1, row: 12 }) == 0
 }
+
+// The tests' reader is told each nut's luck, so it couldn't notice if the dice were loaded.
+test "a stray wave comes on two days in five, from any side, and shelter on three in ten" {
+  var rng = random.new(1)
+  winds = [Wind { toward: :east, force: :gale }; 10]
+  trials = simulate(Grid.filled(chart.Mark.eye), Cell { column: 4, row: 12 }, winds, 3000, edit rng)
+  days = trials.flat_map(trial => trial.luck)
+  for heading in Heading.all {
+    expect 1850 < days.count(luck => luck.wave == heading) < 2150
+  }
+
+  expect 8700 < days.count(luck => luck.is_sheltered) < 9300
+  expect Set<List<Luck>>.of(trials.map(trial => trial.luck)).size > 2900
+}

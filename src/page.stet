@@ -1,6 +1,6 @@
 // Makes up the front page.
 import markup
-import random
+import random { Rng }
 import ./advertisements { Advertisement }
 import ./aids
 import ./edition { Edition }
@@ -29,6 +29,10 @@ const caption_style = Style { size: 15.5, face: :italic }
 pub fn print(number: u64) -> Text uses nothing {
   var rng = random.new(number)
   issue = Edition(number, edit rng)
+  make_up(issue, edit rng)
+}
+
+fn make_up(issue: Edition, edit rng: Rng) -> Text {
   chart = map.draw(issue, edit rng)
   (lead, analysis) = (reporter.lead(issue, edit rng), reporter.analysis(issue, edit rng))
   var answer = stop_press.draw(issue, column_width, column_depth, edit rng)
@@ -64,7 +68,7 @@ pub fn print(number: u64) -> Text uses nothing {
 
   page: Html = """
     <svg xmlns='http://www.w3.org/2000/svg' viewBox='0 0 {width} {height}' font-family='{typeset.font_family}' stroke-linecap='round' stroke-linejoin='round'>
-    <title>Coconut Still at Sea, No. {number}</title>
+    <title>Coconut Still at Sea, No. {issue.number}</title>
     <defs>
     {svg.symbols}</defs>
     <rect width='{width}' height='{height}' fill='{svg.paper}'/>

@@ -1,5 +1,6 @@
+import ./audit
 import ./printed { Spot, between, glyphs, prose, spots }
-import ./reader { Pencil, Sheet }
+import ./reader { Nudge, Pencil, Sheet }
 import ./rulebook { Fate }
 
 table outcome(fate: Fate) -> Str {
@@ -70,14 +71,33 @@ fn check_plumes(page: Str, sheet: Sheet, pencil: Pencil) {
   }
 }
 
-// Solves a page as a reader would.
-fn solve(page: Str) {
+// The page, and what the clerks did to each of its paper nuts.
+fn print_with_ledger(number: u64) -> (Text, List<List<Nudge>>) {
+  var rng = random.new(number)
+  issue = Edition(number, edit rng)
+  ledger = issue.puzzle.trials.map(trial => {
+    trial.luck.map(luck => {
+      Nudge {
+        wave: luck.wave.map(heading => F64(heading.degrees)),
+        is_sheltered: luck.is_sheltered,
+      }
+    })
+  })
+
+  (make_up(issue, edit rng), ledger)
+}
+
+// Solves an edition as a reader would, and then goes over the clerks' work.
+fn solve(number: u64) {
+  (page, ledger) = print_with_ledger(number)
   sheet = reader.read_map(page)
   check_track(page, sheet)
   nut = sheet.start()
   winds = reader.coming_winds(page)
   pencil = sheet.follow(nut, winds)
   check_answer(page, sheet, pencil)
+  paper_nuts = ledger.map(nudges => sheet.follow_paper_nut(nut, winds, nudges))
+  audit.check_odds(page, paper_nuts)
   check_plumes(page, sheet, pencil)
   expect_at_sea(sheet, sheet.centers(pencil.line[..pencil.line.size - 1]))
 
@@ -90,12 +110,12 @@ fn solve(page: Str) {
 // setter.tests shows that these editions have every kind of ending between them.
 test "a reader with only the page gets the answer in the stop press" {
   set_time_limit(120s)
-  solve(print(u64(each(0..24))))
+  solve(u64(each(0..24)))
 }
 
 test "no dot falls in a creek that's too narrow for the coastline to show" {
   set_time_limit(120s)
-  solve(print(108))
+  solve(108)
 }
 
 test "the reader goes by the printed instructions and key, and not by habit" {

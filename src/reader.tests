@@ -185,13 +185,24 @@ fn Pencil.hop(edit self, sheet: Sheet, degrees: F64) {
   }
 }
 
+// What the clerks did to a paper nut on one day. The page doesn't print it, so it's the one thing
+// that the reader is told.
+pub data Nudge { wave: F64? = none, is_sheltered: Bool = false }
+
 pub fn Sheet.follow(self, start: Place, winds: [Gust]) -> Pencil {
+  @follow_paper_nut(start, winds, List.filled(winds.size, Nudge {}))
+}
+
+pub fn Sheet.follow_paper_nut(self, start: Place, winds: [Gust], nudges: [Nudge]) -> Pencil {
+  expect nudges.size == winds.size
   var pencil = Pencil { line: [start] }
-  for wind in winds {
+  for day, wind in winds {
+    if nudges[day].wave is some(degrees) { pencil.hop(self, degrees) }
+    gusts = wind.hops - if nudges[day].is_sheltered { 1 } else { 0 }
     for move in @rules.day {
       match move {
         :arrow => if @hexagons[pencil.point()].arrow is some(degrees) { pencil.hop(self, degrees) }
-        :wind => for _ in 0..wind.hops { pencil.hop(self, wind.degrees) }
+        :wind => for _ in 0..gusts { pencil.hop(self, wind.degrees) }
       }
     }
 
