@@ -1,6 +1,7 @@
 // Checks what a page says of its paper nuts against the same nuts, sailed by pencil on that page.
-import ./printed { attribute, between, each_between, labels, prose, spots }
-import ./reader { Pencil }
+import ./landmarks { angle_between, bearing }
+import ./printed { attribute, between, each_between, labels, number, prose, spots }
+import ./reader { Pencil, Sheet }
 import ./rulebook { Fate }
 
 table row_title(fate: Fate) -> Str {
@@ -31,4 +32,49 @@ pub fn check_odds(page: Str, paper_nuts: [Pencil]) {
 
   // A good beach is in reach.
   expect 20 * paper_nuts.count(nut => nut.fate == :sprouted) >= paper_nuts.size
+}
+
+// The headline, the percentages and the stop press are all true of one island, just ahead of the
+// nut.
+pub fn check_fork(page: Str, sheet: Sheet, answer: Pencil, paper_nuts: [Pencil]) {
+  text = prose(page)
+  (way, some(name)) = between(text, "The nut took the plume ", ". On ").cut_text(" of ")
+    else panic("the stop press names no island")
+  expect between(text, " — ", " — ").ends_with(" {name}")
+  island = landmarks.island_named(page, sheet, name)
+  line = sheet.afloat(answer)
+  expect 1.7 < island.distance(line[0]) / sheet.spacing < 4.1
+
+  reach = 7.0 * sheet.spacing
+  expect island.is_passed(line, bearing(way))
+  expect slacks.any(slack => is_named(island.side_taken(line, reach, slack), way))
+
+  // Such as "63 per cent. went north".
+  branches = between(text, "from the wind. At {name}, ", ". The real nut").split_text(" and ")
+  ways = branches.map(branch => branch.cut_text(" per cent. went ").1 else panic("no way"))
+  expect ways.size == 2 and ways.has(way)
+  expect angle_between(bearing(ways[0]), bearing(ways[1])) > 179.0
+  readings = paper_nuts.map(nut => {
+    wake = sheet.afloat(nut)
+    slacks.map(slack => island.side_taken(wake, reach, slack))
+  })
+
+  for i, word in ways {
+    surely = readings.count(sides => sides.all(side => is_named(side, word)))
+    perhaps = readings.count(sides => sides.any(side => is_named(side, word)))
+    share = number(branches[i].cut(' ').0)
+    expect percent(surely, readings.size) <= share <= percent(perhaps, readings.size)
+    expect share >= 25.0
+  }
+}
+
+// A hexagon that's exactly level with an island's middle may count either way. So each line is read
+// both ways, and a figure is exact unless some nut's side hangs on such a hexagon.
+const slacks = [-0.15, 0.15]
+
+fn percent(count: Int, total: Int) -> F64 { (100.0 * F64(count) / F64(total)).round() }
+
+// Whether the word is the nearest of eight points of the compass to this bearing.
+fn is_named(side: F64?, word: Str) -> Bool {
+  side is some(degrees) and angle_between(degrees, bearing(word)) < 22.6
 }

@@ -8,6 +8,10 @@ const least_island_size = 6
 const least_branch_percent = 25
 const branch_width = 7.0  // A nut that passes further than this from the island's middle missed it.
 
+const compass_points = [
+  "east", "south-east", "south", "south-west", "west", "north-west", "north", "north-east",
+]
+
 // As the nut sees it.
 pub type Side = left | right
 
@@ -55,12 +59,10 @@ pub fn Fork.splits(self, trials: [Trial]) -> Bool {
   Side.all.all(side => 100 * @takers(trials, side) >= least_branch_percent * trials.size)
 }
 
-// The nearest point of the compass to that side of the island.
+// The nearest point of the compass to that side of the island. With only four points, a nut that
+// passed on a slant could be said to go by a side that it never came near.
 pub fn Fork.compass(self, side: Side) -> Str {
   out = @ahead.perpendicular() * if side is :right { 1.0 } else { -1.0 }
-  if out.y.abs() >= out.x.abs() {
-    if out.y > 0.0 { "south" } else { "north" }
-  } else {
-    if out.x > 0.0 { "east" } else { "west" }
-  }
+  eighths = plane.floor(out.y.atan2(out.x).to_degrees() / 45.0 + 0.5)
+  compass_points[eighths.floor_mod(8)]
 }

@@ -98,6 +98,7 @@ fn solve(number: u64) {
   check_answer(page, sheet, pencil)
   paper_nuts = ledger.map(nudges => sheet.follow_paper_nut(nut, winds, nudges))
   audit.check_odds(page, paper_nuts)
+  audit.check_fork(page, sheet, pencil, paper_nuts)
   check_plumes(page, sheet, pencil)
   expect_at_sea(sheet, sheet.centers(pencil.line[..pencil.line.size - 1]))
 
@@ -116,6 +117,16 @@ test "a reader with only the page gets the answer in the stop press" {
 test "no dot falls in a creek that's too narrow for the coastline to show" {
   set_time_limit(120s)
   solve(108)
+}
+
+test "a nut that passes an island on a slant isn't said to have gone east of it" {
+  set_time_limit(120s)
+  solve(117)
+}
+
+test "the fork's figures hold when hexagons are exactly level with the island's middle" {
+  set_time_limit(120s)
+  solve(86)
 }
 
 test "the reader goes by the printed instructions and key, and not by habit" {

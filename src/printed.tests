@@ -12,6 +12,17 @@ pub fn Spot.moved(self, degrees: F64, distance: F64) -> Spot {
   }
 }
 
+pub fn Spot.bearing(self, to: Spot) -> F64 { (to.y - @y).atan2(to.x - @x).to_degrees() }
+
+pub data Offset { ahead: F64, right: F64 }
+
+// Where the other spot is, to someone who stands here and faces this way.
+pub fn Spot.offset(self, other: Spot, degrees: F64) -> Offset {
+  (x, y) = (other.x - @x, other.y - @y)
+  (cos, sin) = (degrees.to_radians().cos(), degrees.to_radians().sin())
+  Offset { ahead: x * cos + y * sin, right: y * cos - x * sin }
+}
+
 pub fn between(text: Str, before: Str, after: Str) -> Str {
   (_, some(rest)) = text.cut_text(before) else panic("the page has no {before}")
   rest.cut_text(after).0

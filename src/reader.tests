@@ -166,6 +166,11 @@ pub data Pencil {
 
 pub fn Pencil.point(self) -> Place { @line[@line.size - 1] }
 
+// The centers of the hexagons in which the nut floated.
+pub fn Sheet.afloat(self, pencil: Pencil) -> List<Spot> {
+  @centers(pencil.line.filter(place => @hexagons[place].effect == :floats))
+}
+
 fn Pencil.hop(edit self, sheet: Sheet, degrees: F64) {
   if @fate is not none { return }
   side = (degrees / 60.0).to_int() else panic("no angle")

@@ -1,0 +1,85 @@
+// Finds islands on a printed map by their names, and says which way a pencil went around one.
+import ./printed { Spot, between, labels }
+import ./reader { Place, Sheet }
+
+// Clockwise from the east, 45 degrees apart.
+const compass = [
+  "east", "south-east", "south", "south-west", "west", "north-west", "north", "north-east",
+]
+
+pub fn bearing(word: Str) -> F64 {
+  45.0 * F64(compass.find(word) else panic("{word} is no way"))
+}
+
+// The angle between two bearings, from 0 to 180 degrees.
+pub fn angle_between(a: F64, b: F64) -> F64 { (a - b).to_radians().cos().acos().to_degrees() }
+
+// The centers of an island's hexagons.
+pub data Island { land: List<Spot> }
+
+fn islands(sheet: Sheet) -> List<Island> {
+  var unseen = List.filled_by(sheet.hexagons.size, place => place)
+  unseen.retain(place => sheet.is_land(sheet.hexagons[place].at))
+  var found = List<Island>()
+  while unseen.pop() is some(first) {
+    var places: List<Place> = [first], next = 0
+    while next < places.size {
+      for neighbor in sheet.hexagons[places[next]].around {
+        if neighbor is some(place) and unseen.find(place) is some(i) {
+          places.push(unseen.swap_remove(i))
+        }
+      }
+
+      next += 1
+    }
+
+    found.push(Island { land: sheet.centers(places) })
+  }
+
+  found
+}
+
+// The island nearest to this name on the map. Only the larger ones are named in capitals.
+pub fn island_named(page: Str, sheet: Sheet, name: Str) -> Island {
+  lettering = labels(between(page, "<g id='halftone'>", "<g id='marks'>"))
+  label = lettering.first_where(label => label.words == name.upper_ascii())
+    else panic("the map has no {name} in capitals")
+  large = islands(sheet).filter(island => island.land.size >= 6)
+  large.min_by(island => island.distance(label.at)) else panic("the map has no large island")
+}
+
+pub fn Island.distance(self, at: Spot) -> F64 {
+  nearest = @land.min_by(land => land.distance(at)) else panic("an island has land")
+  nearest.distance(at)
+}
+
+pub fn Island.middle(self) -> Spot {
+  Spot { x: @land.sum(at => at.x) / F64(@land.size), y: @land.sum(at => at.y) / F64(@land.size) }
+}
+
+// Whether a line goes by on this side: at some point, it has the island straight behind it and
+// none of the island ahead.
+pub fn Island.is_passed(self, line: [Spot], side: F64) -> Bool {
+  line.any(at => {
+    offsets = @land.map(land => land.offset(at, side))
+    in_line = offsets.filter(offset => offset.right.abs() < 18.0)
+    not in_line.is_empty() and in_line.all(offset => offset.ahead > 0.0)
+  })
+}
+
+// The bearing of the side that a line is on whenever it draws level with the island's middle, as
+// seen from where it started. That has to be within `reach` of the middle, and always the same.
+// Printed positions are rounded, so `slack` moves both limits by a hair.
+pub fn Island.side_taken(self, line: [Spot], reach: F64, slack: F64) -> F64? {
+  middle = @middle()
+  ahead = line[0].bearing(middle)
+  offsets = line.map(at => middle.offset(at, ahead))
+  var sides = List<F64>()
+  for hop in 1..line.size {
+    if not (offsets[hop - 1].ahead < slack <= offsets[hop].ahead) { continue }
+    if offsets[hop].right.abs() > reach - slack { return none }
+    sides.push_unique(if offsets[hop].right > 0.0 { ahead + 90.0 } else { ahead - 90.0 })
+  }
+
+  if sides.size == 1 { sides[0] } else { none }
+}
