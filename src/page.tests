@@ -1,4 +1,5 @@
 import ./audit
+import ./plumes
 import ./printed { Spot, between, glyphs, prose, spots }
 import ./reader { Nudge, Pencil, Sheet }
 import ./rulebook { Fate }
@@ -99,6 +100,7 @@ fn solve(number: u64) {
   paper_nuts = ledger.map(nudges => sheet.follow_paper_nut(nut, winds, nudges))
   audit.check_odds(page, paper_nuts)
   audit.check_fork(page, sheet, pencil, paper_nuts)
+  plumes.check_dots(page, sheet, paper_nuts)
   check_plumes(page, sheet, pencil)
   expect_at_sea(sheet, sheet.centers(pencil.line[..pencil.line.size - 1]))
 

@@ -12,6 +12,10 @@ pub fn Spot.moved(self, degrees: F64, distance: F64) -> Spot {
   }
 }
 
+pub fn Spot.toward(self, other: Spot, part: F64) -> Spot {
+  Spot { x: @x + (other.x - @x) * part, y: @y + (other.y - @y) * part }
+}
+
 pub fn Spot.bearing(self, to: Spot) -> F64 { (to.y - @y).atan2(to.x - @x).to_degrees() }
 
 pub data Offset { ahead: F64, right: F64 }

@@ -162,6 +162,7 @@ pub data Pencil {
   nights: List<Place> = [],
   bumps: List<(Int, Place)> = [],
   fate: Fate? = none,
+  exit: F64? = none,  // the bearing on which it left the chart
 }
 
 pub fn Pencil.point(self) -> Place { @line[@line.size - 1] }
@@ -177,6 +178,7 @@ fn Pencil.hop(edit self, sheet: Sheet, degrees: F64) {
   if 60.0 * F64(side) != degrees { panic("an arrow points between two hexagons") }
   next = sheet.hexagons[@point()].around[side] else {
     @fate = sheet.rules.off_chart else panic("no rule for the edge")
+    @exit = degrees
     return
   }
 
