@@ -67,6 +67,9 @@ fn obstacles(drawn: Puzzle) -> Labels {
       }
     }
 
+    // A label may graze an arrow's end, but across its middle the two can't be told apart.
+    if drawn.setup.chart.at(cell).is_water() { labels.avoid(locate(cell), point(4.0, 5.0), 40.0) }
+
     darkness = F64(visitors.at(cell)) / F64(drawn.trials.size)
     if darkness > 0.0 {
       labels.avoid(locate(cell), point(17.0, 14.7), 0.6 * darkness.sqrt())
@@ -74,7 +77,12 @@ fn obstacles(drawn: Puzzle) -> Labels {
   }
 
   path = drawn.track.path.map(cell => locate(cell))
-  for end in [path[0], path[path.size - 1]] { labels.avoid(end, point(17.0, 17.0), 30.0) }
+  labels.avoid(track.berth(drawn), point(12.0, 9.0), 30.0)
+  labels.avoid(path[path.size - 1], point(17.0, 17.0), 30.0)
+  for night in [drawn.track.path[0]] + drawn.track.nights {
+    labels.avoid(locate(night), point(track.night_radius, track.night_radius), 10.0)
+  }
+
   for hop in 1..path.size {
     for part in [0.25, 0.5, 0.75, 1.0] {
       labels.avoid(path[hop - 1].mix(path[hop], part), point(5.0, 5.0), 10.0)

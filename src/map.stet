@@ -24,10 +24,10 @@ pub fn draw(issue: Edition, edit rng: Rng) -> Html {
     <clipPath id='frame'><rect width='{width}' height='{svg.number(height)}'/></clipPath>
     <g clip-path='url(#frame)'>
     <rect width='{width}' height='{svg.number(height)}' fill='{svg.sea}'/>
-    {mesh()}{land.shallows}{plumes}{clearings(chart)}{land.ground}</g>
-    {lettering.draw(issue)}<g id='marks'>
+    {mesh()}{land.shallows}{plumes}{clearings(chart)}{track.draw(issue.puzzle)}{land.ground}</g>
+    {track.emblems(issue.puzzle)}{lettering.draw(issue)}<g id='marks'>
     {marks(chart)}</g>
-    {track.draw(issue.puzzle)}{border()}
+    {border()}
     """
 }
 
@@ -61,7 +61,8 @@ fn clearing(chart: Chart, cell: Cell) -> Html? {
   }
 }
 
-// These are drawn over the plumes and the labels, which would otherwise hide some from the reader.
+// These are drawn over the plumes, the track and the labels, which would otherwise hide some from
+// the reader.
 fn marks(chart: Chart) -> List<Html> { hex.all_cells().filter_map(cell => mark(chart, cell)) }
 
 fn mark(chart: Chart, cell: Cell) -> Html? {

@@ -28,12 +28,14 @@ fn expect_at_sea(sheet: Sheet, line: [Spot]) {
 // The printed winds and arrows lead from the ship to the nut, along the red line and past a cliff.
 fn check_track(page: Str, sheet: Sheet) {
   track = between(page, "<g id='track'>", "</g>")
-  ship = sheet.place_at(glyph_at(track, "ship")) else panic("the ship is in no hexagon")
+  emblems = between(page, "<g id='emblems'>", "</g>")
+  ship = sheet.hexagons.find_min_by(hexagon => hexagon.at.distance(glyph_at(emblems, "ship")))
+    else panic("the map has no hexagons")
   past = sheet.follow(ship, reader.past_winds(page))
   line = sheet.centers(past.line)
   expect past.fate == :out_of_time and not past.bumps.is_empty()
   expect line == spots(between(track, "<path d='", "'"))
-  expect line.last() == glyph_at(track, "nut") and past.point() == sheet.start()
+  expect line.last() == glyph_at(emblems, "nut") and past.point() == sheet.start()
   expect_at_sea(sheet, line)
 }
 

@@ -5,6 +5,7 @@ import ./plane { Point }
 pub const paper = "#f3ecd9"
 pub const black = "#1d1a17"
 pub const red = "#c0281c"
+pub const pale_red = "#f3907e"
 pub const blue = "#17455f"
 pub const yellow = "#f7c93e"
 pub const sea = "#e3e8d9"

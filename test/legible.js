@@ -1,0 +1,128 @@
+// Runs in the page that legible.sh makes, and writes a line for each fault that it sees.
+
+const zoom = 2;  // pixels to each of the page's units
+const [width, height] = [1200 * zoom, 1697 * zoom];
+const isInk = (light) => light < 110;
+const isPale = (light) => light > 150;
+
+// Returns the lightness of each pixel, from 0 to 255.
+function develop(image) {
+  const canvas = new OffscreenCanvas(width, height).getContext("2d", { willReadFrequently: true });
+  canvas.fillStyle = "white";
+  canvas.fillRect(0, 0, width, height);
+  canvas.drawImage(image, 0, 0, width, height);
+  const rgba = canvas.getImageData(0, 0, width, height).data;
+  const light = new Uint8Array(width * height);
+  for (let i = 0; i < light.length; i++) {
+    light[i] = 0.3 * rgba[4 * i] + 0.59 * rgba[4 * i + 1] + 0.11 * rgba[4 * i + 2];
+  }
+  return light;
+}
+
+// Puts the edition's SVG in the document, to find where its elements are.
+function withDrawing(edition, look) {
+  const request = new XMLHttpRequest();
+  request.open("GET", `${edition}.svg`, false);
+  request.send();
+  const svg = document.body.appendChild(request.responseXML.documentElement);
+  svg.style = `position: fixed; left: 0; top: 0; width: ${width}px; height: ${height}px`;
+  const seen = look(svg);
+  svg.remove();
+  return seen;
+}
+
+function pixelsIn({ left, top, right, bottom }) {
+  const pixels = [];
+  for (let y = Math.ceil(top); y < bottom; y++) {
+    for (let x = Math.ceil(left); x < right; x++) pixels.push(y * width + x);
+  }
+  return pixels;
+}
+
+const around = (x, y, reach) =>
+  pixelsIn({ left: x - reach, top: y - reach, right: x + reach, bottom: y + reach });
+
+const share = (pixels, test) => pixels.filter(test).length / pixels.length;
+
+// Something can be read if it has ink that nothing covers, and that stands out from its ground.
+function faultInInk(pixels, page, proof) {
+  const ink = pixels.filter((i) => isInk(proof[i]));
+  const steps = [-zoom, zoom, -zoom * width, zoom * width];
+  const outline = pixels.filter((i) => proof[i] == 255 && steps.some((d) => isInk(proof[i + d])));
+  if (ink.length < 10) return "has no ink";
+  if (share(ink, (i) => proof[i] - 40 <= page[i] && page[i] <= proof[i] + 10) < 0.95) {
+    return "is covered";
+  }
+  if (share(outline, (i) => isPale(page[i])) < 0.7) return "is lost in the ink around it";
+}
+
+function faultInMark(mark, page, proof) {
+  const { a: cos, b: sin, e: x, f: y } = mark.getScreenCTM();
+  const pixels = around(x, y, 12 * zoom);
+
+  // An arrow's head is its heavy end.
+  if (mark.getAttribute("href") == "#current") {
+    const isAhead = (i) => ((i % width) - x) * cos + (Math.floor(i / width) - y) * sin > 0;
+    const ink = pixels.filter((i) => isInk(proof[i]));
+    if (share(ink, isAhead) < 0.6) return "has no head in front";
+  }
+  return faultInInk(pixels, page, proof);
+}
+
+function faultInWords(text, page, proof) {
+  const box = text.getBoundingClientRect();
+  if (box.left < 0 || box.top < 0 || box.right > width || box.bottom > height) {
+    return "is off the page";
+  }
+  if (parseFloat(getComputedStyle(text).fontSize) < 10) return "is too small";
+  return faultInInk(pixelsIn(box), page, proof);
+}
+
+// The centers of the hexagons that have no mark, and have one on at least four sides.
+function rocks(marks) {
+  const centers = marks.map((mark) => mark.getScreenCTM()).map(({ e, f }) => [e, f]);
+  const [first, second] = centers;
+  const last = centers.at(-1);
+  const spacing = second[0] - first[0];
+  const found = [];
+  for (let y = first[1], row = 0; y < last[1]; y += (spacing * Math.sqrt(3)) / 2, row++) {
+    for (let x = first[0] + ((row % 2) * spacing) / 2; x < last[0]; x += spacing) {
+      const hops = centers.map(([u, v]) => Math.round(Math.hypot(u - x, v - y) / spacing));
+      if (!hops.includes(0) && hops.filter((n) => n == 1).length >= 4) found.push([x, y]);
+    }
+  }
+  return found;
+}
+
+function faults(svg, page, proof) {
+  const found = [];
+  const marks = [...svg.querySelectorAll("#marks use")];
+  for (const mark of marks) {
+    const fault = faultInMark(mark, page, proof);
+    const name = `${mark.getAttribute("href")} at ${mark.getAttribute("transform")}`;
+    if (fault) found.push(`${name} ${fault}`);
+  }
+  for (const text of svg.querySelectorAll("#references text, svg > g:not(:has(#marks)) text")) {
+    const fault = faultInWords(text, page, proof);
+    if (fault) found.push(`"${text.textContent}" ${fault}`);
+  }
+
+  // A label's margin can wipe out a rock. Land is darker than the sea, which is lighter than 222.
+  for (const [x, y] of rocks(marks)) {
+    if (share(around(x, y, 8 * zoom), (i) => page[i] > 222) > 0.5) {
+      found.push(`the rock at ${x / zoom} ${Math.round(y / zoom)} looks like sea`);
+    }
+  }
+  return found;
+}
+
+onload = () => {
+  const report = [];
+  for (const { id, children } of document.querySelectorAll("div")) {
+    const [page, proof] = [...children].map(develop);
+    const found = withDrawing(id, (svg) => faults(svg, page, proof));
+    if (found.length == 0) report.push(`edition ${id} is legible`);
+    report.push(...found.map((fault) => `edition ${id}: ${fault}`));
+  }
+  document.body.innerHTML = `<pre>\n\n${report.join("\n")}\n</pre>`;
+};

@@ -1,0 +1,36 @@
+#!/bin/sh
+# Has Chromium draw some editions, and checks from the pixels that a person could read them.
+# EDITIONS can name others. In 185, a beach's name once ran through an arrow.
+set -eu
+
+browser=$(command -v chromium || command -v chromium-browser || command -v google-chrome) || {
+  echo "there's no Chromium to draw the pages" > "$SKIP_FILE"
+  exit 0
+}
+
+# A proof shows only what the reader works from, so it says where that ink ought to be.
+shown='#marks, #references text, svg > g:not(:has(#marks)) :is(text, use)'
+only_ink="<style>svg { visibility: hidden } $shown { visibility: visible }</style>"
+editions=${EDITIONS:-$(seq 0 11) 185}
+cp "$(dirname "$0")/legible.js" .
+{
+  echo '<!doctype html><script src="legible.js"></script>'
+  for edition in $editions; do
+    "$PROGRAM" --edition "$edition" --out "$edition.svg"
+    sed "s|<title>|$only_ink&|" "$edition.svg" > "$edition-proof.svg"
+    echo "<div id='$edition'><img src='$edition.svg'><img src='$edition-proof.svg'></div>"
+  done
+} > pages.html
+
+# Chromium's sandbox won't start for root, and it only opens the files above.
+sandbox=$([ "$(id -u)" != 0 ] || echo --no-sandbox)
+look() {
+  timeout 180 "$browser" --headless $sandbox --disable-gpu --disable-dev-shm-usage \
+    --user-data-dir="$1" --allow-file-access-from-files --dump-dom "file://$PWD/pages.html" \
+    2> browser.log | grep '^edition ' > report
+}
+
+# Chromium has been seen to stall, so it gets a second try if it reports nothing at all.
+look profile || look second-profile || cat browser.log
+
+for edition in $editions; do echo "edition $edition is legible"; done | diff - report
