@@ -43,7 +43,7 @@ pub fn check_fork(page: Str, sheet: Sheet, answer: Pencil, paper_nuts: [Pencil])
   expect between(text, " — ", " — ").ends_with(" {name}")
   island = landmarks.island_named(page, sheet, name)
   line = sheet.afloat(answer)
-  expect 1.7 < island.distance(line[0]) / sheet.spacing < 4.1
+  expect island.land.size >= 6 and 1.7 < island.distance(line[0]) / sheet.spacing < 4.1
 
   reach = 7.0 * sheet.spacing
   expect island.is_passed(line, bearing(way))

@@ -8,6 +8,11 @@ import ./typeset { Style }
 // `reach` is half of the width and height. `cost` is for each unit of area that a label covers.
 type Obstacle { center: Point, reach: Point, cost: F64 }
 
+// The points that a label names, and those of other things that it could be taken to name.
+pub data Subject { own: List<Point>, rivals: List<Point> = [] }
+
+const clear_margin = 10.0  // A label should be this much nearer to its subject than to any rival.
+
 pub type Labels { obstacles: List<Obstacle> = [], drawn: List<Html> = [] }
 
 pub fn Labels.new() -> Labels { Labels {} }
@@ -21,8 +26,21 @@ fn Obstacle.overlap(self, center: Point, reach: Point) -> F64 {
   max(shared.x, 0.0) * max(shared.y, 0.0)
 }
 
+// The distance from a box to the nearest of the points.
+fn gap(center: Point, reach: Point, points: [Point]) -> F64 {
+  var least = F64.infinity()
+  for at in points {
+    least = min(least, ((center - at).abs() - reach).max(point(0.0, 0.0)).length())
+  }
+
+  least
+}
+
 // Returns the center of the best place for a box, which is kept inside the map.
-fn Labels.find_room(self, anchor: Point, reach: Point) -> Point {
+fn Labels.find_room(self, subject: Subject, reach: Point) -> Point {
+  var anchor = point(0.0, 0.0)
+  for at in subject.own { anchor += at * (1.0 / F64(subject.own.size)) }
+  rivals = subject.rivals.filter(at => gap(anchor, reach, [at]) < 200.0)
   near = @obstacles.filter(obstacle => obstacle.overlap(anchor, reach + point(80.0, 60.0)) > 0.0)
   (least, most) = (reach + point(2.0, 2.0), point(scale.width - 2.0, scale.height - 2.0) - reach)
   var places = List<Point>()
@@ -34,17 +52,19 @@ fn Labels.find_room(self, anchor: Point, reach: Point) -> Point {
   }
 
   places.min_by(center => {
-    gap = ((center - anchor).abs() - reach).max(point(0.0, 0.0)).length()
-    gap * gap / 5.0
+    away = gap(center, reach, [anchor])
+    doubt = gap(center, reach, subject.own) + clear_margin - gap(center, reach, rivals)
+    away * away / 5.0
+      + 200.0 * max(doubt, 0.0)
       + (center - anchor).length()
       + near.sum(obstacle => obstacle.cost * obstacle.overlap(center, reach))
   }) else panic("there's always a place to try")
 }
 
 // `halo` is the color of a margin that clears the ink around each letter.
-pub fn Labels.add(edit self, text: Str, style: Style, anchor: Point, halo: Str = svg.sea) {
+pub fn Labels.add(edit self, text: Str, style: Style, subject: Subject, halo: Str = svg.sea) {
   reach = point(style.width(text) / 2.0 + 2.0, style.size * 0.45)
-  center = @find_room(anchor, reach)
+  center = @find_room(subject, reach)
   @avoid(center, reach + point(4.0, 2.0), 50.0)
   lettering = style.centered(text, center + point(0.0, style.size * 0.32))
   @drawn.push("<g stroke='{halo}' stroke-width='4'>{lettering}</g>{lettering}")
@@ -55,7 +75,10 @@ pub fn Labels.draw(self) -> Html { Html.join(@drawn) }
 test "labels for the same spot keep apart, and stay on the map" {
   anchor = each(point(0.0, 0.0), point(500.0, 400.0), point(scale.width, scale.height))
   var labels = Labels()
-  for _ in 0..3 { labels.add("Great Umbrage", Style { size: 12.0 }, anchor) }
+  for _ in 0..3 {
+    labels.add("Great Umbrage", Style { size: 12.0 }, Subject { own: [anchor] })
+  }
+
   for i, label in labels.obstacles {
     reach = label.reach - point(4.0, 2.0)
     expect labels.obstacles[..i].all(other => other.overlap(label.center, reach) < 1.0)

@@ -1,5 +1,5 @@
 // Finds islands on a printed map by their names, and says which way a pencil went around one.
-import ./printed { Spot, between, labels }
+import ./printed { Label, Spot, between, labels }
 import ./reader { Place, Sheet }
 
 // Clockwise from the east, 45 degrees apart.
@@ -39,13 +39,20 @@ fn islands(sheet: Sheet) -> List<Island> {
   found
 }
 
+// Finds these words on the map, where some names are in capitals.
+pub fn label(page: Str, words: Str) -> Label {
+  lettering = labels(between(page, "<g id='halftone'>", "<g id='marks'>"))
+  lettering.first_where(found => found.words.upper_ascii() == words.upper_ascii())
+    else panic("the map has no {words}")
+}
+
 // The island nearest to this name on the map. Only the larger ones are named in capitals.
 pub fn island_named(page: Str, sheet: Sheet, name: Str) -> Island {
-  lettering = labels(between(page, "<g id='halftone'>", "<g id='marks'>"))
-  label = lettering.first_where(label => label.words == name.upper_ascii())
-    else panic("the map has no {name} in capitals")
-  large = islands(sheet).filter(island => island.land.size >= 6)
-  large.min_by(island => island.distance(label.at)) else panic("the map has no large island")
+  lettering = label(page, name)
+  is_large = lettering.words == name.upper_ascii()
+  alike = islands(sheet).filter(island => (island.land.size >= 6) == is_large)
+  alike.min_by(island => island.land.map(at => lettering.gap(at)).sorted_by(gap => gap)[0])
+    else panic("the map has no such island")
 }
 
 pub fn Island.distance(self, at: Spot) -> F64 {

@@ -5,10 +5,10 @@ import ./edition { Edition, short_date }
 import ./forecast
 import ./gazetteer { Kind }
 import ./hex
-import ./labels { Labels }
-import ./plane { point }
+import ./labels { Labels, Subject }
+import ./plane { Point, point }
 import ./puzzle { Puzzle }
-import ./scale { locate, project }
+import ./scale { locate }
 import ./svg
 import ./track
 import ./typeset { Style }
@@ -29,23 +29,34 @@ pub fn draw(issue: Edition) -> Html {
   voyage = issue.puzzle.track
   var labels = obstacles(issue.puzzle)
   labels.avoid(track.impact(issue.near_miss()), point(9.0, 9.0), 30.0)
-  labels.add("PRESS TIME", news_style, locate(voyage.position()))
-  for day, night in voyage.nights[..voyage.nights.size - 1] {
-    labels.add(short_date(issue.past_date(day)), date_style, locate(night))
+  stops = ([voyage.path[0]] + voyage.nights).map(cell => locate(cell))
+  labels.add("PRESS TIME", news_style, one_of(stops, stops.size - 1))
+  labels.add("Overboard, {short_date(issue.launch_date())}", date_style, one_of(stops, 0))
+  for day in 0..voyage.nights.size - 1 {
+    labels.add(short_date(issue.past_date(day)), date_style, one_of(stops, day + 1))
   }
 
-  labels.add("Overboard, {short_date(issue.launch_date())}", date_style, locate(voyage.path[0]))
-  labels.add("{issue.yards} YARDS!", news_style, track.impact(issue.near_miss()))
-  for place in issue.gazetteer.places {
-    anchor = project(plane.middle(place.cells))
+  labels.add("{issue.yards} YARDS!", news_style, Subject { own: [track.impact(issue.near_miss())] })
+  places = issue.gazetteer.places
+  for place in places {
+    alike = places.filter(other => other.kind == place.kind and other.name != place.name)
+    subject = Subject {
+      own: place.cells.map(cell => locate(cell)),
+      rivals: alike.flat_map(other => other.cells.map(cell => locate(cell))),
+    }
+
     if place.kind is :island {
-      labels.add(place.name.upper_ascii(), style_for(place.kind), anchor, halo: svg.land)
+      labels.add(place.name.upper_ascii(), style_for(place.kind), subject, halo: svg.land)
     } else {
-      labels.add(place.name, style_for(place.kind), anchor)
+      labels.add(place.name, style_for(place.kind), subject)
     }
   }
 
   labels.draw()
+}
+
+fn one_of(points: [Point], index: Int) -> Subject {
+  Subject { own: [points[index]], rivals: points.filter(other => other != points[index]) }
 }
 
 fn obstacles(drawn: Puzzle) -> Labels {

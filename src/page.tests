@@ -1,4 +1,6 @@
 import ./audit
+import ./calendar { Calendar }
+import ./landmarks
 import ./plumes
 import ./printed { Spot, between, glyphs, prose, spots }
 import ./reader { Nudge, Pencil, Sheet }
@@ -26,7 +28,7 @@ fn expect_at_sea(sheet: Sheet, line: [Spot]) {
 }
 
 // The printed winds and arrows lead from the ship to the nut, along the red line and past a cliff.
-fn check_track(page: Str, sheet: Sheet) {
+fn check_track(page: Str, sheet: Sheet) -> Pencil {
   track = between(page, "<g id='track'>", "</g>")
   emblems = between(page, "<g id='emblems'>", "</g>")
   ship = sheet.hexagons.find_min_by(hexagon => hexagon.at.distance(glyph_at(emblems, "ship")))
@@ -37,15 +39,42 @@ fn check_track(page: Str, sheet: Sheet) {
   expect line == spots(between(track, "<path d='", "'"))
   expect line.last() == glyph_at(emblems, "nut") and past.point() == sheet.start()
   expect_at_sea(sheet, line)
+  expect Set<Int>.of(past.line).size == past.line.size
+  past
 }
 
-fn check_answer(page: Str, sheet: Sheet, pencil: Pencil) {
+// The banner is true: the reporting and the map tell of the last cliff that turned the nut back.
+fn check_near_miss(page: Str, sheet: Sheet, dates: Calendar, past: Pencil) {
+  (day, place) = past.bumps[past.bumps.size - 1]
+  cliff = sheet.hexagons[place].at
+  expect day >= past.nights.size - 3
+  burst = glyph_at(between(page, "<g id='emblems'>", "</g>"), "burst")
+  expect burst.distance(cliff) < sheet.spacing / 2.0
+
+  text = prose(page)
+  report = between(
+    text,
+    " on {dates.weekday(day - past.nights.size)} as the coconut came within ",
+    ", found",
+  )
+  (yards, some(name)) = report.cut_text(" yards of ") else panic("no near miss")
+  expect landmarks.label(page, "{yards} YARDS!").gap(burst) < 2.0 * sheet.spacing
+  expect landmarks.island_named(page, sheet, name).land.has(cliff)
+  expect text.cut_text(" — ").0.ends_with(" {name}")
+}
+
+fn check_answer(page: Str, sheet: Sheet, dates: Calendar, pencil: Pencil) {
   winds = reader.coming_winds(page)
   stop_press = between(page, "<g id='stop-press'", "</svg>")
   expect stop_press.starts_with(" transform='rotate(180 ")
   answer = prose(stop_press)
   expect answer.contains(outcome(pencil.fate else panic("every voyage ends")))
   expect stop_press.contains("#seedling") == (pencil.fate == :sprouted)
+
+  // The rest of the page doesn't give it away.
+  rest = page.cut_text("<g id='stop-press'").0
+  expect not rest.contains("#seedling")
+    and Fate.all.all(fate => not prose(rest).contains(outcome(fate)))
 
   verdict = between(answer, " On ", "Check your pencil")
   end = sheet.hexagons[pencil.point()].name
@@ -55,8 +84,13 @@ fn check_answer(page: Str, sheet: Sheet, pencil: Pencil) {
     expect beach_words.any(word => verdict.contains("{word} ("))
   }
 
-  date = verdict.words().list()
-  expect "{date[1][..3]} {date[2]}" == winds[min(pencil.nights.size, winds.size - 1)].date
+  // The beach or reef that it names is the one where the pencil stopped.
+  if pencil.fate is some(:sprouted | :eaten | :wrecked) {
+    name = between(verdict.replace(" it struck ", " ashore at "), " ashore at ", " (")
+    expect landmarks.label(page, name).gap(sheet.hexagons[pencil.point()].at) < 4.0 * sheet.spacing
+  }
+
+  expect verdict.starts_with("{dates.full(min(pencil.nights.size, winds.size - 1))} it")
   nights = List.filled_by(pencil.nights.size, day => {
     "{winds[day].date}, {sheet.hexagons[pencil.nights[day]].name}"
   })
@@ -94,11 +128,18 @@ fn print_with_ledger(number: u64) -> (Text, List<List<Nudge>>) {
 fn solve(number: u64) {
   (page, ledger) = print_with_ledger(number)
   sheet = reader.read_map(page)
-  check_track(page, sheet)
+  dates = calendar.read(page)
+  past = check_track(page, sheet)
+  check_near_miss(page, sheet, dates, past)
+  dates.check_days_adrift(page, sheet, past)
+  dates.check_days_left(page)
+
   nut = sheet.start()
   winds = reader.coming_winds(page)
   pencil = sheet.follow(nut, winds)
-  check_answer(page, sheet, pencil)
+  check_answer(page, sheet, dates, pencil)
+  expect pencil.nights.size >= 4 and not pencil.line[1..].any(place => past.line.has(place))
+
   paper_nuts = ledger.map(nudges => sheet.follow_paper_nut(nut, winds, nudges))
   audit.check_odds(page, paper_nuts)
   audit.check_fork(page, sheet, pencil, paper_nuts)
@@ -131,6 +172,11 @@ test "a nut that passes an island on a slant isn't said to have gone east of it"
 test "the fork's figures hold when hexagons are exactly level with the island's middle" {
   set_time_limit(120s)
   solve(86)
+}
+
+test "a rock's name isn't put against another rock, nor a date halfway between two nights" {
+  set_time_limit(120s)
+  solve(each(405, 588, 883))
 }
 
 test "the reader goes by the printed instructions and key, and not by habit" {

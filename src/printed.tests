@@ -68,13 +68,18 @@ pub fn dots(svg: Str) -> List<Dot> {
 }
 
 // A line of type. `at` is the middle of its baseline.
-pub data Label { words: Text, at: Spot }
+pub data Label { words: Text, at: Spot, length: F64 }
+
+// How far the spot is from the nearest of its letters.
+pub fn Label.gap(self, spot: Spot) -> F64 {
+  max((spot.x - @at.x).abs() - @length / 2.0, 0.0).hypot(spot.y - (@at.y - 4.0))
+}
 
 pub fn labels(svg: Str) -> List<Label> {
   each_between(svg, "<text ", "</text>").map(element => {
     length = if element.contains("textLength") { attribute(element, "textLength") } else { 0.0 }
     at = Spot { x: attribute(element, "x") + length / 2.0, y: attribute(element, "y") }
-    Label { words: between(element, ">", "<"), at }
+    Label { words: between(element, ">", "<"), at, length }
   })
 }
 

@@ -1,0 +1,80 @@
+// Checks that the dates and the days in the reporting agree with the weather column and the map.
+import time { Date }
+import ./landmarks
+import ./printed { Spot, attribute, between, each_between, labels, prose }
+import ./reader { Pencil, Sheet }
+
+const weekdays = ["Monday", "Tuesday", "Wednesday", "Thursday", "Friday", "Saturday", "Sunday"]
+
+// Each method names the day that's so many after the masthead's.
+pub data Calendar { today: Date }
+
+fn Calendar.date(self, days: Int) -> Date { Date.from_day_number(@today.day_number() + days) }
+
+pub fn Calendar.weekday(self, days: Int) -> Str { weekdays[@date(days).weekday() - 1] }
+
+pub fn Calendar.long(self, days: Int) -> Text {
+  "{time.month_names[@date(days).month - 1]} {@date(days).day}"
+}
+
+pub fn Calendar.full(self, days: Int) -> Text { "{@weekday(days)}, {@long(days)}" }
+
+pub fn Calendar.short(self, days: Int) -> Text { "{@long(days)[..3]} {@date(days).day}" }
+
+// Reads words such as "SATURDAY, JULY 26, 1913".
+pub fn read(page: Str) -> Calendar {
+  line = labels(between(page, ">No. ", "ONE PENNY"))[0].words
+  [_, name, day, year] = line.split(' ').list()[..] else panic("{line} isn't a date")
+  month = time.month_names.find_where(known => known.upper_ascii() == name) else panic("no month")
+  today = Date {
+    year: year.to_int() else panic("no year"),
+    month: month + 1,
+    day: day.trim_suffix(",").to_int() else panic("no day"),
+  }
+
+  calendar = Calendar { today }
+  expect line == "{calendar.full(0)}, {today.year}".upper_ascii() and 1904 <= today.year <= 1937
+  calendar
+}
+
+pub fn Calendar.check_days_left(self, page: Str) {
+  rows = each_between(page, "<g class='wind'>", "</g>").map(row => labels(row))
+  left = rows.size
+  expect 7 <= left <= 9
+  for day, row in rows {
+    name = if day == 0 { "Today" } else if day == left - 1 { "Last day" } else { @weekday(day) }
+    expect row[0].words == name and row[1].words == @short(day)
+  }
+
+  text = prose(page)
+  expect text.contains(" {left} DAYS LEFT") and text.contains("— {left} Days to Find a Beach")
+  expect text.contains("must find sand by the night of {@full(left - 1)}, or")
+}
+
+// `past` is the track, as the pencil retraced it.
+pub fn Calendar.check_days_adrift(self, page: Str, sheet: Sheet, past: Pencil) {
+  days = past.nights.size
+  expect 7 <= days <= 11
+  expect reader.past_winds(page).map(wind => wind.date)
+    == List.filled_by(days, day => @short(day - days))
+  expect prose(page).contains(" on {@long(-days - 1)}, and has now been {days} days adrift.")
+
+  // The launch and each night have a ring, which is two discs, and a date that's nearest to it.
+  stops = sheet.centers([past.line[0]] + past.nights)
+  discs = each_between(between(page, "<g id='track'>", "</g>"), "<circle ", "/>")
+  expect discs.map(disc => Spot { x: attribute(disc, "cx"), y: attribute(disc, "cy") })
+    == stops.flat_map(stop => [stop, stop])
+  for night, stop in stops {
+    date = @short(night - days - 1)
+    words: Text = if night == 0 {
+      "Overboard, {date}"
+    } else if night == days {
+      "PRESS TIME"
+    } else {
+      date
+    }
+
+    label = landmarks.label(page, words)
+    expect stops.min_by(other => label.gap(other)) == stop and label.gap(stop) < 2.0 * sheet.spacing
+  }
+}
