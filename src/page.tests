@@ -1,3 +1,5 @@
+import codec
+import sha256
 import ./audit
 import ./calendar { Calendar }
 import ./landmarks
@@ -195,4 +197,24 @@ test "the reader goes by the printed instructions and key, and not by habit" {
   expect rulebook.read(
     page.replace("Then hop once", "Then hop twice")
   ) fails rulebook.NotUnderstood { .. }
+}
+
+// The slightest change to the search gives many editions another puzzle, so even a tidying can
+// break the promise that a number always prints the same page. If a page has to change, say so in
+// the commit that changes its fingerprint.
+table fingerprint(number: Int) -> Str {
+  0    => "c4b32071ea77f3f2"
+  2    => "8f6e6d68e7acac8f"
+  4    => "d8acd0e1406319de"
+  else => panic("no fingerprint")
+}
+
+test "an edition is the page that it has been before" {
+  set_time_limit(120s)
+  number = each(0, 2, 4)
+  page = print(u64(number))
+  expect codec.hex(sha256.sha256(page)[..8]) == fingerprint(number)
+
+  // It's also the page that the tests above solve.
+  expect page == print_with_ledger(u64(number)).0
 }
