@@ -5,6 +5,8 @@
   been turned back by a cliff. The rest of the reporting varies. Should the banner vary too?
 - "In reach" is taken to mean that a fair share of the forecast's coconuts sprout in time. The real
   nut's fate is fixed by the page, and is often a sad one.
+- Does rule 7 hold from one version of the program to the next? It's taken to mean that a number
+  keeps its puzzle, and that the drawing and the words change only to mend a fault.
 
 ## Rules that must always hold
 1. If I follow the page's own instructions, with only what's printed on it, I get the answer in the
@@ -20,6 +22,14 @@
 ## Other rules that a reader would notice
 - The nut has 7 to 9 days left, and its voyage lasts into the fifth at least. Its track covers 7 to
   11 days, and neither the track nor the answer crosses it.
+- A nut takes a side of the fork when it draws level with the island's middle, within seven
+  hexagons of it, and never tries the other side. So the two percentages needn't add up to 100. A
+  hexagon that's exactly level may count either way.
+- A side is named by the nearest of eight points of the compass.
+- Every arrow and other mark can be read, even on the track, which is a pale band with a ring for
+  each night. Dots give way to the marks, the track and the labels, so some are partly hidden.
+- A date is put nearest to its own night, and a name nearer to its own place than to another of the
+  same kind, wherever there's room.
 - About two editions in five end with a sprout. Only those have the seedling, and all the others
   share one picture.
 - The reporting quotes the track and the forecast, and never the answer.

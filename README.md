@@ -18,26 +18,47 @@ two hexagons. A cliff turns it back, and a beach, a reef or the chart's edge end
 simulated nuts follow the same rules from where it is at press time, except that a stray wave may
 jostle one, or shelter it from some of the wind.
 
-src/drift.stet has those rules. src/setter.stet searches for a puzzle that src/editor.stet will pass,
-and src/page.stet makes up the page.
+src/drift.stet moves the nut, and src/rules.stet states the same rules for the prover.
+src/setter.stet searches for a puzzle that src/editor.stet will pass, and src/page.stet makes up the
+page.
 
 ## How sure it is
-**Proved,** of the voyages on the grid:
-- The track, the answer and every simulated nut come from one chart by one set of rules. The answer
-  and the simulated nuts start where the track stops, and meet the same winds.
+**Proved,** of the voyages on the grid. The proofs stop where the drawing and the words begin.
+- The track, the answer and every simulated nut go by two arrows and then the wind, hop for hop and
+  night for night, on one chart. The answer and the simulated nuts start where the track stops, and
+  meet the same winds. Only the simulated nuts are jostled or sheltered.
 - Each of them floats only in hexagons of water, and never skips one. A nut sprouts only on a good
-  beach next to it, and no voyage outlasts its days.
-- Of two counts of nuts, the greater never gets the smaller dot. Counting them is only tested.
+  beach next to it, is turned back only by a cliff next to it, and doesn't outlast its days.
+- Each simulated nut adds one to the count of each dot in its wake, and nothing to any other. Only
+  dots that are marked as water count any. Finding the wake, and marking the water, are only tested.
+- Of two counts of nuts, the greater never gets the smaller width. Printing it is only tested.
 
-**Checked on every run,** where the search goes on until a puzzle passes:
-- At least one simulated nut in twenty sprouts in time.
-- A cliff has turned the nut back in the last three days. It's now two to four hexagons short of an
-  island that at least a quarter of the simulated nuts pass on each side.
-- The answer passes that island, stays inside the plumes, and ends somewhere else without the wind.
+The compiler also checks that making a page reads no clock, file or outside random number.
 
-**Only tested:**
-- That the printed page is enough. A reader in the tests, which shares no code with the program,
-  follows the printed rules on the SVG of 25 editions. It has to retrace the red track and reach the
-  stop press's answer, with no line or dot inside the drawn coast.
-- The names, dates and layout, and that an edition is the same each time.
+**Checked on every run,** where the search goes on until a puzzle passes. It's proved that no puzzle
+gets through unless:
+- At least one of its 5,000 simulated nuts in twenty sprouts in time.
+- Its track is a week long or more, and a cliff has turned the nut back in the last three days.
+- At least a quarter of the simulated nuts pass on each side of the fork, and the answer passes it
+  too. Telling which side a nut took, and that the fork is an island just ahead, are only tested.
+- The answer lasts four nights or more, keeps off the track, floats only where 3 in 100 of the
+  simulated nuts do, and ends more than four hexagons from where it would with no wind.
+
+**Only tested,** on the SVG of 30 editions, by a reader that shares no code with the program:
+- That the page is enough. The reader takes its rules from the printed instructions and key, and
+  fails on a sentence that it doesn't know. It has to retrace the red track and reach the stop
+  press's answer, with no line or dot's center inside the drawn coast.
+- That the figures are true. The reader is told each simulated nut's luck, and sails all 5,000 on
+  the page. The odds have to match exactly. So do the fork's island, sides and percentages, except
+  that a hexagon exactly level with the island's middle may count either way.
+- That the dots are the right size for those nuts. This is rough: the mean width in each hexagon has
+  to be within about a sixth of the widest dot, and over a whole plume within 2.5%.
+- That the dates, the near miss and the names of the places in the story agree with the map.
+
+**Also only tested:**
+- That a person could see it. test/legible.sh has Chromium draw 13 editions, and checks from the
+  pixels that no mark, rock or line in the columns is hidden, and that each arrow's head is in
+  front. It doesn't check that the map's own labels can be read, and it's skipped if there's no
+  Chromium.
+- That an edition is the same each time. The tests hold the fingerprints of three.
 - That the search ends. It has no limit, and it ended for each of editions 0 to 2,499.
