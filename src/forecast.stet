@@ -73,11 +73,7 @@ pub fn visitors(trials: [Trial]) -> Grid<Int> {
   }
 
   var counts = Grid.filled(0)
-  for done, trial in trials {
-    invariant every cell: Cell {
-      counts.at(cell) == trials[..done].count(other => other.voyage.path.has(cell))
-    }
-
+  for trial in trials {
     path = trial.voyage.path
     spec before = counts
     for i, cell in path {

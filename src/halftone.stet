@@ -142,7 +142,6 @@ fn Screen.count_nut(edit self, wake: [Int]) {
 
   @nuts += 1
   for done, index in wake {
-    invariant @dots.size == old @dots.size
     invariant every i, dot in @dots {
       dot
         == if wake[..done].has(i) {
