@@ -168,7 +168,7 @@ test "no dot falls in a creek that's too narrow for the coastline to show" {
 
 test "a nut that passes an island on a slant isn't said to have gone east of it" {
   set_time_limit(120s)
-  solve(117)
+  solve(each(117, 2741))
 }
 
 test "the fork's figures hold when hexagons are exactly level with the island's middle" {
