@@ -1,6 +1,7 @@
 // Decides whether a puzzle is worth printing.
 import ./drift { Force, Rebuff, Voyage, Wind }
 import ./forecast
+import ./fork { Fork }
 import ./hex { Cell }
 import ./puzzle { Puzzle, Setup }
 
@@ -33,6 +34,11 @@ pub spec fn has_a_real_fork(draft: Puzzle) -> Bool {
     and fork.side_taken(draft.answer) is not none
 }
 
+// If the stop press says that the nut went east of the island, then at some point it's east of it.
+pub spec fn goes_where_it_is_said_to(fork: Fork, answer: Voyage) -> Bool {
+  fork.side_taken(answer) is some(side) and any cell in answer.path { fork.is_on_side(cell, side) }
+}
+
 // Wherever the real nut floats, so do three simulated nuts in a hundred.
 pub spec fn keeps_to_the_plumes(draft: Puzzle) -> Bool {
   every cell in draft.answer.path {
@@ -59,6 +65,7 @@ pub spec fn is_untangled(draft: Puzzle) -> Bool {
 
 pub fn flaw(draft: Puzzle) -> Flaw? {
   claim if result is none { has_a_real_fork(draft) and keeps_to_the_plumes(draft) }
+  claim if result is none { goes_where_it_is_said_to(draft.setup.fork, draft.answer) }
   claim if result is none {
     needs_the_weather(draft.setup, draft.answer) and draft.answer.nights.size >= 4
   }

@@ -7,6 +7,7 @@ import ./plane { Point }
 const least_island_size = 6
 const least_branch_percent = 25
 const branch_width = 7.0  // A nut that passes further than this from the island's middle missed it.
+const line_of_sight = 0.53  // Just over half a cell, so that it can't slip between two of land.
 
 const compass_points = [
   "east", "south-east", "south", "south-west", "west", "north-west", "north", "north-east",
@@ -16,7 +17,7 @@ const compass_points = [
 pub type Side = left | right
 
 // `ahead` is the direction from the nut to the island's middle.
-pub data Fork { island: Size, middle: Point, ahead: Point }
+pub data Fork { island: Size, land: List<Cell>, middle: Point, ahead: Point }
 
 // The islands that a nut here is just short of: within two days' drift, but not yet alongside.
 pub fn candidates(islands: [List<Cell>], nut: Cell) -> List<Fork> {
@@ -25,7 +26,8 @@ pub fn candidates(islands: [List<Cell>], nut: Cell) -> List<Fork> {
     if cells.size < least_island_size { continue }
     if cells.map(cell => cell.distance(nut)).min() is not some(2..=4) { continue }
     middle = plane.middle(cells)
-    forks.push(Fork { island, middle, ahead: (middle - plane.center(nut)).normalize_or_zero() })
+    ahead = (middle - plane.center(nut)).normalize_or_zero()
+    forks.push(Fork { island, land: cells, middle, ahead })
   }
 
   forks
@@ -59,10 +61,21 @@ pub fn Fork.splits(self, trials: [Trial]) -> Bool {
   Side.all.all(side => 100 * @takers(trials, side) >= least_branch_percent * trials.size)
 }
 
-// The nearest point of the compass to that side of the island. With only four points, a nut that
-// passed on a slant could be said to go by a side that it never came near.
-pub fn Fork.compass(self, side: Side) -> Str {
+// The nearest point of the compass to that side of the island, in eighths of a turn from the east.
+// With only four points, a side on a slant would often get a name that the nuts never came near.
+fn Fork.eighths(self, side: Side) -> Int {
   out = @ahead.perpendicular() * if side is :right { 1.0 } else { -1.0 }
-  eighths = plane.floor(out.y.atan2(out.x).to_degrees() / 45.0 + 0.5)
-  compass_points[eighths.floor_mod(8)]
+  plane.floor(out.y.atan2(out.x).to_degrees() / 45.0 + 0.5).floor_mod(8)
+}
+
+pub fn Fork.compass(self, side: Side) -> Str { compass_points[@eighths(side)] }
+
+// Whether the cell is where that side's name says. A cell that's east of the island has some of it
+// due west, and none of it due east.
+pub fn Fork.is_on_side(self, cell: Cell, side: Side) -> Bool {
+  out = plane.direction((45.0 * F64(@eighths(side))).to_radians())
+  in_line = @land
+    .map(land => plane.center(cell) - plane.center(land))
+    .filter(offset => out.cross(offset).abs() < line_of_sight)
+  not in_line.is_empty() and in_line.all(offset => out.dot(offset) > 0.0)
 }

@@ -30,3 +30,11 @@ test "a fork needs a good share of the nuts on each side" {
   expect fork.splits([north, north, north, south])
   expect not fork.splits([north, north, north, north, south])
 }
+
+test "a cell is on a side only if the island is straight behind it" {
+  fork = candidates([island], nut)[0]
+  north = hex.all_cells().filter(cell => cell.row >= 9 and fork.is_on_side(cell, :left))
+  expect north.filter(cell => not island.has(cell)).map(cell => cell.reference())
+    == ["J13", "J14", "J15", "J16", "K14", "K15", "K16", "L13", "L16"]
+  expect not north.any(cell => fork.is_on_side(cell, :right))
+}

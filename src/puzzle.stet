@@ -78,7 +78,12 @@ test "there's no puzzle unless the nut is afloat and a good beach is in reach" {
     launch: Cell { column: 1, row: 12 },
     past_winds: [calm, calm],
     coming_winds: List.filled(7, calm),
-    fork: Fork { island: 0, middle: plane.point(16.0, 10.0), ahead: plane.point(1.0, 0.0) },
+    fork: Fork {
+      island: 0,
+      land: [],
+      middle: plane.point(16.0, 10.0),
+      ahead: plane.point(1.0, 0.0),
+    },
   }
 
   expect Puzzle.of(setup, 50, edit rng)?.answer.ending == :sprouted(Cell { column: 16, row: 12 })

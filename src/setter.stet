@@ -68,7 +68,7 @@ fn find_future(sea: Chart, nut: Cell, ahead: Fork, fate: Fate, edit rng: Rng) ->
     coming_winds = forecast.invent_winds(rng.between(7, 9), edit rng)
     answer = drift.sail(sea, nut, coming_winds)
     if fate_of(answer.ending) != fate { continue }
-    setup = Setup { chart: sea, launch: nut, past_winds: [], coming_winds, fork: ahead }
+    setup = Setup { chart: sea, launch: nut, past_winds: [], coming_winds, fork: copy ahead }
     if editor.flaw_in_answer(setup, answer) is not none { continue }
     pilot = Puzzle.of(setup, pilot_trial_count, edit rng) else continue
     if editor.flaw_in_forecast(pilot) is none { return pilot }
