@@ -25,7 +25,8 @@
 - A nut takes a side of the fork when it draws level with the island's middle, within seven
   hexagons of it, and never tries the other side. So the two percentages needn't add up to 100. A
   hexagon that's exactly level may count either way.
-- A side is named by the nearest of eight points of the compass.
+- A side is named by the nearest of eight points of the compass. If the stop press says east, then
+  at some point the nut has some of the island due west of it, and none due east.
 - Every arrow and other mark can be read, even on the track, which is a pale band with a ring for
   each night. Dots give way to the marks, the track and the labels, so some are partly hidden.
 - A date is put nearest to its own night, and a name nearer to its own place than to another of the

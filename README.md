@@ -39,8 +39,9 @@ The compiler also checks that making a page reads no clock, file or outside rand
 gets through unless:
 - At least one of its 5,000 simulated nuts in twenty sprouts in time.
 - Its track is a week long or more, and a cliff has turned the nut back in the last three days.
-- At least a quarter of the simulated nuts pass on each side of the fork, and the answer passes it
-  too. Telling which side a nut took, and that the fork is an island just ahead, are only tested.
+- At least a quarter of the simulated nuts pass on each side of the fork, and the answer comes to
+  the side that the stop press names. Telling which side a nut took or a hexagon is on, and that the
+  fork is an island just ahead, are only tested.
 - The answer lasts four nights or more, keeps off the track, floats only where 3 in 100 of the
   simulated nuts do, and ends more than four hexagons from where it would with no wind.
 

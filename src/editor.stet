@@ -15,6 +15,7 @@ const least_plume_cells = 110
 pub type Flaw =
   | too_short
   | no_fork
+  | side_is_misnamed
   | weather_is_needless
   | foregone_conclusion
   | answer_outside_plumes
@@ -72,7 +73,18 @@ pub fn flaw(draft: Puzzle) -> Flaw? {
 
   claim if result is none { is_news(draft.track) and is_untangled(draft) }
 
-  flaw_in_answer(draft.setup, draft.answer) else flaw_in_forecast(draft) else flaw_in_track(draft)
+  flaw_in_answer(draft.setup, draft.answer)
+    else flaw_in_forecast(draft)
+    else flaw_in_track(draft)
+    else flaw_in_stop_press(draft.setup.fork, draft.answer)
+}
+
+// A nut can draw level with the island on a slant, and turn away before it comes to the side that
+// has the name. This is kept out of `flaw_in_answer`, which steers the search, so that only the
+// editions with this flaw get another puzzle.
+fn flaw_in_stop_press(fork: Fork, answer: Voyage) -> Flaw? {
+  side = fork.side_taken(answer) else return :no_fork
+  if answer.path.any(cell => fork.is_on_side(cell, side)) { none } else { :side_is_misnamed }
 }
 
 pub fn flaw_in_answer(setup: Setup, answer: Voyage) -> Flaw? {
