@@ -181,6 +181,16 @@ test "a rock's name isn't put against another rock, nor a date halfway between t
   solve(each(405, 588, 883))
 }
 
+test "the page says what becomes of a nut in half a hexagon at the chart's side" {
+  set_time_limit(120s)
+  page = print(44)
+  sheet = reader.read_map(page)
+  pencil = sheet.follow(sheet.start(), reader.coming_winds(page))
+  exit = pencil.exit else panic("this nut is lost")
+  expect sheet.is_in_frame(sheet.hexagons[pencil.point()].at.moved(exit, sheet.spacing))
+  expect sheet.rules.half_hexagon == :lost
+}
+
 test "the reader goes by the printed instructions and key, and not by habit" {
   set_time_limit(120s)
   page = print(2)

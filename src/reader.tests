@@ -1,6 +1,6 @@
 // A reader with a pencil. It knows the SVG, and nothing of the program: it takes its rules from the
 // instructions, finds the marks by where they're drawn, and the weather by what the column says.
-import ./printed { Glyph, Spot, between, each_between, glyphs, labels, prose, spots }
+import ./printed { Glyph, Spot, attribute, between, each_between, glyphs, labels, prose, spots }
 import ./rulebook { Effect, Fate, Rules }
 
 pub data Gust { date: Text, hops: Int, degrees: F64 }
@@ -76,15 +76,23 @@ pub data Hexagon {
   around: List<Place?> = [],  // at each 60 degrees, or none where the chart ends
 }
 
-pub data Sheet { rules: Rules, shores: List<Shore>, spacing: F64, hexagons: List<Hexagon> = [] }
+pub data Sheet {
+  rules: Rules,
+  shores: List<Shore>,
+  spacing: F64,
+  corner: Spot,  // The frame runs from the origin to here.
+  hexagons: List<Hexagon> = [],
+}
 
 pub fn read_map(page: Str) -> Sheet {
   marks = glyphs(between(page, "<g id='marks'>", "</g>"))
   shores = between(page, "<path id='shore' d='", "Z'").split_text("Z").map(path => read_shore(path))
+  frame = between(page, "<clipPath id='frame'><rect", "/>")
   var sheet = Sheet {
     rules: rulebook.read(page),
     shores,
     spacing: marks[0].at.distance(marks[1].at),
+    corner: Spot { x: attribute(frame, "width"), y: attribute(frame, "height") },
   }
 
   for (name, near) in references(page) {
@@ -140,6 +148,11 @@ fn Sheet.read_hexagon(self, name: Str, near: Spot, mark: Glyph?) -> Hexagon {
 }
 
 pub fn Sheet.is_land(self, at: Spot) -> Bool { @shores.count(shore => shore.encloses(at)) % 2 == 1 }
+
+// A spot on the frame itself counts.
+pub fn Sheet.is_in_frame(self, at: Spot) -> Bool {
+  -1.0 < at.x < @corner.x + 1.0 and -1.0 < at.y < @corner.y + 1.0
+}
 
 pub fn Sheet.place_at(self, at: Spot) -> Place? {
   @hexagons.find_where(

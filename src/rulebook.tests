@@ -13,6 +13,7 @@ pub data Rules {
   key: Map<Text, Effect> = Map(),  // by the name of each symbol
   other_land: Effect? = none,
   off_chart: Fate? = none,
+  half_hexagon: Fate? = none,  // one that the frame cuts in two
   after_last_day: Fate? = none,
 }
 
