@@ -190,7 +190,13 @@ fn Pencil.hop(edit self, sheet: Sheet, degrees: F64) {
   side = (degrees / 60.0).to_int() else panic("no angle")
   if 60.0 * F64(side) != degrees { panic("an arrow points between two hexagons") }
   next = sheet.hexagons[@point()].around[side] else {
-    @fate = sheet.rules.off_chart else panic("no rule for the edge")
+    to = sheet.hexagons[@point()].at.moved(degrees, sheet.spacing)
+    @fate = if sheet.is_in_frame(to) {
+      sheet.rules.half_hexagon else panic("no rule for a hexagon that's in the frame with no mark")
+    } else {
+      sheet.rules.off_chart else panic("no rule for the edge")
+    }
+
     @exit = degrees
     return
   }
