@@ -44,7 +44,7 @@ pub fn instructions(issue: Edition, width: F64, size: F64) -> Column {
 
   column.skip(size * 0.45)
   column.paragraph(
-    "A nut that hops off the chart is lost. One still afloat after the last day’s wind is too late.",
+    "A nut that hops off the chart, or into half a hexagon at its side, is lost. One still afloat after the last day’s wind is too late.",
     body,
   )
 

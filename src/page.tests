@@ -213,9 +213,9 @@ test "the reader goes by the printed instructions and key, and not by habit" {
 // break the promise that a number always prints the same page. If a page has to change, say so in
 // the commit that changes its fingerprint.
 table fingerprint(number: Int) -> Str {
-  0    => "c4b32071ea77f3f2"
-  2    => "8f6e6d68e7acac8f"
-  4    => "d8acd0e1406319de"
+  0    => "f65eb94a6b67dcbd"
+  2    => "3f1d3f0729d06516"
+  4    => "57dc77e9d6f89568"
   else => panic("no fingerprint")
 }
 

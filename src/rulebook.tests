@@ -17,7 +17,12 @@ pub data Rules {
   after_last_day: Fate? = none,
 }
 
-type Meaning = moves(List<Move>) | symbol(Effect) | other_land(Effect) | edge(Fate) | deadline(Fate)
+type Meaning =
+  | moves(List<Move>)
+  | symbol(Effect)
+  | other_land(Effect)
+  | edge_or_half(Fate)
+  | deadline(Fate)
 
 // All the English that the reader knows. If the page's words change, add what the new ones mean
 // to a person, and not what the program does.
@@ -32,7 +37,10 @@ const phrases: List<(Text, Meaning)> = [
   ("Reef. Hop on to it, and the nut is wrecked.", :symbol(:ends(:wrecked))),
   ("All other land is cliff. The hop is wasted and the nut stays put.", :other_land(:turns_back)),
   ("Eye of an eddy. No current: only the wind can shift it.", :symbol(:floats)),
-  ("A nut that hops off the chart is lost.", :edge(:lost)),
+  (
+    "A nut that hops off the chart, or into half a hexagon at its side, is lost.",
+    :edge_or_half(:lost),
+  ),
   ("One still afloat after the last day’s wind is too late.", :deadline(:out_of_time)),
 ]
 
@@ -61,7 +69,10 @@ fn Rules.learn(edit self, words: Str, symbol: Str) {
       :moves(moves) => @day.extend(moves)
       :symbol(effect) => @key[symbol] = effect
       :other_land(effect) => @other_land = effect
-      :edge(fate) => @off_chart = fate
+      :edge_or_half(fate) => {
+        @off_chart = fate
+        @half_hexagon = fate
+      }
       :deadline(fate) => @after_last_day = fate
     }
 
