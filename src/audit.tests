@@ -12,12 +12,26 @@ table row_title(fate: Fate) -> Str {
   :out_of_time => "Out of time"
 }
 
+// Each row of the odds has its title, its bar and its figure, with a space between each.
+pub fn check_room_for_bars(odds: Str) {
+  cells = labels(odds)
+  for row, bar in each_between(odds, "<path ", "/>")[..Fate.all.size] {
+    (title, figure) = (cells[2 * row], cells[2 * row + 1])
+    start = spots(between(between(odds, ">{title.words}<", "<path "), "translate(", ")"))[0].x
+    end = start + spots(between(bar, "d='", "'"))[1].x
+    cap = attribute(bar, "stroke-width") / 2.0
+    expect title.at.x + title.length / 2.0 + 2.0 < start - cap
+    expect end + cap + 2.0 < figure.at.x - figure.length / 2.0
+  }
+}
+
 pub fn check_odds(page: Str, paper_nuts: [Pencil]) {
   total = paper_nuts.size.with_commas()
   expect prose(page).contains("Our clerks set {total} paper coconuts adrift")
   expect prose(page).contains("simulated coconuts, out of {total}, that")
 
   odds = between(page, "HOW THE PAPER NUTS FARED</text>", "TAKE A PENCIL")
+  check_room_for_bars(odds)
   (cells, bars) = (labels(odds), each_between(odds, "<path ", "/>"))
   for row, fate in Fate.all {
     count = paper_nuts.count(nut => nut.fate == fate)

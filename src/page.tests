@@ -181,6 +181,11 @@ test "a rock's name isn't put against another rock, nor a date halfway between t
   solve(each(405, 588, 883))
 }
 
+test "a long bar in the odds stops short of its figure" {
+  set_time_limit(120s)
+  solve(550)
+}
+
 test "the page says what becomes of a nut in half a hexagon at the chart's side" {
   set_time_limit(120s)
   page = print(44)
