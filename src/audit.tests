@@ -38,9 +38,9 @@ pub fn check_odds(page: Str, paper_nuts: [Pencil]) {
     expect (cells[2 * row].words, cells[2 * row + 1].words)
       == (row_title(fate), count.with_commas())
 
-    // A bar for all of the nuts would be 80 long, and there's no bar for none.
+    // A bar for all of the nuts would be 64 long, and there's no bar for none.
     length = spots(between(bars[row], "d='", "'"))[1].x
-    expect (length - 80.0 * F64(count) / F64(paper_nuts.size)).abs() < 0.06
+    expect (length - 64.0 * F64(count) / F64(paper_nuts.size)).abs() < 0.06
     expect (attribute(bars[row], "stroke-width") == 0.0) == (count == 0)
   }
 

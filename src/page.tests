@@ -218,9 +218,9 @@ test "the reader goes by the printed instructions and key, and not by habit" {
 // break the promise that a number always prints the same page. If a page has to change, say so in
 // the commit that changes its fingerprint.
 table fingerprint(number: Int) -> Str {
-  0    => "f65eb94a6b67dcbd"
-  2    => "3f1d3f0729d06516"
-  4    => "57dc77e9d6f89568"
+  0    => "596d90ac96b51ea1"
+  2    => "1bd4bad76b7362b9"
+  4    => "d42a3fdcc4da3bad"
   else => panic("no fingerprint")
 }
 

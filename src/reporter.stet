@@ -144,6 +144,9 @@ pub fn Story.set(self, width: F64, size: F64) -> Column {
   column
 }
 
+// A bar for all of the nuts. It stops short of the widest figure, in the largest type.
+const full_bar = 64.0
+
 // Adds a table of how the simulated nuts ended.
 pub fn add_odds(edit column: Column, trials: [Trial], size: F64) {
   column.skip(6.0)
@@ -152,7 +155,7 @@ pub fn add_odds(edit column: Column, trials: [Trial], size: F64) {
   for fate in Fate.all {
     count = trials.count(trial => drift.fate_of(trial.voyage.ending) == fate)
     style = Style { size, face: if fate is :sprouted { :bold } else { :roman } }
-    bar = svg.lines([point(0.0, 0.0), point(80.0 * F64(count) / F64(trials.size), 0.0)])
+    bar = svg.lines([point(0.0, 0.0), point(full_bar * F64(count) / F64(trials.size), 0.0)])
     column.add(
       Html.join([
         style.left(title(fate), point(0.0, size)),
