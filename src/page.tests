@@ -181,6 +181,16 @@ test "a rock's name isn't put against another rock, nor a date halfway between t
   solve(each(405, 588, 883))
 }
 
+test "the ship isn't aground when the nut falls in at the head of a creek" {
+  set_time_limit(120s)
+  page = print(239)
+  sheet = reader.read_map(page)
+  emblems = glyphs(between(page, "<g id='emblems'>", "</g>"))
+  for ship in emblems.filter(glyph => glyph.name == "ship") {
+    expect_at_sea(sheet, [ship.at.moved(160.0, 10.0), ship.at.moved(20.0, 10.0)])
+  }
+}
+
 test "a long bar in the odds stops short of its figure" {
   set_time_limit(120s)
   solve(550)
