@@ -1,8 +1,9 @@
 // Draws the nut's track, up to press time.
 import markup
+import ./chart { Chart }
 import ./drift { Rebuff }
 import ./editor
-import ./hex { Heading }
+import ./hex { Cell, Heading }
 import ./plane { Point, point }
 import ./puzzle { Puzzle }
 import ./scale { locate }
@@ -29,7 +30,9 @@ pub fn draw(drawn: Puzzle) -> Html {
 // The ship, the near miss and the nut, which has a clearing for its cell's mark.
 pub fn emblems(drawn: Puzzle) -> Html {
   track = drawn.track
-  var parts: List<Html> = [svg.symbol(:ship, berth(drawn), scale: ship_scale)]
+  var parts: List<Html> = [
+    svg.symbol(:ship, berth(drawn.setup.chart, track.path), scale: ship_scale),
+  ]
   if editor.near_miss(track) is some(miss) { parts.push(svg.symbol(:burst, impact(miss))) }
   nut = locate(track.position())
   parts.push(svg.symbol(:nut, nut))
@@ -43,15 +46,14 @@ pub fn emblems(drawn: Puzzle) -> Html {
 
 // The ship lies just north or south of the launch, between two rows of arrows. It takes the side
 // with less land and less track.
-pub fn berth(drawn: Puzzle) -> Point {
-  launch = drawn.track.path[0]
+pub fn berth(chart: Chart, path: [Cell]) -> Point {
+  launch = path[0]
   (_, down) = [
     ([Heading.north_west, :north_east], -17.0),
     ([:south_west, :south_east], 19.0),
   ].min_by(((headings, _)) => {
     cells = headings.filter_map(heading => launch.neighbor(heading))
-    2 * cells.count(cell => not drawn.setup.chart.at(cell).is_water())
-      + cells.count(cell => drawn.track.path.has(cell))
+    2 * cells.count(cell => not chart.at(cell).is_water()) + cells.count(cell => path.has(cell))
   }) else panic("there are two sides")
 
   locate(launch) + point(0.0, down)
