@@ -29,6 +29,7 @@
   at some point the nut has some of the island due west of it, and none due east.
 - Every arrow and other mark can be read, even on the track, which is a pale band with a ring for
   each night. Dots give way to the marks, the track and the labels, so some are partly hidden.
+- The ship lies just north or south of the launch. It's left out if neither side is open water.
 - A date is put nearest to its own night, and a name nearer to its own place than to another of the
   same kind, wherever there's room.
 - About two editions in five end with a sprout. Only those have the seedling, and all the others

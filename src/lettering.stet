@@ -88,7 +88,10 @@ fn obstacles(drawn: Puzzle) -> Labels {
   }
 
   path = drawn.track.path.map(cell => locate(cell))
-  labels.avoid(track.berth(drawn.setup.chart, drawn.track.path), point(12.0, 9.0), 30.0)
+  if track.berth(drawn.setup.chart, drawn.track.path) is some(ship) {
+    labels.avoid(ship, point(12.0, 9.0), 30.0)
+  }
+
   labels.avoid(path[path.size - 1], point(17.0, 17.0), 30.0)
   for night in [drawn.track.path[0]] + drawn.track.nights {
     labels.avoid(locate(night), point(track.night_radius, track.night_radius), 10.0)

@@ -5,7 +5,7 @@ import ./calendar { Calendar }
 import ./landmarks
 import ./plumes
 import ./printed { Spot, between, glyphs, prose, spots }
-import ./reader { Nudge, Pencil, Sheet }
+import ./reader { Nudge, Pencil, Place, Sheet }
 import ./rulebook { Fate }
 
 table outcome(fate: Fate) -> Str {
@@ -29,16 +29,33 @@ fn expect_at_sea(sheet: Sheet, line: [Spot]) {
   }
 }
 
-// The printed winds and arrows lead from the ship to the nut, along the red line and past a cliff.
+// The ship is afloat by the launch. It's left out only if there's no open water north or south.
+fn check_ship(emblems: Str, sheet: Sheet, launch: Place) {
+  is_open = sheet.hexagons[launch].around.map(next => {
+    next is some(place) and sheet.hexagons[place].effect == :floats
+  })
+
+  ships = glyphs(emblems).filter(glyph => glyph.name == "ship")
+  expect ships.size
+    == if (is_open[1] and is_open[2]) or (is_open[4] and is_open[5]) { 1 } else { 0 }
+  for ship in ships {
+    expect sheet.hexagons.find_min_by(hexagon => hexagon.at.distance(ship.at)) == launch
+    expect_at_sea(sheet, [ship.at.moved(160.0, 10.0), ship.at.moved(20.0, 10.0)])
+  }
+}
+
+// The printed winds and arrows lead from the launch to the nut, along the red line and past a
+// cliff.
 fn check_track(page: Str, sheet: Sheet) -> Pencil {
   track = between(page, "<g id='track'>", "</g>")
   emblems = between(page, "<g id='emblems'>", "</g>")
-  ship = sheet.hexagons.find_min_by(hexagon => hexagon.at.distance(glyph_at(emblems, "ship")))
-    else panic("the map has no hexagons")
-  past = sheet.follow(ship, reader.past_winds(page))
+  drawn = spots(between(track, "<path d='", "'"))
+  launch = sheet.place_at(drawn[0]) else panic("the track starts in no hexagon")
+  check_ship(emblems, sheet, launch)
+  past = sheet.follow(launch, reader.past_winds(page))
   line = sheet.centers(past.line)
   expect past.fate == :out_of_time and not past.bumps.is_empty()
-  expect line == spots(between(track, "<path d='", "'"))
+  expect line == drawn
   expect line.last() == glyph_at(emblems, "nut") and past.point() == sheet.start()
   expect_at_sea(sheet, line)
   expect Set<Int>.of(past.line).size == past.line.size
@@ -183,12 +200,7 @@ test "a rock's name isn't put against another rock, nor a date halfway between t
 
 test "the ship isn't aground when the nut falls in at the head of a creek" {
   set_time_limit(120s)
-  page = print(239)
-  sheet = reader.read_map(page)
-  emblems = glyphs(between(page, "<g id='emblems'>", "</g>"))
-  for ship in emblems.filter(glyph => glyph.name == "ship") {
-    expect_at_sea(sheet, [ship.at.moved(160.0, 10.0), ship.at.moved(20.0, 10.0)])
-  }
+  solve(239)
 }
 
 test "a long bar in the odds stops short of its figure" {

@@ -30,9 +30,11 @@ pub fn draw(drawn: Puzzle) -> Html {
 // The ship, the near miss and the nut, which has a clearing for its cell's mark.
 pub fn emblems(drawn: Puzzle) -> Html {
   track = drawn.track
-  var parts: List<Html> = [
-    svg.symbol(:ship, berth(drawn.setup.chart, track.path), scale: ship_scale),
-  ]
+  var parts = List<Html>()
+  if berth(drawn.setup.chart, track.path) is some(ship) {
+    parts.push(svg.symbol(:ship, ship, scale: ship_scale))
+  }
+
   if editor.near_miss(track) is some(miss) { parts.push(svg.symbol(:burst, impact(miss))) }
   nut = locate(track.position())
   parts.push(svg.symbol(:nut, nut))
@@ -44,19 +46,22 @@ pub fn emblems(drawn: Puzzle) -> Html {
   "<g id='emblems'>\n{parts}</g>\n"
 }
 
-// The ship lies just north or south of the launch, between two rows of arrows. It takes the side
-// with less land and less track.
-pub fn berth(chart: Chart, path: [Cell]) -> Point {
-  launch = path[0]
-  (_, down) = [
-    ([Heading.north_west, :north_east], -17.0),
-    ([:south_west, :south_east], 19.0),
-  ].min_by(((headings, _)) => {
-    cells = headings.filter_map(heading => launch.neighbor(heading))
-    2 * cells.count(cell => not chart.at(cell).is_water()) + cells.count(cell => path.has(cell))
-  }) else panic("there are two sides")
+// The ship lies just north or south of the launch, between two arrows of the next row.
+table Berth | between: [Heading; 2]      | down: F64 {
+  north     | [:north_west, :north_east] | -17.0
+  south     | [:south_west, :south_east] | 19.0
+}
 
-  locate(launch) + point(0.0, down)
+fn Berth.cells(self, launch: Cell) -> List<Cell> {
+  @between.filter_map(heading => launch.neighbor(heading))
+}
+
+// The open side with less track. If neither side is open, the ship has sailed on and isn't drawn.
+pub fn berth(chart: Chart, path: [Cell]) -> Point? {
+  launch = path[0]
+  open = Berth.all.filter(side => side.cells(launch).all(cell => chart.at(cell).is_water()))
+  best = try open.min_by(side => side.cells(launch).count(cell => path.has(cell)))
+  locate(launch) + point(0.0, best.down)
 }
 
 pub fn impact(miss: Rebuff) -> Point { locate(miss.from).mix(locate(miss.cliff), 0.6) }
