@@ -198,6 +198,11 @@ test "a rock's name isn't put against another rock, nor a date halfway between t
   solve(each(405, 588, 883))
 }
 
+test "the launch's date isn't put nearer to another night" {
+  set_time_limit(120s)
+  solve(each(1044, 1596))
+}
+
 test "the ship isn't aground when the nut falls in at the head of a creek" {
   set_time_limit(120s)
   solve(239)
