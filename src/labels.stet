@@ -4,6 +4,7 @@ import ./plane { Point, point }
 import ./scale
 import ./svg
 import ./typeset { Style }
+import ./hex
 
 // `reach` is half of the width and height. `cost` is for each unit of area that a label covers.
 type Obstacle { center: Point, reach: Point, cost: F64 }
@@ -85,4 +86,22 @@ test "labels for the same spot keep apart, and stay on the map" {
     expect reach.x <= label.center.x <= scale.width - reach.x
     expect reach.y <= label.center.y <= scale.height - reach.y
   }
+}
+
+test "however crowded the map, a label is clearly nearer its subject than its rival" (
+  toward: hex.Heading,
+  is_next_door: Bool,
+  costs: [u8; 9],
+) {
+  own = point(500.0, 400.0)
+  rival = own + plane.step(toward) * scale.cell_width * if is_next_door { 1.0 } else { 2.0 }
+  var labels = Labels()
+  for i, cost in costs {
+    offset = point(F64(i % 3 - 1) * 100.0, F64(i / 3 - 1) * 50.0)
+    labels.avoid(own + offset, point(50.0, 25.0), F64(cost))
+  }
+
+  reach = point(50.0, 5.4)
+  center = labels.find_room(Subject { own: [own], rivals: [rival] }, reach)
+  expect gap(center, reach, [own]) + 9.0 < gap(center, reach, [rival])
 }
