@@ -31,7 +31,7 @@
   each night. Dots give way to the marks, the track and the labels, so some are partly hidden.
 - The ship lies just north or south of the launch. It's left out if neither side is open water.
 - A date is put nearest to its own night, and a name nearer to its own place than to another of the
-  same kind, wherever there's room.
+  same kind, wherever there's room. The launch's date loses its word "Overboard" if that won't fit.
 - About two editions in five end with a sprout. Only those have the seedling, and all the others
   share one picture.
 - The reporting quotes the track and the forecast, and never the answer.

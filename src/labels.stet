@@ -12,7 +12,8 @@ type Obstacle { center: Point, reach: Point, cost: F64 }
 // The points that a label names, and those of other things that it could be taken to name.
 pub data Subject { own: List<Point>, rivals: List<Point> = [] }
 
-const clear_margin = 10.0  // A label should be this much nearer to its subject than to any rival.
+const clear_margin = 10.0    // A label should be this much nearer to its subject than to any rival.
+const crowded_cost = 1500.0  // About the cost of lying across the track.
 
 pub type Labels { obstacles: List<Obstacle> = [], drawn: List<Html> = [] }
 
@@ -37,8 +38,12 @@ fn gap(center: Point, reach: Point, points: [Point]) -> F64 {
   least
 }
 
-// Returns the center of the best place for a box, which is kept inside the map.
-fn Labels.find_room(self, subject: Subject, reach: Point) -> Point {
+// A place for a label. It's in doubt unless it's clearly nearer to the subject than to any rival.
+type Room { center: Point, is_in_doubt: Bool, cost: F64 }
+
+// Returns the best place for a box, which is kept inside the map. A place that leaves no doubt
+// wins, whatever it costs.
+fn Labels.find_room(self, subject: Subject, reach: Point) -> Room {
   var anchor = point(0.0, 0.0)
   for at in subject.own { anchor += at * (1.0 / F64(subject.own.size)) }
   rivals = subject.rivals.filter(at => gap(anchor, reach, [at]) < 200.0)
@@ -52,20 +57,33 @@ fn Labels.find_room(self, subject: Subject, reach: Point) -> Point {
     }
   }
 
-  places.min_by(center => {
+  rooms = places.map(center => {
     away = gap(center, reach, [anchor])
     doubt = gap(center, reach, subject.own) + clear_margin - gap(center, reach, rivals)
-    away * away / 5.0
+    cost = away * away / 5.0
       + 200.0 * max(doubt, 0.0)
       + (center - anchor).length()
       + near.sum(obstacle => obstacle.cost * obstacle.overlap(center, reach))
-  }) else panic("there's always a place to try")
+    Room { center, is_in_doubt: doubt > 0.0, cost }
+  })
+
+  rooms.min_by(room => (room.is_in_doubt, room.cost)) else panic("there's always a place to try")
+}
+
+fn reach_of(text: Str, style: Style) -> Point {
+  point(style.width(text) / 2.0 + 2.0, style.size * 0.45)
+}
+
+// Whether these words could go clearly by their subject, and hide little.
+pub fn Labels.has_room(self, text: Str, style: Style, subject: Subject) -> Bool {
+  room = @find_room(subject, reach_of(text, style))
+  not room.is_in_doubt and room.cost <= crowded_cost
 }
 
 // `halo` is the color of a margin that clears the ink around each letter.
 pub fn Labels.add(edit self, text: Str, style: Style, subject: Subject, halo: Str = svg.sea) {
-  reach = point(style.width(text) / 2.0 + 2.0, style.size * 0.45)
-  center = @find_room(subject, reach)
+  reach = reach_of(text, style)
+  center = @find_room(subject, reach).center
   @avoid(center, reach + point(4.0, 2.0), 50.0)
   lettering = style.centered(text, center + point(0.0, style.size * 0.32))
   @drawn.push("<g stroke='{halo}' stroke-width='4'>{lettering}</g>{lettering}")
@@ -102,6 +120,6 @@ test "however crowded the map, a label is clearly nearer its subject than its ri
   }
 
   reach = point(50.0, 5.4)
-  center = labels.find_room(Subject { own: [own], rivals: [rival] }, reach)
+  center = labels.find_room(Subject { own: [own], rivals: [rival] }, reach).center
   expect gap(center, reach, [own]) + 9.0 < gap(center, reach, [rival])
 }

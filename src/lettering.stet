@@ -31,7 +31,12 @@ pub fn draw(issue: Edition) -> Html {
   labels.avoid(track.impact(issue.near_miss()), point(9.0, 9.0), 30.0)
   stops = ([voyage.path[0]] + voyage.nights).map(cell => locate(cell))
   labels.add("PRESS TIME", news_style, one_of(stops, stops.size - 1))
-  labels.add("Overboard, {short_date(issue.launch_date())}", date_style, one_of(stops, 0))
+
+  // Where the track coils around the launch, only the date fits.
+  (date, launch) = (short_date(issue.launch_date()), one_of(stops, 0))
+  overboard = "Overboard, {date}"
+  fits = labels.has_room(overboard, date_style, launch)
+  labels.add(if fits { overboard } else { date }, date_style, launch)
   for day in 0..voyage.nights.size - 1 {
     labels.add(short_date(issue.past_date(day)), date_style, one_of(stops, day + 1))
   }
@@ -115,6 +120,7 @@ test "the map dates each night of the track, and names each place" {
     expect lettering.upper_ascii().contains(">{place.name.upper_ascii()}<")
   }
 
+  expect lettering.contains(">Overboard, {short_date(issue.launch_date())}<")
   for days_ago in 2..=issue.puzzle.track.nights.size + 1 {
     expect lettering.contains("{short_date(issue.coming_date(-days_ago))}<")
   }
