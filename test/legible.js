@@ -94,7 +94,7 @@ function rocks(marks) {
   return found;
 }
 
-function faults(svg, page, proof) {
+function faults(svg, page, proof, labelProof) {
   const found = [];
   const marks = [...svg.querySelectorAll("#marks use")];
   for (const mark of marks) {
@@ -105,6 +105,10 @@ function faults(svg, page, proof) {
   for (const text of svg.querySelectorAll("#references text, svg > g:not(:has(#marks)) text")) {
     const fault = faultInWords(text, page, proof);
     if (fault) found.push(`"${text.textContent}" ${fault}`);
+  }
+  for (const label of svg.querySelectorAll("g:has(> #marks) > text")) {
+    const fault = faultInWords(label, page, labelProof);
+    if (fault) found.push(`the label "${label.textContent}" ${fault}`);
   }
 
   // A label's margin can wipe out a rock. Land is darker than the sea, which is lighter than 222.
@@ -119,8 +123,8 @@ function faults(svg, page, proof) {
 onload = () => {
   const report = [];
   for (const { id, children } of document.querySelectorAll("div")) {
-    const [page, proof] = [...children].map(develop);
-    const found = withDrawing(id, (svg) => faults(svg, page, proof));
+    const [page, proof, labelProof] = [...children].map(develop);
+    const found = withDrawing(id, (svg) => faults(svg, page, proof, labelProof));
     if (found.length == 0) report.push(`edition ${id} is legible`);
     report.push(...found.map((fault) => `edition ${id}: ${fault}`));
   }

@@ -8,17 +8,21 @@ browser=$(command -v chromium || command -v chromium-browser || command -v googl
   exit 0
 }
 
-# A proof shows only what the reader works from, so it says where that ink ought to be.
-shown='#marks, #references text, svg > g:not(:has(#marks)) :is(text, use)'
-only_ink="<style>svg { visibility: hidden } $shown { visibility: visible }</style>"
+# A proof shows only some of the ink, so it says where that ought to be. The map's labels have a
+# proof of their own, since they may graze its marks.
+marks_and_columns='#marks, #references text, svg > g:not(:has(#marks)) :is(text, use)'
+labels='g:has(> #marks) > text'
+proof() { sed "s|<title>|<style>svg { visibility: hidden } $1 { visibility: visible }</style>&|"; }
 editions=${EDITIONS:-$(seq 0 11) 185}
 cp "$(dirname "$0")/legible.js" .
 {
   echo '<!doctype html><script src="legible.js"></script>'
   for edition in $editions; do
     "$PROGRAM" --edition "$edition" --out "$edition.svg"
-    sed "s|<title>|$only_ink&|" "$edition.svg" > "$edition-proof.svg"
-    echo "<div id='$edition'><img src='$edition.svg'><img src='$edition-proof.svg'></div>"
+    proof "$marks_and_columns" < "$edition.svg" > "$edition-proof.svg"
+    proof "$labels" < "$edition.svg" > "$edition-labels.svg"
+    echo "<div id='$edition'><img src='$edition.svg'>"
+    echo "<img src='$edition-proof.svg'><img src='$edition-labels.svg'></div>"
   done
 } > pages.html
 
