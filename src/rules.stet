@@ -4,14 +4,24 @@ import ./chart { Chart }
 import ./drift { Ending, Luck, Voyage, Wind }
 import ./hex { Cell, Heading }
 
-// A pencil's line, with its point, the place of each night, and how it ended.
-pub spec data Line { cells: List<Cell>, point: Cell, nights: List<Cell>, ending: Ending }
+// A hop that was wasted on a cliff.
+pub spec data Bump { day: Int, from: Cell, cliff: Cell }
+
+// A pencil's line, with its point, the place of each night, its bumps, and how it ended.
+pub spec data Line {
+  cells: List<Cell>,
+  point: Cell,
+  nights: List<Cell>,
+  bumps: List<Bump>,
+  ending: Ending,
+}
 
 pub spec fn line_of(voyage: Voyage) -> Line {
   Line {
     cells: voyage.path,
     point: voyage.path[voyage.path.size - 1],
     nights: voyage.nights,
+    bumps: voyage.rebuffs.map(miss => Bump { day: miss.day, from: miss.from, cliff: miss.cliff }),
     ending: voyage.ending,
   }
 }
@@ -24,7 +34,10 @@ pub spec fn hop(chart: Chart, line: Line, heading: Heading) -> Line {
     :sand => Line { ..line, ending: :sprouted(next) }
     :crabs => Line { ..line, ending: :eaten(next) }
     :reef => Line { ..line, ending: :wrecked(next) }
-    :cliff => line
+    :cliff => {
+      bump = Bump { day: line.nights.size, from: line.point, cliff: next }
+      Line { ..line, bumps: line.bumps + [bump] }
+    }
     :current(_) | :eye => Line { ..line, cells: line.cells + [next], point: next }
   }
 }
@@ -52,7 +65,7 @@ pub spec fn by_day(chart: Chart, line: Line, wind: Wind, luck: Luck) -> Line {
 // The line after this many days, of which each has its own wind and its own luck.
 pub spec fn after(days: Int, chart: Chart, start: Cell, winds: [Wind], luck: [Luck]) -> Line {
   if days <= 0 or days > winds.size or days > luck.size {
-    return Line { cells: [start], point: start, nights: [], ending: :adrift }
+    return Line { cells: [start], point: start, nights: [], bumps: [], ending: :adrift }
   }
 
   morning = after(days - 1, chart, start, winds, luck)
