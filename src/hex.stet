@@ -47,6 +47,18 @@ pub fn Cell.distance(self, other: Cell) -> Int {
   down + max((@across() - other.across()).abs() - down, 0) / 2
 }
 
+// No hop gains more than one, and short of the goal there's always a hop that gains one.
+pub proof fn distance_counts_hops(cell: Cell, goal: Cell) {
+  claim cell.distance(goal) >= 0 and (cell.distance(goal) == 0) == (cell == goal)
+  claim every heading: Heading {
+    if cell.neighbor(heading) is some(next) { next.distance(goal) >= cell.distance(goal) - 1 }
+  }
+
+  claim cell == goal or any heading in Heading.all {
+    cell.neighbor(heading) is some(next) and next.distance(goal) == cell.distance(goal) - 1
+  }
+}
+
 // Returns none if the hop leaves the chart.
 pub fn Cell.neighbor(self, heading: Heading) -> Cell? {
   claim if result is some(next) { @distance(next) == 1 }
