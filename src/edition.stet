@@ -17,14 +17,16 @@ const ships: List<Text> = [
   "Lady Ursula", "Reasonable", "Macaroon",
 ]
 
-pub data Edition {
-  number: u64,
-  puzzle: Puzzle,
-  gazetteer: Gazetteer,
-  today: Date,  // The day of the first wind that's still to come.
-  ship: Text,
-  yards: Int,  // By how much the nut missed land.
+pub type Edition {
+  pub readonly number: u64,
+  pub readonly puzzle: Puzzle,
+  pub readonly gazetteer: Gazetteer,
+  pub readonly today: Date,  // The day of the first wind that's still to come.
+  pub readonly ship: Text,
+  pub readonly yards: Int,  // By how much the nut missed land.
 }
+  // No other puzzle gets into print.
+  claim editor.flaw(@puzzle) is none and @puzzle.trials.size == 5000
 
 pub fn Edition.new(number: u64, edit rng: Rng) -> Edition {
   found = setter.set_puzzle(edit rng)
