@@ -48,6 +48,15 @@ pub fn check_odds(page: Str, paper_nuts: [Pencil]) {
   expect 20 * paper_nuts.count(nut => nut.fate == :sprouted) >= paper_nuts.size
 }
 
+// Hopes are pinned on the beach where the most paper nuts sprouted.
+pub fn check_hope(page: Str, sheet: Sheet, paper_nuts: [Pencil]) {
+  hope = landmarks.sands_named(page, sheet, between(prose(page), "Hopes are pinned on ", ", where"))
+  ends = sheet.centers(paper_nuts.map(nut => nut.point()))
+  for beach in landmarks.good_beaches(sheet) {
+    expect ends.count(end => beach.land.has(end)) <= ends.count(end => hope.land.has(end))
+  }
+}
+
 // The headline, the percentages and the stop press are all true of one island, just ahead of the
 // nut.
 pub fn check_fork(page: Str, sheet: Sheet, answer: Pencil, paper_nuts: [Pencil]) {

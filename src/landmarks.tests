@@ -1,6 +1,6 @@
 // Finds islands on a printed map by their names, and says which way a pencil went around one.
 import ./printed { Label, Spot, between, labels }
-import ./reader { Place, Sheet }
+import ./reader { Hexagon, Place, Sheet }
 
 // Clockwise from the east, 45 degrees apart.
 const compass = [
@@ -14,12 +14,14 @@ pub fn bearing(word: Str) -> F64 {
 // The angle between two bearings, from 0 to 180 degrees.
 pub fn angle_between(a: F64, b: F64) -> F64 { (a - b).to_radians().cos().acos().to_degrees() }
 
-// The centers of an island's hexagons.
+// The centers of the hexagons of an island, or of one of its beaches.
 pub data Island { land: List<Spot> }
 
-fn islands(sheet: Sheet) -> List<Island> {
+fn islands(sheet: Sheet) -> List<Island> { patches(sheet, hexagon => sheet.is_land(hexagon.at)) }
+
+fn patches(sheet: Sheet, matches: fn(Hexagon) -> Bool) -> List<Island> {
   var unseen = List.filled_by(sheet.hexagons.size, place => place)
-  unseen.retain(place => sheet.is_land(sheet.hexagons[place].at))
+  unseen.retain(place => matches(sheet.hexagons[place]))
   var found = List<Island>()
   while unseen.pop() is some(first) {
     var places: List<Place> = [first], next = 0
@@ -51,8 +53,21 @@ pub fn island_named(page: Str, sheet: Sheet, name: Str) -> Island {
   lettering = label(page, name)
   is_large = lettering.words == name.upper_ascii()
   alike = islands(sheet).filter(island => (island.land.size >= 6) == is_large)
-  alike.min_by(island => island.land.map(at => lettering.gap(at)).sorted_by(gap => gap)[0])
-    else panic("the map has no such island")
+  nearest_to(lettering, alike)
+}
+
+pub fn good_beaches(sheet: Sheet) -> List<Island> {
+  patches(sheet, hexagon => hexagon.effect == :ends(:sprouted))
+}
+
+// The good beach nearest to this name on the map.
+pub fn sands_named(page: Str, sheet: Sheet, name: Str) -> Island {
+  nearest_to(label(page, name), good_beaches(sheet))
+}
+
+fn nearest_to(lettering: Label, candidates: [Island]) -> Island {
+  candidates.min_by(island => island.land.map(at => lettering.gap(at)).sorted_by(gap => gap)[0])
+    else panic("the map has no such place")
 }
 
 pub fn Island.distance(self, at: Spot) -> F64 {

@@ -161,6 +161,7 @@ fn solve(number: u64) {
 
   paper_nuts = ledger.map(nudges => sheet.follow_paper_nut(nut, winds, nudges))
   audit.check_odds(page, paper_nuts)
+  audit.check_hope(page, sheet, paper_nuts)
   audit.check_fork(page, sheet, pencil, paper_nuts)
   plumes.check_dots(page, sheet, paper_nuts)
   check_plumes(page, sheet, pencil)
