@@ -6,7 +6,13 @@
 - "In reach" is taken to mean that a fair share of the forecast's coconuts sprout in time. The real
   nut's fate is fixed by the page, and is often a sad one.
 - Does rule 7 hold from one version of the program to the next? It's taken to mean that a number
-  keeps its puzzle, and that the drawing and the words change only to mend a fault.
+  keeps its puzzle unless that puzzle's page was untrue, and that the drawing and the words change
+  only to mend a fault.
+- Rounding decides whether a hexagon that's exactly level with the fork's island has drawn level.
+  About one edition in twenty has such a hexagon, and it can move a percentage by a point or two.
+  An exact rule would give many numbers another puzzle. Is it worth that?
+- A nut whose time runs out is said to be "off" the nearest named place, which is four to eight
+  hexagons away for about one such nut in nine. Should the stop press say "in open sea" there?
 
 ## Rules that must always hold
 1. If I follow the page's own instructions, with only what's printed on it, I get the answer in the
@@ -29,6 +35,9 @@
   at some point the nut has some of the island due west of it, and none due east.
 - Every arrow and other mark can be read, even on the track, which is a pale band with a ring for
   each night. Dots give way to the marks, the track and the labels, so some are partly hidden.
+- The half hexagons at the chart's sides are off the chart, and the instructions say so.
+- The column numbers along the top suit rows A, C, E and so on, and those along the bottom the rest.
+- The head of a creek that no current leaves is drawn and named as an eddy's eye.
 - The ship lies just north or south of the launch. It's left out if neither side is open water.
 - A date is put nearest to its own night, and a name nearer to its own place than to another of the
   same kind, wherever there's room. The launch's date loses its word "Overboard" if that won't fit.

@@ -44,21 +44,25 @@ gets through unless:
   fork is an island just ahead, are only tested.
 - The answer lasts four nights or more, keeps off the track, floats only where 3 in 100 of the
   simulated nuts do, and ends more than four hexagons from where it would with no wind.
+  Picking the hexagon that counts as a voyage's end is only tested.
 
-**Only tested,** on the SVG of 30 editions, by a reader that shares no code with the program:
+**Only tested,** on the SVG of 35 editions, by a reader that shares no code with the program:
 - That the page is enough. The reader takes its rules from the printed instructions and key, and
   fails on a sentence that it doesn't know. It has to retrace the red track and reach the stop
-  press's answer, with no line or dot's center inside the drawn coast.
+  press's answer, with no line, ship or dot's center inside the drawn coast.
 - That the figures are true. The reader is told each simulated nut's luck, and sails all 5,000 on
   the page. The odds have to match exactly. So do the fork's island, sides and percentages, except
   that a hexagon exactly level with the island's middle may count either way.
 - That the dots are the right size for those nuts. This is rough: the mean width in each hexagon has
-  to be within about a sixth of the widest dot, and over a whole plume within 2.5%.
-- That the dates, the near miss and the names of the places in the story agree with the map.
+  to be within about a sixth of the widest dot, and over a whole plume within 2.5%. The
+  reader's blur expects too much ink where the nut starts against a cliff, so about one edition in
+  a thousand would fail this, such as 1849.
+- That the dates, the near miss and the names of the places in the story agree with the map. The
+  exception is the landmark that a nut is said to be off when its time runs out, which isn't checked.
 
 **Also only tested:**
 - That a person could see it. test/legible.sh has Chromium draw 13 editions, and checks from the
   pixels that no mark, rock, label or line in the columns is hidden, and that each arrow's head is
   in front. It's skipped if there's no Chromium.
 - That an edition is the same each time. The tests hold the fingerprints of three.
-- That the search ends. It has no limit, and it ended for each of editions 0 to 2,499.
+- That the search ends. It has no limit, and it ended for each of editions 0 to 2,999.
