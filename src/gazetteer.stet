@@ -7,7 +7,11 @@ import ./hex { Cell }
 pub type Kind = island | rock | sands | crab_beach | reef | eddy
 pub data Place { kind: Kind, name: Text, cells: List<Cell> }
 
+// The fewest hops to any of its cells.
 pub fn Place.distance(self, cell: Cell) -> Int {
+  claim any own in @cells { own.distance(cell) == result }
+  claim every own in @cells { own.distance(cell) >= result }
+
   @cells.map(other => other.distance(cell)).min() else panic("a place has a cell")
 }
 

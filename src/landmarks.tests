@@ -14,7 +14,7 @@ pub fn bearing(word: Str) -> F64 {
 // The angle between two bearings, from 0 to 180 degrees.
 pub fn angle_between(a: F64, b: F64) -> F64 { (a - b).to_radians().cos().acos().to_degrees() }
 
-// The centers of the hexagons of an island, or of one of its beaches.
+// The centers of the hexagons of an island, or of a beach, a reef or an eddy's eye.
 pub data Island { land: List<Spot> }
 
 fn islands(sheet: Sheet) -> List<Island> { patches(sheet, hexagon => sheet.is_land(hexagon.at)) }
@@ -63,6 +63,61 @@ pub fn good_beaches(sheet: Sheet) -> List<Island> {
 // The good beach nearest to this name on the map.
 pub fn sands_named(page: Str, sheet: Sheet, name: Str) -> Island {
   nearest_to(label(page, name), good_beaches(sheet))
+}
+
+// What a reader takes a name for, by its last word.
+type Sort = land | sands | crab_beach | reef | eddy
+
+table sort_of(word: Str) -> Sort {
+  "Sands" or "Strand" or "Beach"         => :sands
+  "Cove" or "Bay" or "Shingle"           => :crab_beach
+  "Reef" or "Shoal" or "Ledge"           => :reef
+  "Graters" or "Molars" or "Nutcrackers" => :reef
+  "Eddy" or "Whirl" or "Plughole" or "Waltzer" or "Teacup" or "Mangle" => :eddy
+  else                                   => :land
+}
+
+fn is_still_water(hexagon: Hexagon) -> Bool { hexagon.effect == :floats and hexagon.arrow is none }
+
+// The place of any sort that has this name on the map.
+fn place_named(page: Str, sheet: Sheet, name: Str) -> Island {
+  alike = match sort_of(name.cut_last(' ').1 else name) {
+    :land => return island_named(page, sheet, name)
+    :sands => good_beaches(sheet)
+    :crab_beach => patches(sheet, hexagon => hexagon.effect == :ends(:eaten))
+    :reef => patches(sheet, hexagon => hexagon.effect == :ends(:wrecked))
+    :eddy => patches(sheet, hexagon => is_still_water(hexagon))
+  }
+
+  nearest_to(label(page, name), alike)
+}
+
+// Counts the hops to the first hexagon that matches, a ring at a time.
+fn hops_to(sheet: Sheet, from: Place, matches: fn(Hexagon) -> Bool) -> Int {
+  var reached = Set<Place>.of([from]), hops = 0
+  while not reached.any(place => matches(sheet.hexagons[place])) {
+    for place in reached.keys() {
+      reached.extend(sheet.hexagons[place].around.filter_map(next => next))
+    }
+
+    hops += 1
+  }
+
+  hops
+}
+
+// A nut that's still afloat is off a nearest place if that's within three hops, or else in open
+// sea.
+pub fn check_whereabouts(page: Str, sheet: Sheet, nut: Place, verdict: Str) {
+  least = hops_to(sheet, nut, hexagon => hexagon.arrow is none)
+  words = between(verdict, "still afloat ", " (")
+  if least >= 4 {
+    expect words == "in open sea"
+  } else {
+    expect words.starts_with("off ")
+    named = place_named(page, sheet, words.trim_prefix("off "))
+    expect hops_to(sheet, nut, hexagon => named.land.has(hexagon.at)) == least
+  }
 }
 
 fn nearest_to(lettering: Label, candidates: [Island]) -> Island {

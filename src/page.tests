@@ -109,6 +109,10 @@ fn check_answer(page: Str, sheet: Sheet, dates: Calendar, pencil: Pencil) {
     expect landmarks.label(page, name).gap(sheet.hexagons[pencil.point()].at) < 4.0 * sheet.spacing
   }
 
+  if pencil.fate == :out_of_time {
+    landmarks.check_whereabouts(page, sheet, pencil.point(), verdict)
+  }
+
   expect verdict.starts_with("{dates.full(min(pencil.nights.size, winds.size - 1))} it")
   nights = List.filled_by(pencil.nights.size, day => {
     "{winds[day].date}, {sheet.hexagons[pencil.nights[day]].name}"
@@ -239,6 +243,11 @@ test "the stop press names a place only if the nut ends within three hops of it"
   number = each(506, 8, 119, 16, 7)
   answer = prose(between(print(u64(number)), "<g id='stop-press'", "</svg>"))
   expect answer.contains(sentence_in_stop_press(number))
+}
+
+test "the reader finds the place that a nut is said to be off, or none near one in open sea" {
+  set_time_limit(120s)
+  solve(each(119, 506))
 }
 
 test "the reader goes by the printed instructions and key, and not by habit" {

@@ -3,7 +3,8 @@ import random { Rng }
 import ./dice { pick }
 import ./drift
 import ./edition { Edition, long_date, short_date, weekday }
-import ./gazetteer { Kind }
+import ./gazetteer { Gazetteer, Kind, Place }
+import ./hex { Cell }
 import ./plane { point }
 import ./svg { Symbol }
 import ./typeset { Column, Style }
@@ -18,12 +19,32 @@ fn landmarks(ending: drift.Ending) -> List<Kind> {
   if ending is :sprouted(_) | :eaten(_) { [:sands, :crab_beach] } else { Kind.all }
 }
 
+// The place that the stop press names, for a voyage that ended in this cell.
+fn landmark(gazetteer: Gazetteer, ending: drift.Ending, cell: Cell) -> Place? {
+  // A nut that runs out of time is off a place that's within three hops, and none is nearer.
+  claim if ending is :adrift and result is some(named) {
+    gazetteer.places.has(named)
+      and named.distance(cell) <= 3
+      and every place in gazetteer.places { named.distance(cell) <= place.distance(cell) }
+  }
+
+  // It's in open sea only if there's no such place, and no other ending is.
+  claim if result is none {
+    ending is :adrift and every place in gazetteer.places { place.distance(cell) >= 4 }
+  }
+
+  gazetteer.nearest(cell, landmarks(ending))
+}
+
 fn verdict(issue: Edition) -> Text {
   answer = issue.puzzle.answer
   date = issue.coming_date(last_day(issue))
   when = "{weekday(date)}, {long_date(date)}"
   cell = answer.resting_place()
-  there = "{issue.gazetteer.nearest(cell, landmarks(answer.ending)).name} ({cell.reference()})"
+  place = landmark(issue.gazetteer, answer.ending, cell)
+    else return "On {when} its time ran out, still afloat in open sea ({cell.reference()})."
+
+  there = "{place.name} ({cell.reference()})"
   match answer.ending {
     :sprouted(_) => "On {when} it came ashore at {there}, and has sprouted."
     :eaten(_) => "On {when} it came ashore at {there}, and was eaten."
