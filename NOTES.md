@@ -11,8 +11,6 @@
 - Rounding decides whether a hexagon that's exactly level with the fork's island has drawn level.
   About one edition in twenty has such a hexagon, and it can move a percentage by a point or two.
   An exact rule would give many numbers another puzzle. Is it worth that?
-- A nut whose time runs out is said to be "off" the nearest named place, which is four to eight
-  hexagons away for about one such nut in nine. Should the stop press say "in open sea" there?
 
 ## Rules that must always hold
 1. If I follow the page's own instructions, with only what's printed on it, I get the answer in the
@@ -24,6 +22,8 @@
    weather column to tell where it ends.
 6. A dot that more coconuts drifted through is never the smaller one.
 7. The same edition number always gives me the same page.
+8. If the stop press says that the nut is off a place, that place is within three hops of it, and
+   none is nearer. If it says "in open sea", none is within three.
 
 ## Other rules that a reader would notice
 - The nut has 7 to 9 days left, and its voyage lasts into the fifth at least. Its track covers 7 to
@@ -41,6 +41,8 @@
 - The ship lies just north or south of the launch. It's left out if neither side is open water.
 - A date is put nearest to its own night, and a name nearer to its own place than to another of the
   same kind, wherever there's room. The launch's date loses its word "Overboard" if that won't fit.
+- The hops to a place are counted to its nearest hexagon, over land or water. Any island, rock,
+  beach, reef or eddy's eye is a place.
 - About two editions in five end with a sprout. Only those have the seedling, and all the others
   share one picture.
 - The reporting quotes the track and the forecast, and never the answer.

@@ -32,6 +32,9 @@ page.
 - Each simulated nut adds one to the count of each dot in its wake, and nothing to any other. Only
   dots that are marked as water count any. Finding the wake, and marking the water, are only tested.
 - Of two counts of nuts, the greater never gets the smaller width. Printing it is only tested.
+- The landmark chosen for a nut that runs out of time is within three hops, and no named place is
+  nearer. It has none only if none is within three. Listing the places, and wording the sentence,
+  are only tested.
 
 The compiler also checks that making a page reads no clock, file or outside random number.
 
@@ -57,8 +60,8 @@ gets through unless:
   to be within about a sixth of the widest dot, and over a whole plume within 2.5%. The
   reader's blur expects too much ink where the nut starts against a cliff, so about one edition in
   a thousand would fail this, such as 1849.
-- That the dates, the near miss and the names of the places in the story agree with the map. The
-  exception is the landmark that a nut is said to be off when its time runs out, which isn't checked.
+- That the dates, the near miss and the names of the places in the story agree with the map. For a
+  nut that runs out of time, the reader counts the hops to its landmark and to the nearest place.
 
 **Also only tested:**
 - That a person could see it. test/legible.sh has Chromium draw 13 editions, and checks from the

@@ -10,6 +10,7 @@ import ./svg { Symbol }
 import ./typeset { Column, Style }
 
 const padding = 11.0
+const offing = 3  // The most hops that a nut can be from a place, and still be off it.
 
 // The day on which the voyage ended, counted from today.
 fn last_day(issue: Edition) -> Int { min(issue.puzzle.answer.nights.size, issue.days_left() - 1) }
@@ -33,7 +34,8 @@ fn landmark(gazetteer: Gazetteer, ending: drift.Ending, cell: Cell) -> Place? {
     ending is :adrift and every place in gazetteer.places { place.distance(cell) >= 4 }
   }
 
-  gazetteer.nearest(cell, landmarks(ending))
+  nearest = gazetteer.nearest(cell, landmarks(ending))
+  if ending is :adrift and nearest.distance(cell) > offing { none } else { nearest }
 }
 
 fn verdict(issue: Edition) -> Text {
