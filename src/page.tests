@@ -228,6 +228,11 @@ test "the page says what becomes of a nut in half a hexagon at the chart's side"
   expect sheet.rules.half_hexagon == :lost
 }
 
+test "the page says which numbers a row goes by" {
+  set_time_limit(120s)
+  expect reader.rows_by_numbers(print(7)).1.has("P")
+}
+
 table sentence_in_stop_press(number: Int) -> Str {
   506  => "north of St. Tarry. On Wednesday, May 4 its time ran out, still afloat in open sea (A30)."
   8    => "On Sunday, February 21 its time ran out, still afloat in open sea (H1)."

@@ -113,6 +113,17 @@ pub fn read_map(page: Str) -> Sheet {
   sheet
 }
 
+// The letters of the rows that the page says go by the top numbers, and by the bottom ones.
+pub fn rows_by_numbers(page: Str) -> (List<Text>, List<Text>) {
+  words = between(prose(page), "The rows are staggered: ", " by the bottom ones.")
+  (top, some(bottom)) = words.cut_text(" go by the top numbers, and ") else panic("no top numbers")
+  (listed(top), listed(bottom))
+}
+
+fn listed(words: Str) -> List<Text> {
+  words.replace(" and ", ", ").split_text(", ").map(word => "{word}")
+}
+
 // Each hexagon's name and center, by the border. The numbers along the top suit every other row,
 // and those along the bottom suit the rest.
 fn references(page: Str) -> List<(Text, Spot)> {
