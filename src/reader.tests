@@ -124,8 +124,7 @@ fn listed(words: Str) -> List<Text> {
   words.replace(" and ", ", ").split_text(", ").map(word => "{word}")
 }
 
-// Each hexagon's name and center, by the border. The numbers along the top suit every other row,
-// and those along the bottom suit the rest.
+// Each hexagon's name and center, by the border.
 fn references(page: Str) -> List<(Text, Spot)> {
   border = labels(between(page, "<g id='references'", "</g>"))
   letters = border.filter(label => label.words.to_int() is none)
@@ -133,9 +132,11 @@ fn references(page: Str) -> List<(Text, Spot)> {
   (left, right) = (letters.filter(row => row.at.x < 0.0), letters.filter(row => row.at.x > 0.0))
   expect left.map(row => (row.words, row.at.y)) == right.map(row => (row.words, row.at.y))
 
+  (top, bottom) = rows_by_numbers(page)
   var found = List<(Text, Spot)>()
-  for i, row in left.sorted_by(row => row.at.y) {
-    for column in numbers.filter(column => (column.at.y < 0.0) == (i % 2 == 0)) {
+  for row in left {
+    expect top.has(row.words) != bottom.has(row.words)
+    for column in numbers.filter(column => (column.at.y < 0.0) == top.has(row.words)) {
       found.push(("{row.words}{column.words}", Spot { x: column.at.x, y: row.at.y - 3.5 }))
     }
   }
