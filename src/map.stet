@@ -104,6 +104,17 @@ fn border() -> Html {
     """
 }
 
+// Why the border's two sets of numbers don't line up, and which to use.
+pub fn note_on_rows() -> Text {
+  "The rows are staggered: {every_other_row(0)} go by the top numbers, and {every_other_row(1)} by the bottom ones."
+}
+
+fn every_other_row(first: hex.Row) -> Text {
+  var letters = List<Text>()
+  for row in first..hex.rows by 2 { letters.push(hex.row_letter(row)) }
+  "{letters[..letters.size - 1].join(", ")} and {letters[letters.size - 1]}"
+}
+
 test "each cell but a cliff gets one mark, and an arrow points at the next cell" {
   var chart = hex.Grid.filled(chart.Mark.cliff)
   chart.at(Cell { column: 1, row: 1 }) = :current(:south_west)

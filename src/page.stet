@@ -18,7 +18,7 @@ const height = 1697.0  // The shape of an A4 sheet.
 const measure = scale.width + 2.0 * map.border_width
 const margin = (width - measure) / 2.0
 const map_top = 298.0
-const columns_top = 1142.0
+const columns_top = 1159.0
 const column_depth = height - margin - columns_top
 const gutter = 18.0
 const column_width = (measure - 4.0 * gutter) / 5.0
@@ -55,9 +55,10 @@ fn make_up(issue: Edition, edit rng: Rng) -> Text {
     svg.moved(point(margin + map.border_width, map_top + map.border_width), chart),
     caption_style.centered(
       reporter.caption(issue),
-      point(width / 2.0, columns_top - 21.0),
+      point(width / 2.0, columns_top - 38.0),
       measure,
     ),
+    caption_style.centered(map.note_on_rows(), point(width / 2.0, columns_top - 20.0), measure),
     svg.stroke("M{margin} {columns_top - 11.0}h{measure}", svg.black, 2.0),
     column(0, size => lead.set(column_width, size)),
     place(1, forecast),

@@ -277,9 +277,9 @@ test "the reader goes by the printed instructions and key, and not by habit" {
 // break the promise that a number always prints the same page. If a page has to change, say so in
 // the commit that changes its fingerprint.
 table fingerprint(number: Int) -> Str {
-  0    => "596d90ac96b51ea1"
-  2    => "1bd4bad76b7362b9"
-  4    => "d42a3fdcc4da3bad"
+  0    => "fd4842cc8cec41eb"
+  2    => "b64c1922aa0423ba"
+  4    => "40d8ce7dbcedd9e8"
   else => panic("no fingerprint")
 }
 
