@@ -233,6 +233,23 @@ test "the page says which numbers a row goes by" {
   expect reader.rows_by_numbers(print(7)).1.has("P")
 }
 
+test "each past wind is whole on a line with its date" {
+  set_time_limit(120s)
+  lines = printed.labels(between(print(7), "THE WEATHER", "STOP PRESS")).map(line => line.words)
+  for day in [
+    "Apr 5, no hop",
+    "Apr 6, 1 hop south-east",
+    "Apr 7, 1 hop south-west",
+    "Apr 8, 1 hop south-west",
+    "Apr 9, 2 hops south-west",
+    "Apr 10, 1 hop south-east",
+    "Apr 11, 1 hop north-west",
+    "Apr 12, no hop",
+  ] {
+    expect lines.has(day)
+  }
+}
+
 table sentence_in_stop_press(number: Int) -> Str {
   506  => "north of St. Tarry. On Wednesday, May 4 its time ran out, still afloat in open sea (A30)."
   8    => "On Sunday, February 21 its time ran out, still afloat in open sea (H1)."
