@@ -34,11 +34,15 @@ pub fn coming_winds(page: Str) -> List<Gust> {
   })
 }
 
+// Each line has to be one date and the whole of its wind.
 pub fn past_winds(page: Str) -> List<Gust> {
-  text = prose(page)
-  between(text, "the winds so far were: ", ".")
-    .split_text("; ")
-    .map(day => { gust(day.cut(',').0.words().list(), day.words().list()) })
+  column = between(page, "THE WEATHER", "<g id='stop-press'")
+  expect prose(column).contains("To practise on the red track, the winds so far were: ")
+  labels(between(column, "were:", "<g id='stop-press'")).map(line => {
+    (date, some(push)) = line.words.cut_text(", ") else panic("a line has no date")
+    expect date.words().count() == 2 and (push == "no hop" or push.words().count() == 3)
+    gust(date.words().list(), push.words().list())
+  })
 }
 
 // One closed coastline, with the least and the greatest y that it reaches.
