@@ -67,14 +67,11 @@ pub fn weather(issue: Edition, width: F64, size: F64) -> Column {
   }
 
   column.rule()
-  past = List.filled_by(issue.puzzle.setup.past_winds.size, day => {
-    "{short_date(issue.past_date(day))}, {hops(issue.puzzle.setup.past_winds[day])}"
-  })
-
-  column.paragraph(
-    "To practise on the red track, the winds so far were: {past.join("; ")}.",
-    Style { size: size * 0.86 },
-  )
+  small = Style { size: size * 0.86 }
+  column.paragraph("To practise on the red track, the winds so far were:", small)
+  for day, wind in issue.puzzle.setup.past_winds {
+    column.paragraph("{short_date(issue.past_date(day))}, {hops(wind)}", small, margin: 12.0)
+  }
 
   column
 }

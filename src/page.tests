@@ -294,9 +294,9 @@ test "the reader goes by the printed instructions and key, and not by habit" {
 // break the promise that a number always prints the same page. If a page has to change, say so in
 // the commit that changes its fingerprint.
 table fingerprint(number: Int) -> Str {
-  0    => "fd4842cc8cec41eb"
-  2    => "b64c1922aa0423ba"
-  4    => "40d8ce7dbcedd9e8"
+  0    => "569c1fce9816ed2b"
+  2    => "9fdec89ba0b4dd2b"
+  4    => "de97d9beaa383e47"
   else => panic("no fingerprint")
 }
 
