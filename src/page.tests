@@ -250,6 +250,18 @@ test "each past wind is whole on a line with its date" {
   }
 }
 
+test "no dot shows between the letters of a name in a plume" {
+  set_time_limit(120s)
+  page = print(7)
+  patches = printed.rectangles(between(page, "<g id='halftone'>", "<g id='track'>"))
+  for name in ["Dudgeon Ledge", "the Teacup"] {
+    letters = landmarks.label(page, name).bounds()
+    under = printed.dots(page).filter(dot => letters.has(dot.at))
+    expect not under.is_empty()
+    expect under.count(dot => not patches.any(patch => patch.has(dot.at))) == 0
+  }
+}
+
 table sentence_in_stop_press(number: Int) -> Str {
   506  => "north of St. Tarry. On Wednesday, May 4 its time ran out, still afloat in open sea (A30)."
   8    => "On Sunday, February 21 its time ran out, still afloat in open sea (H1)."

@@ -67,12 +67,36 @@ pub fn dots(svg: Str) -> List<Dot> {
   })
 }
 
+pub data Bounds { least: Spot, most: Spot }
+
+pub fn Bounds.has(self, at: Spot) -> Bool {
+  @least.x <= at.x <= @most.x and @least.y <= at.y <= @most.y
+}
+
+pub fn rectangles(svg: Str) -> List<Bounds> {
+  each_between(svg, "<rect ", "/>").map(element => {
+    (x, y) = (attribute(element, "x"), attribute(element, "y"))
+    Bounds {
+      least: Spot { x, y },
+      most: Spot { x: x + attribute(element, "width"), y: y + attribute(element, "height") },
+    }
+  })
+}
+
 // A line of type. `at` is the middle of its baseline.
 pub data Label { words: Text, at: Spot, length: F64 }
 
 // How far the spot is from the nearest of its letters.
 pub fn Label.gap(self, spot: Spot) -> F64 {
   max((spot.x - @at.x).abs() - @length / 2.0, 0.0).hypot(spot.y - (@at.y - 4.0))
+}
+
+// The box around its letters, in type of the map's size.
+pub fn Label.bounds(self) -> Bounds {
+  Bounds {
+    least: Spot { x: @at.x - @length / 2.0, y: @at.y - 9.0 },
+    most: Spot { x: @at.x + @length / 2.0, y: @at.y + 3.0 },
+  }
 }
 
 pub fn labels(svg: Str) -> List<Label> {
