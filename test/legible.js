@@ -78,6 +78,14 @@ function faultInWords(text, page, proof) {
   return faultInInk(pixelsIn(box), page, proof);
 }
 
+// The box around a label's ink, whatever the type's own box is.
+function letterPixels(label, labelProof) {
+  const ink = pixelsIn(label.getBoundingClientRect()).filter((i) => isInk(labelProof[i]));
+  const [xs, ys] = [ink.map((i) => i % width), ink.map((i) => Math.floor(i / width))];
+  const [left, top] = [Math.min(...xs), Math.min(...ys)];
+  return pixelsIn({ left, top, right: Math.max(...xs) + 1, bottom: Math.max(...ys) + 1 });
+}
+
 // The centers of the hexagons that have no mark, and have one on at least four sides.
 function rocks(marks) {
   const centers = marks.map((mark) => mark.getScreenCTM()).map(({ e, f }) => [e, f]);
@@ -94,7 +102,7 @@ function rocks(marks) {
   return found;
 }
 
-function faults(svg, page, proof, labelProof) {
+function faults(svg, [page, dotless, proof, labelProof]) {
   const found = [];
   const marks = [...svg.querySelectorAll("#marks use")];
   for (const mark of marks) {
@@ -109,6 +117,9 @@ function faults(svg, page, proof, labelProof) {
   for (const label of svg.querySelectorAll("g:has(> #marks) > text")) {
     const fault = faultInWords(label, page, labelProof);
     if (fault) found.push(`the label "${label.textContent}" ${fault}`);
+    if (letterPixels(label, labelProof).some((i) => page[i] < dotless[i] - 20)) {
+      found.push(`the label "${label.textContent}" has dots between its letters`);
+    }
   }
 
   // A label's margin can wipe out a rock. Land is darker than the sea, which is lighter than 222.
@@ -123,8 +134,8 @@ function faults(svg, page, proof, labelProof) {
 onload = () => {
   const report = [];
   for (const { id, children } of document.querySelectorAll("div")) {
-    const [page, proof, labelProof] = [...children].map(develop);
-    const found = withDrawing(id, (svg) => faults(svg, page, proof, labelProof));
+    const pictures = [...children].map(develop);
+    const found = withDrawing(id, (svg) => faults(svg, pictures));
     if (found.length == 0) report.push(`edition ${id} is legible`);
     report.push(...found.map((fault) => `edition ${id}: ${fault}`));
   }

@@ -13,6 +13,7 @@ browser=$(command -v chromium || command -v chromium-browser || command -v googl
 marks_and_columns='#marks, #references text, svg > g:not(:has(#marks)) :is(text, use)'
 labels='g:has(> #marks) > text'
 proof() { sed "s|<title>|<style>svg { visibility: hidden } $1 { visibility: visible }</style>&|"; }
+without() { sed "s|<title>|<style>$1 { display: none }</style>&|"; }
 editions=${EDITIONS:-$(seq 0 11) 185}
 cp "$(dirname "$0")/legible.js" .
 {
@@ -21,7 +22,8 @@ cp "$(dirname "$0")/legible.js" .
     "$PROGRAM" --edition "$edition" --out "$edition.svg"
     proof "$marks_and_columns" < "$edition.svg" > "$edition-proof.svg"
     proof "$labels" < "$edition.svg" > "$edition-labels.svg"
-    echo "<div id='$edition'><img src='$edition.svg'>"
+    without '#halftone' < "$edition.svg" > "$edition-dotless.svg"
+    echo "<div id='$edition'><img src='$edition.svg'><img src='$edition-dotless.svg'>"
     echo "<img src='$edition-proof.svg'><img src='$edition-labels.svg'></div>"
   done
 } > pages.html
