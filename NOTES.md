@@ -35,6 +35,7 @@
   at some point the nut has some of the island due west of it, and none due east.
 - Every arrow and other mark can be read, even on the track, which is a pale band with a ring for
   each night. Dots give way to the marks, the track and the labels, so some are partly hidden.
+  No dot shows between the letters of a name or a date.
 - The half hexagons at the chart's sides are off the chart, and the instructions say so.
 - The column numbers along the top suit rows A, C, E and so on, and those along the bottom the rest.
   A line under the chart lists the rows for each.

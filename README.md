@@ -65,7 +65,7 @@ gets through unless:
 
 **Also only tested:**
 - That a person could see it. test/legible.sh has Chromium draw 13 editions, and checks from the
-  pixels that no mark, rock, label or line in the columns is hidden, and that each arrow's head is
-  in front. It's skipped if there's no Chromium.
+  pixels that no mark, rock, label or line in the columns is hidden, that no dot shows inside a
+  label, and that each arrow's head is in front. It's skipped if there's no Chromium.
 - That an edition is the same each time. The tests hold the fingerprints of three.
 - That the search ends. It has no limit, and it ended for each of editions 0 to 2,999.

@@ -15,7 +15,12 @@ pub data Subject { own: List<Point>, rivals: List<Point> = [] }
 const clear_margin = 10.0    // A label should be this much nearer to its subject than to any rival.
 const crowded_cost = 1500.0  // About the cost of lying across the track.
 
-pub type Labels { obstacles: List<Obstacle> = [], drawn: List<Html> = [] }
+pub type Labels {
+  obstacles: List<Obstacle> = [],
+  // These wipe the halftone from behind the labels. They go under the track and the land.
+  pub readonly clearings: List<Html> = [],
+  drawn: List<Html> = [],
+}
 
 pub fn Labels.new() -> Labels { Labels {} }
 
@@ -85,6 +90,7 @@ pub fn Labels.add(edit self, text: Str, style: Style, subject: Subject, halo: St
   reach = reach_of(text, style)
   center = @find_room(subject, reach).center
   @avoid(center, reach + point(4.0, 2.0), 50.0)
+  @clearings.push(svg.plate(center, reach + point(1.5, 2.5), svg.sea))
   lettering = style.centered(text, center + point(0.0, style.size * 0.32))
   @drawn.push("<g stroke='{halo}' stroke-width='4'>{lettering}</g>{lettering}")
 }

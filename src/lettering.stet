@@ -1,5 +1,4 @@
 // Puts the dates and the names on the map.
-import markup
 import random
 import ./edition { Edition, short_date }
 import ./forecast
@@ -25,7 +24,7 @@ table style_for(kind: Kind) -> Style {
 }
 
 // The first labels get the best places.
-pub fn draw(issue: Edition) -> Html {
+pub fn lay_out(issue: Edition) -> Labels {
   voyage = issue.puzzle.track
   var labels = obstacles(issue.puzzle)
   labels.avoid(track.impact(issue.near_miss()), point(9.0, 9.0), 30.0)
@@ -57,7 +56,7 @@ pub fn draw(issue: Edition) -> Html {
     }
   }
 
-  labels.draw()
+  labels
 }
 
 fn one_of(points: [Point], index: Int) -> Subject {
@@ -115,7 +114,7 @@ test "the map dates each night of the track, and names each place" {
   set_time_limit(120s)
   var rng = random.new(1)
   issue = Edition(1, edit rng)
-  lettering = draw(issue).text()
+  lettering = lay_out(issue).draw().text()
   for place in issue.gazetteer.places {
     expect lettering.upper_ascii().contains(">{place.name.upper_ascii()}<")
   }

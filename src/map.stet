@@ -20,12 +20,14 @@ pub fn draw(issue: Edition, edit rng: Rng) -> Html {
   coast = Coast(chart, edit rng)
   land = engraving.draw(chart, coast, edit rng)
   plumes = Screen.expose(issue.puzzle.trials, coast, edit rng).draw()
+  labels = lettering.lay_out(issue)
   """
     <clipPath id='frame'><rect width='{width}' height='{svg.number(height)}'/></clipPath>
     <g clip-path='url(#frame)'>
     <rect width='{width}' height='{svg.number(height)}' fill='{svg.sea}'/>
-    {mesh()}{land.shallows}{plumes}{clearings(chart)}{track.draw(issue.puzzle)}{land.ground}</g>
-    {track.emblems(issue.puzzle)}{lettering.draw(issue)}<g id='marks'>
+    {mesh()}{land.shallows}{plumes}{clearings(chart)}{labels.clearings}
+    {track.draw(issue.puzzle)}{land.ground}</g>
+    {track.emblems(issue.puzzle)}{labels.draw()}<g id='marks'>
     {marks(chart)}</g>
     {border()}
     """

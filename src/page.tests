@@ -306,9 +306,9 @@ test "the reader goes by the printed instructions and key, and not by habit" {
 // break the promise that a number always prints the same page. If a page has to change, say so in
 // the commit that changes its fingerprint.
 table fingerprint(number: Int) -> Str {
-  0    => "569c1fce9816ed2b"
-  2    => "9fdec89ba0b4dd2b"
-  4    => "de97d9beaa383e47"
+  0    => "ff4c4afac425db72"
+  2    => "c6a4335547687faf"
+  4    => "048f329cb11d428e"
   else => panic("no fingerprint")
 }
 

@@ -63,4 +63,10 @@ pub fn disc(at: Point, radius: F64, color: Str) -> Html {
   "<circle cx='{number(at.x)}' cy='{number(at.y)}' r='{number(radius)}' fill='{color}'/>\n"
 }
 
+// A box with round corners. `reach` is half of its width and height.
+pub fn plate(center: Point, reach: Point, color: Str) -> Html {
+  (corner, size) = (center - reach, reach * 2.0)
+  "<rect x='{number(corner.x)}' y='{number(corner.y)}' width='{number(size.x)}' height='{number(size.y)}' rx='5' fill='{color}'/>\n"
+}
+
 expect lines([plane.point(1.0, 2.26), plane.point(-30.0, 100.0)]) == "M1 2.3 -30 100"
