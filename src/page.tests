@@ -262,6 +262,12 @@ test "no dot shows between the letters of a name in a plume" {
   }
 }
 
+test "an island's name doesn't rub out its coast" {
+  set_time_limit(120s)
+  page = print(7)
+  expect not reader.read_map(page).has_coast_in(landmarks.label(page, "Isle of Fluster").bounds())
+}
+
 table sentence_in_stop_press(number: Int) -> Str {
   506  => "north of St. Tarry. On Wednesday, May 4 its time ran out, still afloat in open sea (A30)."
   8    => "On Sunday, February 21 its time ran out, still afloat in open sea (H1)."

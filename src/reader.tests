@@ -165,6 +165,10 @@ fn Sheet.read_hexagon(self, name: Str, near: Spot, mark: Glyph?) -> Hexagon {
 
 pub fn Sheet.is_land(self, at: Spot) -> Bool { @shores.count(shore => shore.encloses(at)) % 2 == 1 }
 
+pub fn Sheet.has_coast_in(self, bounds: printed.Bounds) -> Bool {
+  @shores.any(shore => shore.points.any(at => bounds.has(at)))
+}
+
 // A spot on the frame itself counts.
 pub fn Sheet.is_in_frame(self, at: Spot) -> Bool {
   -1.0 < at.x < @corner.x + 1.0 and -1.0 < at.y < @corner.y + 1.0
