@@ -41,10 +41,12 @@ fn patches(sheet: Sheet, matches: fn(Hexagon) -> Bool) -> List<Island> {
   found
 }
 
+fn lettering_on_map(page: Str) -> Str { between(page, "<g id='halftone'>", "<g id='marks'>") }
+
 // Finds these words on the map, where some names are in capitals.
 pub fn label(page: Str, words: Str) -> Label {
-  lettering = labels(between(page, "<g id='halftone'>", "<g id='marks'>"))
-  lettering.first_where(found => found.words.upper_ascii() == words.upper_ascii())
+  labels(lettering_on_map(page))
+      .first_where(found => found.words.upper_ascii() == words.upper_ascii())
     else panic("the map has no {words}")
 }
 
@@ -118,6 +120,23 @@ pub fn check_whereabouts(page: Str, sheet: Sheet, nut: Place, verdict: Str) {
     named = place_named(page, sheet, words.trim_prefix("off "))
     expect hops_to(sheet, nut, hexagon => named.land.has(hexagon.at)) == least
   }
+}
+
+// Each island and rock has its name, in upright bold black, wholly on it or wholly at sea.
+pub fn check_names_of_land(page: Str, sheet: Sheet) {
+  names = lettering_on_map(page)
+    .lines()
+    .filter(line => line.contains("font-weight='bold' font-style='normal' fill='#1d1a17'"))
+    .flat_map(line => labels(line))
+  var named = List<Island>()
+  for name in names {
+    expect not sheet.has_coast_in(name.bounds())
+    island = island_named(page, sheet, name.words)
+    if sheet.is_land(name.at) { expect island.distance(name.at) < sheet.spacing }
+    named.push_unique(island)
+  }
+
+  expect named.size == islands(sheet).size
 }
 
 fn nearest_to(lettering: Label, candidates: [Island]) -> Island {

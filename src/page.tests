@@ -156,6 +156,7 @@ fn solve(number: u64) {
   check_near_miss(page, sheet, dates, past)
   dates.check_days_adrift(page, sheet, past)
   dates.check_days_left(page)
+  landmarks.check_names_of_land(page, sheet)
 
   nut = sheet.start()
   winds = reader.coming_winds(page)

@@ -102,7 +102,7 @@ function rocks(marks) {
   return found;
 }
 
-function faults(svg, [page, dotless, proof, labelProof]) {
+function faults(svg, [page, dotless, proof, labelProof, landProof]) {
   const found = [];
   const marks = [...svg.querySelectorAll("#marks use")];
   for (const mark of marks) {
@@ -127,6 +127,18 @@ function faults(svg, [page, dotless, proof, labelProof]) {
     if (share(around(x, y, 8 * zoom), (i) => page[i] > 222) > 0.5) {
       found.push(`the rock at ${x / zoom} ${Math.round(y / zoom)} looks like sea`);
     }
+  }
+
+  // The edge of a letter or a dot can blend to the color of land, but not over a whole patch.
+  const landLight = landProof.find((light, i) => light < 255 && light == landProof[i + 4 * width]);
+  if (!landLight) found.push("there is no land");
+  const isFalseLand = (i) => landProof[i] == 255 && page[i] == landLight;
+  const chart = pixelsIn(svg.querySelector("#marks").getBoundingClientRect());
+  const patch = [0, 1, 2].flatMap((x) => [x, x + width]);
+  const spilled = chart.find((i) => patch.every((d) => isFalseLand(i + d)));
+  if (spilled) {
+    const [x, y] = [spilled % width, Math.floor(spilled / width)];
+    found.push(`the sea at ${x / zoom} ${y / zoom} has the color of land`);
   }
   return found;
 }

@@ -12,6 +12,7 @@ browser=$(command -v chromium || command -v chromium-browser || command -v googl
 # proof of their own, since they may graze its marks.
 marks_and_columns='#marks, #references text, svg > g:not(:has(#marks)) :is(text, use)'
 labels='g:has(> #marks) > text'
+land='#frame rect, use[href="#shore"][fill^="#"]'
 proof() { sed "s|<title>|<style>svg { visibility: hidden } $1 { visibility: visible }</style>&|"; }
 without() { sed "s|<title>|<style>$1 { display: none }</style>&|"; }
 editions=${EDITIONS:-$(seq 0 11) 185}
@@ -22,9 +23,11 @@ cp "$(dirname "$0")/legible.js" .
     "$PROGRAM" --edition "$edition" --out "$edition.svg"
     proof "$marks_and_columns" < "$edition.svg" > "$edition-proof.svg"
     proof "$labels" < "$edition.svg" > "$edition-labels.svg"
+    proof "$land" < "$edition.svg" > "$edition-land.svg"
     without '#halftone' < "$edition.svg" > "$edition-dotless.svg"
     echo "<div id='$edition'><img src='$edition.svg'><img src='$edition-dotless.svg'>"
-    echo "<img src='$edition-proof.svg'><img src='$edition-labels.svg'></div>"
+    echo "<img src='$edition-proof.svg'><img src='$edition-labels.svg'>"
+    echo "<img src='$edition-land.svg'></div>"
   done
 } > pages.html
 
