@@ -44,6 +44,8 @@
 - The ship lies just north or south of the launch. It's left out if neither side is open water.
 - A date is put nearest to its own night, and a name nearer to its own place than to another of the
   same kind, wherever there's room. The launch's date loses its word "Overboard" if that won't fit.
+- An island's name is wholly on it or wholly at sea, unless that would hide a mark or put it near
+  another island. Other labels keep off the coast too, but only if they can stay close by.
 - The hops to a place are counted to its nearest hexagon, over land or water. Any island, rock,
   beach, reef or eddy's eye is a place.
 - About two editions in five end with a sprout. Only those have the seedling, and all the others

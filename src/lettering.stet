@@ -1,8 +1,9 @@
 // Puts the dates and the names on the map.
 import random
+import ./coast { Coast }
 import ./edition { Edition, short_date }
 import ./forecast
-import ./gazetteer { Kind }
+import ./gazetteer { Kind, Place }
 import ./hex
 import ./labels { Labels, Subject }
 import ./plane { Point, point }
@@ -24,9 +25,9 @@ table style_for(kind: Kind) -> Style {
 }
 
 // The first labels get the best places.
-pub fn lay_out(issue: Edition) -> Labels {
+pub fn lay_out(issue: Edition, coast: Coast) -> Labels {
   voyage = issue.puzzle.track
-  var labels = obstacles(issue.puzzle)
+  var labels = obstacles(issue.puzzle, coast)
   labels.avoid(track.impact(issue.near_miss()), point(9.0, 9.0), 30.0)
   stops = ([voyage.path[0]] + voyage.nights).map(cell => locate(cell))
   labels.add("PRESS TIME", news_style, one_of(stops, stops.size - 1))
@@ -41,30 +42,36 @@ pub fn lay_out(issue: Edition) -> Labels {
   }
 
   labels.add("{issue.yards} YARDS!", news_style, Subject { own: [track.impact(issue.near_miss())] })
-  places = issue.gazetteer.places
-  for place in places {
-    alike = places.filter(other => other.kind == place.kind and other.name != place.name)
-    subject = Subject {
-      own: place.cells.map(cell => locate(cell)),
-      rivals: alike.flat_map(other => other.cells.map(cell => locate(cell))),
-    }
-
-    if place.kind is :island {
-      labels.add(place.name.upper_ascii(), style_for(place.kind), subject, halo: svg.land)
-    } else {
-      labels.add(place.name, style_for(place.kind), subject)
-    }
+  for place in issue.gazetteer.places {
+    words = if place.kind is :island { place.name.upper_ascii() } else { place.name }
+    labels.add(words, style_for(place.kind), among(issue.gazetteer.places, place))
   }
 
   labels
+}
+
+fn among(places: [Place], place: Place) -> Subject {
+  alike = places.filter(other => other.kind == place.kind and other.name != place.name)
+  subject = Subject {
+    own: place.cells.map(cell => locate(cell)),
+    rivals: alike.flat_map(other => other.cells.map(cell => locate(cell))),
+  }
+
+  // An island's name will go far out to keep off the coast, so it has to keep well away from the
+  // next island's. A rock is too small to be found from far away.
+  match place.kind {
+    :island => Subject { ..subject, range: point(160.0, 140.0), margin: 30.0, coast_cost: 3000.0 }
+    :rock => Subject { ..subject, coast_cost: 800.0 }
+    :sands | :crab_beach | :reef | :eddy => subject
+  }
 }
 
 fn one_of(points: [Point], index: Int) -> Subject {
   Subject { own: [points[index]], rivals: points.filter(other => other != points[index]) }
 }
 
-fn obstacles(drawn: Puzzle) -> Labels {
-  var labels = Labels()
+fn obstacles(drawn: Puzzle, coast: Coast) -> Labels {
+  var labels = Labels(coast)
   visitors = forecast.visitors(drawn.trials)
   for cell in hex.all_cells() {
     match drawn.setup.chart.at(cell) {
@@ -114,7 +121,7 @@ test "the map dates each night of the track, and names each place" {
   set_time_limit(120s)
   var rng = random.new(1)
   issue = Edition(1, edit rng)
-  lettering = lay_out(issue).draw().text()
+  lettering = lay_out(issue, Coast(issue.puzzle.setup.chart, edit rng)).draw().text()
   for place in issue.gazetteer.places {
     expect lettering.upper_ascii().contains(">{place.name.upper_ascii()}<")
   }

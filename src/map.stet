@@ -20,7 +20,7 @@ pub fn draw(issue: Edition, edit rng: Rng) -> Html {
   coast = Coast(chart, edit rng)
   land = engraving.draw(chart, coast, edit rng)
   plumes = Screen.expose(issue.puzzle.trials, coast, edit rng).draw()
-  labels = lettering.lay_out(issue)
+  labels = lettering.lay_out(issue, coast)
   """
     <clipPath id='frame'><rect width='{width}' height='{svg.number(height)}'/></clipPath>
     <g clip-path='url(#frame)'>

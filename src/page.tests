@@ -313,9 +313,9 @@ test "the reader goes by the printed instructions and key, and not by habit" {
 // break the promise that a number always prints the same page. If a page has to change, say so in
 // the commit that changes its fingerprint.
 table fingerprint(number: Int) -> Str {
-  0    => "ff4c4afac425db72"
-  2    => "c6a4335547687faf"
-  4    => "048f329cb11d428e"
+  0    => "0ec58b1b17b2485e"
+  2    => "cee1ad627041fe25"
+  4    => "d95a81524bcc9e05"
   else => panic("no fingerprint")
 }
 
