@@ -46,6 +46,7 @@
   same kind, wherever there's room. The launch's date loses its word "Overboard" if that won't fit.
 - An island's name is wholly on it or wholly at sea, unless that would hide a mark or put it near
   another island. Other labels keep off the coast too, but only if they can stay close by.
+- The color of land is never put on water.
 - The hops to a place are counted to its nearest hexagon, over land or water. Any island, rock,
   beach, reef or eddy's eye is a place.
 - About two editions in five end with a sprout. Only those have the seedling, and all the others

@@ -30,9 +30,9 @@ pub fn draw(chart: Chart, coast: Coast, edit rng: Rng) -> Land {
     ground: """
       {reefs(chart, edit rng)}<use href='#shore' fill='{svg.land}'/>
       <g clip-path='url(#land)'>
-      {svg.stroke(cliffs, "#3d3222", 1.0)}{beaches(chart, edit rng)}</g>
+      {svg.stroke(cliffs, "#3d3222", 1.0)}{beaches(chart, edit rng)}{hills(chart, edit rng)}</g>
       <use href='#shore' fill='none' stroke='{svg.black}' stroke-width='1.5'/>
-      {hills(chart, edit rng)}
+
       """,
   }
 }

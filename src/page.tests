@@ -313,9 +313,9 @@ test "the reader goes by the printed instructions and key, and not by habit" {
 // break the promise that a number always prints the same page. If a page has to change, say so in
 // the commit that changes its fingerprint.
 table fingerprint(number: Int) -> Str {
-  0    => "0ec58b1b17b2485e"
-  2    => "cee1ad627041fe25"
-  4    => "d95a81524bcc9e05"
+  0    => "0929d4eb141f1391"
+  2    => "95a62a245c25495d"
+  4    => "418e69335e0f9215"
   else => panic("no fingerprint")
 }
 
