@@ -214,6 +214,12 @@ test "the ship isn't aground when the nut falls in at the head of a creek" {
   solve(239)
 }
 
+test "a launch with no room for the ship is marked Overboard, however crowded it is" {
+  set_time_limit(120s)
+  page = print(each(239, 12124))
+  expect not page.contains("#ship") and page.contains(">Overboard")
+}
+
 test "a long bar in the odds stops short of its figure" {
   set_time_limit(120s)
   solve(550)
