@@ -52,6 +52,7 @@ fn check_track(page: Str, sheet: Sheet) -> Pencil {
   drawn = spots(between(track, "<path d='", "'"))
   launch = sheet.place_at(drawn[0]) else panic("the track starts in no hexagon")
   check_ship(emblems, sheet, launch)
+  expect emblems.contains("#ship") or page.contains(">Overboard")
   past = sheet.follow(launch, reader.past_winds(page))
   line = sheet.centers(past.line)
   expect past.fate == :out_of_time and not past.bumps.is_empty()
@@ -216,7 +217,9 @@ test "the ship isn't aground when the nut falls in at the head of a creek" {
 
 test "a launch with no room for the ship is marked Overboard, however crowded it is" {
   set_time_limit(120s)
-  page = print(each(239, 12124))
+  number = u64(each(239, 12124))
+  solve(number)
+  page = print(number)
   expect not page.contains("#ship") and page.contains(">Overboard")
 }
 
