@@ -43,7 +43,8 @@
 - The head of a creek that no current leaves is drawn and named as an eddy's eye.
 - The ship lies just north or south of the launch. It's left out if neither side is open water.
 - A date is put nearest to its own night, and a name nearer to its own place than to another of the
-  same kind, wherever there's room. The launch's date loses its word "Overboard" if that won't fit.
+  same kind, wherever there's room. The launch's date loses its word "Overboard" if that won't fit,
+  but only on a page that has the ship.
 - An island's name is wholly on it or wholly at sea, unless that would hide a mark or put it near
   another island. Other labels keep off the coast too, but only if they can stay close by.
 - The color of land is never put on water.

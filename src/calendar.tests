@@ -60,7 +60,7 @@ pub fn Calendar.check_days_adrift(self, page: Str, sheet: Sheet, past: Pencil) {
   expect prose(page).contains(" on {@long(-days - 1)}, and has now been {days} days adrift.")
 
   // The launch and each night have a ring, which is two discs, and a date that's nearest to it.
-  // The launch's date goes without its word where that wouldn't fit.
+  // The launch's date goes without its word where that wouldn't fit and the ship shows the spot.
   stops = sheet.centers([past.line[0]] + past.nights)
   discs = each_between(between(page, "<g id='track'>", "</g>"), "<circle ", "/>")
   expect discs.map(disc => Spot { x: attribute(disc, "cx"), y: attribute(disc, "cy") })

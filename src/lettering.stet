@@ -32,11 +32,12 @@ pub fn lay_out(issue: Edition, coast: Coast) -> Labels {
   stops = ([voyage.path[0]] + voyage.nights).map(cell => locate(cell))
   labels.add("PRESS TIME", news_style, one_of(stops, stops.size - 1))
 
-  // Where the track coils around the launch, only the date fits.
+  // Where the track coils around the launch, only the date fits. That will do if there's a ship.
   (date, launch) = (short_date(issue.launch_date()), one_of(stops, 0))
   overboard = "Overboard, {date}"
-  fits = labels.has_room(overboard, date_style, launch)
-  labels.add(if fits { overboard } else { date }, date_style, launch)
+  has_ship = track.berth(issue.puzzle.setup.chart, voyage.path) is not none
+  is_bare = has_ship and not labels.has_room(overboard, date_style, launch)
+  labels.add(if is_bare { date } else { overboard }, date_style, launch)
   for day in 0..voyage.nights.size - 1 {
     labels.add(short_date(issue.past_date(day)), date_style, one_of(stops, day + 1))
   }
