@@ -120,6 +120,8 @@ fn check_answer(page: Str, sheet: Sheet, dates: Calendar, pencil: Pencil) {
   })
 
   expect between(answer, "it lay at: ", ".") == nights.join("; ")
+  lines = printed.labels(stop_press)
+  for night in nights { expect lines.any(line => line.words.contains(night)) }
 }
 
 // No dot is on land, and the pencil never leaves the plumes.
