@@ -39,7 +39,8 @@
 - The half hexagons at the chart's sides are off the chart, and the instructions say so.
 - The column numbers along the top suit rows A, C, E and so on, and those along the bottom the rest.
   A line under the chart lists the rows for each.
-- Each past wind has a line of its own, with its date.
+- Each past wind has a line of its own, with its date. In the stop press, each night's date stays on
+  one line with its hexagon.
 - The head of a creek that no current leaves is drawn and named as an eddy's eye.
 - The ship lies just north or south of the launch. It's left out if neither side is open water.
 - A date is put nearest to its own night, and a name nearer to its own place than to another of the

@@ -324,9 +324,9 @@ test "the reader goes by the printed instructions and key, and not by habit" {
 // break the promise that a number always prints the same page. If a page has to change, say so in
 // the commit that changes its fingerprint.
 table fingerprint(number: Int) -> Str {
-  0    => "0929d4eb141f1391"
-  2    => "95a62a245c25495d"
-  4    => "418e69335e0f9215"
+  0    => "da54909b4012faa9"
+  2    => "bafdd94016d34f60"
+  4    => "9cf145281713321f"
   else => panic("no fingerprint")
 }
 

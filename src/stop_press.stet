@@ -87,7 +87,7 @@ table epitaphs(ending: drift.Ending) -> List<Text> {
 fn working(issue: Edition) -> Text {
   var nights = List<Text>()
   for day, cell in issue.puzzle.answer.nights {
-    nights.push("{short_date(issue.coming_date(day))}, {cell.reference()}")
+    nights.push(typeset.unbroken("{short_date(issue.coming_date(day))}, {cell.reference()}"))
   }
 
   "Check your pencil. Each night it lay at: {nights.join("; ")}."

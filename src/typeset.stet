@@ -65,10 +65,16 @@ pub fn Style.centered(self, text: Str, at: Point, room: F64 = F64.infinity()) ->
   @element(text, at - point(length / 2.0, 0.0), length)
 }
 
+const tie = "\u{a0}"  // A space at which no line breaks.
+
+// Words that `wrap` keeps on one line.
+pub fn unbroken(words: Str) -> Text { words.replace(" ", tie) }
+
 // Breaks a paragraph into lines, of which the first is shorter by `indent`.
 pub fn Style.wrap(self, text: Str, room: F64, indent: F64 = 0.0) -> List<Text> {
   var lines = List<Text>(), line = ""
-  for word in text.words() {
+  for tied in text.words() {
+    word = tied.replace(tie, " ")
     longer: Text = if line.is_empty() { word } else { "{line} {word}" }
     if line.is_empty() or @width(longer) <= room - if lines.is_empty() { indent } else { 0.0 } {
       line = longer
@@ -148,5 +154,6 @@ test "wrapping keeps every word, and no line is too long" (words: List<Word>) {
   }
 }
 
+expect Style { size: 10.0 }.wrap("at {unbroken("May 4, A30")}", 50.0) == ["at", "May 4, A30"]
 expect Style { size: 1000.0 }.width("Az ") == 1416.0
 expect Style { size: 10.0 }.left("a < b", point(0.0, 0.0)).text().contains(">a &lt; b<")
