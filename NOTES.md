@@ -1,36 +1,32 @@
 # Notes
 
 ## Open questions
-- The spec's headline is taken literally: every edition has the same banner, and its nut really has
-  been turned back by a cliff. The rest of the reporting varies. Should the banner vary too?
-- "In reach" is taken to mean that a fair share of the forecast's coconuts sprout in time. The real
-  nut's fate is fixed by the page, and is often a sad one.
-- Does rule 7 hold from one version of the program to the next? It's taken to mean that a number
-  keeps its puzzle unless that puzzle's page was untrue, and that the drawing and the words change
-  only to mend a fault.
-- Rounding decides whether a hexagon that's exactly level with the fork's island has drawn level.
-  About one edition in twenty has such a hexagon, and it can move a percentage by a point or two.
-  An exact rule would give many numbers another puzzle. Is it worth that?
+There are none.
 
 ## Rules that must always hold
 1. If I follow the page's own instructions, with only what's printed on it, I get the answer in the
    stop press.
 2. Nothing drifts over land: not the track, not the plumes and not the answer.
 3. The track, the plumes and the ending all come from the same winds and currents.
-4. At press time a good beach is still in reach.
+4. At press time a good beach is still in reach: one simulated nut in twenty sprouts.
 5. The track stops just short of a real fork, the nut takes one of the plumes, and I need the
    weather column to tell where it ends.
 6. A dot that more coconuts drifted through is never the smaller one.
-7. The same edition number always gives me the same page.
+7. The same edition number always gives me the same page. From one version to the next it keeps its
+   puzzle (chart, track, winds, forecast and answer), its dates and its names, unless its page was
+   untrue. The words and the drawing may be improved.
 8. If the stop press says that the nut is off a place, that place is within three hops of it, and
    none is nearer. If it says "in open sea", none is within three.
+9. I can see where the track begins, by the word "Overboard" or the ship.
+10. Every mark and line on the page can be read.
 
 ## Other rules that a reader would notice
+- Every edition has the same banner, and its nut really has been turned back by a cliff.
 - The nut has 7 to 9 days left, and its voyage lasts into the fifth at least. Its track covers 7 to
   11 days, and neither the track nor the answer crosses it.
 - A nut takes a side of the fork when it draws level with the island's middle, within seven
   hexagons of it, and never tries the other side. So the two percentages needn't add up to 100. A
-  hexagon that's exactly level may count either way.
+  hexagon that's exactly level may count either way, as rounding decides.
 - A side is named by the nearest of eight points of the compass. If the stop press says east, then
   at some point the nut has some of the island due west of it, and none due east.
 - Every arrow and other mark can be read, even on the track, which is a pale band with a ring for

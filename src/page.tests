@@ -339,3 +339,23 @@ test "an edition is the page that it has been before" {
   // It's also the page that the tests above solve.
   expect page == print_with_ledger(u64(number)).0
 }
+
+// The words and the drawing may be improved, but these change only if a page was untrue.
+table puzzle_fingerprint(number: Int) -> Str {
+  1    => "484f8c37cb6187fa"
+  7    => "41f2815539870837"
+  506  => "e0c231d00bdebe25"
+  else => panic("no fingerprint")
+}
+
+test "an edition keeps its chart, track, forecast, winds, dates and names" {
+  set_time_limit(120s)
+  number = each(1, 7, 506)
+  page = print(u64(number))
+  drawn = ["marks", "track", "halftone"].map(id => "{between(page, "<g id='{id}'>", "</g>")}")
+  winds = printed.each_between(page, "<g class='wind'>", "</g>").map(row => prose(row))
+  lettering = printed.labels(between(page, "<g id='halftone'>", "<g id='marks'>"))
+  names = lettering.map(label => label.words.replace("Overboard, ", "")).sorted()
+  facts = drawn.join("") + winds.join(" ") + names.join(" ")
+  expect codec.hex(sha256.sha256(facts)[..8]) == puzzle_fingerprint(number)
+}
