@@ -64,7 +64,7 @@ gets through unless:
   nut that runs out of time, the reader counts the hops to its landmark and to the nearest place.
 
 **Also only tested:**
-- That a person could see it. test/legible.sh has Chromium draw 13 editions, and checks from the
+- That a person could see it. test/legible.sh has Chromium draw 14 editions, and checks from the
   pixels that no mark, rock, label or line in the columns is hidden, that no dot shows inside a
   label, and that each arrow's head is in front. It's skipped if there's no Chromium.
 - That an edition is the same each time. The tests hold the fingerprints of three.

@@ -5,7 +5,7 @@ const [width, height] = [1200 * zoom, 1697 * zoom];
 const isInk = (light) => light < 110;
 const isPale = (light) => light > 150;
 
-// Returns the lightness of each pixel, from 0 to 255.
+// Returns the lightness of each pixel, from 0 to 255. Its `colors` has them in full.
 function develop(image) {
   const canvas = new OffscreenCanvas(width, height).getContext("2d", { willReadFrequently: true });
   canvas.fillStyle = "white";
@@ -16,7 +16,7 @@ function develop(image) {
   for (let i = 0; i < light.length; i++) {
     light[i] = 0.3 * rgba[4 * i] + 0.59 * rgba[4 * i + 1] + 0.11 * rgba[4 * i + 2];
   }
-  return light;
+  return Object.assign(light, { colors: new Uint32Array(rgba.buffer) });
 }
 
 // Puts the edition's SVG in the document, to find where its elements are.
@@ -130,9 +130,11 @@ function faults(svg, [page, dotless, proof, labelProof, landProof]) {
   }
 
   // The edge of a letter or a dot can blend to the color of land, but not over a whole patch.
-  const landLight = landProof.find((light, i) => light < 255 && light == landProof[i + 4 * width]);
-  if (!landLight) found.push("there is no land");
-  const isFalseLand = (i) => landProof[i] == 255 && page[i] == landLight;
+  const inland = landProof.findIndex(
+    (shade, i) => shade < 255 && shade == landProof[i + 4 * width],
+  );
+  if (inland < 0) found.push("there is no land");
+  const isFalseLand = (i) => landProof[i] == 255 && page.colors[i] == landProof.colors[inland];
   const chart = pixelsIn(svg.querySelector("#marks").getBoundingClientRect());
   const patch = [0, 1, 2].flatMap((x) => [x, x + width]);
   const spilled = chart.find((i) => patch.every((d) => isFalseLand(i + d)));
