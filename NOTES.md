@@ -42,8 +42,8 @@ There are none.
 - A date is put nearest to its own night, and a name nearer to its own place than to another of the
   same kind, wherever there's room. The launch's date loses its word "Overboard" if that won't fit,
   but only on a page that has the ship.
-- An island's name is wholly on it or wholly at sea, unless that would hide a mark or put it near
-  another island. Other labels keep off the coast too, but only if they can stay close by.
+- An island's name is wholly on it or wholly at sea, unless the track, the marks and the other
+  islands leave it no room nearby. Other labels keep off the coast if they can stay close by.
 - The color of land is never put on water.
 - The hops to a place are counted to its nearest hexagon, over land or water. Any island, rock,
   beach, reef or eddy's eye is a place.

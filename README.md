@@ -49,7 +49,7 @@ gets through unless:
   simulated nuts do, and ends more than four hexagons from where it would with no wind.
   Picking the hexagon that counts as a voyage's end is only tested.
 
-**Only tested,** on the SVG of 35 editions, by a reader that shares no code with the program:
+**Only tested,** on the SVG of 38 editions, by a reader that shares no code with the program:
 - That the page is enough. The reader takes its rules from the printed instructions and key, and
   fails on a sentence that it doesn't know. It has to retrace the red track and reach the stop
   press's answer, with no line, ship or dot's center inside the drawn coast.
@@ -62,10 +62,16 @@ gets through unless:
   a thousand would fail this, such as 1849.
 - That the dates, the near miss and the names of the places in the story agree with the map. For a
   nut that runs out of time, the reader counts the hops to its landmark and to the nearest place.
+- That the page says which column numbers each row goes by, that no past wind or night is parted
+  from its date, and that the launch has the word "Overboard" or the ship.
+- That no island's or rock's name lies across a coast. Where one is hemmed in it still does, so
+  about one edition in eighty would fail this, such as 31 for a rock and 785 for an island.
 
 **Also only tested:**
 - That a person could see it. test/legible.sh has Chromium draw 14 editions, and checks from the
   pixels that no mark, rock, label or line in the columns is hidden, that no dot shows inside a
-  label, and that each arrow's head is in front. It's skipped if there's no Chromium.
-- That an edition is the same each time. The tests hold the fingerprints of three.
+  label, that the sea nowhere has the color of land, and that each arrow's head is in front. It's
+  skipped if there's no Chromium.
+- That an edition is the same each time. The tests hold the fingerprints of three pages, and of
+  three puzzles, which have to last from one version to the next.
 - That the search ends. It has no limit, and it ended for each of editions 0 to 2,999.
