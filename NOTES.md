@@ -6,19 +6,23 @@ There are none.
 ## Rules that must always hold
 1. If I follow the page's own instructions, with only what's printed on it, I get the answer in the
    stop press.
-2. Nothing drifts over land: not the track, not the plumes and not the answer.
+2. Nothing drifts over land: not the track, not the plumes and not the answer, on either page.
 3. The track, the plumes and the ending all come from the same winds and currents.
 4. At press time a good beach is still in reach: one simulated nut in twenty sprouts.
 5. The track stops just short of a real fork, the nut takes one of the plumes, and I need the
    weather column to tell where it ends.
 6. A dot that more coconuts drifted through is never the smaller one.
-7. The same edition number always gives me the same page. From one version to the next it keeps its
+7. The same edition number always gives me the same pages. From one version to the next it keeps its
    puzzle (chart, track, winds, forecast and answer), its dates and its names, unless its page was
    untrue. The words and the drawing may be improved.
 8. If the stop press says that the nut is off a place, that place is within three hops of it, and
    none is nearer. If it says "in open sea", none is within three.
 9. I can see where the track begins, by the word "Overboard" or the ship.
-10. Every mark and line on the page can be read.
+10. Every mark and line on both pages can be read.
+11. The solution's log, close-ups and drawn answer are, hop for hop, what I get by following that
+    edition's front page, and they end as its stop press says.
+12. A number's two pages show the same sea and names.
+13. The front page tells the answer only in the stop press.
 
 ## Other rules that a reader would notice
 - Every edition has the same banner, and its nut really has been turned back by a cliff.
@@ -44,11 +48,34 @@ There are none.
   but only on a page that has the ship.
 - An island's name is wholly on it or wholly at sea, unless the track, the marks and the other
   islands leave it no room nearby. Other labels keep off the coast if they can stay close by.
+- An island's or a rock's name keeps clear of the reefs, wherever there's room.
+- The hexagons' sides show through the plumes. The nut looks like a coconut, with its arrow on it.
+- A wind's arrows never touch its words.
 - The color of land is never put on water.
 - The hops to a place are counted to its nearest hexagon, over land or water. Any island, rock,
   beach, reef or eddy's eye is a place.
-- About two editions in five end with a sprout. Only those have the seedling, and all the others
-  share one picture.
-- The reporting quotes the track and the forecast, and never the answer.
+- About two editions in five end with a sprout. In the stop press only those have the seedling, and
+  all the others share one picture.
+- The front page's reporting quotes the track and the forecast, and never the answer.
 - The date is invented, from 1904 to 1937, so it doesn't depend on when the page is printed.
 - An edition's number is from 0 to 2^64 - 1. One that's chosen at random is from 1 to 1,000,000.
+
+The solution:
+- It has the front page's name and number, is marked "SOLUTION", and is dated the day after the
+  voyage ended.
+- Each fate has its own banner, story and picture. The story has the stop press's sentences on the
+  plume and the ending, upright, and the number of paper nuts that met the same fate.
+- The answer is drawn on the front page's chart in its own ink. Each night is ringed and dated, and a
+  hexagon with several nights has all of their dates. Labels may move to make room.
+- The answer ends at a mark: on the reef, at the beach's shore, at the chart's edge, or where time
+  ran out.
+- Each day of the voyage, and no later one, has a close-up with its date, wind and log entry. It
+  shows each hexagon that the nut was in or tried, with its mark. No hop hides another.
+- An entry reads "Feb 21. Current: S14, S15. Wind: cliff. Night: S15." A hop is the hexagon reached,
+  "cliff" if it's wasted, or "eye" if it's a hop of current that's sat out. No wind is "Wind: calm."
+- A hop that ends the voyage is "L7 sprouted", "H15 eaten", "P27 wrecked" or "lost", and only the
+  full stop follows it. If time runs out, the last entry has "Out of time." after its night.
+- A close-up numbers the day's hops from 1, as its entry lists them. So a "cliff" and an "eye" have
+  numbers too.
+- The totals count the hop that ends a voyage. A "cliff" counts only as wasted, and an "eye" not at
+  all.
