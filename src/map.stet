@@ -25,7 +25,7 @@ pub fn draw(issue: Edition, edit rng: Rng) -> Html {
     <clipPath id='frame'><rect width='{width}' height='{svg.number(height)}'/></clipPath>
     <g clip-path='url(#frame)'>
     <rect width='{width}' height='{svg.number(height)}' fill='{svg.sea}'/>
-    {mesh()}{land.shallows}{plumes}{clearings(chart)}{labels.clearings}
+    {land.shallows}{plumes}{mesh()}{clearings(chart)}{labels.clearings}
     {track.draw(issue.puzzle)}{land.ground}</g>
     {track.emblems(issue.puzzle)}{labels.draw()}<g id='marks'>
     {marks(chart)}</g>
@@ -47,7 +47,13 @@ fn mesh() -> Html {
     }
   }
 
-  svg.stroke(sides, "#c3d0c6", 0.7)
+  // They're printed over the plumes. The pale margin shows in a dark one, and the line in a thin
+  // one.
+  """
+    <defs><path id='mesh' d='{sides}' fill='none'/></defs>
+    <use href='#mesh' stroke='{svg.sea}' stroke-width='2.4'/><use href='#mesh' stroke='#93aaa6' stroke-width='0.8'/>
+
+    """
 }
 
 // Wipes the halftone from around each mark on the water, so that it can be read in a dark plume.

@@ -324,9 +324,9 @@ test "the reader goes by the printed instructions and key, and not by habit" {
 // break the promise that a number always prints the same page. If a page has to change, say so in
 // the commit that changes its fingerprint.
 table fingerprint(number: Int) -> Str {
-  0    => "da54909b4012faa9"
-  2    => "bafdd94016d34f60"
-  4    => "9cf145281713321f"
+  0    => "ece0699abda8e49c"
+  2    => "2a6694c7a8ae730e"
+  4    => "4b18940ddce5508f"
   else => panic("no fingerprint")
 }
 

@@ -102,6 +102,18 @@ function rocks(marks) {
   return found;
 }
 
+// A point on each side that two hexagons of open water share, away from the line between them.
+function sides(marks) {
+  const arrows = marks.filter((mark) => mark.getAttribute("href") == "#current");
+  const centers = arrows.map((mark) => mark.getScreenCTM()).map(({ e, f }) => [e, f]);
+  return centers.flatMap(([x, y]) =>
+    centers
+      .filter(([u, v]) => Math.round(Math.hypot(u - x, v - y) / zoom) == 34)
+      .map(([u, v]) => [(x + u) / 2 + (v - y) / 5, (y + v) / 2 - (u - x) / 5])
+      .map(([u, v]) => Math.floor(v) * width + Math.floor(u)),
+  );
+}
+
 function faults(svg, [page, dotless, proof, labelProof, landProof]) {
   const found = [];
   const marks = [...svg.querySelectorAll("#marks use")];
@@ -121,6 +133,11 @@ function faults(svg, [page, dotless, proof, labelProof, landProof]) {
       found.push(`the label "${label.textContent}" has dots between its letters`);
     }
   }
+
+  // No dot is on a side. A few sides are under the track, a label or a headland.
+  const mesh = sides(marks);
+  if (mesh.some((i) => page[i] < dotless[i] - 20)) found.push("the plumes hide the hexagons");
+  if (!(share(mesh, (i) => page[i] < 210) > 0.9)) found.push("the hexagons are too faint");
 
   // A label's margin can wipe out a rock. Land is darker than the sea, which is lighter than 222.
   for (const [x, y] of rocks(marks)) {
