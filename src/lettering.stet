@@ -104,7 +104,7 @@ fn obstacles(drawn: Puzzle, coast: Coast) -> Labels {
     labels.avoid(ship, point(12.0, 9.0), 30.0)
   }
 
-  labels.avoid(path[path.size - 1], point(17.0, 17.0), 30.0)
+  labels.avoid(path[path.size - 1], point(19.0, 19.0), 30.0)
   for night in [drawn.track.path[0]] + drawn.track.nights {
     labels.avoid(locate(night), point(track.night_radius, track.night_radius), 10.0)
   }

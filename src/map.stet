@@ -26,7 +26,7 @@ pub fn draw(issue: Edition, edit rng: Rng) -> Html {
     <g clip-path='url(#frame)'>
     <rect width='{width}' height='{svg.number(height)}' fill='{svg.sea}'/>
     {land.shallows}{plumes}{mesh()}{clearings(chart)}{labels.clearings}
-    {track.draw(issue.puzzle)}{land.ground}</g>
+    {track.draw(issue.puzzle)}{track.nut(issue.puzzle)}{land.ground}</g>
     {track.emblems(issue.puzzle)}{labels.draw()}<g id='marks'>
     {marks(chart)}</g>
     {border()}

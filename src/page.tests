@@ -57,7 +57,8 @@ fn check_track(page: Str, sheet: Sheet) -> Pencil {
   line = sheet.centers(past.line)
   expect past.fate == :out_of_time and not past.bumps.is_empty()
   expect line == drawn
-  expect line.last() == glyph_at(emblems, "nut") and past.point() == sheet.start()
+  nut = glyph_at(between(page, "<g id='press-time'>", "</g>"), "nut")
+  expect line.last() == nut and past.point() == sheet.start()
   expect_at_sea(sheet, line)
   expect Set<Int>.of(past.line).size == past.line.size
   past
@@ -324,9 +325,9 @@ test "the reader goes by the printed instructions and key, and not by habit" {
 // break the promise that a number always prints the same page. If a page has to change, say so in
 // the commit that changes its fingerprint.
 table fingerprint(number: Int) -> Str {
-  0    => "ece0699abda8e49c"
-  2    => "2a6694c7a8ae730e"
-  4    => "4b18940ddce5508f"
+  0    => "8c97c500004c8199"
+  2    => "00ec4ec70ae085bf"
+  4    => "58470817126a290f"
   else => panic("no fingerprint")
 }
 

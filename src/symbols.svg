@@ -6,7 +6,7 @@
 <g id="crabs" fill="#1d1a17" stroke="#1d1a17" stroke-width="1.2"><ellipse cy="2" rx="4.8" ry="3.2"/><path d="M-4 2l-4-.5-2 2M-4 3.5l-3.5 1.5-1 2.5M-3 5l-2 3.5M4 2l4-.5 2 2M4 3.5l3.5 1.5 1 2.5M3 5l2 3.5M-4 0l-2.5-3M4 0l2.5-3M-1.5-1v-2M1.5-1v-2" fill="none"/><path d="M-6.5-3Q-10-5.5-7-9L-6.2-5.5-4-7.5Q-3.5-4-6.5-3ZM6.5-3Q10-5.5 7-9L6.2-5.5 4-7.5Q3.5-4 6.5-3Z" stroke-width=".6"/></g>
 <g id="hill" stroke="#5b4a30" stroke-width=".9"><path d="M-12 6Q-5 1-1-8L2-5Q6 2 12 6" fill="#e0d2a6"/><path d="M-1-8 0-2-2 2M1-3l1 6M3.5-1l1 6M6 2l.8 4M8.5 4l.4 2.5" fill="none"/></g>
 <g id="ship" fill="#1d1a17" stroke="#f3ecd9" stroke-width="3" paint-order="stroke"><path d="M-15 1H-8V-3H-4L-3-10H1L0-3H6V1H16L11 8H-13ZM9 1V-11h.8V1Z"/><path d="M-2-12q-4-4-8-2t-7-1" fill="none" stroke="#1d1a17" stroke-width="1.2"/></g>
-<g id="nut"><circle r="15.5" fill="#f3ecd9" stroke="#c0281c" stroke-width="3"/><circle r="12" fill="#7a4a22" stroke="#3a210d" stroke-width="1.6" stroke-dasharray="1 2.2"/></g>
+<g id="nut"><path d="M0-18C10-18 17-10 17 0S9 17 0 19.5C-9 17-17 10-17 0S-10-18 0-18Z" fill="none" stroke="#f3ecd9" stroke-width="5.5"/><path d="M0-18C10-18 17-10 17 0S9 17 0 19.5C-9 17-17 10-17 0S-10-18 0-18Z" fill="#a9713a" stroke="#3a210d" stroke-width="1.4"/><path d="M-13 4Q-11 11-6 15M-7 5Q-6 11-3 16M-1 6 0 16M5 6Q5 11 3 16M12 4Q11 10 7 14M-14-3q0-4 3-8M14-3q0-4-3-8M-16 6l-1.5 3M-12 13l-1 3M-6 17.5l-.5 2.5M-1.5 19l-1 2.5M1.5 19l1 2.5M6 17.5l.5 2.5M12 13l1 3M16 6l1.5 3M-17-2l-1.5 3M17-2l1.5 3" fill="none" stroke="#4f2e12" stroke-width=".9"/><path d="M-3.6-13h0M3.6-13h0M0-8h0" stroke="#241406" stroke-width="4.4"/></g>
 <g id="burst"><path d="M0-9 2-4 7-6.5 4.5-1.5 9 1 4 2.5 5.5 8 1 4.5-2 9-3 3.5-8.5 4.5-4.5 0-8-4.5-2.5-3.5Z" fill="#c0281c" stroke="#f3ecd9" stroke-width="1"/></g>
 <g id="gust"><path d="M-8-1.3H2L.5-5 9 0 .5 5 2 1.3H-8L-6.5 0Z" fill="#1d1a17"/></g>
 <g id="cliff"><path d="M-11-2-7-8 1-9 5-6 11-4 10 4 4 9-3 7-9 7Z" fill="#e0d2a6" stroke="#1d1a17" stroke-width="1.4"/><path d="M-11-2l4 1M-9-5l3 2M-7-8l2 3M-3-8.5v3M1-9v3M5-6 3-3M11-4 7-2M10.5 0h-4M10 4 6 2M7 6.5 4.5 3M4 9 2 4M0 8V4M-3 7V3M-6 7l1-4M-9 7l2-4M-10 2h3" stroke="#3d3222"/></g>

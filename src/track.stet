@@ -27,7 +27,7 @@ pub fn draw(drawn: Puzzle) -> Html {
   "<g id='track'>\n{parts}</g>\n"
 }
 
-// The ship, the near miss and the nut, which has a clearing for its cell's mark.
+// The ship and the near miss.
 pub fn emblems(drawn: Puzzle) -> Html {
   track = drawn.track
   var parts = List<Html>()
@@ -36,14 +36,22 @@ pub fn emblems(drawn: Puzzle) -> Html {
   }
 
   if editor.near_miss(track) is some(miss) { parts.push(svg.symbol(:burst, impact(miss))) }
-  nut = locate(track.position())
-  parts.push(svg.symbol(:nut, nut))
-  parts.push(match drawn.setup.chart.at(track.position()) {
-    :current(heading) => svg.symbol(:clearing, nut, heading.degrees)
-    else => svg.disc(nut, 10.0, svg.sea)
-  })
-
   "<g id='emblems'>\n{parts}</g>\n"
+}
+
+// The nut is turned so that its three eyes are beside its cell's arrow, which gets a thin pale
+// margin. Like the track, it goes under the land.
+pub fn nut(drawn: Puzzle) -> Html {
+  at = locate(drawn.track.position())
+  parts: Html = match drawn.setup.chart.at(drawn.track.position()) {
+    :current(heading) => {
+      husk = svg.symbol(:nut, at, (heading.degrees + 60) % 180 - 60)
+      "{husk}<g stroke='{svg.paper}' stroke-width='2.8'>{svg.symbol(:current, at, heading.degrees)}</g>"
+    }
+    else => "{svg.symbol(:nut, at)}{svg.disc(at, 10.0, svg.sea)}"
+  }
+
+  "<g id='press-time'>\n{parts}</g>\n"
 }
 
 // The ship lies just north or south of the launch, between two arrows of the next row.

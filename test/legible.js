@@ -139,6 +139,10 @@ function faults(svg, [page, dotless, proof, labelProof, landProof]) {
   if (mesh.some((i) => page[i] < dotless[i] - 20)) found.push("the plumes hide the hexagons");
   if (!(share(mesh, (i) => page[i] < 210) > 0.9)) found.push("the hexagons are too faint");
 
+  const nut = svg.querySelector("#press-time use").getScreenCTM();
+  const isBrown = (i) => !isPale(page[i]) && (page.colors[i] & 255) > ((page.colors[i] >> 16) & 255);
+  if (share(around(nut.e, nut.f, 12 * zoom), isBrown) < 0.7) found.push("the nut is covered");
+
   // A label's margin can wipe out a rock. Land is darker than the sea, which is lighter than 222.
   for (const [x, y] of rocks(marks)) {
     if (share(around(x, y, 8 * zoom), (i) => page[i] > 222) > 0.5) {
