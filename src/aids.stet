@@ -2,7 +2,7 @@
 import markup
 import ./drift { Wind }
 import ./edition { Edition, short_date, weekday }
-import ./plane { point }
+import ./plane { Point, point }
 import ./svg { Symbol }
 import ./typeset { Column, Style }
 
@@ -88,19 +88,22 @@ fn forecast_row(issue: Edition, day: Int, wind: Wind, width: F64, size: F64) -> 
     bold.left(short_date(date), point(0.0, lower)),
     plain.right(wind.force.name, point(width, upper)),
     bold.right(hops(wind), point(width, lower)),
+    vane(wind, point(width * 0.37, size * 1.3)),
   ]
 
-  icon = point(width * 0.38, size * 1.3)
-  if wind.force is :calm {
-    parts += [svg.disc(icon, 5.0, svg.black), svg.disc(icon, 3.6, svg.paper)]
-  }
-
-  for gust in 0..wind.force.hops {
-    along = plane.step(wind.toward) * (15.0 * F64(gust) - 7.5 * F64(wind.force.hops - 1))
-    parts.push(svg.symbol(:gust, icon + along, wind.toward.degrees, 0.9))
-  }
-
   "<g class='wind'>\n{parts}</g>\n"
+}
+
+// An arrow for each hop, or a ring for a calm. A gale's two fly abreast, to keep off the words.
+fn vane(wind: Wind, at: Point) -> Html {
+  if wind.force is :calm {
+    return "{svg.disc(at, 5.0, svg.black)}{svg.disc(at, 3.6, svg.paper)}"
+  }
+
+  Html.join(List.filled_by(wind.force.hops, gust => {
+    aside = plane.step(wind.toward).perpendicular() * 5.0 * F64(2 * gust + 1 - wind.force.hops)
+    svg.symbol(:gust, at + aside, wind.toward.degrees, 0.9)
+  }))
 }
 
 expect hops(Wind { toward: :south_west, force: :gale }) == "2 hops south-west"

@@ -325,9 +325,9 @@ test "the reader goes by the printed instructions and key, and not by habit" {
 // break the promise that a number always prints the same page. If a page has to change, say so in
 // the commit that changes its fingerprint.
 table fingerprint(number: Int) -> Str {
-  0    => "8c97c500004c8199"
-  2    => "00ec4ec70ae085bf"
-  4    => "58470817126a290f"
+  0    => "67ec07e05774aacc"
+  2    => "6ca56a20f086cf87"
+  4    => "831bfd62dfda5368"
   else => panic("no fingerprint")
 }
 
