@@ -16,9 +16,12 @@ pub data Subject {
   range: Point = point(80.0, 60.0),  // How far from its middle to look for room.
   margin: F64 = 10.0,  // The label should be this much nearer to its subject than to any rival.
   coast_cost: F64 = 300.0,  // The cost of lying across a coast, and so rubbing some of it out.
+  reefs: List<Point> = [],  // Those that it would seem to name, if it came close.
 }
 
 const crowded_cost = 1500.0  // About the cost of lying across the track.
+const reef_berth = 30.0      // From a reef's center. Its coral reaches up to 20.
+const reef_cost = 300.0      // For each unit that a label comes inside that.
 const search_step = point(6.5, scale.cell_width * plane.row_height / 4.0)
 
 pub type Labels {
@@ -74,6 +77,7 @@ fn Labels.find_room(self, subject: Subject, reach: Point) -> Room {
   range = subject.range
   (columns, rows) = (plane.floor(range.x / search_step.x), plane.floor(range.y / search_step.y))
   rivals = subject.rivals.filter(at => gap(anchor, reach + range, [at]) < 140.0)
+  reefs = subject.reefs.filter(at => gap(anchor, reach + range, [at]) < reef_berth)
   near = @obstacles.filter(obstacle => obstacle.overlap(anchor, reach + range) > 0.0)
   near_shore = @shore.filter(at => is_astride(anchor, reach + range, [at]))
   (least, most) = (reach + point(2.0, 2.0), point(scale.width - 2.0, scale.height - 2.0) - reach)
@@ -90,6 +94,7 @@ fn Labels.find_room(self, subject: Subject, reach: Point) -> Room {
       doubt = gap(center, reach, subject.own) + subject.margin - gap(center, reach, rivals)
       cost = away * away / 5.0
         + 200.0 * max(doubt, 0.0)
+        + reef_cost * max(reef_berth - gap(center, reach, reefs), 0.0)
         + (center - anchor).length()
         + (if is_astride(center, reach, shore) { subject.coast_cost } else { 0.0 })
         + obstacles.sum(obstacle => obstacle.cost * obstacle.overlap(center, reach))

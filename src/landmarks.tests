@@ -122,15 +122,18 @@ pub fn check_whereabouts(page: Str, sheet: Sheet, nut: Place, verdict: Str) {
   }
 }
 
-// Each island and rock has its name, in upright bold black, wholly on it or wholly at sea.
+// Each island and rock has its name, in upright bold black, wholly on it or wholly at sea, and
+// clear of the reefs, whose coral reaches 20 from their centers.
 pub fn check_names_of_land(page: Str, sheet: Sheet) {
   names = lettering_on_map(page)
     .lines()
     .filter(line => line.contains("font-weight='bold' font-style='normal' fill='#1d1a17'"))
     .flat_map(line => labels(line))
+  reefs = sheet.hexagons.filter(hexagon => hexagon.effect == :ends(:wrecked))
   var named = List<Island>()
   for name in names {
     expect not sheet.has_coast_in(name.bounds())
+    expect reefs.all(reef => name.gap(reef.at) > 28.0)
     island = island_named(page, sheet, name.words)
     if sheet.is_land(name.at) { expect island.distance(name.at) < sheet.spacing }
     named.push_unique(island)

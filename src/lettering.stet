@@ -53,18 +53,26 @@ pub fn lay_out(issue: Edition, coast: Coast) -> Labels {
 
 fn among(places: [Place], place: Place) -> Subject {
   alike = places.filter(other => other.kind == place.kind and other.name != place.name)
-  subject = Subject {
-    own: place.cells.map(cell => locate(cell)),
-    rivals: alike.flat_map(other => other.cells.map(cell => locate(cell))),
-  }
+  subject = Subject { own: centers([place]), rivals: centers(alike) }
 
   // An island's name will go far out to keep off the coast, so it has to keep well away from the
   // next island's. A rock is too small to be found from far away.
+  reefs = centers(places.filter(other => other.kind is :reef))
   match place.kind {
-    :island => Subject { ..subject, range: point(160.0, 140.0), margin: 30.0, coast_cost: 3000.0 }
-    :rock => Subject { ..subject, coast_cost: 800.0 }
+    :island => Subject {
+      ..subject,
+      reefs,
+      range: point(160.0, 140.0),
+      margin: 30.0,
+      coast_cost: 3000.0,
+    }
+    :rock => Subject { ..subject, reefs, coast_cost: 800.0 }
     :sands | :crab_beach | :reef | :eddy => subject
   }
+}
+
+fn centers(places: [Place]) -> List<Point> {
+  places.flat_map(place => place.cells.map(cell => locate(cell)))
 }
 
 fn one_of(points: [Point], index: Int) -> Subject {

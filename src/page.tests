@@ -281,6 +281,11 @@ test "an island's name doesn't rub out its coast" {
   expect not reader.read_map(page).has_coast_in(landmarks.label(page, "Isle of Fluster").bounds())
 }
 
+test "an island's name doesn't touch a reef" {
+  set_time_limit(120s)
+  solve(78)
+}
+
 table sentence_in_stop_press(number: Int) -> Str {
   506  => "north of St. Tarry. On Wednesday, May 4 its time ran out, still afloat in open sea (A30)."
   8    => "On Sunday, February 21 its time ran out, still afloat in open sea (H1)."
@@ -327,7 +332,7 @@ test "the reader goes by the printed instructions and key, and not by habit" {
 table fingerprint(number: Int) -> Str {
   0    => "67ec07e05774aacc"
   2    => "6ca56a20f086cf87"
-  4    => "831bfd62dfda5368"
+  4    => "f06e5c0073bff654"
   else => panic("no fingerprint")
 }
 
