@@ -4,7 +4,7 @@ import ./chart { Chart }
 import ./hex { Cell, Heading }
 import ./rules { line_of }
 
-const arrows_per_day = 2
+pub const arrows_per_day = 2
 
 pub table Force | hops: Int {
   calm          | 0

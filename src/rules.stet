@@ -1,8 +1,9 @@
-// The rules of "Take a pencil", written out for the prover. drift.stet is proved to follow them.
-// They're kept apart from its code, so that one slip can't change both.
+// The rules of "Take a pencil", written out for the prover. drift.stet and logbook.stet are proved
+// to follow them. They're kept apart from that code, so that one slip can't change both.
 import ./chart { Chart }
 import ./drift { Ending, Luck, Voyage, Wind }
 import ./hex { Cell, Heading }
+import ./logbook { Day, Hop }
 
 // A hop that was wasted on a cliff.
 pub spec data Bump { day: Int, from: Cell, cliff: Cell }
@@ -95,8 +96,57 @@ pub spec fn are_followed_by_pencil(
   start: Cell,
   winds: [Wind],
 ) -> Bool {
-  no_luck = winds.map(_ => Luck { wave: none, is_sheltered: false })
-  are_followed(voyage, chart, start, winds, no_luck)
+  are_followed(voyage, chart, start, winds, no_luck(winds))
+}
+
+pub spec fn no_luck(winds: [Wind]) -> [Luck] {
+  winds.map(_ => Luck { wave: none, is_sheltered: false })
+}
+
+// A hop in the log says just what the pencil did, to get from one line to the next.
+pub spec fn is_logged_hop(logged: Hop, line: Line, next: Line) -> Bool {
+  line.ending is :adrift
+    and logged.from == line.point
+    and next == match logged.outcome {
+      :afloat(cell) => Line { ..line, cells: line.cells + [cell], point: cell }
+      :cliff(cliff) => {
+        Line {
+          ..line,
+          bumps: line.bumps + [Bump { day: line.nights.size, from: line.point, cliff }],
+        }
+      }
+      :eye => line
+      :sprouted(cell) => Line { ..line, ending: :sprouted(cell) }
+      :eaten(cell) => Line { ..line, ending: :eaten(cell) }
+      :wrecked(cell) => Line { ..line, ending: :wrecked(cell) }
+      :lost(heading) => Line { ..line, ending: :lost(heading) }
+    }
+}
+
+// A day in the log has two arrows and then the wind, and stops short only where the voyage ends.
+pub spec fn is_logged_day(day: Day, chart: Chart, morning: Line, wind: Wind) -> Bool {
+  first = by_arrow(chart, morning)
+  second = by_arrow(chart, first)
+  third = hop(chart, second, wind.toward)
+  lines = [morning, first, second, third, hop(chart, third, wind.toward)]
+  night = by_day(chart, morning, wind, Luck { wave: none, is_sheltered: false })
+  day.wind == wind
+    and 1 <= day.hops.size <= 2 + wind.force.hops
+    and (every i, logged in day.hops {
+      (logged.cause is :current) == (i < 2) and is_logged_hop(logged, lines[i], lines[i + 1])
+    })
+    and lines[day.hops.size] == night
+    and (night.ending is not :adrift or day.hops.size == 2 + wind.force.hops)
+}
+
+// The log has each day of the voyage, and no later one.
+pub spec fn is_logged(days: [Day], chart: Chart, start: Cell, winds: [Wind]) -> Bool {
+  luck = no_luck(winds)
+  days.size <= winds.size
+    and (every i, day in days {
+      is_logged_day(day, chart, after(i, chart, start, winds, luck), winds[i])
+    })
+    and after(days.size, chart, start, winds, luck) == after(winds.size, chart, start, winds, luck)
 }
 
 pub proof fn an_ending_is_final(
