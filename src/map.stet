@@ -15,17 +15,25 @@ import ./svg
 
 pub const border_width = 16.0
 
-pub fn draw(issue: Edition, edit rng: Rng) -> Html {
+// All that chance decides in the drawing of an edition's sea.
+pub data Survey { coast: Coast, land: engraving.Land, plumes: Html }
+
+pub fn Survey.new(issue: Edition, edit rng: Rng) -> Survey {
   chart = issue.puzzle.setup.chart
   coast = Coast(chart, edit rng)
   land = engraving.draw(chart, coast, edit rng)
   plumes = Screen.expose(issue.puzzle.trials, coast, edit rng).draw()
-  labels = lettering.lay_out(issue, coast)
+  Survey { coast, land, plumes }
+}
+
+pub fn draw(issue: Edition, survey: Survey) -> Html {
+  (chart, land) = (issue.puzzle.setup.chart, survey.land)
+  labels = lettering.lay_out(issue, survey.coast)
   """
     <clipPath id='frame'><rect width='{width}' height='{svg.number(height)}'/></clipPath>
     <g clip-path='url(#frame)'>
     <rect width='{width}' height='{svg.number(height)}' fill='{svg.sea}'/>
-    {land.shallows}{plumes}{mesh()}{clearings(chart)}{labels.clearings}
+    {land.shallows}{survey.plumes}{mesh()}{clearings(chart)}{labels.clearings}
     {track.draw(issue.puzzle)}{track.nut(issue.puzzle)}{land.ground}</g>
     {track.emblems(issue.puzzle)}{labels.draw()}<g id='marks'>
     {marks(chart)}</g>

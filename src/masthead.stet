@@ -1,8 +1,9 @@
-// The top of the page, from the paper's name down to the banner.
+// The top of the page, from the paper's name down to its date.
 import markup
 import random { Rng }
+import time { Date }
 import ./dice { pick }
-import ./edition { Edition, long_date, weekday }
+import ./edition { long_date, weekday }
 import ./plane { point }
 import ./svg
 import ./typeset { Column, Style }
@@ -21,30 +22,29 @@ const mottoes: List<Text> = [
   "“Largest circulation of any current”",
 ]
 
-pub fn draw(issue: Edition, width: F64, edit rng: Rng) -> Html {
+pub data Nameplate { name: Text, motto: Text }
+
+pub fn Nameplate.new(edit rng: Rng) -> Nameplate {
+  Nameplate { name: pick(edit rng, titles), motto: pick(edit rng, mottoes) }
+}
+
+// What sets one day's masthead apart from the next's. The notice goes in the red box.
+pub data Dateline { number: u64, date: Date, notice: Text, small_print: Text }
+
+pub fn draw(plate: Nameplate, line: Dateline, width: F64) -> Html {
   middle = width / 2.0
-  small = Style { size: 14.0, face: :bold, tracking: 0.6 }
-  date = "{weekday(issue.today)}, {long_date(issue.today)}, {issue.today.year}".upper_ascii()
-  name = pick(edit rng, titles)
+  (large, small) =
+    (Style { size: 84.0, face: :bold }, Style { size: 14.0, face: :bold, tracking: 0.6 })
+  date = "{weekday(line.date)}, {long_date(line.date)}, {line.date.year}".upper_ascii()
   parts = [
-    Style { size: 84.0, face: :bold }.centered(name, point(middle, 70.0), width - 2.3 * ear_width),
-    ear("LATE SEA EDITION", pick(edit rng, mottoes), svg.black, 0.0),
-    ear(
-      "{issue.days_left()} DAYS LEFT",
-      "Coconut still at sea. Can you say how it ends?",
-      svg.red,
-      width - ear_width,
-    ),
+    large.centered(plate.name, point(middle, 70.0), width - 2.3 * ear_width),
+    ear("LATE SEA EDITION", plate.motto, svg.black, 0.0),
+    ear(line.notice, line.small_print, svg.red, width - ear_width),
     svg.stroke("M0 97h{width}", svg.black, 3.0),
-    small.left("No. {issue.number}", point(0.0, 115.0)),
+    small.left("No. {line.number}", point(0.0, 115.0)),
     small.centered(date, point(middle, 115.0)),
     small.right("ONE PENNY", point(width, 115.0)),
     svg.stroke("M0 123h{width}", svg.black, 1.0),
-    Style { size: 104.0, face: :bold }.centered(
-      "COCONUT MISSES LAND BY YARDS",
-      point(middle, 209.0),
-      width,
-    ),
   ]
 
   Html.join(parts)

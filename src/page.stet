@@ -4,10 +4,10 @@ import random { Rng }
 import ./advertisements { Advertisement }
 import ./aids
 import ./edition { Edition }
-import ./map
-import ./masthead
+import ./map { Survey }
+import ./masthead { Dateline, Nameplate }
 import ./plane { point }
-import ./reporter
+import ./reporter { Story }
 import ./scale
 import ./stop_press
 import ./svg
@@ -32,8 +32,19 @@ pub fn print(number: u64) -> Text uses nothing {
   make_up(issue, edit rng)
 }
 
-fn make_up(issue: Edition, edit rng: Rng) -> Text {
-  chart = map.draw(issue, edit rng)
+// All that chance decides on the front page, once it has its puzzle.
+pub type Contents {
+  pub readonly survey: Survey,
+  pub readonly nameplate: Nameplate,
+  deck: Text,
+  lead: Story,
+  forecast: Column,
+  answer: Column,
+}
+
+// If the dice were thrown in another order, each number's paper would have another name.
+pub fn Contents.new(issue: Edition, edit rng: Rng) -> Contents {
+  survey = Survey(issue, edit rng)
   (lead, analysis) = (reporter.lead(issue, edit rng), reporter.analysis(issue, edit rng))
   var answer = stop_press.draw(issue, column_width, column_depth, edit rng)
   var forecast = typeset.fit(column_depth, size => {
@@ -45,13 +56,24 @@ fn make_up(issue: Edition, edit rng: Rng) -> Text {
   sold = rng.sample(Advertisement.all, 6)
   advertisements.fill(edit forecast, column_depth, sold[..3])
   advertisements.fill(edit answer, column_depth, sold[3..])
+  nameplate = Nameplate(edit rng)
+  Contents { survey, nameplate, deck: reporter.deck(issue, edit rng), lead, forecast, answer }
+}
+
+fn make_up(issue: Edition, edit rng: Rng) -> Text {
+  Contents { survey, nameplate, deck, lead, forecast, answer } = Contents(issue, edit rng)
+  dateline = Dateline {
+    number: issue.number,
+    date: issue.today,
+    notice: "{issue.days_left()} DAYS LEFT",
+    small_print: "Coconut still at sea. Can you say how it ends?",
+  }
+
+  chart = map.draw(issue, survey)
   parts = [
-    svg.moved(point(margin, margin), masthead.draw(issue, measure, edit rng)),
-    deck_style.centered(
-      reporter.deck(issue, edit rng),
-      point(width / 2.0, map_top - 17.0),
-      measure,
-    ),
+    svg.moved(point(margin, margin), masthead.draw(nameplate, dateline, measure)),
+    banner("COCONUT MISSES LAND BY YARDS", 104.0, baseline: 209.0),
+    deck_style.centered(deck, point(width / 2.0, map_top - 17.0), measure),
     svg.moved(point(margin + map.border_width, map_top + map.border_width), chart),
     caption_style.centered(
       reporter.caption(issue),
@@ -67,9 +89,19 @@ fn make_up(issue: Edition, edit rng: Rng) -> Text {
     place(4, answer),
   ]
 
+  sheet("Coconut Still at Sea, No. {issue.number}", parts)
+}
+
+// `baseline` is measured from the top of the masthead.
+pub fn banner(words: Str, size: F64, baseline: F64) -> Html {
+  line = Style { size, face: :bold }.centered(words, point(measure / 2.0, baseline), measure)
+  svg.moved(point(margin, margin), line)
+}
+
+pub fn sheet(title: Str, parts: [Html]) -> Text {
   page: Html = """
     <svg xmlns='http://www.w3.org/2000/svg' viewBox='0 0 {width} {height}' font-family='{typeset.font_family}' stroke-linecap='round' stroke-linejoin='round'>
-    <title>Coconut Still at Sea, No. {issue.number}</title>
+    <title>{title}</title>
     <defs>
     {svg.symbols}</defs>
     <rect width='{width}' height='{height}' fill='{svg.paper}'/>

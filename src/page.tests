@@ -330,9 +330,9 @@ test "the reader goes by the printed instructions and key, and not by habit" {
 // break the promise that a number always prints the same page. If a page has to change, say so in
 // the commit that changes its fingerprint.
 table fingerprint(number: Int) -> Str {
-  0    => "67ec07e05774aacc"
-  2    => "6ca56a20f086cf87"
-  4    => "f06e5c0073bff654"
+  0    => "b174ee93fa96f335"
+  2    => "66b57039b016f0a0"
+  4    => "44e14e5c5473f267"
   else => panic("no fingerprint")
 }
 

@@ -38,7 +38,13 @@ fn landmark(gazetteer: Gazetteer, ending: drift.Ending, cell: Cell) -> Place? {
   if ending is :adrift and nearest.distance(cell) > offing { none } else { nearest }
 }
 
-fn verdict(issue: Edition) -> Text {
+pub fn plume(issue: Edition) -> Text {
+  (fork, answer) = (issue.puzzle.setup.fork, issue.puzzle.answer)
+  side = fork.side_taken(answer) else panic("the editor insists that the nut passes the fork")
+  "The nut took the plume {fork.compass(side)} of {issue.fork_island().name}."
+}
+
+pub fn verdict(issue: Edition) -> Text {
   answer = issue.puzzle.answer
   date = issue.coming_date(last_day(issue))
   when = "{weekday(date)}, {long_date(date)}"
@@ -94,9 +100,7 @@ fn working(issue: Edition) -> Text {
 }
 
 pub fn draw(issue: Edition, width: F64, depth: F64, edit rng: Rng) -> Column {
-  (fork, answer) = (issue.puzzle.setup.fork, issue.puzzle.answer)
-  side = fork.side_taken(answer) else panic("the editor insists that the nut passes the fork")
-  plume = "The nut took the plume {fork.compass(side)} of {issue.fork_island().name}."
+  answer = issue.puzzle.answer
   epitaph = pick(edit rng, epitaphs(answer.ending))
 
   // Every sad ending has the same picture, so that a glance doesn't give it away.
@@ -105,7 +109,7 @@ pub fn draw(issue: Edition, width: F64, depth: F64, edit rng: Rng) -> Column {
     var column = Column(width - 2.0 * padding)
     column.heading("STOP PRESS", Style { size: 27.0, face: :bold, color: svg.red })
     column.rule(svg.red)
-    column.paragraph("{plume} {verdict(issue)} {epitaph}", Style { size, color: svg.red })
+    column.paragraph("{plume(issue)} {verdict(issue)} {epitaph}", Style { size, color: svg.red })
     column.add(svg.symbol(picture, point(column.width / 2.0, 66.0)), 126.0)
     column.paragraph(working(issue), Style { size: size * 0.86, color: svg.red })
     column
