@@ -4,7 +4,7 @@ import ./printed { attribute, between, each_between, labels, number, prose, spot
 import ./reader { Pencil, Sheet }
 import ./rulebook { Fate }
 
-table row_title(fate: Fate) -> Str {
+pub table row_title(fate: Fate) -> Str {
   :sprouted    => "Sprouted"
   :eaten       => "Eaten by crabs"
   :wrecked     => "Wrecked"

@@ -21,9 +21,15 @@ pub fn Calendar.full(self, days: Int) -> Text { "{@weekday(days)}, {@long(days)}
 
 pub fn Calendar.short(self, days: Int) -> Text { "{@long(days)[..3]} {@date(days).day}" }
 
+pub fn Calendar.with_year(self, days: Int) -> Text {
+  "{@full(days)}, {@date(days).year}".upper_ascii()
+}
+
+pub fn dateline(page: Str) -> Text { labels(between(page, ">No. ", "ONE PENNY"))[0].words }
+
 // Reads words such as "SATURDAY, JULY 26, 1913".
 pub fn read(page: Str) -> Calendar {
-  line = labels(between(page, ">No. ", "ONE PENNY"))[0].words
+  line = dateline(page)
   [_, name, day, year] = line.split(' ').list()[..] else panic("{line} isn't a date")
   month = time.month_names.find_where(known => known.upper_ascii() == name) else panic("no month")
   today = Date {
@@ -33,7 +39,7 @@ pub fn read(page: Str) -> Calendar {
   }
 
   calendar = Calendar { today }
-  expect line == "{calendar.full(0)}, {today.year}".upper_ascii() and 1904 <= today.year <= 1937
+  expect line == calendar.with_year(0) and 1904 <= today.year <= 1937
   calendar
 }
 

@@ -2,7 +2,7 @@
 import random { Rng }
 import time { Date }
 import ./dice { pick }
-import ./drift { Rebuff }
+import ./drift { Fate, Rebuff }
 import ./editor
 import ./gazetteer { Gazetteer, Place }
 import ./puzzle { Puzzle }
@@ -54,6 +54,8 @@ pub fn Edition.past_date(self, day: Int) -> Date {
 pub fn Edition.launch_date(self) -> Date { @past_date(-1) }
 
 pub fn Edition.days_left(self) -> Int { @puzzle.setup.coming_winds.size }
+
+pub fn Edition.fate(self) -> Fate { drift.fate_of(@puzzle.answer.ending) }
 
 pub fn Edition.near_miss(self) -> Rebuff {
   editor.near_miss(@puzzle.track) else panic("the editor insists on a near miss")

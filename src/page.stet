@@ -15,15 +15,15 @@ import ./typeset { Column, Style }
 
 const width = 1200.0
 const height = 1697.0  // The shape of an A4 sheet.
-const measure = scale.width + 2.0 * map.border_width
-const margin = (width - measure) / 2.0
+pub const measure = scale.width + 2.0 * map.border_width
+pub const margin = (width - measure) / 2.0
 const map_top = 298.0
 const columns_top = 1159.0
 const column_depth = height - margin - columns_top
 const gutter = 18.0
 const column_width = (measure - 4.0 * gutter) / 5.0
 const deck_style = Style { size: 28.0, face: :bold_italic }
-const caption_style = Style { size: 15.5, face: :italic }
+pub const caption_style = Style { size: 15.5, face: :italic }
 
 // It can't read a clock, a file or the system's random numbers, so the number decides the page.
 pub fn print(number: u64) -> Text uses nothing {

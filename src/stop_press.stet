@@ -1,4 +1,4 @@
-// The answer. It's the only part of the page that looks at the nut's fate.
+// The answer. It's the only part of the front page that looks at the nut's fate.
 import random { Rng }
 import ./dice { pick }
 import ./drift
@@ -13,7 +13,9 @@ const padding = 11.0
 const offing = 3  // The most hops that a nut can be from a place, and still be off it.
 
 // The day on which the voyage ended, counted from today.
-fn last_day(issue: Edition) -> Int { min(issue.puzzle.answer.nights.size, issue.days_left() - 1) }
+pub fn last_day(issue: Edition) -> Int {
+  min(issue.puzzle.answer.nights.size, issue.days_left() - 1)
+}
 
 // A beach is also part of an island, but it's the beach that the reader wants to hear of.
 fn landmarks(ending: drift.Ending) -> List<Kind> {

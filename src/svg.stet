@@ -13,7 +13,7 @@ pub const coral = "#eec3ae"
 pub const shingle = "#b9b4ab"
 pub const land = "#e0d2a6"
 
-// Each is drawn around the origin, in symbols.svg.
+// Each is drawn around the origin, in symbols.svg, or in pictures.svg if only the solution has it.
 pub type Symbol =
   | current
   | clearing
@@ -29,8 +29,13 @@ pub type Symbol =
   | cliff
   | seedling
   | seascape
+  | banquet
+  | wreck
+  | brink
+  | hourglass
 
 pub const symbols: Html = embed "symbols.svg"
+pub const pictures: Html = embed "pictures.svg"
 
 // A tenth of a unit is finer than any press.
 pub fn number(x: F64) -> Text { x.to_fixed(1).without_trailing_zeros() }

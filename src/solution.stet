@@ -1,0 +1,47 @@
+// Makes up the morning after's page, which has the worked solution.
+import markup
+import random
+import ./edition { Edition }
+import ./map
+import ./masthead { Dateline }
+import ./page { Contents, caption_style, margin, measure }
+import ./plane { point }
+import ./sequel
+import ./stop_press
+import ./svg
+
+const news_top = 224.0
+const news_depth = 98.0
+const map_top = 330.0
+const days_top = 1180.0
+
+// As on the front page, the number alone decides it.
+pub fn print(number: u64) -> Text uses nothing {
+  var rng = random.new(number)
+  issue = Edition(number, edit rng)
+  make_up(issue, Contents(issue, edit rng))
+}
+
+fn make_up(issue: Edition, front: Contents) -> Text {
+  dateline = Dateline {
+    number: issue.number,
+    date: issue.coming_date(stop_press.last_day(issue) + 1),
+    notice: "SOLUTION",
+    small_print: "The whole voyage, hop by hop. Check your pencil!",
+  }
+
+  news = sequel.draw(issue, measure, news_depth).placed(point(margin, news_top))
+  chart = map.draw(issue, front.survey)
+  middle = margin + measure / 2.0
+  parts: List<Html> = [
+    "<defs>\n{svg.pictures}</defs>\n",
+    svg.moved(point(margin, margin), masthead.draw(front.nameplate, dateline, measure)),
+    page.banner(sequel.report(issue.fate()).banner, 72.0, baseline: 182.0),
+    "<g id='news'>\n{news}</g>\n",
+    svg.moved(point(margin + map.border_width, map_top + map.border_width), chart),
+    caption_style.centered(map.note_on_rows(), point(middle, days_top - 13.0), measure),
+    svg.stroke("M{margin} {days_top - 5.0}h{measure}", svg.black, 2.0),
+  ]
+
+  page.sheet("Coconut Still at Sea, No. {issue.number}: Solution", parts)
+}
