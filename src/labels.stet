@@ -17,11 +17,14 @@ pub data Subject {
   margin: F64 = 10.0,  // The label should be this much nearer to its subject than to any rival.
   coast_cost: F64 = 300.0,  // The cost of lying across a coast, and so rubbing some of it out.
   reefs: List<Point> = [],  // Those that it would seem to name, if it came close.
+  leader: F64? = none,  // If a line ties the label to its one point, it starts this far from that.
 }
 
 const crowded_cost = 1500.0  // About the cost of lying across the track.
 const reef_berth = 30.0      // From a reef's center. Its coral reaches up to 20.
 const reef_cost = 300.0      // For each unit that a label comes inside that.
+const shortest_leader = 6.0
+const leader_reach = point(2.0, 2.0)
 const search_step = point(6.5, scale.cell_width * plane.row_height / 4.0)
 
 pub type Labels {
@@ -66,7 +69,24 @@ fn is_astride(center: Point, reach: Point, shore: [Point]) -> Bool {
   )
 }
 
-// A place for a label. It's in doubt unless it's clearly nearer to the subject than to any rival.
+fn cost_under(obstacles: [Obstacle], center: Point, reach: Point) -> F64 {
+  obstacles.sum(obstacle => obstacle.cost * obstacle.overlap(center, reach))
+}
+
+// Points along the line from a subject to the nearest of its label, if it has one that would show.
+fn leader(subject: Subject, center: Point, reach: Point) -> List<Point> {
+  start = subject.leader else return []
+  anchor = subject.own[0]
+  end = anchor.max(center - reach).min(center + reach)
+  length = (end - anchor).length() - start
+  if length < shortest_leader { return [] }
+  first = anchor + (end - anchor).normalize_or_zero() * start
+  steps = plane.floor(length / (2.0 * leader_reach.x)) + 1
+  List.filled_by(steps + 1, step => first.mix(end, F64(step) / F64(steps)))
+}
+
+// A place for a label. It's in doubt unless it has a leader, or is clearly nearer to the subject
+// than to any rival.
 type Room { center: Point, is_in_doubt: Bool, cost: F64 }
 
 // Returns the best place for a box, which is kept inside the map. A place that leaves no doubt
@@ -79,6 +99,7 @@ fn Labels.find_room(self, subject: Subject, reach: Point) -> Room {
   rivals = subject.rivals.filter(at => gap(anchor, reach + range, [at]) < 140.0)
   reefs = subject.reefs.filter(at => gap(anchor, reach + range, [at]) < reef_berth)
   near = @obstacles.filter(obstacle => obstacle.overlap(anchor, reach + range) > 0.0)
+  crossed = near.filter(obstacle => obstacle.center != anchor)
   near_shore = @shore.filter(at => is_astride(anchor, reach + range, [at]))
   (least, most) = (reach + point(2.0, 2.0), point(scale.width - 2.0, scale.height - 2.0) - reach)
   var rooms = List<Room>()
@@ -92,13 +113,16 @@ fn Labels.find_room(self, subject: Subject, reach: Point) -> Room {
       center = point(anchor.x + F64(across) * search_step.x, row.y).max(least).min(most)
       away = gap(center, reach, [anchor])
       doubt = gap(center, reach, subject.own) + subject.margin - gap(center, reach, rivals)
+      line = leader(subject, center, reach)
       cost = away * away / 5.0
-        + 200.0 * max(doubt, 0.0)
+        + (if subject.leader is none { 200.0 } else { 20.0 }) * max(doubt, 0.0)
+        + line.sum(at => cost_under(crossed, at, leader_reach))
         + reef_cost * max(reef_berth - gap(center, reach, reefs), 0.0)
         + (center - anchor).length()
         + (if is_astride(center, reach, shore) { subject.coast_cost } else { 0.0 })
-        + obstacles.sum(obstacle => obstacle.cost * obstacle.overlap(center, reach))
-      rooms.push(Room { center, is_in_doubt: doubt > 0.0, cost })
+        + cost_under(obstacles, center, reach)
+      is_in_doubt = if subject.leader is none { doubt > 0.0 } else { line.is_empty() }
+      rooms.push(Room { center, is_in_doubt, cost })
     }
   }
 
@@ -120,6 +144,14 @@ pub fn Labels.add(edit self, text: Str, style: Style, subject: Subject) {
   center = @find_room(subject, reach).center
   @avoid(center, reach + point(4.0, 2.0), 50.0)
   @clearings.push(svg.plate(center, reach + point(1.5, 2.5), svg.sea))
+
+  line = leader(subject, center, reach)
+  for at in line { @avoid(at, leader_reach, 50.0) }
+  if not line.is_empty() {
+    path = svg.lines([line[0], line[line.size - 1]])
+    @clearings.push(svg.stroke(path, svg.sea, 5.0))
+    @drawn.push(svg.stroke(path, style.color, 1.3))
+  }
 
   // A halo clears the ink around each letter. It's the color of land only if it's all on land.
   is_inland =

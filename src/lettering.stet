@@ -1,10 +1,12 @@
 // Puts the dates and the names on the map.
 import random
 import ./coast { Coast }
+import ./course
+import ./drift { Fate, Voyage }
 import ./edition { Edition, short_date }
 import ./forecast
 import ./gazetteer { Kind, Place }
-import ./hex
+import ./hex { Cell }
 import ./labels { Labels, Subject }
 import ./plane { Point, point }
 import ./puzzle { Puzzle }
@@ -24,10 +26,34 @@ table style_for(kind: Kind) -> Style {
   :eddy                 => Style { size: 12.0, face: :italic, color: svg.blue }
 }
 
-// The first labels get the best places.
+table last_word(fate: Fate) -> Str {
+  :sprouted => "SPROUTED"
+  :eaten    => "EATEN"
+  :wrecked  => "WRECKED"
+  :lost     => "LOST"
+  :adrift   => "OUT OF TIME"
+}
+
+// The first labels get the best places. These take no notice of the answer, or they'd betray it.
 pub fn lay_out(issue: Edition, coast: Coast) -> Labels {
-  voyage = issue.puzzle.track
   var labels = obstacles(issue.puzzle, coast)
+  date_track(edit labels, issue)
+  name_places(edit labels, issue)
+  labels
+}
+
+// The same labels, which make room for the answer, and the answer's own.
+pub fn lay_out_solution(issue: Edition, coast: Coast) -> Labels {
+  var labels = obstacles(issue.puzzle, coast)
+  avoid_answer(edit labels, issue.puzzle.answer, coast)
+  date_track(edit labels, issue)
+  name_places(edit labels, issue)
+  date_answer(edit labels, issue, coast)
+  labels
+}
+
+fn date_track(edit labels: Labels, issue: Edition) {
+  voyage = issue.puzzle.track
   labels.avoid(track.impact(issue.near_miss()), point(9.0, 9.0), 30.0)
   stops = ([voyage.path[0]] + voyage.nights).map(cell => locate(cell))
   labels.add("PRESS TIME", news_style, one_of(stops, stops.size - 1))
@@ -43,12 +69,56 @@ pub fn lay_out(issue: Edition, coast: Coast) -> Labels {
   }
 
   labels.add("{issue.yards} YARDS!", news_style, Subject { own: [track.impact(issue.near_miss())] })
+}
+
+fn name_places(edit labels: Labels, issue: Edition) {
   for place in issue.gazetteer.places {
     words = if place.kind is :island { place.name.upper_ascii() } else { place.name }
     labels.add(words, style_for(place.kind), among(issue.gazetteer.places, place))
   }
+}
 
-  labels
+// The answer coils around eddies, so each of its labels is tied to its place by a line.
+fn date_answer(edit labels: Labels, issue: Edition, coast: Coast) {
+  (answer, coast_cost) = (issue.puzzle.answer, 1500.0)
+  var dates = Map<Cell, List<Text>>()
+  for day, night in answer.nights {
+    dates.get_or_insert(night, []).push(short_date(issue.coming_date(day)))
+  }
+
+  stops = dates.keys().map(night => locate(night))
+  for i, night in dates.entry_list() {
+    subject = Subject {
+      ..one_of(stops, i),
+      leader: course.ring_radius(answer, night.key),
+      coast_cost,
+    }
+
+    labels.add(night.value.join(", "), Style { ..date_style, color: svg.violet }, subject)
+  }
+
+  end = course.finish(answer, coast)
+  subject = Subject { own: [end.at], leader: 0.75 * end.reach(), coast_cost }
+  labels.add(last_word(issue.fate()), Style { ..news_style, color: svg.violet }, subject)
+}
+
+fn avoid_answer(edit labels: Labels, answer: Voyage, coast: Coast) {
+  end = course.finish(answer, coast)
+  avoid_line(edit labels, answer.path.map(cell => locate(cell)) + [end.at], 6.5)
+  for night in answer.nights {
+    labels.avoid(locate(night), point(1.0, 1.0) * (course.ring_radius(answer, night) + 2.0), 30.0)
+  }
+
+  for bump in course.bumps(answer, coast) { labels.avoid(bump, point(8.0, 8.0), 60.0) }
+  labels.avoid(end.at, point(1.0, 1.0) * (end.reach() + 1.0), 60.0)
+}
+
+fn avoid_line(edit labels: Labels, line: [Point], reach: F64) {
+  for hop in 1..line.size {
+    for part in [0.25, 0.5, 0.75, 1.0] {
+      labels.avoid(line[hop - 1].mix(line[hop], part), point(reach, reach), 10.0)
+    }
+  }
 }
 
 fn among(places: [Place], place: Place) -> Subject {
@@ -117,12 +187,7 @@ fn obstacles(drawn: Puzzle, coast: Coast) -> Labels {
     labels.avoid(locate(night), point(track.night_radius, track.night_radius), 10.0)
   }
 
-  for hop in 1..path.size {
-    for part in [0.25, 0.5, 0.75, 1.0] {
-      labels.avoid(path[hop - 1].mix(path[hop], part), point(5.0, 5.0), 10.0)
-    }
-  }
-
+  avoid_line(edit labels, path, 5.0)
   labels
 }
 

@@ -8,7 +8,7 @@ import ./engraving
 import ./halftone { Screen }
 import ./hex { Cell }
 import ./plane { point }
-import ./lettering
+import ./labels { Labels }
 import ./track
 import ./scale { height, locate, project, width }
 import ./svg
@@ -26,15 +26,17 @@ pub fn Survey.new(issue: Edition, edit rng: Rng) -> Survey {
   Survey { coast, land, plumes }
 }
 
-pub fn draw(issue: Edition, survey: Survey) -> Html {
+// What the solution adds. What's at sea goes under the nut and the land, so it can't stray ashore.
+pub data Overlay { at_sea: Html = "", on_top: Html = "" }
+
+pub fn draw(issue: Edition, survey: Survey, labels: Labels, overlay: Overlay = Overlay {}) -> Html {
   (chart, land) = (issue.puzzle.setup.chart, survey.land)
-  labels = lettering.lay_out(issue, survey.coast)
   """
     <clipPath id='frame'><rect width='{width}' height='{svg.number(height)}'/></clipPath>
     <g clip-path='url(#frame)'>
     <rect width='{width}' height='{svg.number(height)}' fill='{svg.sea}'/>
     {land.shallows}{survey.plumes}{mesh()}{clearings(chart)}{labels.clearings}
-    {track.draw(issue.puzzle)}{track.nut(issue.puzzle)}{land.ground}</g>
+    {track.draw(issue.puzzle)}{overlay.at_sea}{track.nut(issue.puzzle)}{land.ground}{overlay.on_top}</g>
     {track.emblems(issue.puzzle)}{labels.draw()}<g id='marks'>
     {marks(chart)}</g>
     {border()}

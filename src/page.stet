@@ -4,6 +4,7 @@ import random { Rng }
 import ./advertisements { Advertisement }
 import ./aids
 import ./edition { Edition }
+import ./lettering
 import ./map { Survey }
 import ./masthead { Dateline, Nameplate }
 import ./plane { point }
@@ -69,7 +70,7 @@ fn make_up(issue: Edition, edit rng: Rng) -> Text {
     small_print: "Coconut still at sea. Can you say how it ends?",
   }
 
-  chart = map.draw(issue, survey)
+  chart = map.draw(issue, survey, lettering.lay_out(issue, survey.coast))
   parts = [
     svg.moved(point(margin, margin), masthead.draw(nameplate, dateline, measure)),
     banner("COCONUT MISSES LAND BY YARDS", 104.0, baseline: 209.0),

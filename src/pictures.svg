@@ -2,3 +2,4 @@
 <g id="wreck" stroke="#1d1a17" stroke-width="1.4"><path d="M-52 38-40 12-30 24-18 0-10 12 0-20 11 10 20 2 29 24 40 14 52 38Z" fill="#eec3ae"/><path d="M0-20 2 12-4 30M-18 0l-1 24M20 2l-2 24M-40 12l1 18M40 14l-2 16" fill="none" stroke-width=".9"/><path d="M-28-52C-62-50-60-4-22-10L-16-19-23-25-17-33-25-38-21-46Z" fill="#7a4a22"/><path d="M-28-52Q-38-28-22-10L-16-19-23-25-17-33-25-38-21-46Z" fill="#fffaf0"/><path d="M32-50C66-44 58 0 22-9L17-18 24-23 19-32 27-36 24-45Z" fill="#7a4a22"/><path d="M32-50Q40-26 22-9L17-18 24-23 19-32 27-36 24-45Z" fill="#fffaf0"/><path d="M-41-43q-8 13 0 24M45-39q6 13-4 23M0-32v-20M-7-33l-5-16M7-33l6-16" fill="none" stroke-width="1"/><path d="M-84 38q7-7 14 0t14 0 14 0 14 0 14 0 14 0 14 0 14 0 14 0 14 0 14 0 14 0M-70 48q7-6 14 0t14 0 14 0 14 0 14 0 14 0 14 0 14 0 14 0 14 0M-58 28q-4-14-16-12M-55 18q-1-10-8-14M58 28q4-14 16-12M55 18q1-10 8-14" fill="none" stroke="#17455f"/></g>
 <g id="brink" stroke="#1d1a17" stroke-width="1.4"><path d="M-82-50H22V48H-82Z" fill="#f3ecd9" stroke-width="2"/><path d="M-76-44H16V42H-76Z" fill="#e3e8d9" stroke-width=".9"/><path d="M-54-38l3 11 11 3-11 3-3 11-3-11-11-3 11-3Z" fill="#f7c93e" stroke-width="1"/><path d="M-30-30q5-4 10 0t10 0 10 0M-44 32q5-4 10 0t10 0 10 0 10 0 10 0M-24 18q5-4 10 0t10 0 10 0" fill="none" stroke="#17455f"/><path d="M-68 22Q-44 20-30 2T38-8" fill="none" stroke="#c0281c" stroke-width="2.4" stroke-dasharray="4 6"/><path d="M42 4C42-14 64-18 74-4S78 22 74 26C58 30 42 22 42 4Z" fill="#7a4a22"/><path d="M51-3h0M59-5h0M56 3h0" stroke-width="4.6"/><path d="M49 13q6 9 17 10M60 11l9 8M69-1q6 8 5 17M50-24l-6-8M61-24l-2-11M72-19l4-9" fill="none" stroke-width="1"/></g>
 <g id="hourglass" stroke="#1d1a17" stroke-width="1.4"><path d="M-66-46C-66-16-48-12-48-3S-66 10-66 40H-22C-22 10-40 6-40-3S-22-16-22-46Z" fill="#e3e8d9"/><path d="M-66 40Q-66 30-63 24L-44 12-25 24Q-22 30-22 40Z" fill="#f7c93e"/><path d="M-75-53h62v7h-62ZM-75 40h62v7h-62Z" fill="#7a4a22"/><path d="M-71-46v86M-17-46v86M-44 5h0" stroke-width="2"/><path d="M58-54A16 16 0 1 0 74-32 14 14 0 0 1 58-54Z" fill="#f7c93e"/><path d="M14-44v8M10-40h8M28-22v6M25-19h6" stroke-width="1"/><path d="M16 26C12-8 62-12 66 26Z" fill="#7a4a22"/><path d="M27 12h0M35 8h0M34 17h0" stroke-width="4.6"/><path d="M45 5q11 5 14 16M44 13q6 3 7 10" fill="none" stroke-width="1"/><path d="M0 26q6-5 12 0t12 0 12 0 12 0 12 0 12 0 12 0M6 37q6-5 12 0t12 0 12 0 12 0 12 0 12 0M18 47q6-5 12 0t12 0 12 0 12 0" fill="none" stroke="#17455f"/></g>
+<g id="bump"><path d="M0-7 1.3-3.2 5-5 3.2-1.3 7 0 3.2 1.3 5 5 1.3 3.2 0 7-1.3 3.2-5 5-3.2 1.3-7 0-3.2-1.3-5-5-1.3-3.2Z" fill="#5a1e9e" stroke="#f3ecd9" stroke-width="2" paint-order="stroke"/></g>

@@ -21,7 +21,7 @@ pub data Report {
 
 pub table report(fate: Fate) -> Report {
   :sprouted => Report {
-    banner: "COCONUT LANDS, AND SPROUTS!",
+    banner: "COCONUT LANDS AND SPROUTS!",
     picture: :seedling,
     headline: "IT’S A TREE!",
     opening: "Sand at last! Ring every bell!",

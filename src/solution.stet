@@ -1,7 +1,9 @@
 // Makes up the morning after's page, which has the worked solution.
 import markup
 import random
+import ./course
 import ./edition { Edition }
+import ./lettering
 import ./map
 import ./masthead { Dateline }
 import ./page { Contents, caption_style, margin, measure }
@@ -14,6 +16,7 @@ const news_top = 224.0
 const news_depth = 98.0
 const map_top = 330.0
 const days_top = 1180.0
+const caption = "OUR CHART: red, the track to press time. Violet, the rest of the voyage, with a ring for each night, a star where a cliff wasted a hop, and a diamond at the end."
 
 // As on the front page, the number alone decides it.
 pub fn print(number: u64) -> Text uses nothing {
@@ -27,11 +30,13 @@ fn make_up(issue: Edition, front: Contents) -> Text {
     number: issue.number,
     date: issue.coming_date(stop_press.last_day(issue) + 1),
     notice: "SOLUTION",
-    small_print: "The whole voyage, hop by hop. Check your pencil!",
+    small_print: "Every hop shown. Was your pencil right?",
   }
 
   news = sequel.draw(issue, measure, news_depth).placed(point(margin, news_top))
-  chart = map.draw(issue, front.survey)
+  labels = lettering.lay_out_solution(issue, front.survey.coast)
+  answer = course.draw(issue.puzzle.answer, front.survey.coast)
+  chart = map.draw(issue, front.survey, labels, answer)
   middle = margin + measure / 2.0
   parts: List<Html> = [
     "<defs>\n{svg.pictures}</defs>\n",
@@ -39,6 +44,7 @@ fn make_up(issue: Edition, front: Contents) -> Text {
     page.banner(sequel.report(issue.fate()).banner, 72.0, baseline: 182.0),
     "<g id='news'>\n{news}</g>\n",
     svg.moved(point(margin + map.border_width, map_top + map.border_width), chart),
+    caption_style.centered(caption, point(middle, days_top - 30.0), measure),
     caption_style.centered(map.note_on_rows(), point(middle, days_top - 13.0), measure),
     svg.stroke("M{margin} {days_top - 5.0}h{measure}", svg.black, 2.0),
   ]

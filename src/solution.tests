@@ -3,6 +3,7 @@ import ./calendar
 import ./printed { between, glyphs, labels, prose }
 import ./reader { Pencil }
 import ./rulebook { Fate }
+import ./tracing
 
 table banner_and_picture(fate: Fate) -> (Str, Str) {
   :sprouted    => ("SPROUTS", "seedling")
@@ -43,8 +44,11 @@ fn check_same_sea(front: Str, next: Str) {
   expect names(next) == names(front)
 }
 
+// All the words on the chart but the answer's, which are violet.
 fn names(svg: Str) -> List<Text> {
-  lettering = labels(between(svg, "<g id='halftone'>", "<g id='marks'>"))
+  lines = between(svg, "<g id='halftone'>", "<g id='marks'>").lines()
+  lettering =
+    lines.filter(line => not line.contains("fill='#5a1e9e'")).flat_map(line => labels(line))
   lettering.map(label => label.words.replace("Overboard, ", "")).sorted()
 }
 
@@ -55,6 +59,9 @@ fn compare(number: u64) -> Text {
   pencil = sheet.follow(sheet.start(), reader.coming_winds(front))
   check_news(front, next, pencil)
   check_same_sea(front, next)
+  tracing.check_line(next, sheet, pencil)
+  tracing.check_nights(next, sheet, calendar.read(front), pencil)
+  tracing.check_room(next, sheet, pencil)
   next
 }
 
@@ -71,9 +78,9 @@ table phrases(number: Int) -> List<Text> {
     "On Tuesday, April 18 it struck Dudgeon Ledge (P27), and was wrecked.",
     "1,007 paper nuts were wrecked",
   ]
-  33   => ["SUNDAY, FEBRUARY 17, 1907"]
+  33   => ["SUNDAY, FEBRUARY 17, 1907", "Feb 13, Feb 15"]
   19   => ["TUESDAY, DECEMBER 3, 1912"]
-  78   => ["TUESDAY, FEBRUARY 18, 1936", "3,595 paper nuts ran out of time"]
+  78   => ["TUESDAY, FEBRUARY 18, 1936", "3,595 paper nuts ran out of time", "Feb 12, Feb 15, Feb 17", "Feb 14, Feb 16"]
   117  => ["TUESDAY, FEBRUARY 28, 1911", "574 paper nuts were eaten"]
   216  => ["THURSDAY, JANUARY 6, 1921"]
   else => panic("no phrases")

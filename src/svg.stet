@@ -6,6 +6,8 @@ pub const paper = "#f3ecd9"
 pub const black = "#1d1a17"
 pub const red = "#c0281c"
 pub const pale_red = "#f3907e"
+pub const violet = "#5a1e9e"
+pub const pale_violet = "#d9b6ff"
 pub const blue = "#17455f"
 pub const yellow = "#f7c93e"
 pub const sea = "#e3e8d9"
@@ -33,6 +35,7 @@ pub type Symbol =
   | wreck
   | brink
   | hourglass
+  | bump
 
 pub const symbols: Html = embed "symbols.svg"
 pub const pictures: Html = embed "pictures.svg"
@@ -66,6 +69,10 @@ pub fn symbol(which: Symbol, at: Point, degrees: Int = 0, scale: F64 = 1.0) -> H
 
 pub fn disc(at: Point, radius: F64, color: Str) -> Html {
   "<circle cx='{number(at.x)}' cy='{number(at.y)}' r='{number(radius)}' fill='{color}'/>\n"
+}
+
+pub fn polygon(corners: [Point], color: Str) -> Html {
+  "<polygon points='{corners.map(at => pair(at)).join(" ")}' fill='{color}'/>\n"
 }
 
 // A box with round corners. `reach` is half of its width and height.

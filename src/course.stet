@@ -1,0 +1,103 @@
+// Draws the answer on the solution's chart, from press time to the end of the voyage.
+import markup
+import ./coast { Coast }
+import ./drift { Voyage }
+import ./hex { Cell, Heading }
+import ./map { Overlay }
+import ./plane { Point, point }
+import ./scale { locate }
+import ./svg
+import ./track
+
+const band_width = 11.0
+
+// Where a hop toward this land meets the drawn shore.
+pub fn landfall(coast: Coast, from: Cell, land: Cell) -> Point {
+  last_before(locate(from), locate(land), at => coast.is_land(scale.unproject(at)))
+}
+
+// Where a hop off the chart meets the frame.
+pub fn brink(from: Cell, heading: Heading) -> Point {
+  beyond = locate(from) + plane.step(heading) * scale.cell_width
+  last_before(locate(from), beyond, at => {
+    not (0.0 <= at.x <= scale.width and 0.0 <= at.y <= scale.height)
+  })
+}
+
+fn last_before(from: Point, to: Point, is_too_far: fn(Point) -> Bool) -> Point {
+  var last = from
+  for step in 1..=200 {
+    at = from.mix(to, F64(step) / 200.0)
+    if is_too_far(at) { break }
+    last = at
+  }
+
+  last
+}
+
+// The diamond at the line's end. It's large and hollow if it has to hold a hexagon's mark.
+pub data Finish { at: Point, is_around_mark: Bool }
+
+pub fn Finish.reach(self) -> F64 {
+  if @is_around_mark { 20.0 } else { 7.0 }
+}
+
+pub fn finish(answer: Voyage, coast: Coast) -> Finish {
+  last = answer.position()
+  match answer.ending {
+    :sprouted(beach) | :eaten(beach) => Finish {
+      at: landfall(coast, last, beach),
+      is_around_mark: false,
+    }
+    :lost(heading) => Finish { at: brink(last, heading), is_around_mark: false }
+    :wrecked(reef) => Finish { at: locate(reef), is_around_mark: true }
+    :adrift => Finish { at: locate(last), is_around_mark: true }
+  }
+}
+
+// Where each wasted hop met its cliff.
+pub fn bumps(answer: Voyage, coast: Coast) -> List<Point> {
+  answer.rebuffs.map(miss => landfall(coast, miss.from, miss.cliff))
+}
+
+// If the nut spends a night where it was at press time, the ring has to go around its picture.
+pub fn ring_radius(answer: Voyage, night: Cell) -> F64 {
+  if night == answer.path[0] { 23.0 } else { track.night_radius }
+}
+
+pub fn ring(at: Point, radius: F64) -> Html {
+  "{svg.disc(at, radius + 0.9, svg.violet)}{svg.disc(at, radius - 0.9, svg.pale_violet)}"
+}
+
+fn corners(at: Point, reach: F64) -> List<Point> {
+  [point(reach, 0.0), point(0.0, reach), point(-reach, 0.0), point(0.0, -reach)].map(
+    out => at + out
+  )
+}
+
+pub fn diamond(at: Point, reach: F64, fill: Str, edge: Str) -> Html {
+  "<path class='finish' d='{svg.lines(corners(at, reach))}Z' fill='{fill}' stroke='{edge}' stroke-width='{svg.number(reach / 8.0)}'/>\n"
+}
+
+// Like the track, it's pale enough for the marks to be read on it. That shows in a dark plume, and
+// its dark edges show on the open sea.
+pub fn draw(answer: Voyage, coast: Coast) -> Overlay {
+  end = finish(answer, coast)
+  line = svg.lines(answer.path.map(cell => locate(cell)) + [end.at])
+  var band: List<Html> = [
+    svg.polygon(corners(end.at, end.reach() + 5.0), svg.paper),  // A clearing for the diamond.
+    svg.stroke(line, svg.violet, band_width),
+    svg.stroke(line, svg.pale_violet, band_width - 2.6),
+  ]
+
+  var signs = List<Html>()
+  for i, bump in bumps(answer, coast) {
+    band.push(svg.stroke(svg.lines([locate(answer.rebuffs[i].from), bump]), svg.pale_violet, 5.0))
+    signs.push(svg.symbol(:bump, bump))
+  }
+
+  for night in answer.nights { band.push(ring(locate(night), ring_radius(answer, night))) }
+  (fill, edge) = if end.is_around_mark { ("none", svg.violet) } else { (svg.violet, svg.paper) }
+  signs.push(diamond(end.at, end.reach(), fill, edge))
+  Overlay { at_sea: "<g id='answer'>\n{band}</g>\n", on_top: "<g id='signs'>\n{signs}</g>\n" }
+}

@@ -1,0 +1,96 @@
+// Checks the answer that's drawn on a solution's chart against a pencil's line on the front page.
+import ./calendar { Calendar }
+import ./printed { Label, Spot, attribute, between, each_between, glyphs, labels, spots }
+import ./reader { Pencil, Sheet }
+
+pub fn path_in(svg: Str) -> List<Spot> { spots(between(svg, " d='", "'")) }
+
+pub fn middle_of_diamond(svg: Str) -> Spot {
+  corners = path_in(between(svg, "<path class='finish'", "/>"))
+  corners[0].toward(corners[2], 0.5)
+}
+
+// The line may end on the shore, but no sooner.
+pub fn expect_at_sea(sheet: Sheet, from: Spot, to: Spot) {
+  for step in 0..20 { expect not sheet.is_land(from.toward(to, 0.045 * F64(step))) }
+}
+
+// The spot is where the way from a hexagon of sea to one of land first meets the coast.
+pub fn expect_on_shore(sheet: Sheet, at: Spot, sea: Spot, land: Spot) {
+  expect sea.offset(at, sea.bearing(land)).right.abs() < 0.3 and at.distance(land) < sheet.spacing
+  expect sheet.shores.any(shore => shore.points.any(point => point.distance(at) < 2.5))
+  expect_at_sea(sheet, sea, at)
+}
+
+pub fn check_line(next: Str, sheet: Sheet, pencil: Pencil) {
+  (answer, signs) =
+    (between(next, "<g id='answer'>", "</g>"), between(next, "<g id='signs'>", "</g>"))
+  line = path_in(answer)
+  (last, end) = (line[line.size - 2], line[line.size - 1])
+  expect line[..line.size - 1] == sheet.afloat(pencil)
+  for hop in 1..line.size { expect_at_sea(sheet, line[hop - 1], line[hop]) }
+  expect middle_of_diamond(signs).distance(end) < 0.2
+
+  stop = sheet.hexagons[pencil.point()].at
+  if pencil.exit is some(degrees) {
+    expect [end.x, end.y, sheet.corner.x - end.x, sheet.corner.y - end.y].any(
+      gap => gap.abs() < 0.3
+    )
+    expect last.offset(end, degrees).right.abs() < 0.3 and last.offset(end, degrees).ahead > 16.0
+  } else if pencil.fate is some(:sprouted | :eaten) {
+    expect_on_shore(sheet, end, last, stop)
+  } else {
+    expect end == stop
+  }
+
+  stars = glyphs(signs)
+  expect stars.size == pencil.bumps.size
+  for i, (day, cliff) in pencil.bumps {
+    // Only the wind drives a nut at a cliff, so it spends that night there.
+    expect_on_shore(
+      sheet,
+      stars[i].at,
+      sheet.hexagons[pencil.nights[day]].at,
+      sheet.hexagons[cliff].at,
+    )
+  }
+}
+
+// Each night has a ring, and a line leads from that ring to all of the hexagon's dates.
+pub fn check_nights(next: Str, sheet: Sheet, dates: Calendar, pencil: Pencil) {
+  nights = sheet.centers(pencil.nights)
+  discs = each_between(between(next, "<g id='answer'>", "</g>"), "<circle ", "/>")
+  expect discs.map(disc => Spot { x: attribute(disc, "cx"), y: attribute(disc, "cy") })
+    == nights.flat_map(night => [night, night])
+
+  lettering = between(next, "<g id='emblems'>", "<g id='marks'>")
+  leaders = each_between(lettering, "<path", "/>").map(path => path_in(path))
+  for i, night in nights {
+    days = List.filled_by(nights.size, day => day).filter(day => nights[day] == night)
+    words = days.map(day => dates.short(day)).join(", ")
+    label = labels(lettering).first_where(found => found.words == words) else panic("no {words}")
+    radius = attribute(discs[2 * i], "r")
+    expect leaders.any(line => line[0].distance(night) <= radius and label.gap(line[1]) < 7.0)
+  }
+}
+
+fn is_apart(a: Label, b: Label) -> Bool {
+  (a.at.x - b.at.x).abs() > (a.length + b.length) / 2.0 or (a.at.y - b.at.y).abs() > 11.0
+}
+
+// No label lies on another, or across the answer, its rings or its signs.
+pub fn check_room(next: Str, sheet: Sheet, pencil: Pencil) {
+  line = path_in(between(next, "<g id='answer'>", "</g>"))
+  signs = between(next, "<g id='signs'>", "</g>")
+  lettering = labels(between(next, "<g id='emblems'>", "<g id='marks'>"))
+  for label in lettering {
+    expect lettering.all(other => other == label or is_apart(label, other))
+    expect sheet.centers(pencil.nights).all(night => label.gap(night) > 12.0)
+    expect glyphs(signs).all(star => label.gap(star.at) > 7.0)
+    for hop in 1..line.size {
+      for part in [0.25, 0.5, 0.75, 1.0] {
+        expect not label.bounds().has(line[hop - 1].toward(line[hop], part))
+      }
+    }
+  }
+}
