@@ -51,7 +51,7 @@ pub fn instructions(issue: Edition, width: F64, size: F64) -> Column {
   column
 }
 
-fn hops(wind: Wind) -> Text {
+pub fn hops(wind: Wind) -> Text {
   if wind.force is :calm { return "no hop" }
   "{wind.force.hops.with_noun("hop", "hops")} {wind.toward.title}"
 }
@@ -95,7 +95,7 @@ fn forecast_row(issue: Edition, day: Int, wind: Wind, width: F64, size: F64) -> 
 }
 
 // An arrow for each hop, or a ring for a calm. A gale's two fly abreast, to keep off the words.
-fn vane(wind: Wind, at: Point) -> Html {
+pub fn vane(wind: Wind, at: Point) -> Html {
   if wind.force is :calm {
     return "{svg.disc(at, 5.0, svg.black)}{svg.disc(at, 3.6, svg.paper)}"
   }

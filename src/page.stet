@@ -15,7 +15,7 @@ import ./svg
 import ./typeset { Column, Style }
 
 const width = 1200.0
-const height = 1697.0  // The shape of an A4 sheet.
+pub const height = 1697.0  // The shape of an A4 sheet.
 pub const measure = scale.width + 2.0 * map.border_width
 pub const margin = (width - measure) / 2.0
 const map_top = 298.0

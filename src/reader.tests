@@ -189,11 +189,15 @@ pub fn Sheet.centers(self, places: [Place]) -> List<Spot> {
   places.map(place => @hexagons[place].at)
 }
 
+// One hop that the pencil made or tried. It has no bearing if there was no arrow to follow.
+pub data Stroke { day: Int, move: rulebook.Move, from: Place, degrees: F64? }
+
 // `line` includes any beach or reef that ended the voyage, and `bumps` has each cliff's day.
 pub data Pencil {
   line: List<Place>,
   nights: List<Place> = [],
   bumps: List<(Int, Place)> = [],
+  strokes: List<Stroke> = [],
   fate: Fate? = none,
   exit: F64? = none,  // the bearing on which it left the chart
 }
@@ -231,6 +235,12 @@ fn Pencil.hop(edit self, sheet: Sheet, degrees: F64) {
   }
 }
 
+fn Pencil.stroke(edit self, sheet: Sheet, move: rulebook.Move, degrees: F64?) {
+  if @fate is not none { return }
+  @strokes.push(Stroke { day: @nights.size, move, from: @point(), degrees })
+  if degrees is some(way) { @hop(sheet, way) }
+}
+
 // What the clerks did to a paper nut on one day. The page doesn't print it, so it's the one thing
 // that the reader is told.
 pub data Nudge { wave: F64? = none, is_sheltered: Bool = false }
@@ -247,8 +257,8 @@ pub fn Sheet.follow_paper_nut(self, start: Place, winds: [Gust], nudges: [Nudge]
     gusts = wind.hops - if nudges[day].is_sheltered { 1 } else { 0 }
     for move in @rules.day {
       match move {
-        :arrow => if @hexagons[pencil.point()].arrow is some(degrees) { pencil.hop(self, degrees) }
-        :wind => for _ in 0..gusts { pencil.hop(self, wind.degrees) }
+        :arrow => pencil.stroke(self, move, @hexagons[pencil.point()].arrow)
+        :wind => for _ in 0..gusts { pencil.stroke(self, move, wind.degrees) }
       }
     }
 

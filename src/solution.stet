@@ -2,6 +2,7 @@
 import markup
 import random
 import ./course
+import ./diary
 import ./edition { Edition }
 import ./lettering
 import ./map
@@ -37,6 +38,7 @@ fn make_up(issue: Edition, front: Contents) -> Text {
   labels = lettering.lay_out_solution(issue, front.survey.coast)
   answer = course.draw(issue.puzzle.answer, front.survey.coast)
   chart = map.draw(issue, front.survey, labels, answer)
+  days = diary.draw(issue, point(measure, page.height - margin - days_top))
   middle = margin + measure / 2.0
   parts: List<Html> = [
     "<defs>\n{svg.pictures}</defs>\n",
@@ -47,6 +49,7 @@ fn make_up(issue: Edition, front: Contents) -> Text {
     caption_style.centered(caption, point(middle, days_top - 30.0), measure),
     caption_style.centered(map.note_on_rows(), point(middle, days_top - 13.0), measure),
     svg.stroke("M{margin} {days_top - 5.0}h{measure}", svg.black, 2.0),
+    svg.moved(point(margin, days_top), days),
   ]
 
   page.sheet("Coconut Still at Sea, No. {issue.number}: Solution", parts)
