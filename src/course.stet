@@ -12,12 +12,12 @@ import ./track
 const band_width = 11.0
 
 // Where a hop toward this land meets the drawn shore.
-pub fn landfall(coast: Coast, from: Cell, land: Cell) -> Point {
-  last_before(locate(from), locate(land), at => coast.is_land(scale.unproject(at)))
+pub fn landfall(coast: Coast, from: Point, land: Point) -> Point {
+  last_before(from, land, at => coast.is_land(scale.unproject(at)))
 }
 
 // Where a hop off the chart meets the frame.
-pub fn brink(from: Cell, heading: Heading) -> Point {
+fn brink(from: Cell, heading: Heading) -> Point {
   beyond = locate(from) + plane.step(heading) * scale.cell_width
   last_before(locate(from), beyond, at => {
     not (0.0 <= at.x <= scale.width and 0.0 <= at.y <= scale.height)
@@ -46,7 +46,7 @@ pub fn finish(answer: Voyage, coast: Coast) -> Finish {
   last = answer.position()
   match answer.ending {
     :sprouted(beach) | :eaten(beach) => Finish {
-      at: landfall(coast, last, beach),
+      at: landfall(coast, locate(last), locate(beach)),
       is_around_mark: false,
     }
     :lost(heading) => Finish { at: brink(last, heading), is_around_mark: false }
@@ -57,7 +57,7 @@ pub fn finish(answer: Voyage, coast: Coast) -> Finish {
 
 // Where each wasted hop met its cliff.
 pub fn bumps(answer: Voyage, coast: Coast) -> List<Point> {
-  answer.rebuffs.map(miss => landfall(coast, miss.from, miss.cliff))
+  answer.rebuffs.map(miss => landfall(coast, locate(miss.from), locate(miss.cliff)))
 }
 
 // If the nut spends a night where it was at press time, the ring has to go around its picture.
@@ -75,7 +75,7 @@ fn corners(at: Point, reach: F64) -> List<Point> {
   )
 }
 
-pub fn diamond(at: Point, reach: F64, fill: Str, edge: Str) -> Html {
+fn diamond(at: Point, reach: F64, fill: Str, edge: Str) -> Html {
   "<path class='finish' d='{svg.lines(corners(at, reach))}Z' fill='{fill}' stroke='{edge}' stroke-width='{svg.number(reach / 8.0)}'/>\n"
 }
 

@@ -1,7 +1,8 @@
 // Checks each day's panel in a solution against a pencil's strokes on the front page.
-import ./printed { between, each_between, glyphs, labels, prose }
+import ./printed { Spot, attribute, between, each_between, glyphs, labels, prose, spots }
 import ./reader { Hexagon, Pencil, Sheet, Stroke }
 import ./rulebook { Move }
+import ./tracing { path_in }
 
 // The hexagon that a stroke was aimed at, unless that's off the chart or it had no aim.
 fn target(sheet: Sheet, stroke: Stroke) -> Hexagon? {
@@ -64,4 +65,115 @@ pub fn check_log(front: Str, next: Str, sheet: Sheet, pencil: Pencil) {
   )
   expect log_in(between(next, "<g class='totals'>", "</svg>"))
     == "Hops by current: {made[0]}. By wind: {made[1]}. Wasted on cliffs: {pencil.bumps.size}."
+}
+
+// How a close-up is moved and enlarged from the chart.
+data Lens { origin: Spot, zoom: F64 }
+
+fn Lens.on_chart(self, at: Spot) -> Spot {
+  Spot { x: (at.x - @origin.x) / @zoom, y: (at.y - @origin.y) / @zoom }
+}
+
+fn center_of(circle: Str) -> Spot {
+  Spot { x: attribute(circle, "cx"), y: attribute(circle, "cy") }
+}
+
+fn badge(sign: Str) -> Spot {
+  box = printed.rectangles(sign)[0]
+  box.least.toward(box.most, 0.5)
+}
+
+// The shape and colors of the sign's number.
+fn look(sign: Str) -> Str { between(sign, " rx=", "/>") }
+
+// The words by the first sign in the key that looks like this one.
+fn meaning(key: Str, sign: Str) -> Text {
+  row = key.split_text("<g class='hop'>")[1..].first_where(known => look(known) == look(sign))
+    else panic("the key has no such sign")
+  labels(row)[1].words
+}
+
+fn check_hop(sign: Str, key: Str, lens: Lens, sheet: Sheet, stroke: Stroke) {
+  from = sheet.hexagons[stroke.from].at
+  degrees = stroke.degrees else {
+    expect meaning(key, sign).ends_with("sat out in an eddy’s eye") and not sign.contains("<path")
+    expect lens.on_chart(badge(sign)).distance(from) < 0.6 * sheet.spacing
+    return
+  }
+
+  expect meaning(key, sign)
+    .ends_with(if stroke.move is :arrow { "the current" } else { "the wind" })
+  [tail, end] = path_in(sign).map(at => lens.on_chart(at))[..] else panic("no line")
+  to = from.moved(degrees, sheet.spacing)
+  expect tail.distance(from) < sheet.spacing / 2.0 and tail.offset(end, degrees).right.abs() < 0.2
+
+  effect = target(sheet, stroke)?.effect
+  expect sign.contains("#bump") == (effect == :turns_back)
+  if effect is some(:floats | :turns_back) { tracing.expect_at_sea(sheet, tail, end) }
+  if effect == :turns_back {
+    expect sheet.shores.any(shore => shore.points.any(at => at.distance(end) < 2.5))
+    expect tail.offset(end, degrees).ahead > 0.0 and not sign.contains("<polygon")
+  } else {
+    tip = lens.on_chart(spots(between(sign, "points='", "'"))[0])
+    expect tip.distance(to) < sheet.spacing / 2.0 and end.offset(tip, degrees).ahead > 0.0
+  }
+}
+
+// The hexagon is wholly in view, with its name and the mark that it has on the chart.
+fn check_hexagon(panel: Str, chart_marks: [printed.Glyph], lens: Lens, hexagon: Hexagon) {
+  frame = between(panel, "<clipPath", "/>")
+  least = lens.on_chart(Spot { x: 0.0, y: 0.0 })
+  most = lens.on_chart(Spot { x: attribute(frame, "width"), y: attribute(frame, "height") })
+  for corner in 0..6 {
+    expect printed.Bounds { least, most }.has(hexagon.at.moved(30.0 + 60.0 * F64(corner), 19.6))
+  }
+
+  marks = glyphs(between(panel, "<g class='marks'>", "</g>"))
+  shown = marks.filter(mark => lens.on_chart(mark.at).distance(hexagon.at) < 0.3)
+  charted = chart_marks.filter(mark => mark.at == hexagon.at)
+  expect shown.map(mark => (mark.name, mark.degrees))
+    == charted.map(mark => (mark.name, mark.degrees))
+  name = labels(panel).first_where(label => label.words == hexagon.name) else panic("no name")
+  expect lens.on_chart(name.at.moved(270.0, 3.5)).distance(hexagon.at) < 19.6
+}
+
+fn check_rings(panel: Str, lens: Lens, sheet: Sheet, pencil: Pencil, day: Int) {
+  morning = sheet.hexagons[if day == 0 { pencil.line[0] } else { pencil.nights[day - 1] }].at
+  expect lens.on_chart(center_of(between(panel, "class='morning'", "/>"))).distance(morning) < 0.3
+  rings = each_between(panel, "class='night'", "/>").map(ring => lens.on_chart(center_of(ring)))
+  expect rings.filter_map(at => sheet.place_at(at)).first() == pencil.nights.get(day)
+
+  is_last = day == pencil.strokes[pencil.strokes.size - 1].day
+  expect panel.contains("class='end'") == is_last
+  if is_last {
+    (corners, stop) =
+      (path_in(between(panel, "class='end'", "/>")), sheet.hexagons[pencil.point()].at)
+    end = if pencil.exit is some(degrees) { stop.moved(degrees, sheet.spacing) } else { stop }
+    expect lens.on_chart(corners[0].toward(corners[3], 0.5)).distance(end) < 0.3
+  }
+}
+
+pub fn check_close_ups(next: Str, sheet: Sheet, pencil: Pencil) {
+  key = between(next, "KEY TO THE CLOSE-UPS", "</svg>")
+  chart_marks = glyphs(between(next, "<g id='marks'>", "</g>"))
+  for day, panel in panels(next) {
+    ground = between(panel, "<g class='ground'", ">")
+    lens = Lens {
+      origin: spots(between(ground, "translate(", ")"))[0],
+      zoom: printed.number(between(ground, "scale(", ")")),
+    }
+
+    expect lens.zoom > 1.1
+    check_rings(panel, lens, sheet, pencil, day)
+    strokes = pencil.strokes.filter(stroke => stroke.day == day)
+    signs = each_between(panel, "<g class='hop'>", "</g>")
+    expect signs.size == strokes.size
+    for i, stroke in strokes {
+      expect prose(signs[i]) == "{i + 1}"
+      expect signs[..i].all(other => badge(other).distance(badge(signs[i])) > 15.0)
+      check_hop(signs[i], key, lens, sheet, stroke)
+      check_hexagon(panel, chart_marks, lens, sheet.hexagons[stroke.from])
+      if target(sheet, stroke) is some(tried) { check_hexagon(panel, chart_marks, lens, tried) }
+    }
+  }
 }

@@ -53,7 +53,7 @@ fn Obstacle.overlap(self, center: Point, reach: Point) -> F64 {
 }
 
 // The distance from a box to the nearest of the points.
-fn gap(center: Point, reach: Point, points: [Point]) -> F64 {
+pub fn gap(center: Point, reach: Point, points: [Point]) -> F64 {
   var least = F64.infinity()
   for at in points {
     least = min(least, ((center - at).abs() - reach).max(point(0.0, 0.0)).length())

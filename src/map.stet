@@ -1,13 +1,13 @@
 // Draws the chart, in the page's units, with its top left corner at the origin.
 import markup
 import random { Rng }
-import ./chart { Chart }
+import ./chart { Chart, Mark }
 import ./coast { Coast }
 import ./edition { Edition }
 import ./engraving
 import ./halftone { Screen }
 import ./hex { Cell }
-import ./plane { point }
+import ./plane { Point, point }
 import ./labels { Labels }
 import ./track
 import ./scale { height, locate, project, width }
@@ -36,7 +36,7 @@ pub fn draw(issue: Edition, survey: Survey, labels: Labels, overlay: Overlay = O
     <g clip-path='url(#frame)'>
     <rect width='{width}' height='{svg.number(height)}' fill='{svg.sea}'/>
     {land.shallows}{survey.plumes}{mesh()}{clearings(chart)}{labels.clearings}
-    {track.draw(issue.puzzle)}{overlay.at_sea}{track.nut(issue.puzzle)}{land.ground}{overlay.on_top}</g>
+    {track.draw(issue.puzzle)}{overlay.at_sea}{track.nut(issue.puzzle)}<g id='ground'>{land.ground}</g>{overlay.on_top}</g>
     {track.emblems(issue.puzzle)}{labels.draw()}<g id='marks'>
     {marks(chart)}</g>
     {border()}
@@ -61,7 +61,7 @@ fn mesh() -> Html {
   // one.
   """
     <defs><path id='mesh' d='{sides}' fill='none'/></defs>
-    <use href='#mesh' stroke='{svg.sea}' stroke-width='2.4'/><use href='#mesh' stroke='#93aaa6' stroke-width='0.8'/>
+    <use href='#mesh' stroke='{svg.sea}' stroke-width='2.4'/><use href='#mesh' stroke='{svg.mesh}' stroke-width='0.8'/>
 
     """
 }
@@ -81,15 +81,17 @@ fn clearing(chart: Chart, cell: Cell) -> Html? {
 
 // These are drawn over the plumes, the track and the labels, which would otherwise hide some from
 // the reader.
-fn marks(chart: Chart) -> List<Html> { hex.all_cells().filter_map(cell => mark(chart, cell)) }
+fn marks(chart: Chart) -> List<Html> {
+  hex.all_cells().filter_map(cell => mark(chart.at(cell), locate(cell)))
+}
 
-fn mark(chart: Chart, cell: Cell) -> Html? {
-  match chart.at(cell) {
-    :current(heading) => svg.symbol(:current, locate(cell), heading.degrees)
-    :eye => svg.symbol(:eye, locate(cell))
-    :reef => svg.symbol(:reef, locate(cell))
-    :sand => svg.symbol(:sand, locate(cell))
-    :crabs => svg.symbol(:crabs, locate(cell))
+pub fn mark(which: Mark, at: Point, size: F64 = 1.0) -> Html? {
+  match which {
+    :current(heading) => svg.symbol(:current, at, heading.degrees, size)
+    :eye => svg.symbol(:eye, at, scale: size)
+    :reef => svg.symbol(:reef, at, scale: size)
+    :sand => svg.symbol(:sand, at, scale: size)
+    :crabs => svg.symbol(:crabs, at, scale: size)
     :cliff => none
   }
 }

@@ -330,9 +330,9 @@ test "the reader goes by the printed instructions and key, and not by habit" {
 // break the promise that a number always prints the same page. If a page has to change, say so in
 // the commit that changes its fingerprint.
 table fingerprint(number: Int) -> Str {
-  0    => "b174ee93fa96f335"
-  2    => "66b57039b016f0a0"
-  4    => "44e14e5c5473f267"
+  0    => "fe64fd1c5157b444"
+  2    => "50fb4f7449dc2d55"
+  4    => "b0010634e50e93dc"
   else => panic("no fingerprint")
 }
 

@@ -38,7 +38,7 @@ fn make_up(issue: Edition, front: Contents) -> Text {
   labels = lettering.lay_out_solution(issue, front.survey.coast)
   answer = course.draw(issue.puzzle.answer, front.survey.coast)
   chart = map.draw(issue, front.survey, labels, answer)
-  days = diary.draw(issue, point(measure, page.height - margin - days_top))
+  days = diary.draw(issue, front.survey.coast, point(measure, page.height - margin - days_top))
   middle = margin + measure / 2.0
   parts: List<Html> = [
     "<defs>\n{svg.pictures}</defs>\n",

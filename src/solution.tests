@@ -64,6 +64,7 @@ fn compare(number: u64) -> Text {
   tracing.check_nights(next, sheet, calendar.read(front), pencil)
   tracing.check_room(next, sheet, pencil)
   daybook.check_log(front, next, sheet, pencil)
+  daybook.check_close_ups(next, sheet, pencil)
   next
 }
 

@@ -11,6 +11,7 @@ pub const pale_violet = "#d9b6ff"
 pub const blue = "#17455f"
 pub const yellow = "#f7c93e"
 pub const sea = "#e3e8d9"
+pub const mesh = "#93aaa6"
 pub const coral = "#eec3ae"
 pub const shingle = "#b9b4ab"
 pub const land = "#e0d2a6"

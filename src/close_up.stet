@@ -1,0 +1,226 @@
+// Draws one day's hops on an enlarged piece of the chart.
+import markup
+import ./chart { Chart }
+import ./coast { Coast }
+import ./course
+import ./hex
+import ./labels
+import ./logbook { Day, Hop }
+import ./map
+import ./plane { Point, point }
+import ./scale { locate }
+import ./signs { Sign }
+import ./svg
+import ./track
+import ./typeset { Style }
+
+const greatest_zoom = 2.0
+const lane_width = 16.0
+const spotlight = "#fdfbf3"
+const name_style = Style { size: 10.5 }
+
+// A hexagon that the nut was in or tried, with its center on the chart.
+data Stop { name: Text, at: Point }
+
+fn stop_at(cell: hex.Cell) -> Stop { Stop { name: cell.reference(), at: locate(cell) } }
+
+fn aim(hop: Hop) -> Stop {
+  match hop.outcome {
+    :afloat(cell) | :cliff(cell) | :sprouted(cell) | :eaten(cell) | :wrecked(cell) => stop_at(cell)
+    :eye => stop_at(hop.from)
+    :lost(heading) => Stop {
+      name: "lost",
+      at: locate(hop.from) + plane.step(heading) * scale.cell_width,
+    }
+  }
+}
+
+// Something round that a name or a number has to keep off.
+data Blot { at: Point, radius: F64 }
+
+// `origin` is where the chart's top left corner would fall.
+type View { coast: Coast, size: Point, origin: Point, zoom: F64, blots: List<Blot> = [] }
+
+// The closest view that has the whole of each hexagon.
+fn View.new(coast: Coast, stops: [Stop], size: Point) -> View {
+  var least = stops[0].at, most = stops[0].at
+  for stop in stops {
+    least = least.min(stop.at)
+    most = most.max(stop.at)
+  }
+
+  span = most - least + point(1.0, 2.0 * plane.corner_distance) * scale.cell_width
+  fit = min(min((size.x - 4.0) / span.x, (size.y - 4.0) / span.y), greatest_zoom)
+  zoom = (fit * 100.0).floor() / 100.0
+  View { coast, size, origin: size * 0.5 - least.mix(most, 0.5) * zoom, zoom }
+}
+
+fn View.show(self, on_chart: Point) -> Point { @origin + on_chart * @zoom }
+
+fn View.is_land(self, at: Point) -> Bool {
+  @coast.is_land(scale.unproject((at - @origin) * (1.0 / @zoom)))
+}
+
+fn View.holds(self, at: Point, reach: Point) -> Bool {
+  reach.x < at.x < @size.x - reach.x and reach.y < at.y < @size.y - reach.y
+}
+
+// The marks grow less than the hexagons, which leaves room between them for the hops.
+fn View.mark_scale(self) -> F64 { max(0.7 * @zoom, 0.9) }
+
+fn View.ring_radius(self) -> F64 { track.night_radius * @mark_scale() }
+
+// What a box would cost here, by what it covers, and by straying from its hexagon or over a coast.
+fn View.cost(self, at: Point, reach: Point, hexagon: Point) -> F64 {
+  corners = [reach, reach * -1.0, point(reach.x, -reach.y), point(-reach.x, reach.y)]
+  @blots.sum(blot => max(blot.radius - labels.gap(at, reach, [blot.at]), 0.0))
+    + 0.3 * max((at - hexagon).length() - 0.38 * scale.cell_width * @zoom, 0.0)
+    + 0.6 * F64(corners.count(corner => @is_land(at + corner * 1.3) != @is_land(hexagon)))
+}
+
+// Finds room for a box by a hexagon's mark. Above and below come first, as no hop goes that way.
+fn View.beside(edit self, center: Point, reach: Point) -> Point {
+  places = [1.0, 0.75, 0.5].flat_map(share => {
+    [270, 90, 300, 240, 60, 120, 330, 210, 30, 150, 0, 180].map(degrees => {
+      out = plane.direction(F64(degrees).to_radians())
+      center + out * (share * @ring_radius() + 2.0 + reach.dot(out.abs()))
+    })
+  })
+
+  best = places.filter(at => @holds(at, reach)).min_by(at => @cost(at, reach, center))
+    else panic("some place by a hexagon is inside the frame")
+
+  for side in [-1.0, 0.0, 1.0] {
+    @blots.push(Blot { at: best + point(side * (reach.x - reach.y), 0.0), radius: reach.y + 2.0 })
+  }
+
+  best
+}
+
+// How far to one side a hop is drawn, so that those between the same two hexagons lie abreast.
+fn lane(hops: [Hop], index: Int) -> Point {
+  ends = hops.map(hop => (locate(hop.from), aim(hop).at))
+  (from, to) = ends[index]
+  abreast = ends.filter(pair => pair == (from, to) or pair == (to, from))
+  place = ends[..index].count(pair => abreast.has(pair))
+  right = (abreast[0].1 - abreast[0].0).normalize_or_zero().perpendicular()
+  right * (lane_width * (F64(abreast.size - 1) / 2.0 - F64(place)))
+}
+
+// The sign for a hop that went somewhere, or tried to.
+fn View.draw_hop(edit self, hops: [Hop], index: Int) -> Sign? {
+  hop = hops[index]
+  if hop.outcome is :eye { return none }
+  aside = lane(hops, index) * (1.0 / @zoom)
+  (from, to) = (locate(hop.from) + aside, aim(hop).at + aside)
+  ahead = (to - from).normalize_or_zero()
+  clear = ahead * (11.0 * @mark_scale())
+  start = @show(from) + clear
+  is_wasted = hop.outcome is :cliff(_)
+  end = if is_wasted { @show(course.landfall(@coast, from, to)) } else { @show(to) - clear }
+  sign = if is_wasted {
+    signs.wasted(hop.cause, index + 1, start, end, ahead)
+  } else {
+    signs.arrow(hop.cause, index + 1, start, end)
+  }
+
+  @blots.push(Blot { at: sign.badge, radius: signs.badge_radius + 4.0 })
+  if is_wasted { @blots.push(Blot { at: end, radius: 9.0 }) }
+  for part in [0.1, 0.3, 0.7, 0.9] {
+    @blots.push(Blot { at: start.mix(end, part), radius: 3.0 + 4.0 * part })
+  }
+
+  sign
+}
+
+fn View.draw_hops(edit self, hops: [Hop]) -> List<Html> {
+  // A hop that's sat out is only a number, which goes wherever the others leave room.
+  moves = List.filled_by(hops.size, i => @draw_hop(hops, i))
+  reach = point(signs.badge_radius, signs.badge_radius)
+  List.filled_by(hops.size, i => {
+    sign = moves[i] else signs.sat_out(i + 1, @beside(@show(locate(hops[i].from)), reach))
+    sign.drawing
+  })
+}
+
+// A mark that the frame would cut is left out. No stop's is so near to it.
+fn View.draw_marks(edit self, chart: Chart) -> List<Html> {
+  var marks = List<Html>()
+  radius = @ring_radius()
+  for cell in hex.all_cells() {
+    at = @show(locate(cell))
+    if not @holds(at, point(radius, radius)) { continue }
+    mark = map.mark(chart.at(cell), at, @mark_scale()) else continue
+    marks.push(mark)
+    if chart.at(cell) is :current(heading) {
+      for along in [-0.6, 0.0, 0.5] {
+        @blots.push(Blot { at: at + plane.step(heading) * (along * radius), radius: radius / 2.0 })
+      }
+    } else {
+      @blots.push(Blot { at, radius: radius + 1.5 })
+    }
+  }
+
+  marks
+}
+
+fn View.draw_rings(edit self, day: Day, is_last: Bool) -> List<Html> {
+  (morning, night) = (@show(locate(day.hops[0].from)), day.night().map(cell => @show(locate(cell))))
+
+  // If the nut ends the day where it began, one ring goes around the other.
+  radius = @ring_radius() + if night == morning { 3.0 } else { 0.0 }
+  var rings: List<Html> = [signs.morning(morning, radius)]
+  @blots.push(Blot { at: morning, radius: radius + 1.5 })
+  if night is some(at) {
+    rings.push("<g class='night'>{course.ring(at, @ring_radius())}</g>\n")
+    @blots.push(Blot { at, radius: @ring_radius() + 1.5 })
+  }
+
+  if is_last {
+    end = night else @show(aim(day.hops[day.hops.size - 1]).at)
+    rings.push(signs.last_hexagon(end, scale.cell_width * @zoom))
+  }
+
+  rings
+}
+
+fn View.draw_name(edit self, stop: Stop) -> Html {
+  at = @beside(@show(stop.at), point(name_style.width(stop.name) / 2.0, 4.0))
+  name = name_style.centered(stop.name, at + point(0.0, 3.5))
+  "<g stroke='{spotlight}' stroke-width='3'>{name}</g>{name}"
+}
+
+// The mesh and the land are the chart's own, which has to be on the same page.
+fn View.draw_ground(self, stops: [Stop]) -> Html {
+  hexagons = stops.map(stop => signs.hexagon(stop.at, scale.cell_width))
+  outlines = hexagons.map(corners => svg.lines(corners) + "Z").join("")
+  """
+    <g class='ground' transform='translate({svg.pair(@origin)}) scale({@zoom})'>
+    <g clip-path='url(#frame)'><rect width='{scale.width}' height='{svg.number(scale.height)}' fill='{svg.sea}'/>
+    {hexagons.map(corners => svg.polygon(corners, spotlight))}<use href='#mesh' stroke='{svg.mesh}' stroke-width='0.5'/><use href='#ground'/></g>
+    {svg.stroke(outlines, "#5f7773", 0.7)}{svg.box(point(0.0, 0.0), point(scale.width, scale.height), svg.black)}</g>
+
+    """
+}
+
+// `index` is the day's place in the log.
+pub fn draw(log: [Day], index: Int, chart: Chart, coast: Coast, size: Point) -> Html {
+  day = log[index]
+  var stops: List<Stop> = [stop_at(day.hops[0].from)]
+  for hop in day.hops { stops.push_unique(aim(hop)) }
+  var view = View(coast, stops, size)
+  rings = view.draw_rings(day, is_last: index == log.size - 1)
+  marks = view.draw_marks(chart)
+  hops = view.draw_hops(day.hops)
+  names = stops.map(stop => view.draw_name(stop))
+  """
+    <clipPath id='close-up-{index}'><rect width='{svg.number(size.x)}' height='{svg.number(size.y)}'/></clipPath>
+    <g clip-path='url(#close-up-{index})'>
+    {view.draw_ground(stops)}</g>
+    {svg.box(point(0.0, 0.0), size, svg.black)}{rings}<g class='names'>
+    {names}</g>
+    {hops}<g class='marks'>
+    {marks}</g>
+
+    """
+}
