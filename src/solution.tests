@@ -1,6 +1,7 @@
 import ./audit
 import ./calendar
 import ./daybook
+import ./landmarks
 import ./printed { between, glyphs, labels, prose }
 import ./reader { Pencil }
 import ./rulebook { Fate }
@@ -65,6 +66,7 @@ fn compare(number: u64) -> Text {
   tracing.check_room(next, sheet, pencil)
   daybook.check_log(front, next, sheet, pencil)
   daybook.check_close_ups(next, sheet, pencil)
+  landmarks.check_names_of_land(next, sheet)
   next
 }
 

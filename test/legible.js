@@ -58,12 +58,14 @@ function faultInInk(pixels, page, proof) {
 
 function faultInMark(mark, page, proof) {
   const { a: cos, b: sin, e: x, f: y } = mark.getScreenCTM();
-  const pixels = around(x, y, 12 * zoom);
+  const size = Math.hypot(cos, sin);
+  const pixels = around(x, y, 12 * size);
 
-  // An arrow's head is its heavy end.
+  // An arrow's head is its heavy end. Ink that's farther out than its tip is a hexagon's name.
   if (mark.getAttribute("href") == "#current") {
-    const isAhead = (i) => ((i % width) - x) * cos + (Math.floor(i / width) - y) * sin > 0;
-    const ink = pixels.filter((i) => isInk(proof[i]));
+    const offset = (i) => [(i % width) - x, Math.floor(i / width) - y];
+    const isAhead = (i) => offset(i)[0] * cos + offset(i)[1] * sin > 0;
+    const ink = pixels.filter((i) => isInk(proof[i]) && Math.hypot(...offset(i)) < 10.5 * size);
     if (share(ink, isAhead) < 0.6) return "has no head in front";
   }
   return faultInInk(pixels, page, proof);
@@ -114,10 +116,22 @@ function sides(marks) {
   );
 }
 
+// The middle of the answer's line is pale violet, wherever a mark or a ring isn't printed on it.
+function isPlain(answer, page, proof) {
+  const pixels = [];
+  for (let along = 24; along < answer.getTotalLength() - 20; along++) {
+    const { x, y } = answer.getPointAtLength(along).matrixTransform(answer.getScreenCTM());
+    pixels.push(Math.floor(y) * width + Math.floor(x));
+  }
+  const isViolet = (i) => ((page.colors[i] >> 16) & 255) > ((page.colors[i] >> 8) & 255) + 40;
+  const bare = pixels.filter((i) => proof[i] == 255);
+  return share(bare, isViolet) > 0.97 && share(bare, (i) => isPale(page[i])) > 0.8;
+}
+
 function faults(svg, [page, dotless, proof, labelProof, landProof]) {
   const found = [];
   const marks = [...svg.querySelectorAll("#marks use")];
-  for (const mark of marks) {
+  for (const mark of [...marks, ...svg.querySelectorAll(".marks use")]) {
     const fault = faultInMark(mark, page, proof);
     const name = `${mark.getAttribute("href")} at ${mark.getAttribute("transform")}`;
     if (fault) found.push(`${name} ${fault}`);
@@ -142,6 +156,9 @@ function faults(svg, [page, dotless, proof, labelProof, landProof]) {
   const nut = svg.querySelector("#press-time use").getScreenCTM();
   const isBrown = (i) => !isPale(page[i]) && (page.colors[i] & 255) > ((page.colors[i] >> 16) & 255);
   if (share(around(nut.e, nut.f, 12 * zoom), isBrown) < 0.7) found.push("the nut is covered");
+
+  const answer = svg.querySelector("#answer path");
+  if (answer && !isPlain(answer, page, proof)) found.push("the answer isn't plain");
 
   // A label's margin can wipe out a rock. Land is darker than the sea, which is lighter than 222.
   for (const [x, y] of rocks(marks)) {

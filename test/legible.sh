@@ -1,7 +1,7 @@
 #!/bin/sh
 # Has Chromium draw some editions, and checks from the pixels that a person could read them.
 # EDITIONS can name others. In 185, a beach's name once ran through an arrow. In 27, a
-# ripple is just as light as land.
+# ripple is just as light as land. A name such as 7-solution is that edition's solution.
 set -eu
 
 browser=$(command -v chromium || command -v chromium-browser || command -v google-chrome) || {
@@ -11,17 +11,17 @@ browser=$(command -v chromium || command -v chromium-browser || command -v googl
 
 # A proof shows only some of the ink, so it says where that ought to be. The map's labels have a
 # proof of their own, since they may graze its marks.
-marks_and_columns='#marks, #references text, svg > g:not(:has(#marks)) :is(text, use)'
+marks_and_columns='#marks, #references text, svg > g:not(:has(#marks)) :is(text, use):not(.ground *)'
 labels='g:has(> #marks) > text'
 land='#frame rect, use[href="#shore"][fill^="#"]'
 proof() { sed "s|<title>|<style>svg { visibility: hidden } $1 { visibility: visible }</style>&|"; }
 without() { sed "s|<title>|<style>$1 { display: none }</style>&|"; }
-editions=${EDITIONS:-$(seq 0 11) 27 185}
+editions=${EDITIONS:-$(seq 0 11) 27 185 $(printf '%s-solution ' 7 19 33 78 117 216)}
 cp "$(dirname "$0")/legible.js" .
 {
   echo '<!doctype html><script src="legible.js"></script>'
   for edition in $editions; do
-    "$PROGRAM" --edition "$edition" --out "$edition.svg"
+    "$PROGRAM" --edition $(echo "$edition" | sed 's/-/ --/') --out "$edition.svg"
     proof "$marks_and_columns" < "$edition.svg" > "$edition-proof.svg"
     proof "$labels" < "$edition.svg" > "$edition-labels.svg"
     proof "$land" < "$edition.svg" > "$edition-land.svg"
