@@ -16,6 +16,7 @@ import ./typeset { Style }
 
 const greatest_zoom = 2.0
 const lane_width = 16.0
+const shortest_line = 6.0
 const spotlight = "#fdfbf3"
 const name_style = Style { size: 10.5 }
 
@@ -114,10 +115,12 @@ fn View.draw_hop(edit self, hops: [Hop], index: Int) -> Sign? {
   aside = lane(hops, index) * (1.0 / @zoom)
   (from, to) = (locate(hop.from) + aside, aim(hop).at + aside)
   ahead = (to - from).normalize_or_zero()
-  clear = ahead * (11.0 * @mark_scale())
-  start = @show(from) + clear
+  clear = 11.0 * @mark_scale()
   is_wasted = hop.outcome is :cliff(_)
-  end = if is_wasted { @show(course.landfall(@coast, from, to)) } else { @show(to) - clear }
+  end = if is_wasted { @show(course.landfall(@coast, from, to)) } else { @show(to) - ahead * clear }
+
+  // A cliff may come right up to the mark, and the line still has to start at sea.
+  start = @show(from) + ahead * min(clear, (end - @show(from)).length() - shortest_line)
   sign = if is_wasted {
     signs.wasted(hop.cause, index + 1, start, end, ahead)
   } else {

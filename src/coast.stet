@@ -7,9 +7,17 @@ import ./plane { Noise, Point }
 
 const samples_per_cell = 11
 
-pub type Coast { chart: Chart, noise: Noise }
+pub type Coast {
+  chart: Chart,
+  noise: Noise,
+  pub readonly outlines: List<List<Point>> = [],  // The shores, as they're drawn.
+}
 
-pub fn Coast.new(chart: Chart, edit rng: Rng) -> Coast { Coast { chart, noise: Noise(edit rng) } }
+pub fn Coast.new(chart: Chart, edit rng: Rng) -> Coast {
+  var coast = Coast { chart, noise: Noise(edit rng) }
+  coast.outlines = coast.trace_outlines()
+  coast
+}
 
 // Land is above 0. The noise moves the shore by less than a third of a cell from halfway.
 pub fn Coast.elevation(self, at: Point) -> F64 {
@@ -60,8 +68,24 @@ pub fn Coast.is_offshore(self, at: Point) -> Bool {
     .all(corner => not @is_land(position(corner)))
 }
 
+// Where the way from one point to another first meets an outline.
+pub fn Coast.first_crossing(self, from: Point, to: Point) -> Point? {
+  way = to - from
+  var parts = List<F64>()
+  for outline in @outlines {
+    for i, a in outline {
+      b = outline[(i + 1) % outline.size]
+      if (way.cross(a - from) > 0.0) == (way.cross(b - from) > 0.0) { continue }
+      part = (a - from).cross(b - a) / way.cross(b - a)
+      if 0.0 <= part <= 1.0 { parts.push(part) }
+    }
+  }
+
+  from.mix(to, try parts.min_by(part => part))
+}
+
 // Traces each shore by marching squares, clockwise around the land.
-pub fn Coast.outlines(self) -> List<List<Point>> {
+fn Coast.trace_outlines(self) -> List<List<Point>> {
   var following = @link_crossings(), outlines = List<List<Point>>()
   for first in following.keys() {
     var outline = List<Point>(), crossing = first

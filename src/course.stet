@@ -13,22 +13,16 @@ const band_width = 11.0
 
 // Where a hop toward this land meets the drawn shore.
 pub fn landfall(coast: Coast, from: Point, land: Point) -> Point {
-  last_before(from, land, at => coast.is_land(scale.unproject(at)))
+  shore = coast.first_crossing(scale.unproject(from), scale.unproject(land))
+  scale.project(shore else panic("a shore lies between the sea and the land"))
 }
 
 // Where a hop off the chart meets the frame.
 fn brink(from: Cell, heading: Heading) -> Point {
-  beyond = locate(from) + plane.step(heading) * scale.cell_width
-  last_before(locate(from), beyond, at => {
-    not (0.0 <= at.x <= scale.width and 0.0 <= at.y <= scale.height)
-  })
-}
-
-fn last_before(from: Point, to: Point, is_too_far: fn(Point) -> Bool) -> Point {
-  var last = from
+  var last = locate(from)
   for step in 1..=200 {
-    at = from.mix(to, F64(step) / 200.0)
-    if is_too_far(at) { break }
+    at = locate(from) + plane.step(heading) * (scale.cell_width * F64(step) / 200.0)
+    if not (0.0 <= at.x <= scale.width and 0.0 <= at.y <= scale.height) { break }
     last = at
   }
 

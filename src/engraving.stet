@@ -14,7 +14,7 @@ const beach_radius = 0.74 * scale.cell_width
 pub data Land { shallows: Html, ground: Html }
 
 pub fn draw(chart: Chart, coast: Coast, edit rng: Rng) -> Land {
-  outlines = coast.outlines()
+  outlines = coast.outlines
   shore = outlines.map(outline => svg.lines(outline.map(at => project(at))) + "Z").join("")
   cliffs = outlines.map(outline => hachures(chart, outline, edit rng)).join("")
   Land {

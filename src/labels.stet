@@ -37,10 +37,7 @@ pub type Labels {
 }
 
 pub fn Labels.new(coast: Coast) -> Labels {
-  Labels {
-    coast,
-    shore: coast.outlines().flat_map(outline => outline.map(at => scale.project(at))),
-  }
+  Labels { coast, shore: coast.outlines.flat_map(outline => outline.map(at => scale.project(at))) }
 }
 
 pub fn Labels.avoid(edit self, center: Point, reach: Point, cost: F64) {

@@ -150,3 +150,9 @@ test "six solutions have the dates, words and figures that were worked out for t
   expect daybook.panels(next).size == known.days
   expect log.starts_with(known.start.join(" ")) and log.ends_with(known.end.join(" "))
 }
+
+// In 61 and 567 the drawn coast cuts off a creek, and in 537 it comes right up to the nut's ring.
+test "a hop that's wasted on a cliff stops at the coast as it's drawn" {
+  set_time_limit(120s)
+  _ = compare(each(61, 537, 567))
+}
