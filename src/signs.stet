@@ -21,12 +21,13 @@ table pen(cause: Cause) -> Pen {
 // `badge` is the center of its number.
 pub data Sign { drawing: Html, badge: Point }
 
-fn numbered(number: Int, at: Point, nib: Pen, lines: Html) -> Sign {
+// In a small close-up the number fills most of the hop, so the head is printed over its box.
+fn numbered(number: Int, at: Point, nib: Pen, lines: Html, head: Html = "") -> Sign {
   corner = at - point(badge_radius, badge_radius)
   (x, y, side) = (svg.number(corner.x), svg.number(corner.y), 2.0 * badge_radius)
   figure = number_style.centered("{number}", at + point(0.0, 3.9))
   Sign {
-    drawing: "<g class='hop'>\n{lines}<rect x='{x}' y='{y}' width='{side}' height='{side}' rx='{nib.rounding}' fill='{nib.tint}' stroke='{nib.ink}' stroke-width='1.2'/>{figure}</g>\n",
+    drawing: "<g class='hop'>\n{lines}<rect x='{x}' y='{y}' width='{side}' height='{side}' rx='{nib.rounding}' fill='{nib.tint}' stroke='{nib.ink}' stroke-width='1.2'/>{head}{figure}</g>\n",
     badge: at,
   }
 }
@@ -39,7 +40,7 @@ pub fn arrow(cause: Cause, number: Int, from: Point, to: Point) -> Sign {
   (ahead, nib) = ((to - from).normalize_or_zero(), pen(cause))
   (neck, barb) = (to - ahead * head_length, ahead.perpendicular() * 5.0)
   head = svg.polygon([to, neck + barb, neck - barb], nib.ink)
-  numbered(number, from.mix(neck, 0.5), nib, "{shaft(from, neck, nib)}{head}")
+  numbered(number, from.mix(neck, 0.5), nib, shaft(from, neck, nib), head)
 }
 
 // The line stops at the shore, and its number stands behind that, on the cliff.

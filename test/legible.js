@@ -128,6 +128,19 @@ function isPlain(answer, page, proof) {
   return share(bare, isViolet) > 0.97 && share(bare, (i) => isPale(page[i])) > 0.8;
 }
 
+// Nothing is printed on the head of a close-up's hop. Its edges are left out, as they're blurred.
+function isWhole(head, page) {
+  const back = head.getScreenCTM().inverse();
+  const isIn = (i) => {
+    const at = new DOMPoint((i % width) + 0.5, Math.floor(i / width) + 0.5);
+    return head.isPointInFill(at.matrixTransform(back));
+  };
+  const inside = pixelsIn(head.getBoundingClientRect()).filter((i) =>
+    [-1, 1, -width, width].every((d) => isIn(i + d)),
+  );
+  return share(inside, (i) => isInk(page[i])) > 0.95;
+}
+
 function faults(svg, [page, dotless, proof, labelProof, landProof]) {
   const found = [];
   const marks = [...svg.querySelectorAll("#marks use")];
@@ -159,6 +172,10 @@ function faults(svg, [page, dotless, proof, labelProof, landProof]) {
 
   const answer = svg.querySelector("#answer path");
   if (answer && !isPlain(answer, page, proof)) found.push("the answer isn't plain");
+
+  for (const head of svg.querySelectorAll(".hop polygon")) {
+    if (!isWhole(head, page)) found.push(`the hop to ${head.getAttribute("points")} has no head`);
+  }
 
   // A label's margin can wipe out a rock. Land is darker than the sea, which is lighter than 222.
   for (const [x, y] of rocks(marks)) {
