@@ -104,7 +104,7 @@ fn date_answer(edit labels: Labels, issue: Edition, coast: Coast) {
 
 fn avoid_answer(edit labels: Labels, answer: Voyage, coast: Coast) {
   end = course.finish(answer, coast)
-  avoid_line(edit labels, answer.path.map(cell => locate(cell)) + [end.at], 6.5)
+  avoid_line(edit labels, answer.path.map(cell => locate(cell)) + [end.at], 6.5, cost: 40.0)
   for night in answer.nights {
     labels.avoid(locate(night), point(1.0, 1.0) * (course.ring_radius(answer, night) + 2.0), 30.0)
   }
@@ -113,10 +113,10 @@ fn avoid_answer(edit labels: Labels, answer: Voyage, coast: Coast) {
   labels.avoid(end.at, point(1.0, 1.0) * (end.reach() + 1.0), 60.0)
 }
 
-fn avoid_line(edit labels: Labels, line: [Point], reach: F64) {
+fn avoid_line(edit labels: Labels, line: [Point], reach: F64, cost: F64) {
   for hop in 1..line.size {
     for part in [0.25, 0.5, 0.75, 1.0] {
-      labels.avoid(line[hop - 1].mix(line[hop], part), point(reach, reach), 10.0)
+      labels.avoid(line[hop - 1].mix(line[hop], part), point(reach, reach), cost)
     }
   }
 }
@@ -187,7 +187,7 @@ fn obstacles(drawn: Puzzle, coast: Coast) -> Labels {
     labels.avoid(locate(night), point(track.night_radius, track.night_radius), 10.0)
   }
 
-  avoid_line(edit labels, path, 5.0)
+  avoid_line(edit labels, path, 5.0, cost: 10.0)
   labels
 }
 

@@ -156,3 +156,8 @@ test "a hop that's wasted on a cliff stops at the coast as it's drawn" {
   set_time_limit(120s)
   _ = compare(each(61, 537, 567))
 }
+
+test "a crowded night's dates don't cut the answer in two" {
+  set_time_limit(120s)
+  _ = compare(441)
+}
