@@ -68,7 +68,7 @@ The solution:
 - The answer is drawn on the front page's chart in its own ink. Each night is ringed and dated, and a
   hexagon with several nights has all of their dates. Labels may move to make room.
 - The answer ends at a mark: on the reef, at the beach's shore, at the chart's edge, or where time
-  ran out.
+  ran out. On a narrow beach the mark stands just offshore, clear of the palm or the crab.
 - Each day of the voyage, and no later one, has a close-up with its date, wind and log entry. It
   shows each hexagon that the nut was in or tried, with its mark. No hop hides another.
 - An entry reads "Feb 21. Current: S14, S15. Wind: cliff. Night: S15." A hop is the hexagon reached,
@@ -76,6 +76,6 @@ The solution:
 - A hop that ends the voyage is "L7 sprouted", "H15 eaten", "P27 wrecked" or "lost", and only the
   full stop follows it. If time runs out, the last entry has "Out of time." after its night.
 - A close-up numbers the day's hops from 1, as its entry lists them. So a "cliff" and an "eye" have
-  numbers too.
+  numbers too. A wasted hop stops at the shore, and one that ends on a beach points at its mark.
 - The totals count the hop that ends a voyage. A "cliff" counts only as wasted, and an "eye" not at
   all.

@@ -10,6 +10,7 @@ import ./svg
 import ./track
 
 const band_width = 11.0
+const beach_berth = 16.0  // Any nearer to a beach's center, the diamond would be under its mark.
 
 // Where a hop toward this land meets the drawn shore.
 pub fn landfall(coast: Coast, from: Point, land: Point) -> Point {
@@ -29,8 +30,9 @@ fn brink(from: Cell, heading: Heading) -> Point {
   last
 }
 
-// The diamond at the line's end. It's large and hollow if it has to hold a hexagon's mark.
-pub data Finish { at: Point, is_around_mark: Bool }
+// The line's tip, and where its diamond is. That's large and hollow if it has to hold a hexagon's
+// mark.
+pub data Finish { tip: Point, at: Point, is_around_mark: Bool = false }
 
 pub fn Finish.reach(self) -> F64 {
   if @is_around_mark { 20.0 } else { 7.0 }
@@ -39,13 +41,14 @@ pub fn Finish.reach(self) -> F64 {
 pub fn finish(answer: Voyage, coast: Coast) -> Finish {
   last = answer.position()
   match answer.ending {
-    :sprouted(beach) | :eaten(beach) => Finish {
-      at: landfall(coast, locate(last), locate(beach)),
-      is_around_mark: false,
+    :sprouted(beach) | :eaten(beach) => {
+      tip = landfall(coast, locate(last), locate(beach))
+      back = max((tip - locate(beach)).length(), beach_berth)
+      Finish { tip, at: locate(beach).mix(locate(last), back / scale.cell_width) }
     }
-    :lost(heading) => Finish { at: brink(last, heading), is_around_mark: false }
-    :wrecked(reef) => Finish { at: locate(reef), is_around_mark: true }
-    :adrift => Finish { at: locate(last), is_around_mark: true }
+    :lost(heading) => Finish { tip: brink(last, heading), at: brink(last, heading) }
+    :wrecked(reef) => Finish { tip: locate(reef), at: locate(reef), is_around_mark: true }
+    :adrift => Finish { tip: locate(last), at: locate(last), is_around_mark: true }
   }
 }
 
@@ -77,7 +80,7 @@ fn diamond(at: Point, reach: F64, fill: Str, edge: Str) -> Html {
 // its dark edges show on the open sea.
 pub fn draw(answer: Voyage, coast: Coast) -> Overlay {
   end = finish(answer, coast)
-  line = svg.lines(answer.path.map(cell => locate(cell)) + [end.at])
+  line = svg.lines(answer.path.map(cell => locate(cell)) + [end.tip])
   var band: List<Html> = [
     svg.polygon(corners(end.at, end.reach() + 5.0), svg.paper),  // A clearing for the diamond.
     svg.stroke(line, svg.violet, band_width),

@@ -104,7 +104,7 @@ fn date_answer(edit labels: Labels, issue: Edition, coast: Coast) {
 
 fn avoid_answer(edit labels: Labels, answer: Voyage, coast: Coast) {
   end = course.finish(answer, coast)
-  avoid_line(edit labels, answer.path.map(cell => locate(cell)) + [end.at], 6.5, cost: 40.0)
+  avoid_line(edit labels, answer.path.map(cell => locate(cell)) + [end.tip], 6.5, cost: 40.0)
   for night in answer.nights {
     labels.avoid(locate(night), point(1.0, 1.0) * (course.ring_radius(answer, night) + 2.0), 30.0)
   }

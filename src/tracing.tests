@@ -29,9 +29,13 @@ pub fn check_line(next: Str, sheet: Sheet, pencil: Pencil) {
   (last, end) = (line[line.size - 2], line[line.size - 1])
   expect line[..line.size - 1] == sheet.afloat(pencil)
   for hop in 1..line.size { expect_at_sea(sheet, line[hop - 1], line[hop]) }
-  expect middle_of_diamond(signs).distance(end) < 0.2
 
+  // The diamond is at the line's end, but stands back from a palm or a crab.
   stop = sheet.hexagons[pencil.point()].at
+  is_crowded = pencil.fate is some(:sprouted | :eaten) and end.distance(stop) < 16.0
+  diamond = if is_crowded { stop.moved(stop.bearing(last), 16.0) } else { end }
+  expect middle_of_diamond(signs).distance(diamond) < 0.2
+
   if pencil.exit is some(degrees) {
     expect [end.x, end.y, sheet.corner.x - end.x, sheet.corner.y - end.y].any(
       gap => gap.abs() < 0.3
