@@ -44,6 +44,9 @@ fn check_same_sea(front: Str, next: Str) {
 
   expect between(next, "<path id='shore'", "/>") == between(front, "<path id='shore'", "/>")
   expect names(next) == names(front)
+
+  // The front page has none of the answer's violet, and no log.
+  expect not front.contains("#5a1e9e") and daybook.log_in(front) == ""
 }
 
 // All the words on the chart but the answer's, which are violet.

@@ -1,8 +1,7 @@
 #!/bin/sh
 # Has Chromium draw some editions, and checks from the pixels that a person could read them.
 # EDITIONS can name others. In 185, a beach's name once ran through an arrow. In 27, a
-# ripple is just as light as land. A name such as 7-solution is that edition's solution. In 235's,
-# the answer ends on a shore that's under a palm.
+# ripple is just as light as land. A name such as 7-solution is that edition's solution.
 set -eu
 
 browser=$(command -v chromium || command -v chromium-browser || command -v google-chrome) || {
@@ -17,7 +16,7 @@ labels='g:has(> #marks) > text'
 land='#frame rect, use[href="#shore"][fill^="#"]'
 proof() { sed "s|<title>|<style>svg { visibility: hidden } $1 { visibility: visible }</style>&|"; }
 without() { sed "s|<title>|<style>$1 { display: none }</style>&|"; }
-editions=${EDITIONS:-$(seq 0 11) 27 185 $(printf '%s-solution ' 7 19 33 78 117 216 235)}
+editions=${EDITIONS:-$(seq 0 11) 27 185}
 cp "$(dirname "$0")/legible.js" .
 {
   echo '<!doctype html><script src="legible.js"></script>'

@@ -3,11 +3,13 @@
 set -eu
 
 for edition in 0 18446744073709551615; do
-  "$PROGRAM" --edition $edition --out saved.svg
-  "$PROGRAM" --edition $edition > printed.svg
-  cmp saved.svg printed.svg
-  grep -q ">No. $edition<" saved.svg
-  tail -n 1 saved.svg | grep -q '</svg>'
+  for page in "" --solution; do
+    "$PROGRAM" --edition $edition $page --out saved.svg
+    "$PROGRAM" --edition $edition $page > printed.svg
+    cmp saved.svg printed.svg
+    grep -q ">No. $edition<" saved.svg
+    tail -n 1 saved.svg | grep -q '</svg>'
+  done
 done
 
 # The number on a random edition prints it again.
