@@ -46,8 +46,9 @@ There are none.
 - A date is put nearest to its own night, and a name nearer to its own place than to another of the
   same kind, wherever there's room. The launch's date loses its word "Overboard" if that won't fit,
   but only on a page that has the ship.
-- An island's name is wholly on it or wholly at sea, unless the track, the marks and the other
-  islands leave it no room nearby. Other labels keep off the coast if they can stay close by.
+- An island's name is wholly on it or wholly at sea, unless the track, the answer, the marks, the
+  reefs and the other islands leave it no room nearby. Other labels keep off the coast if they can
+  stay close by.
 - An island's or a rock's name keeps clear of the reefs, wherever there's room.
 - The hexagons' sides show through the plumes. The nut looks like a coconut, with its arrow on it.
 - A wind's arrows never touch its words.

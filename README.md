@@ -5,12 +5,17 @@ one coconut, and a halftone forecast made of 5,000 simulated ones. With a pencil
 and the weather column, you can work out where the nut ends up. The answer is upside down in the
 stop press.
 
-    stet build                                 # writes tmp/main
-    tmp/main --out page.svg                    # an edition at random
-    tmp/main --edition 2 > page.svg            # that edition, whose number is under the masthead
+    stet build                                  # writes tmp/main
+    tmp/main --out page.svg                     # an edition at random
+    tmp/main --edition 2 > page.svg             # that edition, whose number is under the masthead
+    tmp/main --edition 2 --solution > next.svg  # its next paper, with the worked solution
+
+The solution has the news of how the voyage ended, and the same chart with the answer drawn on it.
+Each day has a close-up with its hops numbered, and an entry in a log.
 
 Open the page in a browser, or print it on A4. Most editions take a fifth of a second, and a few take
-three or four seconds. The exit code is 1 if the page can't be saved, and 2 for a wrong option.
+three or four seconds. The exit code is 1 if the page can't be saved, and 2 for a wrong option,
+or for `--solution` without `--edition`.
 
 ## How the nut moves
 The sea is a grid of hexagons. Each day the nut follows two arrows, and then the wind blows it up to
@@ -20,7 +25,8 @@ jostle one, or shelter it from some of the wind.
 
 src/drift.stet moves the nut, and src/rules.stet states the same rules for the prover.
 src/setter.stet searches for a puzzle that src/editor.stet will pass, and src/page.stet makes up the
-page.
+front page. src/logbook.stet goes over the answer a hop at a time, and src/solution.stet makes up the
+next paper.
 
 ## How sure it is
 **Proved,** of the voyages on the grid. The proofs stop where the drawing and the words begin.
@@ -29,6 +35,10 @@ page.
   meet the same winds. Only the simulated nuts are jostled or sheltered.
 - Each of them floats only in hexagons of water, and never skips one. A nut sprouts only on a good
   beach next to it, is turned back only by a cliff next to it, and doesn't outlast its days.
+- The solution's log has each day of the voyage and no later one, with that day's wind. Its hops are
+  those that the rules give, in order, and each is rightly put down to the current or the wind. They
+  come to the answer that the stop press is written from. Wording the entries, adding up the totals
+  and drawing the hops are only tested.
 - Each simulated nut adds one to the count of each dot in its wake, and nothing to any other. Only
   dots that are marked as water count any. Finding the wake, and marking the water, are only tested.
 - Of two counts of nuts, the greater never gets the smaller width. Printing it is only tested.
@@ -64,14 +74,28 @@ gets through unless:
   nut that runs out of time, the reader counts the hops to its landmark and to the nearest place.
 - That the page says which column numbers each row goes by, that no past wind or night is parted
   from its date, and that the launch has the word "Overboard" or the ship.
-- That no island's or rock's name lies across a coast. Where one is hemmed in it still does, so
-  about one edition in eighty would fail this, such as 31 for a rock and 785 for an island.
+- That no island's or rock's name lies across a coast, or touches a reef. Where one is hemmed in it
+  still crosses a coast, so about one edition in fifty would fail this, such as 31 for a rock and
+  785 for an island.
+
+**Only tested,** on 22 solutions, by the same reader, which first solves each one's front page:
+- That the log, the totals, the close-ups and the drawn answer are its own pencil's, hop for hop,
+  with each night ringed and dated. No hop's line crosses the coast unless it lands on a beach.
+- That the date, banner, picture and count of paper nuts suit the ending, and that the story has the
+  stop press's sentences.
+- That both pages have the same coasts, marks, names, dots and track, and that the front page has
+  neither the answer's line nor its log.
+- That no label lies on another or on the answer, and no name of land on a coast or by a reef. The
+  answer takes up room, so about one solution in forty would fail this for a coast, such as 12, and
+  one in a thousand for a reef, such as 967.
 
 **Also only tested:**
 - That a person could see it. test/legible.sh has Chromium draw 14 editions, and checks from the
   pixels that no mark, rock, label or line in the columns is hidden, that no dot shows inside a
-  label, that the sea nowhere has the color of land, and that each arrow's head is in front. It's
-  skipped if there's no Chromium.
-- That an edition is the same each time. The tests hold the fingerprints of three pages, and of
-  three puzzles, which have to last from one version to the next.
+  label, that the sea nowhere has the color of land, and that each arrow's head is in front. The
+  hexagons have to show through the plumes, and the nut around its arrow. test/legible_solutions.sh
+  does the same for seven solutions, with their answers and close-ups. Both are skipped if there's
+  no Chromium.
+- That an edition is the same each time. The tests hold the fingerprints of three front pages, and
+  of three puzzles, which have to last from one version to the next.
 - That the search ends. It has no limit, and it ended for each of editions 0 to 2,999.
