@@ -59,7 +59,7 @@ gets through unless:
   simulated nuts do, and ends more than four hexagons from where it would with no wind.
   Picking the hexagon that counts as a voyage's end is only tested.
 
-**Only tested,** on the SVG of 38 editions, by a reader that shares no code with the program:
+**Only tested,** on the SVG of 39 editions, by a reader that shares no code with the program:
 - That the page is enough. The reader takes its rules from the printed instructions and key, and
   fails on a sentence that it doesn't know. It has to retrace the red track and reach the stop
   press's answer, with no line, ship or dot's center inside the drawn coast.
@@ -78,7 +78,7 @@ gets through unless:
   still crosses a coast, so about one edition in fifty would fail this, such as 31 for a rock and
   785 for an island.
 
-**Only tested,** on 22 solutions, by the same reader, which first solves each one's front page:
+**Only tested,** on 21 solutions, by the same reader, which first solves each one's front page:
 - That the log, the totals, the close-ups and the drawn answer are its own pencil's, hop for hop,
   with each night ringed and dated. No hop's line crosses the coast unless it lands on a beach.
 - That the date, banner, picture and count of paper nuts suit the ending, and that the story has the
