@@ -11,6 +11,7 @@ import ./track
 
 const band_width = 11.0
 const beach_berth = 16.0  // Any nearer to a beach's center, the diamond would be under its mark.
+const border_berth = 3.5  // This keeps it off the border's letters and numbers.
 
 // Where a hop toward this land meets the drawn shore.
 pub fn landfall(coast: Coast, from: Point, land: Point) -> Point {
@@ -46,7 +47,10 @@ pub fn finish(answer: Voyage, coast: Coast) -> Finish {
       back = max((tip - locate(beach)).length(), beach_berth)
       Finish { tip, at: locate(beach).mix(locate(last), back / scale.cell_width) }
     }
-    :lost(heading) => Finish { tip: brink(last, heading), at: brink(last, heading) }
+    :lost(heading) => {
+      tip = brink(last, heading)
+      Finish { tip, at: tip - plane.step(heading) * border_berth }
+    }
     :wrecked(reef) => Finish { tip: locate(reef), at: locate(reef), is_around_mark: true }
     :adrift => Finish { tip: locate(last), at: locate(last), is_around_mark: true }
   }

@@ -36,8 +36,8 @@ pub fn draw(issue: Edition, survey: Survey, labels: Labels, overlay: Overlay = O
     <g clip-path='url(#frame)'>
     <rect width='{width}' height='{svg.number(height)}' fill='{svg.sea}'/>
     {land.shallows}{survey.plumes}{mesh()}{clearings(chart)}{labels.clearings}
-    {track.draw(issue.puzzle)}{overlay.at_sea}{track.nut(issue.puzzle)}<g id='ground'>{land.ground}</g>{overlay.on_top}</g>
-    {track.emblems(issue.puzzle)}{labels.draw()}<g id='marks'>
+    {track.draw(issue.puzzle)}{overlay.at_sea}{track.nut(issue.puzzle)}<g id='ground'>{land.ground}</g></g>
+    {overlay.on_top}{track.emblems(issue.puzzle)}{labels.draw()}<g id='marks'>
     {marks(chart)}</g>
     {border()}
     """

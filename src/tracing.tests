@@ -30,10 +30,17 @@ pub fn check_line(next: Str, sheet: Sheet, pencil: Pencil) {
   expect line[..line.size - 1] == sheet.afloat(pencil)
   for hop in 1..line.size { expect_at_sea(sheet, line[hop - 1], line[hop]) }
 
-  // The diamond is at the line's end, but stands back from a palm or a crab.
+  // The diamond is at the line's end, but stands back from a palm, a crab or the border.
   stop = sheet.hexagons[pencil.point()].at
   is_crowded = pencil.fate is some(:sprouted | :eaten) and end.distance(stop) < 16.0
-  diamond = if is_crowded { stop.moved(stop.bearing(last), 16.0) } else { end }
+  diamond = if is_crowded {
+    stop.moved(stop.bearing(last), 16.0)
+  } else if pencil.exit is some(degrees) {
+    end.moved(degrees, -3.5)
+  } else {
+    end
+  }
+
   expect middle_of_diamond(signs).distance(diamond) < 0.2
 
   if pencil.exit is some(degrees) {

@@ -128,14 +128,14 @@ function isPlain(answer, page, proof) {
   return share(bare, isViolet) > 0.97 && share(bare, (i) => isPale(page[i])) > 0.8;
 }
 
-// Nothing is printed on the head of a close-up's hop. Its edges are left out, as they're blurred.
-function isWhole(head, page) {
-  const back = head.getScreenCTM().inverse();
+// Nothing pale is printed on a solid shape. Its edges are left out, as they're blurred.
+function isWhole(shape, page) {
+  const back = DOMMatrix.fromMatrix(shape.getScreenCTM()).inverse();
   const isIn = (i) => {
-    const at = new DOMPoint((i % width) + 0.5, Math.floor(i / width) + 0.5);
-    return head.isPointInFill(at.matrixTransform(back));
+    const local = back.transformPoint({ x: (i % width) + 0.5, y: Math.floor(i / width) + 0.5 });
+    return shape.isPointInFill(local) && !shape.isPointInStroke(local);
   };
-  const inside = pixelsIn(head.getBoundingClientRect()).filter((i) =>
+  const inside = pixelsIn(shape.getBoundingClientRect()).filter((i) =>
     [-1, 1, -width, width].every((d) => isIn(i + d)),
   );
   return share(inside, (i) => isInk(page[i])) > 0.95;
@@ -172,6 +172,10 @@ function faults(svg, [page, dotless, proof, labelProof, landProof]) {
 
   const answer = svg.querySelector("#answer path");
   if (answer && !isPlain(answer, page, proof)) found.push("the answer isn't plain");
+
+  // Only a small diamond is filled.
+  const finish = svg.querySelector(".finish:not([fill=none])");
+  if (finish && !isWhole(finish, page)) found.push("the diamond is cut");
 
   for (const head of svg.querySelectorAll(".hop polygon")) {
     if (!isWhole(head, page)) found.push(`the hop to ${head.getAttribute("points")} has no head`);
