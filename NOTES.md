@@ -68,6 +68,7 @@ The solution:
   plume and the ending, upright, and the number of paper nuts that met the same fate.
 - The answer is drawn on the front page's chart in its own ink. Each night is ringed and dated, and a
   hexagon with several nights has all of their dates. Labels may move to make room.
+- Two islands' names keep well apart on a line, wherever there's room.
 - The answer ends at a mark: on the reef, at the beach's shore, at the chart's edge, or where time
   ran out. On a narrow beach the mark stands just offshore, clear of the palm or the crab.
 - Each day of the voyage, and no later one, has a close-up with its date, wind and log entry. It

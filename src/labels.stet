@@ -17,6 +17,7 @@ pub data Subject {
   margin: F64 = 10.0,  // The label should be this much nearer to its subject than to any rival.
   coast_cost: F64 = 300.0,  // The cost of lying across a coast, and so rubbing some of it out.
   reefs: List<Point> = [],  // Those that it would seem to name, if it came close.
+  elbow_room: F64 = 4.0,  // Later labels keep this far from its ends.
   leader: F64? = none,  // If a line ties the label to its one point, it starts this far from that.
 }
 
@@ -139,7 +140,7 @@ pub fn Labels.has_room(self, text: Str, style: Style, subject: Subject) -> Bool 
 pub fn Labels.add(edit self, text: Str, style: Style, subject: Subject) {
   reach = reach_of(text, style)
   center = @find_room(subject, reach).center
-  @avoid(center, reach + point(4.0, 2.0), 50.0)
+  @avoid(center, reach + point(subject.elbow_room, 2.0), 50.0)
   @clearings.push(svg.plate(center, reach + point(1.5, 2.5), svg.sea))
 
   line = leader(subject, center, reach)

@@ -38,7 +38,7 @@ table last_word(fate: Fate) -> Str {
 pub fn lay_out(issue: Edition, coast: Coast) -> Labels {
   var labels = obstacles(issue.puzzle, coast)
   date_track(edit labels, issue)
-  name_places(edit labels, issue)
+  name_places(edit labels, issue, is_crowded: false)
   labels
 }
 
@@ -47,7 +47,7 @@ pub fn lay_out_solution(issue: Edition, coast: Coast) -> Labels {
   var labels = obstacles(issue.puzzle, coast)
   avoid_answer(edit labels, issue.puzzle.answer, coast)
   date_track(edit labels, issue)
-  name_places(edit labels, issue)
+  name_places(edit labels, issue, is_crowded: true)
   date_answer(edit labels, issue, coast)
   labels
 }
@@ -71,10 +71,13 @@ fn date_track(edit labels: Labels, issue: Edition) {
   labels.add("{issue.yards} YARDS!", news_style, Subject { own: [track.impact(issue.near_miss())] })
 }
 
-fn name_places(edit labels: Labels, issue: Edition) {
+// On a crowded chart, two islands' names may be driven on to one line, and mustn't read as one.
+fn name_places(edit labels: Labels, issue: Edition, is_crowded: Bool) {
   for place in issue.gazetteer.places {
     words = if place.kind is :island { place.name.upper_ascii() } else { place.name }
-    labels.add(words, style_for(place.kind), among(issue.gazetteer.places, place))
+    var subject = among(issue.gazetteer.places, place)
+    if is_crowded and place.kind is :island { subject.elbow_room = 22.0 }
+    labels.add(words, style_for(place.kind), subject)
   }
 }
 

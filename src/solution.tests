@@ -154,6 +154,13 @@ test "six solutions have the dates, words and figures that were worked out for t
   expect log.starts_with(known.start.join(" ")) and log.ends_with(known.end.join(" "))
 }
 
+test "two islands' names that make room for the answer don't run together" {
+  set_time_limit(120s)
+  next = print(19)
+  (west, east) = (landmarks.label(next, "Upper Kerfuffle"), landmarks.label(next, "Old Penance"))
+  expect west.gap(east.bounds().least) > 20.0
+}
+
 // In 61 and 567 the drawn coast cuts off a creek, and in 537 it comes right up to the nut's ring.
 test "a hop that's wasted on a cliff stops at the coast as it's drawn" {
   set_time_limit(120s)
