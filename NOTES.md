@@ -1,7 +1,10 @@
 # Notes
 
 ## Open questions
-There are none.
+- You'd like the compass rose on X30, but on about half of the charts it would hide land, a reef, the
+  track, the forecast or arrows that the answer needs (rules 1, 6, 7 and 10). There it moves. May it
+  hide the forecast's faintest dots? For now it gives way to a single simulated nut. If it gave way
+  only to the plumes, about one more edition in ten would have it on X30.
 
 ## Rules that must always hold
 1. If I follow the page's own instructions, with only what's printed on it, I get the answer in the
@@ -23,6 +26,7 @@ There are none.
     edition's front page, and they end as its stop press says.
 12. A number's two pages show the same sea and names.
 13. The front page tells the answer only in the stop press.
+14. Each point of the compass rose aims the way that the wind of that name pushes the nut.
 
 ## Other rules that a reader would notice
 - Every edition has the same banner, and its nut really has been turned back by a cliff.
@@ -34,8 +38,8 @@ There are none.
 - A side is named by the nearest of eight points of the compass. If the stop press says east, then
   at some point the nut has some of the island due west of it, and none due east.
 - Every arrow and other mark can be read, even on the track, which is a pale band with a ring for
-  each night. Dots give way to the marks, the track and the labels, so some are partly hidden.
-  No dot shows between the letters of a name or a date.
+  each night. Dots give way to the marks, the track, the labels and the rose's rim, so some are
+  partly hidden. No dot shows between the letters of a name or a date.
 - The half hexagons at the chart's sides are off the chart, and the instructions say so.
 - The column numbers along the top suit rows A, C, E and so on, and those along the bottom the rest.
   A line under the chart lists the rows for each.
@@ -60,6 +64,19 @@ There are none.
 - The front page's reporting quotes the track and the forecast, and never the answer.
 - The date is invented, from 1904 to 1937, so it doesn't depend on when the page is printed.
 - An edition's number is from 0 to 2^64 - 1. One that's chosen at random is from 1 to 1,000,000.
+
+The compass rose:
+- It's a round plate of plain paper with a ruled rim, a little under three hexagons wide. It takes
+  the place of a hexagon and its six neighbours, whose arrows and sides don't show.
+- Its six points, E, SE, SW, W, NW and NE, aim at those neighbours' centres. North has the letter N
+  and a small ornament, which isn't a point.
+- It's centred on X30, unless it would hide something there. Its seven hexagons have to be plain
+  current, where neither the track nor any simulated nut has been. Its rim has to clear the coasts,
+  reefs, eyes, the track's rings, the ship, and any hexagon of a plume by enough for the answer's marks.
+- Otherwise it takes the clear place that's nearest to a corner, and the bottom right has a start of
+  two hexagons. A chart with no clear place would have no rose.
+- Its place doesn't depend on the answer, and is the same on both pages. The close-ups have none.
+- No label, nor a label's line, lies on it.
 
 The solution:
 - It has the front page's name and number, is marked "SOLUTION", and is dated the day after the
