@@ -27,6 +27,7 @@ pub type Edition {
 }
   // No other puzzle gets into print.
   claim editor.flaw(@puzzle) is none and @puzzle.trials.size == 5000
+  claim editor.keeps_to_the_plumes(@puzzle)
 
 pub fn Edition.new(number: u64, edit rng: Rng) -> Edition {
   found = setter.set_puzzle(edit rng)

@@ -9,7 +9,7 @@ pub const near_miss_days = 3
 const least_days_to_solve = 5
 const least_track_days = 7
 const least_track_span = 11
-const plume_percent = 3  // A cell is in a plume if this many of the nuts float in it.
+pub const plume_percent = 3  // A cell is in a plume if this many of the nuts float in it.
 const least_plume_cells = 110
 
 pub type Flaw =

@@ -30,9 +30,21 @@ pub fn Cell.at(column: Int, row: Int) -> Cell? {
 }
 
 pub fn all_cells() -> List<Cell> {
+  claim every cell: Cell { result.has(cell) }
+
   var cells = List<Cell>()
   for row in 0..rows {
-    for column in 0..columns { cells.push(Cell { column, row }) }
+    invariant every cell: Cell {
+      if cell.row < row { cells.has(cell) }
+    }
+
+    for column in 0..columns {
+      invariant every cell: Cell {
+        if cell.row < row or (cell.row == row and cell.column < column) { cells.has(cell) }
+      }
+
+      cells.push(Cell { column, row })
+    }
   }
 
   cells

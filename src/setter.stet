@@ -28,6 +28,7 @@ table weight(fate: Fate) -> F64 {
 
 pub fn set_puzzle(edit rng: Rng) -> Puzzle {
   claim editor.flaw(result) is none and result.trials.size == 5000
+  claim editor.keeps_to_the_plumes(result)
 
   drawn = rng.weighted(Fate.all.map(fate => weight(fate))) else panic("the weights are positive")
   loop {
