@@ -17,6 +17,7 @@ fn word(sheet: Sheet, stroke: Stroke) -> Text {
     :floats => hexagon.name
     :turns_back => "cliff"
     :ends(fate) => "{hexagon.name} {fate.name}"
+    :unknown => panic("no stroke comes to the compass rose")
   }
 }
 

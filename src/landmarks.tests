@@ -111,7 +111,7 @@ fn hops_to(sheet: Sheet, from: Place, matches: fn(Hexagon) -> Bool) -> Int {
 // A nut that's still afloat is off a nearest place if that's within three hops, or else in open
 // sea.
 pub fn check_whereabouts(page: Str, sheet: Sheet, nut: Place, verdict: Str) {
-  least = hops_to(sheet, nut, hexagon => hexagon.arrow is none)
+  least = hops_to(sheet, nut, hexagon => hexagon.arrow is none and hexagon.effect != :unknown)
   words = between(verdict, "still afloat ", " (")
   if least >= 4 {
     expect words == "in open sea"

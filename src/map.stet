@@ -9,21 +9,22 @@ import ./halftone { Screen }
 import ./hex { Cell }
 import ./plane { Point, point }
 import ./labels { Labels }
+import ./rose
 import ./track
 import ./scale { height, locate, project, width }
 import ./svg
 
 pub const border_width = 16.0
 
-// All that chance decides in the drawing of an edition's sea.
-pub data Survey { coast: Coast, land: engraving.Land, plumes: Html }
+// All that chance decides in the drawing of an edition's sea. `rose` is the compass rose's center.
+pub data Survey { coast: Coast, land: engraving.Land, plumes: Html, rose: Cell? }
 
 pub fn Survey.new(issue: Edition, edit rng: Rng) -> Survey {
   chart = issue.puzzle.setup.chart
   coast = Coast(chart, edit rng)
   land = engraving.draw(chart, coast, edit rng)
   plumes = Screen.expose(issue.puzzle.trials, coast, edit rng).draw()
-  Survey { coast, land, plumes }
+  Survey { coast, land, plumes, rose: rose.site(issue, coast) }
 }
 
 // What the solution adds. What's at sea goes under the nut and the land, so it can't stray ashore.
@@ -31,15 +32,20 @@ pub data Overlay { at_sea: Html = "", on_top: Html = "" }
 
 pub fn draw(issue: Edition, survey: Survey, labels: Labels, overlay: Overlay = Overlay {}) -> Html {
   (chart, land) = (issue.puzzle.setup.chart, survey.land)
+  shown = hex.all_cells().filter(cell => {
+    not (survey.rose is some(center) and rose.covers(center, cell))
+  })
+
+  compass: Html = survey.rose.map(center => rose.draw(center)) else ""
   """
     <clipPath id='frame'><rect width='{width}' height='{svg.number(height)}'/></clipPath>
     <g clip-path='url(#frame)'>
     <rect width='{width}' height='{svg.number(height)}' fill='{svg.sea}'/>
-    {land.shallows}{survey.plumes}{mesh()}{clearings(chart)}{labels.clearings}
+    {land.shallows}{survey.plumes}{mesh()}{clearings(chart, shown)}{labels.clearings}
     {track.draw(issue.puzzle)}{overlay.at_sea}{track.nut(issue.puzzle)}<g id='ground'>{land.ground}</g></g>
     {overlay.on_top}{track.emblems(issue.puzzle)}{labels.draw()}<g id='marks'>
-    {marks(chart)}</g>
-    {border()}
+    {marks(chart, shown)}</g>
+    {compass}{border()}
     """
 }
 
@@ -67,8 +73,8 @@ fn mesh() -> Html {
 }
 
 // Wipes the halftone from around each mark on the water, so that it can be read in a dark plume.
-fn clearings(chart: Chart) -> List<Html> {
-  hex.all_cells().filter_map(cell => clearing(chart, cell))
+fn clearings(chart: Chart, cells: [Cell]) -> List<Html> {
+  cells.filter_map(cell => clearing(chart, cell))
 }
 
 fn clearing(chart: Chart, cell: Cell) -> Html? {
@@ -81,8 +87,8 @@ fn clearing(chart: Chart, cell: Cell) -> Html? {
 
 // These are drawn over the plumes, the track and the labels, which would otherwise hide some from
 // the reader.
-fn marks(chart: Chart) -> List<Html> {
-  hex.all_cells().filter_map(cell => mark(chart.at(cell), locate(cell)))
+fn marks(chart: Chart, cells: [Cell]) -> List<Html> {
+  cells.filter_map(cell => mark(chart.at(cell), locate(cell)))
 }
 
 pub fn mark(which: Mark, at: Point, size: F64 = 1.0) -> Html? {
@@ -139,7 +145,7 @@ test "each cell but a cliff gets one mark, and an arrow points at the next cell"
   var chart = hex.Grid.filled(chart.Mark.cliff)
   chart.at(Cell { column: 1, row: 1 }) = :current(:south_west)
   chart.at(Cell { column: 0, row: 0 }) = :sand
-  expect Html.join(marks(chart)).text() == """
+  expect Html.join(marks(chart, hex.all_cells())).text() == """
     <use href='#sand' transform='translate(17 17)'/>
     <use href='#current' transform='translate(68 46.4) rotate(120)'/>
 

@@ -2,6 +2,8 @@ import codec
 import sha256
 import ./audit
 import ./calendar { Calendar }
+import ./compass
+import ./hex
 import ./landmarks
 import ./plumes
 import ./printed { Spot, between, glyphs, prose, spots }
@@ -161,6 +163,7 @@ fn solve(number: u64) {
   dates.check_days_adrift(page, sheet, past)
   dates.check_days_left(page)
   landmarks.check_names_of_land(page, sheet)
+  compass.check(page, sheet)
 
   nut = sheet.start()
   winds = reader.coming_winds(page)
@@ -308,6 +311,57 @@ test "the reader finds the place that a nut is said to be off, or none near one 
   solve(each(119, 506))
 }
 
+// `points` has the rose's letters for some dates' winds, and `current` is the bearing of the four
+// arrows that stand around the rose.
+data RoseCase { points: List<(Text, Text)>, current: F64? = none, verdict: Text }
+
+table rose_case(number: Int) -> RoseCase {
+  1    => RoseCase {
+    points: [("NW", "Nov 8")],
+    current: 180.0,
+    verdict: "On Friday, November 14 it struck Hubbub Shoal (H4), and was wrecked.",
+  }
+  5    => RoseCase {
+    points: [("SW", "Mar 10")],
+    current: 300.0,
+    verdict: "at Fluster Beach (K23), and has sprouted.",
+  }
+  42   => RoseCase {
+    points: [("SE", "Feb 17"), ("NE", "Feb 18")],
+    verdict: "at Scruple Strand (Q20), and has sprouted.",
+  }
+  else => panic("no case")
+}
+
+test "the rose is on X30, and its points are parallel to the weather column's arrows" {
+  set_time_limit(120s)
+  number = each(1, 5, 42)
+  (page, known) = (print(u64(number)), rose_case(number))
+  sheet = reader.read_map(page)
+  compass.check(page, sheet)
+  compass.check_on_x30(page, sheet)
+  for (letters, date) in known.points {
+    arrow = glyphs(between(between(page, "THE WEATHER", "were:"), ">{date}<", "</g>"))[0]
+    expect compass.point_lettered(page, letters).degrees == arrow.degrees
+  }
+
+  around = sheet.hexagons.filter(hexagon => ["V30", "X28", "X32", "Z30"].has(hexagon.name))
+  if known.current is not none {
+    expect around.map(hexagon => hexagon.arrow) == List.filled(4, known.current)
+  }
+
+  expect prose(between(page, "<g id='stop-press'", "</svg>")).contains(known.verdict)
+}
+
+// On X30 it would hide the answer in 384, the track in 28, a plume in 51, land in 13, the edge of a
+// reef in 7, and a night's ring in 11.
+test "the rose leaves X30 if it would hide something there" {
+  set_time_limit(120s)
+  number = u64(each(384, 28, 51, 13, 7, 11))
+  solve(number)
+  expect compass.center(reader.read_map(print(number))).name != "X30"
+}
+
 test "the reader goes by the printed instructions and key, and not by habit" {
   set_time_limit(120s)
   page = print(2)
@@ -330,9 +384,9 @@ test "the reader goes by the printed instructions and key, and not by habit" {
 // break the promise that a number always prints the same page. If a page has to change, say so in
 // the commit that changes its fingerprint.
 table fingerprint(number: Int) -> Str {
-  0    => "fe64fd1c5157b444"
-  2    => "50fb4f7449dc2d55"
-  4    => "b0010634e50e93dc"
+  0    => "dabfee414db786b0"
+  2    => "12449b0e4e5a704b"
+  4    => "de1cdf10732900c6"
   else => panic("no fingerprint")
 }
 
@@ -358,10 +412,20 @@ test "an edition keeps its chart, track, forecast, winds, dates and names" {
   set_time_limit(120s)
   number = each(1, 7, 506)
   page = print(u64(number))
-  drawn = ["marks", "track", "halftone"].map(id => "{between(page, "<g id='{id}'>", "</g>")}")
+
+  // The page has all of the chart's marks but the seven arrows whose place the rose takes.
+  var rng = random.new(u64(number))
+  chart = Edition(u64(number), edit rng).puzzle.setup.chart
+  marks =
+    Html.join(hex.all_cells().filter_map(cell => map.mark(chart.at(cell), scale.locate(cell))))
+  plate = reader.read_plate(page)
+  expect glyphs(between(page, "<g id='marks'>", "</g>"))
+    == glyphs(marks.text()).filter(mark => mark.name != "current" or plate.gap(mark.at) > 0.0)
+
+  drawn = ["track", "halftone"].map(id => "{between(page, "<g id='{id}'>", "</g>")}")
   winds = printed.each_between(page, "<g class='wind'>", "</g>").map(row => prose(row))
   lettering = printed.labels(between(page, "<g id='halftone'>", "<g id='marks'>"))
   names = lettering.map(label => label.words.replace("Overboard, ", "")).sorted()
-  facts = drawn.join("") + winds.join(" ") + names.join(" ")
+  facts = "\n{marks.text()}" + drawn.join("") + winds.join(" ") + names.join(" ")
   expect codec.hex(sha256.sha256(facts)[..8]) == puzzle_fingerprint(number)
 }

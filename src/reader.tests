@@ -5,7 +5,7 @@ import ./rulebook { Effect, Fate, Rules }
 
 pub data Gust { date: Text, hops: Int, degrees: F64 }
 
-table bearing(word: Str) -> F64 {
+pub table bearing(word: Str) -> F64 {
   "east"       => 0.0
   "south-east" => 60.0
   "south-west" => 120.0
@@ -69,6 +69,20 @@ pub fn Shore.encloses(self, at: Spot) -> Bool {
   is_inside
 }
 
+// The compass rose's.
+pub data Plate { at: Spot, radius: F64 }
+
+pub fn read_plate(page: Str) -> Plate {
+  rim = between(between(page, "<g id='rose'>", "</g>"), "<circle ", "/>")
+  Plate {
+    at: Spot { x: attribute(rim, "cx"), y: attribute(rim, "cy") },
+    radius: attribute(rim, "r"),
+  }
+}
+
+// How far the spot is outside the rim.
+pub fn Plate.gap(self, spot: Spot) -> F64 { @at.distance(spot) - @radius }
+
 // A hexagon's place in the sheet's list.
 pub type Place = Int
 
@@ -83,6 +97,7 @@ pub data Hexagon {
 pub data Sheet {
   rules: Rules,
   shores: List<Shore>,
+  plate: Plate,
   spacing: F64,
   corner: Spot,  // The frame runs from the origin to here.
   hexagons: List<Hexagon> = [],
@@ -95,6 +110,7 @@ pub fn read_map(page: Str) -> Sheet {
   var sheet = Sheet {
     rules: rulebook.read(page),
     shores,
+    plate: read_plate(page),
     spacing: marks[0].at.distance(marks[1].at),
     corner: Spot { x: attribute(frame, "width"), y: attribute(frame, "height") },
   }
@@ -107,7 +123,7 @@ pub fn read_map(page: Str) -> Sheet {
   }
 
   // The border names every hexagon that has a mark.
-  expect sheet.hexagons.count(hexagon => hexagon.effect != :turns_back) == marks.size
+  expect sheet.hexagons.count(hexagon => hexagon.effect is :floats | :ends(_)) == marks.size
   for place in 0..sheet.hexagons.size {
     at = sheet.hexagons[place].at
     sheet.hexagons[place].around =
@@ -150,6 +166,11 @@ fn references(page: Str) -> List<(Text, Spot)> {
 }
 
 fn Sheet.read_hexagon(self, name: Str, near: Spot, mark: Glyph?) -> Hexagon {
+  if @plate.gap(near) < 0.0 {
+    expect mark is none and not @is_land(near)
+    return Hexagon { name, at: near, effect: :unknown }
+  }
+
   some(glyph) = mark else {
     expect @is_land(near)
     return Hexagon { name, at: near, effect: @rules.other_land else panic("no rule for land") }
@@ -232,6 +253,7 @@ fn Pencil.hop(edit self, sheet: Sheet, degrees: F64) {
       @line.push(next)
       @fate = fate
     }
+    :unknown => panic("the pencil has come to the compass rose")
   }
 }
 

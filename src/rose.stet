@@ -1,17 +1,22 @@
 // The compass rose, which takes the place of seven hexagons that nobody needs.
+import markup
 import ./chart { Chart }
 import ./coast { Coast }
 import ./drift { Voyage }
 import ./edition { Edition }
 import ./editor
 import ./forecast { Trial }
-import ./hex { Cell, Grid }
+import ./hex { Cell, Grid, Heading }
 import ./plane { Point, point }
 import ./scale { locate }
+import ./svg
 import ./track
+import ./typeset { Style }
 
 pub const radius = 46.5                    // To the outside of the rim.
 const head_start = 2.0 * scale.cell_width  // The bottom right corner's, over the other three.
+const letter_style = Style { size: 10.0, face: :bold }
+const north_style = Style { size: 10.0, face: :bold_italic, color: svg.blue }
 
 // How far each thing is drawn from its center.
 const shore_reach = 3.0
@@ -121,4 +126,36 @@ fn obstacles(
 
   if track.berth(chart, past.path) is some(at) { found.push(Obstacle { at, reach: ship_reach }) }
   found
+}
+
+table initials(heading: Heading) -> Str {
+  :east       => "E"
+  :south_east => "SE"
+  :south_west => "SW"
+  :west       => "W"
+  :north_west => "NW"
+  :north_east => "NE"
+}
+
+pub fn draw(center: Cell) -> Html {
+  at = locate(center)
+  var parts: List<Html> = [
+    svg.disc(at, radius, svg.black),
+    svg.disc(at, radius - 1.3, svg.paper),
+    svg.disc(at, radius - 2.5, svg.black),
+    svg.disc(at, radius - 3.0, svg.paper),
+    svg.disc(at, 15.5, svg.black),
+    svg.disc(at, 15.0, svg.paper),
+  ]
+
+  baseline = at + point(0.0, 3.3)
+  for heading in Heading.all {
+    parts.push(svg.symbol(:compass_point, at, heading.degrees))
+    parts.push(letter_style.centered(initials(heading), baseline + plane.step(heading) * 33.5))
+  }
+
+  // No hop goes north, so its sign stands apart from the star, in another ink.
+  parts.push(svg.symbol(:lily, at - point(0.0, 25.5)))
+  parts.push(north_style.centered("N", baseline - point(0.0, 36.5)))
+  "<g id='rose'>\n{parts}</g>\n"
 }

@@ -4,8 +4,8 @@ import ./printed { between, prose }
 pub type Move = arrow | wind
 pub type Fate = sprouted | eaten | wrecked | lost | out_of_time
 
-// What a hexagon does to a nut that hops on to it.
-pub type Effect = floats | turns_back | ends(Fate)
+// What a hexagon does to a nut that hops on to it. That's unknown under the compass rose.
+pub type Effect = floats | turns_back | ends(Fate) | unknown
 
 pub data Rules {
   start: Text,

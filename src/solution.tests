@@ -1,5 +1,6 @@
 import ./audit
 import ./calendar
+import ./compass
 import ./daybook
 import ./landmarks
 import ./printed { between, glyphs, labels, prose }
@@ -38,7 +39,7 @@ fn check_news(front: Str, next: Str, pencil: Pencil) {
 }
 
 fn check_same_sea(front: Str, next: Str) {
-  for id in ["marks", "track", "press-time", "emblems", "halftone", "references"] {
+  for id in ["marks", "track", "press-time", "emblems", "halftone", "rose", "references"] {
     expect between(next, "<g id='{id}'", "</g>") == between(front, "<g id='{id}'", "</g>")
   }
 
@@ -70,6 +71,7 @@ fn compare(number: u64) -> Text {
   daybook.check_log(front, next, sheet, pencil)
   daybook.check_close_ups(next, sheet, pencil)
   landmarks.check_names_of_land(next, sheet)
+  compass.check(next, sheet)
   next
 }
 
@@ -152,6 +154,27 @@ test "six solutions have the dates, words and figures that were worked out for t
   (log, known) = (daybook.log_in(next), known_log(number))
   expect daybook.panels(next).size == known.days
   expect log.starts_with(known.start.join(" ")) and log.ends_with(known.end.join(" "))
+}
+
+test "a solution has one rose, on X30, and its close-ups have none" {
+  set_time_limit(120s)
+  (number, days, words) = each(
+    (1, 7, "Nov 14. Current: H6, H5. Wind: H4 wrecked. Hops by current: "),
+    (49, 9, "Hops by current: 18. By wind: 7. Wasted on cliffs: 0."),
+  )
+
+  next = compare(u64(number))
+  compass.check_on_x30(next, reader.read_map(page.print(u64(number))))
+  expect daybook.panels(next).size == days and daybook.log_in(next).contains(words)
+
+  // The close-ups reuse the chart's ground, so the rose mustn't be part of that.
+  expect not between(next, "<g id='ground'>", "<g id='signs'>").contains("id='rose'")
+  expect not next.contains("#rose")
+}
+
+test "the rose keeps off an answer that goes by X30" {
+  set_time_limit(120s)
+  _ = compare(each(384, 476))
 }
 
 test "two islands' names that make room for the answer don't run together" {

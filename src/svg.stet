@@ -29,6 +29,8 @@ pub type Symbol =
   | nut
   | burst
   | gust
+  | compass_point
+  | lily
   | cliff
   | seedling
   | seascape
