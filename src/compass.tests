@@ -87,6 +87,26 @@ fn check_room(page: Str, sheet: Sheet) {
   }
 }
 
+// No label comes up to the rim, and nor does a line that ties one to its place.
+fn check_labels(page: Str, plate: reader.Plate) {
+  lettering = between(page, "<g id='emblems'>", "<g id='marks'>")
+  for label in labels(lettering) {
+    box = label.bounds()
+    nearest = Spot {
+      x: plate.at.x.clamp(box.least.x, box.most.x),
+      y: plate.at.y.clamp(box.least.y, box.most.y),
+    }
+
+    expect plate.gap(nearest) > 0.5
+  }
+
+  for line in each_between(lettering, "<path d='", "'").map(path => spots(path)) {
+    for step in 0..=20 {
+      expect plate.gap(line[0].toward(line[1], F64(step) / 20.0)) > 1.0
+    }
+  }
+}
+
 // `sheet` is read from the front page, so a solution's rose has to be in the same place.
 pub fn check(page: Str, sheet: Sheet) {
   plate = sheet.plate
@@ -103,6 +123,7 @@ pub fn check(page: Str, sheet: Sheet) {
   expect min(plate.at.y, sheet.corner.y - plate.at.y) < sheet.corner.y / 3.0
   check_points(page, sheet)
   check_room(page, sheet)
+  check_labels(page, plate)
 }
 
 // The rose is on X30, with each point aimed at the neighbor of its name.

@@ -2,6 +2,7 @@
 import markup
 import ./coast { Coast }
 import ./plane { Point, point }
+import ./rose
 import ./scale
 import ./svg
 import ./typeset { Style }
@@ -21,9 +22,10 @@ pub data Subject {
   leader: F64? = none,  // If a line ties the label to its one point, it starts this far from that.
 }
 
-const crowded_cost = 1500.0  // About the cost of lying across the track.
-const reef_berth = 30.0      // From a reef's center. Its coral reaches up to 20.
-const reef_cost = 300.0      // For each unit that a label comes inside that.
+const crowded_cost = 1500.0           // About the cost of lying across the track.
+const reef_berth = 30.0               // From a reef's center. Its coral reaches up to 20.
+const reef_cost = 300.0               // For each unit that a label comes inside that.
+const rose_berth = rose.radius + 3.0  // From its center.
 const shortest_leader = 6.0
 const leader_reach = point(2.0, 2.0)
 const search_step = point(6.5, scale.cell_width * plane.row_height / 4.0)
@@ -31,14 +33,16 @@ const search_step = point(6.5, scale.cell_width * plane.row_height / 4.0)
 pub type Labels {
   coast: Coast,
   shore: List<Point>,  // The drawn coastline's points, which are a few units apart.
+  rose: Point?,        // The compass rose's center.
   obstacles: List<Obstacle> = [],
   // These wipe the halftone from behind the labels. They go under the track and the land.
   pub readonly clearings: List<Html> = [],
   drawn: List<Html> = [],
 }
 
-pub fn Labels.new(coast: Coast) -> Labels {
-  Labels { coast, shore: coast.outlines.flat_map(outline => outline.map(at => scale.project(at))) }
+pub fn Labels.new(coast: Coast, rose_at: Point? = none) -> Labels {
+  shore = coast.outlines.flat_map(outline => outline.map(at => scale.project(at)))
+  Labels { coast, shore, rose: rose_at }
 }
 
 pub fn Labels.avoid(edit self, center: Point, reach: Point, cost: F64) {
@@ -83,12 +87,18 @@ fn leader(subject: Subject, center: Point, reach: Point) -> List<Point> {
   List.filled_by(steps + 1, step => first.mix(end, F64(step) / F64(steps)))
 }
 
+// Whether the compass rose would hide any of a label, or of its leader.
+fn Labels.is_under_rose(self, center: Point, reach: Point, line: [Point]) -> Bool {
+  at = @rose else return false
+  gap(center, reach, [at]) < rose_berth or line.any(part => (part - at).length() < rose_berth)
+}
+
 // A place for a label. It's in doubt unless it has a leader, or is clearly nearer to the subject
 // than to any rival.
-type Room { center: Point, is_in_doubt: Bool, cost: F64 }
+type Room { center: Point, is_hidden: Bool, is_in_doubt: Bool, cost: F64 }
 
-// Returns the best place for a box, which is kept inside the map. A place that leaves no doubt
-// wins, whatever it costs.
+// Returns the best place for a box, which is kept inside the map. Of those that the rose doesn't
+// hide, a place that leaves no doubt wins, whatever it costs.
 fn Labels.find_room(self, subject: Subject, reach: Point) -> Room {
   var anchor = point(0.0, 0.0)
   for at in subject.own { anchor += at * (1.0 / F64(subject.own.size)) }
@@ -120,11 +130,13 @@ fn Labels.find_room(self, subject: Subject, reach: Point) -> Room {
         + (if is_astride(center, reach, shore) { subject.coast_cost } else { 0.0 })
         + cost_under(obstacles, center, reach)
       is_in_doubt = if subject.leader is none { doubt > 0.0 } else { line.is_empty() }
-      rooms.push(Room { center, is_in_doubt, cost })
+      is_hidden = @is_under_rose(center, reach, line)
+      rooms.push(Room { center, is_hidden, is_in_doubt, cost })
     }
   }
 
-  rooms.min_by(room => (room.is_in_doubt, room.cost)) else panic("there's always a place to try")
+  rooms.min_by(room => (room.is_hidden, room.is_in_doubt, room.cost))
+    else panic("there's always a place to try")
 }
 
 fn reach_of(text: Str, style: Style) -> Point {
@@ -134,7 +146,7 @@ fn reach_of(text: Str, style: Style) -> Point {
 // Whether these words could go clearly by their subject, and hide little.
 pub fn Labels.has_room(self, text: Str, style: Style, subject: Subject) -> Bool {
   room = @find_room(subject, reach_of(text, style))
-  not room.is_in_doubt and room.cost <= crowded_cost
+  not room.is_hidden and not room.is_in_doubt and room.cost <= crowded_cost
 }
 
 pub fn Labels.add(edit self, text: Str, style: Style, subject: Subject) {

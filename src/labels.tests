@@ -39,3 +39,13 @@ test "however crowded the map, a label is clearly nearer its subject than its ri
   center = labels.find_room(Subject { own: [own], rivals: [rival] }, reach).center
   expect gap(center, reach, [own]) + 9.0 < gap(center, reach, [rival])
 }
+
+test "a label keeps off the rose, even if that's the only empty place" (toward: hex.Heading) {
+  middle = point(500.0, 400.0)
+  own = middle + plane.step(toward) * 2.0 * scale.cell_width
+  var labels = Labels(open_sea(), middle)
+  labels.avoid(own + plane.step(toward) * 100.0, point(110.0, 110.0), 1000.0)
+  reach = point(30.0, 5.4)
+  subject = Subject { own: [own], rivals: [own + plane.step(toward) * scale.cell_width] }
+  expect gap(labels.find_room(subject, reach).center, reach, [middle]) > rose.radius
+}

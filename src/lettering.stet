@@ -8,6 +8,7 @@ import ./forecast
 import ./gazetteer { Kind, Place }
 import ./hex { Cell }
 import ./labels { Labels, Subject }
+import ./map { Survey }
 import ./plane { Point, point }
 import ./puzzle { Puzzle }
 import ./scale { locate }
@@ -35,20 +36,20 @@ table last_word(fate: Fate) -> Str {
 }
 
 // The first labels get the best places. These take no notice of the answer, or they'd betray it.
-pub fn lay_out(issue: Edition, coast: Coast) -> Labels {
-  var labels = obstacles(issue.puzzle, coast)
+pub fn lay_out(issue: Edition, survey: Survey) -> Labels {
+  var labels = obstacles(issue.puzzle, survey)
   date_track(edit labels, issue)
   name_places(edit labels, issue, is_crowded: false)
   labels
 }
 
 // The same labels, which make room for the answer, and the answer's own.
-pub fn lay_out_solution(issue: Edition, coast: Coast) -> Labels {
-  var labels = obstacles(issue.puzzle, coast)
-  avoid_answer(edit labels, issue.puzzle.answer, coast)
+pub fn lay_out_solution(issue: Edition, survey: Survey) -> Labels {
+  var labels = obstacles(issue.puzzle, survey)
+  avoid_answer(edit labels, issue.puzzle.answer, survey.coast)
   date_track(edit labels, issue)
   name_places(edit labels, issue, is_crowded: true)
-  date_answer(edit labels, issue, coast)
+  date_answer(edit labels, issue, survey.coast)
   labels
 }
 
@@ -152,8 +153,8 @@ fn one_of(points: [Point], index: Int) -> Subject {
   Subject { own: [points[index]], rivals: points.filter(other => other != points[index]) }
 }
 
-fn obstacles(drawn: Puzzle, coast: Coast) -> Labels {
-  var labels = Labels(coast)
+fn obstacles(drawn: Puzzle, survey: Survey) -> Labels {
+  var labels = Labels(survey.coast, survey.rose.map(cell => locate(cell)))
   visitors = forecast.visitors(drawn.trials)
   for cell in hex.all_cells() {
     match drawn.setup.chart.at(cell) {
@@ -198,7 +199,7 @@ test "the map dates each night of the track, and names each place" {
   set_time_limit(120s)
   var rng = random.new(1)
   issue = Edition(1, edit rng)
-  lettering = lay_out(issue, Coast(issue.puzzle.setup.chart, edit rng)).draw().text()
+  lettering = lay_out(issue, Survey(issue, edit rng)).draw().text()
   for place in issue.gazetteer.places {
     expect lettering.upper_ascii().contains(">{place.name.upper_ascii()}<")
   }

@@ -70,7 +70,7 @@ fn make_up(issue: Edition, edit rng: Rng) -> Text {
     small_print: "Coconut still at sea. Can you say how it ends?",
   }
 
-  chart = map.draw(issue, survey, lettering.lay_out(issue, survey.coast))
+  chart = map.draw(issue, survey, lettering.lay_out(issue, survey))
   parts = [
     svg.moved(point(margin, margin), masthead.draw(nameplate, dateline, measure)),
     banner("COCONUT MISSES LAND BY YARDS", 104.0, baseline: 209.0),

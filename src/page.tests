@@ -384,9 +384,9 @@ test "the reader goes by the printed instructions and key, and not by habit" {
 // break the promise that a number always prints the same page. If a page has to change, say so in
 // the commit that changes its fingerprint.
 table fingerprint(number: Int) -> Str {
-  0    => "dabfee414db786b0"
-  2    => "12449b0e4e5a704b"
-  4    => "de1cdf10732900c6"
+  0    => "987cafc4547e0322"
+  2    => "35bad48f80740775"
+  4    => "ff760e62a7bfb924"
   else => panic("no fingerprint")
 }
 

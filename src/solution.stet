@@ -35,7 +35,7 @@ fn make_up(issue: Edition, front: Contents) -> Text {
   }
 
   news = sequel.draw(issue, measure, news_depth).placed(point(margin, news_top))
-  labels = lettering.lay_out_solution(issue, front.survey.coast)
+  labels = lettering.lay_out_solution(issue, front.survey)
   answer = course.draw(issue.puzzle.answer, front.survey.coast)
   chart = map.draw(issue, front.survey, labels, answer)
   days = diary.draw(issue, front.survey.coast, point(measure, page.height - margin - days_top))
