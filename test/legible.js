@@ -141,6 +141,19 @@ function isWhole(shape, page) {
   return share(inside, (i) => isInk(page[i])) > 0.95;
 }
 
+// Around its points and letters the rose is bare paper, with no arrow or side showing through.
+function isBare(rose, page, proof) {
+  const { e: x, f: y } = rose.querySelector("use").getScreenCTM();
+  const paper = page.colors[0];
+  const isOut = (i) => {
+    const away = Math.hypot((i % width) + 0.5 - x, Math.floor(i / width) + 0.5 - y) / zoom;
+    return 17 < away && away < 42.5;
+  };
+  const isBlank = (i) => [0, -1, 1, -width, width].every((d) => proof[i + d] == 255);
+  const plate = pixelsIn(rose.getBoundingClientRect()).filter((i) => isOut(i) && isBlank(i));
+  return share(plate, (i) => page.colors[i] == paper) == 1;
+}
+
 function faults(svg, [page, dotless, proof, labelProof, landProof]) {
   const found = [];
   const marks = [...svg.querySelectorAll("#marks use")];
@@ -149,7 +162,8 @@ function faults(svg, [page, dotless, proof, labelProof, landProof]) {
     const name = `${mark.getAttribute("href")} at ${mark.getAttribute("transform")}`;
     if (fault) found.push(`${name} ${fault}`);
   }
-  for (const text of svg.querySelectorAll("#references text, svg > g:not(:has(#marks)) text")) {
+  const words = "#rose text, #references text, svg > g:not(:has(#marks)) text";
+  for (const text of svg.querySelectorAll(words)) {
     const fault = faultInWords(text, page, proof);
     if (fault) found.push(`"${text.textContent}" ${fault}`);
   }
@@ -165,6 +179,8 @@ function faults(svg, [page, dotless, proof, labelProof, landProof]) {
   const mesh = sides(marks);
   if (mesh.some((i) => page[i] < dotless[i] - 20)) found.push("the plumes hide the hexagons");
   if (!(share(mesh, (i) => page[i] < 210) > 0.9)) found.push("the hexagons are too faint");
+
+  if (!isBare(svg.querySelector("#rose"), page, proof)) found.push("the rose isn't plain paper");
 
   const nut = svg.querySelector("#press-time use").getScreenCTM();
   const isBrown = (i) => !isPale(page[i]) && (page.colors[i] & 255) > ((page.colors[i] >> 16) & 255);

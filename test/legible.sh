@@ -11,7 +11,7 @@ browser=$(command -v chromium || command -v chromium-browser || command -v googl
 
 # A proof shows only some of the ink, so it says where that ought to be. The map's labels have a
 # proof of their own, since they may graze its marks.
-marks_and_columns='#marks, #references text, svg > g:not(:has(#marks)) :is(text, use):not(.ground *)'
+marks_and_columns='#marks, #rose :is(text, use), #references text, svg > g:not(:has(#marks)) :is(text, use):not(.ground *)'
 labels='g:has(> #marks) > text'
 land='#frame rect, use[href="#shore"][fill^="#"]'
 proof() { sed "s|<title>|<style>svg { visibility: hidden } $1 { visibility: visible }</style>&|"; }
