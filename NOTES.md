@@ -72,7 +72,8 @@ The compass rose:
   and a small ornament, which isn't a point.
 - It's centred on X30, unless it would hide something there. Its seven hexagons have to be plain
   current, where neither the track nor any simulated nut has been. Its rim has to clear the coasts,
-  reefs, eyes, the track's rings, the ship, and any hexagon of a plume by enough for the answer's marks.
+  reefs, eyes, the track's rings and the ship, and leave room for the answer's marks anywhere in a
+  plume.
 - Otherwise it takes the clear place that's nearest to a corner, and the bottom right has a start of
   two hexagons. A chart with no clear place would have no rose.
 - Its place doesn't depend on the answer, and is the same on both pages. The close-ups have none.

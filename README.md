@@ -13,6 +13,10 @@ stop press.
 The solution has the news of how the voyage ended, and the same chart with the answer drawn on it.
 Each day has a close-up with its hops numbered, and an entry in a log.
 
+The chart has a compass rose, with a point for each of the six ways that a nut can hop. It's on X30
+in about half of the editions. In the rest it would hide land, the track, the forecast or the answer
+there, so it takes the clear place that's nearest to a corner.
+
 Open the page in a browser, or print it on A4. Most editions take a fifth of a second, and a few take
 three or four seconds. The exit code is 1 if the page can't be saved, and 2 for a wrong option,
 or for `--solution` without `--edition`.
@@ -26,7 +30,7 @@ jostle one, or shelter it from some of the wind.
 src/drift.stet moves the nut, and src/rules.stet states the same rules for the prover.
 src/setter.stet searches for a puzzle that src/editor.stet will pass, and src/page.stet makes up the
 front page. src/logbook.stet goes over the answer a hop at a time, and src/solution.stet makes up the
-next paper.
+next paper. src/rose.stet places and draws the compass rose.
 
 ## How sure it is
 **Proved,** of the voyages on the grid. The proofs stop where the drawing and the words begin.
@@ -45,6 +49,9 @@ next paper.
 - The landmark chosen for a nut that runs out of time is within three hops, and no named place is
   nearer. It has none only if none is within three. Listing the places, and wording the sentence,
   are only tested.
+- The seven hexagons that are chosen for the rose have only arrows. Neither the track, the answer
+  nor any simulated nut floats in one. That a place is found, that it's X30 or near a corner, and
+  that the rim clears what's drawn beside it, are only tested.
 
 The compiler also checks that making a page reads no clock, file or outside random number.
 
@@ -59,7 +66,7 @@ gets through unless:
   simulated nuts do, and ends more than four hexagons from where it would with no wind.
   Picking the hexagon that counts as a voyage's end is only tested.
 
-**Only tested,** on the SVG of 39 editions, by a reader that shares no code with the program:
+**Only tested,** on the SVG of 42 editions, by a reader that shares no code with the program:
 - That the page is enough. The reader takes its rules from the printed instructions and key, and
   fails on a sentence that it doesn't know. It has to retrace the red track and reach the stop
   press's answer, with no line, ship or dot's center inside the drawn coast.
@@ -77,14 +84,18 @@ gets through unless:
 - That no island's or rock's name lies across a coast, or touches a reef. Where one is hemmed in it
   still crosses a coast, so about one edition in fifty would fail this, such as 31 for a rock and
   785 for an island.
+- That there's one rose, whose points aim the way that the winds of their names push the pencil, and
+  whose rim touches no coast, mark, ring, ship or label. It has to be within a third of the chart's
+  width and height from a corner. About one edition in 600 has no room so near, and would fail
+  this, such as 622.
 
-**Only tested,** on 21 solutions, by the same reader, which first solves each one's front page:
+**Only tested,** on 24 solutions, by the same reader, which first solves each one's front page:
 - That the log, the totals, the close-ups and the drawn answer are its own pencil's, hop for hop,
   with each night ringed and dated. No hop's line crosses the coast unless it lands on a beach.
 - That the date, banner, picture and count of paper nuts suit the ending, and that the story has the
   stop press's sentences.
-- That both pages have the same coasts, marks, names, dots and track, and that the front page has
-  neither the answer's line nor its log.
+- That both pages have the same coasts, marks, names, dots, track and rose, and that the front page
+  has neither the answer's line nor its log.
 - That no label lies on another or on the answer, and no name of land on a coast or by a reef. The
   answer takes up room, so about one solution in forty would fail this for a coast, such as 12, and
   one in a thousand for a reef, such as 967.
@@ -93,9 +104,9 @@ gets through unless:
 - That a person could see it. test/legible.sh has Chromium draw 14 editions, and checks from the
   pixels that no mark, rock, label or line in the columns is hidden, that no dot shows inside a
   label, that the sea nowhere has the color of land, and that each arrow's head is in front. The
-  hexagons have to show through the plumes, and the nut around its arrow. test/legible_solutions.sh
-  does the same for seven solutions, with their answers and close-ups. Both are skipped if there's
-  no Chromium.
+  hexagons have to show through the plumes, the nut around its arrow, and nothing through the rose.
+  test/legible_solutions.sh does the same for seven solutions, with their answers and close-ups.
+  Both are skipped if there's no Chromium.
 - That an edition is the same each time. The tests hold the fingerprints of three front pages, and
   of three puzzles, which have to last from one version to the next.
 - That the search ends. It has no limit, and it ended for each of editions 0 to 2,999.
