@@ -38,13 +38,7 @@ pub fn all_cells() -> List<Cell> {
       if cell.row < row { cells.has(cell) }
     }
 
-    for column in 0..columns {
-      invariant every cell: Cell {
-        if cell.row < row or (cell.row == row and cell.column < column) { cells.has(cell) }
-      }
-
-      cells.push(Cell { column, row })
-    }
+    for column in 0..columns { cells.push(Cell { column, row }) }
   }
 
   cells
