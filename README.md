@@ -33,7 +33,8 @@ front page. src/logbook.stet goes over the answer a hop at a time, and src/solut
 next paper. src/rose.stet places and draws the compass rose.
 
 ## How sure it is
-**Proved,** of the voyages on the grid. The proofs stop where the drawing and the words begin.
+**Proved,** of the voyages on the grid. For these rules and the next list's, it's only tested that
+the pages draw and word them truly, and that the right hexagon is picked as a voyage's end.
 - The track, the answer and every simulated nut go by two arrows and then the wind, hop for hop and
   night for night, on one chart. The answer and the simulated nuts start where the track stops, and
   meet the same winds. Only the simulated nuts are jostled or sheltered.
@@ -41,17 +42,17 @@ next paper. src/rose.stet places and draws the compass rose.
   beach next to it, is turned back only by a cliff next to it, and doesn't outlast its days.
 - The solution's log has each day of the voyage and no later one, with that day's wind. Its hops are
   those that the rules give, in order, and each is rightly put down to the current or the wind. They
-  come to the answer that the stop press is written from. Wording the entries, adding up the totals
-  and drawing the hops are only tested.
-- Each simulated nut adds one to the count of each dot in its wake, and nothing to any other. Only
-  dots that are marked as water count any. Finding the wake, and marking the water, are only tested.
-- Of two counts of nuts, the greater never gets the smaller width. Printing it is only tested.
-- The landmark chosen for a nut that runs out of time is within three hops, and no named place is
-  nearer. It has none only if none is within three. Listing the places, and wording the sentence,
-  are only tested.
-- The seven hexagons that are chosen for the rose have only arrows. Neither the track, the answer
-  nor any simulated nut floats in one. That a place is found, that it's X30 or near a corner, and
-  that the rim clears what's drawn beside it, are only tested.
+  come to the answer that the stop press is written from. Adding up the totals is only tested.
+- A dot of the forecast counts each simulated nut that passes through it once, and counts no other.
+  A dot on land counts none. Finding which dots a nut passes through, and which are on land, is only
+  tested.
+- A dot that counts more nuts is never the smaller one.
+- A nut that runs out of time is said to be off the nearest named place, if one is within three
+  hops, and otherwise in open sea. Listing the places is only tested.
+- The rose's seven hexagons would otherwise show only arrows, and neither the track, the answer nor
+  any simulated nut floats in one. Finding it a place, on X30 or near a corner, and keeping its rim
+  off what's beside it, are only tested. Dots spread a little beyond their nuts' hexagons, so in
+  about one edition in fifty the rose does hide a few of the faintest.
 
 The compiler also checks that making a page reads no clock, file or outside random number.
 
@@ -64,7 +65,6 @@ gets through unless:
   fork is an island just ahead, are only tested.
 - The answer lasts four nights or more, keeps off the track, floats only where 3 in 100 of the
   simulated nuts do, and ends more than four hexagons from where it would with no wind.
-  Picking the hexagon that counts as a voyage's end is only tested.
 
 **Only tested,** on the SVG of 42 editions, by a reader that shares no code with the program:
 - That the page is enough. The reader takes its rules from the printed instructions and key, and
