@@ -73,6 +73,11 @@ pub fn Bounds.has(self, at: Spot) -> Bool {
   @least.x <= at.x <= @most.x and @least.y <= at.y <= @most.y
 }
 
+// How far the spot is outside it.
+pub fn Bounds.gap(self, at: Spot) -> F64 {
+  at.distance(Spot { x: at.x.clamp(@least.x, @most.x), y: at.y.clamp(@least.y, @most.y) })
+}
+
 pub fn rectangles(svg: Str) -> List<Bounds> {
   each_between(svg, "<rect ", "/>").map(element => {
     (x, y) = (attribute(element, "x"), attribute(element, "y"))
@@ -84,7 +89,7 @@ pub fn rectangles(svg: Str) -> List<Bounds> {
 }
 
 // A line of type. `at` is the middle of its baseline.
-pub data Label { words: Text, at: Spot, length: F64 }
+pub data Label { words: Text, at: Spot, length: F64, size: F64 }
 
 // How far the spot is from the nearest of its letters.
 pub fn Label.gap(self, spot: Spot) -> F64 {
@@ -99,11 +104,21 @@ pub fn Label.bounds(self) -> Bounds {
   }
 }
 
+// The box that its ink fills. In Times, these letters go below the line.
+pub fn Label.ink(self) -> Bounds {
+  depth = if @words.chars.any(letter => "fgjpqyJQ,".chars.has(letter)) { 0.21 } else { 0.01 }
+  Bounds {
+    least: Spot { x: @at.x - @length / 2.0, y: @at.y - 0.69 * @size },
+    most: Spot { x: @at.x + @length / 2.0, y: @at.y + depth * @size },
+  }
+}
+
 pub fn labels(svg: Str) -> List<Label> {
   each_between(svg, "<text ", "</text>").map(element => {
     length = if element.contains("textLength") { attribute(element, "textLength") } else { 0.0 }
     at = Spot { x: attribute(element, "x") + length / 2.0, y: attribute(element, "y") }
-    Label { words: between(element, ">", "<"), at, length }
+    size = if element.contains("font-size") { attribute(element, "font-size") } else { 0.0 }
+    Label { words: between(element, ">", "<"), at, length, size }
   })
 }
 
