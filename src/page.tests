@@ -7,6 +7,7 @@ import ./hex
 import ./landmarks
 import ./plumes
 import ./printed { Spot, between, glyphs, prose, spots }
+import ./proofreader
 import ./reader { Nudge, Pencil, Place, Sheet }
 import ./rulebook { Fate }
 
@@ -164,6 +165,7 @@ fn solve(number: u64) {
   dates.check_days_left(page)
   landmarks.check_names_of_land(page, sheet)
   compass.check(page, sheet)
+  proofreader.check_marks(page, sheet)
 
   nut = sheet.start()
   winds = reader.coming_winds(page)

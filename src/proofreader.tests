@@ -1,5 +1,5 @@
 // Looks over the lettering of a printed chart, as a reader would who has only the SVG.
-import ./printed { Glyph, Label, Spot, between, glyphs }
+import ./printed { Glyph, Label, Spot, attribute, between, each_between, glyphs, labels, spots }
 import ./reader { Sheet, Shore }
 
 const halo = 2.0  // A label rubs out the ground this far around its letters.
@@ -14,6 +14,9 @@ fn blots(mark: Glyph, size: F64 = 1.0) -> List<Blot> {
     "crabs" => 12.0
     "sand" => 13.5
     "reef" => 20.0
+    "nut" => 19.0
+    "ship" => 12.0
+    "burst" | "bump" => 9.0
     else => panic("no such mark")
   }
 
@@ -57,3 +60,66 @@ pub fn shore_around(sheet: Sheet, at: Spot) -> Shore {
 }
 
 pub fn marks(page: Str) -> List<Glyph> { glyphs(between(page, "<g id='marks'>", "</g>")) }
+
+fn lettering(page: Str) -> Str { between(page, "<g id='emblems'>", "<g id='marks'>") }
+
+// Each is printed twice, and the first time is its halo.
+fn labels_on_chart(page: Str) -> List<Label> {
+  var found = labels(lettering(page))
+  found.dedup()
+  found
+}
+
+// The drawings with these ids. The front page has no answer, nor its signs.
+fn groups(page: Str, ids: [Text]) -> List<Text> {
+  ids.flat_map(id => each_between(page, "<g id='{id}'>", "</g>").map(group => "{group}"))
+}
+
+// The nut, the ship and the stars.
+fn emblems(page: Str) -> List<Glyph> {
+  groups(page, ["press-time", "emblems", "signs"]).flat_map(group => glyphs(group))
+}
+
+fn rings(page: Str) -> List<Blot> {
+  groups(page, ["track", "answer"]).flat_map(route => {
+    each_between(route, "<circle ", "/>").map(disc => {
+      Blot {
+        at: Spot { x: attribute(disc, "cx"), y: attribute(disc, "cy") },
+        radius: attribute(disc, "r"),
+      }
+    })
+  })
+}
+
+// Discs that cover the stroke of the first path.
+fn stroke(svg: Str) -> List<Blot> {
+  (outline, radius) = (between(svg, " d='", "'"), attribute(svg, "stroke-width") / 2.0)
+  var corners = spots(outline)
+  if outline.ends_with("Z") { corners.push(corners[0]) }
+  List
+    .filled_by(corners.size - 1, i => along(corners[i], corners[i + 1]))
+    .flat_map(side => side.map(at => Blot { at, radius }))
+}
+
+fn rocks(sheet: Sheet) -> List<Shore> {
+  sheet.shores.filter(shore => 0 < sheet.hexagons.count(hexagon => shore.encloses(hexagon.at)) < 6)
+}
+
+// No label touches a mark, a rock, an emblem, a ring, the diamond, the track or the answer.
+pub fn check_marks(page: Str, sheet: Sheet) {
+  symbols = marks(page) + emblems(page)
+  routes = rings(page)
+    + groups(page, ["track", "answer"]).flat_map(route => stroke(route))
+    + each_between(page, "<path class='finish'", "/>").flat_map(diamond => stroke(diamond))
+  stones = rocks(sheet)
+  var spoiled = List<Text>()
+  for label in labels_on_chart(page) {
+    ink = label.ink()
+    is_spoiled = symbols.any(mark => touches_mark(label, mark))
+      or stones.any(rock => touches_land(label, rock))
+      or routes.any(blot => ink.gap(blot.at) < blot.radius + halo)
+    if is_spoiled { spoiled.push(label.words) }
+  }
+
+  expect spoiled == []
+}

@@ -4,6 +4,7 @@ import ./compass
 import ./daybook
 import ./landmarks
 import ./printed { between, glyphs, labels, prose }
+import ./proofreader
 import ./reader { Pencil }
 import ./rulebook { Fate }
 import ./tracing
@@ -72,6 +73,7 @@ fn compare(number: u64) -> Text {
   daybook.check_close_ups(next, sheet, pencil)
   landmarks.check_names_of_land(next, sheet)
   compass.check(next, sheet)
+  proofreader.check_marks(next, sheet)
   next
 }
 
