@@ -65,7 +65,8 @@ pub fn Calendar.check_days_adrift(self, page: Str, sheet: Sheet, past: Pencil) {
     == List.filled_by(days, day => @short(day - days))
   expect prose(page).contains(" on {@long(-days - 1)}, and has now been {days} days adrift.")
 
-  // The launch and each night have a ring, which is two discs, and a date that's nearest to it.
+  // The launch and each night have a ring, which is two discs, and a date that's next to it or
+  // tied to it.
   // The launch's date goes without its word where that wouldn't fit and the ship shows the spot.
   stops = sheet.centers([past.line[0]] + past.nights)
   discs = each_between(between(page, "<g id='track'>", "</g>"), "<circle ", "/>")
@@ -82,6 +83,11 @@ pub fn Calendar.check_days_adrift(self, page: Str, sheet: Sheet, past: Pencil) {
     }
 
     label = landmarks.label(page, words)
-    expect stops.min_by(other => label.gap(other)) == stop and label.gap(stop) < 2.0 * sheet.spacing
+    if landmarks.tied_to(page, label) is some(end) {
+      expect end.distance(stop) < if night == days { 20.0 } else { 12.5 }
+    } else {
+      expect stops.min_by(other => label.gap(other)) == stop
+        and label.gap(stop) < 1.25 * sheet.spacing
+    }
   }
 }

@@ -9,7 +9,7 @@ import ./scale { locate }
 import ./svg
 import ./track
 
-const band_width = 11.0
+pub const band_width = 11.0
 const beach_berth = 16.0  // Any nearer to a beach's center, the diamond would be under its mark.
 const border_berth = 3.5  // This keeps it off the border's letters and numbers.
 

@@ -15,8 +15,8 @@ test "labels for the same spot keep apart, and stay on the map" {
   }
 
   for i, label in labels.obstacles {
-    reach = label.reach - point(4.0, 2.0)
-    expect labels.obstacles[..i].all(other => other.overlap(label.center, reach) < 1.0)
+    reach = label.reach
+    expect labels.obstacles[..i].all(other => other.overlap(label.center, reach) == 0.0)
     expect reach.x <= label.center.x <= scale.width - reach.x
     expect reach.y <= label.center.y <= scale.height - reach.y
   }

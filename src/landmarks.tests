@@ -1,5 +1,5 @@
 // Finds islands on a printed map by their names, and says which way a pencil went around one.
-import ./printed { Label, Spot, between, labels }
+import ./printed { Label, Spot, between, each_between, labels, spots }
 import ./reader { Hexagon, Place, Sheet }
 
 // Clockwise from the east, 45 degrees apart.
@@ -48,6 +48,25 @@ pub fn label(page: Str, words: Str) -> Label {
   labels(lettering_on_map(page))
       .first_where(found => found.words.upper_ascii() == words.upper_ascii())
     else panic("the map has no {words}")
+}
+
+// A thin line from what a label names, as far as the label.
+pub data Leader { from: Spot, to: Spot }
+
+pub fn leaders(svg: Str) -> List<Leader> {
+  each_between(svg, "<path d='", "'")
+    .map(path => Leader { from: spots(path)[0], to: spots(path)[1] })
+}
+
+pub fn leaders_on_map(page: Str) -> List<Leader> {
+  leaders(between(page, "<g id='emblems'>", "<g id='marks'>"))
+}
+
+pub fn Leader.reaches(self, label: Label) -> Bool { label.ink().gap(@to) < 3.0 }
+
+// Where the label's line leads, if it has one.
+pub fn tied_to(page: Str, label: Label) -> Spot? {
+  leaders_on_map(page).first_where(line => line.reaches(label))?.from
 }
 
 // The island nearest to this name on the map. Only the larger ones are named in capitals.

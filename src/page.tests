@@ -82,7 +82,9 @@ fn check_near_miss(page: Str, sheet: Sheet, dates: Calendar, past: Pencil) {
     ", found",
   )
   (yards, some(name)) = report.cut_text(" yards of ") else panic("no near miss")
-  expect landmarks.label(page, "{yards} YARDS!").gap(burst) < 2.0 * sheet.spacing
+  cry = landmarks.label(page, "{yards} YARDS!")
+  expect (landmarks.tied_to(page, cry).map(end => end.distance(burst)) else cry.gap(burst))
+    < sheet.spacing
   expect landmarks.island_named(page, sheet, name).land.has(cliff)
   expect text.cut_text(" — ").0.ends_with(" {name}")
 }
@@ -386,9 +388,9 @@ test "the reader goes by the printed instructions and key, and not by habit" {
 // break the promise that a number always prints the same page. If a page has to change, say so in
 // the commit that changes its fingerprint.
 table fingerprint(number: Int) -> Str {
-  0    => "987cafc4547e0322"
-  2    => "35bad48f80740775"
-  4    => "ff760e62a7bfb924"
+  0    => "b06bed606410a3ea"
+  2    => "dd35a6856db155af"
+  4    => "33cab39be57c1d32"
   else => panic("no fingerprint")
 }
 

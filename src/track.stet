@@ -9,7 +9,7 @@ import ./puzzle { Puzzle }
 import ./scale { locate }
 import ./svg
 
-const band_width = 9.0
+pub const band_width = 9.0
 pub const night_radius = 12.0
 const ship_scale = 0.7
 
