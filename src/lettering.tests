@@ -38,3 +38,37 @@ test "the ending doesn't rub out a rock" {
   rock = shore_around(sheet, center_of(sheet, "T9"))
   expect not proofreader.touches_land(landmarks.label(svg, "OUT OF TIME"), rock)
 }
+
+table ties_in_solution(number: Int) -> List<(Text, Text)> {
+  276726 => [("Apr 27", "M11"), ("Apr 28", "M10")]
+  811082 => [("Apr 26", "L4"), ("OUT OF TIME", "M1")]
+  991477 => [("Jul 23", "U21")]
+  157736 => [("OUT OF TIME", "P21")]
+  510339 => [("OUT OF TIME", "S9")]
+  else   => panic("no ties")
+}
+
+test "a whole line joins each of these labels to its own hexagon" {
+  set_time_limit(120s)
+  number = each(276726, 811082, 991477, 157736, 510339)
+  (svg, sheet) = next(u64(number))
+  for (words, hexagon) in ties_in_solution(number) {
+    label = landmarks.label(svg, words)
+    line = landmarks.leaders_on_map(svg).first_where(found => found.reaches(label))
+      else panic("{words} has no line")
+    expect line.from.distance(center_of(sheet, hexagon)) < 15.5
+    expect proofreader.in_the_way(svg, line) == []
+  }
+}
+
+test "the ending stands clear of an earlier night's ring" {
+  set_time_limit(120s)
+  (svg, sheet) = next(811082)
+  expect landmarks.label(svg, "OUT OF TIME").ink().gap(center_of(sheet, "L4")) > 20.0
+}
+
+test "no date's line runs through PRESS TIME" {
+  set_time_limit(120s)
+  svg = solution.print(919524)
+  for line in landmarks.leaders_on_map(svg) { expect proofreader.in_the_way(svg, line) == [] }
+}

@@ -1,4 +1,5 @@
 // Looks over the lettering of a printed chart, as a reader would who has only the SVG.
+import ./landmarks { Leader }
 import ./printed { Glyph, Label, Spot, attribute, between, each_between, glyphs, labels, spots }
 import ./reader { Sheet, Shore }
 
@@ -122,4 +123,22 @@ pub fn check_marks(page: Str, sheet: Sheet) {
   }
 
   expect spoiled == []
+}
+
+fn Leader.spots(self) -> List<Spot> { along(@from, @to) }
+
+// Whether the line comes within `room` of the disc.
+fn Leader.passes(self, blot: Blot, room: F64) -> Bool {
+  offset = @from.offset(blot.at, @from.bearing(@to))
+  beyond = max(max(-offset.ahead, offset.ahead - @from.distance(@to)), 0.0)
+  beyond.hypot(offset.right) < blot.radius + room
+}
+
+// The labels and the marks that a line runs through, on its way to its own label.
+pub fn in_the_way(page: Str, line: Leader) -> List<Text> {
+  (path, length) = (line.spots(), line.from.distance(line.to))
+  others = labels_on_chart(page).filter(label => not line.reaches(label))
+  symbols = marks(page).filter(mark => 21.0 < mark.at.distance(line.from) < length + 21.0)
+  others.filter(label => path.any(at => label.ink().gap(at) < halo + 0.5)).map(label => label.words)
+    + symbols.filter(mark => blots(mark).any(blot => line.passes(blot, 0.5))).map(mark => mark.name)
 }
