@@ -168,6 +168,8 @@ fn solve(number: u64) {
   landmarks.check_names_of_land(page, sheet)
   compass.check(page, sheet)
   proofreader.check_marks(page, sheet)
+  proofreader.check_lines(page)
+  expect proofreader.red_nights(page).all(((_, night)) => night is not none)
 
   nut = sheet.start()
   winds = reader.coming_winds(page)

@@ -142,3 +142,69 @@ pub fn in_the_way(page: Str, line: Leader) -> List<Text> {
   others.filter(label => path.any(at => label.ink().gap(at) < halo + 0.5)).map(label => label.words)
     + symbols.filter(mark => blots(mark).any(blot => line.passes(blot, 0.5))).map(mark => mark.name)
 }
+
+// A line may start inside the ring, the diamond or the emblem that it leads to.
+fn is_whole(page: Str, line: Leader, round_things: [Blot]) -> Bool {
+  path = line.spots()
+  own = round_things.filter(thing => thing.at.distance(line.from) < thing.radius + 4.0)
+  in_the_way(page, line).is_empty()
+    and not round_things.any(thing => not own.has(thing) and line.passes(thing, 0.5))
+    and landmarks.leaders_on_map(page).all(other => {
+      other == line or not path.any(at => other.passes(Blot { at, radius: 1.0 }, 1.0))
+    })
+}
+
+// Each line is thin, comes to one label of its own, and crosses no other label or line, nor a mark,
+// an emblem or a ring.
+pub fn check_lines(page: Str) {
+  for path in each_between(lettering(page), "<path ", "/>") {
+    expect attribute(path, "stroke-width") <= 1.3 and spots(between(path, "d='", "'")).size == 2
+  }
+
+  round_things = rings(page) + emblems(page).flat_map(mark => blots(mark))
+  var tied = List<Text>(), broken = List<Text>()
+  for line in landmarks.leaders_on_map(page) {
+    [label] = labels_on_chart(page).filter(found => line.reaches(found))[..]
+      else panic("a line doesn't come to one label")
+    expect not tied.has(label.words) and line.from.distance(line.to) > 5.5
+    tied.push(label.words)
+    if not is_whole(page, line, round_things) { broken.push(label.words) }
+  }
+
+  expect broken == []
+}
+
+fn labels_in(page: Str, ink: Str) -> List<Label> {
+  labels_on_chart(page).filter(label => {
+    lettering(page).lines().any(line => line.contains(ink) and labels(line).has(label))
+  })
+}
+
+// The center of the ring that a reader would take each red date for, or none if that's in doubt.
+pub fn red_nights(page: Str) -> List<(Text, Spot?)> {
+  all = rings(page) + emblems(page).filter(mark => mark.name == "nut").flat_map(nut => blots(nut))
+  dates = labels_in(page, "fill='#c0281c'").filter(label => not label.words.ends_with("YARDS!"))
+  nights = dates.map(label => {
+    end = landmarks.tied_to(page, label)
+    ranked = all
+      .map(ring => {
+        ((end.map(at => at.distance(ring.at)) else label.ink().gap(ring.at)) - ring.radius, ring.at)
+      })
+      .sorted_by(pair => pair.0)
+
+    (least, night) = ranked[0]
+    is_plain = ranked.all(((away, at)) => at == night or away > least + 5.0) and least < 21.0
+    (label.words.replace("Overboard, ", ""), if is_plain { some(night) } else { none })
+  })
+
+  nights.sorted_by(pair => pair.0[..])
+}
+
+// Each of the answer's labels is tied to its place, and stands clear of the other nights' rings.
+pub fn check_violet_labels(page: Str) {
+  for label in labels_in(page, "fill='#5a1e9e'") {
+    end = landmarks.tied_to(page, label) else panic("{label.words} has no line")
+    others = rings(page).filter(ring => ring.at.distance(end) > ring.radius + 4.0)
+    expect others.all(ring => label.ink().gap(ring.at) > ring.radius + 7.0)
+  }
+}

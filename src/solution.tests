@@ -74,6 +74,9 @@ fn compare(number: u64) -> Text {
   landmarks.check_names_of_land(next, sheet)
   compass.check(next, sheet)
   proofreader.check_marks(next, sheet)
+  proofreader.check_lines(next)
+  proofreader.check_violet_labels(next)
+  expect proofreader.red_nights(next) == proofreader.red_nights(front)
   next
 }
 
