@@ -2,6 +2,7 @@
 import time { Date }
 import ./landmarks
 import ./printed { Spot, attribute, between, each_between, labels, prose }
+import ./proofreader
 import ./reader { Pencil, Sheet }
 
 const weekdays = ["Monday", "Tuesday", "Wednesday", "Thursday", "Friday", "Saturday", "Sunday"]
@@ -82,12 +83,6 @@ pub fn Calendar.check_days_adrift(self, page: Str, sheet: Sheet, past: Pencil) {
       date
     }
 
-    label = landmarks.label(page, words)
-    if landmarks.tied_to(page, label) is some(end) {
-      expect end.distance(stop) < if night == days { 20.0 } else { 12.5 }
-    } else {
-      expect stops.min_by(other => label.gap(other)) == stop
-        and label.gap(stop) < 1.25 * sheet.spacing
-    }
+    expect proofreader.night_of(page, landmarks.label(page, words)) == stop
   }
 }

@@ -12,6 +12,8 @@ pub fn chain(points: [Point], radius: F64) -> List<Capsule> {
   List.filled_by(points.size - 1, i => Capsule { from: points[i], to: points[i + 1], radius })
 }
 
+pub fn Capsule.length(self) -> F64 { (@to - @from).length() }
+
 pub fn Capsule.widened(self, by: F64) -> Capsule { Capsule { ..self, radius: @radius + by } }
 
 // How far a point is from the line down the middle.

@@ -12,28 +12,33 @@ import ./typeset { Style }
 // `cost` is for each unit of area that a label covers.
 type Obstacle { center: Point, reach: Point, cost: F64 }
 
-// The points that a label names, and those of other things that it could be taken to name.
+// When a line ties a label to its subject.
+pub type Tie = not_at_all | if_needed | always
+
+// The discs that make up what a label names, and the other things that it could be taken to name.
 pub data Subject {
-  own: List<Point>,
-  rivals: List<Point> = [],
-  margin: F64 = 10.0,  // The label should be this much nearer to its subject than to any rival.
-  coast_cost: F64 = 300.0,  // The cost of lying across a coast, and so rubbing some of it out.
+  own: List<Capsule>,
+  rivals: List<Capsule> = [],
+  margin: F64 = 10.0,  // With no line, it's this much nearer to its subject than to any rival.
+  coast_cost: F64 = 1500.0,  // The cost of lying across a coast, and so rubbing some of it out.
   reefs: List<Point> = [],  // Those that it would seem to name, if it came close.
   elbow_room: F64 = 0.0,  // Later labels keep this much further from its ends.
-  leader: F64? = none,  // If a line ties the label to its one point, it starts this far from that.
-  is_always_tied: Bool = false,  // Otherwise it has the line only where it needs one.
+  tie: Tie = :if_needed,
 }
 
-pub const halo = 2.0                  // A label rubs out the ground this far around its letters.
-const crowded_cost = 1500.0           // About the cost of standing two and a half hexagons away.
+pub const halo = 2.0         // A label rubs out the ground this far around its letters.
+const crowded_cost = 1500.0  // About the cost of standing two and a half hexagons away.
+const far_cost = 10000.0     // About the cost of standing six hexagons away.
+const most_tries = 6
 const fault_cost = 30000.0            // About the cost of standing eleven hexagons away.
 const reef_berth = 30.0               // From a reef's center. Its coral reaches up to 20.
 const reef_cost = 300.0               // For each unit that a label comes inside that.
 const rose_berth = rose.radius + 3.0  // From its center.
 const arms_length = 17.0              // A label is next to what's within this.
+const rival_berth = 8.0               // Even a label with a line keeps this far from a rival.
 const leader_cost = 1000.0
 const shortest_leader = 6.0
-const leader_reach = point(2.0, 2.0)
+const leader_berth = 1.5  // From the middle of a line to any other ink.
 
 // Every fourth row of places is halfway between two rows of arrows, where a label just fits.
 const search_step = point(6.5, scale.cell_width * plane.row_height / 4.0)
@@ -43,7 +48,8 @@ pub type Labels {
   shore: List<Point>,  // The drawn coastline's points, which are a few units apart.
   rose: Point?,        // The compass rose's center.
   obstacles: List<Obstacle> = [],
-  ink: List<Capsule> = [],  // No label touches this.
+  no_labels: List<Capsule> = [],
+  no_lines: List<Capsule> = [],
   // These wipe the halftone from behind the labels. They go under the track and the land.
   pub readonly clearings: List<Html> = [],
   drawn: List<Html> = [],
@@ -58,9 +64,15 @@ pub fn Labels.avoid(edit self, center: Point, reach: Point, cost: F64) {
   @obstacles.push(Obstacle { center, reach, cost })
 }
 
-// `berth` is the room to leave around it.
+// Keeps the labels and their lines off these shapes. `berth` is the room that a label leaves.
 pub fn Labels.keep_off(edit self, shapes: [Capsule], berth: F64 = halo) {
-  for shape in shapes { @ink.push(shape.widened(berth)) }
+  @keep_labels_off(shapes, berth)
+  @no_lines.extend(shapes)
+}
+
+// A line may cross these.
+pub fn Labels.keep_labels_off(edit self, shapes: [Capsule], berth: F64 = halo) {
+  for shape in shapes { @no_labels.push(shape.widened(berth)) }
 }
 
 fn Obstacle.overlap(self, center: Point, reach: Point) -> F64 {
@@ -89,34 +101,60 @@ fn cost_under(obstacles: [Obstacle], center: Point, reach: Point) -> F64 {
   obstacles.sum(obstacle => obstacle.cost * obstacle.overlap(center, reach))
 }
 
-// How much nearer to its subject a label would have to be, to be clearly nearer than to any rival.
-fn doubt(subject: Subject, center: Point, reach: Point) -> F64 {
-  max(gap(center, reach, subject.own) + subject.margin - gap(center, reach, subject.rivals), 0.0)
+// The distance from a box to the edge of a disc.
+fn clearance(center: Point, reach: Point, disc: Capsule) -> F64 {
+  max(gap(center, reach, [disc.from]) - disc.radius, 0.0)
 }
 
-fn needs_leader(subject: Subject, center: Point, reach: Point) -> Bool {
-  subject.is_always_tied
-    or doubt(subject, center, reach) > 0.0
-    or (subject.leader is some(start) and gap(center, reach, subject.own) > start + arms_length)
+fn least_clearance(center: Point, reach: Point, discs: [Capsule]) -> F64 {
+  var least = F64.infinity()
+  for disc in discs { least = min(least, clearance(center, reach, disc)) }
+  least
 }
 
-// Points along the line from a subject to the nearest of its label, if it has one that would show.
-fn leader(subject: Subject, center: Point, reach: Point) -> List<Point> {
-  start = subject.leader else return []
-  if not needs_leader(subject, center, reach) { return [] }
-  anchor = subject.own[0]
-  end = anchor.max(center - reach).min(center + reach)
-  length = (end - anchor).length() - start
-  if length < shortest_leader { return [] }
-  first = anchor + (end - anchor).normalize_or_zero() * start
-  steps = plane.floor(length / (2.0 * leader_reach.x)) + 1
-  List.filled_by(steps + 1, step => first.mix(end, F64(step) / F64(steps)))
+// Where a line from this point could meet a box, with the nearest first. None is so flat that it
+// would underline the label.
+fn landings(from: Point, center: Point, reach: Point) -> List<Point> {
+  nearest = from.max(center - reach).min(center + reach)
+  steps = plane.floor(reach.x / search_step.x)
+  var ends = List.filled_by(2 * steps + 1, step => {
+    point(center.x + F64(step - steps) * search_step.x, nearest.y)
+  })
+
+  ends.retain(to => (to.x - from.x).abs() < 2.0 * (to.y - from.y).abs())
+  if (nearest.x - from.x).abs() > (center.y - from.y).abs() {
+    ends.push(point(nearest.x, center.y))
+  }
+
+  [nearest] + ends.sorted_by(to => (to - from).length())
 }
 
-// Whether the compass rose would hide any of a label, or of its leader.
-fn Labels.is_under_rose(self, center: Point, reach: Point, line: [Point]) -> Bool {
-  at = @rose else return false
-  gap(center, reach, [at]) < rose_berth or line.any(part => (part - at).length() < rose_berth)
+// Lines from the edge of a disc to a box, from the plainest on. Those that leave the disc on a
+// slant can slip between two rows of arrows.
+fn ways_to(disc: Capsule, center: Point, reach: Point) -> List<Capsule> {
+  ends = landings(disc.from, center, reach)
+  [0.0, 0.6, -0.6, 1.7, -1.7].flat_map(slant => {
+    ends.map(to => {
+      out = (to - disc.from) + (to - disc.from).perpendicular() * slant
+      Capsule { from: disc.from + out.normalize_or_zero() * disc.radius, to, radius: leader_berth }
+    })
+  })
+}
+
+// A line pays for what it runs over, as if it were a row of small labels.
+fn cost_along(obstacles: [Obstacle], line: Capsule) -> F64 {
+  reach = point(line.radius, line.radius)
+  near = obstacles.filter(obstacle => {
+    obstacle.overlap(line.from.mix(line.to, 0.5), (line.to - line.from).abs() * 0.5 + reach) > 0.0
+  })
+
+  steps = plane.floor(line.length() / (2.0 * line.radius)) + 1
+  var total = 0.0
+  for step in 1..=steps {
+    total += cost_under(near, line.from.mix(line.to, F64(step) / F64(steps)), reach)
+  }
+
+  total
 }
 
 // The shape of a label's letters. Its round ends stand a little beyond them.
@@ -125,7 +163,7 @@ fn body(center: Point, reach: Point) -> Capsule {
   Capsule { from: center - half, to: center + half, radius: reach.y }
 }
 
-type Room { center: Point, cost: F64 }
+type Room { center: Point, cost: F64, leader: Capsule? = none }
 
 // The places for a box inside the map that are within `range` of the anchor, but not within
 // `searched`. Each costs what its distance does, and the cheapest is first.
@@ -151,48 +189,89 @@ fn rooms_around(anchor: Point, reach: Point, searched: F64, range: F64) -> List<
 
 fn distance_cost(away: F64) -> F64 { away * away / 5.0 }
 
-// The part of the map that's within a box, which is quicker to search than the whole.
-type Patch { ink: List<Capsule>, obstacles: List<Obstacle>, shore: List<Point> }
+// The part of the map that's around a subject, which is quicker to search than the whole.
+type Patch {
+  subject: Subject,
+  rose: Capsule?,
+  obstacles: List<Obstacle>,
+  shore: List<Point>,
+  no_labels: List<Capsule>,
+  no_lines: List<Capsule>,
+}
 
-fn Labels.patch(self, center: Point, reach: Point) -> Patch {
+fn Labels.patch(self, subject: Subject, center: Point, reach: Point) -> Patch {
   box = Capsule { from: center - reach, to: center + reach, radius: 2.0 * halo }
   Patch {
-    ink: @ink.filter(shape => shape.is_near(box)),
+    subject,
+    rose: @rose.map(at => capsule.disc(at, rose_berth)),
     obstacles: @obstacles.filter(obstacle => obstacle.overlap(center, reach) > 0.0),
     shore: @shore.filter(at => is_astride(center, reach, [at])),
+    no_labels: @no_labels.filter(shape => shape.is_near(box)),
+    no_lines: @no_lines.filter(shape => shape.is_near(box)),
   }
 }
 
-// What a label would cost here, apart from its distance, or none if it can't stand here.
-fn Labels.price(self, patch: Patch, subject: Subject, center: Point, reach: Point) -> F64? {
-  letters = body(center, reach)
-  if patch.ink.any(shape => shape.touches(letters)) { return none }
-  line = leader(subject, center, reach)
-  if @is_under_rose(center, reach, line) { return none }
-  is_in_doubt = line.is_empty() and needs_leader(subject, center, reach)
-  crossed = patch.obstacles.filter(obstacle => obstacle.center != subject.own[0])
-  (if is_in_doubt { fault_cost } else { 0.0 })
-    + (if line.is_empty() { 0.0 } else { leader_cost })
-    + 20.0 * doubt(subject, center, reach)
-    + line.sum(at => cost_under(crossed, at, leader_reach))
-    + reef_cost * max(reef_berth - gap(center, reach, subject.reefs), 0.0)
-    + (if is_astride(center, reach, patch.shore) { subject.coast_cost } else { 0.0 })
-    + cost_under(patch.obstacles, center, reach)
+fn Patch.is_under_rose(self, shape: Capsule) -> Bool { @rose is some(rim) and rim.touches(shape) }
+
+// Ties a label here to this part of its subject, by the first line that crosses the least. That may
+// cross whatever is centered on the part, such as the diamond around a ring, and may graze what
+// overlaps it.
+fn Patch.tie(self, room: Room, reach: Point, part: Capsule) -> Room? {
+  if clearance(room.center, reach, part) < shortest_leader { return none }
+  (least, most) = (part.from.min(room.center - reach), part.from.max(room.center + reach))
+  box = Capsule { from: least, to: most, radius: part.radius + leader_berth }
+  near = @no_lines
+    .filter(shape => shape.is_near(box) and shape.from != part.from)
+    .map(shape => if shape.touches(part) { shape.widened(-leader_berth) } else { shape })
+  ways = ways_to(part, room.center, reach).filter(way => not @is_under_rose(way))
+  line = try (ways.first_where(way => not near.any(shape => shape.touches(way))) else ways.first())
+  cost = leader_cost
+    + fault_cost * F64(near.count(shape => shape.touches(line)))
+    + distance_cost(line.length())
+    - distance_cost(ways[0].length())
+    + cost_along(@obstacles, line)
+  Room { ..room, cost: room.cost + cost, leader: line }
+}
+
+// Adds the other costs of a place to that of its distance, and a line if the label needs one there.
+// Returns none if it can't stand there for less than `budget`.
+fn Patch.appraise(self, room: Room, reach: Point, budget: F64) -> Room? {
+  (center, letters) = (room.center, body(room.center, reach))
+  if @no_labels.any(shape => shape.touches(letters)) or @is_under_rose(letters) { return none }
+  rival = least_clearance(center, reach, @subject.rivals)
+  if rival < rival_berth { return none }
+
+  part = @subject.own.min_by(disc => clearance(center, reach, disc)) else panic("no subject")
+  away = clearance(center, reach, part)
+  doubt = max(away + @subject.margin - rival, 0.0)
+  cost = room.cost
+    + 20.0 * doubt
+    + reef_cost * max(reef_berth - gap(center, reach, @subject.reefs), 0.0)
+    + (if is_astride(center, reach, @shore) { @subject.coast_cost } else { 0.0 })
+    + cost_under(@obstacles, center, reach)
+  is_plain = doubt == 0.0 and away <= arms_length
+  found = try match @subject.tie {
+    :not_at_all => Room { center, cost: cost + if doubt == 0.0 { 0.0 } else { fault_cost } }
+    :if_needed if is_plain => Room { center, cost }
+    :if_needed | :always if cost + leader_cost < budget => @tie(Room { center, cost }, reach, part)
+    :if_needed | :always => none
+  }
+
+  if found.cost < budget { found } else { none }
 }
 
 // Returns the cheapest place for a box. The search widens until nowhere further could be cheaper.
 fn Labels.find_room(self, subject: Subject, reach: Point) -> Room {
   var anchor = point(0.0, 0.0)
-  for at in subject.own { anchor += at * (1.0 / F64(subject.own.size)) }
+  for disc in subject.own { anchor += disc.from * (1.0 / F64(subject.own.size)) }
   var best: Room? = none, searched = 0.0
   for range in [50.0, 100.0, 200.0, 400.0, 2.0 * scale.width] {
     if best is some(found) and found.cost <= distance_cost(searched) { break }
-    patch = @patch(anchor, reach * 2.0 + point(range, range))
+    patch = @patch(subject, anchor, reach * 2.0 + point(range, range))
     for room in rooms_around(anchor, reach, searched, range) {
       least = best?.cost else F64.infinity()
       if least <= room.cost { break }
-      price = @price(patch, subject, room.center, reach) else continue
-      if room.cost + price < least { best = Room { ..room, cost: room.cost + price } }
+      if patch.appraise(room, reach, least) is some(found) { best = found }
     }
 
     searched = range
@@ -205,24 +284,41 @@ fn reach_of(text: Str, style: Style) -> Point {
   point(style.width(text) / 2.0 + halo, style.size * 0.45)
 }
 
-// Whether these words could go clearly by their subject, and hide little.
-pub fn Labels.has_room(self, text: Str, style: Style, subject: Subject) -> Bool {
-  @find_room(subject, reach_of(text, style)).cost <= crowded_cost
+// `brief` is printed instead if there's little room for the words.
+pub data Label { words: Text, style: Style, subject: Subject, brief: Text? = none }
+
+// Places the labels in order. If one is left with a bad place, it tries again with that one first.
+pub fn Labels.arrange(self, wanted: [Label]) -> Labels {
+  var order = copy wanted, tries = List<(F64, Labels)>()
+  for _ in 0..most_tries {
+    var placed = self
+    costs = order.map(label => placed.add(label))
+    tries.push((costs.sum(), placed))
+    worst = costs.find_max_by(cost => cost) else break
+    if worst == 0 or costs[worst] < far_cost { break }
+    order.insert(0, order.remove(worst))
+  }
+
+  tries.min_by(attempt => attempt.0)?.1 else panic("there's a first try")
 }
 
-pub fn Labels.add(edit self, text: Str, style: Style, subject: Subject) {
+// Returns what the label's place cost.
+fn Labels.add(edit self, label: Label) -> F64 {
+  (text, style, subject) = (label.words, label.style, label.subject)
   reach = reach_of(text, style)
-  center = @find_room(subject, reach).center
-  @keep_off([body(center, reach + point(subject.elbow_room, 0.0))])
-  @avoid(center, reach, 50.0)
-  @clearings.push(svg.plate(center, reach + point(1.5, 2.5), svg.sea))
+  Room { center, cost, leader } = @find_room(subject, reach)
+  if label.brief is some(words) and cost > crowded_cost {
+    return @add(Label { words, style, subject: copy subject })
+  }
 
-  line = leader(subject, center, reach)
-  for at in line { @avoid(at, leader_reach, 50.0) }
-  if not line.is_empty() {
-    path = svg.lines([line[0], line[line.size - 1]])
+  @keep_labels_off([body(center, reach + point(subject.elbow_room, 0.0))], berth: halo + 1.0)
+  @no_lines.push(body(center, reach).widened(halo))
+  @clearings.push(svg.plate(center, reach + point(1.5, 2.5), svg.sea))
+  if leader is some(line) {
+    @keep_off([line])
+    path = svg.lines([line.from, line.to])
     @clearings.push(svg.stroke(path, svg.sea, 5.0))
-    @drawn.push(svg.stroke(path, style.color, 1.3))
+    @drawn.push(svg.stroke(path, style.color, 1.0))
   }
 
   // A halo clears the ink around each letter. It's the color of land only if it's all on land.
@@ -234,6 +330,7 @@ pub fn Labels.add(edit self, text: Str, style: Style, subject: Subject) {
   drop = if text.chars.any(letter => "fgjpqyJQ,".chars.has(letter)) { 0.24 } else { 0.34 }
   lettering = style.centered(text, center + point(0.0, style.size * drop))
   @drawn.push("<g stroke='{ground}' stroke-width='{2.0 * halo}'>{lettering}</g>{lettering}")
+  cost
 }
 
 pub fn Labels.draw(self) -> Html { Html.join(@drawn) }

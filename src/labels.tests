@@ -1,4 +1,5 @@
 import random
+import ./capsule { disc }
 import ./chart { Mark }
 import ./hex { Grid }
 
@@ -9,16 +10,15 @@ fn open_sea() -> Coast {
 
 test "labels for the same spot keep apart, and stay on the map" {
   anchor = each(point(0.0, 0.0), point(500.0, 400.0), point(scale.width, scale.height))
-  var labels = Labels(open_sea())
-  for _ in 0..3 {
-    labels.add("Great Umbrage", Style { size: 12.0 }, Subject { own: [anchor] })
-  }
-
-  for i, label in labels.obstacles {
-    reach = label.reach
-    expect labels.obstacles[..i].all(other => other.overlap(label.center, reach) == 0.0)
-    expect reach.x <= label.center.x <= scale.width - reach.x
-    expect reach.y <= label.center.y <= scale.height - reach.y
+  subject = Subject { own: [disc(anchor, 0.0)] }
+  name = Label { words: "Great Umbrage", style: Style { size: 12.0 }, subject }
+  labels = Labels(open_sea()).arrange([name, name, name])
+  bodies = labels.no_labels.filter(shape => shape.radius > 5.0).map(shape => shape.widened(-halo))
+  expect bodies.size == 3
+  for i, label in bodies {
+    expect bodies[..i].all(other => not other.touches(label))
+    expect 0.0 <= label.from.x and label.to.x <= scale.width
+    expect label.radius <= label.from.y <= scale.height - label.radius
   }
 }
 
@@ -36,7 +36,10 @@ test "however crowded the map, a label is clearly nearer its subject than its ri
   }
 
   reach = point(50.0, 5.4)
-  center = labels.find_room(Subject { own: [own], rivals: [rival] }, reach).center
+  center = labels.find_room(
+    Subject { own: [disc(own, 0.0)], rivals: [disc(rival, 0.0)], tie: :not_at_all },
+    reach,
+  ).center
   expect gap(center, reach, [own]) + 9.0 < gap(center, reach, [rival])
 }
 
@@ -46,6 +49,10 @@ test "a label keeps off the rose, even if that's the only empty place" (toward: 
   var labels = Labels(open_sea(), middle)
   labels.avoid(own + plane.step(toward) * 100.0, point(110.0, 110.0), 1000.0)
   reach = point(30.0, 5.4)
-  subject = Subject { own: [own], rivals: [own + plane.step(toward) * scale.cell_width] }
+  subject = Subject {
+    own: [disc(own, 0.0)],
+    rivals: [disc(own + plane.step(toward) * scale.cell_width, 0.0)],
+  }
+
   expect gap(labels.find_room(subject, reach).center, reach, [middle]) > rose.radius
 }

@@ -8,7 +8,7 @@ import ./edition { Edition, short_date }
 import ./forecast
 import ./gazetteer { Kind, Place }
 import ./hex { Cell }
-import ./labels { Labels, Subject }
+import ./labels { Label, Labels, Subject }
 import ./map { Survey }
 import ./plane { Point, point }
 import ./scale { locate }
@@ -26,6 +26,7 @@ const palm_radius = 13.5
 const ship_radius = 12.5
 const nut_radius = 19.5
 const star_radius = 9.0
+const ring_rim = 1.0  // How far a ring's ink reaches beyond its radius.
 
 table style_for(kind: Kind) -> Style {
   :island               => Style { size: 13.0, face: :bold, tracking: 1.2 }
@@ -45,99 +46,116 @@ table last_word(fate: Fate) -> Str {
 
 // The first labels get the best places. These take no notice of the answer, or they'd betray it.
 pub fn lay_out(issue: Edition, survey: Survey) -> Labels {
-  var labels = obstacles(issue, survey)
-  date_track(edit labels, issue)
-  name_places(edit labels, issue, is_crowded: false)
-  labels
+  dates = date_track(issue, track_rings(issue.puzzle.track))
+  obstacles(issue, survey).arrange(dates + name_places(issue, is_crowded: false))
 }
 
-// The same labels, which make room for the answer, and the answer's own.
+// The same labels, which make room for the answer and for its own labels.
 pub fn lay_out_solution(issue: Edition, survey: Survey) -> Labels {
   var labels = obstacles(issue, survey)
-  avoid_answer(edit labels, issue.puzzle.answer, survey.coast)
-  date_track(edit labels, issue)
-  name_places(edit labels, issue, is_crowded: true)
-  date_answer(edit labels, issue, survey.coast)
-  labels
+  answer = issue.puzzle.answer
+  avoid_answer(edit labels, answer, survey.coast)
+  rings = track_rings(issue.puzzle.track) + answer.nights.map(night => answer_ring(answer, night))
+  dates = date_answer(issue, survey.coast, rings) + date_track(issue, rings)
+  labels.arrange(dates + name_places(issue, is_crowded: true))
 }
 
-fn date_track(edit labels: Labels, issue: Edition) {
-  voyage = issue.puzzle.track
-  stops = ([voyage.path[0]] + voyage.nights).map(cell => locate(cell))
-  labels.add("PRESS TIME", news_style, Subject {
-    ..one_of(stops, stops.size - 1),
-    leader: nut_radius,
+// The launch's, and each night's. The last is the nut itself.
+fn track_rings(voyage: Voyage) -> List<Capsule> {
+  ([voyage.path[0]] + voyage.nights).map(cell => {
+    disc(locate(cell), if cell == voyage.position() { nut_radius } else { track.night_radius })
   })
+}
 
-  // Where the track coils around the launch, only the date fits. That will do if there's a ship.
-  (date, launch) = (short_date(issue.launch_date()), one_of(stops, 0))
-  overboard = "Overboard, {date}"
-  has_ship = track.berth(issue.puzzle.setup.chart, voyage.path) is not none
-  is_bare = has_ship and not labels.has_room(overboard, date_style, launch)
-  labels.add(if is_bare { date } else { overboard }, date_style, launch)
+fn answer_ring(answer: Voyage, night: Cell) -> Capsule {
+  disc(locate(night), course.ring_radius(answer, night))
+}
+
+// `rings` has all of those on the page.
+fn date_track(issue: Edition, rings: [Capsule]) -> List<Label> {
+  voyage = issue.puzzle.track
+  stops = track_rings(voyage).map(ring => one_of(rings, ring))
+
+  // Where the track coils around the launch, only the date fits. That will do if there's a ship,
+  // which marks the launch as well as its ring does.
+  date = short_date(issue.launch_date())
+  ships = ship(issue)
+  launch = Subject { ..stops[0], own: stops[0].own + ships }
+  brief: Text? = if ships.is_empty() { none } else { date }
+  var dates: List<Label> = [
+    Label { words: "PRESS TIME", style: news_style, subject: stops[stops.size - 1] },
+    Label { words: "Overboard, {date}", style: date_style, subject: launch, brief },
+  ]
+
   for day in 0..voyage.nights.size - 1 {
-    labels.add(short_date(issue.past_date(day)), date_style, one_of(stops, day + 1))
+    words = short_date(issue.past_date(day))
+    dates.push(Label { words, style: date_style, subject: stops[day + 1] })
   }
 
-  labels.add("{issue.yards} YARDS!", news_style, Subject {
-    own: [track.impact(issue.near_miss())],
-    leader: star_radius,
-  })
+  near_miss = Subject { own: [burst(issue)] }
+  dates + [Label { words: "{issue.yards} YARDS!", style: news_style, subject: near_miss }]
 }
 
+// The ship, unless it has sailed on.
+fn ship(issue: Edition) -> List<Capsule> {
+  at = track.berth(issue.puzzle.setup.chart, issue.puzzle.track.path) else return []
+  [disc(at, ship_radius)]
+}
+
+fn burst(issue: Edition) -> Capsule { disc(track.impact(issue.near_miss()), star_radius) }
+
 // On a crowded chart, two islands' names may be driven on to one line, and mustn't read as one.
-fn name_places(edit labels: Labels, issue: Edition, is_crowded: Bool) {
-  for place in issue.gazetteer.places {
+fn name_places(issue: Edition, is_crowded: Bool) -> List<Label> {
+  issue.gazetteer.places.map(place => {
     words = if place.kind is :island { place.name.upper_ascii() } else { place.name }
     var subject = among(issue.gazetteer.places, place)
     if is_crowded and place.kind is :island { subject.elbow_room = 10.0 }
-    labels.add(words, style_for(place.kind), subject)
-  }
+    Label { words, style: style_for(place.kind), subject }
+  })
 }
 
 // The answer coils around eddies, so each of its labels is tied to its place by a line.
-fn date_answer(edit labels: Labels, issue: Edition, coast: Coast) {
-  (answer, coast_cost) = (issue.puzzle.answer, 1500.0)
+fn date_answer(issue: Edition, coast: Coast, rings: [Capsule]) -> List<Label> {
+  answer = issue.puzzle.answer
   var dates = Map<Cell, List<Text>>()
   for day, night in answer.nights {
     dates.get_or_insert(night, []).push(short_date(issue.coming_date(day)))
   }
 
-  stops = dates.keys().map(night => locate(night))
-  for i, night in dates.entry_list() {
-    subject = Subject {
-      ..one_of(stops, i),
-      leader: course.ring_radius(answer, night.key),
-      is_always_tied: true,
-      coast_cost,
-    }
-
-    labels.add(night.value.join(", "), Style { ..date_style, color: svg.violet }, subject)
-  }
+  nights = dates.map((night, days) => {
+    in_violet(days.join(", "), date_style, one_of(rings, answer_ring(answer, night)))
+  })
 
   end = course.finish(answer, coast)
-  subject = Subject { own: [end.at], leader: 0.75 * end.reach(), is_always_tied: true, coast_cost }
-  labels.add(last_word(issue.fate()), Style { ..news_style, color: svg.violet }, subject)
+  diamond = one_of(rings, disc(end.at, 0.75 * end.reach()))
+  [in_violet(last_word(issue.fate()), news_style, diamond)] + nights
+}
+
+fn in_violet(take words: Text, style: Style, take subject: Subject) -> Label {
+  Label {
+    words,
+    style: Style { ..style, color: svg.violet },
+    subject: Subject { ..subject, tie: :always },
+  }
 }
 
 fn avoid_answer(edit labels: Labels, answer: Voyage, coast: Coast) {
   end = course.finish(answer, coast)
   avoid_route(edit labels, answer.path.map(cell => locate(cell)) + [end.tip], course.band_width)
-  labels.keep_off(answer.nights.map(night => ring(night, course.ring_radius(answer, night))))
+  labels.keep_off(answer.nights.map(night => answer_ring(answer, night).widened(ring_rim)))
   labels.keep_off(course.bumps(answer, coast).map(bump => disc(bump, star_radius)))
   labels.keep_off([disc(end.at, end.reach() + 1.5)])
 }
 
+// A label's line may cross a route, but pays too much to run along it.
 fn avoid_route(edit labels: Labels, line: [Point], width: F64) {
-  labels.keep_off(chain(line, width / 2.0))
+  labels.keep_labels_off(chain(line, width / 2.0))
   for hop in 1..line.size {
     for part in [0.25, 0.5, 0.75, 1.0] {
       labels.avoid(line[hop - 1].mix(line[hop], part), point(width, width) * 0.5, 20.0)
     }
   }
 }
-
-fn ring(night: Cell, radius: F64) -> Capsule { disc(locate(night), radius + 1.0) }
 
 // The shaft, and each side of the head.
 fn arrow(at: Point, heading: hex.Heading) -> List<Capsule> {
@@ -159,13 +177,13 @@ fn land(issue: Edition, coast: Coast, place: Place) -> List<Capsule> {
 
 fn among(places: [Place], place: Place) -> Subject {
   alike = places.filter(other => other.kind == place.kind and other.name != place.name)
-  subject = Subject { own: centers([place]), rivals: centers(alike) }
+  subject = Subject { own: spots([place]), rivals: spots(alike), tie: :not_at_all }
 
   // An island's name will go far out to keep off the coast, so it has to keep well away from the
   // next island's.
   reefs = centers(places.filter(other => other.kind is :reef))
   match place.kind {
-    :island => Subject { ..subject, reefs, margin: 30.0, coast_cost: 3000.0 }
+    :island => Subject { ..subject, reefs, margin: 30.0, coast_cost: 6000.0 }
     :rock => Subject { ..subject, reefs, coast_cost: 800.0 }
     :sands | :crab_beach | :reef | :eddy => subject
   }
@@ -175,9 +193,10 @@ fn centers(places: [Place]) -> List<Point> {
   places.flat_map(place => place.cells.map(cell => locate(cell)))
 }
 
-fn one_of(points: [Point], index: Int) -> Subject {
-  rivals = points.filter(other => other != points[index])
-  Subject { own: [points[index]], rivals, leader: track.night_radius }
+fn spots(places: [Place]) -> List<Capsule> { centers(places).map(at => disc(at, 0.0)) }
+
+fn one_of(rings: [Capsule], own: Capsule) -> Subject {
+  Subject { own: [own], rivals: rings.filter(other => other.from != own.from) }
 }
 
 fn obstacles(issue: Edition, survey: Survey) -> Labels {
@@ -209,17 +228,11 @@ fn obstacles(issue: Edition, survey: Survey) -> Labels {
   }
 
   for place in issue.gazetteer.places {
-    if place.kind is :rock { labels.keep_off(land(issue, survey.coast, place)) }
+    if place.kind is :rock { labels.keep_labels_off(land(issue, survey.coast, place)) }
   }
 
-  if track.berth(drawn.setup.chart, drawn.track.path) is some(ship) {
-    labels.keep_off([disc(ship, ship_radius)])
-  }
-
-  nights = [drawn.track.path[0]] + drawn.track.nights
-  labels.keep_off(nights.map(night => ring(night, track.night_radius)))
-  labels.keep_off([disc(locate(drawn.track.position()), nut_radius)])
-  labels.keep_off([disc(track.impact(issue.near_miss()), star_radius)])
+  labels.keep_off(ship(issue) + [burst(issue)])
+  labels.keep_off(track_rings(drawn.track).map(ring => ring.widened(ring_rim)))
   avoid_route(edit labels, drawn.track.path.map(cell => locate(cell)), track.band_width)
   labels
 }

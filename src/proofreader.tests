@@ -180,24 +180,30 @@ fn labels_in(page: Str, ink: Str) -> List<Label> {
   })
 }
 
-// The center of the ring that a reader would take each red date for, or none if that's in doubt.
-pub fn red_nights(page: Str) -> List<(Text, Spot?)> {
-  all = rings(page) + emblems(page).filter(mark => mark.name == "nut").flat_map(nut => blots(nut))
-  dates = labels_in(page, "fill='#c0281c'").filter(label => not label.words.ends_with("YARDS!"))
-  nights = dates.map(label => {
-    end = landmarks.tied_to(page, label)
-    ranked = all
-      .map(ring => {
-        ((end.map(at => at.distance(ring.at)) else label.ink().gap(ring.at)) - ring.radius, ring.at)
-      })
-      .sorted_by(pair => pair.0)
+// The center of the ring that a date is tied to or plainly next to, or none if that's in doubt. The
+// ship counts as part of the launch's ring.
+pub fn night_of(page: Str, date: Label) -> Spot? {
+  var things = rings(page).map(ring => (ring, ring.at))
+  for emblem in emblems(page) {
+    if emblem.name == "nut" { things.push((blots(emblem)[0], emblem.at)) }
+    if emblem.name == "ship" { things.push((blots(emblem)[0], things[0].1)) }
+  }
 
-    (least, night) = ranked[0]
-    is_plain = ranked.all(((away, at)) => at == night or away > least + 5.0) and least < 21.0
-    (label.words.replace("Overboard, ", ""), if is_plain { some(night) } else { none })
+  end = landmarks.tied_to(page, date)
+  gaps = things.map(((thing, night)) => {
+    ((end.map(at => at.distance(thing.at)) else date.ink().gap(thing.at)) - thing.radius, night)
   })
 
-  nights.sorted_by(pair => pair.0[..])
+  (least, night) = try gaps.min_by(pair => pair.0)
+  is_plain = gaps.all(((away, other)) => other == night or away > least + 5.0)
+  if is_plain and least < (if end is none { 21.0 } else { 1.0 }) { night } else { none }
+}
+
+pub fn red_nights(page: Str) -> List<(Text, Spot?)> {
+  labels_in(page, "fill='#c0281c'")
+    .filter(label => not label.words.ends_with("YARDS!"))
+    .map(label => (label.words.replace("Overboard, ", ""), night_of(page, label)))
+    .sorted_by(pair => pair.0[..])
 }
 
 // Each of the answer's labels is tied to its place, and stands clear of the other nights' rings.
