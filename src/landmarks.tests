@@ -24,18 +24,18 @@ fn patches(sheet: Sheet, matches: fn(Hexagon) -> Bool) -> List<Island> {
   unseen.retain(place => matches(sheet.hexagons[place]))
   var found = List<Island>()
   while unseen.pop() is some(first) {
-    var places: List<Place> = [first], next = 0
-    while next < places.size {
-      for neighbor in sheet.hexagons[places[next]].around {
+    var patch: List<Place> = [first], next = 0
+    while next < patch.size {
+      for neighbor in sheet.hexagons[patch[next]].around {
         if neighbor is some(place) and unseen.find(place) is some(i) {
-          places.push(unseen.swap_remove(i))
+          patch.push(unseen.swap_remove(i))
         }
       }
 
       next += 1
     }
 
-    found.push(Island { land: sheet.centers(places) })
+    found.push(Island { land: sheet.centers(patch) })
   }
 
   found
@@ -87,7 +87,7 @@ pub fn sands_named(page: Str, sheet: Sheet, name: Str) -> Island {
 }
 
 // What a reader takes a name for, by its last word.
-type Sort = land | sands | crab_beach | reef | eddy
+pub type Sort = land | sands | crab_beach | reef | eddy
 
 table sort_of(word: Str) -> Sort {
   "Sands" or "Strand" or "Beach"         => :sands
@@ -98,19 +98,24 @@ table sort_of(word: Str) -> Sort {
   else                                   => :land
 }
 
+pub fn sort_named(name: Str) -> Sort { sort_of(name.cut_last(' ').1 else name) }
+
 fn is_still_water(hexagon: Hexagon) -> Bool { hexagon.effect == :floats and hexagon.arrow is none }
 
-// The place of any sort that has this name on the map.
-fn place_named(page: Str, sheet: Sheet, name: Str) -> Island {
-  alike = match sort_of(name.cut_last(' ').1 else name) {
-    :land => return island_named(page, sheet, name)
+pub fn places(sheet: Sheet, sort: Sort) -> List<Island> {
+  match sort {
+    :land => islands(sheet)
     :sands => good_beaches(sheet)
     :crab_beach => patches(sheet, hexagon => hexagon.effect == :ends(:eaten))
     :reef => patches(sheet, hexagon => hexagon.effect == :ends(:wrecked))
     :eddy => patches(sheet, hexagon => is_still_water(hexagon))
   }
+}
 
-  nearest_to(label(page, name), alike)
+// The place of any sort that has this name on the map.
+fn place_named(page: Str, sheet: Sheet, name: Str) -> Island {
+  if sort_named(name) is :land { return island_named(page, sheet, name) }
+  nearest_to(label(page, name), places(sheet, sort_named(name)))
 }
 
 // Counts the hops to the first hexagon that matches, a ring at a time.

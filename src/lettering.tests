@@ -1,6 +1,8 @@
 // Pages on which a reader was once misled by a label, or couldn't read one.
+import ./atlas
 import ./landmarks
 import ./page
+import ./printed
 import ./proofreader { center_of, shore_around }
 import ./reader { Sheet }
 import ./solution
@@ -71,4 +73,53 @@ test "no date's line runs through PRESS TIME" {
   set_time_limit(120s)
   svg = solution.print(919524)
   for line in landmarks.leaders_on_map(svg) { expect proofreader.in_the_way(svg, line) == [] }
+}
+
+fn hexagons_named(svg: Str, sheet: Sheet, name: Str) -> List<Text> {
+  atlas.read(svg, sheet).hexagons_named(sheet, name)
+}
+
+test "a good beach and a crab beach don't swap names" {
+  set_time_limit(120s)
+  (number, name, hexagons) = each(
+    (538920, "Kerfuffle Strand", "O16 O17"),
+    (538920, "Nipper Cove", "O13 P13"),
+    (679833, "Remorse Beach", "S11 T10"),
+  )
+
+  (svg, sheet) = front(u64(number))
+  expect hexagons_named(svg, sheet, name).join(" ") == hexagons
+}
+
+test "the island in the headline has its name, and the rock beside it has only its own" {
+  set_time_limit(120s)
+  (svg, sheet) = front(915847)
+  island = hexagons_named(svg, sheet, "Isle of Caprice")
+  expect island.has("P29") and island.has("S28")
+  expect 1 <= hexagons_named(svg, sheet, "Little Bombast").size <= 5
+  expect printed.prose(svg).contains("at Hubbub Sands (P18), and has sprouted.")
+}
+
+// The hexagons of the place that has this name in the edition.
+fn true_hexagons(number: u64, name: Str) -> List<Text> {
+  var rng = random.new(number)
+  issue = Edition(number, edit rng)
+  place = issue.gazetteer.places.first_where(found => found.name == name) else panic("no {name}")
+  place.cells.map(cell => cell.reference()).sorted()
+}
+
+test "a name isn't by another place, on another island or behind another name" {
+  set_time_limit(120s)
+  (number, name, is_solution) = each(
+    (31, "Pique Key", false),
+    (166543, "Caprice Rock", false),
+    (504306, "Great Brouhaha", false),
+    (120, "Jetsam Island", false),
+    (6, "Isle of Umbrage", false),
+    (117, "Ennui Beach", false),
+    (19, "Upper Kerfuffle", true),
+  )
+
+  (svg, sheet) = if is_solution { next(u64(number)) } else { front(u64(number)) }
+  expect hexagons_named(svg, sheet, name) == true_hexagons(u64(number), name)
 }

@@ -73,10 +73,12 @@ pub fn Bounds.has(self, at: Spot) -> Bool {
   @least.x <= at.x <= @most.x and @least.y <= at.y <= @most.y
 }
 
-// How far the spot is outside it.
-pub fn Bounds.gap(self, at: Spot) -> F64 {
-  at.distance(Spot { x: at.x.clamp(@least.x, @most.x), y: at.y.clamp(@least.y, @most.y) })
+pub fn Bounds.nearest(self, at: Spot) -> Spot {
+  Spot { x: at.x.clamp(@least.x, @most.x), y: at.y.clamp(@least.y, @most.y) }
 }
+
+// How far the spot is outside it.
+pub fn Bounds.gap(self, at: Spot) -> F64 { at.distance(@nearest(at)) }
 
 pub fn rectangles(svg: Str) -> List<Bounds> {
   each_between(svg, "<rect ", "/>").map(element => {

@@ -36,7 +36,7 @@ fn arrow(mark: Glyph, size: F64) -> List<Blot> {
 }
 
 // Spots a unit apart or less, from one end to the other.
-fn along(from: Spot, to: Spot) -> List<Spot> {
+pub fn along(from: Spot, to: Spot) -> List<Spot> {
   steps = from.distance(to).floor().to_int() else panic("no length")
   List.filled_by(steps + 2, step => from.toward(to, F64(step) / F64(steps + 1)))
 }
@@ -65,7 +65,7 @@ pub fn marks(page: Str) -> List<Glyph> { glyphs(between(page, "<g id='marks'>", 
 fn lettering(page: Str) -> Str { between(page, "<g id='emblems'>", "<g id='marks'>") }
 
 // Each is printed twice, and the first time is its halo.
-fn labels_on_chart(page: Str) -> List<Label> {
+pub fn labels_on_chart(page: Str) -> List<Label> {
   var found = labels(lettering(page))
   found.dedup()
   found
