@@ -5,14 +5,14 @@ import ./proofreader { Blot }
 import ./reader { Sheet, Shore }
 
 const next_to = 21.0  // From a name's letters to the edge of its place.
-const plainly = 8.0  // How much further off any other place has to be.
+const plainly = 8.0   // How much further off any other place has to be.
 
 // Islands and rocks are lettered alike, and so are both sorts of beach.
 table look_alikes(sort: Sort) -> List<Sort> {
   :sands or :crab_beach => [:sands, :crab_beach]
-  :land => [:land]
-  :reef => [:reef]
-  :eddy => [:eddy]
+  :land                 => [:land]
+  :reef                 => [:reef]
+  :eddy                 => [:eddy]
 }
 
 // `edge` is the shore of an island, and the marks of any other place.
@@ -88,13 +88,24 @@ pub fn Atlas.hexagons_named(self, sheet: Sheet, words: Str) -> List<Text> {
   pointer = line.map(found => only(found.from)) else name.ink()
   place = alike.min_by(feature => feature.gap(pointer)) else return []
   others = alike.filter(other => other.centers != place.centers)
-  is_plain =
-    line.map(found => is_tied(name, found, place, others)) else @is_by(name, place, others)
+  is_plain = line.map(found => is_tied(name, found, place, others)) else @is_by(name, place, others)
   is_astray = @features.any(land => {
     not land.centers.has(place.centers[0])
       and land.shores.any(shore => proofreader.touches_land(name, shore))
   })
 
   if is_astray or not is_plain { return [] }
-  sheet.hexagons.filter(hexagon => place.centers.has(hexagon.at)).map(hexagon => hexagon.name).sorted()
+  sheet.hexagons
+    .filter(hexagon => place.centers.has(hexagon.at))
+    .map(hexagon => hexagon.name)
+    .sorted()
+}
+
+// Each name on the chart, in capitals and in order, with the hexagons that it would be taken for.
+pub fn index(page: Str, sheet: Sheet) -> List<(Text, List<Text>)> {
+  atlas = read(page, sheet)
+  ["fill='#1d1a17'", "fill='#17455f'"]
+    .flat_map(ink => proofreader.labels_in(page, ink))
+    .map(name => (name.words.upper_ascii(), atlas.hexagons_named(sheet, name.words)))
+    .sorted()
 }

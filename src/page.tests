@@ -1,5 +1,6 @@
 import codec
 import sha256
+import ./atlas
 import ./audit
 import ./calendar { Calendar }
 import ./compass
@@ -140,8 +141,8 @@ fn check_plumes(page: Str, sheet: Sheet, pencil: Pencil) {
   }
 }
 
-// The page, and what the clerks did to each of its paper nuts.
-fn print_with_ledger(number: u64) -> (Text, List<List<Nudge>>) {
+// The page, what the clerks did to each of its paper nuts, and where each name belongs.
+fn print_with_ledger(number: u64) -> (Text, List<List<Nudge>>, List<(Text, List<Text>)>) {
   var rng = random.new(number)
   issue = Edition(number, edit rng)
   ledger = issue.puzzle.trials.map(trial => {
@@ -153,12 +154,16 @@ fn print_with_ledger(number: u64) -> (Text, List<List<Nudge>>) {
     })
   })
 
-  (make_up(issue, edit rng), ledger)
+  places = issue.gazetteer.places.map(place => {
+    (place.name.upper_ascii(), place.cells.map(cell => cell.reference()).sorted())
+  })
+
+  (make_up(issue, edit rng), ledger, places.sorted())
 }
 
 // Solves an edition as a reader would, and then goes over the clerks' work.
 fn solve(number: u64) {
-  (page, ledger) = print_with_ledger(number)
+  (page, ledger, places) = print_with_ledger(number)
   sheet = reader.read_map(page)
   dates = calendar.read(page)
   past = check_track(page, sheet)
@@ -166,6 +171,8 @@ fn solve(number: u64) {
   dates.check_days_adrift(page, sheet, past)
   dates.check_days_left(page)
   landmarks.check_names_of_land(page, sheet)
+  index = atlas.index(page, sheet)
+  expect places.filter(place => not index.has(place)) == [] and index.size == places.size
   compass.check(page, sheet)
   proofreader.check_marks(page, sheet)
   proofreader.check_lines(page)

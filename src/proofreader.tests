@@ -159,6 +159,7 @@ fn is_whole(page: Str, line: Leader, round_things: [Blot]) -> Bool {
 pub fn check_lines(page: Str) {
   for path in each_between(lettering(page), "<path ", "/>") {
     expect attribute(path, "stroke-width") <= 1.3 and spots(between(path, "d='", "'")).size == 2
+    expect not path.contains("#17455f")  // The arrows' ink.
   }
 
   round_things = rings(page) + emblems(page).flat_map(mark => blots(mark))
@@ -174,7 +175,7 @@ pub fn check_lines(page: Str) {
   expect broken == []
 }
 
-fn labels_in(page: Str, ink: Str) -> List<Label> {
+pub fn labels_in(page: Str, ink: Str) -> List<Label> {
   labels_on_chart(page).filter(label => {
     lettering(page).lines().any(line => line.contains(ink) and labels(line).has(label))
   })

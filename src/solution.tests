@@ -1,3 +1,4 @@
+import ./atlas
 import ./audit
 import ./calendar
 import ./compass
@@ -72,6 +73,8 @@ fn compare(number: u64) -> Text {
   daybook.check_log(front, next, sheet, pencil)
   daybook.check_close_ups(next, sheet, pencil)
   landmarks.check_names_of_land(next, sheet)
+  index = atlas.index(next, sheet)
+  expect index.filter(entry => entry.1.is_empty()) == [] and index == atlas.index(front, sheet)
   compass.check(next, sheet)
   proofreader.check_marks(next, sheet)
   proofreader.check_lines(next)
