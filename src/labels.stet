@@ -12,18 +12,16 @@ import ./typeset { Style }
 // `cost` is for each unit of area that a label covers.
 type Obstacle { center: Point, reach: Point, cost: F64 }
 
-// When a line ties a label to its subject.
-pub type Tie = not_at_all | if_needed | always
-
 // The discs that make up what a label names, and the other things that it could be taken to name.
 pub data Subject {
   own: List<Capsule>,
   rivals: List<Capsule> = [],
+  off_limits: List<Capsule> = [],  // Neither the label nor its line touches these.
   margin: F64 = 10.0,  // With no line, it's this much nearer to its subject than to any rival.
   coast_cost: F64 = 1500.0,  // The cost of lying across a coast, and so rubbing some of it out.
   reefs: List<Point> = [],  // Those that it would seem to name, if it came close.
   elbow_room: F64 = 0.0,  // Later labels keep this much further from its ends.
-  tie: Tie = :if_needed,
+  is_always_tied: Bool = false,  // Otherwise it has a line only where it needs one.
 }
 
 pub const halo = 2.0         // A label rubs out the ground this far around its letters.
@@ -36,7 +34,9 @@ const reef_cost = 300.0               // For each unit that a label comes inside
 const rose_berth = rose.radius + 3.0  // From its center.
 const arms_length = 17.0              // A label is next to what's within this.
 const rival_berth = 8.0               // Even a label with a line keeps this far from a rival.
+const rival_cost = 150.0              // For each unit that such a label stands too close to one.
 const leader_cost = 1000.0
+const crossing_cost = 70.0  // For each unit of a line's length.
 const shortest_leader = 6.0
 const leader_berth = 1.5  // From the middle of a line to any other ink.
 
@@ -50,6 +50,8 @@ pub type Labels {
   obstacles: List<Obstacle> = [],
   no_labels: List<Capsule> = [],
   no_lines: List<Capsule> = [],
+  crossable: List<Capsule> = [],
+  bodies: List<Capsule> = [],  // Those of the labels so far.
   // These wipe the halftone from behind the labels. They go under the track and the land.
   pub readonly clearings: List<Html> = [],
   drawn: List<Html> = [],
@@ -66,13 +68,14 @@ pub fn Labels.avoid(edit self, center: Point, reach: Point, cost: F64) {
 
 // Keeps the labels and their lines off these shapes. `berth` is the room that a label leaves.
 pub fn Labels.keep_off(edit self, shapes: [Capsule], berth: F64 = halo) {
-  @keep_labels_off(shapes, berth)
+  for shape in shapes { @no_labels.push(shape.widened(berth)) }
   @no_lines.extend(shapes)
 }
 
-// A line may cross these.
-pub fn Labels.keep_labels_off(edit self, shapes: [Capsule], berth: F64 = halo) {
-  for shape in shapes { @no_labels.push(shape.widened(berth)) }
+// A line may cross these, but pays for each stretch that's on or beside them.
+pub fn Labels.keep_labels_off(edit self, shapes: [Capsule]) {
+  for shape in shapes { @no_labels.push(shape.widened(halo)) }
+  @crossable.extend(shapes)
 }
 
 fn Obstacle.overlap(self, center: Point, reach: Point) -> F64 {
@@ -112,10 +115,14 @@ fn least_clearance(center: Point, reach: Point, discs: [Capsule]) -> F64 {
   least
 }
 
+fn nearest_in(center: Point, reach: Point, at: Point) -> Point {
+  at.max(center - reach).min(center + reach)
+}
+
 // Where a line from this point could meet a box, with the nearest first. None is so flat that it
 // would underline the label.
 fn landings(from: Point, center: Point, reach: Point) -> List<Point> {
-  nearest = from.max(center - reach).min(center + reach)
+  nearest = nearest_in(center, reach, from)
   steps = plane.floor(reach.x / search_step.x)
   var ends = List.filled_by(2 * steps + 1, step => {
     point(center.x + F64(step - steps) * search_step.x, nearest.y)
@@ -141,20 +148,17 @@ fn ways_to(disc: Capsule, center: Point, reach: Point) -> List<Capsule> {
   })
 }
 
-// A line pays for what it runs over, as if it were a row of small labels.
-fn cost_along(obstacles: [Obstacle], line: Capsule) -> F64 {
-  reach = point(line.radius, line.radius)
-  near = obstacles.filter(obstacle => {
-    obstacle.overlap(line.from.mix(line.to, 0.5), (line.to - line.from).abs() * 0.5 + reach) > 0.0
-  })
-
-  steps = plane.floor(line.length() / (2.0 * line.radius)) + 1
-  var total = 0.0
+// How much of a line runs on or beside the shapes, where it's hard to follow.
+fn length_along(shapes: [Capsule], line: Capsule) -> F64 {
+  near = shapes.filter(shape => shape.touches(line.widened(2.0 * halo)))
+  steps = plane.floor(line.length() / 3.0)
+  var length = 0.0
   for step in 1..=steps {
-    total += cost_under(near, line.from.mix(line.to, F64(step) / F64(steps)), reach)
+    part = capsule.disc(line.from.mix(line.to, F64(step) / F64(steps)), line.radius + 2.0 * halo)
+    if near.any(shape => shape.touches(part)) { length += 3.0 }
   }
 
-  total
+  length
 }
 
 // The shape of a label's letters. Its round ends stand a little beyond them.
@@ -163,7 +167,8 @@ fn body(center: Point, reach: Point) -> Capsule {
   Capsule { from: center - half, to: center + half, radius: reach.y }
 }
 
-type Room { center: Point, cost: F64, leader: Capsule? = none }
+// `way` leads from the subject to the label, and is drawn if the label is tied.
+type Room { center: Point, cost: F64, way: Capsule? = none, is_tied: Bool = false }
 
 // The places for a box inside the map that are within `range` of the anchor, but not within
 // `searched`. Each costs what its distance does, and the cheapest is first.
@@ -195,19 +200,47 @@ type Patch {
   rose: Capsule?,
   obstacles: List<Obstacle>,
   shore: List<Point>,
-  no_labels: List<Capsule>,
+  no_labels: Map<Int, List<Capsule>>,  // For each row of places, those that are level with it.
   no_lines: List<Capsule>,
+  crossable: List<Capsule>,
+  bodies: List<Capsule>,
 }
 
-fn Labels.patch(self, subject: Subject, center: Point, reach: Point) -> Patch {
-  box = Capsule { from: center - reach, to: center + reach, radius: 2.0 * halo }
+fn row_at(y: F64) -> Int { plane.floor(y / search_step.y) }
+
+fn by_row(shapes: [Capsule], reach: Point) -> Map<Int, List<Capsule>> {
+  var rows = Map<Int, List<Capsule>>()
+  for shape in shapes {
+    (top, bottom) = (min(shape.from.y, shape.to.y), max(shape.from.y, shape.to.y))
+    for row in row_at(top - shape.radius - reach.y)..=row_at(bottom + shape.radius + reach.y) {
+      rows.get_or_insert(row, []).push(shape)
+    }
+  }
+
+  rows
+}
+
+// It has all that could matter to a label that's centered within `span` of the anchor.
+fn Labels.patch(self, subject: Subject, anchor: Point, span: Point, reach: Point) -> Patch {
+  var room = span + reach
+  for disc in subject.own {
+    room = room.max((disc.from - anchor).abs() + point(disc.radius, disc.radius))
+  }
+
+  box = Capsule { from: anchor - room, to: anchor + room, radius: 2.0 * halo }
+  in_sight = box.widened(reach.x + arms_length + subject.margin)
+  foreign = subject.off_limits.filter(shape => shape.is_near(box))
+  barred =
+    @no_labels.filter(shape => shape.is_near(box)) + foreign.map(shape => shape.widened(halo))
   Patch {
-    subject,
+    subject: Subject { ..subject, rivals: subject.rivals.filter(disc => disc.is_near(in_sight)) },
     rose: @rose.map(at => capsule.disc(at, rose_berth)),
-    obstacles: @obstacles.filter(obstacle => obstacle.overlap(center, reach) > 0.0),
-    shore: @shore.filter(at => is_astride(center, reach, [at])),
-    no_labels: @no_labels.filter(shape => shape.is_near(box)),
-    no_lines: @no_lines.filter(shape => shape.is_near(box)),
+    obstacles: @obstacles.filter(obstacle => obstacle.overlap(anchor, room) > 0.0),
+    shore: @shore.filter(at => is_astride(anchor, room, [at])),
+    no_labels: by_row(barred, reach),
+    no_lines: @no_lines.filter(shape => shape.is_near(box)) + foreign,
+    crossable: @crossable.filter(shape => shape.is_near(box)),
+    bodies: @bodies,
   }
 }
 
@@ -229,15 +262,24 @@ fn Patch.tie(self, room: Room, reach: Point, part: Capsule) -> Room? {
     + fault_cost * F64(near.count(shape => shape.touches(line)))
     + distance_cost(line.length())
     - distance_cost(ways[0].length())
-    + cost_along(@obstacles, line)
-  Room { ..room, cost: room.cost + cost, leader: line }
+    + crossing_cost * length_along(@crossable, line)
+  Room { ..room, cost: room.cost + cost, way: line, is_tied: true }
+}
+
+// Whether a label's middle is nearest to its subject too, and no other label comes between them.
+fn Patch.is_in_plain_sight(self, center: Point, way: Capsule) -> Bool {
+  own = least_clearance(center, point(0.0, 0.0), @subject.own)
+  least_clearance(center, point(0.0, 0.0), @subject.rivals) > own + rival_berth
+    and not @bodies.any(other => other.touches(way))
 }
 
 // Adds the other costs of a place to that of its distance, and a line if the label needs one there.
 // Returns none if it can't stand there for less than `budget`.
 fn Patch.appraise(self, room: Room, reach: Point, budget: F64) -> Room? {
   (center, letters) = (room.center, body(room.center, reach))
-  if @no_labels.any(shape => shape.touches(letters)) or @is_under_rose(letters) { return none }
+  is_barred =
+    @no_labels.get(row_at(center.y)) is some(level) and level.any(shape => shape.touches(letters))
+  if is_barred or @is_under_rose(letters) { return none }
   rival = least_clearance(center, reach, @subject.rivals)
   if rival < rival_berth { return none }
 
@@ -246,18 +288,18 @@ fn Patch.appraise(self, room: Room, reach: Point, budget: F64) -> Room? {
   doubt = max(away + @subject.margin - rival, 0.0)
   cost = room.cost
     + 20.0 * doubt
+    + rival_cost * min(doubt, max(2.5 * @subject.margin - rival, 0.0))
     + reef_cost * max(reef_berth - gap(center, reach, @subject.reefs), 0.0)
     + (if is_astride(center, reach, @shore) { @subject.coast_cost } else { 0.0 })
     + cost_under(@obstacles, center, reach)
-  is_plain = doubt == 0.0 and away <= arms_length
-  found = try match @subject.tie {
-    :not_at_all => Room { center, cost: cost + if doubt == 0.0 { 0.0 } else { fault_cost } }
-    :if_needed if is_plain => Room { center, cost }
-    :if_needed | :always if cost + leader_cost < budget => @tie(Room { center, cost }, reach, part)
-    :if_needed | :always => none
-  }
+  if cost >= budget { return none }
 
-  if found.cost < budget { found } else { none }
+  way = Capsule { from: part.from, to: nearest_in(center, reach, part.from), radius: 0.0 }
+  is_plain = away <= arms_length and doubt == 0.0 and @is_in_plain_sight(center, way)
+  if is_plain and not @subject.is_always_tied { return Room { center, cost, way } }
+  if cost + leader_cost >= budget { return none }
+  tied = try @tie(Room { center, cost }, reach, part)
+  if tied.cost < budget { tied } else { none }
 }
 
 // Returns the cheapest place for a box. The search widens until nowhere further could be cheaper.
@@ -267,7 +309,7 @@ fn Labels.find_room(self, subject: Subject, reach: Point) -> Room {
   var best: Room? = none, searched = 0.0
   for range in [50.0, 100.0, 200.0, 400.0, 2.0 * scale.width] {
     if best is some(found) and found.cost <= distance_cost(searched) { break }
-    patch = @patch(subject, anchor, reach * 2.0 + point(range, range))
+    patch = @patch(subject, anchor, reach + point(range, range), reach)
     for room in rooms_around(anchor, reach, searched, range) {
       least = best?.cost else F64.infinity()
       if least <= room.cost { break }
@@ -302,23 +344,29 @@ pub fn Labels.arrange(self, wanted: [Label]) -> Labels {
   tries.min_by(attempt => attempt.0)?.1 else panic("there's a first try")
 }
 
+// A line in the arrows' ink would look like one of them.
+fn Labels.add_leader(edit self, line: Capsule, style: Style) {
+  @keep_off([line])
+  path = svg.lines([line.from, line.to])
+  @clearings.push(svg.stroke(path, svg.sea, 5.0))
+  @drawn.push(svg.stroke(path, if style.color == svg.blue { svg.black } else { style.color }, 1.0))
+}
+
 // Returns what the label's place cost.
 fn Labels.add(edit self, label: Label) -> F64 {
   (text, style, subject) = (label.words, label.style, label.subject)
   reach = reach_of(text, style)
-  Room { center, cost, leader } = @find_room(subject, reach)
+  Room { center, cost, way, is_tied } = @find_room(subject, reach)
   if label.brief is some(words) and cost > crowded_cost {
     return @add(Label { words, style, subject: copy subject })
   }
 
-  @keep_labels_off([body(center, reach + point(subject.elbow_room, 0.0))], berth: halo + 1.0)
+  @no_labels.push(body(center, reach + point(subject.elbow_room, 0.0)).widened(halo + 1.0))
   @no_lines.push(body(center, reach).widened(halo))
   @clearings.push(svg.plate(center, reach + point(1.5, 2.5), svg.sea))
-  if leader is some(line) {
-    @keep_off([line])
-    path = svg.lines([line.from, line.to])
-    @clearings.push(svg.stroke(path, svg.sea, 5.0))
-    @drawn.push(svg.stroke(path, style.color, 1.0))
+  @bodies.push(body(center, reach))
+  if way is some(line) {
+    if is_tied { @add_leader(line, style) } else { @no_labels.push(line.widened(halo)) }
   }
 
   // A halo clears the ink around each letter. It's the color of land only if it's all on land.

@@ -13,7 +13,7 @@ test "labels for the same spot keep apart, and stay on the map" {
   subject = Subject { own: [disc(anchor, 0.0)] }
   name = Label { words: "Great Umbrage", style: Style { size: 12.0 }, subject }
   labels = Labels(open_sea()).arrange([name, name, name])
-  bodies = labels.no_labels.filter(shape => shape.radius > 5.0).map(shape => shape.widened(-halo))
+  bodies = labels.bodies
   expect bodies.size == 3
   for i, label in bodies {
     expect bodies[..i].all(other => not other.touches(label))
@@ -22,7 +22,7 @@ test "labels for the same spot keep apart, and stay on the map" {
   }
 }
 
-test "however crowded the map, a label is clearly nearer its subject than its rival" (
+test "however crowded the map, a label is clearly nearer its subject than its rival, or tied" (
   toward: hex.Heading,
   is_next_door: Bool,
   costs: [u8; 9],
@@ -36,11 +36,13 @@ test "however crowded the map, a label is clearly nearer its subject than its ri
   }
 
   reach = point(50.0, 5.4)
-  center = labels.find_room(
-    Subject { own: [disc(own, 0.0)], rivals: [disc(rival, 0.0)], tie: :not_at_all },
-    reach,
-  ).center
-  expect gap(center, reach, [own]) + 9.0 < gap(center, reach, [rival])
+  room = labels.find_room(Subject { own: [disc(own, 0.0)], rivals: [disc(rival, 0.0)] }, reach)
+  if room.is_tied {
+    line = room.way else panic("a tied label has a line")
+    expect line.from == own and gap(room.center, reach, [line.to]) < 0.001
+  } else {
+    expect gap(room.center, reach, [own]) + 9.0 < gap(room.center, reach, [rival])
+  }
 }
 
 test "a label keeps off the rose, even if that's the only empty place" (toward: hex.Heading) {

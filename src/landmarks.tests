@@ -74,7 +74,7 @@ pub fn island_named(page: Str, sheet: Sheet, name: Str) -> Island {
   lettering = label(page, name)
   is_large = lettering.words == name.upper_ascii()
   alike = islands(sheet).filter(island => (island.land.size >= 6) == is_large)
-  nearest_to(lettering, alike)
+  nearest_to(page, lettering, alike)
 }
 
 pub fn good_beaches(sheet: Sheet) -> List<Island> {
@@ -83,7 +83,7 @@ pub fn good_beaches(sheet: Sheet) -> List<Island> {
 
 // The good beach nearest to this name on the map.
 pub fn sands_named(page: Str, sheet: Sheet, name: Str) -> Island {
-  nearest_to(label(page, name), good_beaches(sheet))
+  nearest_to(page, label(page, name), good_beaches(sheet))
 }
 
 // What a reader takes a name for, by its last word.
@@ -113,9 +113,9 @@ pub fn places(sheet: Sheet, sort: Sort) -> List<Island> {
 }
 
 // The place of any sort that has this name on the map.
-fn place_named(page: Str, sheet: Sheet, name: Str) -> Island {
+pub fn place_named(page: Str, sheet: Sheet, name: Str) -> Island {
   if sort_named(name) is :land { return island_named(page, sheet, name) }
-  nearest_to(label(page, name), places(sheet, sort_named(name)))
+  nearest_to(page, label(page, name), places(sheet, sort_named(name)))
 }
 
 // Counts the hops to the first hexagon that matches, a ring at a time.
@@ -166,9 +166,13 @@ pub fn check_names_of_land(page: Str, sheet: Sheet) {
   expect named.size == islands(sheet).size
 }
 
-fn nearest_to(lettering: Label, candidates: [Island]) -> Island {
-  candidates.min_by(island => island.land.map(at => lettering.gap(at)).sorted_by(gap => gap)[0])
-    else panic("the map has no such place")
+// The place that the label's line leads to, or else the nearest.
+fn nearest_to(page: Str, lettering: Label, candidates: [Island]) -> Island {
+  end = tied_to(page, lettering)
+  candidates.min_by(island => {
+    end.map(at => island.distance(at))
+      else island.land.map(at => lettering.gap(at)).sorted_by(gap => gap)[0]
+  }) else panic("the map has no such place")
 }
 
 pub fn Island.distance(self, at: Spot) -> F64 {

@@ -36,6 +36,16 @@ table style_for(kind: Kind) -> Style {
   :eddy                 => Style { size: 12.0, face: :italic, color: svg.blue }
 }
 
+// A name could be taken for that of any place in its family.
+type Family = land | beach | reef | eddy
+
+table family(kind: Kind) -> Family {
+  :island or :rock      => :land
+  :sands or :crab_beach => :beach
+  :reef                 => :reef
+  :eddy                 => :eddy
+}
+
 table last_word(fate: Fate) -> Str {
   :sprouted => "SPROUTED"
   :eaten    => "EATEN"
@@ -47,7 +57,7 @@ table last_word(fate: Fate) -> Str {
 // The first labels get the best places. These take no notice of the answer, or they'd betray it.
 pub fn lay_out(issue: Edition, survey: Survey) -> Labels {
   dates = date_track(issue, track_rings(issue.puzzle.track))
-  obstacles(issue, survey).arrange(dates + name_places(issue, is_crowded: false))
+  obstacles(issue, survey).arrange(dates + name_places(issue, survey.coast, is_crowded: false))
 }
 
 // The same labels, which make room for the answer and for its own labels.
@@ -57,7 +67,7 @@ pub fn lay_out_solution(issue: Edition, survey: Survey) -> Labels {
   avoid_answer(edit labels, answer, survey.coast)
   rings = track_rings(issue.puzzle.track) + answer.nights.map(night => answer_ring(answer, night))
   dates = date_answer(issue, survey.coast, rings) + date_track(issue, rings)
-  labels.arrange(dates + name_places(issue, is_crowded: true))
+  labels.arrange(dates + name_places(issue, survey.coast, is_crowded: true))
 }
 
 // The launch's, and each night's. The last is the nut itself.
@@ -105,10 +115,13 @@ fn ship(issue: Edition) -> List<Capsule> {
 fn burst(issue: Edition) -> Capsule { disc(track.impact(issue.near_miss()), star_radius) }
 
 // On a crowded chart, two islands' names may be driven on to one line, and mustn't read as one.
-fn name_places(issue: Edition, is_crowded: Bool) -> List<Label> {
-  issue.gazetteer.places.map(place => {
+fn name_places(issue: Edition, coast: Coast, is_crowded: Bool) -> List<Label> {
+  features =
+    issue.gazetteer.places.map(place => Feature { place, discs: drawing(issue, coast, place) })
+  features.map(feature => {
+    place = feature.place
     words = if place.kind is :island { place.name.upper_ascii() } else { place.name }
-    var subject = among(issue.gazetteer.places, place)
+    var subject = among(features, feature)
     if is_crowded and place.kind is :island { subject.elbow_room = 10.0 }
     Label { words, style: style_for(place.kind), subject }
   })
@@ -135,26 +148,17 @@ fn in_violet(take words: Text, style: Style, take subject: Subject) -> Label {
   Label {
     words,
     style: Style { ..style, color: svg.violet },
-    subject: Subject { ..subject, tie: :always },
+    subject: Subject { ..subject, is_always_tied: true },
   }
 }
 
 fn avoid_answer(edit labels: Labels, answer: Voyage, coast: Coast) {
   end = course.finish(answer, coast)
-  avoid_route(edit labels, answer.path.map(cell => locate(cell)) + [end.tip], course.band_width)
+  route = answer.path.map(cell => locate(cell)) + [end.tip]
+  labels.keep_labels_off(chain(route, course.band_width / 2.0))
   labels.keep_off(answer.nights.map(night => answer_ring(answer, night).widened(ring_rim)))
   labels.keep_off(course.bumps(answer, coast).map(bump => disc(bump, star_radius)))
   labels.keep_off([disc(end.at, end.reach() + 1.5)])
-}
-
-// A label's line may cross a route, but pays too much to run along it.
-fn avoid_route(edit labels: Labels, line: [Point], width: F64) {
-  labels.keep_labels_off(chain(line, width / 2.0))
-  for hop in 1..line.size {
-    for part in [0.25, 0.5, 0.75, 1.0] {
-      labels.avoid(line[hop - 1].mix(line[hop], part), point(width, width) * 0.5, 20.0)
-    }
-  }
 }
 
 // The shaft, and each side of the head.
@@ -162,6 +166,20 @@ fn arrow(at: Point, heading: hex.Heading) -> List<Capsule> {
   ahead = plane.step(heading)
   (neck, barb) = (at + ahead * 1.6, ahead.perpendicular() * 3.7)
   chain([at - ahead * 8.5, neck], 1.2) + chain([neck + barb, at + ahead * 9.8, neck - barb], 0.3)
+}
+
+// A place, and the discs that cover it on the map.
+type Feature { place: Place, discs: List<Capsule> }
+
+fn drawing(issue: Edition, coast: Coast, place: Place) -> List<Capsule> {
+  radius = match place.kind {
+    :island | :rock => return land(issue, coast, place)
+    :sands | :crab_beach => palm_radius
+    :reef => reef_radius
+    :eddy => eye_radius
+  }
+
+  place.cells.map(cell => disc(locate(cell), radius))
 }
 
 // An island or a rock, by its drawn shore and enough of its inside that no label fits between.
@@ -172,28 +190,37 @@ fn land(issue: Edition, coast: Coast, place: Place) -> List<Capsule> {
   })
 
   shores.flat_map(outline => outline.map(at => disc(scale.project(at), 0.75)))
-    + place.cells.map(cell => disc(locate(cell), 10.0))
+    + place.cells.map(cell => disc(locate(cell), 8.0))
 }
 
-fn among(places: [Place], place: Place) -> Subject {
-  alike = places.filter(other => other.kind == place.kind and other.name != place.name)
-  subject = Subject { own: spots([place]), rivals: spots(alike), tie: :not_at_all }
+fn among(features: [Feature], feature: Feature) -> Subject {
+  place = feature.place
+  others = features.filter(other => other.place.name != place.name)
+  subject = Subject {
+    own: feature.discs,
+    rivals: discs_of(others, other => family(other.kind) == family(place.kind)),
+    off_limits: discs_of(
+      others,
+      other => family(other.kind) is :land and not other.cells.has(place.cells[0]),
+    ),
+    margin: scale.cell_width / 2.0,
+  }
 
-  // An island's name will go far out to keep off the coast, so it has to keep well away from the
-  // next island's.
-  reefs = centers(places.filter(other => other.kind is :reef))
-  match place.kind {
-    :island => Subject { ..subject, reefs, margin: 30.0, coast_cost: 6000.0 }
-    :rock => Subject { ..subject, reefs, coast_cost: 800.0 }
-    :sands | :crab_beach | :reef | :eddy => subject
+  if family(place.kind) is not :land { return subject }
+
+  // By its beach, an island's name or its line would seem to be the beach's.
+  beaches = discs_of(others, other => family(other.kind) is :beach)
+  Subject {
+    ..subject,
+    own: subject.own.filter(part => not beaches.any(palm => palm.widened(12.0).touches(part))),
+    reefs: discs_of(others, other => other.kind is :reef).map(reef => reef.from),
+    coast_cost: 9000.0,
   }
 }
 
-fn centers(places: [Place]) -> List<Point> {
-  places.flat_map(place => place.cells.map(cell => locate(cell)))
+fn discs_of(features: [Feature], matches: fn(Place) -> Bool) -> List<Capsule> {
+  features.flat_map(feature => if matches(feature.place) { feature.discs } else { [] })
 }
-
-fn spots(places: [Place]) -> List<Capsule> { centers(places).map(at => disc(at, 0.0)) }
 
 fn one_of(rings: [Capsule], own: Capsule) -> Subject {
   Subject { own: [own], rivals: rings.filter(other => other.from != own.from) }
@@ -207,9 +234,7 @@ fn obstacles(issue: Edition, survey: Survey) -> Labels {
     match drawn.setup.chart.at(cell) {
       // An arrow is printed over a label's halo, so the letters can come right up to it.
       :current(heading) => labels.keep_off(arrow(locate(cell), heading), berth: 0.0)
-      :eye => labels.keep_off([disc(locate(cell), eye_radius)])
-      :reef => labels.keep_off([disc(locate(cell), reef_radius)])
-      :sand | :crabs => labels.keep_off([disc(locate(cell), palm_radius)])
+      :eye | :reef | :sand | :crabs => {}
       // A label over a headland could hide it altogether.
       :cliff => {
         wet_sides = cell.neighbors().count(next => not drawn.setup.chart.at(next).is_land())
@@ -228,12 +253,16 @@ fn obstacles(issue: Edition, survey: Survey) -> Labels {
   }
 
   for place in issue.gazetteer.places {
-    if place.kind is :rock { labels.keep_labels_off(land(issue, survey.coast, place)) }
+    match place.kind {
+      :island => {}
+      :rock => labels.keep_labels_off(drawing(issue, survey.coast, place))
+      :sands | :crab_beach | :reef | :eddy => labels.keep_off(drawing(issue, survey.coast, place))
+    }
   }
 
   labels.keep_off(ship(issue) + [burst(issue)])
   labels.keep_off(track_rings(drawn.track).map(ring => ring.widened(ring_rim)))
-  avoid_route(edit labels, drawn.track.path.map(cell => locate(cell)), track.band_width)
+  labels.keep_labels_off(chain(drawn.track.path.map(cell => locate(cell)), track.band_width / 2.0))
   labels
 }
 

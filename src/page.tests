@@ -114,7 +114,7 @@ fn check_answer(page: Str, sheet: Sheet, dates: Calendar, pencil: Pencil) {
   // The beach or reef that it names is the one where the pencil stopped.
   if pencil.fate is some(:sprouted | :eaten | :wrecked) {
     name = between(verdict.replace(" it struck ", " ashore at "), " ashore at ", " (")
-    expect landmarks.label(page, name).gap(sheet.hexagons[pencil.point()].at) < 4.0 * sheet.spacing
+    expect landmarks.place_named(page, sheet, name).land.has(sheet.hexagons[pencil.point()].at)
   }
 
   if pencil.fate == :out_of_time {
@@ -396,9 +396,9 @@ test "the reader goes by the printed instructions and key, and not by habit" {
 // break the promise that a number always prints the same page. If a page has to change, say so in
 // the commit that changes its fingerprint.
 table fingerprint(number: Int) -> Str {
-  0    => "8f688bf214661e27"
-  2    => "66cb862ffb97fa54"
-  4    => "b0a59b7f449b7568"
+  0    => "c65510729297cf11"
+  2    => "6dafbfe130376583"
+  4    => "7b520e0fad10a9bf"
   else => panic("no fingerprint")
 }
 
