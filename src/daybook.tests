@@ -1,4 +1,5 @@
 // Checks each day's panel in a solution against a pencil's strokes on the front page.
+import ./landmarks
 import ./printed { Spot, attribute, between, each_between, glyphs, labels, prose, spots }
 import ./reader { Hexagon, Pencil, Sheet, Stroke }
 import ./rulebook { Move }
@@ -73,6 +74,26 @@ data Lens { origin: Spot, zoom: F64 }
 
 fn Lens.on_chart(self, at: Spot) -> Spot {
   Spot { x: (at.x - @origin.x) / @zoom, y: (at.y - @origin.y) / @zoom }
+}
+
+fn lens_of(panel: Str) -> Lens {
+  ground = between(panel, "<g class='ground'", ">")
+  Lens {
+    origin: spots(between(ground, "translate(", ")"))[0],
+    zoom: printed.number(between(ground, "scale(", ")")),
+  }
+}
+
+fn lettering(panel: Str) -> Str { between(panel, "<g class='names'>", "<g class='hop'>") }
+
+// Whether the name's middle is inside the hexagon that has this center, or a short line leads
+// there.
+pub fn is_named(panel: Str, words: Str, center: Spot) -> Bool {
+  name = labels(lettering(panel)).first_where(label => label.words == words) else return false
+  line = landmarks.leaders(lettering(panel)).first_where(found => found.reaches(name))
+  at = lens_of(panel).on_chart(line?.from else name.at.moved(270.0, 3.5))
+  every side in 0..6 { center.offset(at, 60.0 * F64(side)).ahead < 16.5 }
+    and not (line is some(found) and found.from.distance(found.to) > 34.0)
 }
 
 fn center_of(circle: Str) -> Spot {
@@ -158,12 +179,7 @@ pub fn check_close_ups(next: Str, sheet: Sheet, pencil: Pencil) {
   key = between(next, "KEY TO THE CLOSE-UPS", "</svg>")
   chart_marks = glyphs(between(next, "<g id='marks'>", "</g>"))
   for day, panel in panels(next) {
-    ground = between(panel, "<g class='ground'", ">")
-    lens = Lens {
-      origin: spots(between(ground, "translate(", ")"))[0],
-      zoom: printed.number(between(ground, "scale(", ")")),
-    }
-
+    lens = lens_of(panel)
     expect lens.zoom > 1.1
     check_rings(panel, lens, sheet, pencil, day)
     strokes = pencil.strokes.filter(stroke => stroke.day == day)

@@ -1,5 +1,6 @@
 // Pages on which a reader was once misled by a label, or couldn't read one.
 import ./atlas
+import ./daybook
 import ./landmarks
 import ./page
 import ./printed
@@ -122,4 +123,16 @@ test "a name isn't by another place, on another island or behind another name" {
 
   (svg, sheet) = if is_solution { next(u64(number)) } else { front(u64(number)) }
   expect hexagons_named(svg, sheet, name) == true_hexagons(u64(number), name)
+}
+
+test "a close-up's name is in its own hexagon, or tied to it" {
+  set_time_limit(120s)
+  (number, date, name) = each((60370, "Jul 26", "G22"), (346056, "Dec 11", "M15"))
+  (svg, sheet) = next(u64(number))
+  panel = daybook.panels(svg).first_where(day => daybook.log_in(day).starts_with(date))
+    else panic("no {date}")
+  expect daybook.is_named(panel, name, center_of(sheet, name))
+  if number == 60370 {
+    expect daybook.log_in(panel) == "Jul 26. Current: H22, I23. Wind: J23, K24. Night: K24."
+  }
 }
