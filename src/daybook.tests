@@ -1,6 +1,7 @@
 // Checks each day's panel in a solution against a pencil's strokes on the front page.
 import ./landmarks
 import ./printed { Spot, attribute, between, each_between, glyphs, labels, prose, spots }
+import ./proofreader { Blot }
 import ./reader { Hexagon, Pencil, Sheet, Stroke }
 import ./rulebook { Move }
 import ./tracing { path_in }
@@ -155,8 +156,46 @@ fn check_hexagon(panel: Str, chart_marks: [printed.Glyph], lens: Lens, hexagon: 
   charted = chart_marks.filter(mark => mark.at == hexagon.at)
   expect shown.map(mark => (mark.name, mark.degrees))
     == charted.map(mark => (mark.name, mark.degrees))
-  name = labels(panel).first_where(label => label.words == hexagon.name) else panic("no name")
-  expect lens.on_chart(name.at.moved(270.0, 3.5)).distance(hexagon.at) < 19.6
+  expect is_named(panel, hexagon.name, hexagon.at)
+}
+
+// Discs that cover the marks, and each hop's number, line and head or star. A reef's coral fills its
+// hexagon here, so only its crosses count.
+fn signs_and_marks(panel: Str) -> List<Blot> {
+  marks = between(panel, "<g class='marks'>", "</g>")
+  size = if marks.contains("scale(") { printed.number(between(marks, "scale(", ")")) } else { 1.0 }
+  var ink = glyphs(marks).flat_map(mark => {
+    proofreader.blots(mark, if mark.name == "reef" { size / 2.0 } else { size })
+  })
+
+  for sign in each_between(panel, "<g class='hop'>", "</g>") {
+    ink.push(Blot { at: badge(sign), radius: 7.1 })
+    if sign.contains("<path") { ink += proofreader.stroke(sign) }
+    ink += glyphs(sign).flat_map(star => proofreader.blots(star, 0.8))
+    for head in each_between(sign, "points='", "'") {
+      ink += spots(head).map(at => Blot { at, radius: 0.5 })
+    }
+  }
+
+  ink
+}
+
+// No name or line touches a mark, a hop or another name.
+fn check_lettering(panel: Str) {
+  var names = labels(lettering(panel))
+  names.dedup()
+  ink = signs_and_marks(panel)
+  spoiled = names.filter(name => {
+    ink.any(blot => name.ink().gap(blot.at) < blot.radius)
+      or names.any(other => other != name and not tracing.is_apart(name, other, 8.0))
+  })
+
+  expect spoiled.map(name => name.words) == []
+  for line in landmarks.leaders(lettering(panel)) {
+    path = proofreader.along(line.from, line.to)
+    expect names.count(name => path.any(at => name.ink().gap(at) < 2.0)) == 1
+    expect not ink.any(blot => proofreader.passes(line, blot, 0.4))
+  }
 }
 
 fn check_rings(panel: Str, lens: Lens, sheet: Sheet, pencil: Pencil, day: Int) {
@@ -182,6 +221,7 @@ pub fn check_close_ups(next: Str, sheet: Sheet, pencil: Pencil) {
     lens = lens_of(panel)
     expect lens.zoom > 1.1
     check_rings(panel, lens, sheet, pencil, day)
+    check_lettering(panel)
     strokes = pencil.strokes.filter(stroke => stroke.day == day)
     signs = each_between(panel, "<g class='hop'>", "</g>")
     expect signs.size == strokes.size

@@ -8,7 +8,7 @@ const halo = 2.0  // A label rubs out the ground this far around its letters.
 pub data Blot { at: Spot, radius: F64 }
 
 // Discs that cover a mark's ink. A reef's is its coral, and an arrow's go round its outline.
-fn blots(mark: Glyph, size: F64 = 1.0) -> List<Blot> {
+pub fn blots(mark: Glyph, size: F64 = 1.0) -> List<Blot> {
   radius = match mark.name {
     "current" => return arrow(mark, size)
     "eye" => 11.0
@@ -93,7 +93,7 @@ fn rings(page: Str) -> List<Blot> {
 }
 
 // Discs that cover the stroke of the first path.
-fn stroke(svg: Str) -> List<Blot> {
+pub fn stroke(svg: Str) -> List<Blot> {
   (outline, radius) = (between(svg, " d='", "'"), attribute(svg, "stroke-width") / 2.0)
   var corners = spots(outline)
   if outline.ends_with("Z") { corners.push(corners[0]) }
@@ -128,9 +128,9 @@ pub fn check_marks(page: Str, sheet: Sheet) {
 fn Leader.spots(self) -> List<Spot> { along(@from, @to) }
 
 // Whether the line comes within `room` of the disc.
-fn Leader.passes(self, blot: Blot, room: F64) -> Bool {
-  offset = @from.offset(blot.at, @from.bearing(@to))
-  beyond = max(max(-offset.ahead, offset.ahead - @from.distance(@to)), 0.0)
+pub fn passes(line: Leader, blot: Blot, room: F64) -> Bool {
+  offset = line.from.offset(blot.at, line.from.bearing(line.to))
+  beyond = max(max(-offset.ahead, offset.ahead - line.from.distance(line.to)), 0.0)
   beyond.hypot(offset.right) < blot.radius + room
 }
 
@@ -140,7 +140,7 @@ pub fn in_the_way(page: Str, line: Leader) -> List<Text> {
   others = labels_on_chart(page).filter(label => not line.reaches(label))
   symbols = marks(page).filter(mark => 21.0 < mark.at.distance(line.from) < length + 21.0)
   others.filter(label => path.any(at => label.ink().gap(at) < halo + 0.5)).map(label => label.words)
-    + symbols.filter(mark => blots(mark).any(blot => line.passes(blot, 0.5))).map(mark => mark.name)
+    + symbols.filter(mark => blots(mark).any(blot => passes(line, blot, 0.5))).map(mark => mark.name)
 }
 
 // A line may start inside the ring, the diamond or the emblem that it leads to.
@@ -148,9 +148,9 @@ fn is_whole(page: Str, line: Leader, round_things: [Blot]) -> Bool {
   path = line.spots()
   own = round_things.filter(thing => thing.at.distance(line.from) < thing.radius + 4.0)
   in_the_way(page, line).is_empty()
-    and not round_things.any(thing => not own.has(thing) and line.passes(thing, 0.5))
+    and not round_things.any(thing => not own.has(thing) and passes(line, thing, 0.5))
     and landmarks.leaders_on_map(page).all(other => {
-      other == line or not path.any(at => other.passes(Blot { at, radius: 1.0 }, 1.0))
+      other == line or not path.any(at => passes(other, Blot { at, radius: 1.0 }, 1.0))
     })
 }
 

@@ -85,8 +85,9 @@ pub fn check_nights(next: Str, sheet: Sheet, dates: Calendar, pencil: Pencil) {
   }
 }
 
-fn is_apart(a: Label, b: Label) -> Bool {
-  (a.at.x - b.at.x).abs() > (a.length + b.length) / 2.0 or (a.at.y - b.at.y).abs() > 11.0
+// `depth` is the least distance between two lines of their type.
+pub fn is_apart(a: Label, b: Label, depth: F64 = 11.0) -> Bool {
+  (a.at.x - b.at.x).abs() > (a.length + b.length) / 2.0 or (a.at.y - b.at.y).abs() > depth
 }
 
 // No label lies on another, or across the answer, its rings or its signs.
