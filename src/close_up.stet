@@ -1,5 +1,6 @@
 // Draws one day's hops on an enlarged piece of the chart.
 import markup
+import ./capsule { Capsule }
 import ./chart { Chart }
 import ./coast { Coast }
 import ./course
@@ -17,6 +18,7 @@ import ./typeset { Style }
 const greatest_zoom = 2.0
 const lane_width = 16.0
 const shortest_line = 6.0
+const shortest_leader = 5.0
 const spotlight = "#fdfbf3"
 const name_style = Style { size: 10.5 }
 
@@ -71,30 +73,44 @@ fn View.mark_scale(self) -> F64 { max(0.7 * @zoom, 0.9) }
 
 fn View.ring_radius(self) -> F64 { track.night_radius * @mark_scale() }
 
+// How deep a box goes into the things that it has to keep off.
+fn View.overlap(self, at: Point, reach: Point) -> F64 {
+  @blots.sum(blot => max(blot.radius - labels.gap(at, reach, [blot.at]), 0.0))
+}
+
 // What a box would cost here, by what it covers, and by straying from its hexagon or over a coast.
 fn View.cost(self, at: Point, reach: Point, hexagon: Point) -> F64 {
   corners = [reach, reach * -1.0, point(reach.x, -reach.y), point(-reach.x, reach.y)]
-  @blots.sum(blot => max(blot.radius - labels.gap(at, reach, [blot.at]), 0.0))
+  @overlap(at, reach)
     + 0.3 * max((at - hexagon).length() - 0.38 * scale.cell_width * @zoom, 0.0)
     + 0.6 * F64(corners.count(corner => @is_land(at + corner * 1.3) != @is_land(hexagon)))
 }
 
-// Finds room for a box by a hexagon's mark. Above and below come first, as no hop goes that way.
-fn View.beside(edit self, center: Point, reach: Point) -> Point {
-  places = [1.0, 0.75, 0.5].flat_map(share => {
+// The places in view for a box by a hexagon's mark, at these shares of a ring's radius from its
+// center. Above and below come first, as no hop goes that way.
+fn View.around(self, center: Point, reach: Point, shares: [F64]) -> List<Point> {
+  places = shares.flat_map(share => {
     [270, 90, 300, 240, 60, 120, 330, 210, 30, 150, 0, 180].map(degrees => {
       out = plane.direction(F64(degrees).to_radians())
       center + out * (share * @ring_radius() + 2.0 + reach.dot(out.abs()))
     })
   })
 
-  best = places.filter(at => @holds(at, reach)).min_by(at => @cost(at, reach, center))
+  places.filter(at => @holds(at, reach))
+}
+
+fn View.occupy(edit self, at: Point, reach: Point) {
+  for side in [-1.0, 0.0, 1.0] {
+    @blots.push(Blot { at: at + point(side * (reach.x - reach.y), 0.0), radius: reach.y + 2.0 })
+  }
+}
+
+// Finds room for a box by a hexagon's mark.
+fn View.beside(edit self, center: Point, reach: Point) -> Point {
+  best = @around(center, reach, [1.0, 0.75, 0.5]).min_by(at => @cost(at, reach, center))
     else panic("some place by a hexagon is inside the frame")
 
-  for side in [-1.0, 0.0, 1.0] {
-    @blots.push(Blot { at: best + point(side * (reach.x - reach.y), 0.0), radius: reach.y + 2.0 })
-  }
-
+  @occupy(best, reach)
   best
 }
 
@@ -160,7 +176,8 @@ fn View.draw_marks(edit self, chart: Chart) -> List<Html> {
         @blots.push(Blot { at: at + plane.step(heading) * (along * radius), radius: radius / 2.0 })
       }
     } else {
-      @blots.push(Blot { at, radius: radius + 1.5 })
+      // A palm's fronds spread wider than the other marks.
+      @blots.push(Blot { at, radius: radius + if chart.at(cell) is :sand { 2.5 } else { 1.5 } })
     }
   }
 
@@ -187,10 +204,54 @@ fn View.draw_rings(edit self, day: Day, is_last: Bool) -> List<Html> {
   rings
 }
 
+// Whether a point is well inside the hexagon that has this center.
+fn View.is_within(self, at: Point, center: Point) -> Bool {
+  hex.Heading.all.all(side => {
+    (at - center).dot(plane.step(side)) < scale.cell_width * @zoom / 2.0 - 2.0
+  })
+}
+
+// The line that ties a name to its hexagon's mark, unless the name's middle is in the hexagon.
+fn View.leader(self, at: Point, reach: Point, center: Point) -> Capsule? {
+  if @is_within(at, center) { return none }
+  to = labels.nearest_in(at, reach + point(1.0, 1.0), center)
+  from =
+    center + (to - center).normalize_or_zero() * min(@ring_radius() + 1.0, (to - center).length())
+  Capsule { from, to, radius: 0.5 }
+}
+
+// A name shouldn't touch anything, and nor should its line, which has to be long enough to show.
+fn View.count_faults(self, at: Point, reach: Point, center: Point) -> Int {
+  covered = if @overlap(at, reach) > 0.0 { 1 } else { 0 }
+  line = @leader(at, reach, center) else return covered
+  covered
+    + (if line.length() < shortest_leader { 1 } else { 0 })
+    + @blots.count(blot => blot.at != center and line.touches(capsule.disc(blot.at, blot.radius)))
+}
+
 fn View.draw_name(edit self, stop: Stop) -> Html {
-  at = @beside(@show(stop.at), point(name_style.width(stop.name) / 2.0, 4.0))
-  name = name_style.centered(stop.name, at + point(0.0, 3.5))
-  "<g stroke='{spotlight}' stroke-width='3'>{name}</g>{name}"
+  center = @show(stop.at)
+  reach =
+    point(name_style.width(stop.name) / 2.0, if typeset.descends(stop.name) { 4.8 } else { 4.0 })
+  at = @around(center, reach, [1.0, 0.75, 0.5, 1.25, 1.5, 1.75, 2.0, 2.5, 3.0]).min_by(place => {
+    (
+      @count_faults(place, reach, center),
+      not @is_within(place, center),
+      @cost(place, reach, center),
+    )
+  }) else panic("some place by a hexagon is inside the frame")
+
+  var tie: Html = ""
+  if @leader(at, reach, center) is some(line) {
+    tie = svg.stroke(svg.lines([line.from, line.to]), svg.black, 0.8)
+    for part in [0.0, 0.25, 0.5, 0.75] {
+      @blots.push(Blot { at: line.from.mix(line.to, part), radius: 3.0 })
+    }
+  }
+
+  @occupy(at, reach)
+  name = name_style.around(stop.name, at)
+  "<g stroke='{spotlight}' stroke-width='3'>{name}</g>{tie}{name}"
 }
 
 // The mesh and the land are the chart's own, which has to be on the same page.

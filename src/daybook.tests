@@ -159,8 +159,8 @@ fn check_hexagon(panel: Str, chart_marks: [printed.Glyph], lens: Lens, hexagon: 
   expect is_named(panel, hexagon.name, hexagon.at)
 }
 
-// Discs that cover the marks, and each hop's number, line and head or star. A reef's coral fills its
-// hexagon here, so only its crosses count.
+// Discs that cover the marks, and each hop's number, line and head or star. A reef's coral fills
+// its hexagon here, so only its crosses count.
 fn signs_and_marks(panel: Str) -> List<Blot> {
   marks = between(panel, "<g class='marks'>", "</g>")
   size = if marks.contains("scale(") { printed.number(between(marks, "scale(", ")")) } else { 1.0 }

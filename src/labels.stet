@@ -115,7 +115,7 @@ fn least_clearance(center: Point, reach: Point, discs: [Capsule]) -> F64 {
   least
 }
 
-fn nearest_in(center: Point, reach: Point, at: Point) -> Point {
+pub fn nearest_in(center: Point, reach: Point, at: Point) -> Point {
   at.max(center - reach).min(center + reach)
 }
 
@@ -373,10 +373,7 @@ fn Labels.add(edit self, label: Label) -> F64 {
   is_inland =
     not is_astride(center, reach, @shore) and not @coast.is_offshore(scale.unproject(center))
   ground = if is_inland { svg.land } else { svg.sea }
-
-  // The letters' ink is centered, and some of them go below the line.
-  drop = if text.chars.any(letter => "fgjpqyJQ,".chars.has(letter)) { 0.24 } else { 0.34 }
-  lettering = style.centered(text, center + point(0.0, style.size * drop))
+  lettering = style.around(text, center)
   @drawn.push("<g stroke='{ground}' stroke-width='{2.0 * halo}'>{lettering}</g>{lettering}")
   cost
 }

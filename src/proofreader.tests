@@ -140,7 +140,9 @@ pub fn in_the_way(page: Str, line: Leader) -> List<Text> {
   others = labels_on_chart(page).filter(label => not line.reaches(label))
   symbols = marks(page).filter(mark => 21.0 < mark.at.distance(line.from) < length + 21.0)
   others.filter(label => path.any(at => label.ink().gap(at) < halo + 0.5)).map(label => label.words)
-    + symbols.filter(mark => blots(mark).any(blot => passes(line, blot, 0.5))).map(mark => mark.name)
+    + symbols
+      .filter(mark => blots(mark).any(blot => passes(line, blot, 0.5)))
+      .map(mark => mark.name)
 }
 
 // A line may start inside the ring, the diamond or the emblem that it leads to.

@@ -65,6 +65,14 @@ pub fn Style.centered(self, text: Str, at: Point, room: F64 = F64.infinity()) ->
   @element(text, at - point(length / 2.0, 0.0), length)
 }
 
+// Whether any of the letters goes below the line.
+pub fn descends(text: Str) -> Bool { text.chars.any(letter => "fgjpqyJQ,".chars.has(letter)) }
+
+// `at` is the middle of the line's ink.
+pub fn Style.around(self, text: Str, at: Point) -> Html {
+  @centered(text, at + point(0.0, @size * if descends(text) { 0.24 } else { 0.34 }))
+}
+
 const tie = "\u{a0}"  // A space at which no line breaks.
 
 // Words that `wrap` keeps on one line.
