@@ -216,7 +216,7 @@ fn View.leader(self, at: Point, reach: Point, center: Point) -> Capsule? {
   if @is_within(at, center) { return none }
   to = labels.nearest_in(at, reach + point(1.0, 1.0), center)
   from =
-    center + (to - center).normalize_or_zero() * min(@ring_radius() + 1.0, (to - center).length())
+    center + (to - center).normalize_or_zero() * min(@ring_radius() + 2.5, (to - center).length())
   Capsule { from, to, radius: 0.5 }
 }
 

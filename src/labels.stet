@@ -16,7 +16,7 @@ type Obstacle { center: Point, reach: Point, cost: F64 }
 pub data Subject {
   own: List<Capsule>,
   rivals: List<Capsule> = [],
-  off_limits: List<Capsule> = [],  // Neither the label nor its line touches these.
+  off_limits: List<Capsule> = [],  // The label doesn't touch these, though its line may.
   margin: F64 = 10.0,  // With no line, it's this much nearer to its subject than to any rival.
   coast_cost: F64 = 1500.0,  // The cost of lying across a coast, and so rubbing some of it out.
   reefs: List<Point> = [],  // Those that it would seem to name, if it came close.
@@ -238,8 +238,8 @@ fn Labels.patch(self, subject: Subject, anchor: Point, span: Point, reach: Point
     obstacles: @obstacles.filter(obstacle => obstacle.overlap(anchor, room) > 0.0),
     shore: @shore.filter(at => is_astride(anchor, room, [at])),
     no_labels: by_row(barred, reach),
-    no_lines: @no_lines.filter(shape => shape.is_near(box)) + foreign,
-    crossable: @crossable.filter(shape => shape.is_near(box)),
+    no_lines: (@no_lines + subject.rivals).filter(shape => shape.is_near(box)),
+    crossable: @crossable.filter(shape => shape.is_near(box)) + foreign,
     bodies: @bodies,
   }
 }
@@ -255,13 +255,17 @@ fn Patch.tie(self, room: Room, reach: Point, part: Capsule) -> Room? {
   box = Capsule { from: least, to: most, radius: part.radius + leader_berth }
   near = @no_lines
     .filter(shape => shape.is_near(box) and shape.from != part.from)
-    .map(shape => if shape.touches(part) { shape.widened(-leader_berth) } else { shape })
+    .map(shape => if shape.touches(part) { shape.widened(-leader_berth / 2.0) } else { shape })
   ways = ways_to(part, room.center, reach).filter(way => not @is_under_rose(way))
   line = try (ways.first_where(way => not near.any(shape => shape.touches(way))) else ways.first())
   cost = leader_cost
     + fault_cost * F64(near.count(shape => shape.touches(line)))
     + distance_cost(line.length())
     - distance_cost(ways[0].length())
+    + leader_cost * max(
+      rival_berth - least_clearance(line.from, point(0.0, 0.0), @subject.rivals),
+      0.0,
+    )
     + crossing_cost * length_along(@crossable, line)
   Room { ..room, cost: room.cost + cost, way: line, is_tied: true }
 }
@@ -344,12 +348,15 @@ pub fn Labels.arrange(self, wanted: [Label]) -> Labels {
   tries.min_by(attempt => attempt.0)?.1 else panic("there's a first try")
 }
 
-// A line in the arrows' ink would look like one of them.
+// A name's line is black and finer than a date's, so that it doesn't look like an arrow's shaft.
 fn Labels.add_leader(edit self, line: Capsule, style: Style) {
   @keep_off([line])
   path = svg.lines([line.from, line.to])
   @clearings.push(svg.stroke(path, svg.sea, 5.0))
-  @drawn.push(svg.stroke(path, if style.color == svg.blue { svg.black } else { style.color }, 1.0))
+  is_name = style.color == svg.black or style.color == svg.blue
+  @drawn.push(
+    if is_name { svg.stroke(path, svg.black, 1.0) } else { svg.stroke(path, style.color, 1.3) }
+  )
 }
 
 // Returns what the label's place cost.

@@ -84,22 +84,23 @@ fn answer_ring(answer: Voyage, night: Cell) -> Capsule {
 // `rings` has all of those on the page.
 fn date_track(issue: Edition, rings: [Capsule]) -> List<Label> {
   voyage = issue.puzzle.track
-  stops = track_rings(voyage).map(ring => one_of(rings, ring))
+  (stops, ships) = (track_rings(voyage), ship(issue))
+  rivals = rings + ships
+  nights = stops[1..].map(ring => one_of(rivals, ring))
 
   // Where the track coils around the launch, only the date fits. That will do if there's a ship,
   // which marks the launch as well as its ring does.
   date = short_date(issue.launch_date())
-  ships = ship(issue)
-  launch = Subject { ..stops[0], own: stops[0].own + ships }
+  launch = Subject { ..one_of(rings, stops[0]), own: [stops[0]] + ships }
   brief: Text? = if ships.is_empty() { none } else { date }
   var dates: List<Label> = [
-    Label { words: "PRESS TIME", style: news_style, subject: stops[stops.size - 1] },
+    Label { words: "PRESS TIME", style: news_style, subject: nights[nights.size - 1] },
     Label { words: "Overboard, {date}", style: date_style, subject: launch, brief },
   ]
 
-  for day in 0..voyage.nights.size - 1 {
+  for day in 0..nights.size - 1 {
     words = short_date(issue.past_date(day))
-    dates.push(Label { words, style: date_style, subject: stops[day + 1] })
+    dates.push(Label { words, style: date_style, subject: nights[day] })
   }
 
   near_miss = Subject { own: [burst(issue)] }

@@ -136,3 +136,17 @@ test "a close-up's name is in its own hexagon, or tied to it" {
     expect daybook.log_in(panel) == "Jul 26. Current: H22, I23. Wind: J23, K24. Night: K24."
   }
 }
+
+// In 1028 and 1036 the first night is next to the ship, in 1223 a ring is against the nut, and in
+// 1240 and 1259 one is against the near miss's star.
+test "a date and its line keep clear of whatever is crowded against its ring" {
+  set_time_limit(120s)
+  svg = solution.print(each(1028, 1036, 1223, 1240, 1259))
+  expect proofreader.red_nights(svg).filter(((_, night)) => night is none) == []
+  proofreader.check_lines(svg)
+}
+
+test "the line to an eddy at the head of a creek crosses the land, and not the arrows" {
+  set_time_limit(120s)
+  proofreader.check_lines(solution.print(each(1648, 1924)))
+}

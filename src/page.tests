@@ -396,9 +396,9 @@ test "the reader goes by the printed instructions and key, and not by habit" {
 // break the promise that a number always prints the same page. If a page has to change, say so in
 // the commit that changes its fingerprint.
 table fingerprint(number: Int) -> Str {
-  0    => "c65510729297cf11"
-  2    => "6dafbfe130376583"
-  4    => "7b520e0fad10a9bf"
+  0    => "46209efe1f93daca"
+  2    => "1881f066ccd6fe58"
+  4    => "95a0e7fe7629f452"
   else => panic("no fingerprint")
 }
 

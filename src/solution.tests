@@ -202,3 +202,8 @@ test "a crowded night's dates don't cut the answer in two" {
   set_time_limit(120s)
   _ = compare(441)
 }
+
+test "a close-up's line stops short of a palm" {
+  set_time_limit(120s)
+  _ = compare(1488)
+}
