@@ -6,6 +6,7 @@ import ./coast { Coast }
 import ./course
 import ./hex
 import ./labels
+import ./leaders
 import ./logbook { Day, Hop }
 import ./map
 import ./plane { Point, point }
@@ -214,7 +215,7 @@ fn View.is_within(self, at: Point, center: Point) -> Bool {
 // The line that ties a name to its hexagon's mark, unless the name's middle is in the hexagon.
 fn View.leader(self, at: Point, reach: Point, center: Point) -> Capsule? {
   if @is_within(at, center) { return none }
-  to = labels.nearest_in(at, reach + point(1.0, 1.0), center)
+  to = leaders.nearest_in(at, reach + point(1.0, 1.0), center)
   from =
     center + (to - center).normalize_or_zero() * min(@ring_radius() + 2.5, (to - center).length())
   Capsule { from, to, radius: 0.5 }

@@ -2,6 +2,7 @@
 import markup
 import ./capsule { Capsule }
 import ./coast { Coast }
+import ./leaders
 import ./plane { Point, point }
 import ./rose
 import ./scale
@@ -24,21 +25,24 @@ pub data Subject {
   is_always_tied: Bool = false,  // Otherwise it has a line only where it needs one.
 }
 
-pub const halo = 2.0         // A label rubs out the ground this far around its letters.
-const crowded_cost = 1500.0  // About the cost of standing two and a half hexagons away.
-const far_cost = 10000.0     // About the cost of standing six hexagons away.
-const most_tries = 6
-const fault_cost = 30000.0            // About the cost of standing eleven hexagons away.
-const reef_berth = 30.0               // From a reef's center. Its coral reaches up to 20.
-const reef_cost = 300.0               // For each unit that a label comes inside that.
-const rose_berth = rose.radius + 3.0  // From its center.
+const halo = 2.0                      // A label rubs out the ground this far around its letters.
 const arms_length = 17.0              // A label is next to what's within this.
 const rival_berth = 8.0               // Even a label with a line keeps this far from a rival.
-const rival_cost = 150.0              // For each unit that such a label stands too close to one.
-const leader_cost = 1000.0
-const crossing_cost = 70.0  // For each unit of a line's length.
+const reef_berth = 30.0               // From a reef's center. Its coral reaches up to 20.
+const rose_berth = rose.radius + 3.0  // From its center.
 const shortest_leader = 6.0
-const leader_berth = 1.5  // From the middle of a line to any other ink.
+const most_tries = 6
+
+const leader_cost = 1000.0   // About the cost of standing two hexagons away.
+const crowded_cost = 1500.0  // About two and a half.
+const far_cost = 10000.0     // About six.
+const fault_cost = 30000.0   // About eleven. A line pays this for each thing that it runs through.
+
+// These are for each unit of distance.
+const crossing_cost = 70.0       // That a line runs along what it may cross.
+const rival_cost = 150.0         // That a label with a line stands too close to a rival.
+const reef_cost = 300.0          // That a label comes inside a reef's berth.
+const false_start_cost = 1000.0  // That a line starts inside a rival's.
 
 // Every fourth row of places is halfway between two rows of arrows, where a label just fits.
 const search_step = point(6.5, scale.cell_width * plane.row_height / 4.0)
@@ -113,52 +117,6 @@ fn least_clearance(center: Point, reach: Point, discs: [Capsule]) -> F64 {
   var least = F64.infinity()
   for disc in discs { least = min(least, clearance(center, reach, disc)) }
   least
-}
-
-pub fn nearest_in(center: Point, reach: Point, at: Point) -> Point {
-  at.max(center - reach).min(center + reach)
-}
-
-// Where a line from this point could meet a box, with the nearest first. None is so flat that it
-// would underline the label.
-fn landings(from: Point, center: Point, reach: Point) -> List<Point> {
-  nearest = nearest_in(center, reach, from)
-  steps = plane.floor(reach.x / search_step.x)
-  var ends = List.filled_by(2 * steps + 1, step => {
-    point(center.x + F64(step - steps) * search_step.x, nearest.y)
-  })
-
-  ends.retain(to => (to.x - from.x).abs() < 2.0 * (to.y - from.y).abs())
-  if (nearest.x - from.x).abs() > (center.y - from.y).abs() {
-    ends.push(point(nearest.x, center.y))
-  }
-
-  [nearest] + ends.sorted_by(to => (to - from).length())
-}
-
-// Lines from the edge of a disc to a box, from the plainest on. Those that leave the disc on a
-// slant can slip between two rows of arrows.
-fn ways_to(disc: Capsule, center: Point, reach: Point) -> List<Capsule> {
-  ends = landings(disc.from, center, reach)
-  [0.0, 0.6, -0.6, 1.7, -1.7].flat_map(slant => {
-    ends.map(to => {
-      out = (to - disc.from) + (to - disc.from).perpendicular() * slant
-      Capsule { from: disc.from + out.normalize_or_zero() * disc.radius, to, radius: leader_berth }
-    })
-  })
-}
-
-// How much of a line runs on or beside the shapes, where it's hard to follow.
-fn length_along(shapes: [Capsule], line: Capsule) -> F64 {
-  near = shapes.filter(shape => shape.touches(line.widened(2.0 * halo)))
-  steps = plane.floor(line.length() / 3.0)
-  var length = 0.0
-  for step in 1..=steps {
-    part = capsule.disc(line.from.mix(line.to, F64(step) / F64(steps)), line.radius + 2.0 * halo)
-    if near.any(shape => shape.touches(part)) { length += 3.0 }
-  }
-
-  length
 }
 
 // The shape of a label's letters. Its round ends stand a little beyond them.
@@ -246,27 +204,24 @@ fn Labels.patch(self, subject: Subject, anchor: Point, span: Point, reach: Point
 
 fn Patch.is_under_rose(self, shape: Capsule) -> Bool { @rose is some(rim) and rim.touches(shape) }
 
-// Ties a label here to this part of its subject, by the first line that crosses the least. That may
-// cross whatever is centered on the part, such as the diamond around a ring, and may graze what
-// overlaps it.
+// Ties a label here to this part of its subject, by the first line that crosses nothing, or else by
+// the plainest. It may cross whatever is centered on the part, such as the diamond around a ring,
+// and may graze what overlaps it.
 fn Patch.tie(self, room: Room, reach: Point, part: Capsule) -> Room? {
   if clearance(room.center, reach, part) < shortest_leader { return none }
   (least, most) = (part.from.min(room.center - reach), part.from.max(room.center + reach))
-  box = Capsule { from: least, to: most, radius: part.radius + leader_berth }
+  box = Capsule { from: least, to: most, radius: part.radius + leaders.berth }
   near = @no_lines
     .filter(shape => shape.is_near(box) and shape.from != part.from)
-    .map(shape => if shape.touches(part) { shape.widened(-leader_berth / 2.0) } else { shape })
-  ways = ways_to(part, room.center, reach).filter(way => not @is_under_rose(way))
+    .map(shape => if shape.touches(part) { shape.widened(-leaders.berth / 2.0) } else { shape })
+  ways = leaders.ways_to(part, room.center, reach).filter(way => not @is_under_rose(way))
   line = try (ways.first_where(way => not near.any(shape => shape.touches(way))) else ways.first())
+  rival = least_clearance(line.from, point(0.0, 0.0), @subject.rivals)
   cost = leader_cost
     + fault_cost * F64(near.count(shape => shape.touches(line)))
-    + distance_cost(line.length())
-    - distance_cost(ways[0].length())
-    + leader_cost * max(
-      rival_berth - least_clearance(line.from, point(0.0, 0.0), @subject.rivals),
-      0.0,
-    )
-    + crossing_cost * length_along(@crossable, line)
+    + (distance_cost(line.length()) - distance_cost(ways[0].length()))
+    + false_start_cost * max(rival_berth - rival, 0.0)
+    + crossing_cost * leaders.length_along(@crossable, line)
   Room { ..room, cost: room.cost + cost, way: line, is_tied: true }
 }
 
@@ -298,7 +253,7 @@ fn Patch.appraise(self, room: Room, reach: Point, budget: F64) -> Room? {
     + cost_under(@obstacles, center, reach)
   if cost >= budget { return none }
 
-  way = Capsule { from: part.from, to: nearest_in(center, reach, part.from), radius: 0.0 }
+  way = Capsule { from: part.from, to: leaders.nearest_in(center, reach, part.from), radius: 0.0 }
   is_plain = away <= arms_length and doubt == 0.0 and @is_in_plain_sight(center, way)
   if is_plain and not @subject.is_always_tied { return Room { center, cost, way } }
   if cost + leader_cost >= budget { return none }
