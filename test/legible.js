@@ -128,6 +128,15 @@ function isPlain(answer, page, proof) {
   return share(bare, isViolet) > 0.97 && share(bare, (i) => isPale(page[i])) > 0.8;
 }
 
+// A label's line is dark all the way, until it comes to that label's margin.
+function isUnbroken(line, page) {
+  for (let along = 0; along < line.getTotalLength() - 2; along += 0.5) {
+    const { x, y } = line.getPointAtLength(along).matrixTransform(line.getScreenCTM());
+    if (isPale(page[Math.floor(y) * width + Math.floor(x)])) return false;
+  }
+  return true;
+}
+
 // Nothing pale is printed on a solid shape. Its edges are left out, as they're blurred.
 function isWhole(shape, page) {
   const back = DOMMatrix.fromMatrix(shape.getScreenCTM()).inverse();
@@ -173,6 +182,12 @@ function faults(svg, [page, dotless, proof, labelProof, landProof]) {
     if (letterPixels(label, labelProof).some((i) => page[i] < dotless[i] - 20)) {
       found.push(`the label "${label.textContent}" has dots between its letters`);
     }
+    if (letterPixels(label, labelProof).some((i) => isInk(labelProof[i]) && isInk(proof[i]))) {
+      found.push(`the label "${label.textContent}" touches a mark`);
+    }
+  }
+  for (const line of svg.querySelectorAll("g:has(> #marks) > path, .names > path")) {
+    if (!isUnbroken(line, page)) found.push(`the line ${line.getAttribute("d")} is broken`);
   }
 
   // No dot is on a side. A few sides are under the track, a label or a headland.

@@ -1,7 +1,8 @@
 #!/bin/sh
 # Has Chromium draw some editions, and checks from the pixels that a person could read them.
 # EDITIONS can name others. In 185, a beach's name once ran through an arrow. In 27, a
-# ripple is just as light as land. A name such as 7-solution is that edition's solution.
+# ripple is just as light as land. In 915847, names are tied to their places. A name such as
+# 7-solution is that edition's solution.
 set -eu
 
 browser=$(command -v chromium || command -v chromium-browser || command -v google-chrome) || {
@@ -10,13 +11,13 @@ browser=$(command -v chromium || command -v chromium-browser || command -v googl
 }
 
 # A proof shows only some of the ink, so it says where that ought to be. The map's labels have a
-# proof of their own, since they may graze its marks.
+# proof of their own, to show that they keep off its marks.
 marks_and_columns='#marks, #rose :is(text, use), #references text, svg > g:not(:has(#marks)) :is(text, use):not(.ground *)'
 labels='g:has(> #marks) > text'
 land='#frame rect, use[href="#shore"][fill^="#"]'
 proof() { sed "s|<title>|<style>svg { visibility: hidden } $1 { visibility: visible }</style>&|"; }
 without() { sed "s|<title>|<style>$1 { display: none }</style>&|"; }
-editions=${EDITIONS:-$(seq 0 11) 27 185}
+editions=${EDITIONS:-$(seq 0 11) 27 185 915847}
 cp "$(dirname "$0")/legible.js" .
 {
   echo '<!doctype html><script src="legible.js"></script>'
