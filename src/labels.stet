@@ -34,7 +34,7 @@ const shortest_leader = 6.0
 const most_tries = 6
 
 const leader_cost = 1000.0   // About the cost of standing two hexagons away.
-const crowded_cost = 1500.0  // About two and a half.
+const crowded_cost = 2500.0  // About three.
 const far_cost = 10000.0     // About six.
 const fault_cost = 30000.0   // About eleven. A line pays this for each thing that it runs through.
 
