@@ -150,3 +150,12 @@ test "the line to an eddy at the head of a creek crosses the land, and not the a
   set_time_limit(120s)
   proofreader.check_lines(solution.print(each(1648, 1924)))
 }
+
+// A reef is shut in by the rose in 610390, and the launch by a reef in 329851.
+test "a label that no clear line can reach is still printed, clear of the marks, and tied" {
+  set_time_limit(120s)
+  (number, words) = each((610390, "Malarkey Ledge"), (329851, "Overboard, Apr 15"))
+  (svg, sheet) = front(u64(number))
+  expect landmarks.tied_to(svg, landmarks.label(svg, words)) is not none
+  proofreader.check_marks(svg, sheet)
+}
