@@ -1,10 +1,7 @@
 # Notes
 
 ## Open questions
-- You'd like the compass rose on X30, but on about half of the charts it would hide land, a reef, the
-  track, the forecast or arrows that the answer needs (rules 1, 6, 7 and 10). There it moves. May it
-  hide the forecast's faintest dots? For now it gives way to a single simulated nut. If it gave way
-  only to the plumes, about one more edition in ten would have it on X30.
+None.
 
 ## Rules that must always hold
 1. If I follow the page's own instructions, with only what's printed on it, I get the answer in the
@@ -21,20 +18,22 @@
 8. If the stop press says that the nut is off a place, that place is within three hops of it, and
    none is nearer. If it says "in open sea", none is within three.
 9. I can see where the track begins, by the word "Overboard" or the ship.
-10. Every mark and line on both pages can be read.
+10. Every label, mark and line on both pages can be read.
 11. The solution's log, close-ups and drawn answer are, hop for hop, what I get by following that
     edition's front page, and they end as its stop press says.
 12. A number's two pages show the same sea and names.
 13. The front page tells the answer only in the stop press.
 14. Each point of the compass rose aims the way that the wind of that name pushes the nut.
+15. I can tell which place, night or hexagon each label belongs to, on both pages.
 
 ## Other rules that a reader would notice
 - Every edition has the same banner, and its nut really has been turned back by a cliff.
 - The nut has 7 to 9 days left, and its voyage lasts into the fifth at least. Its track covers 7 to
   11 days, and neither the track nor the answer crosses it.
 - A nut takes a side of the fork when it draws level with the island's middle, within seven
-  hexagons of it, and never tries the other side. So the two percentages needn't add up to 100. A
-  hexagon that's exactly level may count either way, as rounding decides.
+  hexagons of it, and never tries the other side. So the two percentages needn't add up to 100, and
+  a nut that turns back sooner hasn't taken that plume. A hexagon that's exactly level may count
+  either way, as rounding decides.
 - A side is named by the nearest of eight points of the compass. If the stop press says east, then
   at some point the nut has some of the island due west of it, and none due east.
 - Every arrow and other mark can be read, even on the track, which is a pale band with a ring for
@@ -47,13 +46,6 @@
   one line with its hexagon.
 - The head of a creek that no current leaves is drawn and named as an eddy's eye.
 - The ship lies just north or south of the launch. It's left out if neither side is open water.
-- A date is put nearest to its own night, and a name nearer to its own place than to another of the
-  same kind, wherever there's room. The launch's date loses its word "Overboard" if that won't fit,
-  but only on a page that has the ship.
-- An island's name is wholly on it or wholly at sea, unless the track, the answer, the marks, the
-  reefs and the other islands leave it no room nearby. Other labels keep off the coast if they can
-  stay close by.
-- An island's or a rock's name keeps clear of the reefs, wherever there's room.
 - The hexagons' sides show through the plumes. The nut looks like a coconut, with its arrow on it.
 - A wind's arrows never touch its words.
 - The color of land is never put on water.
@@ -65,6 +57,25 @@
 - The date is invented, from 1904 to 1937, so it doesn't depend on when the page is printed.
 - An edition's number is from 0 to 2^64 - 1. One that's chosen at random is from 1 to 1,000,000.
 
+The labels:
+- No label touches an arrow, eye, reef, palm, crab or rock, nor the track, the answer, their rings
+  and signs, the ship or another label.
+- A label with no line is within half a hexagon of its place, and plainly nearer to it than to any
+  that it could be taken for, with no other label between. Islands and rocks are one kind, and so
+  are both sorts of beach, and the rings of both colors. The ship counts as part of the launch.
+- Otherwise it moves further out, on a thin straight line, and is never dropped. A name's line is
+  black, and a date's has the date's color. The answer's labels always have one.
+- A line crosses no label, line, mark or ring. It may cross the track, the answer or land, but an
+  island's or a rock's line crosses no other. Where there's no clear way at all, it crosses a mark.
+- The launch's date loses its word "Overboard" if that would have to stand far off, but only on a
+  page that has the ship.
+- A name lies on no island or rock but its own, and a beach's may lie on its island. An island's
+  name is wholly on it or wholly at sea, unless it's hemmed in. Other labels keep off the coast if
+  they can stay close by.
+- An island's or a rock's name keeps well clear of the reefs, wherever there's room.
+- In a close-up, a name's middle is inside its hexagon, or else a short line ties it there. It
+  touches no mark or hop, though it may lie on the land or the coral that's in its hexagon.
+
 The compass rose:
 - It's a round plate of plain paper with a ruled rim, a little under three hexagons wide. It takes
   the place of a hexagon and its six neighbours, whose arrows and sides don't show.
@@ -75,7 +86,8 @@ The compass rose:
   reefs, eyes, the track's rings and the ship, and leave room for the answer's marks anywhere in a
   plume.
 - Otherwise it takes the clear place that's nearest to a corner, and the bottom right has a start of
-  two hexagons. A chart with no clear place would have no rose.
+  two hexagons. That may be along a side. A chart with no clear place would have no rose.
+- It may hide the few faint dots that spread under its rim.
 - Its place doesn't depend on the answer, and is the same on both pages. The close-ups have none.
 - No label, nor a label's line, lies on it.
 

@@ -17,6 +17,10 @@ The chart has a compass rose, with a point for each of the six ways that a nut c
 in about half of the editions. In the rest it would hide land, the track, the forecast or the answer
 there, so it takes the clear place that's nearest to a corner.
 
+A name or a date stands next to its place, clear of every mark. On a crowded chart it moves further
+out, and a thin line ties it there. About one edition in 500 leaves no clear way for some line, which
+then crosses a mark: in 329851, the launch's crosses a reef.
+
 Open the page in a browser, or print it on A4. Most editions take a fifth of a second, and a few take
 three or four seconds. The exit code is 1 if the page can't be saved, and 2 for a wrong option,
 or for `--solution` without `--edition`.
@@ -30,7 +34,8 @@ jostle one, or shelter it from some of the wind.
 src/drift.stet moves the nut, and src/rules.stet states the same rules for the prover.
 src/setter.stet searches for a puzzle that src/editor.stet will pass, and src/page.stet makes up the
 front page. src/logbook.stet goes over the answer a hop at a time, and src/solution.stet makes up the
-next paper. src/rose.stet places and draws the compass rose.
+next paper. src/rose.stet places and draws the compass rose. src/lettering.stet says what each
+label names, and src/labels.stet finds it room.
 
 ## How sure it is
 **Proved,** of the voyages on the grid. For these rules and the next list's, it's only tested that
@@ -81,32 +86,37 @@ gets through unless:
   nut that runs out of time, the reader counts the hops to its landmark and to the nearest place.
 - That the page says which column numbers each row goes by, that no past wind or night is parted
   from its date, and that the launch has the word "Overboard" or the ship.
-- That no island's or rock's name lies across a coast, or touches a reef. Where one is hemmed in it
-  still crosses a coast, so about one edition in fifty would fail this, such as 31 for a rock and
-  785 for an island.
+- That no label touches a mark, a rock, a ring or the track, and that each label's line is whole.
+  Each date has to be plainly one ring's, and each name one place's, by standing next to it or by
+  its line. The reader is told the places' true names, to compare with what it finds.
+- That no island's or rock's name lies across a coast, or comes close to a reef. One that's hemmed
+  in may still cross its own coast, so about one edition in 140 would fail this on one of its pages,
+  such as 155395. One in a thousand would for a reef, such as solution 742582.
 - That there's one rose, whose points aim the way that the winds of their names push the pencil, and
   whose rim touches no coast, mark, ring, ship or label. It has to be within a third of the chart's
   width and height from a corner. About one edition in 600 has no room so near, and would fail
   this, such as 622.
 
-**Only tested,** on 24 solutions, by the same reader, which first solves each one's front page:
+**Only tested,** on 25 solutions, by the same reader, which first solves each one's front page:
 - That the log, the totals, the close-ups and the drawn answer are its own pencil's, hop for hop,
   with each night ringed and dated. No hop's line crosses the coast unless it lands on a beach.
 - That the date, banner, picture and count of paper nuts suit the ending, and that the story has the
   stop press's sentences.
 - That both pages have the same coasts, marks, names, dots, track and rose, and that the front page
   has neither the answer's line nor its log.
-- That no label lies on another or on the answer, and no name of land on a coast or by a reef. The
-  answer takes up room, so about one solution in forty would fail this for a coast, such as 12, and
-  one in a thousand for a reef, such as 967.
+- That the labels and their lines pass the front page's checks, keep off the answer, and lead to the
+  same places and nights. Each name in a close-up has to be in its hexagon or tied to it, and clear
+  of the marks and hops.
 
 **Also only tested:**
-- That a person could see it. test/legible.sh has Chromium draw 14 editions, and checks from the
-  pixels that no mark, rock, label or line in the columns is hidden, that no dot shows inside a
-  label, that the sea nowhere has the color of land, and that each arrow's head is in front. The
-  hexagons have to show through the plumes, the nut around its arrow, and nothing through the rose.
-  test/legible_solutions.sh does the same for seven solutions, with their answers and close-ups.
-  Both are skipped if there's no Chromium.
+- That a person could see it. test/legible.sh has Chromium draw 15 editions, and checks from the
+  pixels that no mark, rock, label or line in the columns is hidden, that no label touches a mark or
+  has a broken line, that no dot shows inside a label, that the sea nowhere has the color of land,
+  and that each arrow's head is in front. The hexagons have to show through the plumes, the nut
+  around its arrow, and nothing through the rose. test/legible_solutions.sh does the same for 11
+  solutions, with their answers and close-ups. Both are skipped if there's no Chromium.
+- That the labels find room. The figures above come from running the reader's checks of the
+  lettering once on both pages of 1,000 editions chosen at random.
 - That an edition is the same each time. The tests hold the fingerprints of three front pages, and
   of three puzzles, which have to last from one version to the next.
 - That the search ends. It has no limit, and it ended for each of editions 0 to 2,999.
