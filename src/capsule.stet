@@ -1,5 +1,4 @@
 // The one shape that ink is measured by, to keep labels and marks apart.
-import arrays
 import ./plane { Point, point }
 
 // All that's within `radius` of a straight line, as a round pen would draw it.
@@ -46,7 +45,7 @@ pub fn Capsule.touches(self, other: Capsule) -> Bool {
 }
 
 fn drawn_from(numbers: [u8; 5]) -> Capsule {
-  [x, y, u, v, radius] = arrays.map(numbers, number => F64(number) / 4.0)
+  [x, y, u, v, radius] = numbers.map(number => F64(number) / 4.0)[..] else panic("there are five")
   Capsule { from: point(x, y), to: point(u, v), radius: 0.5 + radius / 4.0 }
 }
 

@@ -187,16 +187,17 @@ fn Labels.patch(self, subject: Subject, anchor: Point, span: Point, reach: Point
 
   box = Capsule { from: anchor - room, to: anchor + room, radius: 2.0 * halo }
   in_sight = box.widened(reach.x + arms_length + subject.margin)
+  rivals = subject.rivals.filter(disc => disc.is_near(in_sight))
   foreign = subject.off_limits.filter(shape => shape.is_near(box))
   barred =
     @no_labels.filter(shape => shape.is_near(box)) + foreign.map(shape => shape.widened(halo))
   Patch {
-    subject: Subject { ..subject, rivals: subject.rivals.filter(disc => disc.is_near(in_sight)) },
+    subject: Subject { ..subject, rivals },
     rose: @rose.map(at => capsule.disc(at, rose_berth)),
     obstacles: @obstacles.filter(obstacle => obstacle.overlap(anchor, room) > 0.0),
     shore: @shore.filter(at => is_astride(anchor, room, [at])),
     no_labels: by_row(barred, reach),
-    no_lines: (@no_lines + subject.rivals).filter(shape => shape.is_near(box)),
+    no_lines: @no_lines.filter(shape => shape.is_near(box)) + rivals,
     crossable: @crossable.filter(shape => shape.is_near(box)) + foreign,
     bodies: @bodies,
   }
