@@ -1,5 +1,6 @@
 // These tests run the real main on a simulated machine.
-import server/scenarios { CommandResult, read_file, run_command }
+import server/scenarios { CommandResult, read_file, run_command, write_file }
+import ./printed { prose }
 
 fn with_tool(scene: fn()) { scenarios.run(main, autostart: false, scene) }
 
@@ -47,5 +48,57 @@ test "a solution with no edition exits with 2, and one that can't be saved with 
       exit_code: 1,
       stderr: "coconut: \"missing/solution.svg\": no such file or folder\n",
     }
+  })
+}
+
+test "the help lists each option, and saves nothing" with scenarios {
+  with_tool(() => {
+    help = """
+      usage: coconut [options]
+      Prints a newspaper's front page as SVG. It charts a drifting coconut, whose fate you can work
+      out.
+        -e, --edition N  print this edition, and not one at random
+        --solution       print that edition's next paper, with the worked solution
+        -o, --out FILE   save the page in this file (- for standard input or output)
+        -h, --help
+
+      """
+    expect run_command("--help") == CommandResult { stdout: help }
+    expect run_command("--out page.svg --help").stdout == help and read_file("page.svg") is none
+  })
+}
+
+test "a page replaces what was in its file" with scenarios {
+  set_time_limit(120s)
+  with_tool(() => {
+    write_file("page.svg", "Yesterday's news\n")
+    expect run_command("-e 0 -o page.svg") == CommandResult {}
+    saved = read_file("page.svg") else panic("no page")
+    expect saved.starts_with("<svg ") and not saved.contains("Yesterday's news")
+    words = prose(saved)
+    for phrase in [
+      "The Leeward Herald",
+      "8 DAYS LEFT",
+      "No. 0 WEDNESDAY, MARCH 11, 1925",
+      "in hexagon U17,",
+      "March 17 it struck",
+      "(N25), and was wrecked.",
+    ] {
+      expect words.contains(phrase)
+    }
+  })
+}
+
+test "a command that's refused names its mistake, and saves nothing" with scenarios {
+  (options, mistake) = each(
+    ("--edition 18446744073709551616", "--edition"),
+    ("--edition nut", "integer"),
+    ("--edition 7 --colour", "--colour"),
+  )
+
+  with_tool(() => {
+    refused = run_command("{options} --out page.svg")
+    expect refused.exit_code == 2 and refused.stderr.contains(mistake)
+    expect refused.stdout == "" and read_file("page.svg") is none
   })
 }

@@ -1,3 +1,5 @@
+import codec
+import sha256
 import ./atlas
 import ./audit
 import ./calendar
@@ -206,4 +208,17 @@ test "a crowded night's dates don't cut the answer in two" {
 test "a close-up's line stops short of a palm" {
   set_time_limit(120s)
   _ = compare(1488)
+}
+
+table fingerprint(number: Int) -> Str {
+  0      => "db0990024a38bf49"
+  7      => "e3b90be128debc47"
+  157736 => "7d953a6b5e56b72e"
+  else   => panic("no fingerprint")
+}
+
+test "a solution is the page that it has been before" {
+  set_time_limit(120s)
+  number = each(0, 7, 157736)
+  expect codec.hex(sha256.sha256(print(u64(number)))[..8]) == fingerprint(number)
 }
