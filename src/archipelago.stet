@@ -1,6 +1,6 @@
 // Invents the islands, beaches and reefs. The water is left still, for the currents to fill.
 import random { Rng }
-import ./chart { Chart, Mark }
+import ./chart { Chart, Mark, least_island_size }
 import ./dice { pick }
 import ./hex { Cell, Grid, Heading }
 import ./plane { Noise }
@@ -49,7 +49,8 @@ pub fn open_water(sea: Chart, reach: Int, margin: Int) -> List<Cell> {
 fn raise_island(edit sea: Chart, size: Int, edit rng: Rng) {
   var is_free = Grid.filled(false)
   for cell in open_water(sea, reach: 2, margin: 1) { is_free.at(cell) = true }
-  first = rng.choice(open_water(sea, reach: if size > 5 { 5 } else { 2 }, margin: 3)) else return
+  reach = if size >= least_island_size { 5 } else { 2 }
+  first = rng.choice(open_water(sea, reach, margin: 3)) else return
   axis = plane.any_direction(edit rng)
   narrowness = 1.2 + rng.float()
   noise = Noise(edit rng)
@@ -83,7 +84,7 @@ fn faces_the_sea(sea: Chart, cell: Cell) -> Bool {
 
 // A beach is two cells long, and no island has more than one.
 fn add_beaches(edit sea: Chart, edit rng: Rng) {
-  hosts = chart.islands(sea).filter(island => island.size >= 6)
+  hosts = chart.islands(sea).filter(island => island.size >= least_island_size)
   for i, island in rng.sample(hosts, beaches.size) {
     coast = island.filter(cell => faces_the_sea(sea, cell))
     first = pick(edit rng, coast)

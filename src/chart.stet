@@ -11,6 +11,9 @@ pub type Mark =
 
 pub type Chart = Grid<Mark>
 
+// In cells. Any smaller piece of land is a rock, which has no beach and makes no fork.
+pub const least_island_size = 6
+
 pub fn Mark.is_water(self) -> Bool { self is :current(_) | :eye }
 
 pub fn Mark.is_land(self) -> Bool { self is :cliff | :sand | :crabs }
@@ -38,6 +41,7 @@ pub fn patches(chart: Chart, matches: fn(Mark) -> Bool) -> List<List<Cell>> {
   found
 }
 
+// Every piece of land, including the rocks.
 pub fn islands(chart: Chart) -> List<List<Cell>> { patches(chart, mark => mark.is_land()) }
 
 test "cliffs and beaches that touch are one island" {

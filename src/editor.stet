@@ -100,8 +100,8 @@ pub fn flaw_in_answer(setup: Setup, answer: Voyage) -> Flaw? {
 pub fn flaw_in_forecast(draft: Puzzle) -> Flaw? {
   trials = draft.trials
   if not draft.setup.fork.splits(trials) { return :no_fork }
-  lost = trials.count(trial => trial.voyage.ending is :lost(_))
-  if 2 * max(lost, forecast.count_sprouted(trials)) > trials.size { return :foregone_conclusion }
+  (lost, sprouted) = (forecast.count_with(trials, :lost), forecast.count_with(trials, :sprouted))
+  if 2 * max(lost, sprouted) > trials.size { return :foregone_conclusion }
   visitors = forecast.visitors(trials)
   plume = hex.all_cells().filter(cell => 100 * visitors.at(cell) >= plume_percent * trials.size)
   if not draft.answer.path.all(cell => plume.has(cell)) { return :answer_outside_plumes }

@@ -2,7 +2,7 @@
 import random { Rng }
 import ./chart { Chart }
 import ./dice { pick }
-import ./drift { Force, Luck, Voyage, Wind }
+import ./drift { Fate, Force, Luck, Voyage, Wind }
 import ./hex { Cell, Grid, Heading }
 import ./rules
 
@@ -62,8 +62,9 @@ fn draw_luck(edit rng: Rng) -> Luck {
   Luck { wave, is_sheltered: rng.chance(chance_of_shelter) }
 }
 
-pub fn count_sprouted(trials: [Trial]) -> Int {
-  trials.count(trial => trial.voyage.ending is :sprouted(_))
+// How many of the nuts met this fate.
+pub fn count_with(trials: [Trial], fate: Fate) -> Int {
+  trials.count(trial => drift.fate_of(trial.voyage.ending) == fate)
 }
 
 // How many of the nuts floated in each cell.

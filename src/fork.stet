@@ -1,10 +1,10 @@
 // A place where the plume splits around an island.
+import ./chart { least_island_size }
 import ./drift { Voyage }
 import ./forecast { Trial }
 import ./hex { Cell }
 import ./plane { Point }
 
-const least_island_size = 6
 const least_branch_percent = 25
 const branch_width = 7.0  // A nut that passes further than this from the island's middle missed it.
 const line_of_sight = 0.53  // Just over half a cell, so that it can't slip between two of land.

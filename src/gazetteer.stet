@@ -15,8 +15,6 @@ pub fn Place.distance(self, cell: Cell) -> Int {
   @cells.map(other => other.distance(cell)).min() else panic("a place has a cell")
 }
 
-const largest_rock = 5
-
 const roots: List<Text> = [
   "Umbrage", "Dither", "Mercy", "Tiffin", "Qualm", "Dudgeon", "Fathom", "Bother", "Solace",
   "Gumption", "Pother", "Tarry", "Hiatus", "Languor", "Folly", "Remorse", "Ado", "Mizzen",
@@ -40,7 +38,7 @@ pub type Gazetteer { pub readonly places: List<Place> = [] }
 // The islands come first, in the order of `chart.islands`.
 pub fn Gazetteer.new(sea: Chart, edit rng: Rng) -> Gazetteer {
   var found = chart.islands(sea).map(cells => {
-    (if cells.size > largest_rock { Kind.island } else { Kind.rock }, cells)
+    (if cells.size >= chart.least_island_size { Kind.island } else { Kind.rock }, cells)
   })
 
   for (kind, mark) in [

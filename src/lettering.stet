@@ -86,12 +86,12 @@ fn date_track(issue: Edition, rings: [Capsule]) -> List<Label> {
   voyage = issue.puzzle.track
   (stops, ships) = (track_rings(voyage), ship(issue))
   rivals = rings + ships
-  nights = stops[1..].map(ring => one_of(rivals, ring))
+  nights = stops[1..].map(ring => ring_among(rivals, ring))
 
   // Where the track coils around the launch, only the date fits. That will do if there's a ship,
   // which marks the launch as well as its ring does.
   date = short_date(issue.launch_date())
-  launch = Subject { ..one_of(rings, stops[0]), own: [stops[0]] + ships }
+  launch = Subject { ..ring_among(rings, stops[0]), own: [stops[0]] + ships }
   brief: Text? = if ships.is_empty() { none } else { date }
   var dates: List<Label> = [
     Label { words: "PRESS TIME", style: news_style, subject: nights[nights.size - 1] },
@@ -137,11 +137,11 @@ fn date_answer(issue: Edition, coast: Coast, rings: [Capsule]) -> List<Label> {
   }
 
   nights = dates.map((night, days) => {
-    in_violet(days.join(", "), date_style, one_of(rings, answer_ring(answer, night)))
+    in_violet(days.join(", "), date_style, ring_among(rings, answer_ring(answer, night)))
   })
 
   end = course.finish(answer, coast)
-  diamond = one_of(rings, disc(end.at, 0.75 * end.reach()))
+  diamond = ring_among(rings, disc(end.at, 0.75 * end.reach()))
   [in_violet(last_word(issue.fate()), news_style, diamond)] + nights
 }
 
@@ -223,7 +223,8 @@ fn discs_of(features: [Feature], matches: fn(Place) -> Bool) -> List<Capsule> {
   features.flat_map(feature => if matches(feature.place) { feature.discs } else { [] })
 }
 
-fn one_of(rings: [Capsule], own: Capsule) -> Subject {
+// A date names its own ring, and could be taken for any other's.
+fn ring_among(rings: [Capsule], own: Capsule) -> Subject {
   Subject { own: [own], rivals: rings.filter(other => other.from != own.from) }
 }
 

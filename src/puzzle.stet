@@ -65,7 +65,7 @@ pub fn Puzzle.of(setup: Setup, trial_count: Size, edit rng: Rng) -> Puzzle? {
   answer = drift.sail(setup.chart, track.position(), setup.coming_winds)
   trials =
     forecast.simulate(setup.chart, track.position(), setup.coming_winds, trial_count, edit rng)
-  if 20 * forecast.count_sprouted(trials) < trials.size { return none }
+  if 20 * forecast.count_with(trials, :sprouted) < trials.size { return none }
   Puzzle { setup, track, answer, trials }
 }
 

@@ -29,8 +29,6 @@ const experts: List<Text> = [
   "Dr. Otto Plimsoll",
 ]
 
-fn one_of(edit rng: Rng, choices: [Text]) -> Text { pick(edit rng, choices) }
-
 fn missed_island(issue: Edition) -> Text {
   issue.gazetteer.nearest(issue.near_miss().cliff, [:island, :rock]).name
 }
@@ -47,8 +45,8 @@ fn best_hope(issue: Edition) -> Place {
 
 pub fn deck(issue: Edition, edit rng: Rng) -> Text {
   (missed, ahead) = (missed_island(issue), issue.fork_island().name)
-  shock = one_of(edit rng, ["Agony off", "Gasps at", "Heartbreak at", "Cruel Scenes off"])
-  next = one_of(edit rng, ["Seas Divide at {ahead}", "Now for {ahead}", "All Eyes on {ahead}"])
+  shock = pick(edit rng, ["Agony off", "Gasps at", "Heartbreak at", "Cruel Scenes off"])
+  next = pick(edit rng, ["Seas Divide at {ahead}", "Now for {ahead}", "All Eyes on {ahead}"])
   "{shock} {missed} — {next} — {issue.days_left()} Days to Find a Beach"
 }
 
@@ -60,36 +58,36 @@ pub fn caption(issue: Edition) -> Text {
 pub fn lead(issue: Edition, edit rng: Rng) -> Story {
   missed_on = weekday(issue.past_date(issue.near_miss().day))
   deadline = issue.coming_date(issue.days_left() - 1)
-  crowd = one_of(edit rng, [
+  crowd = pick(edit rng, [
     "Strong men wept",
     "A band stopped playing",
     "Hats were removed",
     "Two aldermen fainted",
   ])
-  quote = one_of(edit rng, [
+  quote = pick(edit rng, [
     "I could have reached it with a long rake",
     "It looked at me with all three eyes",
     "I have never seen a braver vegetable",
     "We shouted, but it did not seem to hear",
   ])
-  mishap = one_of(edit rng, [
+  mishap = pick(edit rng, [
     "rolled off the deck of",
     "escaped from the galley of",
     "was bowled clean through the rail of",
     "parted company with",
   ])
-  manner = one_of(edit rng, [
+  manner = pick(edit rng, [
     "It has no sail, no rudder and no plan.",
     "It has taken no food, and has spoken to nobody.",
     "It has refused all offers of a tow.",
   ])
-  vigil = one_of(edit rng, [
+  vigil = pick(edit rng, [
     "The public is asked to keep calm, and not to make waves.",
     "Schools will stay closed until there is news.",
     "A message of encouragement has been sent by bottle.",
   ])
   Story {
-    headline: one_of(edit rng, ["SO NEAR!", "A NATION WAITS", "CLIFF SAYS NO", "HUSK HOLDING"]),
+    headline: pick(edit rng, ["SO NEAR!", "A NATION WAITS", "CLIFF SAYS NO", "HUSK HOLDING"]),
     byline: "From Our Man in a Rowing Boat",
     paragraphs: [
       "{crowd} on {missed_on} as the coconut came within {issue.yards} yards of {missed_island(issue)}, found nothing there but cliff, and was carried out to sea again.",
@@ -109,13 +107,13 @@ pub fn analysis(issue: Edition, edit rng: Rng) -> Story {
     "{percent(fork.takers(trials, side), trials)} per cent. went {fork.compass(side)}"
   })
 
-  quote = one_of(edit rng, [
+  quote = pick(edit rng, [
     "Anyone with a pencil could tell you",
     "It is all in the weather",
     "The sea has no secrets, only arithmetic",
   ])
   Story {
-    headline: one_of(edit rng, ["WHICH WAY?", "EXPERTS SPLIT", "FORK AHEAD"]),
+    headline: pick(edit rng, ["WHICH WAY?", "EXPERTS SPLIT", "FORK AHEAD"]),
     byline: "By Our Scientific Staff",
     paragraphs: [
       "Our clerks set {trials.size.with_commas()} paper coconuts adrift in the same winds and currents, jostling some with stray waves and sheltering some from the wind. At {issue.fork_island().name}, {ways.join(" and ")}.",
@@ -153,7 +151,7 @@ pub fn add_odds(edit column: Column, trials: [Trial], size: F64) {
   column.rule()
   column.heading("HOW THE PAPER NUTS FARED", Style { size: 14.0, face: :bold })
   for fate in Fate.all {
-    count = trials.count(trial => drift.fate_of(trial.voyage.ending) == fate)
+    count = forecast.count_with(trials, fate)
     style = Style { size, face: if fate is :sprouted { :bold } else { :roman } }
     bar = svg.lines([point(0.0, 0.0), point(full_bar * F64(count) / F64(trials.size), 0.0)])
     column.add(
@@ -181,6 +179,6 @@ test "the figures in the paper are the forecast's" {
 
   var column = Column(200.0)
   add_odds(edit column, trials, 14.0)
-  sprouted = forecast.count_sprouted(trials).with_commas()
+  sprouted = forecast.count_with(trials, :sprouted).with_commas()
   expect column.placed(point(0.0, 0.0)).text().contains(">{sprouted}</text>")
 }

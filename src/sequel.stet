@@ -1,6 +1,7 @@
 // The next morning's reporting, which tells how the voyage ended.
 import ./drift { Fate }
 import ./edition { Edition, long_date }
+import ./forecast
 import ./plane { point }
 import ./stop_press
 import ./svg { Symbol }
@@ -82,7 +83,7 @@ fn story(issue: Edition) -> List<(Text, Text)> {
   (fate, trials) = (issue.fate(), issue.puzzle.trials)
   news = report(fate)
   days = issue.puzzle.track.nights.size + stop_press.last_day(issue) + 1
-  alike = fellows(trials.count(trial => drift.fate_of(trial.voyage.ending) == fate), fate)
+  alike = fellows(forecast.count_with(trials, fate), fate)
   [
     (news.headline, "{news.opening} {stop_press.plume(issue)} {stop_press.verdict(issue)}"),
     ("EXTRAORDINARY SCENES", news.scenes),
