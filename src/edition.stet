@@ -56,6 +56,9 @@ pub fn Edition.launch_date(self) -> Date { @past_date(-1) }
 
 pub fn Edition.days_left(self) -> Int { @puzzle.setup.coming_winds.size }
 
+// The day on which the voyage ended, counted from today.
+pub fn Edition.ending_day(self) -> Int { min(@puzzle.answer.nights.size, @days_left() - 1) }
+
 pub fn Edition.fate(self) -> Fate { drift.fate_of(@puzzle.answer.ending) }
 
 pub fn Edition.near_miss(self) -> Rebuff {

@@ -3,9 +3,9 @@ import ./drift { Fate }
 import ./edition { Edition, long_date }
 import ./forecast
 import ./plane { point }
-import ./stop_press
 import ./svg { Symbol }
 import ./typeset { Column, Style }
+import ./verdict
 
 const picture_width = 170.0
 const gutter = 18.0
@@ -82,10 +82,10 @@ fn fellows(count: Int, fate: Fate) -> Text {
 fn story(issue: Edition) -> List<(Text, Text)> {
   (fate, trials) = (issue.fate(), issue.puzzle.trials)
   news = report(fate)
-  days = issue.puzzle.track.nights.size + stop_press.last_day(issue) + 1
+  days = issue.puzzle.track.nights.size + issue.ending_day() + 1
   alike = fellows(forecast.count_with(trials, fate), fate)
   [
-    (news.headline, "{news.opening} {stop_press.plume(issue)} {stop_press.verdict(issue)}"),
+    (news.headline, "{news.opening} {verdict.sentences(issue)}"),
     ("EXTRAORDINARY SCENES", news.scenes),
     (
       "AFTER {days} DAYS AT SEA",

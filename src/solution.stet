@@ -10,7 +10,6 @@ import ./masthead { Dateline }
 import ./page { Contents, caption_style, margin, measure }
 import ./plane { point }
 import ./sequel
-import ./stop_press
 import ./svg
 
 const news_top = 224.0
@@ -29,7 +28,7 @@ pub fn print(number: u64) -> Text uses nothing {
 fn make_up(issue: Edition, front: Contents) -> Text {
   dateline = Dateline {
     number: issue.number,
-    date: issue.coming_date(stop_press.last_day(issue) + 1),
+    date: issue.coming_date(issue.ending_day() + 1),
     notice: "SOLUTION",
     small_print: "Every hop shown. Was your pencil right?",
   }
