@@ -1,14 +1,13 @@
 // Makes up the front page.
 import markup
-import random { Rng }
-import ./advertisements { Advertisement }
+import ./advertisements
 import ./aids
-import ./edition { Edition }
+import ./contents { Contents }
 import ./lettering
-import ./map { Survey }
-import ./masthead { Dateline, Nameplate }
+import ./map
+import ./masthead { Dateline }
 import ./plane { point }
-import ./reporter { Story }
+import ./reporter
 import ./scale
 import ./stop_press
 import ./svg
@@ -26,43 +25,10 @@ const column_width = (measure - 4.0 * gutter) / 5.0
 const deck_style = Style { size: 28.0, face: :bold_italic }
 pub const caption_style = Style { size: 15.5, face: :italic }
 
-// It can't read a clock, a file or the system's random numbers, so the number decides the page.
-pub fn print(number: u64) -> Text uses nothing {
-  var rng = random.new(number)
-  issue = Edition(number, edit rng)
-  make_up(issue, edit rng)
-}
+pub fn print(number: u64) -> Text uses nothing { make_up(Contents(number)) }
 
-// All that chance decides on the front page, once it has its puzzle.
-pub type Contents {
-  pub readonly survey: Survey,
-  pub readonly nameplate: Nameplate,
-  deck: Text,
-  lead: Story,
-  forecast: Column,
-  answer: Column,
-}
-
-// If the dice were thrown in another order, each number's paper would have another name.
-pub fn Contents.new(issue: Edition, edit rng: Rng) -> Contents {
-  survey = Survey(issue, edit rng)
-  (lead, analysis) = (reporter.lead(issue, edit rng), reporter.analysis(issue, edit rng))
-  var answer = stop_press.draw(issue, column_width, column_depth, edit rng)
-  var forecast = typeset.fit(column_depth, size => {
-    var text = analysis.set(column_width, size)
-    reporter.add_odds(edit text, issue.puzzle.trials, size)
-    text
-  })
-
-  sold = rng.sample(Advertisement.all, 6)
-  advertisements.fill(edit forecast, column_depth, sold[..3])
-  advertisements.fill(edit answer, column_depth, sold[3..])
-  nameplate = Nameplate(edit rng)
-  Contents { survey, nameplate, deck: reporter.deck(issue, edit rng), lead, forecast, answer }
-}
-
-fn make_up(issue: Edition, edit rng: Rng) -> Text {
-  Contents { survey, nameplate, deck, lead, forecast, answer } = Contents(issue, edit rng)
+pub fn make_up(contents: Contents) -> Text {
+  (issue, survey) = (contents.issue, contents.survey)
   dateline = Dateline {
     number: issue.number,
     date: issue.today,
@@ -72,9 +38,9 @@ fn make_up(issue: Edition, edit rng: Rng) -> Text {
 
   chart = map.draw(issue, survey, lettering.lay_out(issue, survey))
   parts = [
-    svg.moved(point(margin, margin), masthead.draw(nameplate, dateline, measure)),
+    svg.moved(point(margin, margin), masthead.draw(contents.nameplate, dateline, measure)),
     banner("COCONUT MISSES LAND BY YARDS", 104.0, baseline: 209.0),
-    deck_style.centered(deck, point(width / 2.0, map_top - 17.0), measure),
+    deck_style.centered(contents.deck, point(width / 2.0, map_top - 17.0), measure),
     svg.moved(point(margin + map.border_width, map_top + map.border_width), chart),
     caption_style.centered(
       reporter.caption(issue),
@@ -83,11 +49,7 @@ fn make_up(issue: Edition, edit rng: Rng) -> Text {
     ),
     caption_style.centered(map.note_on_rows(), point(width / 2.0, columns_top - 20.0), measure),
     svg.stroke("M{margin} {columns_top - 11.0}h{measure}", svg.black, 2.0),
-    column(0, size => lead.set(column_width, size)),
-    place(1, forecast),
-    column(2, size => aids.instructions(issue, column_width, size)),
-    column(3, size => aids.weather(issue, column_width, size)),
-    place(4, answer),
+    columns(contents),
   ]
 
   sheet("Coconut Still at Sea, No. {issue.number}", parts)
@@ -110,6 +72,27 @@ pub fn sheet(title: Str, parts: [Html]) -> Text {
 
     """
   page.xml()
+}
+
+// The lead story, the forecast, the instructions, the weather and the stop press.
+fn columns(contents: Contents) -> Html {
+  issue = contents.issue
+  var forecast = typeset.fit(column_depth, size => {
+    var text = contents.analysis.set(column_width, size)
+    reporter.add_odds(edit text, issue.puzzle.trials, size)
+    text
+  })
+
+  var answer = stop_press.draw(issue, contents.epitaph, column_width, column_depth)
+  advertisements.fill(edit forecast, column_depth, contents.sold[..3])
+  advertisements.fill(edit answer, column_depth, contents.sold[3..])
+  Html.join([
+    column(0, size => contents.lead.set(column_width, size)),
+    place(1, forecast),
+    column(2, size => aids.instructions(issue, column_width, size)),
+    column(3, size => aids.weather(issue, column_width, size)),
+    place(4, answer),
+  ])
 }
 
 fn column_left(index: Int) -> F64 { margin + F64(index) * (column_width + gutter) }

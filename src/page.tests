@@ -1,9 +1,11 @@
 import codec
+import random
 import sha256
 import ./atlas
 import ./audit
 import ./calendar { Calendar }
 import ./compass
+import ./edition { Edition }
 import ./hex
 import ./landmarks
 import ./plumes
@@ -143,8 +145,8 @@ fn check_plumes(page: Str, sheet: Sheet, pencil: Pencil) {
 
 // The page, what the clerks did to each of its paper nuts, and where each name belongs.
 fn print_with_ledger(number: u64) -> (Text, List<List<Nudge>>, List<(Text, List<Text>)>) {
-  var rng = random.new(number)
-  issue = Edition(number, edit rng)
+  contents = Contents(number)
+  issue = contents.issue
   ledger = issue.puzzle.trials.map(trial => {
     trial.luck.map(luck => {
       Nudge {
@@ -158,7 +160,7 @@ fn print_with_ledger(number: u64) -> (Text, List<List<Nudge>>, List<(Text, List<
     (place.name.upper_ascii(), place.cells.map(cell => cell.reference()).sorted())
   })
 
-  (make_up(issue, edit rng), ledger, places.sorted())
+  (make_up(contents), ledger, places.sorted())
 }
 
 // Solves an edition as a reader would, and then goes over the clerks' work.

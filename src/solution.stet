@@ -1,13 +1,12 @@
 // Makes up the morning after's page, which has the worked solution.
 import markup
-import random
+import ./contents { Contents }
 import ./course
 import ./diary
-import ./edition { Edition }
 import ./lettering
 import ./map
 import ./masthead { Dateline }
-import ./page { Contents, caption_style, margin, measure }
+import ./page { caption_style, margin, measure }
 import ./plane { point }
 import ./sequel
 import ./svg
@@ -18,14 +17,10 @@ const map_top = 330.0
 const days_top = 1180.0
 const caption = "OUR CHART: red, the track to press time. Violet, the rest of the voyage, with a ring for each night, a star where a cliff wasted a hop, and a diamond at the end."
 
-// As on the front page, the number alone decides it.
-pub fn print(number: u64) -> Text uses nothing {
-  var rng = random.new(number)
-  issue = Edition(number, edit rng)
-  make_up(issue, Contents(issue, edit rng))
-}
+pub fn print(number: u64) -> Text uses nothing { make_up(Contents(number)) }
 
-fn make_up(issue: Edition, front: Contents) -> Text {
+fn make_up(contents: Contents) -> Text {
+  (issue, survey) = (contents.issue, contents.survey)
   dateline = Dateline {
     number: issue.number,
     date: issue.coming_date(issue.ending_day() + 1),
@@ -34,14 +29,14 @@ fn make_up(issue: Edition, front: Contents) -> Text {
   }
 
   news = sequel.draw(issue, measure, news_depth).placed(point(margin, news_top))
-  labels = lettering.lay_out_solution(issue, front.survey)
-  answer = course.draw(issue.puzzle.answer, front.survey.coast)
-  chart = map.draw(issue, front.survey, labels, answer)
-  days = diary.draw(issue, front.survey.coast, point(measure, page.height - margin - days_top))
+  labels = lettering.lay_out_solution(issue, survey)
+  answer = course.draw(issue.puzzle.answer, survey.coast)
+  chart = map.draw(issue, survey, labels, answer)
+  days = diary.draw(issue, survey.coast, point(measure, page.height - margin - days_top))
   middle = margin + measure / 2.0
   parts: List<Html> = [
     "<defs>\n{svg.pictures}</defs>\n",
-    svg.moved(point(margin, margin), masthead.draw(front.nameplate, dateline, measure)),
+    svg.moved(point(margin, margin), masthead.draw(contents.nameplate, dateline, measure)),
     page.banner(sequel.report(issue.fate()).banner, 72.0, baseline: 182.0),
     "<g id='news'>\n{news}</g>\n",
     svg.moved(point(margin + map.border_width, map_top + map.border_width), chart),

@@ -38,6 +38,10 @@ table epitaphs(ending: drift.Ending) -> List<Text> {
   ]
 }
 
+pub fn epitaph(issue: Edition, edit rng: Rng) -> Text {
+  pick(edit rng, epitaphs(issue.puzzle.answer.ending))
+}
+
 fn working(issue: Edition) -> Text {
   var nights = List<Text>()
   for day, cell in issue.puzzle.answer.nights {
@@ -47,12 +51,9 @@ fn working(issue: Edition) -> Text {
   "Check your pencil. Each night it lay at: {nights.join("; ")}."
 }
 
-pub fn draw(issue: Edition, width: F64, depth: F64, edit rng: Rng) -> Column {
-  answer = issue.puzzle.answer
-  epitaph = pick(edit rng, epitaphs(answer.ending))
-
+pub fn draw(issue: Edition, epitaph: Str, width: F64, depth: F64) -> Column {
   // Every sad ending has the same picture, so that a glance doesn't give it away.
-  picture: Symbol = if answer.ending is :sprouted(_) { :seedling } else { :seascape }
+  picture: Symbol = if issue.fate() is :sprouted { :seedling } else { :seascape }
   text = typeset.fit(depth - 2.0 * padding, size => {
     var column = Column(width - 2.0 * padding)
     column.heading("STOP PRESS", Style { size: 27.0, face: :bold, color: svg.red })
