@@ -13,6 +13,7 @@ import ./printed { Spot, between, glyphs, prose, spots }
 import ./proofreader
 import ./reader { Nudge, Pencil, Place, Sheet }
 import ./rulebook { Fate }
+import ./scale
 
 table outcome(fate: Fate) -> Str {
   :sprouted    => "and has sprouted."

@@ -6,6 +6,7 @@ import ./calendar
 import ./compass
 import ./daybook
 import ./landmarks
+import ./page
 import ./printed { between, glyphs, labels, prose }
 import ./proofreader
 import ./reader { Pencil }
