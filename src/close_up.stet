@@ -4,6 +4,7 @@ import ./capsule { Capsule }
 import ./chart { Chart }
 import ./coast { Coast }
 import ./course
+import ./footprint
 import ./hex
 import ./labels
 import ./leaders
@@ -13,7 +14,6 @@ import ./plane { Point, point }
 import ./scale { locate }
 import ./signs { Sign }
 import ./svg
-import ./track
 import ./typeset { Style }
 
 const greatest_zoom = 2.0
@@ -72,7 +72,7 @@ fn View.holds(self, at: Point, reach: Point) -> Bool {
 // The marks grow less than the hexagons, which leaves room between them for the hops.
 fn View.mark_scale(self) -> F64 { max(0.7 * @zoom, 0.9) }
 
-fn View.ring_radius(self) -> F64 { track.night_radius * @mark_scale() }
+fn View.ring_radius(self) -> F64 { footprint.ring_radius * @mark_scale() }
 
 // How deep a box goes into the things that it has to keep off.
 fn View.overlap(self, at: Point, reach: Point) -> F64 {

@@ -2,16 +2,18 @@
 import markup
 import ./coast { Coast }
 import ./drift { Voyage }
+import ./footprint
 import ./hex { Cell, Heading }
 import ./map { Overlay }
 import ./plane { Point, point }
 import ./scale { locate }
 import ./svg
-import ./track
 
 pub const band_width = 11.0
-const beach_berth = 16.0  // Any nearer to a beach's center, the diamond would be under its mark.
-const border_berth = 3.5  // This keeps it off the border's letters and numbers.
+
+// Any nearer to a beach's center, the diamond would be under its mark.
+const beach_berth = footprint.palm_radius + 2.5
+const border_berth = 3.5  // This keeps the diamond off the border's letters and numbers.
 
 // Where a hop toward this land meets the drawn shore.
 pub fn landfall(coast: Coast, from: Point, land: Point) -> Point {
@@ -35,8 +37,8 @@ fn brink(from: Cell, heading: Heading) -> Point {
 // mark.
 pub data Finish { tip: Point, at: Point, is_around_mark: Bool = false }
 
-pub fn Finish.reach(self) -> F64 {
-  if @is_around_mark { 20.0 } else { 7.0 }
+pub fn Finish.radius(self) -> F64 {
+  if @is_around_mark { footprint.large_diamond_radius } else { footprint.small_diamond_radius }
 }
 
 pub fn finish(answer: Voyage, coast: Coast) -> Finish {
@@ -63,7 +65,7 @@ pub fn bumps(answer: Voyage, coast: Coast) -> List<Point> {
 
 // If the nut spends a night where it was at press time, the ring has to go around its picture.
 pub fn ring_radius(answer: Voyage, night: Cell) -> F64 {
-  if night == answer.path[0] { 23.0 } else { track.night_radius }
+  if night == answer.path[0] { footprint.nut_radius + 3.5 } else { footprint.ring_radius }
 }
 
 pub fn ring(at: Point, radius: F64) -> Html {
@@ -86,7 +88,7 @@ pub fn draw(answer: Voyage, coast: Coast) -> Overlay {
   end = finish(answer, coast)
   line = svg.lines(answer.path.map(cell => locate(cell)) + [end.tip])
   var band: List<Html> = [
-    svg.polygon(corners(end.at, end.reach() + 5.0), svg.paper),  // A clearing for the diamond.
+    svg.polygon(corners(end.at, end.radius() + 5.0), svg.paper),  // A clearing for the diamond.
     svg.stroke(line, svg.violet, band_width),
     svg.stroke(line, svg.pale_violet, band_width - 2.6),
   ]
@@ -99,6 +101,6 @@ pub fn draw(answer: Voyage, coast: Coast) -> Overlay {
 
   for night in answer.nights { band.push(ring(locate(night), ring_radius(answer, night))) }
   (fill, edge) = if end.is_around_mark { ("none", svg.violet) } else { (svg.violet, svg.paper) }
-  signs.push(diamond(end.at, end.reach(), fill, edge))
+  signs.push(diamond(end.at, end.radius(), fill, edge))
   Overlay { at_sea: "<g id='answer'>\n{band}</g>\n", on_top: "<g id='signs'>\n{signs}</g>\n" }
 }

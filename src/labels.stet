@@ -2,6 +2,7 @@
 import markup
 import ./capsule { Capsule }
 import ./coast { Coast }
+import ./footprint
 import ./leaders
 import ./plane { Point, point }
 import ./rose
@@ -25,10 +26,10 @@ pub data Subject {
   is_always_tied: Bool = false,  // Otherwise it has a line only where it needs one.
 }
 
-const halo = 2.0                      // A label rubs out the ground this far around its letters.
-const arms_length = 17.0              // A label is next to what's within this.
-const rival_berth = 8.0               // Even a label with a line keeps this far from a rival.
-const reef_berth = 30.0               // From a reef's center. Its coral reaches up to 20.
+const halo = 2.0  // A label rubs out the ground this far around its letters.
+const arms_length = 17.0  // A label is next to what's within this.
+const rival_berth = 8.0  // Even a label with a line keeps this far from a rival.
+const reef_berth = footprint.reef_radius + 10.0  // From its center.
 const rose_berth = rose.radius + 3.0  // From its center.
 const shortest_leader = 6.0
 const most_tries = 6

@@ -5,12 +5,13 @@ import ./coast { Coast }
 import ./course
 import ./drift { Fate, Voyage }
 import ./edition { Edition, short_date }
+import ./footprint
 import ./forecast
 import ./gazetteer { Kind, Place }
 import ./hex { Cell }
 import ./labels { Label, Labels, Subject }
 import ./map { Survey }
-import ./plane { Point, point }
+import ./plane { point }
 import ./scale { locate }
 import ./svg
 import ./track
@@ -18,15 +19,7 @@ import ./typeset { Style }
 
 const date_style = Style { size: 12.0, face: :bold, color: svg.red }
 const news_style = Style { size: 12.5, face: :bold, color: svg.red, tracking: 0.3 }
-
-// How far each thing's ink reaches from its center. A crab is a little smaller than a palm.
-const eye_radius = 11.0
-const reef_radius = 20.0
-const palm_radius = 13.5
-const ship_radius = 12.5
-const nut_radius = 19.5
-const star_radius = 9.0
-const ring_rim = 1.0  // How far a ring's ink reaches beyond its radius.
+const diamond_berth = 0.2  // Labels and their lines give it this much more room than the rose does.
 
 table style_for(kind: Kind) -> Style {
   :island               => Style { size: 13.0, face: :bold, tracking: 1.2 }
@@ -56,7 +49,7 @@ table last_word(fate: Fate) -> Str {
 
 // The first labels get the best places. These take no notice of the answer, or they'd betray it.
 pub fn lay_out(issue: Edition, survey: Survey) -> Labels {
-  dates = date_track(issue, track_rings(issue.puzzle.track))
+  dates = date_track(issue, track.rings(issue.puzzle.track))
   obstacles(issue, survey).arrange(dates + name_places(issue, survey.coast, is_crowded: false))
 }
 
@@ -65,16 +58,9 @@ pub fn lay_out_solution(issue: Edition, survey: Survey) -> Labels {
   var labels = obstacles(issue, survey)
   answer = issue.puzzle.answer
   avoid_answer(edit labels, answer, survey.coast)
-  rings = track_rings(issue.puzzle.track) + answer.nights.map(night => answer_ring(answer, night))
+  rings = track.rings(issue.puzzle.track) + answer.nights.map(night => answer_ring(answer, night))
   dates = date_answer(issue, survey.coast, rings) + date_track(issue, rings)
   labels.arrange(dates + name_places(issue, survey.coast, is_crowded: true))
-}
-
-// The launch's, and each night's. The last is the nut itself.
-fn track_rings(voyage: Voyage) -> List<Capsule> {
-  ([voyage.path[0]] + voyage.nights).map(cell => {
-    disc(locate(cell), if cell == voyage.position() { nut_radius } else { track.night_radius })
-  })
 }
 
 fn answer_ring(answer: Voyage, night: Cell) -> Capsule {
@@ -84,7 +70,7 @@ fn answer_ring(answer: Voyage, night: Cell) -> Capsule {
 // `rings` has all of those on the page.
 fn date_track(issue: Edition, rings: [Capsule]) -> List<Label> {
   voyage = issue.puzzle.track
-  (stops, ships) = (track_rings(voyage), ship(issue))
+  (stops, ships) = (track.rings(voyage), track.ship(issue.puzzle.setup.chart, voyage))
   rivals = rings + ships
   nights = stops[1..].map(ring => ring_among(rivals, ring))
 
@@ -107,13 +93,7 @@ fn date_track(issue: Edition, rings: [Capsule]) -> List<Label> {
   dates + [Label { words: "{issue.yards} YARDS!", style: news_style, subject: near_miss }]
 }
 
-// The ship, unless it has sailed on.
-fn ship(issue: Edition) -> List<Capsule> {
-  at = track.berth(issue.puzzle.setup.chart, issue.puzzle.track.path) else return []
-  [disc(at, ship_radius)]
-}
-
-fn burst(issue: Edition) -> Capsule { disc(track.impact(issue.near_miss()), star_radius) }
+fn burst(issue: Edition) -> Capsule { disc(track.impact(issue.near_miss()), footprint.star_radius) }
 
 // On a crowded chart, two islands' names may be driven on to one line, and mustn't read as one.
 fn name_places(issue: Edition, coast: Coast, is_crowded: Bool) -> List<Label> {
@@ -141,7 +121,7 @@ fn date_answer(issue: Edition, coast: Coast, rings: [Capsule]) -> List<Label> {
   })
 
   end = course.finish(answer, coast)
-  diamond = ring_among(rings, disc(end.at, 0.75 * end.reach()))
+  diamond = ring_among(rings, disc(end.at, 0.75 * end.radius()))
   [in_violet(last_word(issue.fate()), news_style, diamond)] + nights
 }
 
@@ -157,16 +137,11 @@ fn avoid_answer(edit labels: Labels, answer: Voyage, coast: Coast) {
   end = course.finish(answer, coast)
   route = answer.path.map(cell => locate(cell)) + [end.tip]
   labels.keep_labels_off(chain(route, course.band_width / 2.0))
-  labels.keep_off(answer.nights.map(night => answer_ring(answer, night).widened(ring_rim)))
-  labels.keep_off(course.bumps(answer, coast).map(bump => disc(bump, star_radius)))
-  labels.keep_off([disc(end.at, end.reach() + 1.5)])
-}
-
-// The shaft, and each side of the head.
-fn arrow(at: Point, heading: hex.Heading) -> List<Capsule> {
-  ahead = plane.step(heading)
-  (neck, barb) = (at + ahead * 1.6, ahead.perpendicular() * 3.7)
-  chain([at - ahead * 8.5, neck], 1.2) + chain([neck + barb, at + ahead * 9.8, neck - barb], 0.3)
+  labels.keep_off(
+    answer.nights.map(night => answer_ring(answer, night).widened(footprint.ring_rim))
+  )
+  labels.keep_off(course.bumps(answer, coast).map(bump => disc(bump, footprint.star_radius)))
+  labels.keep_off([disc(end.at, end.radius() + footprint.diamond_rim + diamond_berth)])
 }
 
 // A place, and the discs that cover it on the map.
@@ -175,9 +150,9 @@ type Feature { place: Place, discs: List<Capsule> }
 fn drawing(issue: Edition, coast: Coast, place: Place) -> List<Capsule> {
   radius = match place.kind {
     :island | :rock => return land(issue, coast, place)
-    :sands | :crab_beach => palm_radius
-    :reef => reef_radius
-    :eddy => eye_radius
+    :sands | :crab_beach => footprint.palm_radius
+    :reef => footprint.reef_radius
+    :eddy => footprint.eye_radius
   }
 
   place.cells.map(cell => disc(locate(cell), radius))
@@ -190,7 +165,7 @@ fn land(issue: Edition, coast: Coast, place: Place) -> List<Capsule> {
     issue.gazetteer.nearest(cell, [:island, :rock]).name == place.name
   })
 
-  shores.flat_map(outline => outline.map(at => disc(scale.project(at), 0.75)))
+  shores.flat_map(outline => outline.map(at => disc(scale.project(at), footprint.shore_rim)))
     + place.cells.map(cell => disc(locate(cell), 8.0))
 }
 
@@ -235,7 +210,7 @@ fn obstacles(issue: Edition, survey: Survey) -> Labels {
   for cell in hex.all_cells() {
     match drawn.setup.chart.at(cell) {
       // An arrow is printed over a label's halo, so the letters can come right up to it.
-      :current(heading) => labels.keep_off(arrow(locate(cell), heading), berth: 0.0)
+      :current(heading) => labels.keep_off(footprint.arrow(locate(cell), heading), berth: 0.0)
       :eye | :reef | :sand | :crabs => {}
       // A label over a headland could hide it altogether.
       :cliff => {
@@ -262,8 +237,8 @@ fn obstacles(issue: Edition, survey: Survey) -> Labels {
     }
   }
 
-  labels.keep_off(ship(issue) + [burst(issue)])
-  labels.keep_off(track_rings(drawn.track).map(ring => ring.widened(ring_rim)))
+  labels.keep_off(track.ship(drawn.setup.chart, drawn.track) + [burst(issue)])
+  labels.keep_off(track.rings(drawn.track).map(ring => ring.widened(footprint.ring_rim)))
   labels.keep_labels_off(chain(drawn.track.path.map(cell => locate(cell)), track.band_width / 2.0))
   labels
 }

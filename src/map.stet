@@ -5,14 +5,15 @@ import ./chart { Chart, Mark }
 import ./coast { Coast }
 import ./edition { Edition }
 import ./engraving
+import ./footprint
 import ./halftone { Screen }
 import ./hex { Cell }
-import ./plane { Point, point }
 import ./labels { Labels }
+import ./plane { Point, point }
 import ./rose
-import ./track
 import ./scale { height, locate, project, width }
 import ./svg
+import ./track
 
 pub const border_width = 16.0
 
@@ -80,7 +81,7 @@ fn clearings(chart: Chart, cells: [Cell]) -> List<Html> {
 fn clearing(chart: Chart, cell: Cell) -> Html? {
   match chart.at(cell) {
     :current(heading) => svg.symbol(:clearing, locate(cell), heading.degrees)
-    :eye => svg.disc(locate(cell), 11.0, svg.sea)
+    :eye => svg.disc(locate(cell), footprint.eye_radius, svg.sea)
     :reef | :cliff | :sand | :crabs => none
   }
 }

@@ -1,13 +1,15 @@
 // The compass rose, which takes the place of seven hexagons that nobody needs.
 import markup
+import ./capsule { Capsule, disc }
 import ./chart { Chart }
 import ./coast { Coast }
 import ./drift { Voyage }
 import ./edition { Edition }
 import ./editor
+import ./footprint
 import ./forecast { Trial }
 import ./hex { Cell, Grid, Heading }
-import ./plane { Point, point }
+import ./plane { point }
 import ./scale { locate }
 import ./svg
 import ./track
@@ -15,16 +17,13 @@ import ./typeset { Style }
 
 pub const radius = 46.5                    // To the outside of the rim.
 const head_start = 2.0 * scale.cell_width  // The bottom right corner's, over the other three.
+const shore_berth = 2.25                   // The sea that shows between the rim and a coast.
 const letter_style = Style { size: 10.0, face: :bold }
 const north_style = Style { size: 10.0, face: :bold_italic, color: svg.blue }
 
-// How far each thing is drawn from its center.
-const shore_reach = 3.0
-const eye_reach = 11.0
-const ship_reach = 13.0
-const diamond_reach = 21.3  // The answer's largest mark, which is also wider than a reef.
-
 pub fn covers(center: Cell, cell: Cell) -> Bool { center.distance(cell) <= 1 }
+
+fn plate(center: Cell) -> Capsule { disc(locate(center), radius) }
 
 // All that's lost under a rose here is arrows that no nut on the page has floated over.
 spec fn hides_only_idle_arrows(center: Cell, chart: Chart, past: Voyage, trials: [Trial]) -> Bool {
@@ -59,9 +58,10 @@ fn find_room(chart: Chart, past: Voyage, trials: [Trial], coast: Coast) -> Cell?
   claim if result is some(center) { hides_only_idle_arrows(center, chart, past, trials) }
 
   visitors = forecast.visitors(trials)
-  things = obstacles(chart, past, visitors, trials.size, coast)
+  things = ink_to_clear(chart, past, visitors, trials.size, coast)
   for center in sites() {
-    if is_idle(center, chart, past, visitors) and things.all(thing => thing.is_clear_of(center)) {
+    if is_idle(center, chart, past, visitors)
+        and not things.any(thing => plate(center).touches(thing)) {
       return center
     }
   }
@@ -93,39 +93,30 @@ fn is_idle(center: Cell, chart: Chart, past: Voyage, visitors: Grid<Int>) -> Boo
   })
 }
 
-// Something that's drawn so wide that the rim could cut it, from outside the seven hexagons.
-type Obstacle { at: Point, reach: F64 }
-
-fn Obstacle.is_clear_of(self, center: Cell) -> Bool {
-  (@at - locate(center)).length() >= radius + @reach
-}
-
-fn obstacles(
+// All that's drawn so wide that the rim could cut it, from outside the seven hexagons.
+fn ink_to_clear(
   chart: Chart,
   past: Voyage,
   visitors: Grid<Int>,
   nuts: Size,
   coast: Coast,
-) -> List<Obstacle> {
+) -> List<Capsule> {
   var found = coast.outlines.flat_map(outline => {
-    outline.map(at => Obstacle { at: scale.project(at), reach: shore_reach })
+    outline.map(at => disc(scale.project(at), footprint.shore_rim + shore_berth))
   })
 
   for cell in hex.all_cells() {
     // For all that the front page says, the answer could end on any reef or anywhere in a plume.
+    // The diamond is its largest mark, and is also wider than a reef.
     if chart.at(cell) is :reef or 100 * visitors.at(cell) >= editor.plume_percent * nuts {
-      found.push(Obstacle { at: locate(cell), reach: diamond_reach })
+      found.push(disc(locate(cell), footprint.large_diamond_radius + footprint.diamond_rim))
     } else if chart.at(cell) is :eye {
-      found.push(Obstacle { at: locate(cell), reach: eye_reach })
+      found.push(disc(locate(cell), footprint.eye_radius))
     }
   }
 
-  for night in [past.path[0]] + past.nights {
-    found.push(Obstacle { at: locate(night), reach: track.night_radius + 1.0 })
-  }
-
-  if track.berth(chart, past.path) is some(at) { found.push(Obstacle { at, reach: ship_reach }) }
-  found
+  found += track.rings(past).map(ring => ring.widened(footprint.ring_rim))
+  found + track.ship(chart, past)
 }
 
 table initials(heading: Heading) -> Str {

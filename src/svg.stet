@@ -17,6 +17,7 @@ pub const shingle = "#b9b4ab"
 pub const land = "#e0d2a6"
 
 // Each is drawn around the origin, in symbols.svg, or in pictures.svg if only the solution has it.
+// footprint.stet says how much room the chart's marks take up.
 pub type Symbol =
   | current
   | clearing

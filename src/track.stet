@@ -1,8 +1,10 @@
 // Draws the nut's track, up to press time.
 import markup
+import ./capsule { Capsule, disc }
 import ./chart { Chart }
-import ./drift { Rebuff }
+import ./drift { Rebuff, Voyage }
 import ./editor
+import ./footprint
 import ./hex { Cell, Heading }
 import ./plane { Point, point }
 import ./puzzle { Puzzle }
@@ -10,8 +12,18 @@ import ./scale { locate }
 import ./svg
 
 pub const band_width = 9.0
-pub const night_radius = 12.0
 const ship_scale = 0.7
+
+// The launch, and then each night.
+fn stops(track: Voyage) -> List<Cell> { [track.path[0]] + track.nights }
+
+// The ring at each stop. The last is hidden by the nut, so it has the nut's size.
+pub fn rings(track: Voyage) -> List<Capsule> {
+  stops(track).map(cell => {
+    is_nut = cell == track.position()
+    disc(locate(cell), if is_nut { footprint.nut_radius } else { footprint.ring_radius })
+  })
+}
 
 // The map's marks are printed over this, so it's a pale band and rings, in which they can be read.
 // The land is too, so that the band's width never puts it ashore.
@@ -19,9 +31,9 @@ pub fn draw(drawn: Puzzle) -> Html {
   track = drawn.track
   line = svg.lines(track.path.map(cell => locate(cell)))
   var parts: List<Html> = [svg.stroke(line, svg.pale_red, band_width)]
-  for night in [track.path[0]] + track.nights {
-    parts.push(svg.disc(locate(night), night_radius + 0.8, svg.red))
-    parts.push(svg.disc(locate(night), night_radius - 0.8, svg.pale_red))
+  for night in stops(track) {
+    parts.push(svg.disc(locate(night), footprint.ring_radius + 0.8, svg.red))
+    parts.push(svg.disc(locate(night), footprint.ring_radius - 0.8, svg.pale_red))
   }
 
   "<g id='track'>\n{parts}</g>\n"
@@ -31,8 +43,8 @@ pub fn draw(drawn: Puzzle) -> Html {
 pub fn emblems(drawn: Puzzle) -> Html {
   track = drawn.track
   var parts = List<Html>()
-  if berth(drawn.setup.chart, track.path) is some(ship) {
-    parts.push(svg.symbol(:ship, ship, scale: ship_scale))
+  if berth(drawn.setup.chart, track.path) is some(at) {
+    parts.push(svg.symbol(:ship, at, scale: ship_scale))
   }
 
   if editor.near_miss(track) is some(miss) { parts.push(svg.symbol(:burst, impact(miss))) }
@@ -48,7 +60,7 @@ pub fn nut(drawn: Puzzle) -> Html {
       husk = svg.symbol(:nut, at, (heading.degrees + 60) % 180 - 60)
       "{husk}<g stroke='{svg.paper}' stroke-width='2.8'>{svg.symbol(:current, at, heading.degrees)}</g>"
     }
-    else => "{svg.symbol(:nut, at)}{svg.disc(at, 10.0, svg.sea)}"
+    else => "{svg.symbol(:nut, at)}{svg.disc(at, footprint.eye_radius - 1.0, svg.sea)}"
   }
 
   "<g id='press-time'>\n{parts}</g>\n"
@@ -65,11 +77,17 @@ fn Berth.cells(self, launch: Cell) -> List<Cell> {
 }
 
 // The open side with less track. If neither side is open, the ship has sailed on and isn't drawn.
-pub fn berth(chart: Chart, path: [Cell]) -> Point? {
+fn berth(chart: Chart, path: [Cell]) -> Point? {
   launch = path[0]
   open = Berth.all.filter(side => side.cells(launch).all(cell => chart.at(cell).is_water()))
   best = try open.min_by(side => side.cells(launch).count(cell => path.has(cell)))
   locate(launch) + point(0.0, best.down)
+}
+
+// The disc that covers the ship, unless it has sailed on.
+pub fn ship(chart: Chart, track: Voyage) -> List<Capsule> {
+  at = berth(chart, track.path) else return []
+  [disc(at, footprint.ship_radius)]
 }
 
 pub fn impact(miss: Rebuff) -> Point { locate(miss.from).mix(locate(miss.cliff), 0.6) }

@@ -10,10 +10,10 @@ test "the ship is afloat, whatever lies around the launch" (around: [Mark; 6], s
   for i, cell in launch.neighbors() { sea.at(cell) = around[i] }
   coast = Coast(sea, edit rng)
 
-  ship = berth(sea, [launch]) else return
+  at = berth(sea, [launch]) else return
 
   // The corners of its hull, as symbols.svg has them.
   for corner in [point(-15.0, 1.0), point(16.0, 1.0), point(11.0, 8.0), point(-13.0, 8.0)] {
-    expect not coast.is_land(scale.unproject(ship + corner * ship_scale))
+    expect not coast.is_land(scale.unproject(at + corner * ship_scale))
   }
 }
