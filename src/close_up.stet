@@ -1,6 +1,6 @@
 // Draws one day's hops on an enlarged piece of the chart.
 import markup
-import ./capsule { Capsule }
+import ./capsule { Capsule, disc }
 import ./chart { Chart }
 import ./coast { Coast }
 import ./course
@@ -12,7 +12,7 @@ import ./logbook { Day, Hop }
 import ./map
 import ./plane { Point, point }
 import ./scale { locate }
-import ./signs { Sign }
+import ./signs
 import ./svg
 import ./typeset { Style }
 
@@ -20,6 +20,21 @@ const greatest_zoom = 2.0
 const lane_width = 16.0
 const shortest_line = 6.0
 const shortest_leader = 5.0
+const ring_gap = 3.0  // Between a morning's ring and a night's, if one goes around the other.
+
+// The room that's left around these things, for the names and numbers that come later.
+const ring_berth = 1.5
+const box_berth = 2.0
+const leader_berth = 3.0
+
+const side_berth = 2.0    // A name's middle is this far inside its hexagon, or else it's tied.
+const leader_start = 2.5  // How far outside a ring a name's line starts.
+
+// The costs of a box's place, where going one unit deep into something costs 1.
+const stray_cost = 0.3    // For each unit that it's beyond `stray_limit`.
+const coast_cost = 0.6    // For each corner that's across a coast from its hexagon's center.
+const stray_limit = 0.38  // From that center, in widths of a hexagon.
+
 const spotlight = "#fdfbf3"
 const name_style = Style { size: 10.5 }
 
@@ -39,11 +54,9 @@ fn aim(hop: Hop) -> Stop {
   }
 }
 
-// Something round that a name or a number has to keep off.
-data Blot { at: Point, radius: F64 }
-
-// `origin` is where the chart's top left corner would fall.
-type View { coast: Coast, size: Point, origin: Point, zoom: F64, blots: List<Blot> = [] }
+// `origin` is where the chart's top left corner would fall. `taken` has discs that cover what's
+// been drawn so far.
+type View { coast: Coast, size: Point, origin: Point, zoom: F64, taken: List<Capsule> = [] }
 
 // The closest view that has the whole of each hexagon.
 fn View.new(coast: Coast, stops: [Stop], size: Point) -> View {
@@ -76,15 +89,15 @@ fn View.ring_radius(self) -> F64 { footprint.ring_radius * @mark_scale() }
 
 // How deep a box goes into the things that it has to keep off.
 fn View.overlap(self, at: Point, reach: Point) -> F64 {
-  @blots.sum(blot => max(blot.radius - labels.gap(at, reach, [blot.at]), 0.0))
+  @taken.sum(thing => max(thing.radius - labels.gap(at, reach, [thing.from]), 0.0))
 }
 
 // What a box would cost here, by what it covers, and by straying from its hexagon or over a coast.
 fn View.cost(self, at: Point, reach: Point, hexagon: Point) -> F64 {
   corners = [reach, reach * -1.0, point(reach.x, -reach.y), point(-reach.x, reach.y)]
   @overlap(at, reach)
-    + 0.3 * max((at - hexagon).length() - 0.38 * scale.cell_width * @zoom, 0.0)
-    + 0.6 * F64(corners.count(corner => @is_land(at + corner * 1.3) != @is_land(hexagon)))
+    + stray_cost * max((at - hexagon).length() - stray_limit * scale.cell_width * @zoom, 0.0)
+    + coast_cost * F64(corners.count(corner => @is_land(at + corner * 1.3) != @is_land(hexagon)))
 }
 
 // The places in view for a box by a hexagon's mark, at these shares of a ring's radius from its
@@ -93,7 +106,7 @@ fn View.around(self, center: Point, reach: Point, shares: [F64]) -> List<Point> 
   places = shares.flat_map(share => {
     [270, 90, 300, 240, 60, 120, 330, 210, 30, 150, 0, 180].map(degrees => {
       out = plane.direction(F64(degrees).to_radians())
-      center + out * (share * @ring_radius() + 2.0 + reach.dot(out.abs()))
+      center + out * (share * @ring_radius() + box_berth + reach.dot(out.abs()))
     })
   })
 
@@ -102,7 +115,7 @@ fn View.around(self, center: Point, reach: Point, shares: [F64]) -> List<Point> 
 
 fn View.occupy(edit self, at: Point, reach: Point) {
   for side in [-1.0, 0.0, 1.0] {
-    @blots.push(Blot { at: at + point(side * (reach.x - reach.y), 0.0), radius: reach.y + 2.0 })
+    @taken.push(disc(at + point(side * (reach.x - reach.y), 0.0), reach.y + box_berth))
   }
 }
 
@@ -126,13 +139,13 @@ fn lane(hops: [Hop], index: Int) -> Point {
 }
 
 // The sign for a hop that went somewhere, or tried to.
-fn View.draw_hop(edit self, hops: [Hop], index: Int) -> Sign? {
+fn View.draw_hop(edit self, hops: [Hop], index: Int) -> Html? {
   hop = hops[index]
   if hop.outcome is :eye { return none }
   aside = lane(hops, index) * (1.0 / @zoom)
   (from, to) = (locate(hop.from) + aside, aim(hop).at + aside)
   ahead = (to - from).normalize_or_zero()
-  clear = 11.0 * @mark_scale()
+  clear = footprint.hop_berth * @mark_scale()
   is_wasted = hop.outcome is :cliff(_)
   end = if is_wasted { @show(course.landfall(@coast, from, to)) } else { @show(to) - ahead * clear }
 
@@ -144,13 +157,8 @@ fn View.draw_hop(edit self, hops: [Hop], index: Int) -> Sign? {
     signs.arrow(hop.cause, index + 1, start, end)
   }
 
-  @blots.push(Blot { at: sign.badge, radius: signs.badge_radius + 4.0 })
-  if is_wasted { @blots.push(Blot { at: end, radius: 9.0 }) }
-  for part in [0.1, 0.3, 0.7, 0.9] {
-    @blots.push(Blot { at: start.mix(end, part), radius: 3.0 + 4.0 * part })
-  }
-
-  sign
+  @taken += sign.room
+  sign.drawing
 }
 
 fn View.draw_hops(edit self, hops: [Hop]) -> List<Html> {
@@ -158,8 +166,7 @@ fn View.draw_hops(edit self, hops: [Hop]) -> List<Html> {
   moves = List.filled_by(hops.size, i => @draw_hop(hops, i))
   reach = point(signs.badge_radius, signs.badge_radius)
   List.filled_by(hops.size, i => {
-    sign = moves[i] else signs.sat_out(i + 1, @beside(@show(locate(hops[i].from)), reach))
-    sign.drawing
+    moves[i] else signs.sat_out(i + 1, @beside(@show(locate(hops[i].from)), reach))
   })
 }
 
@@ -172,14 +179,7 @@ fn View.draw_marks(edit self, chart: Chart) -> List<Html> {
     if not @holds(at, point(radius, radius)) { continue }
     mark = map.mark(chart.at(cell), at, @mark_scale()) else continue
     marks.push(mark)
-    if chart.at(cell) is :current(heading) {
-      for along in [-0.6, 0.0, 0.5] {
-        @blots.push(Blot { at: at + plane.step(heading) * (along * radius), radius: radius / 2.0 })
-      }
-    } else {
-      // A palm's fronds spread wider than the other marks.
-      @blots.push(Blot { at, radius: radius + if chart.at(cell) is :sand { 2.5 } else { 1.5 } })
-    }
+    @taken += footprint.in_close_up(chart.at(cell), at, radius)
   }
 
   marks
@@ -189,12 +189,12 @@ fn View.draw_rings(edit self, day: Day, is_last: Bool) -> List<Html> {
   (morning, night) = (@show(locate(day.hops[0].from)), day.night().map(cell => @show(locate(cell))))
 
   // If the nut ends the day where it began, one ring goes around the other.
-  radius = @ring_radius() + if night == morning { 3.0 } else { 0.0 }
+  radius = @ring_radius() + if night == morning { ring_gap } else { 0.0 }
   var rings: List<Html> = [signs.morning(morning, radius)]
-  @blots.push(Blot { at: morning, radius: radius + 1.5 })
+  @taken.push(disc(morning, radius + ring_berth))
   if night is some(at) {
     rings.push("<g class='night'>{course.ring(at, @ring_radius())}</g>\n")
-    @blots.push(Blot { at, radius: @ring_radius() + 1.5 })
+    @taken.push(disc(at, @ring_radius() + ring_berth))
   }
 
   if is_last {
@@ -208,7 +208,7 @@ fn View.draw_rings(edit self, day: Day, is_last: Bool) -> List<Html> {
 // Whether a point is well inside the hexagon that has this center.
 fn View.is_within(self, at: Point, center: Point) -> Bool {
   hex.Heading.all.all(side => {
-    (at - center).dot(plane.step(side)) < scale.cell_width * @zoom / 2.0 - 2.0
+    (at - center).dot(plane.step(side)) < scale.cell_width * @zoom / 2.0 - side_berth
   })
 }
 
@@ -216,8 +216,8 @@ fn View.is_within(self, at: Point, center: Point) -> Bool {
 fn View.leader(self, at: Point, reach: Point, center: Point) -> Capsule? {
   if @is_within(at, center) { return none }
   to = leaders.nearest_in(at, reach + point(1.0, 1.0), center)
-  from =
-    center + (to - center).normalize_or_zero() * min(@ring_radius() + 2.5, (to - center).length())
+  from = center
+    + (to - center).normalize_or_zero() * min(@ring_radius() + leader_start, (to - center).length())
   Capsule { from, to, radius: 0.5 }
 }
 
@@ -227,7 +227,7 @@ fn View.count_faults(self, at: Point, reach: Point, center: Point) -> Int {
   line = @leader(at, reach, center) else return covered
   covered
     + (if line.length() < shortest_leader { 1 } else { 0 })
-    + @blots.count(blot => blot.at != center and line.touches(capsule.disc(blot.at, blot.radius)))
+    + @taken.count(thing => thing.from != center and line.touches(thing))
 }
 
 fn View.draw_name(edit self, stop: Stop) -> Html {
@@ -246,7 +246,7 @@ fn View.draw_name(edit self, stop: Stop) -> Html {
   if @leader(at, reach, center) is some(line) {
     tie = svg.stroke(svg.lines([line.from, line.to]), svg.black, 0.8)
     for part in [0.0, 0.25, 0.5, 0.75] {
-      @blots.push(Blot { at: line.from.mix(line.to, part), radius: 3.0 })
+      @taken.push(disc(line.from.mix(line.to, part), leader_berth))
     }
   }
 

@@ -1,7 +1,8 @@
 // How far the ink of each mark reaches. If you redraw a mark, change its figures here, and the
 // labels, the rose and the close-ups will keep clear of it. The tests' reader has figures of its
 // own in proofreader.tests, and those have to be changed too.
-import ./capsule { Capsule, chain }
+import ./capsule { Capsule, chain, disc }
+import ./chart { Mark }
 import ./hex { Heading }
 import ./plane { Point }
 
@@ -29,4 +30,19 @@ pub fn arrow(at: Point, heading: Heading) -> List<Capsule> {
   ahead = plane.step(heading)
   (neck, barb) = (at + ahead * 1.6, ahead.perpendicular() * 3.7)
   chain([at - ahead * 8.5, neck], 1.2) + chain([neck + barb, at + ahead * 9.8, neck - barb], 0.3)
+}
+
+// In a close-up, a hop's line stops this far from a mark's center, at the mark's own scale.
+pub const hop_berth = 11.0
+
+// The room that a close-up's names leave for a mark. It's measured more roughly than on the chart,
+// from `ring`, which is the radius of a night's ring in that close-up.
+pub fn in_close_up(mark: Mark, at: Point, ring: F64) -> List<Capsule> {
+  match mark {
+    :current(heading) =>
+      [-0.6, 0.0, 0.5].map(along => { disc(at + plane.step(heading) * (along * ring), ring / 2.0) })
+    :sand => [disc(at, ring + 2.5)]  // A palm's fronds spread wider than the other marks.
+    :eye | :reef | :crabs => [disc(at, ring + 1.5)]
+    :cliff => []
+  }
 }

@@ -1,6 +1,8 @@
 // The signs that the close-ups are drawn with, and their key.
 import markup
+import ./capsule { Capsule, disc }
 import ./course
+import ./footprint
 import ./logbook { Cause }
 import ./plane { Point, point }
 import ./svg
@@ -18,18 +20,22 @@ table pen(cause: Cause) -> Pen {
   :wind    => Pen { ink: "#a84400", tint: "#ffd9a0", dashes: "3 2", rounding: 0.0 }
 }
 
-// `badge` is the center of its number.
-pub data Sign { drawing: Html, badge: Point }
+// `room` is what a close-up's names have to leave for it.
+pub data Sign { drawing: Html, room: List<Capsule> }
+
+fn room_for_number(at: Point) -> Capsule { disc(at, badge_radius + 4.0) }
+
+// It widens toward the head. The number covers the middle.
+fn room_for_line(from: Point, to: Point) -> List<Capsule> {
+  [0.1, 0.3, 0.7, 0.9].map(part => disc(from.mix(to, part), 3.0 + 4.0 * part))
+}
 
 // In a small close-up the number fills most of the hop, so the head is printed over its box.
-fn numbered(number: Int, at: Point, nib: Pen, lines: Html, head: Html = "") -> Sign {
+fn numbered(number: Int, at: Point, nib: Pen, lines: Html, head: Html = "") -> Html {
   corner = at - point(badge_radius, badge_radius)
   (x, y, side) = (svg.number(corner.x), svg.number(corner.y), 2.0 * badge_radius)
   figure = number_style.centered("{number}", at + point(0.0, 3.9))
-  Sign {
-    drawing: "<g class='hop'>\n{lines}<rect x='{x}' y='{y}' width='{side}' height='{side}' rx='{nib.rounding}' fill='{nib.tint}' stroke='{nib.ink}' stroke-width='1.2'/>{head}{figure}</g>\n",
-    badge: at,
-  }
+  "<g class='hop'>\n{lines}<rect x='{x}' y='{y}' width='{side}' height='{side}' rx='{nib.rounding}' fill='{nib.tint}' stroke='{nib.ink}' stroke-width='1.2'/>{head}{figure}</g>\n"
 }
 
 fn shaft(from: Point, to: Point, nib: Pen) -> Html {
@@ -40,16 +46,24 @@ pub fn arrow(cause: Cause, number: Int, from: Point, to: Point) -> Sign {
   (ahead, nib) = ((to - from).normalize_or_zero(), pen(cause))
   (neck, barb) = (to - ahead * head_length, ahead.perpendicular() * 5.0)
   head = svg.polygon([to, neck + barb, neck - barb], nib.ink)
-  numbered(number, from.mix(neck, 0.5), nib, shaft(from, neck, nib), head)
+  badge = from.mix(neck, 0.5)
+  Sign {
+    drawing: numbered(number, badge, nib, shaft(from, neck, nib), head),
+    room: [room_for_number(badge)] + room_for_line(from, to),
+  }
 }
 
 // The line stops at the shore, and its number stands behind that, on the cliff.
 pub fn wasted(cause: Cause, number: Int, from: Point, shore: Point, ahead: Point) -> Sign {
   lines: Html = "{shaft(from, shore, pen(cause))}{svg.symbol(:bump, shore)}"
-  numbered(number, shore + ahead * 16.0, pen(cause), lines)
+  badge = shore + ahead * 16.0
+  Sign {
+    drawing: numbered(number, badge, pen(cause), lines),
+    room: [room_for_number(badge), disc(shore, footprint.star_radius)] + room_for_line(from, shore),
+  }
 }
 
-pub fn sat_out(number: Int, at: Point) -> Sign {
+pub fn sat_out(number: Int, at: Point) -> Html {
   numbered(number, at, Pen { ..pen(:current), ink: svg.blue, tint: "#c4e4f0" }, "")
 }
 
@@ -73,7 +87,7 @@ pub fn add_key(edit column: Column) {
   rows: List<(Html, Text)> = [
     (morning(middle, 8.5), "Where the nut began the day"),
     (arrow(:current, 1, left, right).drawing, "Hop 1, by the current"),
-    (sat_out(2, middle).drawing, "Hop 2, sat out in an eddy’s eye"),
+    (sat_out(2, middle), "Hop 2, sat out in an eddy’s eye"),
     (arrow(:wind, 3, left, right).drawing, "Hop 3, by the wind"),
     (
       wasted(:wind, 4, left, point(20.0, 11.0), point(1.0, 0.0)).drawing,
