@@ -6,11 +6,10 @@ import ./coast { Coast }
 import ./course
 import ./footprint
 import ./hex
-import ./labels
-import ./leaders
 import ./logbook { Day, Hop }
 import ./map
 import ./plane { Point, point }
+import ./rect { Rect }
 import ./scale { locate }
 import ./signs
 import ./svg
@@ -78,7 +77,8 @@ fn View.is_land(self, at: Point) -> Bool {
   @coast.is_land(scale.unproject((at - @origin) * (1.0 / @zoom)))
 }
 
-fn View.holds(self, at: Point, reach: Point) -> Bool {
+fn View.holds(self, box: Rect) -> Bool {
+  Rect { center: at, reach } = box
   reach.x < at.x < @size.x - reach.x and reach.y < at.y < @size.y - reach.y
 }
 
@@ -88,32 +88,35 @@ fn View.mark_scale(self) -> F64 { max(0.7 * @zoom, 0.9) }
 fn View.ring_radius(self) -> F64 { footprint.ring_radius * @mark_scale() }
 
 // How deep a box goes into the things that it has to keep off.
-fn View.overlap(self, at: Point, reach: Point) -> F64 {
-  @taken.sum(thing => max(thing.radius - labels.gap(at, reach, [thing.from]), 0.0))
+fn View.overlap(self, box: Rect) -> F64 {
+  @taken.sum(thing => max(thing.radius - box.gap(thing.from), 0.0))
 }
 
 // What a box would cost here, by what it covers, and by straying from its hexagon or over a coast.
-fn View.cost(self, at: Point, reach: Point, hexagon: Point) -> F64 {
+fn View.cost(self, box: Rect, hexagon: Point) -> F64 {
+  Rect { center: at, reach } = box
   corners = [reach, reach * -1.0, point(reach.x, -reach.y), point(-reach.x, reach.y)]
-  @overlap(at, reach)
+  @overlap(box)
     + stray_cost * max((at - hexagon).length() - stray_limit * scale.cell_width * @zoom, 0.0)
     + coast_cost * F64(corners.count(corner => @is_land(at + corner * 1.3) != @is_land(hexagon)))
 }
 
 // The places in view for a box by a hexagon's mark, at these shares of a ring's radius from its
 // center. Above and below come first, as no hop goes that way.
-fn View.around(self, center: Point, reach: Point, shares: [F64]) -> List<Point> {
+fn View.around(self, center: Point, reach: Point, shares: [F64]) -> List<Rect> {
   places = shares.flat_map(share => {
     [270, 90, 300, 240, 60, 120, 330, 210, 30, 150, 0, 180].map(degrees => {
       out = plane.direction(F64(degrees).to_radians())
-      center + out * (share * @ring_radius() + box_berth + reach.dot(out.abs()))
+      away = share * @ring_radius() + box_berth + reach.dot(out.abs())
+      Rect { center: center + out * away, reach }
     })
   })
 
-  places.filter(at => @holds(at, reach))
+  places.filter(box => @holds(box))
 }
 
-fn View.occupy(edit self, at: Point, reach: Point) {
+fn View.occupy(edit self, box: Rect) {
+  Rect { center: at, reach } = box
   for side in [-1.0, 0.0, 1.0] {
     @taken.push(disc(at + point(side * (reach.x - reach.y), 0.0), reach.y + box_berth))
   }
@@ -121,11 +124,11 @@ fn View.occupy(edit self, at: Point, reach: Point) {
 
 // Finds room for a box by a hexagon's mark.
 fn View.beside(edit self, center: Point, reach: Point) -> Point {
-  best = @around(center, reach, [1.0, 0.75, 0.5]).min_by(at => @cost(at, reach, center))
+  best = @around(center, reach, [1.0, 0.75, 0.5]).min_by(box => @cost(box, center))
     else panic("some place by a hexagon is inside the frame")
 
-  @occupy(best, reach)
-  best
+  @occupy(best)
+  best.center
 }
 
 // How far to one side a hop is drawn, so that those between the same two hexagons lie abreast.
@@ -176,7 +179,7 @@ fn View.draw_marks(edit self, chart: Chart) -> List<Html> {
   radius = @ring_radius()
   for cell in hex.all_cells() {
     at = @show(locate(cell))
-    if not @holds(at, point(radius, radius)) { continue }
+    if not @holds(Rect { center: at, reach: point(radius, radius) }) { continue }
     mark = map.mark(chart.at(cell), at, @mark_scale()) else continue
     marks.push(mark)
     @taken += footprint.in_close_up(chart.at(cell), at, radius)
@@ -213,18 +216,18 @@ fn View.is_within(self, at: Point, center: Point) -> Bool {
 }
 
 // The line that ties a name to its hexagon's mark, unless the name's middle is in the hexagon.
-fn View.leader(self, at: Point, reach: Point, center: Point) -> Capsule? {
-  if @is_within(at, center) { return none }
-  to = leaders.nearest_in(at, reach + point(1.0, 1.0), center)
+fn View.leader(self, name: Rect, center: Point) -> Capsule? {
+  if @is_within(name.center, center) { return none }
+  to = name.widened(point(1.0, 1.0)).nearest(center)
   from = center
     + (to - center).normalize_or_zero() * min(@ring_radius() + leader_start, (to - center).length())
   Capsule { from, to, radius: 0.5 }
 }
 
 // A name shouldn't touch anything, and nor should its line, which has to be long enough to show.
-fn View.count_faults(self, at: Point, reach: Point, center: Point) -> Int {
-  covered = if @overlap(at, reach) > 0.0 { 1 } else { 0 }
-  line = @leader(at, reach, center) else return covered
+fn View.count_faults(self, box: Rect, center: Point) -> Int {
+  covered = if @overlap(box) > 0.0 { 1 } else { 0 }
+  line = @leader(box, center) else return covered
   covered
     + (if line.length() < shortest_leader { 1 } else { 0 })
     + @taken.count(thing => thing.from != center and line.touches(thing))
@@ -234,24 +237,20 @@ fn View.draw_name(edit self, stop: Stop) -> Html {
   center = @show(stop.at)
   reach =
     point(name_style.width(stop.name) / 2.0, if typeset.descends(stop.name) { 4.8 } else { 4.0 })
-  at = @around(center, reach, [1.0, 0.75, 0.5, 1.25, 1.5, 1.75, 2.0, 2.5, 3.0]).min_by(place => {
-    (
-      @count_faults(place, reach, center),
-      not @is_within(place, center),
-      @cost(place, reach, center),
-    )
+  box = @around(center, reach, [1.0, 0.75, 0.5, 1.25, 1.5, 1.75, 2.0, 2.5, 3.0]).min_by(place => {
+    (@count_faults(place, center), not @is_within(place.center, center), @cost(place, center))
   }) else panic("some place by a hexagon is inside the frame")
 
   var tie: Html = ""
-  if @leader(at, reach, center) is some(line) {
+  if @leader(box, center) is some(line) {
     tie = svg.stroke(svg.lines([line.from, line.to]), svg.black, 0.8)
     for part in [0.0, 0.25, 0.5, 0.75] {
       @taken.push(disc(line.from.mix(line.to, part), leader_berth))
     }
   }
 
-  @occupy(at, reach)
-  name = name_style.around(stop.name, at)
+  @occupy(box)
+  name = name_style.around(stop.name, box.center)
   "<g stroke='{spotlight}' stroke-width='3'>{name}</g>{tie}{name}"
 }
 

@@ -5,14 +5,14 @@ import ./coast { Coast }
 import ./footprint
 import ./leaders
 import ./plane { Point, point }
+import ./rect { Rect }
 import ./rose
 import ./scale
 import ./svg
 import ./typeset { Style }
 
-// What a label may cover at a price. `reach` is half of the width and height, and
-// `cost` is for each unit of area that a label covers.
-type Obstacle { center: Point, reach: Point, cost: F64 }
+// What a label may cover at a price. `cost` is for each unit of area that a label covers.
+type Obstacle { area: Rect, cost: F64 }
 
 // The discs that make up what a label names, and the other things that it could be taken to name.
 pub data Subject {
@@ -21,7 +21,7 @@ pub data Subject {
   off_limits: List<Capsule> = [],  // The label doesn't touch these, though its line may.
   margin: F64 = 10.0,  // With no line, it's this much nearer to its subject than to any rival.
   coast_cost: F64 = 1500.0,  // The cost of lying across a coast, and so rubbing some of it out.
-  reefs: List<Point> = [],  // Those that it would seem to name, if it came close.
+  reefs: List<Capsule> = [],  // The centers of those that it would seem to name, if it came close.
   elbow_room: F64 = 0.0,  // Later labels keep this much further from its ends.
   is_always_tied: Bool = false,  // Otherwise it has a line only where it needs one.
 }
@@ -67,9 +67,7 @@ pub fn Labels.new(coast: Coast, rose_at: Point? = none) -> Labels {
   Labels { coast, shore, rose: rose_at }
 }
 
-pub fn Labels.avoid(edit self, center: Point, reach: Point, cost: F64) {
-  @obstacles.push(Obstacle { center, reach, cost })
-}
+pub fn Labels.avoid(edit self, area: Rect, cost: F64) { @obstacles.push(Obstacle { area, cost }) }
 
 // Keeps the labels and their lines off these shapes. `berth` is the room that a label leaves.
 pub fn Labels.keep_off(edit self, shapes: [Capsule], berth: F64 = halo) {
@@ -83,51 +81,24 @@ pub fn Labels.keep_labels_off(edit self, shapes: [Capsule]) {
   @crossable.extend(shapes)
 }
 
-fn Obstacle.overlap(self, center: Point, reach: Point) -> F64 {
-  shared = (@center + @reach).min(center + reach) - (@center - @reach).max(center - reach)
-  max(shared.x, 0.0) * max(shared.y, 0.0)
-}
-
-// The distance from a box to the nearest of the points.
-pub fn gap(center: Point, reach: Point, points: [Point]) -> F64 {
-  var least = F64.infinity()
-  for at in points {
-    least = min(least, ((center - at).abs() - reach).max(point(0.0, 0.0)).length())
-  }
-
-  least
-}
-
 // Whether any of the shore is under a label, or under its halo.
-fn is_astride(center: Point, reach: Point, shore: [Point]) -> Bool {
-  shore.any(
-    at => (at.x - center.x).abs() < reach.x + halo and (at.y - center.y).abs() < reach.y + 4.0
-  )
+fn is_astride(box: Rect, shore: [Point]) -> Bool {
+  Rect { center, reach } = box.widened(point(halo, 4.0))
+  shore.any(at => (at.x - center.x).abs() < reach.x and (at.y - center.y).abs() < reach.y)
 }
 
-fn cost_under(obstacles: [Obstacle], center: Point, reach: Point) -> F64 {
-  obstacles.sum(obstacle => obstacle.cost * obstacle.overlap(center, reach))
-}
-
-// The distance from a box to the edge of a disc.
-fn clearance(center: Point, reach: Point, disc: Capsule) -> F64 {
-  max(gap(center, reach, [disc.from]) - disc.radius, 0.0)
-}
-
-fn least_clearance(center: Point, reach: Point, discs: [Capsule]) -> F64 {
-  var least = F64.infinity()
-  for disc in discs { least = min(least, clearance(center, reach, disc)) }
-  least
+fn cost_under(obstacles: [Obstacle], box: Rect) -> F64 {
+  obstacles.sum(obstacle => obstacle.cost * obstacle.area.shared_area(box))
 }
 
 // The shape of a label's letters. Its round ends stand a little beyond them.
-fn body(center: Point, reach: Point) -> Capsule {
-  half = point(reach.x - halo, 0.0)
-  Capsule { from: center - half, to: center + half, radius: reach.y }
+fn body(box: Rect) -> Capsule {
+  half = point(box.reach.x - halo, 0.0)
+  Capsule { from: box.center - half, to: box.center + half, radius: box.reach.y }
 }
 
 // `way` leads from the subject to the label, and is drawn if the label is tied.
-type Room { center: Point, cost: F64, way: Capsule? = none, is_tied: Bool = false }
+type Room { box: Rect, cost: F64, way: Capsule? = none, is_tied: Bool = false }
 
 // The places for a box inside the map that are within `range` of the anchor, but not within
 // `searched`. Each costs what its distance does, and the cheapest is first.
@@ -141,9 +112,10 @@ fn rooms_around(anchor: Point, reach: Point, searched: F64, range: F64) -> List<
   for down in -plane.floor(-first.y)..=plane.floor(last.y) {
     for across in -plane.floor(-first.x)..=plane.floor(last.x) {
       center = origin + point(F64(across), F64(down)).times(search_step)
-      away = gap(center, reach, [anchor])
+      box = Rect { center, reach }
+      away = box.gap(anchor)
       if searched <= away < range {
-        rooms.push(Room { center, cost: distance_cost(away) + (center - anchor).length() })
+        rooms.push(Room { box, cost: distance_cost(away) + (center - anchor).length() })
       }
     }
   }
@@ -186,20 +158,20 @@ fn Labels.patch(self, subject: Subject, anchor: Point, span: Point, reach: Point
     room = room.max((disc.from - anchor).abs() + point(disc.radius, disc.radius))
   }
 
-  box = Capsule { from: anchor - room, to: anchor + room, radius: 2.0 * halo }
-  in_sight = box.widened(reach.x + arms_length + subject.margin)
-  rivals = subject.rivals.filter(disc => disc.is_near(in_sight))
-  foreign = subject.off_limits.filter(shape => shape.is_near(box))
-  barred =
-    @no_labels.filter(shape => shape.is_near(box)) + foreign.map(shape => shape.widened(halo))
+  (area, margin) = (Rect { center: anchor, reach: room }, 2.0 * halo)
+  sight = margin + (reach.x + arms_length + subject.margin)
+  rivals = subject.rivals.filter(disc => area.is_near(disc, sight))
+  foreign = subject.off_limits.filter(shape => area.is_near(shape, margin))
+  barred = @no_labels.filter(shape => area.is_near(shape, margin))
+    + foreign.map(shape => shape.widened(halo))
   Patch {
     subject: Subject { ..subject, rivals },
     rose: @rose.map(at => capsule.disc(at, rose_berth)),
-    obstacles: @obstacles.filter(obstacle => obstacle.overlap(anchor, room) > 0.0),
-    shore: @shore.filter(at => is_astride(anchor, room, [at])),
+    obstacles: @obstacles.filter(obstacle => obstacle.area.shared_area(area) > 0.0),
+    shore: @shore.filter(at => is_astride(area, [at])),
     no_labels: by_row(barred, reach),
-    no_lines: @no_lines.filter(shape => shape.is_near(box)) + rivals,
-    crossable: @crossable.filter(shape => shape.is_near(box)) + foreign,
+    no_lines: @no_lines.filter(shape => area.is_near(shape, margin)) + rivals,
+    crossable: @crossable.filter(shape => area.is_near(shape, margin)) + foreign,
     bodies: @bodies,
   }
 }
@@ -209,16 +181,15 @@ fn Patch.is_under_rose(self, shape: Capsule) -> Bool { @rose is some(rim) and ri
 // Ties a label here to this part of its subject, by the first line that crosses nothing, or else by
 // the plainest. It may cross whatever is centered on the part, such as the diamond around a ring,
 // and may graze what overlaps it.
-fn Patch.tie(self, room: Room, reach: Point, part: Capsule) -> Room? {
-  if clearance(room.center, reach, part) < shortest_leader { return none }
-  (least, most) = (part.from.min(room.center - reach), part.from.max(room.center + reach))
-  box = Capsule { from: least, to: most, radius: part.radius + leaders.berth }
+fn Patch.tie(self, room: Room, part: Capsule) -> Room? {
+  if room.box.clearance(part) < shortest_leader { return none }
+  span = rect.spanning(part.from.min(room.box.least()), part.from.max(room.box.most()))
   near = @no_lines
-    .filter(shape => shape.is_near(box) and shape.from != part.from)
+    .filter(shape => span.is_near(shape, part.radius + leaders.berth) and shape.from != part.from)
     .map(shape => if shape.touches(part) { shape.widened(-leaders.berth / 2.0) } else { shape })
-  ways = leaders.ways_to(part, room.center, reach).filter(way => not @is_under_rose(way))
+  ways = leaders.ways_to(part, room.box).filter(way => not @is_under_rose(way))
   line = try (ways.first_where(way => not near.any(shape => shape.touches(way))) else ways.first())
-  rival = least_clearance(line.from, point(0.0, 0.0), @subject.rivals)
+  rival = rect.only(line.from).least_clearance(@subject.rivals)
   cost = leader_cost
     + fault_cost * F64(near.count(shape => shape.touches(line)))
     + (distance_cost(line.length()) - distance_cost(ways[0].length()))
@@ -229,37 +200,37 @@ fn Patch.tie(self, room: Room, reach: Point, part: Capsule) -> Room? {
 
 // Whether a label's middle is nearest to its subject too, and no other label comes between them.
 fn Patch.is_in_plain_sight(self, center: Point, way: Capsule) -> Bool {
-  own = least_clearance(center, point(0.0, 0.0), @subject.own)
-  least_clearance(center, point(0.0, 0.0), @subject.rivals) > own + rival_berth
+  own = rect.only(center).least_clearance(@subject.own)
+  rect.only(center).least_clearance(@subject.rivals) > own + rival_berth
     and not @bodies.any(other => other.touches(way))
 }
 
 // Adds the other costs of a place to that of its distance, and a line if the label needs one there.
 // Returns none if it can't stand there for less than `budget`.
-fn Patch.appraise(self, room: Room, reach: Point, budget: F64) -> Room? {
-  (center, letters) = (room.center, body(room.center, reach))
-  is_barred =
-    @no_labels.get(row_at(center.y)) is some(level) and level.any(shape => shape.touches(letters))
+fn Patch.appraise(self, room: Room, budget: F64) -> Room? {
+  (box, letters) = (room.box, body(room.box))
+  is_barred = @no_labels.get(row_at(box.center.y)) is some(level)
+    and level.any(shape => shape.touches(letters))
   if is_barred or @is_under_rose(letters) { return none }
-  rival = least_clearance(center, reach, @subject.rivals)
+  rival = box.least_clearance(@subject.rivals)
   if rival < rival_berth { return none }
 
-  part = @subject.own.min_by(disc => clearance(center, reach, disc)) else panic("no subject")
-  away = clearance(center, reach, part)
+  part = @subject.own.min_by(disc => box.clearance(disc)) else panic("no subject")
+  away = box.clearance(part)
   doubt = max(away + @subject.margin - rival, 0.0)
   cost = room.cost
     + 20.0 * doubt
     + rival_cost * min(doubt, max(2.5 * @subject.margin - rival, 0.0))
-    + reef_cost * max(reef_berth - gap(center, reach, @subject.reefs), 0.0)
-    + (if is_astride(center, reach, @shore) { @subject.coast_cost } else { 0.0 })
-    + cost_under(@obstacles, center, reach)
+    + reef_cost * max(reef_berth - box.least_clearance(@subject.reefs), 0.0)
+    + (if is_astride(box, @shore) { @subject.coast_cost } else { 0.0 })
+    + cost_under(@obstacles, box)
   if cost >= budget { return none }
 
-  way = Capsule { from: part.from, to: leaders.nearest_in(center, reach, part.from), radius: 0.0 }
-  is_plain = away <= arms_length and doubt == 0.0 and @is_in_plain_sight(center, way)
-  if is_plain and not @subject.is_always_tied { return Room { center, cost, way } }
+  way = Capsule { from: part.from, to: box.nearest(part.from), radius: 0.0 }
+  is_plain = away <= arms_length and doubt == 0.0 and @is_in_plain_sight(box.center, way)
+  if is_plain and not @subject.is_always_tied { return Room { box, cost, way } }
   if cost + leader_cost >= budget { return none }
-  tied = try @tie(Room { center, cost }, reach, part)
+  tied = try @tie(Room { box, cost }, part)
   if tied.cost < budget { tied } else { none }
 }
 
@@ -274,7 +245,7 @@ fn Labels.find_room(self, subject: Subject, reach: Point) -> Room {
     for room in rooms_around(anchor, reach, searched, range) {
       least = best?.cost else F64.infinity()
       if least <= room.cost { break }
-      if patch.appraise(room, reach, least) is some(found) { best = found }
+      if patch.appraise(room, least) is some(found) { best = found }
     }
 
     searched = range
@@ -319,25 +290,23 @@ fn Labels.add_leader(edit self, line: Capsule, style: Style) {
 // Returns what the label's place cost.
 fn Labels.add(edit self, label: Label) -> F64 {
   (text, style, subject) = (label.words, label.style, label.subject)
-  reach = reach_of(text, style)
-  Room { center, cost, way, is_tied } = @find_room(subject, reach)
+  Room { box, cost, way, is_tied } = @find_room(subject, reach_of(text, style))
   if label.brief is some(words) and cost > crowded_cost {
     return @add(Label { words, style, subject: copy subject })
   }
 
-  @no_labels.push(body(center, reach + point(subject.elbow_room, 0.0)).widened(halo + 1.0))
-  @no_lines.push(body(center, reach).widened(halo))
-  @clearings.push(svg.plate(center, reach + point(1.5, 2.5), svg.sea))
-  @bodies.push(body(center, reach))
+  @no_labels.push(body(box.widened(point(subject.elbow_room, 0.0))).widened(halo + 1.0))
+  @no_lines.push(body(box).widened(halo))
+  @clearings.push(svg.plate(box.widened(point(1.5, 2.5)), svg.sea))
+  @bodies.push(body(box))
   if way is some(line) {
     if is_tied { @add_leader(line, style) } else { @no_labels.push(line.widened(halo)) }
   }
 
   // A halo clears the ink around each letter. It's the color of land only if it's all on land.
-  is_inland =
-    not is_astride(center, reach, @shore) and not @coast.is_offshore(scale.unproject(center))
+  is_inland = not is_astride(box, @shore) and not @coast.is_offshore(scale.unproject(box.center))
   ground = if is_inland { svg.land } else { svg.sea }
-  lettering = style.around(text, center)
+  lettering = style.around(text, box.center)
   @drawn.push("<g stroke='{ground}' stroke-width='{2.0 * halo}'>{lettering}</g>{lettering}")
   cost
 }

@@ -32,16 +32,16 @@ test "however crowded the map, a label is clearly nearer its subject than its ri
   var labels = Labels(open_sea())
   for i, cost in costs {
     offset = point(F64(i % 3 - 1) * 100.0, F64(i / 3 - 1) * 50.0)
-    labels.avoid(own + offset, point(50.0, 25.0), F64(cost))
+    labels.avoid(Rect { center: own + offset, reach: point(50.0, 25.0) }, F64(cost))
   }
 
   reach = point(50.0, 5.4)
   room = labels.find_room(Subject { own: [disc(own, 0.0)], rivals: [disc(rival, 0.0)] }, reach)
   if room.is_tied {
     line = room.way else panic("a tied label has a line")
-    expect line.from == own and gap(room.center, reach, [line.to]) < 0.001
+    expect line.from == own and room.box.gap(line.to) < 0.001
   } else {
-    expect gap(room.center, reach, [own]) + 9.0 < gap(room.center, reach, [rival])
+    expect room.box.gap(own) + 9.0 < room.box.gap(rival)
   }
 }
 
@@ -49,12 +49,15 @@ test "a label keeps off the rose, even if that's the only empty place" (toward: 
   middle = point(500.0, 400.0)
   own = middle + plane.step(toward) * 2.0 * scale.cell_width
   var labels = Labels(open_sea(), middle)
-  labels.avoid(own + plane.step(toward) * 100.0, point(110.0, 110.0), 1000.0)
+  labels.avoid(
+    Rect { center: own + plane.step(toward) * 100.0, reach: point(110.0, 110.0) },
+    1000.0,
+  )
   reach = point(30.0, 5.4)
   subject = Subject {
     own: [disc(own, 0.0)],
     rivals: [disc(own + plane.step(toward) * scale.cell_width, 0.0)],
   }
 
-  expect gap(labels.find_room(subject, reach).center, reach, [middle]) > rose.radius
+  expect labels.find_room(subject, reach).box.gap(middle) > rose.radius
 }

@@ -1,28 +1,24 @@
 // The thin lines that can tie a label to what it names.
 import ./capsule { Capsule }
 import ./plane { Point, point }
+import ./rect { Rect }
 
 pub const berth = 1.5  // From the middle of a line to any other ink.
 const pitch = 6.5      // Between the places where a line may meet a label's long side.
 const beside = 4.0     // Any nearer to a route or a coast, a line is lost against it.
 
-// The point of a box that's nearest to `at`. `reach` is half of the box's width and height.
-pub fn nearest_in(center: Point, reach: Point, at: Point) -> Point {
-  at.max(center - reach).min(center + reach)
-}
-
 // Where a line from this point could meet a box, with the nearest first. None is so flat that it
 // would underline the label.
-fn landings(from: Point, center: Point, reach: Point) -> List<Point> {
-  nearest = nearest_in(center, reach, from)
-  steps = plane.floor(reach.x / pitch)
+fn landings(from: Point, box: Rect) -> List<Point> {
+  nearest = box.nearest(from)
+  steps = plane.floor(box.reach.x / pitch)
   var ends = List.filled_by(2 * steps + 1, step => {
-    point(center.x + F64(step - steps) * pitch, nearest.y)
+    point(box.center.x + F64(step - steps) * pitch, nearest.y)
   })
 
   ends.retain(to => (to.x - from.x).abs() < 2.0 * (to.y - from.y).abs())
-  if (nearest.x - from.x).abs() > (center.y - from.y).abs() {
-    ends.push(point(nearest.x, center.y))
+  if (nearest.x - from.x).abs() > (box.center.y - from.y).abs() {
+    ends.push(point(nearest.x, box.center.y))
   }
 
   [nearest] + ends.sorted_by(to => (to - from).length())
@@ -30,8 +26,8 @@ fn landings(from: Point, center: Point, reach: Point) -> List<Point> {
 
 // Lines from the edge of a disc to a box, from the plainest on. Those that leave the disc on a
 // slant can slip between two rows of arrows.
-pub fn ways_to(disc: Capsule, center: Point, reach: Point) -> List<Capsule> {
-  ends = landings(disc.from, center, reach)
+pub fn ways_to(disc: Capsule, box: Rect) -> List<Capsule> {
+  ends = landings(disc.from, box)
   [0.0, 0.6, -0.6, 1.7, -1.7].flat_map(slant => {
     ends.map(to => {
       out = (to - disc.from) + (to - disc.from).perpendicular() * slant

@@ -12,6 +12,7 @@ import ./hex { Cell }
 import ./labels { Label, Labels, Subject }
 import ./map { Survey }
 import ./plane { point }
+import ./rect { Rect }
 import ./scale { locate }
 import ./svg
 import ./track
@@ -189,7 +190,7 @@ fn among(features: [Feature], feature: Feature) -> Subject {
   Subject {
     ..subject,
     own: subject.own.filter(part => not beaches.any(palm => palm.widened(12.0).touches(part))),
-    reefs: discs_of(others, other => other.kind is :reef).map(reef => reef.from),
+    reefs: discs_of(others, other => other.kind is :reef).map(reef => disc(reef.from, 0.0)),
     coast_cost: 9000.0,
   }
 }
@@ -216,8 +217,7 @@ fn obstacles(issue: Edition, survey: Survey) -> Labels {
       :cliff => {
         wet_sides = cell.neighbors().count(next => not drawn.setup.chart.at(next).is_land())
         labels.avoid(
-          locate(cell),
-          point(15.0, 14.0),
+          Rect { center: locate(cell), reach: point(15.0, 14.0) },
           [0.0, 0.0, 0.1, 0.4, 3.0, 8.0, 10.0][wet_sides],
         )
       }
@@ -225,7 +225,7 @@ fn obstacles(issue: Edition, survey: Survey) -> Labels {
 
     darkness = F64(visitors.at(cell)) / F64(drawn.trials.size)
     if darkness > 0.0 {
-      labels.avoid(locate(cell), point(17.0, 14.7), 0.6 * darkness.sqrt())
+      labels.avoid(Rect { center: locate(cell), reach: point(17.0, 14.7) }, 0.6 * darkness.sqrt())
     }
   }
 

@@ -1,6 +1,7 @@
 // The inks, and the few SVG shapes that the page is made of.
 import markup
 import ./plane { Point }
+import ./rect { Rect }
 
 pub const paper = "#f3ecd9"
 pub const black = "#1d1a17"
@@ -79,9 +80,9 @@ pub fn polygon(corners: [Point], color: Str) -> Html {
   "<polygon points='{corners.map(at => pair(at)).join(" ")}' fill='{color}'/>\n"
 }
 
-// A box with round corners. `reach` is half of its width and height.
-pub fn plate(center: Point, reach: Point, color: Str) -> Html {
-  (corner, size) = (center - reach, reach * 2.0)
+// A box with round corners.
+pub fn plate(area: Rect, color: Str) -> Html {
+  (corner, size) = (area.least(), area.reach * 2.0)
   "<rect x='{number(corner.x)}' y='{number(corner.y)}' width='{number(size.x)}' height='{number(size.y)}' rx='5' fill='{color}'/>\n"
 }
 
