@@ -1,18 +1,13 @@
 // Finds room on the map for each label, near what it names and off all other ink.
 import markup
 import ./capsule { Capsule }
-import ./coast { Coast }
-import ./footprint
 import ./leaders
+import ./obstacles { Obstacle, Obstacles, Rent, halo, is_astride }
 import ./plane { Point, point }
 import ./rect { Rect }
-import ./rose
 import ./scale
 import ./svg
 import ./typeset { Style }
-
-// What a label may cover at a price. `cost` is for each unit of area that a label covers.
-type Obstacle { area: Rect, cost: F64 }
 
 // The discs that make up what a label names, and the other things that it could be taken to name.
 pub data Subject {
@@ -21,17 +16,16 @@ pub data Subject {
   off_limits: List<Capsule> = [],  // The label doesn't touch these, though its line may.
   margin: F64 = 10.0,  // With no line, it's this much nearer to its subject than to any rival.
   coast_cost: F64 = 1500.0,  // The cost of lying across a coast, and so rubbing some of it out.
-  reefs: List<Capsule> = [],  // The centers of those that it would seem to name, if it came close.
-  elbow_room: F64 = 0.0,  // Later labels keep this much further from its ends.
+  reefs: List<Capsule> = [],  // Those that it would seem to name, if it came close.
   is_always_tied: Bool = false,  // Otherwise it has a line only where it needs one.
 }
 
-const halo = 2.0  // A label rubs out the ground this far around its letters.
 const arms_length = 17.0  // A label is next to what's within this.
-const rival_berth = 8.0  // Even a label with a line keeps this far from a rival.
-const reef_berth = footprint.reef_radius + 10.0  // From its center.
-const rose_berth = rose.radius + 3.0  // From its center.
+const rival_berth = 8.0   // Even a label with a line keeps this far from a rival.
+const reef_berth = 10.0   // From a reef's coral.
 const shortest_leader = 6.0
+const patch_margin = 2.0 * halo
+const clearing_margin = point(1.5, 2.5)
 const most_tries = 6
 
 const leader_cost = 1000.0   // About the cost of standing two hexagons away.
@@ -47,49 +41,6 @@ const false_start_cost = 1000.0  // That a line starts inside a rival's.
 
 // Every fourth row of places is halfway between two rows of arrows, where a label just fits.
 const search_step = point(6.5, scale.cell_width * plane.row_height / 4.0)
-
-pub type Labels {
-  coast: Coast,
-  shore: List<Point>,  // The drawn coastline's points, which are a few units apart.
-  rose: Point?,        // The compass rose's center.
-  obstacles: List<Obstacle> = [],
-  no_labels: List<Capsule> = [],
-  no_lines: List<Capsule> = [],
-  crossable: List<Capsule> = [],
-  bodies: List<Capsule> = [],  // Those of the labels so far.
-  // These wipe the halftone from behind the labels. They go under the track and the land.
-  pub readonly clearings: List<Html> = [],
-  drawn: List<Html> = [],
-}
-
-pub fn Labels.new(coast: Coast, rose_at: Point? = none) -> Labels {
-  shore = coast.outlines.flat_map(outline => outline.map(at => scale.project(at)))
-  Labels { coast, shore, rose: rose_at }
-}
-
-pub fn Labels.avoid(edit self, area: Rect, cost: F64) { @obstacles.push(Obstacle { area, cost }) }
-
-// Keeps the labels and their lines off these shapes. `berth` is the room that a label leaves.
-pub fn Labels.keep_off(edit self, shapes: [Capsule], berth: F64 = halo) {
-  for shape in shapes { @no_labels.push(shape.widened(berth)) }
-  @no_lines.extend(shapes)
-}
-
-// A line may cross these, but pays for each stretch that's on or beside them.
-pub fn Labels.keep_labels_off(edit self, shapes: [Capsule]) {
-  for shape in shapes { @no_labels.push(shape.widened(halo)) }
-  @crossable.extend(shapes)
-}
-
-// Whether any of the shore is under a label, or under its halo.
-fn is_astride(box: Rect, shore: [Point]) -> Bool {
-  Rect { center, reach } = box.widened(point(halo, 4.0))
-  shore.any(at => (at.x - center.x).abs() < reach.x and (at.y - center.y).abs() < reach.y)
-}
-
-fn cost_under(obstacles: [Obstacle], box: Rect) -> F64 {
-  obstacles.sum(obstacle => obstacle.cost * obstacle.area.shared_area(box))
-}
 
 // The shape of a label's letters. Its round ends stand a little beyond them.
 fn body(box: Rect) -> Capsule {
@@ -125,55 +76,71 @@ fn rooms_around(anchor: Point, reach: Point, searched: F64, range: F64) -> List<
 
 fn distance_cost(away: F64) -> F64 { away * away / 5.0 }
 
-// The part of the map that's around a subject, which is quicker to search than the whole.
+// The part of the map that's around a subject, which is quicker to search than the whole. Its
+// obstacles are sorted by what they forbid.
 type Patch {
   subject: Subject,
   rose: Capsule?,
-  obstacles: List<Obstacle>,
+  rents: List<Rent>,
   shore: List<Point>,
-  no_labels: Map<Int, List<Capsule>>,  // For each row of places, those that are level with it.
-  no_lines: List<Capsule>,
-  crossable: List<Capsule>,
-  bodies: List<Capsule>,
+  no_letters: Map<Int, List<Capsule>> = Map(),  // For each row of places, those level with it.
+  no_lines: List<Capsule>,                      // A line that crosses one has a fault.
+  crossable: List<Capsule> = [],                // A line pays by the length to cross these.
+  labels: List<Capsule> = [],                   // These block a line of sight.
 }
 
 fn row_at(y: F64) -> Int { plane.floor(y / search_step.y) }
 
-fn by_row(shapes: [Capsule], reach: Point) -> Map<Int, List<Capsule>> {
-  var rows = Map<Int, List<Capsule>>()
-  for shape in shapes {
-    (top, bottom) = (min(shape.from.y, shape.to.y), max(shape.from.y, shape.to.y))
-    for row in row_at(top - shape.radius - reach.y)..=row_at(bottom + shape.radius + reach.y) {
-      rows.get_or_insert(row, []).push(shape)
-    }
+// Adds the obstacle if it could matter to a label with this reach, somewhere in the area.
+fn Patch.add(edit self, obstacle: Obstacle, area: Rect, reach: Point) {
+  Obstacle { kind, shape } = obstacle
+  barred = shape.widened(kind.berth)
+  if not area.is_near(barred, patch_margin) { return }
+  (top, bottom) = (min(shape.from.y, shape.to.y), max(shape.from.y, shape.to.y))
+  for row in row_at(top - barred.radius - reach.y)..=row_at(bottom + barred.radius + reach.y) {
+    @no_letters.get_or_insert(row, []).push(barred)
   }
 
-  rows
+  if kind is :label { @labels.push(shape) }
+  crossed = shape.widened(kind.line_berth)
+  if not area.is_near(crossed, patch_margin) { return }
+  match kind.crossing {
+    :free => {}
+    :by_length => @crossable.push(crossed)
+    :fault => @no_lines.push(crossed)
+  }
 }
 
-// It has all that could matter to a label that's centered within `span` of the anchor.
-fn Labels.patch(self, subject: Subject, anchor: Point, span: Point, reach: Point) -> Patch {
-  var room = span + reach
+// It has all that could matter to a label with this reach, within `range` of the anchor.
+fn Patch.new(
+  obstacles: Obstacles,
+  subject: Subject,
+  anchor: Point,
+  range: F64,
+  reach: Point,
+) -> Patch {
+  var span = reach + point(range, range) + reach
   for disc in subject.own {
-    room = room.max((disc.from - anchor).abs() + point(disc.radius, disc.radius))
+    span = span.max((disc.from - anchor).abs() + point(disc.radius, disc.radius))
   }
 
-  (area, margin) = (Rect { center: anchor, reach: room }, 2.0 * halo)
-  sight = margin + (reach.x + arms_length + subject.margin)
+  area = Rect { center: anchor, reach: span }
+  sight = patch_margin + (reach.x + arms_length + subject.margin)
   rivals = subject.rivals.filter(disc => area.is_near(disc, sight))
-  foreign = subject.off_limits.filter(shape => area.is_near(shape, margin))
-  barred = @no_labels.filter(shape => area.is_near(shape, margin))
-    + foreign.map(shape => shape.widened(halo))
-  Patch {
+  var patch = Patch {
     subject: Subject { ..subject, rivals },
-    rose: @rose.map(at => capsule.disc(at, rose_berth)),
-    obstacles: @obstacles.filter(obstacle => obstacle.area.shared_area(area) > 0.0),
-    shore: @shore.filter(at => is_astride(area, [at])),
-    no_labels: by_row(barred, reach),
-    no_lines: @no_lines.filter(shape => area.is_near(shape, margin)) + rivals,
-    crossable: @crossable.filter(shape => area.is_near(shape, margin)) + foreign,
-    bodies: @bodies,
+    rose: obstacles.rose,
+    rents: obstacles.rents.filter(rent => rent.area.shared_area(area) > 0.0),
+    shore: obstacles.shore.filter(at => is_astride(area, [at])),
+    no_lines: rivals,
   }
+
+  for obstacle in obstacles.all { patch.add(obstacle, area, reach) }
+  for shape in subject.off_limits {
+    if area.is_near(shape, patch_margin) { patch.add(Obstacle { kind: :band, shape }, area, reach) }
+  }
+
+  patch
 }
 
 fn Patch.is_under_rose(self, shape: Capsule) -> Bool { @rose is some(rim) and rim.touches(shape) }
@@ -202,14 +169,14 @@ fn Patch.tie(self, room: Room, part: Capsule) -> Room? {
 fn Patch.is_in_plain_sight(self, center: Point, way: Capsule) -> Bool {
   own = rect.only(center).least_clearance(@subject.own)
   rect.only(center).least_clearance(@subject.rivals) > own + rival_berth
-    and not @bodies.any(other => other.touches(way))
+    and not @labels.any(other => other.touches(way))
 }
 
 // Adds the other costs of a place to that of its distance, and a line if the label needs one there.
 // Returns none if it can't stand there for less than `budget`.
 fn Patch.appraise(self, room: Room, budget: F64) -> Room? {
   (box, letters) = (room.box, body(room.box))
-  is_barred = @no_labels.get(row_at(box.center.y)) is some(level)
+  is_barred = @no_letters.get(row_at(box.center.y)) is some(level)
     and level.any(shape => shape.touches(letters))
   if is_barred or @is_under_rose(letters) { return none }
   rival = box.least_clearance(@subject.rivals)
@@ -223,7 +190,7 @@ fn Patch.appraise(self, room: Room, budget: F64) -> Room? {
     + rival_cost * min(doubt, max(2.5 * @subject.margin - rival, 0.0))
     + reef_cost * max(reef_berth - box.least_clearance(@subject.reefs), 0.0)
     + (if is_astride(box, @shore) { @subject.coast_cost } else { 0.0 })
-    + cost_under(@obstacles, box)
+    + @rents.sum(rent => rent.cost * rent.area.shared_area(box))
   if cost >= budget { return none }
 
   way = Capsule { from: part.from, to: box.nearest(part.from), radius: 0.0 }
@@ -235,13 +202,13 @@ fn Patch.appraise(self, room: Room, budget: F64) -> Room? {
 }
 
 // Returns the cheapest place for a box. The search widens until nowhere further could be cheaper.
-fn Labels.find_room(self, subject: Subject, reach: Point) -> Room {
+fn find_room(obstacles: Obstacles, subject: Subject, reach: Point) -> Room {
   var anchor = point(0.0, 0.0)
   for disc in subject.own { anchor += disc.from * (1.0 / F64(subject.own.size)) }
   var best: Room? = none, searched = 0.0
   for range in [50.0, 100.0, 200.0, 400.0, 2.0 * scale.width] {
     if best is some(found) and found.cost <= distance_cost(searched) { break }
-    patch = @patch(subject, anchor, reach + point(range, range), reach)
+    patch = Patch(obstacles, subject, anchor, range, reach)
     for room in rooms_around(anchor, reach, searched, range) {
       least = best?.cost else F64.infinity()
       if least <= room.cost { break }
@@ -258,57 +225,99 @@ fn reach_of(text: Str, style: Style) -> Point {
   point(style.width(text) / 2.0 + halo, style.size * 0.45)
 }
 
-// `brief` is printed instead if there's little room for the words.
-pub data Label { words: Text, style: Style, subject: Subject, brief: Text? = none }
+// A place's name, or the date or news of something that happened.
+pub type Role = name | event
+
+pub data Label {
+  words: Text,
+  style: Style,
+  role: Role,
+  subject: Subject,
+  brief: Text? = none,    // This is printed instead if there's little room for the words.
+  elbow_room: F64 = 0.0,  // Later labels keep this much further from its ends.
+}
+
+// The words that a label is printed with, and where.
+type Placed { label: read Label, words: Str, room: Room }
+
+fn place(obstacles: Obstacles, label: Label) -> Placed {
+  from label
+
+  room = find_room(obstacles, label.subject, reach_of(label.words, label.style))
+  if label.brief is some(words) and room.cost > crowded_cost {
+    return Placed {
+      label,
+      words,
+      room: find_room(obstacles, label.subject, reach_of(words, label.style)),
+    }
+  }
+
+  Placed { label, words: label.words, room }
+}
+
+// Keeps the later labels out of this one's way.
+fn reserve(edit obstacles: Obstacles, placed: Placed) {
+  (room, elbow_room) = (placed.room, placed.label.elbow_room)
+  obstacles.add(:label, [body(room.box)])
+  if elbow_room > 0.0 {
+    obstacles.add(:elbow_room, [body(room.box.widened(point(elbow_room, 0.0)))])
+  }
+
+  if room.way is some(line) {
+    obstacles.add(if room.is_tied { :mark } else { :sight_line }, [line])
+  }
+}
 
 // Places the labels in order. If one is left with a bad place, it tries again with that one first.
-pub fn Labels.arrange(self, wanted: [Label]) -> Labels {
-  var order = copy wanted, tries = List<(F64, Labels)>()
+fn arrange(obstacles: Obstacles, wanted: [Label]) -> List<Placed> {
+  var order = List.filled_by(wanted.size, i => i), tries = List<List<Placed>>()
   for _ in 0..most_tries {
-    var placed = self
-    costs = order.map(label => placed.add(label))
-    tries.push((costs.sum(), placed))
-    worst = costs.find_max_by(cost => cost) else break
-    if worst == 0 or costs[worst] < far_cost { break }
+    var crowded = obstacles, attempt = List<Placed>()
+    for i in order {
+      placed = place(crowded, wanted[i])
+      reserve(edit crowded, placed)
+      attempt.push(placed)
+    }
+
+    tries.push(attempt)
+    worst = attempt.find_max_by(placed => placed.room.cost) else break
+    if worst == 0 or attempt[worst].room.cost < far_cost { break }
     order.insert(0, order.remove(worst))
   }
 
-  tries.min_by(attempt => attempt.0)?.1 else panic("there's a first try")
+  tries.min_by(attempt => attempt.sum(placed => placed.room.cost)) else panic("there's a first try")
 }
+
+// The clearings wipe the halftone from behind the labels, and go under the track and the land.
+pub data Labels { clearings: List<Html> = [], ink: List<Html> = [] }
 
 // A name's line is black and finer than a date's, so that it doesn't look like an arrow's shaft.
-fn Labels.add_leader(edit self, line: Capsule, style: Style) {
-  @keep_off([line])
+fn Labels.draw_leader(edit self, line: Capsule, label: Label) {
   path = svg.lines([line.from, line.to])
   @clearings.push(svg.stroke(path, svg.sea, 5.0))
-  is_name = style.color == svg.black or style.color == svg.blue
-  @drawn.push(
-    if is_name { svg.stroke(path, svg.black, 1.0) } else { svg.stroke(path, style.color, 1.3) }
-  )
+  @ink.push(match label.role {
+    :name => svg.stroke(path, svg.black, 1.0)
+    :event => svg.stroke(path, label.style.color, 1.3)
+  })
 }
 
-// Returns what the label's place cost.
-fn Labels.add(edit self, label: Label) -> F64 {
-  (text, style, subject) = (label.words, label.style, label.subject)
-  Room { box, cost, way, is_tied } = @find_room(subject, reach_of(text, style))
-  if label.brief is some(words) and cost > crowded_cost {
-    return @add(Label { words, style, subject: copy subject })
-  }
-
-  @no_labels.push(body(box.widened(point(subject.elbow_room, 0.0))).widened(halo + 1.0))
-  @no_lines.push(body(box).widened(halo))
-  @clearings.push(svg.plate(box.widened(point(1.5, 2.5)), svg.sea))
-  @bodies.push(body(box))
-  if way is some(line) {
-    if is_tied { @add_leader(line, style) } else { @no_labels.push(line.widened(halo)) }
-  }
+fn Labels.draw(edit self, placed: Placed, is_inland: Bool) {
+  (label, room) = (placed.label, placed.room)
+  @clearings.push(svg.plate(room.box.widened(clearing_margin), svg.sea))
+  if room.is_tied and room.way is some(line) { @draw_leader(line, label) }
 
   // A halo clears the ink around each letter. It's the color of land only if it's all on land.
-  is_inland = not is_astride(box, @shore) and not @coast.is_offshore(scale.unproject(box.center))
   ground = if is_inland { svg.land } else { svg.sea }
-  lettering = style.around(text, box.center)
-  @drawn.push("<g stroke='{ground}' stroke-width='{2.0 * halo}'>{lettering}</g>{lettering}")
-  cost
+  lettering = label.style.around(placed.words, room.box.center)
+  @ink.push("<g stroke='{ground}' stroke-width='{2.0 * halo}'>{lettering}</g>{lettering}")
 }
 
-pub fn Labels.draw(self) -> Html { Html.join(@drawn) }
+// The first labels get the best places.
+pub fn Labels.new(obstacles: Obstacles, wanted: [Label]) -> Labels {
+  var labels = Labels {}
+  for placed in arrange(obstacles, wanted) {
+    labels.draw(placed, obstacles.is_inland(placed.room.box))
+  }
+
+  labels
+}

@@ -1,7 +1,9 @@
 import random
 import ./capsule { disc }
 import ./chart { Mark }
+import ./coast { Coast }
 import ./hex { Grid }
+import ./rose
 
 fn open_sea() -> Coast {
   var rng = random.new(0)
@@ -11,9 +13,8 @@ fn open_sea() -> Coast {
 test "labels for the same spot keep apart, and stay on the map" {
   anchor = each(point(0.0, 0.0), point(500.0, 400.0), point(scale.width, scale.height))
   subject = Subject { own: [disc(anchor, 0.0)] }
-  name = Label { words: "Great Umbrage", style: Style { size: 12.0 }, subject }
-  labels = Labels(open_sea()).arrange([name, name, name])
-  bodies = labels.bodies
+  name = Label { words: "Great Umbrage", style: Style { size: 12.0 }, role: :name, subject }
+  bodies = arrange(Obstacles(open_sea()), [name, name, name]).map(placed => body(placed.room.box))
   expect bodies.size == 3
   for i, label in bodies {
     expect bodies[..i].all(other => not other.touches(label))
@@ -29,14 +30,14 @@ test "however crowded the map, a label is clearly nearer its subject than its ri
 ) {
   own = point(500.0, 400.0)
   rival = own + plane.step(toward) * scale.cell_width * if is_next_door { 1.0 } else { 2.0 }
-  var labels = Labels(open_sea())
+  var obstacles = Obstacles(open_sea())
   for i, cost in costs {
     offset = point(F64(i % 3 - 1) * 100.0, F64(i / 3 - 1) * 50.0)
-    labels.avoid(Rect { center: own + offset, reach: point(50.0, 25.0) }, F64(cost))
+    obstacles.charge_rent(Rect { center: own + offset, reach: point(50.0, 25.0) }, F64(cost))
   }
 
   reach = point(50.0, 5.4)
-  room = labels.find_room(Subject { own: [disc(own, 0.0)], rivals: [disc(rival, 0.0)] }, reach)
+  room = find_room(obstacles, Subject { own: [disc(own, 0.0)], rivals: [disc(rival, 0.0)] }, reach)
   if room.is_tied {
     line = room.way else panic("a tied label has a line")
     expect line.from == own and room.box.gap(line.to) < 0.001
@@ -48,8 +49,8 @@ test "however crowded the map, a label is clearly nearer its subject than its ri
 test "a label keeps off the rose, even if that's the only empty place" (toward: hex.Heading) {
   middle = point(500.0, 400.0)
   own = middle + plane.step(toward) * 2.0 * scale.cell_width
-  var labels = Labels(open_sea(), middle)
-  labels.avoid(
+  var obstacles = Obstacles(open_sea(), middle)
+  obstacles.charge_rent(
     Rect { center: own + plane.step(toward) * 100.0, reach: point(110.0, 110.0) },
     1000.0,
   )
@@ -59,5 +60,5 @@ test "a label keeps off the rose, even if that's the only empty place" (toward: 
     rivals: [disc(own + plane.step(toward) * scale.cell_width, 0.0)],
   }
 
-  expect labels.find_room(subject, reach).box.gap(middle) > rose.radius
+  expect find_room(obstacles, subject, reach).box.gap(middle) > rose.radius
 }

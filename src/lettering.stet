@@ -11,6 +11,7 @@ import ./gazetteer { Kind, Place }
 import ./hex { Cell }
 import ./labels { Label, Labels, Subject }
 import ./map { Survey }
+import ./obstacles { Obstacles }
 import ./plane { point }
 import ./rect { Rect }
 import ./scale { locate }
@@ -51,17 +52,21 @@ table last_word(fate: Fate) -> Str {
 // The first labels get the best places. These take no notice of the answer, or they'd betray it.
 pub fn lay_out(issue: Edition, survey: Survey) -> Labels {
   dates = date_track(issue, track.rings(issue.puzzle.track))
-  obstacles(issue, survey).arrange(dates + name_places(issue, survey.coast, is_crowded: false))
+  names = name_places(issue, survey.coast, elbow_room: 0.0)
+  Labels(obstacles_on(issue, survey), dates + names)
 }
 
 // The same labels, which make room for the answer and for its own labels.
 pub fn lay_out_solution(issue: Edition, survey: Survey) -> Labels {
-  var labels = obstacles(issue, survey)
+  var obstacles = obstacles_on(issue, survey)
   answer = issue.puzzle.answer
-  avoid_answer(edit labels, answer, survey.coast)
+  add_answer(edit obstacles, answer, survey.coast)
   rings = track.rings(issue.puzzle.track) + answer.nights.map(night => answer_ring(answer, night))
   dates = date_answer(issue, survey.coast, rings) + date_track(issue, rings)
-  labels.arrange(dates + name_places(issue, survey.coast, is_crowded: true))
+
+  // The answer may drive two islands' names on to one line, and they mustn't read as one.
+  names = name_places(issue, survey.coast, elbow_room: 10.0)
+  Labels(obstacles, dates + names)
 }
 
 fn answer_ring(answer: Voyage, night: Cell) -> Capsule {
@@ -81,31 +86,41 @@ fn date_track(issue: Edition, rings: [Capsule]) -> List<Label> {
   launch = Subject { ..ring_among(rings, stops[0]), own: [stops[0]] + ships }
   brief: Text? = if ships.is_empty() { none } else { date }
   var dates: List<Label> = [
-    Label { words: "PRESS TIME", style: news_style, subject: nights[nights.size - 1] },
-    Label { words: "Overboard, {date}", style: date_style, subject: launch, brief },
+    Label {
+      words: "PRESS TIME",
+      style: news_style,
+      role: :event,
+      subject: nights[nights.size - 1],
+    },
+    Label { words: "Overboard, {date}", style: date_style, role: :event, subject: launch, brief },
   ]
 
   for day in 0..nights.size - 1 {
     words = short_date(issue.past_date(day))
-    dates.push(Label { words, style: date_style, subject: nights[day] })
+    dates.push(Label { words, style: date_style, role: :event, subject: nights[day] })
   }
 
   near_miss = Subject { own: [burst(issue)] }
-  dates + [Label { words: "{issue.yards} YARDS!", style: news_style, subject: near_miss }]
+  dates
+    + [Label { words: "{issue.yards} YARDS!", style: news_style, role: :event, subject: near_miss }]
 }
 
 fn burst(issue: Edition) -> Capsule { disc(track.impact(issue.near_miss()), footprint.star_radius) }
 
-// On a crowded chart, two islands' names may be driven on to one line, and mustn't read as one.
-fn name_places(issue: Edition, coast: Coast, is_crowded: Bool) -> List<Label> {
+// `elbow_room` is for the islands' names.
+fn name_places(issue: Edition, coast: Coast, elbow_room: F64) -> List<Label> {
   features =
     issue.gazetteer.places.map(place => Feature { place, discs: drawing(issue, coast, place) })
   features.map(feature => {
     place = feature.place
-    words = if place.kind is :island { place.name.upper_ascii() } else { place.name }
-    var subject = among(features, feature)
-    if is_crowded and place.kind is :island { subject.elbow_room = 10.0 }
-    Label { words, style: style_for(place.kind), subject }
+    is_island = place.kind is :island
+    Label {
+      words: if is_island { place.name.upper_ascii() } else { place.name },
+      style: style_for(place.kind),
+      role: :name,
+      subject: among(features, feature),
+      elbow_room: if is_island { elbow_room } else { 0.0 },
+    }
   })
 }
 
@@ -130,19 +145,21 @@ fn in_violet(take words: Text, style: Style, take subject: Subject) -> Label {
   Label {
     words,
     style: Style { ..style, color: svg.violet },
+    role: :event,
     subject: Subject { ..subject, is_always_tied: true },
   }
 }
 
-fn avoid_answer(edit labels: Labels, answer: Voyage, coast: Coast) {
+fn add_answer(edit obstacles: Obstacles, answer: Voyage, coast: Coast) {
   end = course.finish(answer, coast)
   route = answer.path.map(cell => locate(cell)) + [end.tip]
-  labels.keep_labels_off(chain(route, course.band_width / 2.0))
-  labels.keep_off(
-    answer.nights.map(night => answer_ring(answer, night).widened(footprint.ring_rim))
+  obstacles.add(:band, chain(route, course.band_width / 2.0))
+  obstacles.add(
+    :mark,
+    answer.nights.map(night => answer_ring(answer, night).widened(footprint.ring_rim)),
   )
-  labels.keep_off(course.bumps(answer, coast).map(bump => disc(bump, footprint.star_radius)))
-  labels.keep_off([disc(end.at, end.radius() + footprint.diamond_rim + diamond_berth)])
+  obstacles.add(:mark, course.bumps(answer, coast).map(bump => disc(bump, footprint.star_radius)))
+  obstacles.add(:mark, [disc(end.at, end.radius() + footprint.diamond_rim + diamond_berth)])
 }
 
 // A place, and the discs that cover it on the map.
@@ -190,7 +207,7 @@ fn among(features: [Feature], feature: Feature) -> Subject {
   Subject {
     ..subject,
     own: subject.own.filter(part => not beaches.any(palm => palm.widened(12.0).touches(part))),
-    reefs: discs_of(others, other => other.kind is :reef).map(reef => disc(reef.from, 0.0)),
+    reefs: discs_of(others, other => other.kind is :reef),
     coast_cost: 9000.0,
   }
 }
@@ -204,19 +221,19 @@ fn ring_among(rings: [Capsule], own: Capsule) -> Subject {
   Subject { own: [own], rivals: rings.filter(other => other.from != own.from) }
 }
 
-fn obstacles(issue: Edition, survey: Survey) -> Labels {
+// All that the labels have to make room for on both pages.
+fn obstacles_on(issue: Edition, survey: Survey) -> Obstacles {
   drawn = issue.puzzle
-  var labels = Labels(survey.coast, survey.rose.map(cell => locate(cell)))
+  var obstacles = Obstacles(survey.coast, survey.rose.map(cell => locate(cell)))
   visitors = forecast.visitors(drawn.trials)
   for cell in hex.all_cells() {
     match drawn.setup.chart.at(cell) {
-      // An arrow is printed over a label's halo, so the letters can come right up to it.
-      :current(heading) => labels.keep_off(footprint.arrow(locate(cell), heading), berth: 0.0)
+      :current(heading) => obstacles.add(:arrow, footprint.arrow(locate(cell), heading))
       :eye | :reef | :sand | :crabs => {}
       // A label over a headland could hide it altogether.
       :cliff => {
         wet_sides = cell.neighbors().count(next => not drawn.setup.chart.at(next).is_land())
-        labels.avoid(
+        obstacles.charge_rent(
           Rect { center: locate(cell), reach: point(15.0, 14.0) },
           [0.0, 0.0, 0.1, 0.4, 3.0, 8.0, 10.0][wet_sides],
         )
@@ -225,29 +242,33 @@ fn obstacles(issue: Edition, survey: Survey) -> Labels {
 
     darkness = F64(visitors.at(cell)) / F64(drawn.trials.size)
     if darkness > 0.0 {
-      labels.avoid(Rect { center: locate(cell), reach: point(17.0, 14.7) }, 0.6 * darkness.sqrt())
+      obstacles.charge_rent(
+        Rect { center: locate(cell), reach: point(17.0, 14.7) },
+        0.6 * darkness.sqrt(),
+      )
     }
   }
 
   for place in issue.gazetteer.places {
     match place.kind {
       :island => {}
-      :rock => labels.keep_labels_off(drawing(issue, survey.coast, place))
-      :sands | :crab_beach | :reef | :eddy => labels.keep_off(drawing(issue, survey.coast, place))
+      :rock => obstacles.add(:band, drawing(issue, survey.coast, place))
+      :sands | :crab_beach | :reef | :eddy =>
+        obstacles.add(:mark, drawing(issue, survey.coast, place))
     }
   }
 
-  labels.keep_off(track.ship(drawn.setup.chart, drawn.track) + [burst(issue)])
-  labels.keep_off(track.rings(drawn.track).map(ring => ring.widened(footprint.ring_rim)))
-  labels.keep_labels_off(chain(drawn.track.path.map(cell => locate(cell)), track.band_width / 2.0))
-  labels
+  obstacles.add(:mark, track.ship(drawn.setup.chart, drawn.track) + [burst(issue)])
+  obstacles.add(:mark, track.rings(drawn.track).map(ring => ring.widened(footprint.ring_rim)))
+  obstacles.add(:band, chain(drawn.track.path.map(cell => locate(cell)), track.band_width / 2.0))
+  obstacles
 }
 
 test "the map dates each night of the track, and names each place" {
   set_time_limit(120s)
   var rng = random.new(1)
   issue = Edition(1, edit rng)
-  lettering = lay_out(issue, Survey(issue, edit rng)).draw().text()
+  lettering = lay_out(issue, Survey(issue, edit rng)).ink.map(part => part.text()).join("")
   for place in issue.gazetteer.places {
     expect lettering.upper_ascii().contains(">{place.name.upper_ascii()}<")
   }

@@ -44,7 +44,7 @@ pub fn draw(issue: Edition, survey: Survey, labels: Labels, overlay: Overlay = O
     <rect width='{width}' height='{svg.number(height)}' fill='{svg.sea}'/>
     {land.shallows}{survey.plumes}{mesh()}{clearings(chart, shown)}{labels.clearings}
     {track.draw(issue.puzzle)}{overlay.at_sea}{track.nut(issue.puzzle)}<g id='ground'>{land.ground}</g></g>
-    {overlay.on_top}{track.emblems(issue.puzzle)}{labels.draw()}<g id='marks'>
+    {overlay.on_top}{track.emblems(issue.puzzle)}{labels.ink}<g id='marks'>
     {marks(chart, shown)}</g>
     {compass}{border()}
     """
