@@ -9,11 +9,12 @@ import ./footprint
 import ./forecast
 import ./gazetteer { Kind, Place }
 import ./hex { Cell }
-import ./labels { Label, Labels, Subject }
+import ./labels { Label, Labels }
 import ./map { Survey }
 import ./obstacles { Obstacles }
 import ./plane { point }
 import ./rect { Rect }
+import ./rooms { Subject }
 import ./scale { locate }
 import ./svg
 import ./track
