@@ -1,7 +1,8 @@
 // Says which place a stranger would take a name on the chart for, if he could be sure of one.
+import ./inscriptions { Leader }
 import ./landmarks { Sort }
-import ./printed { Bounds, Label, Spot }
-import ./proofreader { Blot }
+import ./printed { Bounds, Disc, Label, Spot }
+import ./proofreader
 import ./reader { Sheet, Shore }
 
 const next_to = 21.0  // From a name's letters to the edge of its place.
@@ -16,33 +17,29 @@ table look_alikes(sort: Sort) -> List<Sort> {
 }
 
 // `edge` is the shore of an island, and the marks of any other place.
-data Feature { sort: Sort, centers: List<Spot>, edge: List<Blot>, shores: List<Shore> = [] }
+data Feature { sort: Sort, centers: List<Spot>, edge: List<Disc>, shores: List<Shore> = [] }
 
-pub type Atlas { features: List<Feature>, labels: List<Label>, leaders: List<landmarks.Leader> }
+pub type Atlas { features: List<Feature>, labels: List<Label>, leaders: List<Leader> }
 
 pub fn read(page: Str, sheet: Sheet) -> Atlas {
   var features = List<Feature>()
   for island in landmarks.places(sheet, :land) {
     shores = sheet.shores.filter(shore => island.distance(shore.points[0]) < sheet.spacing)
-    edge = shores.flat_map(shore => shore.points.map(at => Blot { at, radius: 0.0 }))
+    edge = shores.flat_map(shore => shore.points.map(at => Disc { at, radius: 0.0 }))
     features.push(Feature { sort: :land, centers: island.land, edge, shores })
   }
 
   for (sort, radius) in [(Sort.sands, 13.5), (:crab_beach, 13.5), (:reef, 20.0), (:eddy, 11.0)] {
     for place in landmarks.places(sheet, sort) {
-      edge = place.land.map(at => Blot { at, radius })
+      edge = place.land.map(at => Disc { at, radius })
       features.push(Feature { sort, centers: place.land, edge })
     }
   }
 
-  Atlas {
-    features,
-    labels: proofreader.labels_on_chart(page),
-    leaders: landmarks.leaders_on_map(page),
-  }
+  Atlas { features, labels: inscriptions.labels(page), leaders: inscriptions.leaders(page) }
 }
 
-fn Feature.nearest(self, box: Bounds) -> Blot {
+fn Feature.nearest(self, box: Bounds) -> Disc {
   @edge.min_by(blot => box.gap(blot.at)) else panic("a place has an edge")
 }
 
@@ -68,7 +65,7 @@ fn Atlas.is_by(self, name: Label, place: Feature, others: [Feature]) -> Bool {
 }
 
 // Whether the line starts at the place, and touches nothing like it. Nor may the name.
-fn is_tied(name: Label, line: landmarks.Leader, place: Feature, others: [Feature]) -> Bool {
+fn is_tied(name: Label, line: Leader, place: Feature, others: [Feature]) -> Bool {
   path = proofreader.along(line.from, line.to)
   place.gap(only(line.from)) < 3.0
     and others.all(other => other.gap(name.ink()) > plainly - 1.0)
@@ -104,8 +101,8 @@ pub fn Atlas.hexagons_named(self, sheet: Sheet, words: Str) -> List<Text> {
 // Each name on the chart, in capitals and in order, with the hexagons that it would be taken for.
 pub fn index(page: Str, sheet: Sheet) -> List<(Text, List<Text>)> {
   atlas = read(page, sheet)
-  ["fill='#1d1a17'", "fill='#17455f'"]
-    .flat_map(ink => proofreader.labels_in(page, ink))
+  [inscriptions.black, inscriptions.blue]
+    .flat_map(color => inscriptions.in_color(page, color))
     .map(name => (name.words.upper_ascii(), atlas.hexagons_named(sheet, name.words)))
     .sorted()
 }

@@ -1,5 +1,5 @@
 // Checks what a page says of its paper nuts against the same nuts, sailed by pencil on that page.
-import ./landmarks { angle_between, bearing }
+import ./landmarks { angle_between, side_bearing }
 import ./printed { attribute, between, each_between, labels, number, prose, spots }
 import ./reader { Pencil, Sheet }
 import ./rulebook { Fate }
@@ -69,14 +69,14 @@ pub fn check_fork(page: Str, sheet: Sheet, answer: Pencil, paper_nuts: [Pencil])
   expect island.land.size >= 6 and 1.7 < island.distance(line[0]) / sheet.spacing < 4.1
 
   reach = 7.0 * sheet.spacing
-  expect island.is_passed(line, bearing(way))
+  expect island.is_passed(line, side_bearing(way))
   expect slacks.any(slack => is_named(island.side_taken(line, reach, slack), way))
 
   // Such as "63 per cent. went north".
   branches = between(text, "from the wind. At {name}, ", ". The real nut").split_text(" and ")
   ways = branches.map(branch => branch.cut_text(" per cent. went ").1 else panic("no way"))
   expect ways.size == 2 and ways.has(way)
-  expect angle_between(bearing(ways[0]), bearing(ways[1])) > 179.0
+  expect angle_between(side_bearing(ways[0]), side_bearing(ways[1])) > 179.0
   readings = paper_nuts.map(nut => {
     wake = sheet.afloat(nut)
     slacks.map(slack => island.side_taken(wake, reach, slack))
@@ -99,5 +99,5 @@ fn percent(count: Int, total: Int) -> F64 { (100.0 * F64(count) / F64(total)).ro
 
 // Whether the word is the nearest of eight points of the compass to this bearing.
 fn is_named(side: F64?, word: Str) -> Bool {
-  side is some(degrees) and angle_between(degrees, bearing(word)) < 22.6
+  side is some(degrees) and angle_between(degrees, side_bearing(word)) < 22.6
 }

@@ -1,7 +1,7 @@
 // Checks that the dates and the days in the reporting agree with the weather column and the map.
 import time { Date }
-import ./landmarks
-import ./printed { Spot, attribute, between, each_between, labels, prose }
+import ./inscriptions
+import ./printed { between, circles, each_between, labels, prose }
 import ./proofreader
 import ./reader { Pencil, Sheet }
 
@@ -70,9 +70,8 @@ pub fn Calendar.check_days_adrift(self, page: Str, sheet: Sheet, past: Pencil) {
   // tied to it.
   // The launch's date goes without its word where that wouldn't fit and the ship shows the spot.
   stops = sheet.centers([past.line[0]] + past.nights)
-  discs = each_between(between(page, "<g id='track'>", "</g>"), "<circle ", "/>")
-  expect discs.map(disc => Spot { x: attribute(disc, "cx"), y: attribute(disc, "cy") })
-    == stops.flat_map(stop => [stop, stop])
+  discs = circles(between(page, "<g id='track'>", "</g>"))
+  expect discs.map(disc => disc.at) == stops.flat_map(stop => [stop, stop])
   for night, stop in stops {
     date = @short(night - days - 1)
     words: Text = if night == 0 and page.contains(">Overboard") {
@@ -83,6 +82,6 @@ pub fn Calendar.check_days_adrift(self, page: Str, sheet: Sheet, past: Pencil) {
       date
     }
 
-    expect proofreader.night_of(page, landmarks.label(page, words)) == stop
+    expect proofreader.night_of(page, inscriptions.label(page, words)) == stop
   }
 }

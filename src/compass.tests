@@ -1,5 +1,6 @@
 // Checks the compass rose on a printed chart, against its hexagons and its winds.
-import ./printed { Glyph, Spot, attribute, between, each_between, glyphs, labels, spots }
+import ./inscriptions
+import ./printed { Disc, Glyph, Spot, between, circles, each_between, glyphs, labels, spots }
 import ./reader { Hexagon, Sheet }
 
 table wind_for(letters: Str) -> Str {
@@ -51,7 +52,7 @@ fn check_points(page: Str, sheet: Sheet) {
     point = point_lettered(page, letters)
 
     // The pencil goes by the same bearing when the weather column names this wind.
-    expect point.at == plate.at and point.degrees == reader.bearing(wind_for(letters))
+    expect point.at == plate.at and point.degrees == reader.wind_bearing(wind_for(letters))
     expect plate.at.offset(middle_of(page, letters), point.degrees).right.abs() < 0.2
     expect aim(page, sheet, letters) != center(sheet).name
   }
@@ -76,9 +77,8 @@ fn check_room(page: Str, sheet: Sheet) {
   }
 
   for id in ["track", "answer"].filter(id => page.contains("<g id='{id}'>")) {
-    for ring in each_between(between(page, "<g id='{id}'>", "</g>"), "<circle ", "/>") {
-      expect plate.gap(Spot { x: attribute(ring, "cx"), y: attribute(ring, "cy") })
-        > attribute(ring, "r")
+    for ring in circles(between(page, "<g id='{id}'>", "</g>")) {
+      expect plate.gap(ring.at) > ring.radius
     }
   }
 
@@ -88,9 +88,8 @@ fn check_room(page: Str, sheet: Sheet) {
 }
 
 // No label comes up to the rim, and nor does a line that ties one to its place.
-fn check_labels(page: Str, plate: reader.Plate) {
-  lettering = between(page, "<g id='emblems'>", "<g id='marks'>")
-  for label in labels(lettering) {
+fn check_labels(page: Str, plate: Disc) {
+  for label in inscriptions.labels(page) {
     box = label.bounds()
     nearest = Spot {
       x: plate.at.x.clamp(box.least.x, box.most.x),
@@ -100,9 +99,9 @@ fn check_labels(page: Str, plate: reader.Plate) {
     expect plate.gap(nearest) > 0.5
   }
 
-  for line in each_between(lettering, "<path d='", "'").map(path => spots(path)) {
+  for line in inscriptions.leaders(page) {
     for step in 0..=20 {
-      expect plate.gap(line[0].toward(line[1], F64(step) / 20.0)) > 1.0
+      expect plate.gap(line.from.toward(line.to, F64(step) / 20.0)) > 1.0
     }
   }
 }

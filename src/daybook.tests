@@ -1,7 +1,9 @@
 // Checks each day's panel in a solution against a pencil's strokes on the front page.
-import ./landmarks
-import ./printed { Spot, attribute, between, each_between, glyphs, labels, prose, spots }
-import ./proofreader { Blot }
+import ./inscriptions
+import ./printed {
+  Disc, Spot, attribute, between, circle, each_between, glyphs, labels, prose, spots,
+}
+import ./proofreader
 import ./reader { Hexagon, Pencil, Sheet, Stroke }
 import ./rulebook { Move }
 import ./tracing { path_in }
@@ -85,20 +87,16 @@ fn lens_of(panel: Str) -> Lens {
   }
 }
 
-fn lettering(panel: Str) -> Str { between(panel, "<g class='names'>", "<g class='hop'>") }
+fn names_in(panel: Str) -> Str { between(panel, "<g class='names'>", "<g class='hop'>") }
 
 // Whether the name's middle is inside the hexagon that has this center, or a short line leads
 // there.
 pub fn is_named(panel: Str, words: Str, center: Spot) -> Bool {
-  name = labels(lettering(panel)).first_where(label => label.words == words) else return false
-  line = landmarks.leaders(lettering(panel)).first_where(found => found.reaches(name))
+  name = labels(names_in(panel)).first_where(label => label.words == words) else return false
+  line = inscriptions.leaders_in(names_in(panel)).first_where(found => found.reaches(name))
   at = lens_of(panel).on_chart(line?.from else name.at.moved(270.0, 3.5))
   every side in 0..6 { center.offset(at, 60.0 * F64(side)).ahead < 16.5 }
     and not (line is some(found) and found.from.distance(found.to) > 34.0)
-}
-
-fn center_of(circle: Str) -> Spot {
-  Spot { x: attribute(circle, "cx"), y: attribute(circle, "cy") }
 }
 
 fn badge(sign: Str) -> Spot {
@@ -132,7 +130,7 @@ fn check_hop(sign: Str, key: Str, lens: Lens, sheet: Sheet, stroke: Stroke) {
 
   effect = target(sheet, stroke)?.effect
   expect sign.contains("#bump") == (effect == :turns_back)
-  if effect is some(:floats | :turns_back) { tracing.expect_at_sea(sheet, tail, end) }
+  if effect is some(:floats | :turns_back) { sheet.expect_at_sea([tail, end]) }
   if effect == :turns_back {
     expect sheet.shores.any(shore => shore.points.any(at => at.distance(end) < 2.5))
     expect tail.offset(end, degrees).ahead > 0.0 and not sign.contains("<polygon")
@@ -161,7 +159,7 @@ fn check_hexagon(panel: Str, chart_marks: [printed.Glyph], lens: Lens, hexagon: 
 
 // Discs that cover the marks, and each hop's number, line and head or star. A reef's coral fills
 // its hexagon here, so only its crosses count.
-fn signs_and_marks(panel: Str) -> List<Blot> {
+fn signs_and_marks(panel: Str) -> List<Disc> {
   marks = between(panel, "<g class='marks'>", "</g>")
   size = if marks.contains("scale(") { printed.number(between(marks, "scale(", ")")) } else { 1.0 }
   var ink = glyphs(marks).flat_map(mark => {
@@ -169,11 +167,11 @@ fn signs_and_marks(panel: Str) -> List<Blot> {
   })
 
   for sign in each_between(panel, "<g class='hop'>", "</g>") {
-    ink.push(Blot { at: badge(sign), radius: 7.1 })
+    ink.push(Disc { at: badge(sign), radius: 7.1 })
     if sign.contains("<path") { ink += proofreader.stroke(sign) }
     ink += glyphs(sign).flat_map(star => proofreader.blots(star, 0.8))
     for head in each_between(sign, "points='", "'") {
-      ink += spots(head).map(at => Blot { at, radius: 0.5 })
+      ink += spots(head).map(at => Disc { at, radius: 0.5 })
     }
   }
 
@@ -182,8 +180,7 @@ fn signs_and_marks(panel: Str) -> List<Blot> {
 
 // No name or line touches a mark, a hop or another name.
 fn check_lettering(panel: Str) {
-  var names = labels(lettering(panel))
-  names.dedup()
+  names = inscriptions.labels_in(names_in(panel))
   ink = signs_and_marks(panel)
   spoiled = names.filter(name => {
     ink.any(blot => name.ink().gap(blot.at) < blot.radius)
@@ -191,7 +188,7 @@ fn check_lettering(panel: Str) {
   })
 
   expect spoiled.map(name => name.words) == []
-  for line in landmarks.leaders(lettering(panel)) {
+  for line in inscriptions.leaders_in(names_in(panel)) {
     path = proofreader.along(line.from, line.to)
     expect names.count(name => path.any(at => name.ink().gap(at) < 2.0)) == 1
     expect not ink.any(blot => proofreader.passes(line, blot, 0.4))
@@ -200,8 +197,8 @@ fn check_lettering(panel: Str) {
 
 fn check_rings(panel: Str, lens: Lens, sheet: Sheet, pencil: Pencil, day: Int) {
   morning = sheet.hexagons[if day == 0 { pencil.line[0] } else { pencil.nights[day - 1] }].at
-  expect lens.on_chart(center_of(between(panel, "class='morning'", "/>"))).distance(morning) < 0.3
-  rings = each_between(panel, "class='night'", "/>").map(ring => lens.on_chart(center_of(ring)))
+  expect lens.on_chart(circle(between(panel, "class='morning'", "/>")).at).distance(morning) < 0.3
+  rings = each_between(panel, "class='night'", "/>").map(ring => lens.on_chart(circle(ring).at))
   expect rings.filter_map(at => sheet.place_at(at)).first() == pencil.nights.get(day)
 
   is_last = day == pencil.strokes[pencil.strokes.size - 1].day

@@ -1,5 +1,6 @@
 // Finds islands on a printed map by their names, and says which way a pencil went around one.
-import ./printed { Label, Spot, between, each_between, labels, spots }
+import ./inscriptions
+import ./printed { Label, Spot, between }
 import ./reader { Hexagon, Place, Sheet }
 
 // Clockwise from the east, 45 degrees apart.
@@ -7,7 +8,8 @@ const compass = [
   "east", "south-east", "south", "south-west", "west", "north-west", "north", "north-east",
 ]
 
-pub fn bearing(word: Str) -> F64 {
+// The bearing of a side of an island.
+pub fn side_bearing(word: Str) -> F64 {
   45.0 * F64(compass.find(word) else panic("{word} is no way"))
 }
 
@@ -41,37 +43,9 @@ fn patches(sheet: Sheet, matches: fn(Hexagon) -> Bool) -> List<Island> {
   found
 }
 
-fn lettering_on_map(page: Str) -> Str { between(page, "<g id='halftone'>", "<g id='marks'>") }
-
-// Finds these words on the map, where some names are in capitals.
-pub fn label(page: Str, words: Str) -> Label {
-  labels(lettering_on_map(page))
-      .first_where(found => found.words.upper_ascii() == words.upper_ascii())
-    else panic("the map has no {words}")
-}
-
-// A thin line from what a label names, as far as the label.
-pub data Leader { from: Spot, to: Spot }
-
-pub fn leaders(svg: Str) -> List<Leader> {
-  each_between(svg, "<path d='", "'")
-    .map(path => Leader { from: spots(path)[0], to: spots(path)[1] })
-}
-
-pub fn leaders_on_map(page: Str) -> List<Leader> {
-  leaders(between(page, "<g id='emblems'>", "<g id='marks'>"))
-}
-
-pub fn Leader.reaches(self, label: Label) -> Bool { label.ink().gap(@to) < 3.0 }
-
-// Where the label's line leads, if it has one.
-pub fn tied_to(page: Str, label: Label) -> Spot? {
-  leaders_on_map(page).first_where(line => line.reaches(label))?.from
-}
-
 // The island nearest to this name on the map. Only the larger ones are named in capitals.
 pub fn island_named(page: Str, sheet: Sheet, name: Str) -> Island {
-  lettering = label(page, name)
+  lettering = inscriptions.label(page, name)
   is_large = lettering.words == name.upper_ascii()
   alike = islands(sheet).filter(island => (island.land.size >= 6) == is_large)
   nearest_to(page, lettering, alike)
@@ -83,7 +57,7 @@ pub fn good_beaches(sheet: Sheet) -> List<Island> {
 
 // The good beach nearest to this name on the map.
 pub fn sands_named(page: Str, sheet: Sheet, name: Str) -> Island {
-  nearest_to(page, label(page, name), good_beaches(sheet))
+  nearest_to(page, inscriptions.label(page, name), good_beaches(sheet))
 }
 
 // What a reader takes a name for, by its last word.
@@ -115,7 +89,7 @@ pub fn places(sheet: Sheet, sort: Sort) -> List<Island> {
 // The place of any sort that has this name on the map.
 pub fn place_named(page: Str, sheet: Sheet, name: Str) -> Island {
   if sort_named(name) is :land { return island_named(page, sheet, name) }
-  nearest_to(page, label(page, name), places(sheet, sort_named(name)))
+  nearest_to(page, inscriptions.label(page, name), places(sheet, sort_named(name)))
 }
 
 // Counts the hops to the first hexagon that matches, a ring at a time.
@@ -149,10 +123,7 @@ pub fn check_whereabouts(page: Str, sheet: Sheet, nut: Place, verdict: Str) {
 // Each island and rock has its name, in upright bold black, wholly on it or wholly at sea, and
 // clear of the reefs, whose coral reaches 20 from their centers.
 pub fn check_names_of_land(page: Str, sheet: Sheet) {
-  names = lettering_on_map(page)
-    .lines()
-    .filter(line => line.contains("font-weight='bold' font-style='normal' fill='#1d1a17'"))
-    .flat_map(line => labels(line))
+  names = inscriptions.in_color(page, inscriptions.black).filter(name => name.face == "bold normal")
   reefs = sheet.hexagons.filter(hexagon => hexagon.effect == :ends(:wrecked))
   var named = List<Island>()
   for name in names {
@@ -168,7 +139,7 @@ pub fn check_names_of_land(page: Str, sheet: Sheet) {
 
 // The place that the label's line leads to, or else the nearest.
 fn nearest_to(page: Str, lettering: Label, candidates: [Island]) -> Island {
-  end = tied_to(page, lettering)
+  end = inscriptions.leader_of(page, lettering)?.from
   candidates.min_by(island => {
     end.map(at => island.distance(at))
       else island.land.map(at => lettering.gap(at)).sorted_by(gap => gap)[0]

@@ -1,10 +1,10 @@
 // Pages on which a reader was once misled by a label, or couldn't read one.
 import ./atlas
 import ./daybook
-import ./landmarks
+import ./inscriptions
 import ./page
 import ./printed
-import ./proofreader { center_of, shore_around }
+import ./proofreader { shore_around }
 import ./reader { Sheet }
 import ./solution
 
@@ -17,7 +17,7 @@ fn front(number: u64) -> (Text, Sheet) {
 fn next(number: u64) -> (Text, Sheet) { (solution.print(number), front(number).1) }
 
 fn marks_under(svg: Str, words: Str) -> List<Text> {
-  label = landmarks.label(svg, words)
+  label = inscriptions.label(svg, words)
   proofreader.marks(svg)
     .filter(mark => proofreader.touches_mark(label, mark))
     .map(mark => mark.name)
@@ -38,8 +38,8 @@ test "no palm or crab is printed through an island's name" {
 test "the ending doesn't rub out a rock" {
   set_time_limit(120s)
   (svg, sheet) = next(510339)
-  rock = shore_around(sheet, center_of(sheet, "T9"))
-  expect not proofreader.touches_land(landmarks.label(svg, "OUT OF TIME"), rock)
+  rock = shore_around(sheet, sheet.center_of("T9"))
+  expect not proofreader.touches_land(inscriptions.label(svg, "OUT OF TIME"), rock)
 }
 
 table ties_in_solution(number: Int) -> List<(Text, Text)> {
@@ -56,10 +56,9 @@ test "a whole line joins each of these labels to its own hexagon" {
   number = each(276726, 811082, 991477, 157736, 510339)
   (svg, sheet) = next(u64(number))
   for (words, hexagon) in ties_in_solution(number) {
-    label = landmarks.label(svg, words)
-    line = landmarks.leaders_on_map(svg).first_where(found => found.reaches(label))
-      else panic("{words} has no line")
-    expect line.from.distance(center_of(sheet, hexagon)) < 15.5
+    label = inscriptions.label(svg, words)
+    line = inscriptions.leader_of(svg, label) else panic("{words} has no line")
+    expect line.from.distance(sheet.center_of(hexagon)) < 15.5
     expect proofreader.in_the_way(svg, line) == []
   }
 }
@@ -67,13 +66,13 @@ test "a whole line joins each of these labels to its own hexagon" {
 test "the ending stands clear of an earlier night's ring" {
   set_time_limit(120s)
   (svg, sheet) = next(811082)
-  expect landmarks.label(svg, "OUT OF TIME").ink().gap(center_of(sheet, "L4")) > 20.0
+  expect inscriptions.label(svg, "OUT OF TIME").ink().gap(sheet.center_of("L4")) > 20.0
 }
 
 test "no date's line runs through PRESS TIME" {
   set_time_limit(120s)
   svg = solution.print(919524)
-  for line in landmarks.leaders_on_map(svg) { expect proofreader.in_the_way(svg, line) == [] }
+  for line in inscriptions.leaders(svg) { expect proofreader.in_the_way(svg, line) == [] }
 }
 
 fn hexagons_named(svg: Str, sheet: Sheet, name: Str) -> List<Text> {
@@ -131,7 +130,7 @@ test "a close-up's name is in its own hexagon, or tied to it" {
   (svg, sheet) = next(u64(number))
   panel = daybook.panels(svg).first_where(day => daybook.log_in(day).starts_with(date))
     else panic("no {date}")
-  expect daybook.is_named(panel, name, center_of(sheet, name))
+  expect daybook.is_named(panel, name, sheet.center_of(name))
   if number == 60370 {
     expect daybook.log_in(panel) == "Jul 26. Current: H22, I23. Wind: J23, K24. Night: K24."
   }
@@ -156,6 +155,6 @@ test "a label that no clear line can reach is still printed, clear of the marks,
   set_time_limit(120s)
   (number, words) = each((610390, "Malarkey Ledge"), (329851, "Overboard, Apr 15"))
   (svg, sheet) = front(u64(number))
-  expect landmarks.tied_to(svg, landmarks.label(svg, words)) is not none
+  expect inscriptions.leader_of(svg, inscriptions.label(svg, words)) is not none
   proofreader.check_marks(svg, sheet)
 }

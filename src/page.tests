@@ -7,6 +7,7 @@ import ./calendar { Calendar }
 import ./compass
 import ./edition { Edition }
 import ./hex
+import ./inscriptions
 import ./landmarks
 import ./plumes
 import ./printed { Spot, between, glyphs, prose, spots }
@@ -27,15 +28,6 @@ fn glyph_at(svg: Str, name: Str) -> Spot {
   glyphs(svg).first_where(glyph => glyph.name == name)?.at else panic("no {name}")
 }
 
-fn expect_at_sea(sheet: Sheet, line: [Spot]) {
-  for hop in 1..line.size {
-    (a, b) = (line[hop - 1], line[hop])
-    for part in [0.0, 0.25, 0.5, 0.75] {
-      expect not sheet.is_land(Spot { x: a.x + (b.x - a.x) * part, y: a.y + (b.y - a.y) * part })
-    }
-  }
-}
-
 // The ship is afloat by the launch. It's left out only if there's no open water north or south.
 fn check_ship(emblems: Str, sheet: Sheet, launch: Place) {
   is_open = sheet.hexagons[launch].around.map(next => {
@@ -47,7 +39,7 @@ fn check_ship(emblems: Str, sheet: Sheet, launch: Place) {
     == if (is_open[1] and is_open[2]) or (is_open[4] and is_open[5]) { 1 } else { 0 }
   for ship in ships {
     expect sheet.hexagons.find_min_by(hexagon => hexagon.at.distance(ship.at)) == launch
-    expect_at_sea(sheet, [ship.at.moved(160.0, 10.0), ship.at.moved(20.0, 10.0)])
+    sheet.expect_at_sea([ship.at.moved(160.0, 10.0), ship.at.moved(20.0, 10.0)])
   }
 }
 
@@ -66,7 +58,7 @@ fn check_track(page: Str, sheet: Sheet) -> Pencil {
   expect line == drawn
   nut = glyph_at(between(page, "<g id='press-time'>", "</g>"), "nut")
   expect line.last() == nut and past.point() == sheet.start()
-  expect_at_sea(sheet, line)
+  sheet.expect_at_sea(line)
   expect Set<Int>.of(past.line).size == past.line.size
   past
 }
@@ -86,8 +78,9 @@ fn check_near_miss(page: Str, sheet: Sheet, dates: Calendar, past: Pencil) {
     ", found",
   )
   (yards, some(name)) = report.cut_text(" yards of ") else panic("no near miss")
-  cry = landmarks.label(page, "{yards} YARDS!")
-  expect (landmarks.tied_to(page, cry).map(end => end.distance(burst)) else cry.gap(burst))
+  cry = inscriptions.label(page, "{yards} YARDS!")
+  expect (inscriptions.leader_of(page, cry).map(line => line.from.distance(burst))
+      else cry.gap(burst))
     < sheet.spacing
   expect landmarks.island_named(page, sheet, name).land.has(cliff)
   expect text.cut_text(" — ").0.ends_with(" {name}")
@@ -192,7 +185,7 @@ fn solve(number: u64) {
   audit.check_fork(page, sheet, pencil, paper_nuts)
   plumes.check_dots(page, sheet, paper_nuts)
   check_plumes(page, sheet, pencil)
-  expect_at_sea(sheet, sheet.centers(pencil.line[..pencil.line.size - 1]))
+  sheet.expect_at_sea(sheet.centers(pencil.line[..pencil.line.size - 1]))
 
   // A reader who skips the weather gets it wrong.
   becalmed = sheet.follow(nut, winds.map(wind => reader.Gust { ..wind, hops: 0 }))
@@ -286,7 +279,7 @@ test "no dot shows between the letters of a name in a plume" {
   page = print(7)
   patches = printed.rectangles(between(page, "<g id='halftone'>", "<g id='track'>"))
   for name in ["Dudgeon Ledge", "the Teacup"] {
-    letters = landmarks.label(page, name).bounds()
+    letters = inscriptions.label(page, name).bounds()
     under = printed.dots(page).filter(dot => letters.has(dot.at))
     expect not under.is_empty()
     expect under.count(dot => not patches.any(patch => patch.has(dot.at))) == 0
@@ -296,7 +289,8 @@ test "no dot shows between the letters of a name in a plume" {
 test "an island's name doesn't rub out its coast" {
   set_time_limit(120s)
   page = print(7)
-  expect not reader.read_map(page).has_coast_in(landmarks.label(page, "Isle of Fluster").bounds())
+  expect not reader.read_map(page)
+    .has_coast_in(inscriptions.label(page, "Isle of Fluster").bounds())
 }
 
 test "an island's name doesn't touch a reef" {
@@ -439,7 +433,7 @@ test "an edition keeps its chart, track, forecast, winds, dates and names" {
 
   drawn = ["track", "halftone"].map(id => "{between(page, "<g id='{id}'>", "</g>")}")
   winds = printed.each_between(page, "<g class='wind'>", "</g>").map(row => prose(row))
-  lettering = printed.labels(between(page, "<g id='halftone'>", "<g id='marks'>"))
+  lettering = printed.labels(inscriptions.svg(page))
   names = lettering.map(label => label.words.replace("Overboard, ", "")).sorted()
   facts = "\n{marks.text()}" + drawn.join("") + winds.join(" ") + names.join(" ")
   expect codec.hex(sha256.sha256(facts)[..8]) == puzzle_fingerprint(number)

@@ -58,6 +58,21 @@ pub fn glyphs(svg: Str) -> List<Glyph> {
   })
 }
 
+// A circle that's drawn, or one that covers some ink.
+pub data Disc { at: Spot, radius: F64 }
+
+// How far the spot is outside it.
+pub fn Disc.gap(self, spot: Spot) -> F64 { @at.distance(spot) - @radius }
+
+pub fn circle(element: Str) -> Disc {
+  at = Spot { x: attribute(element, "cx"), y: attribute(element, "cy") }
+  Disc { at, radius: attribute(element, "r") }
+}
+
+pub fn circles(svg: Str) -> List<Disc> {
+  each_between(svg, "<circle ", "/>").map(element => circle(element))
+}
+
 pub data Dot { at: Spot, width: F64 }
 
 pub fn dots(svg: Str) -> List<Dot> {
@@ -90,8 +105,8 @@ pub fn rectangles(svg: Str) -> List<Bounds> {
   })
 }
 
-// A line of type. `at` is the middle of its baseline.
-pub data Label { words: Text, at: Spot, length: F64, size: F64 }
+// A line of type. `at` is the middle of its baseline, and `face` is such as "bold italic".
+pub data Label { words: Text, at: Spot, length: F64, size: F64, face: Text, color: Text }
 
 // How far the spot is from the nearest of its letters.
 pub fn Label.gap(self, spot: Spot) -> F64 {
@@ -115,12 +130,19 @@ pub fn Label.ink(self) -> Bounds {
   }
 }
 
+// The text of an attribute, which is empty if the element leaves it to its group.
+fn setting(element: Str, name: Str) -> Str {
+  element.cut_text(" {name}='").1.map(rest => rest.cut('\'').0) else ""
+}
+
 pub fn labels(svg: Str) -> List<Label> {
   each_between(svg, "<text ", "</text>").map(element => {
     length = if element.contains("textLength") { attribute(element, "textLength") } else { 0.0 }
     at = Spot { x: attribute(element, "x") + length / 2.0, y: attribute(element, "y") }
     size = if element.contains("font-size") { attribute(element, "font-size") } else { 0.0 }
-    Label { words: between(element, ">", "<"), at, length, size }
+    face = "{setting(element, "font-weight")} {setting(element, "font-style")}"
+    color = setting(element, "fill")
+    Label { words: between(element, ">", "<"), at, length, size, face, color }
   })
 }
 

@@ -1,14 +1,14 @@
 // Looks over the lettering of a printed chart, as a reader would who has only the SVG.
-import ./landmarks { Leader }
-import ./printed { Glyph, Label, Spot, attribute, between, each_between, glyphs, labels, spots }
+import ./inscriptions { Leader }
+import ./printed {
+  Disc, Glyph, Label, Spot, attribute, between, circles, each_between, glyphs, spots,
+}
 import ./reader { Sheet, Shore }
 
 const halo = 2.0  // A label rubs out the ground this far around its letters.
 
-pub data Blot { at: Spot, radius: F64 }
-
 // Discs that cover a mark's ink. A reef's is its coral, and an arrow's go round its outline.
-pub fn blots(mark: Glyph, size: F64 = 1.0) -> List<Blot> {
+pub fn blots(mark: Glyph, size: F64 = 1.0) -> List<Disc> {
   radius = match mark.name {
     "current" => return arrow(mark, size)
     "eye" => 11.0
@@ -21,17 +21,17 @@ pub fn blots(mark: Glyph, size: F64 = 1.0) -> List<Blot> {
     else => panic("no such mark")
   }
 
-  [Blot { at: mark.at, radius: radius * size }]
+  [Disc { at: mark.at, radius: radius * size }]
 }
 
-fn arrow(mark: Glyph, size: F64) -> List<Blot> {
+fn arrow(mark: Glyph, size: F64) -> List<Disc> {
   [-1.0, 1.0].flat_map(side => {
     [tail, neck, barb, tip] = [(-8.5, 0.8), (2.6, 0.8), (1.6, 3.7), (9.8, 0.0)].map(
       ((ahead, right)) => {
         mark.at.moved(mark.degrees, size * ahead).moved(mark.degrees + 90.0, size * side * right)
       }
     )[..] else panic("an arrow has four corners a side")
-    (along(tail, neck) + along(barb, tip)).map(at => Blot { at, radius: 0.1 })
+    (along(tail, neck) + along(barb, tip)).map(at => Disc { at, radius: 0.1 })
   })
 }
 
@@ -52,24 +52,11 @@ pub fn touches_land(label: Label, shore: Shore) -> Bool {
   shore.encloses(label.at) or shore.points.any(at => ink.gap(at) < halo)
 }
 
-pub fn center_of(sheet: Sheet, name: Str) -> Spot {
-  sheet.hexagons.first_where(hexagon => hexagon.name == name)?.at else panic("no hexagon {name}")
-}
-
 pub fn shore_around(sheet: Sheet, at: Spot) -> Shore {
   sheet.shores.first_where(shore => shore.encloses(at)) else panic("that's at sea")
 }
 
 pub fn marks(page: Str) -> List<Glyph> { glyphs(between(page, "<g id='marks'>", "</g>")) }
-
-fn lettering(page: Str) -> Str { between(page, "<g id='emblems'>", "<g id='marks'>") }
-
-// Each is printed twice, and the first time is its halo.
-pub fn labels_on_chart(page: Str) -> List<Label> {
-  var found = labels(lettering(page))
-  found.dedup()
-  found
-}
 
 // The drawings with these ids. The front page has no answer, nor its signs.
 fn groups(page: Str, ids: [Text]) -> List<Text> {
@@ -81,25 +68,18 @@ fn emblems(page: Str) -> List<Glyph> {
   groups(page, ["press-time", "emblems", "signs"]).flat_map(group => glyphs(group))
 }
 
-fn rings(page: Str) -> List<Blot> {
-  groups(page, ["track", "answer"]).flat_map(route => {
-    each_between(route, "<circle ", "/>").map(disc => {
-      Blot {
-        at: Spot { x: attribute(disc, "cx"), y: attribute(disc, "cy") },
-        radius: attribute(disc, "r"),
-      }
-    })
-  })
+fn rings(page: Str) -> List<Disc> {
+  groups(page, ["track", "answer"]).flat_map(route => circles(route))
 }
 
 // Discs that cover the stroke of the first path.
-pub fn stroke(svg: Str) -> List<Blot> {
+pub fn stroke(svg: Str) -> List<Disc> {
   (outline, radius) = (between(svg, " d='", "'"), attribute(svg, "stroke-width") / 2.0)
   var corners = spots(outline)
   if outline.ends_with("Z") { corners.push(corners[0]) }
   List
     .filled_by(corners.size - 1, i => along(corners[i], corners[i + 1]))
-    .flat_map(side => side.map(at => Blot { at, radius }))
+    .flat_map(side => side.map(at => Disc { at, radius }))
 }
 
 fn rocks(sheet: Sheet) -> List<Shore> {
@@ -114,7 +94,7 @@ pub fn check_marks(page: Str, sheet: Sheet) {
     + each_between(page, "<path class='finish'", "/>").flat_map(diamond => stroke(diamond))
   stones = rocks(sheet)
   var spoiled = List<Text>()
-  for label in labels_on_chart(page) {
+  for label in inscriptions.labels(page) {
     ink = label.ink()
     is_spoiled = symbols.any(mark => touches_mark(label, mark))
       or stones.any(rock => touches_land(label, rock))
@@ -128,7 +108,7 @@ pub fn check_marks(page: Str, sheet: Sheet) {
 fn Leader.spots(self) -> List<Spot> { along(@from, @to) }
 
 // Whether the line comes within `room` of the disc.
-pub fn passes(line: Leader, blot: Blot, room: F64) -> Bool {
+pub fn passes(line: Leader, blot: Disc, room: F64) -> Bool {
   offset = line.from.offset(blot.at, line.from.bearing(line.to))
   beyond = max(max(-offset.ahead, offset.ahead - line.from.distance(line.to)), 0.0)
   beyond.hypot(offset.right) < blot.radius + room
@@ -137,7 +117,7 @@ pub fn passes(line: Leader, blot: Blot, room: F64) -> Bool {
 // The labels and the marks that a line runs through, on its way to its own label.
 pub fn in_the_way(page: Str, line: Leader) -> List<Text> {
   (path, length) = (line.spots(), line.from.distance(line.to))
-  others = labels_on_chart(page).filter(label => not line.reaches(label))
+  others = inscriptions.labels(page).filter(label => not line.reaches(label))
   symbols = marks(page).filter(mark => 21.0 < mark.at.distance(line.from) < length + 21.0)
   others.filter(label => path.any(at => label.ink().gap(at) < halo + 0.5)).map(label => label.words)
     + symbols
@@ -146,28 +126,28 @@ pub fn in_the_way(page: Str, line: Leader) -> List<Text> {
 }
 
 // A line may start inside the ring, the diamond or the emblem that it leads to.
-fn is_whole(page: Str, line: Leader, round_things: [Blot]) -> Bool {
+fn is_whole(page: Str, line: Leader, round_things: [Disc]) -> Bool {
   path = line.spots()
   own = round_things.filter(thing => thing.at.distance(line.from) < thing.radius + 4.0)
   in_the_way(page, line).is_empty()
     and not round_things.any(thing => not own.has(thing) and passes(line, thing, 0.5))
-    and landmarks.leaders_on_map(page).all(other => {
-      other == line or not path.any(at => passes(other, Blot { at, radius: 1.0 }, 1.0))
+    and inscriptions.leaders(page).all(other => {
+      other == line or not path.any(at => passes(other, Disc { at, radius: 1.0 }, 1.0))
     })
 }
 
 // Each line is thin, comes to one label of its own, and crosses no other label or line, nor a mark,
 // an emblem or a ring.
 pub fn check_lines(page: Str) {
-  for path in each_between(lettering(page), "<path ", "/>") {
+  for path in each_between(inscriptions.svg(page), "<path ", "/>") {
     expect attribute(path, "stroke-width") <= 1.3 and spots(between(path, "d='", "'")).size == 2
-    expect not path.contains("#17455f")  // The arrows' ink.
+    expect not path.contains(inscriptions.blue)  // The arrows' ink.
   }
 
   round_things = rings(page) + emblems(page).flat_map(mark => blots(mark))
   var tied = List<Text>(), broken = List<Text>()
-  for line in landmarks.leaders_on_map(page) {
-    [label] = labels_on_chart(page).filter(found => line.reaches(found))[..]
+  for line in inscriptions.leaders(page) {
+    [label] = inscriptions.labels(page).filter(found => line.reaches(found))[..]
       else panic("a line doesn't come to one label")
     expect not tied.has(label.words) and line.from.distance(line.to) > 5.5
     tied.push(label.words)
@@ -175,12 +155,6 @@ pub fn check_lines(page: Str) {
   }
 
   expect broken == []
-}
-
-pub fn labels_in(page: Str, ink: Str) -> List<Label> {
-  labels_on_chart(page).filter(label => {
-    lettering(page).lines().any(line => line.contains(ink) and labels(line).has(label))
-  })
 }
 
 // The center of the ring that a date is tied to or plainly next to, or none if that's in doubt. The
@@ -192,7 +166,7 @@ pub fn night_of(page: Str, date: Label) -> Spot? {
     if emblem.name == "ship" { things.push((blots(emblem)[0], things[0].1)) }
   }
 
-  end = landmarks.tied_to(page, date)
+  end = inscriptions.leader_of(page, date)?.from
   gaps = things.map(((thing, night)) => {
     ((end.map(at => at.distance(thing.at)) else date.ink().gap(thing.at)) - thing.radius, night)
   })
@@ -203,7 +177,7 @@ pub fn night_of(page: Str, date: Label) -> Spot? {
 }
 
 pub fn red_nights(page: Str) -> List<(Text, Spot?)> {
-  labels_in(page, "fill='#c0281c'")
+  inscriptions.in_color(page, inscriptions.red)
     .filter(label => not label.words.ends_with("YARDS!"))
     .map(label => (label.words.replace("Overboard, ", ""), night_of(page, label)))
     .sorted_by(pair => pair.0[..])
@@ -211,8 +185,8 @@ pub fn red_nights(page: Str) -> List<(Text, Spot?)> {
 
 // Each of the answer's labels is tied to its place, and stands clear of the other nights' rings.
 pub fn check_violet_labels(page: Str) {
-  for label in labels_in(page, "fill='#5a1e9e'") {
-    end = landmarks.tied_to(page, label) else panic("{label.words} has no line")
+  for label in inscriptions.in_color(page, inscriptions.violet) {
+    end = inscriptions.leader_of(page, label)?.from else panic("{label.words} has no line")
     others = rings(page).filter(ring => ring.at.distance(end) > ring.radius + 4.0)
     expect others.all(ring => label.ink().gap(ring.at) > ring.radius + 7.0)
   }

@@ -1,11 +1,13 @@
 // A reader with a pencil. It knows the SVG, and nothing of the program: it takes its rules from the
 // instructions, finds the marks by where they're drawn, and the weather by what the column says.
-import ./printed { Glyph, Spot, attribute, between, each_between, glyphs, labels, prose, spots }
+import ./printed {
+  Disc, Glyph, Spot, attribute, between, each_between, glyphs, labels, prose, spots,
+}
 import ./rulebook { Effect, Fate, Rules }
 
 pub data Gust { date: Text, hops: Int, degrees: F64 }
 
-pub table bearing(word: Str) -> F64 {
+pub table wind_bearing(word: Str) -> F64 {
   "east"       => 0.0
   "south-east" => 60.0
   "south-west" => 120.0
@@ -19,7 +21,7 @@ pub table bearing(word: Str) -> F64 {
 fn gust(date: [Str], push: [Str]) -> Gust {
   if push.last() == "hop" { return Gust { date: date.join(" "), hops: 0, degrees: 0.0 } }
   hops = push[push.size - 3].to_int() else panic("no number of hops")
-  Gust { date: date.join(" "), hops, degrees: bearing(push[push.size - 1]) }
+  Gust { date: date.join(" "), hops, degrees: wind_bearing(push[push.size - 1]) }
 }
 
 pub fn coming_winds(page: Str) -> List<Gust> {
@@ -69,19 +71,8 @@ pub fn Shore.encloses(self, at: Spot) -> Bool {
   is_inside
 }
 
-// The compass rose's.
-pub data Plate { at: Spot, radius: F64 }
-
-pub fn read_plate(page: Str) -> Plate {
-  rim = between(between(page, "<g id='rose'>", "</g>"), "<circle ", "/>")
-  Plate {
-    at: Spot { x: attribute(rim, "cx"), y: attribute(rim, "cy") },
-    radius: attribute(rim, "r"),
-  }
-}
-
-// How far the spot is outside the rim.
-pub fn Plate.gap(self, spot: Spot) -> F64 { @at.distance(spot) - @radius }
+// The compass rose's, as far as the outside of its rim.
+pub fn read_plate(page: Str) -> Disc { printed.circles(between(page, "<g id='rose'>", "</g>"))[0] }
 
 // A hexagon's place in the sheet's list.
 pub type Place = Int
@@ -97,7 +88,7 @@ pub data Hexagon {
 pub data Sheet {
   rules: Rules,
   shores: List<Shore>,
-  plate: Plate,
+  plate: Disc,
   spacing: F64,
   corner: Spot,  // The frame runs from the origin to here.
   hexagons: List<Hexagon> = [],
@@ -186,6 +177,15 @@ fn Sheet.read_hexagon(self, name: Str, near: Spot, mark: Glyph?) -> Hexagon {
 
 pub fn Sheet.is_land(self, at: Spot) -> Bool { @shores.count(shore => shore.encloses(at)) % 2 == 1 }
 
+// The line may end on the shore, but no sooner.
+pub fn Sheet.expect_at_sea(self, line: [Spot]) {
+  for hop in 1..line.size {
+    for step in 0..20 {
+      expect not @is_land(line[hop - 1].toward(line[hop], 0.045 * F64(step)))
+    }
+  }
+}
+
 pub fn Sheet.has_coast_in(self, bounds: printed.Bounds) -> Bool {
   @shores.any(shore => shore.points.any(at => bounds.has(at)))
 }
@@ -204,6 +204,10 @@ pub fn Sheet.place_at(self, at: Spot) -> Place? {
 // Where the instructions say to start.
 pub fn Sheet.start(self) -> Place {
   @hexagons.find_where(hexagon => hexagon.name == @rules.start) else panic("no such hexagon")
+}
+
+pub fn Sheet.center_of(self, name: Str) -> Spot {
+  @hexagons.first_where(hexagon => hexagon.name == name)?.at else panic("no hexagon {name}")
 }
 
 pub fn Sheet.centers(self, places: [Place]) -> List<Spot> {

@@ -5,6 +5,7 @@ import ./audit
 import ./calendar
 import ./compass
 import ./daybook
+import ./inscriptions
 import ./landmarks
 import ./page
 import ./printed { between, glyphs, labels, prose }
@@ -52,14 +53,12 @@ fn check_same_sea(front: Str, next: Str) {
   expect names(next) == names(front)
 
   // The front page has none of the answer's violet, and no log.
-  expect not front.contains("#5a1e9e") and daybook.log_in(front) == ""
+  expect not front.contains(inscriptions.violet) and daybook.log_in(front) == ""
 }
 
 // All the words on the chart but the answer's, which are violet.
 fn names(svg: Str) -> List<Text> {
-  lines = between(svg, "<g id='halftone'>", "<g id='marks'>").lines()
-  lettering =
-    lines.filter(line => not line.contains("fill='#5a1e9e'")).flat_map(line => labels(line))
+  lettering = inscriptions.labels(svg).filter(label => label.color != inscriptions.violet)
   lettering.map(label => label.words.replace("Overboard, ", "")).sorted()
 }
 
@@ -191,7 +190,8 @@ test "the rose keeps off an answer that goes by X30" {
 test "two islands' names that make room for the answer don't run together" {
   set_time_limit(120s)
   next = print(19)
-  (west, east) = (landmarks.label(next, "Upper Kerfuffle"), landmarks.label(next, "Old Penance"))
+  (west, east) =
+    (inscriptions.label(next, "Upper Kerfuffle"), inscriptions.label(next, "Old Penance"))
   expect west.gap(east.bounds().least) > 20.0
 }
 

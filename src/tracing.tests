@@ -1,6 +1,7 @@
 // Checks the answer that's drawn on a solution's chart against a pencil's line on the front page.
 import ./calendar { Calendar }
-import ./printed { Label, Spot, attribute, between, each_between, glyphs, labels, spots }
+import ./inscriptions
+import ./printed { Label, Spot, between, circles, glyphs, spots }
 import ./reader { Pencil, Sheet }
 
 pub fn path_in(svg: Str) -> List<Spot> { spots(between(svg, " d='", "'")) }
@@ -10,16 +11,11 @@ pub fn middle_of_diamond(svg: Str) -> Spot {
   corners[0].toward(corners[2], 0.5)
 }
 
-// The line may end on the shore, but no sooner.
-pub fn expect_at_sea(sheet: Sheet, from: Spot, to: Spot) {
-  for step in 0..20 { expect not sheet.is_land(from.toward(to, 0.045 * F64(step))) }
-}
-
 // The spot is where the way from a hexagon of sea to one of land first meets the coast.
 pub fn expect_on_shore(sheet: Sheet, at: Spot, sea: Spot, land: Spot) {
   expect sea.offset(at, sea.bearing(land)).right.abs() < 0.3 and at.distance(land) < sheet.spacing
   expect sheet.shores.any(shore => shore.points.any(point => point.distance(at) < 2.5))
-  expect_at_sea(sheet, sea, at)
+  sheet.expect_at_sea([sea, at])
 }
 
 pub fn check_line(next: Str, sheet: Sheet, pencil: Pencil) {
@@ -28,7 +24,7 @@ pub fn check_line(next: Str, sheet: Sheet, pencil: Pencil) {
   line = path_in(answer)
   (last, end) = (line[line.size - 2], line[line.size - 1])
   expect line[..line.size - 1] == sheet.afloat(pencil)
-  for hop in 1..line.size { expect_at_sea(sheet, line[hop - 1], line[hop]) }
+  sheet.expect_at_sea(line)
 
   // The diamond is at the line's end, but stands back from a palm, a crab or the border.
   stop = sheet.hexagons[pencil.point()].at
@@ -70,18 +66,16 @@ pub fn check_line(next: Str, sheet: Sheet, pencil: Pencil) {
 // Each night has a ring, and a line leads from that ring to all of the hexagon's dates.
 pub fn check_nights(next: Str, sheet: Sheet, dates: Calendar, pencil: Pencil) {
   nights = sheet.centers(pencil.nights)
-  discs = each_between(between(next, "<g id='answer'>", "</g>"), "<circle ", "/>")
-  expect discs.map(disc => Spot { x: attribute(disc, "cx"), y: attribute(disc, "cy") })
-    == nights.flat_map(night => [night, night])
+  discs = circles(between(next, "<g id='answer'>", "</g>"))
+  expect discs.map(disc => disc.at) == nights.flat_map(night => [night, night])
 
-  lettering = between(next, "<g id='emblems'>", "<g id='marks'>")
-  leaders = each_between(lettering, "<path", "/>").map(path => path_in(path))
+  leaders = inscriptions.leaders(next)
   for i, night in nights {
     days = List.filled_by(nights.size, day => day).filter(day => nights[day] == night)
     words = days.map(day => dates.short(day)).join(", ")
-    label = labels(lettering).first_where(found => found.words == words) else panic("no {words}")
-    radius = attribute(discs[2 * i], "r")
-    expect leaders.any(line => line[0].distance(night) <= radius and label.gap(line[1]) < 7.0)
+    label = inscriptions.label(next, words)
+    radius = discs[2 * i].radius
+    expect leaders.any(line => line.from.distance(night) <= radius and label.gap(line.to) < 7.0)
   }
 }
 
@@ -94,7 +88,7 @@ pub fn is_apart(a: Label, b: Label, depth: F64 = 11.0) -> Bool {
 pub fn check_room(next: Str, sheet: Sheet, pencil: Pencil) {
   line = path_in(between(next, "<g id='answer'>", "</g>"))
   signs = between(next, "<g id='signs'>", "</g>")
-  lettering = labels(between(next, "<g id='emblems'>", "<g id='marks'>"))
+  lettering = inscriptions.labels(next)
   for label in lettering {
     expect lettering.all(other => other == label or is_apart(label, other))
     expect sheet.centers(pencil.nights).all(night => label.gap(night) > 12.0)
