@@ -89,16 +89,7 @@ fn check_room(page: Str, sheet: Sheet) {
 
 // No label comes up to the rim, and nor does a line that ties one to its place.
 fn check_labels(page: Str, plate: Disc) {
-  for label in inscriptions.labels(page) {
-    box = label.bounds()
-    nearest = Spot {
-      x: plate.at.x.clamp(box.least.x, box.most.x),
-      y: plate.at.y.clamp(box.least.y, box.most.y),
-    }
-
-    expect plate.gap(nearest) > 0.5
-  }
-
+  for label in inscriptions.labels(page) { expect label.ink().gap(plate.at) > plate.radius + 2.9 }
   for line in inscriptions.leaders(page) {
     for step in 0..=20 {
       expect plate.gap(line.from.toward(line.to, F64(step) / 20.0)) > 1.0

@@ -184,7 +184,7 @@ fn check_lettering(panel: Str) {
   ink = signs_and_marks(panel)
   spoiled = names.filter(name => {
     ink.any(blot => name.ink().gap(blot.at) < blot.radius)
-      or names.any(other => other != name and not tracing.is_apart(name, other, 8.0))
+      or names.any(other => other != name and name.ink().distance(other.ink()) < 1.0)
   })
 
   expect spoiled.map(name => name.words) == []

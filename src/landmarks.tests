@@ -127,8 +127,8 @@ pub fn check_names_of_land(page: Str, sheet: Sheet) {
   reefs = sheet.hexagons.filter(hexagon => hexagon.effect == :ends(:wrecked))
   var named = List<Island>()
   for name in names {
-    expect not sheet.has_coast_in(name.bounds())
-    expect reefs.all(reef => name.gap(reef.at) > 28.0)
+    expect not sheet.has_coast_under(name)
+    expect reefs.all(reef => name.ink().gap(reef.at) > 28.0)
     island = island_named(page, sheet, name.words)
     if sheet.is_land(name.at) { expect island.distance(name.at) < sheet.spacing }
     named.push_unique(island)
@@ -142,7 +142,7 @@ fn nearest_to(page: Str, lettering: Label, candidates: [Island]) -> Island {
   end = inscriptions.leader_of(page, lettering)?.from
   candidates.min_by(island => {
     end.map(at => island.distance(at))
-      else island.land.map(at => lettering.gap(at)).sorted_by(gap => gap)[0]
+      else island.land.map(at => lettering.ink().gap(at)).sorted_by(gap => gap)[0]
   }) else panic("the map has no such place")
 }
 

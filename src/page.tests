@@ -79,9 +79,8 @@ fn check_near_miss(page: Str, sheet: Sheet, dates: Calendar, past: Pencil) {
   )
   (yards, some(name)) = report.cut_text(" yards of ") else panic("no near miss")
   cry = inscriptions.label(page, "{yards} YARDS!")
-  expect (inscriptions.leader_of(page, cry).map(line => line.from.distance(burst))
-      else cry.gap(burst))
-    < sheet.spacing
+  line = inscriptions.leader_of(page, cry)
+  expect (line.map(found => found.from.distance(burst)) else cry.ink().gap(burst)) < 29.0
   expect landmarks.island_named(page, sheet, name).land.has(cliff)
   expect text.cut_text(" — ").0.ends_with(" {name}")
 }
@@ -279,8 +278,8 @@ test "no dot shows between the letters of a name in a plume" {
   page = print(7)
   patches = printed.rectangles(between(page, "<g id='halftone'>", "<g id='track'>"))
   for name in ["Dudgeon Ledge", "the Teacup"] {
-    letters = inscriptions.label(page, name).bounds()
-    under = printed.dots(page).filter(dot => letters.has(dot.at))
+    letters = inscriptions.label(page, name).ink()
+    under = printed.dots(page).filter(dot => letters.gap(dot.at) < 2.0)
     expect not under.is_empty()
     expect under.count(dot => not patches.any(patch => patch.has(dot.at))) == 0
   }
@@ -289,8 +288,7 @@ test "no dot shows between the letters of a name in a plume" {
 test "an island's name doesn't rub out its coast" {
   set_time_limit(120s)
   page = print(7)
-  expect not reader.read_map(page)
-    .has_coast_in(inscriptions.label(page, "Isle of Fluster").bounds())
+  expect not reader.read_map(page).has_coast_under(inscriptions.label(page, "Isle of Fluster"))
 }
 
 test "an island's name doesn't touch a reef" {

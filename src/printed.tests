@@ -95,6 +95,13 @@ pub fn Bounds.nearest(self, at: Spot) -> Spot {
 // How far the spot is outside it.
 pub fn Bounds.gap(self, at: Spot) -> F64 { at.distance(@nearest(at)) }
 
+// The least distance between the two, which is 0 if they overlap.
+pub fn Bounds.distance(self, other: Bounds) -> F64 {
+  across = max(@least.x - other.most.x, other.least.x - @most.x)
+  down = max(@least.y - other.most.y, other.least.y - @most.y)
+  max(across, 0.0).hypot(max(down, 0.0))
+}
+
 pub fn rectangles(svg: Str) -> List<Bounds> {
   each_between(svg, "<rect ", "/>").map(element => {
     (x, y) = (attribute(element, "x"), attribute(element, "y"))
@@ -107,19 +114,6 @@ pub fn rectangles(svg: Str) -> List<Bounds> {
 
 // A line of type. `at` is the middle of its baseline, and `face` is such as "bold italic".
 pub data Label { words: Text, at: Spot, length: F64, size: F64, face: Text, color: Text }
-
-// How far the spot is from the nearest of its letters.
-pub fn Label.gap(self, spot: Spot) -> F64 {
-  max((spot.x - @at.x).abs() - @length / 2.0, 0.0).hypot(spot.y - (@at.y - 4.0))
-}
-
-// The box around its letters, in type of the map's size.
-pub fn Label.bounds(self) -> Bounds {
-  Bounds {
-    least: Spot { x: @at.x - @length / 2.0, y: @at.y - 9.0 },
-    most: Spot { x: @at.x + @length / 2.0, y: @at.y + 3.0 },
-  }
-}
 
 // The box that its ink fills. In Times, these letters go below the line.
 pub fn Label.ink(self) -> Bounds {

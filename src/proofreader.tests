@@ -5,7 +5,8 @@ import ./printed {
 }
 import ./reader { Sheet, Shore }
 
-const halo = 2.0  // A label rubs out the ground this far around its letters.
+const halo = 2.0      // A label rubs out the ground this far around its letters.
+const leading = 2.95  // Between two labels. It's 3, less a little for the rounding of their places.
 
 // Discs that cover a mark's ink. A reef's is its coral, and an arrow's go round its outline.
 pub fn blots(mark: Glyph, size: F64 = 1.0) -> List<Disc> {
@@ -86,19 +87,21 @@ fn rocks(sheet: Sheet) -> List<Shore> {
   sheet.shores.filter(shore => 0 < sheet.hexagons.count(hexagon => shore.encloses(hexagon.at)) < 6)
 }
 
-// No label touches a mark, a rock, an emblem, a ring, the diamond, the track or the answer.
+// No label touches another, nor a mark, a rock, an emblem, a ring, the diamond, the track or the
+// answer.
 pub fn check_marks(page: Str, sheet: Sheet) {
   symbols = marks(page) + emblems(page)
   routes = rings(page)
     + groups(page, ["track", "answer"]).flat_map(route => stroke(route))
     + each_between(page, "<path class='finish'", "/>").flat_map(diamond => stroke(diamond))
-  stones = rocks(sheet)
+  (stones, lettering) = (rocks(sheet), inscriptions.labels(page))
   var spoiled = List<Text>()
-  for label in inscriptions.labels(page) {
+  for i, label in lettering {
     ink = label.ink()
     is_spoiled = symbols.any(mark => touches_mark(label, mark))
       or stones.any(rock => touches_land(label, rock))
       or routes.any(blot => ink.gap(blot.at) < blot.radius + halo)
+      or lettering[..i].any(other => ink.distance(other.ink()) < leading)
     if is_spoiled { spoiled.push(label.words) }
   }
 

@@ -186,8 +186,10 @@ pub fn Sheet.expect_at_sea(self, line: [Spot]) {
   }
 }
 
-pub fn Sheet.has_coast_in(self, bounds: printed.Bounds) -> Bool {
-  @shores.any(shore => shore.points.any(at => bounds.has(at)))
+// Whether the label rubs out any of a coast, or all but does.
+pub fn Sheet.has_coast_under(self, label: printed.Label) -> Bool {
+  ink = label.ink()
+  @shores.any(shore => shore.points.any(at => ink.gap(at) < 3.0))
 }
 
 // A spot on the frame itself counts.

@@ -71,7 +71,6 @@ fn compare(number: u64) -> Text {
   check_same_sea(front, next)
   tracing.check_line(next, sheet, pencil)
   tracing.check_nights(next, sheet, calendar.read(front), pencil)
-  tracing.check_room(next, sheet, pencil)
   daybook.check_log(front, next, sheet, pencil)
   daybook.check_close_ups(next, sheet, pencil)
   landmarks.check_names_of_land(next, sheet)
@@ -192,7 +191,7 @@ test "two islands' names that make room for the answer don't run together" {
   next = print(19)
   (west, east) =
     (inscriptions.label(next, "Upper Kerfuffle"), inscriptions.label(next, "Old Penance"))
-  expect west.gap(east.bounds().least) > 20.0
+  expect west.ink().distance(east.ink()) > 20.0
 }
 
 // In 61 and 567 the drawn coast cuts off a creek, and in 537 it comes right up to the nut's ring.

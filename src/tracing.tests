@@ -1,7 +1,7 @@
 // Checks the answer that's drawn on a solution's chart against a pencil's line on the front page.
 import ./calendar { Calendar }
 import ./inscriptions
-import ./printed { Label, Spot, between, circles, glyphs, spots }
+import ./printed { Spot, between, circles, glyphs, spots }
 import ./reader { Pencil, Sheet }
 
 pub fn path_in(svg: Str) -> List<Spot> { spots(between(svg, " d='", "'")) }
@@ -63,40 +63,18 @@ pub fn check_line(next: Str, sheet: Sheet, pencil: Pencil) {
   }
 }
 
-// Each night has a ring, and a line leads from that ring to all of the hexagon's dates.
+// Each night has a ring, and its label has all of that hexagon's dates. The proofreader checks that
+// the lines are whole, but doesn't know which ring each should lead to.
 pub fn check_nights(next: Str, sheet: Sheet, dates: Calendar, pencil: Pencil) {
   nights = sheet.centers(pencil.nights)
   discs = circles(between(next, "<g id='answer'>", "</g>"))
   expect discs.map(disc => disc.at) == nights.flat_map(night => [night, night])
 
-  leaders = inscriptions.leaders(next)
   for i, night in nights {
     days = List.filled_by(nights.size, day => day).filter(day => nights[day] == night)
     words = days.map(day => dates.short(day)).join(", ")
-    label = inscriptions.label(next, words)
-    radius = discs[2 * i].radius
-    expect leaders.any(line => line.from.distance(night) <= radius and label.gap(line.to) < 7.0)
-  }
-}
-
-// `depth` is the least distance between two lines of their type.
-pub fn is_apart(a: Label, b: Label, depth: F64 = 11.0) -> Bool {
-  (a.at.x - b.at.x).abs() > (a.length + b.length) / 2.0 or (a.at.y - b.at.y).abs() > depth
-}
-
-// No label lies on another, or across the answer, its rings or its signs.
-pub fn check_room(next: Str, sheet: Sheet, pencil: Pencil) {
-  line = path_in(between(next, "<g id='answer'>", "</g>"))
-  signs = between(next, "<g id='signs'>", "</g>")
-  lettering = inscriptions.labels(next)
-  for label in lettering {
-    expect lettering.all(other => other == label or is_apart(label, other))
-    expect sheet.centers(pencil.nights).all(night => label.gap(night) > 12.0)
-    expect glyphs(signs).all(star => label.gap(star.at) > 7.0)
-    for hop in 1..line.size {
-      for part in [0.25, 0.5, 0.75, 1.0] {
-        expect not label.bounds().has(line[hop - 1].toward(line[hop], part))
-      }
-    }
+    line = inscriptions.leader_of(next, inscriptions.label(next, words))
+      else panic("{words} has no line")
+    expect discs[2 * i].gap(line.from) <= 0.0
   }
 }
