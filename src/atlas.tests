@@ -1,9 +1,9 @@
 // Says which place a stranger would take a name on the chart for, if he could be sure of one.
 import ./inscriptions { Leader }
-import ./landmarks { Sort }
-import ./printed { Bounds, Disc, Label, Spot }
+import ./landmarks { Landmark, Sort }
+import ./printed { Bounds, Disc, Label, Spot, between }
 import ./proofreader
-import ./reader { Sheet, Shore }
+import ./reader { Place, Sheet, Shore }
 
 const next_to = 21.0  // From a name's letters to the edge of its place.
 const plainly = 8.0   // How much further off any other place has to be.
@@ -17,26 +17,25 @@ table look_alikes(sort: Sort) -> List<Sort> {
 }
 
 // `edge` is the shore of an island, and the marks of any other place.
-data Feature { sort: Sort, centers: List<Spot>, edge: List<Disc>, shores: List<Shore> = [] }
+data Feature { landmark: Landmark, edge: List<Disc>, shores: List<Shore> = [] }
 
-pub type Atlas { features: List<Feature>, labels: List<Label>, leaders: List<Leader> }
+pub type Atlas { sheet: Sheet, features: List<Feature>, labels: List<Label>, leaders: List<Leader> }
 
 pub fn read(page: Str, sheet: Sheet) -> Atlas {
   var features = List<Feature>()
-  for island in landmarks.places(sheet, :land) {
-    shores = sheet.shores.filter(shore => island.distance(shore.points[0]) < sheet.spacing)
+  for landmark in landmarks.of_sort(sheet, :land) {
+    shores = sheet.shores.filter(shore => landmark.distance(shore.points[0]) < sheet.spacing)
     edge = shores.flat_map(shore => shore.points.map(at => Disc { at, radius: 0.0 }))
-    features.push(Feature { sort: :land, centers: island.land, edge, shores })
+    features.push(Feature { landmark, edge, shores })
   }
 
   for (sort, radius) in [(Sort.sands, 13.5), (:crab_beach, 13.5), (:reef, 20.0), (:eddy, 11.0)] {
-    for place in landmarks.places(sheet, sort) {
-      edge = place.land.map(at => Disc { at, radius })
-      features.push(Feature { sort, centers: place.land, edge })
+    for landmark in landmarks.of_sort(sheet, sort) {
+      features.push(Feature { landmark, edge: landmark.centers.map(at => Disc { at, radius }) })
     }
   }
 
-  Atlas { features, labels: inscriptions.labels(page), leaders: inscriptions.leaders(page) }
+  Atlas { sheet, features, labels: inscriptions.labels(page), leaders: inscriptions.leaders(page) }
 }
 
 fn Feature.nearest(self, box: Bounds) -> Disc {
@@ -75,34 +74,79 @@ fn is_tied(name: Label, line: Leader, place: Feature, others: [Feature]) -> Bool
     })
 }
 
-// The names of that place's hexagons, in order. There are none if the name is in doubt, or lies on
-// an island that isn't or doesn't hold its place.
-pub fn Atlas.hexagons_named(self, sheet: Sheet, words: Str) -> List<Text> {
-  name = @labels.first_where(label => label.words.upper_ascii() == words.upper_ascii())
-    else panic("the chart has no {words}")
-  alike = @features.filter(feature => look_alikes(landmarks.sort_named(words)).has(feature.sort))
+// The place that a name stands by or is tied to. It's none if that's in doubt, or isn't the sort of
+// place that the words suggest, or if the name lies on land that isn't or doesn't hold its place.
+fn Atlas.meaning(self, name: Label) -> Landmark? {
+  sort = landmarks.sort_named(name.words)
+  alike = @features.filter(feature => look_alikes(sort).has(feature.landmark.sort))
   line = @leaders.first_where(found => found.reaches(name))
   pointer = line.map(found => only(found.from)) else name.ink()
-  place = alike.min_by(feature => feature.gap(pointer)) else return []
-  others = alike.filter(other => other.centers != place.centers)
+  place = try alike.min_by(feature => feature.gap(pointer))
+  landmark = place.landmark
+  others = alike.filter(other => other.landmark != landmark)
   is_plain = line.map(found => is_tied(name, found, place, others)) else @is_by(name, place, others)
   is_astray = @features.any(land => {
-    not land.centers.has(place.centers[0])
+    not land.landmark.centers.has(landmark.centers[0])
       and land.shores.any(shore => proofreader.touches_land(name, shore))
   })
 
-  if is_astray or not is_plain { return [] }
-  sheet.hexagons
-    .filter(hexagon => place.centers.has(hexagon.at))
-    .map(hexagon => hexagon.name)
-    .sorted()
+  // Only the islands are named in capitals.
+  is_apt =
+    landmark.sort == sort and landmark.is_island() == (name.words == name.words.upper_ascii())
+  if is_plain and is_apt and not is_astray { landmark } else { none }
 }
 
-// Each name on the chart, in capitals and in order, with the hexagons that it would be taken for.
-pub fn index(page: Str, sheet: Sheet) -> List<(Text, List<Text>)> {
-  atlas = read(page, sheet)
-  [inscriptions.black, inscriptions.blue]
-    .flat_map(color => inscriptions.in_color(page, color))
-    .map(name => (name.words.upper_ascii(), atlas.hexagons_named(sheet, name.words)))
-    .sorted()
+pub fn Atlas.place_named(self, words: Str) -> Landmark {
+  name = @labels.first_where(label => label.words.upper_ascii() == words.upper_ascii())
+    else panic("the chart has no {words}")
+  @meaning(name) else panic("a reader can't tell which place is {words}")
+}
+
+// The names of that place's hexagons, in order.
+pub fn Atlas.hexagons_named(self, words: Str) -> List<Text> {
+  centers = @place_named(words).centers
+  @sheet.hexagons.filter(hexagon => centers.has(hexagon.at)).map(hexagon => hexagon.name).sorted()
+}
+
+// Each name on the chart, in capitals, with the hexagons that it would be taken for.
+pub type Index = Map<Text, List<Text>>
+
+pub fn Atlas.index(self) -> Index {
+  names = @labels.filter(label => [inscriptions.black, inscriptions.blue].has(label.color))
+  index = Map.of(names, name => (name.words.upper_ascii(), @hexagons_named(name.words)))
+  expect index.size == names.size
+  index
+}
+
+// Each island and rock has its name, in upright bold black, wholly on it or wholly at sea, and
+// clear of the reefs, whose coral reaches 20 from their centers.
+pub fn Atlas.check_names_of_land(self) {
+  names = @labels.filter(label => label.color == inscriptions.black and label.face == "bold normal")
+  reefs = @sheet.hexagons.filter(hexagon => hexagon.effect == :ends(:wrecked))
+  var named = List<Landmark>()
+  for name in names {
+    expect not @sheet.has_coast_under(name)
+    expect reefs.all(reef => name.ink().gap(reef.at) > 28.0)
+    land = @place_named(name.words)
+    expect land.sort is :land
+    if @sheet.is_land(name.at) { expect land.distance(name.at) < @sheet.spacing }
+    named.push_unique(land)
+  }
+
+  expect named.size == @features.count(feature => feature.landmark.sort is :land)
+}
+
+// A nut that's still afloat is off a nearest place if that's within three hops, or else in open
+// sea.
+pub fn Atlas.check_whereabouts(self, nut: Place, verdict: Str) {
+  least =
+    landmarks.hops_to(@sheet, nut, hexagon => hexagon.arrow is none and hexagon.effect != :unknown)
+  words = between(verdict, "still afloat ", " (")
+  if least >= 4 {
+    expect words == "in open sea"
+  } else {
+    expect words.starts_with("off ")
+    named = @place_named(words.trim_prefix("off "))
+    expect landmarks.hops_to(@sheet, nut, hexagon => named.centers.has(hexagon.at)) == least
+  }
 }

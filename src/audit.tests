@@ -1,4 +1,5 @@
 // Checks what a page says of its paper nuts against the same nuts, sailed by pencil on that page.
+import ./atlas { Atlas }
 import ./landmarks { angle_between, side_bearing }
 import ./printed { attribute, between, each_between, labels, number, prose, spots }
 import ./reader { Pencil, Sheet }
@@ -49,24 +50,25 @@ pub fn check_odds(page: Str, paper_nuts: [Pencil]) {
 }
 
 // Hopes are pinned on the beach where the most paper nuts sprouted.
-pub fn check_hope(page: Str, sheet: Sheet, paper_nuts: [Pencil]) {
-  hope = landmarks.sands_named(page, sheet, between(prose(page), "Hopes are pinned on ", ", where"))
+pub fn check_hope(page: Str, sheet: Sheet, names: Atlas, paper_nuts: [Pencil]) {
+  hope = names.place_named(between(prose(page), "Hopes are pinned on ", ", where"))
+  expect hope.sort is :sands
   ends = sheet.centers(paper_nuts.map(nut => nut.point()))
-  for beach in landmarks.good_beaches(sheet) {
-    expect ends.count(end => beach.land.has(end)) <= ends.count(end => hope.land.has(end))
+  for beach in landmarks.of_sort(sheet, :sands) {
+    expect ends.count(end => beach.centers.has(end)) <= ends.count(end => hope.centers.has(end))
   }
 }
 
 // The headline, the percentages and the stop press are all true of one island, just ahead of the
 // nut.
-pub fn check_fork(page: Str, sheet: Sheet, answer: Pencil, paper_nuts: [Pencil]) {
+pub fn check_fork(page: Str, sheet: Sheet, names: Atlas, answer: Pencil, paper_nuts: [Pencil]) {
   text = prose(page)
   (way, some(name)) = between(text, "The nut took the plume ", ". On ").cut_text(" of ")
     else panic("the stop press names no island")
   expect between(text, " — ", " — ").ends_with(" {name}")
-  island = landmarks.island_named(page, sheet, name)
+  island = names.place_named(name)
   line = sheet.afloat(answer)
-  expect island.land.size >= 6 and 1.7 < island.distance(line[0]) / sheet.spacing < 4.1
+  expect island.is_island() and 1.7 < island.distance(line[0]) / sheet.spacing < 4.1
 
   reach = 7.0 * sheet.spacing
   expect island.is_passed(line, side_bearing(way))

@@ -76,7 +76,7 @@ test "no date's line runs through PRESS TIME" {
 }
 
 fn hexagons_named(svg: Str, sheet: Sheet, name: Str) -> List<Text> {
-  atlas.read(svg, sheet).hexagons_named(sheet, name)
+  atlas.read(svg, sheet).hexagons_named(name)
 }
 
 test "a good beach and a crab beach don't swap names" {

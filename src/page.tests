@@ -1,14 +1,13 @@
 import codec
 import random
 import sha256
-import ./atlas
+import ./atlas { Atlas }
 import ./audit
 import ./calendar { Calendar }
 import ./compass
 import ./edition { Edition }
 import ./hex
 import ./inscriptions
-import ./landmarks
 import ./plumes
 import ./printed { Spot, between, glyphs, prose, spots }
 import ./proofreader
@@ -64,7 +63,7 @@ fn check_track(page: Str, sheet: Sheet) -> Pencil {
 }
 
 // The banner is true: the reporting and the map tell of the last cliff that turned the nut back.
-fn check_near_miss(page: Str, sheet: Sheet, dates: Calendar, past: Pencil) {
+fn check_near_miss(page: Str, sheet: Sheet, names: Atlas, dates: Calendar, past: Pencil) {
   (day, place) = past.bumps[past.bumps.size - 1]
   cliff = sheet.hexagons[place].at
   expect day >= past.nights.size - 3
@@ -81,11 +80,11 @@ fn check_near_miss(page: Str, sheet: Sheet, dates: Calendar, past: Pencil) {
   cry = inscriptions.label(page, "{yards} YARDS!")
   line = inscriptions.leader_of(page, cry)
   expect (line.map(found => found.from.distance(burst)) else cry.ink().gap(burst)) < 29.0
-  expect landmarks.island_named(page, sheet, name).land.has(cliff)
+  expect names.place_named(name).centers.has(cliff)
   expect text.cut_text(" — ").0.ends_with(" {name}")
 }
 
-fn check_answer(page: Str, sheet: Sheet, dates: Calendar, pencil: Pencil) {
+fn check_answer(page: Str, sheet: Sheet, names: Atlas, dates: Calendar, pencil: Pencil) {
   winds = reader.coming_winds(page)
   stop_press = between(page, "<g id='stop-press'", "</svg>")
   expect stop_press.starts_with(" transform='rotate(180 ")
@@ -109,12 +108,10 @@ fn check_answer(page: Str, sheet: Sheet, dates: Calendar, pencil: Pencil) {
   // The beach or reef that it names is the one where the pencil stopped.
   if pencil.fate is some(:sprouted | :eaten | :wrecked) {
     name = between(verdict.replace(" it struck ", " ashore at "), " ashore at ", " (")
-    expect landmarks.place_named(page, sheet, name).land.has(sheet.hexagons[pencil.point()].at)
+    expect names.place_named(name).centers.has(sheet.hexagons[pencil.point()].at)
   }
 
-  if pencil.fate == :out_of_time {
-    landmarks.check_whereabouts(page, sheet, pencil.point(), verdict)
-  }
+  if pencil.fate == :out_of_time { names.check_whereabouts(pencil.point(), verdict) }
 
   expect verdict.starts_with("{dates.full(min(pencil.nights.size, winds.size - 1))} it")
   nights = List.filled_by(pencil.nights.size, day => {
@@ -137,7 +134,7 @@ fn check_plumes(page: Str, sheet: Sheet, pencil: Pencil) {
 }
 
 // The page, what the clerks did to each of its paper nuts, and where each name belongs.
-fn print_with_ledger(number: u64) -> (Text, List<List<Nudge>>, List<(Text, List<Text>)>) {
+fn print_with_ledger(number: u64) -> (Text, List<List<Nudge>>, atlas.Index) {
   contents = Contents(number)
   issue = contents.issue
   ledger = issue.puzzle.trials.map(trial => {
@@ -149,25 +146,24 @@ fn print_with_ledger(number: u64) -> (Text, List<List<Nudge>>, List<(Text, List<
     })
   })
 
-  places = issue.gazetteer.places.map(place => {
+  places = Map.of(issue.gazetteer.places, place => {
     (place.name.upper_ascii(), place.cells.map(cell => cell.reference()).sorted())
   })
 
-  (make_up(contents), ledger, places.sorted())
+  (make_up(contents), ledger, places)
 }
 
 // Solves an edition as a reader would, and then goes over the clerks' work.
 fn solve(number: u64) {
   (page, ledger, places) = print_with_ledger(number)
   sheet = reader.read_map(page)
-  dates = calendar.read(page)
+  (names, dates) = (atlas.read(page, sheet), calendar.read(page))
   past = check_track(page, sheet)
-  check_near_miss(page, sheet, dates, past)
+  check_near_miss(page, sheet, names, dates, past)
   dates.check_days_adrift(page, sheet, past)
   dates.check_days_left(page)
-  landmarks.check_names_of_land(page, sheet)
-  index = atlas.index(page, sheet)
-  expect places.filter(place => not index.has(place)) == [] and index.size == places.size
+  names.check_names_of_land()
+  expect names.index() == places
   compass.check(page, sheet)
   proofreader.check_marks(page, sheet)
   proofreader.check_lines(page)
@@ -175,13 +171,13 @@ fn solve(number: u64) {
   nut = sheet.start()
   winds = reader.coming_winds(page)
   pencil = sheet.follow(nut, winds)
-  check_answer(page, sheet, dates, pencil)
+  check_answer(page, sheet, names, dates, pencil)
   expect pencil.nights.size >= 4 and not pencil.line[1..].any(place => past.line.has(place))
 
   paper_nuts = ledger.map(nudges => sheet.follow_paper_nut(nut, winds, nudges))
   audit.check_odds(page, paper_nuts)
-  audit.check_hope(page, sheet, paper_nuts)
-  audit.check_fork(page, sheet, pencil, paper_nuts)
+  audit.check_hope(page, sheet, names, paper_nuts)
+  audit.check_fork(page, sheet, names, pencil, paper_nuts)
   plumes.check_dots(page, sheet, paper_nuts)
   check_plumes(page, sheet, pencil)
   sheet.expect_at_sea(sheet.centers(pencil.line[..pencil.line.size - 1]))

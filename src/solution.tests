@@ -6,7 +6,6 @@ import ./calendar
 import ./compass
 import ./daybook
 import ./inscriptions
-import ./landmarks
 import ./page
 import ./printed { between, glyphs, labels, prose }
 import ./proofreader
@@ -73,9 +72,9 @@ fn compare(number: u64) -> Text {
   tracing.check_nights(next, sheet, calendar.read(front), pencil)
   daybook.check_log(front, next, sheet, pencil)
   daybook.check_close_ups(next, sheet, pencil)
-  landmarks.check_names_of_land(next, sheet)
-  index = atlas.index(next, sheet)
-  expect index.filter(entry => entry.1.is_empty()) == [] and index == atlas.index(front, sheet)
+  places = atlas.read(next, sheet)
+  places.check_names_of_land()
+  expect places.index() == atlas.read(front, sheet).index()
   compass.check(next, sheet)
   proofreader.check_marks(next, sheet)
   proofreader.check_lines(next)
