@@ -1,7 +1,7 @@
 import random
 import ./drift { Force }
 import ./hex { Heading }
-import ./printed
+import ./reader/printed
 
 test "no wind's arrows touch its words, in the largest type or the smallest" {
   set_time_limit(120s)

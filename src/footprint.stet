@@ -1,6 +1,6 @@
 // How far the ink of each mark reaches. If you redraw a mark, change its figures here, and the
 // labels, the rose and the close-ups will keep clear of it. The tests' reader has figures of its
-// own in proofreader.tests, and those have to be changed too.
+// own in reader/, and those have to be changed too.
 import ./capsule { Capsule, chain, disc }
 import ./chart { Mark }
 import ./hex { Heading }

@@ -1,7 +1,7 @@
 import ./chart { Mark }
 import ./drift { Wind }
 import ./hex { Cell, Grid }
-import ./printed
+import ./reader/printed
 
 test "a dot's own center falls in it" {
   for index in 0..rows * columns {

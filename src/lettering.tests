@@ -1,20 +1,13 @@
 // Pages on which a reader was once misled by a label, or couldn't read one.
-import ./atlas
-import ./daybook
-import ./inscriptions
 import ./page
-import ./printed
-import ./proofreader { shore_around }
-import ./reader { Sheet }
+import ./pressroom { Specimen, front, next }
+import ./reader/atlas
+import ./reader/daybook
+import ./reader/inscriptions
+import ./reader/printed
+import ./reader/proofreader { shore_around }
+import ./reader/reader { Sheet }
 import ./solution
-
-// One of an edition's pages, and the chart as it's read from its front page.
-fn front(number: u64) -> (Text, Sheet) {
-  svg = page.print(number)
-  (svg, reader.read_map(svg))
-}
-
-fn next(number: u64) -> (Text, Sheet) { (solution.print(number), front(number).1) }
 
 fn marks_under(svg: Str, words: Str) -> List<Text> {
   label = inscriptions.label(svg, words)
@@ -37,7 +30,7 @@ test "no palm or crab is printed through an island's name" {
 
 test "the ending doesn't rub out a rock" {
   set_time_limit(120s)
-  (svg, sheet) = next(510339)
+  Specimen { svg, sheet, .. } = next(510339)
   rock = shore_around(sheet, sheet.center_of("T9"))
   expect not proofreader.touches_land(inscriptions.label(svg, "OUT OF TIME"), rock)
 }
@@ -54,7 +47,7 @@ table ties_in_solution(number: Int) -> List<(Text, Text)> {
 test "a whole line joins each of these labels to its own hexagon" {
   set_time_limit(120s)
   number = each(276726, 811082, 991477, 157736, 510339)
-  (svg, sheet) = next(u64(number))
+  Specimen { svg, sheet, .. } = next(u64(number))
   for (words, hexagon) in ties_in_solution(number) {
     label = inscriptions.label(svg, words)
     line = inscriptions.leader_of(svg, label) else panic("{words} has no line")
@@ -65,7 +58,7 @@ test "a whole line joins each of these labels to its own hexagon" {
 
 test "the ending stands clear of an earlier night's ring" {
   set_time_limit(120s)
-  (svg, sheet) = next(811082)
+  Specimen { svg, sheet, .. } = next(811082)
   expect inscriptions.label(svg, "OUT OF TIME").ink().gap(sheet.center_of("L4")) > 20.0
 }
 
@@ -87,25 +80,17 @@ test "a good beach and a crab beach don't swap names" {
     (679833, "Remorse Beach", "S11 T10"),
   )
 
-  (svg, sheet) = front(u64(number))
+  Specimen { svg, sheet, .. } = front(u64(number))
   expect hexagons_named(svg, sheet, name).join(" ") == hexagons
 }
 
 test "the island in the headline has its name, and the rock beside it has only its own" {
   set_time_limit(120s)
-  (svg, sheet) = front(915847)
+  Specimen { svg, sheet, .. } = front(915847)
   island = hexagons_named(svg, sheet, "Isle of Caprice")
   expect island.has("P29") and island.has("S28")
   expect 1 <= hexagons_named(svg, sheet, "Little Bombast").size <= 5
   expect printed.prose(svg).contains("at Hubbub Sands (P18), and has sprouted.")
-}
-
-// The hexagons of the place that has this name in the edition.
-fn true_hexagons(number: u64, name: Str) -> List<Text> {
-  var rng = random.new(number)
-  issue = Edition(number, edit rng)
-  place = issue.gazetteer.places.first_where(found => found.name == name) else panic("no {name}")
-  place.cells.map(cell => cell.reference()).sorted()
 }
 
 test "a name isn't by another place, on another island or behind another name" {
@@ -120,14 +105,14 @@ test "a name isn't by another place, on another island or behind another name" {
     (19, "Upper Kerfuffle", true),
   )
 
-  (svg, sheet) = if is_solution { next(u64(number)) } else { front(u64(number)) }
-  expect hexagons_named(svg, sheet, name) == true_hexagons(u64(number), name)
+  Specimen { svg, sheet, ledger } = if is_solution { next(u64(number)) } else { front(u64(number)) }
+  expect hexagons_named(svg, sheet, name) == ledger.places.get(name.upper_ascii())
 }
 
 test "a close-up's name is in its own hexagon, or tied to it" {
   set_time_limit(120s)
   (number, date, name) = each((60370, "Jul 26", "G22"), (346056, "Dec 11", "M15"))
-  (svg, sheet) = next(u64(number))
+  Specimen { svg, sheet, .. } = next(u64(number))
   panel = daybook.panels(svg).first_where(day => daybook.log_in(day).starts_with(date))
     else panic("no {date}")
   expect daybook.is_named(panel, name, sheet.center_of(name))
@@ -154,7 +139,7 @@ test "the line to an eddy at the head of a creek crosses the land, and not the a
 test "a label that no clear line can reach is still printed, clear of the marks, and tied" {
   set_time_limit(120s)
   (number, words) = each((610390, "Malarkey Ledge"), (329851, "Overboard, Apr 15"))
-  (svg, sheet) = front(u64(number))
+  Specimen { svg, sheet, .. } = front(u64(number))
   expect inscriptions.leader_of(svg, inscriptions.label(svg, words)) is not none
   proofreader.check_marks(svg, sheet)
 }

@@ -1,6 +1,6 @@
 // These tests run the real main on a simulated machine.
 import server/scenarios { CommandResult, read_file, run_command, write_file }
-import ./printed { prose }
+import ./reader/printed { prose }
 
 fn with_tool(scene: fn()) { scenarios.run(main, autostart: false, scene) }
 

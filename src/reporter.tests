@@ -1,7 +1,7 @@
-import ./audit
+import ./reader/audit
 import ./drift { Wind }
 import ./hex { Cell, Grid }
-import ./printed
+import ./reader/printed
 import ./chart
 
 // A nut that meets this fate, in a sea that flows east.
