@@ -1,6 +1,7 @@
 import ./chart
 import ./drift { Wind }
 import ./hex { Grid, Heading }
+import ./pressroom { solve }
 
 const nut = Cell { column: 10, row: 12 }
 const island = hex.all_cells().filter(cell => cell.distance(Cell { column: 14, row: 12 }) <= 1)
@@ -37,4 +38,14 @@ test "a cell is on a side only if the island is straight behind it" {
   expect north.filter(cell => not island.has(cell)).map(cell => cell.reference())
     == ["J13", "J14", "J15", "J16", "K14", "K15", "K16", "L13", "L16"]
   expect not north.any(cell => fork.is_on_side(cell, :right))
+}
+
+test "a nut that passes an island on a slant isn't said to have gone east of it" {
+  set_time_limit(120s)
+  solve(each(117, 2741))
+}
+
+test "the fork's figures hold when hexagons are exactly level with the island's middle" {
+  set_time_limit(120s)
+  solve(86)
 }

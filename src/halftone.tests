@@ -1,6 +1,7 @@
 import ./chart { Mark }
 import ./drift { Wind }
 import ./hex { Cell, Grid }
+import ./pressroom { solve }
 import ./reader/printed
 
 test "a dot's own center falls in it" {
@@ -54,4 +55,9 @@ test "each dot is printed once, in its own place, at the width for its count" {
     expect dot.width == F64(dot_width(i + 1)) / 10.0
     if i > 0 { expect dot.width >= inked[i - 1].width }
   }
+}
+
+test "no dot falls in a creek that's too narrow for the coastline to show" {
+  set_time_limit(120s)
+  solve(108)
 }

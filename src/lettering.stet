@@ -1,5 +1,4 @@
 // Puts the dates and the names on the map.
-import random
 import ./capsule { Capsule, chain, disc }
 import ./coast { Coast }
 import ./course
@@ -263,19 +262,4 @@ fn obstacles_on(issue: Edition, survey: Survey) -> Obstacles {
   obstacles.add(:mark, track.rings(drawn.track).map(ring => ring.widened(footprint.ring_rim)))
   obstacles.add(:band, chain(drawn.track.path.map(cell => locate(cell)), track.band_width / 2.0))
   obstacles
-}
-
-test "the map dates each night of the track, and names each place" {
-  set_time_limit(120s)
-  var rng = random.new(1)
-  issue = Edition(1, edit rng)
-  lettering = lay_out(issue, Survey(issue, edit rng)).ink.map(part => part.text()).join("")
-  for place in issue.gazetteer.places {
-    expect lettering.upper_ascii().contains(">{place.name.upper_ascii()}<")
-  }
-
-  expect lettering.contains(">Overboard, {short_date(issue.launch_date())}<")
-  for days_ago in 2..=issue.puzzle.track.nights.size + 1 {
-    expect lettering.contains("{short_date(issue.coming_date(-days_ago))}<")
-  }
 }

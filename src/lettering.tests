@@ -1,13 +1,32 @@
-// Pages on which a reader was once misled by a label, or couldn't read one.
+// The tests of the labels on both pages, by rule. An edition is here because it has the case in its
+// test's title, and most of them once got it wrong.
+import random
 import ./page
-import ./pressroom { Specimen, front, next }
+import ./pressroom { Specimen, compare, front, next, solve }
 import ./reader/atlas
 import ./reader/daybook
 import ./reader/inscriptions
-import ./reader/printed
+import ./reader/printed { between }
 import ./reader/proofreader { shore_around }
 import ./reader/reader { Sheet }
 import ./solution
+
+test "the map dates each night of the track, and names each place" {
+  set_time_limit(120s)
+  var rng = random.new(1)
+  issue = Edition(1, edit rng)
+  lettering = lay_out(issue, Survey(issue, edit rng)).ink.map(part => part.text()).join("")
+  for place in issue.gazetteer.places {
+    expect lettering.upper_ascii().contains(">{place.name.upper_ascii()}<")
+  }
+
+  expect lettering.contains(">Overboard, {short_date(issue.launch_date())}<")
+  for days_ago in 2..=issue.puzzle.track.nights.size + 1 {
+    expect lettering.contains("{short_date(issue.coming_date(-days_ago))}<")
+  }
+}
+
+// Nothing spoils a label, and a label spoils nothing.
 
 fn marks_under(svg: Str, words: Str) -> List<Text> {
   label = inscriptions.label(svg, words)
@@ -35,38 +54,43 @@ test "the ending doesn't rub out a rock" {
   expect not proofreader.touches_land(inscriptions.label(svg, "OUT OF TIME"), rock)
 }
 
-table ties_in_solution(number: Int) -> List<(Text, Text)> {
-  276726 => [("Apr 27", "M11"), ("Apr 28", "M10")]
-  811082 => [("Apr 26", "L4"), ("OUT OF TIME", "M1")]
-  991477 => [("Jul 23", "U21")]
-  157736 => [("OUT OF TIME", "P21")]
-  510339 => [("OUT OF TIME", "S9")]
-  else   => panic("no ties")
+test "an island's name doesn't rub out its coast" {
+  set_time_limit(120s)
+  svg = page.print(7)
+  expect not reader.read_map(svg).has_coast_under(inscriptions.label(svg, "Isle of Fluster"))
 }
 
-test "a whole line joins each of these labels to its own hexagon" {
+test "an island's name doesn't touch a reef" {
   set_time_limit(120s)
-  number = each(276726, 811082, 991477, 157736, 510339)
-  Specimen { svg, sheet, .. } = next(u64(number))
-  for (words, hexagon) in ties_in_solution(number) {
-    label = inscriptions.label(svg, words)
-    line = inscriptions.leader_of(svg, label) else panic("{words} has no line")
-    expect line.from.distance(sheet.center_of(hexagon)) < 15.5
-    expect proofreader.in_the_way(svg, line) == []
+  solve(78)
+}
+
+test "no dot shows between the letters of a name in a plume" {
+  set_time_limit(120s)
+  svg = page.print(7)
+  patches = printed.rectangles(between(svg, "<g id='halftone'>", "<g id='track'>"))
+  for name in ["Dudgeon Ledge", "the Teacup"] {
+    letters = inscriptions.label(svg, name).ink()
+    under = printed.dots(svg).filter(dot => letters.gap(dot.at) < 2.0)
+    expect not under.is_empty()
+    expect under.count(dot => not patches.any(patch => patch.has(dot.at))) == 0
   }
 }
 
-test "the ending stands clear of an earlier night's ring" {
+test "a crowded night's dates don't cut the answer in two" {
   set_time_limit(120s)
-  Specimen { svg, sheet, .. } = next(811082)
-  expect inscriptions.label(svg, "OUT OF TIME").ink().gap(sheet.center_of("L4")) > 20.0
+  _ = compare(441)
 }
 
-test "no date's line runs through PRESS TIME" {
+test "two islands' names that make room for the answer don't run together" {
   set_time_limit(120s)
-  svg = solution.print(919524)
-  for line in inscriptions.leaders(svg) { expect proofreader.in_the_way(svg, line) == [] }
+  svg = solution.print(19)
+  (west, east) =
+    (inscriptions.label(svg, "Upper Kerfuffle"), inscriptions.label(svg, "Old Penance"))
+  expect west.ink().distance(east.ink()) > 20.0
 }
+
+// Each name is plainly its own place's.
 
 fn hexagons_named(svg: Str, sheet: Sheet, name: Str) -> List<Text> {
   atlas.read(svg, sheet).hexagons_named(name)
@@ -109,6 +133,11 @@ test "a name isn't by another place, on another island or behind another name" {
   expect hexagons_named(svg, sheet, name) == ledger.places.get(name.upper_ascii())
 }
 
+test "a rock's name isn't put against another rock, nor a date halfway between two nights" {
+  set_time_limit(120s)
+  solve(each(405, 588, 883))
+}
+
 test "a close-up's name is in its own hexagon, or tied to it" {
   set_time_limit(120s)
   (number, date, name) = each((60370, "Jul 26", "G22"), (346056, "Dec 11", "M15"))
@@ -119,6 +148,56 @@ test "a close-up's name is in its own hexagon, or tied to it" {
   if number == 60370 {
     expect daybook.log_in(panel) == "Jul 26. Current: H22, I23. Wind: J23, K24. Night: K24."
   }
+}
+
+// Each date is plainly its own night's.
+
+test "the launch's date isn't put nearer to another night" {
+  set_time_limit(120s)
+  solve(each(1044, 1596))
+}
+
+test "a launch with no room for the ship is marked Overboard, however crowded it is" {
+  set_time_limit(120s)
+  number = u64(each(239, 12124))
+  solve(number)
+  svg = page.print(number)
+  expect not svg.contains("#ship") and svg.contains(">Overboard")
+}
+
+test "the ending stands clear of an earlier night's ring" {
+  set_time_limit(120s)
+  Specimen { svg, sheet, .. } = next(811082)
+  expect inscriptions.label(svg, "OUT OF TIME").ink().gap(sheet.center_of("L4")) > 20.0
+}
+
+// A label's line is whole, wherever there's a clear way for it.
+
+table ties_in_solution(number: Int) -> List<(Text, Text)> {
+  276726 => [("Apr 27", "M11"), ("Apr 28", "M10")]
+  811082 => [("Apr 26", "L4"), ("OUT OF TIME", "M1")]
+  991477 => [("Jul 23", "U21")]
+  157736 => [("OUT OF TIME", "P21")]
+  510339 => [("OUT OF TIME", "S9")]
+  else   => panic("no ties")
+}
+
+test "a whole line joins each of these labels to its own hexagon" {
+  set_time_limit(120s)
+  number = each(276726, 811082, 991477, 157736, 510339)
+  Specimen { svg, sheet, .. } = next(u64(number))
+  for (words, hexagon) in ties_in_solution(number) {
+    label = inscriptions.label(svg, words)
+    line = inscriptions.leader_of(svg, label) else panic("{words} has no line")
+    expect line.from.distance(sheet.center_of(hexagon)) < 15.5
+    expect proofreader.in_the_way(svg, line) == []
+  }
+}
+
+test "no date's line runs through PRESS TIME" {
+  set_time_limit(120s)
+  svg = solution.print(919524)
+  for line in inscriptions.leaders(svg) { expect proofreader.in_the_way(svg, line) == [] }
 }
 
 // In 1028 and 1036 the first night is next to the ship, in 1223 a ring is against the nut, and in

@@ -1,8 +1,9 @@
-import ./reader/audit
+import ./chart
 import ./drift { Wind }
 import ./hex { Cell, Grid }
+import ./pressroom { solve }
+import ./reader/audit
 import ./reader/printed
-import ./chart
 
 // A nut that meets this fate, in a sea that flows east.
 fn trial_for(fate: Fate) -> Trial {
@@ -31,4 +32,9 @@ test "a bar keeps clear of its row's words, for any odds and any size of type" (
   add_odds(edit column, trials, 15.6 - F64(smaller_by) / 34.0)
   odds = column.placed(point(0.0, 0.0)).text()
   audit.check_room_for_bars(printed.between(odds, "FARED</text>", "</svg>"))
+}
+
+test "a long bar in the odds stops short of its figure" {
+  set_time_limit(120s)
+  solve(550)
 }

@@ -1,6 +1,12 @@
 import random
 import ./chart { Mark }
 import ./drift { Wind }
+import ./page
+import ./pressroom { compare, solve }
+import ./reader/compass
+import ./reader/daybook
+import ./reader/printed { between, glyphs, prose }
+import ./reader/reader
 
 const calm = Wind { toward: :east, force: :calm }
 
@@ -72,4 +78,76 @@ test "the rose shifts a little in its own corner before it goes to another" {
 
 test "a chart with no room has no rose" {
   expect place(Grid.filled(Mark.eye), voyage_from("M16"), forecast_with(0, "M16")) == "nowhere"
+}
+
+// `points` has the rose's letters for some dates' winds, and `current` is the bearing of the four
+// arrows that stand around the rose.
+data RoseCase { points: List<(Text, Text)>, current: F64? = none, verdict: Text }
+
+table rose_case(number: Int) -> RoseCase {
+  1    => RoseCase {
+    points: [("NW", "Nov 8")],
+    current: 180.0,
+    verdict: "On Friday, November 14 it struck Hubbub Shoal (H4), and was wrecked.",
+  }
+  5    => RoseCase {
+    points: [("SW", "Mar 10")],
+    current: 300.0,
+    verdict: "at Fluster Beach (K23), and has sprouted.",
+  }
+  42   => RoseCase {
+    points: [("SE", "Feb 17"), ("NE", "Feb 18")],
+    verdict: "at Scruple Strand (Q20), and has sprouted.",
+  }
+  else => panic("no case")
+}
+
+test "the rose is on X30, and its points are parallel to the weather column's arrows" {
+  set_time_limit(120s)
+  number = each(1, 5, 42)
+  (svg, known) = (page.print(u64(number)), rose_case(number))
+  sheet = reader.read_map(svg)
+  compass.check(svg, sheet)
+  compass.check_on_x30(svg, sheet)
+  for (letters, date) in known.points {
+    arrow = glyphs(between(between(svg, "THE WEATHER", "were:"), ">{date}<", "</g>"))[0]
+    expect compass.point_lettered(svg, letters).degrees == arrow.degrees
+  }
+
+  around = sheet.hexagons.filter(hexagon => ["V30", "X28", "X32", "Z30"].has(hexagon.name))
+  if known.current is not none {
+    expect around.map(hexagon => hexagon.arrow) == List.filled(4, known.current)
+  }
+
+  expect prose(between(svg, "<g id='stop-press'", "</svg>")).contains(known.verdict)
+}
+
+// On X30 it would hide the answer in 384, the track in 28, a plume in 51, land in 13, the edge of a
+// reef in 7, and a night's ring in 11.
+test "the rose leaves X30 if it would hide something there" {
+  set_time_limit(120s)
+  number = u64(each(384, 28, 51, 13, 7, 11))
+  solve(number)
+  expect compass.center(reader.read_map(page.print(number))).name != "X30"
+}
+
+test "a solution has one rose, on X30, and its close-ups have none" {
+  set_time_limit(120s)
+  (number, days, words) = each(
+    (1, 7, "Nov 14. Current: H6, H5. Wind: H4 wrecked. Hops by current: "),
+    (49, 9, "Hops by current: 18. By wind: 7. Wasted on cliffs: 0."),
+  )
+
+  next = compare(u64(number))
+  compass.check_on_x30(next, reader.read_map(page.print(u64(number))))
+  expect daybook.panels(next).size == days and daybook.log_in(next).contains(words)
+
+  // The close-ups reuse the chart's ground, so the rose mustn't be part of that.
+  expect not between(next, "<g id='ground'>", "<g id='signs'>").contains("id='rose'")
+  expect not next.contains("#rose")
+}
+
+test "the rose keeps off an answer that goes by X30" {
+  set_time_limit(120s)
+  _ = compare(each(384, 476))
 }

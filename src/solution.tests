@@ -1,12 +1,7 @@
-import codec
-import sha256
-import ./page
+// The solution agrees with its front page.
 import ./pressroom { compare }
-import ./reader/compass
 import ./reader/daybook
-import ./reader/inscriptions
-import ./reader/printed { between, prose }
-import ./reader/reader
+import ./reader/printed { prose }
 
 test "the solution is what a reader gets from the front page" {
   set_time_limit(120s)
@@ -87,62 +82,4 @@ test "six solutions have the dates, words and figures that were worked out for t
   (log, known) = (daybook.log_in(next), known_log(number))
   expect daybook.panels(next).size == known.days
   expect log.starts_with(known.start.join(" ")) and log.ends_with(known.end.join(" "))
-}
-
-test "a solution has one rose, on X30, and its close-ups have none" {
-  set_time_limit(120s)
-  (number, days, words) = each(
-    (1, 7, "Nov 14. Current: H6, H5. Wind: H4 wrecked. Hops by current: "),
-    (49, 9, "Hops by current: 18. By wind: 7. Wasted on cliffs: 0."),
-  )
-
-  next = compare(u64(number))
-  compass.check_on_x30(next, reader.read_map(page.print(u64(number))))
-  expect daybook.panels(next).size == days and daybook.log_in(next).contains(words)
-
-  // The close-ups reuse the chart's ground, so the rose mustn't be part of that.
-  expect not between(next, "<g id='ground'>", "<g id='signs'>").contains("id='rose'")
-  expect not next.contains("#rose")
-}
-
-test "the rose keeps off an answer that goes by X30" {
-  set_time_limit(120s)
-  _ = compare(each(384, 476))
-}
-
-test "two islands' names that make room for the answer don't run together" {
-  set_time_limit(120s)
-  next = print(19)
-  (west, east) =
-    (inscriptions.label(next, "Upper Kerfuffle"), inscriptions.label(next, "Old Penance"))
-  expect west.ink().distance(east.ink()) > 20.0
-}
-
-// In 61 and 567 the drawn coast cuts off a creek, and in 537 it comes right up to the nut's ring.
-test "a hop that's wasted on a cliff stops at the coast as it's drawn" {
-  set_time_limit(120s)
-  _ = compare(each(61, 537, 567))
-}
-
-test "a crowded night's dates don't cut the answer in two" {
-  set_time_limit(120s)
-  _ = compare(441)
-}
-
-test "a close-up's line stops short of a palm" {
-  set_time_limit(120s)
-  _ = compare(1488)
-}
-
-table fingerprint(number: Int) -> Str {
-  0      => "db0990024a38bf49"
-  7      => "e3b90be128debc47"
-  157736 => "7d953a6b5e56b72e"
-  else   => panic("no fingerprint")
-}
-
-test "a solution is the page that it has been before" {
-  set_time_limit(120s)
-  number = each(0, 7, 157736)
-  expect codec.hex(sha256.sha256(print(u64(number)))[..8]) == fingerprint(number)
 }

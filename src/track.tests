@@ -2,6 +2,7 @@ import random
 import ./chart { Mark }
 import ./coast { Coast }
 import ./hex { Grid }
+import ./pressroom { solve }
 
 test "the ship is afloat, whatever lies around the launch" (around: [Mark; 6], seed: u64) {
   var sea = Grid.filled(Mark.cliff), rng = random.new(seed)
@@ -16,4 +17,9 @@ test "the ship is afloat, whatever lies around the launch" (around: [Mark; 6], s
   for corner in [point(-15.0, 1.0), point(16.0, 1.0), point(11.0, 8.0), point(-13.0, 8.0)] {
     expect not coast.is_land(scale.unproject(at + corner * ship_scale))
   }
+}
+
+test "the ship isn't aground when the nut falls in at the head of a creek" {
+  set_time_limit(120s)
+  solve(239)
 }
