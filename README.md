@@ -1,122 +1,121 @@
 # Coconut Still at Sea
 
-Prints a newspaper's front page as SVG. It charts a newly invented archipelago, the dated track of
-one coconut, and a halftone forecast made of 5,000 simulated ones. With a pencil, the current arrows
-and the weather column, you can work out where the nut ends up. The answer is upside down in the
-stop press.
+This program prints a puzzle, dressed as the front page of an old newspaper. A coconut is adrift in
+an invented archipelago, and has a few days left to find a beach. With a pencil, the arrows on the
+chart and the weather column, you can work out where it ends up. The answer is upside down in the
+stop press, and the next morning's paper has the worked solution.
 
-    stet build                                  # writes tmp/main
-    tmp/main --out page.svg                     # an edition at random
-    tmp/main --edition 2 > page.svg             # that edition, whose number is under the masthead
-    tmp/main --edition 2 --solution > next.svg  # its next paper, with the worked solution
+## Printing an edition
+Run these from the top of the project. The first builds the program as tmp/main.
 
-The solution has the news of how the voyage ended, and the same chart with the answer drawn on it.
-Each day has a close-up with its hops numbered, and an entry in a log.
+    stet build
+    tmp/main --edition 2 --out tmp/page.svg
+    tmp/main --edition 2 --solution --out tmp/solution.svg
 
-The chart has a compass rose, with a point for each of the six ways that a nut can hop. It's on X30
-in about half of the editions. In the rest it would hide land, the track, the forecast or the answer
-there, so it takes the clear place that's nearest to a corner.
+Open the pages in a browser, or print them on A4. In edition 2, the nut sprouts.
 
-A name or a date stands next to its place, clear of every mark. On a crowded chart it moves further
-out, and a thin line ties it there. About one edition in 500 leaves no clear way for some line, which
-then crosses a mark: in 329851, the launch's crosses a reef.
+An edition's number is from 0 to 2^64 - 1, and the same number always gives the same pages. If you
+leave out `--edition`, you get one at random from 1 to 1,000,000, and its number is under the
+masthead. If you leave out `--out`, the page goes to standard output. The exit code is 1 if the page
+can't be saved, and 2 for a wrong option, or for `--solution` without `--edition`.
 
-Open the page in a browser, or print it on A4. Most editions take a fifth of a second, and a few take
-three or four seconds. The exit code is 1 if the page can't be saved, and 2 for a wrong option,
-or for `--solution` without `--edition`.
+A typical page takes a third to a half of a second. About one in six takes more than a second, and
+the slowest that we've seen took nearly ten.
 
-## How the nut moves
-The sea is a grid of hexagons. Each day the nut follows two arrows, and then the wind blows it up to
-two hexagons. A cliff turns it back, and a beach, a reef or the chart's edge ends its voyage. The
-simulated nuts follow the same rules from where it is at press time, except that a stray wave may
-jostle one, or shelter it from some of the wind.
+## What's on the pages
+The sea is a grid of hexagons. Each day the nut follows two of the currents' arrows, and then the
+wind blows it up to two hexagons. A cliff turns it back. It sprouts on a good beach, is eaten on a
+crab beach, is wrecked on a reef, and is lost if it leaves the chart.
 
-src/drift.stet moves the nut, and src/rules.stet states the same rules for the prover.
-src/setter.stet searches for a puzzle that src/editor.stet will pass, and src/page.stet makes up the
-front page. src/logbook.stet goes over the answer a hop at a time, and src/solution.stet makes up the
-next paper. src/rose.stet places and draws the compass rose. src/lettering.stet says what each
-label names, and src/labels.stet finds it room.
+- The **track** is the red line. It shows the voyage so far, and stops at **press time**.
+- The **answer** is the rest of the voyage, which is yours to work out.
+- The **paper nuts** are 5,000 simulated coconuts that start where the track stops. They meet the
+  same winds and currents, but each has its own **luck**: on any day, a stray wave may move it a
+  hexagon, or it may be sheltered from one hop of the wind. The real nut has no luck of either kind.
+- The **plumes** are the forecast. They're made of dots, which swell with the number of paper nuts
+  that drifted through them.
+- The **fork** is an island just ahead of the nut, where the plumes split and go by on both sides.
+- The **compass rose** has a point for each of the six ways that a nut can hop.
 
-## How sure it is
-**Proved,** of the voyages on the grid. For these rules and the next list's, it's only tested that
-the pages draw and word them truly, and that the right hexagon is picked as a voyage's end.
-- The track, the answer and every simulated nut go by two arrows and then the wind, hop for hop and
-  night for night, on one chart. The answer and the simulated nuts start where the track stops, and
-  meet the same winds. Only the simulated nuts are jostled or sheltered.
-- Each of them floats only in hexagons of water, and never skips one. A nut sprouts only on a good
-  beach next to it, is turned back only by a cliff next to it, and doesn't outlast its days.
-- The solution's log has each day of the voyage and no later one, with that day's wind. Its hops are
-  those that the rules give, in order, and each is rightly put down to the current or the wind. They
-  come to the answer that the stop press is written from. Adding up the totals is only tested.
-- A dot of the forecast counts each simulated nut that passes through it once, and counts no other.
-  A dot on land counts none. Finding which dots a nut passes through, and which are on land, is only
-  tested.
-- A dot that counts more nuts is never the smaller one.
-- A nut that runs out of time is said to be off the nearest named place, if one is within three
-  hops, and otherwise in open sea. Listing the places is only tested.
-- The rose's seven hexagons would otherwise show only arrows, and neither the track, the answer nor
-  any simulated nut floats in one. Finding it a place, on X30 or near a corner, and keeping its rim
-  off what's beside it, are only tested. Dots spread a little beyond their nuts' hexagons, so in
-  about one edition in fifty the rose does hide a few of the faintest.
+The solution tells how the voyage ended, and has the same chart with the answer drawn on it. Each
+day has a close-up with its hops numbered, and an entry in a log.
+
+## What is proved
+The compiler proves these things for every edition. They're about the voyages on the grid. It's
+only tested that the pages draw and word them truly, and name the right hexagon as a voyage's end.
+
+- The track, the answer and every paper nut follow the rules above, hop for hop, on one chart. The
+  answer and the paper nuts start where the track stops, and meet the same winds.
+- No nut floats on land, skips a hexagon or outlasts its days. A nut sprouts only on a good beach
+  next to it, and is turned back only by a cliff next to it.
+- The solution's log has each day of the voyage, with its wind and the hops that the rules give, and
+  comes to the answer that the stop press is written from. Adding up its totals is only tested.
+- A dot counts each paper nut that passes through it once, a dot on land counts none, and a dot that
+  counts more is never the smaller one. Finding which dots a nut passes through, and which are on
+  land, is only tested.
+- A nut that runs out of time is said to be off the nearest named place if one is within three hops,
+  and otherwise in open sea. Listing the places is only tested.
+- The seven hexagons under the compass rose would show only arrows, and no nut floats in them.
+  Finding the rose a place is only tested.
 
 The compiler also checks that making a page reads no clock, file or outside random number.
 
-**Checked on every run,** where the search goes on until a puzzle passes. It's proved that no puzzle
-gets through unless:
-- At least one of its 5,000 simulated nuts in twenty sprouts in time.
-- Its track is a week long or more, and a cliff has turned the nut back in the last three days.
-- At least a quarter of the simulated nuts pass on each side of the fork, and the answer comes to
-  the side that the stop press names. Telling which side a nut took or a hexagon is on, and that the
-  fork is an island just ahead, are only tested.
-- The answer lasts four nights or more, keeps off the track, floats only where 3 in 100 of the
-  simulated nuts do, and ends more than four hexagons from where it would with no wind.
+The program searches until it finds a good puzzle, so the next rules are checked on every run. What's
+proved is that no puzzle is printed unless it passes.
 
-**Only tested,** on the SVG of 42 editions, by a reader that shares no code with the program:
-- That the page is enough. The reader takes its rules from the printed instructions and key, and
-  fails on a sentence that it doesn't know. It has to retrace the red track and reach the stop
-  press's answer, with no line, ship or dot's center inside the drawn coast.
-- That the figures are true. The reader is told each simulated nut's luck, and sails all 5,000 on
-  the page. The odds have to match exactly. So do the fork's island, sides and percentages, except
-  that a hexagon exactly level with the island's middle may count either way.
-- That the dots are the right size for those nuts. This is rough: the mean width in each hexagon has
-  to be within about a sixth of the widest dot, and over a whole plume within 2.5%. The
-  reader's blur expects too much ink where the nut starts against a cliff, so about one edition in
-  a thousand would fail this, such as 1849.
-- That the dates, the near miss and the names of the places in the story agree with the map. For a
-  nut that runs out of time, the reader counts the hops to its landmark and to the nearest place.
-- That the page says which column numbers each row goes by, that no past wind or night is parted
-  from its date, and that the launch has the word "Overboard" or the ship.
-- That no label touches a mark, a rock, a ring or the track, and that each label's line is whole.
-  Each date has to be plainly one ring's, and each name one place's, by standing next to it or by
-  its line. The reader is told the places' true names, to compare with what it finds.
-- That no island's or rock's name lies across a coast, or comes close to a reef. One that's hemmed
-  in may still cross its own coast, so about one edition in 140 would fail this on one of its pages,
-  such as 155395. One in a thousand would for a reef, such as solution 742582.
-- That there's one rose, whose points aim the way that the winds of their names push the pencil, and
-  whose rim touches no coast, mark, ring, ship or label. It has to be within a third of the chart's
-  width and height from a corner. About one edition in 600 has no room so near, and would fail
-  this, such as 622.
+- At least one paper nut in twenty sprouts in time.
+- The track is a week long or more, and a cliff has turned the nut back in the last three days.
+- At least a quarter of the paper nuts pass on each side of the fork, and the answer comes to the
+  side that the stop press names. Telling the sides apart, and that the fork is an island just
+  ahead, are only tested.
+- The answer lasts four nights or more, keeps off the track, and floats only where at least 3 in 100
+  of the paper nuts do. It ends more than four hexagons from where it would with no wind.
 
-**Only tested,** on 25 solutions, by the same reader, which first solves each one's front page:
-- That the log, the totals, the close-ups and the drawn answer are its own pencil's, hop for hop,
-  with each night ringed and dated. No hop's line crosses the coast unless it lands on a beach.
-- That the date, banner, picture and count of paper nuts suit the ending, and that the story has the
-  stop press's sentences.
-- That both pages have the same coasts, marks, names, dots, track and rose, and that the front page
-  has neither the answer's line nor its log.
-- That the labels and their lines pass the front page's checks, keep off the answer, and lead to the
-  same places and nights. Each name in a close-up has to be in its hexagon or tied to it, and clear
-  of the marks and hops.
+## What is only tested
+The tests have a reader of their own, which is code that solves a page from its SVG as you would. It
+learns the rules from the printed instructions, and shares no code or sizes with the program. It's
+told only the paper nuts' luck and which place has which name. On 42 front pages and 25 solutions,
+it checks these things:
 
-**Also only tested:**
-- That a person could see it. test/legible.sh has Chromium draw 15 editions, and checks from the
-  pixels that no mark, rock, label or line in the columns is hidden, that no label touches a mark or
-  has a broken line, that no dot shows inside a label, that the sea nowhere has the color of land,
-  and that each arrow's head is in front. The hexagons have to show through the plumes, the nut
-  around its arrow, and nothing through the rose. test/legible_solutions.sh does the same for 11
-  solutions, with their answers and close-ups. Both are skipped if there's no Chromium.
-- That the labels find room. The figures above come from running the reader's checks of the
-  lettering once on both pages of 1,000 editions chosen at random.
-- That an edition is the same each time. The tests hold the fingerprints of three front pages, and
-  of three puzzles, which have to last from one version to the next.
-- That the search ends. It has no limit, and it ended for each of editions 0 to 2,999.
+- The page is enough. The reader retraces the track and reaches the answer in the stop press, and no
+  line or dot is ashore.
+- The story's dates, places and figures are true. The reader sails all 5,000 paper nuts to check the
+  odds and the fork. It checks the sizes of the dots only roughly.
+- The solution's news, log, close-ups and drawn answer agree with the reader's own working, and both
+  pages show the same sea.
+- Each label is clear of the marks and of other labels, and plainly belongs to its own place.
+- The compass rose points the right ways, is near a corner, and cuts into no coast, mark or label.
+
+Two scripts have Chromium draw 15 front pages and 11 solutions, and check from the pixels that a
+person could read them. They're skipped if there's no Chromium.
+
+The tests hold fingerprints of three front pages, three solutions and three puzzles, to show that an
+edition stays the same. That the search always ends isn't proved. It has ended for each of the many
+thousands of editions that have been tried.
+
+## Known limits
+None of these changes an answer. The rates come from samples of a thousand editions or more.
+
+| Limit | About how often | An edition that shows it |
+|-|-|-|
+| The search takes more than three seconds. | 1 in 30 | 116108 takes four to five seconds, and 752894 takes seven. |
+| The compass rose hides a few of the faintest dots. | 1 in 50 | 160 |
+| An island's name is hemmed in, and crosses or grazes its own coast. | 1 in 140 | The solution of 155395 |
+| An island's or a rock's name stands close to a reef. | 1 in 200 | The solution of 742582 |
+| A label has no clear way for its line, which crosses a mark. | 1 in 1,000 | In 329851, the launch's line crosses a reef. |
+| The compass rose finds no room near a corner, and stands along a side. | Fewer than 1 in 1,000 | 622 |
+| The tests' reader expects too much ink by a cliff, and would fail a true page. | 1 in 1,000 | 1849 |
+
+## Working on it
+Run `stet prove --thorough`, and then `stet test --thorough --scripts`. NOTES.md has the rules that
+a change has to keep. These files in src/ are good places to start:
+
+- drift.stet moves a nut, and rules.stet states the same rules again for the prover.
+- setter.stet searches for a puzzle that editor.stet will pass, and contents.stet makes the rest of
+  an edition's random choices.
+- page.stet and solution.stet make up the two pages, on the sheet that's in broadsheet.stet.
+- lettering.stet says what each label names, obstacles.stet what's in its way, and rooms.stet where
+  it fits. labels.stet arranges and draws them.
+- footprint.stet has the size of each mark, which has to change if the mark is redrawn.
+- reader/ is the tests' reader, and pressroom.tests hands it the pages. A rule's tests are beside
+  the module that keeps the rule.
